@@ -1,0 +1,155 @@
+// Exact tests of whether shapes overlap. Shapes that only touch don't count as overlapping.
+import ./vectors { Coordinate, Point, Ruler, Vec }
+
+pub data Segment { from: Point, to: Point }
+
+pub fn Segment.ruler(self) -> Ruler { Ruler(@from.vec(), @to.vec()) }
+
+pub fn Segment.reversed(self) -> Segment { Segment { from: @to, to: @from } }
+
+// This is positive to the right of the segment's line, negative to its left, and zero on it.
+pub fn Segment.side_of(self, point: Point) -> Int {
+  (@to.x - @from.x) * (point.y - @from.y) - (@to.y - @from.y) * (point.x - @from.x)
+}
+
+pub data Bounds { low: Point, high: Point }
+
+pub fn Bounds.around(points: [Point]) -> Bounds {
+  require not points.is_empty()
+  claim every point in points { result.has(point) }
+
+  var low = points[0], high = points[0]
+  for point in points {
+    low = Point { x: min(low.x, point.x), y: min(low.y, point.y) }
+    high = Point { x: max(high.x, point.x), y: max(high.y, point.y) }
+  }
+
+  Bounds { low, high }
+}
+
+pub fn Bounds.has(self, point: Point) -> Bool {
+  @low.x <= point.x <= @high.x and @low.y <= point.y <= @high.y
+}
+
+pub fn Bounds.is_clear_of(self, other: Bounds, gap: u8 = 0) -> Bool {
+  @high.x + gap <= other.low.x
+    or other.high.x + gap <= @low.x
+    or @high.y + gap <= other.low.y
+    or other.high.y + gap <= @low.y
+}
+
+// A convex shape whose four corners are in order, either way round.
+pub type Quad { pub readonly corners: [Point; 4], pub readonly bounds: Bounds }
+  claim every corner in @corners { @bounds.has(corner) }
+
+pub fn Quad.new(a: Vec, b: Vec, c: Vec, d: Vec) -> Quad {
+  corners = [a.point(), b.point(), c.point(), d.point()]
+  Quad { corners, bounds: Bounds.around(corners) }
+}
+
+// The rectangle that has this ruler down its middle.
+pub fn strip(ruler: Ruler, width: Int) -> Quad {
+  (half, end) = (F64(width) / 2.0, ruler.length)
+  Quad(
+    ruler.at(0.0, across: -half),
+    ruler.at(end, across: -half),
+    ruler.at(end, across: half),
+    ruler.at(0.0, across: half),
+  )
+}
+
+pub fn Quad.center(self) -> Vec { (@corners[0].vec() + @corners[2].vec()) / 2.0 }
+
+// A fence is a straight line with all of one shape on its right, and all of the other on its left.
+pub fn is_fence(line: Segment, right: [Point], left: [Point]) -> Bool {
+  line.from != line.to
+    and left.all(point => line.side_of(point) <= 0)
+    and right.all(point => line.side_of(point) >= 0)
+}
+
+pub spec fn can_be_fenced_apart(a: [Point], b: [Point]) -> Bool {
+  any line: Segment { is_fence(line, a, b) or is_fence(line, b, a) }
+}
+
+// If two convex shapes are apart, there's always a fence along one of their own sides.
+fn has_fence_on_a_side(a: [Point], b: [Point]) -> Bool {
+  claim if result { can_be_fenced_apart(a, b) }
+
+  for i, corner in a {
+    side = Segment { from: corner, to: a[(i + 1) % a.size] }
+    if is_fence(side, a, b) or is_fence(side, b, a) { return true }
+  }
+
+  false
+}
+
+fn are_apart(a: [Point], b: [Point]) -> Bool {
+  has_fence_on_a_side(a, b) or has_fence_on_a_side(b, a)
+}
+
+pub fn Quad.misses(self, other: Quad) -> Bool {
+  claim if result { can_be_fenced_apart(@corners, other.corners) }
+
+  proof clear_bounds_make_a_fence(self, other)
+  @bounds.is_clear_of(other.bounds) or are_apart(@corners, other.corners)
+}
+
+// The fence is a level or an upright line through a corner of the first shape's bounds.
+proof fn clear_bounds_make_a_fence(a: Quad, b: Quad) {
+  claim if a.bounds.is_clear_of(b.bounds) { can_be_fenced_apart(a.corners, b.corners) }
+
+  (low, high) = (a.bounds.low, a.bounds.high)
+  prove if high.x <= b.bounds.low.x { is_fence(upright(high.x), a.corners, b.corners) }
+  prove if b.bounds.high.x <= low.x { is_fence(upright(low.x), b.corners, a.corners) }
+  prove if high.y <= b.bounds.low.y { is_fence(level(high.y), b.corners, a.corners) }
+  prove if b.bounds.high.y <= low.y { is_fence(level(low.y), a.corners, b.corners) }
+}
+
+spec fn upright(x: Coordinate) -> Segment {
+  Segment { from: Point { x, y: 0 }, to: Point { x, y: 1 } }
+}
+
+spec fn level(y: Coordinate) -> Segment {
+  Segment { from: Point { x: 0, y }, to: Point { x: 1, y } }
+}
+
+// Testing the corners wouldn't do, since a notch in the outline can poke in between two of them.
+pub fn Quad.lies_inside(self, outline: [Segment]) -> Bool {
+  claim if result { encloses(outline, @center().point()) }
+  claim if result {
+    every edge in outline { can_be_fenced_apart([edge.from, edge.to], @corners) }
+  }
+
+  encloses(outline, @center().point())
+    and outline.all(edge => are_apart([edge.from, edge.to], @corners))
+}
+
+pub fn Quad.has(self, point: Point) -> Bool {
+  @bounds.has(point) and encloses(edges(@corners), point)
+}
+
+pub fn edges(corners: [Point]) -> List<Segment> {
+  List.filled_by(corners.size, i => Segment {
+    from: corners[i],
+    to: corners[(i + 1) % corners.size],
+  })
+}
+
+// A point is inside if a ray from it to the right crosses the outline an odd number of times.
+pub fn encloses(outline: [Segment], point: Point) -> Bool {
+  crossings = outline.count(edge => {
+    goes_down = edge.from.y <= point.y < edge.to.y
+    goes_up = edge.to.y <= point.y < edge.from.y
+    (goes_down and edge.side_of(point) > 0) or (goes_up and edge.side_of(point) < 0)
+  })
+
+  crossings % 2 == 1
+}
+
+pub fn crosses_itself(outline: [Segment]) -> Bool {
+  outline.any(a => outline.any(b => straddles(a, b) and straddles(b, a)))
+}
+
+fn straddles(segment: Segment, line: Segment) -> Bool {
+  line.side_of(segment.from).sign() * line.side_of(segment.to).sign() < 0
+}

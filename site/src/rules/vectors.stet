@@ -1,0 +1,69 @@
+// Shapes are laid out with Vecs, and then rounded to Points, on which every test is exact.
+// As on the screen, x runs to the right and y runs down.
+import json { Json }
+
+// This is about 16 miles. It's far beyond any plan, and keeps products exact in a browser.
+pub const farthest = 1 << 22
+
+pub type Coordinate = Int where -farthest <= it <= farthest
+
+pub data Point { x: Coordinate, y: Coordinate }
+pub Point is Json
+
+pub data Vec { x: F64, y: F64 }
+pub Vec is vector
+
+pub fn Point.vec(self) -> Vec { Vec { x: F64(@x), y: F64(@y) } }
+
+pub fn Point.distance_to(self, other: Point) -> Int { rounded((other.vec() - @vec()).length()) }
+
+pub fn rounded(length: F64) -> Coordinate {
+  length.round().to_int(-farthest, farthest) else panic("a length is off the map")
+}
+
+pub fn Vec.point(self) -> Point { Point { x: rounded(@x), y: rounded(@y) } }
+
+pub fn Vec.dot(self, other: Vec) -> F64 { @x * other.x + @y * other.y }
+
+pub fn Vec.length(self) -> F64 { @dot(self).sqrt() }
+
+pub fn Vec.degrees(self) -> F64 { @y.atan2(@x).to_degrees() }
+
+pub fn Vec.turned_right(self) -> Vec { Vec { x: -@y, y: @x } }
+
+pub fn heading(degrees: F64) -> Vec {
+  Vec { x: degrees.to_radians().cos(), y: degrees.to_radians().sin() }
+}
+
+// A tape that's stretched between two places. Anywhere else is some way `along` it, and then some
+// way `across` it to the right.
+pub data Ruler { start: Vec, forward: Vec, length: F64 }
+
+pub fn Ruler.new(from: Vec, to: Vec) -> Ruler {
+  length = (to - from).length()
+  forward = if length > 0.0 { (to - from) / length } else { Vec { x: 1.0, y: 0.0 } }
+  Ruler { start: from, forward, length }
+}
+
+pub fn Ruler.at(self, along: F64, across: F64 = 0.0) -> Vec {
+  @start + @forward * along + @forward.turned_right() * across
+}
+
+pub fn Ruler.middle(self) -> Vec { @at(@length / 2.0) }
+
+pub fn Ruler.along(self, place: Vec) -> F64 { (place - @start).dot(@forward) }
+
+pub fn Ruler.across(self, place: Vec) -> F64 { (place - @start).dot(@forward.turned_right()) }
+
+// The closest place that's between the ruler's ends.
+pub fn Ruler.nearest(self, place: Vec) -> Vec { @at(@along(place).clamp(0.0, @length)) }
+
+pub fn Ruler.distance_to(self, place: Vec) -> F64 { (@nearest(place) - place).length() }
+
+// Where two rulers cross, if they do so between their ends.
+pub fn Ruler.crossing(self, other: Ruler) -> Vec? {
+  (first, last) = (@across(other.start), @across(other.at(other.length)))
+  if first == last or first * last > 0.0 { return none }
+  place = other.at(other.length * first / (first - last))
+  if 0.0 <= @along(place) <= @length { place } else { none }
+}
