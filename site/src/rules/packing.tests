@@ -1,0 +1,76 @@
+import ./dimensions { Angle }
+import ./lengths { foot }
+import ./plan { Flow }
+import ./sketch { at, corners_of, drive_through, turned }
+
+fn mouth(bay: Bay) -> (Int, Int) { (bay.start / foot, bay.end / foot) }
+
+test "straight stalls fill both sides of an aisle" {
+  stalls = pack(drive_through())
+  expect stalls.size == 20
+  expect corners_of(stalls[0].bay.shape) == [(0.0, 18.0), (0.0, 0.0), (9.0, 0.0), (9.0, 18.0)]
+  expect corners_of(stalls[19].bay.shape)
+    == [(81.0, 42.0), (81.0, 60.0), (90.0, 60.0), (90.0, 42.0)]
+}
+
+test "a stall at 45 degrees takes up root two of its width, and leans with the traffic" {
+  first = pack_row(drive_through(angle: :forty_five), 0, :right)[0]
+  expect corners_of(first.bay.shape) == [(0.0, 36.5), (19.0, 55.5), (31.7, 55.5), (12.7, 36.5)]
+  reversed = pack_row(drive_through(angle: :forty_five, flow: :backward), 0, :right)[0]
+  expect corners_of(reversed.bay.shape)[1] == (-19.0, 55.5)
+}
+
+test "the two sides of a two-way aisle lean opposite ways" {
+  two_way = drive_through(angle: :forty_five, flow: :two_way)
+  expect corners_of(pack_row(two_way, 0, :right)[0].bay.shape)[1] == (19.0, 60.0)
+  expect corners_of(pack_row(two_way, 0, :left)[0].bay.shape)[1] == (-19.0, 0.0)
+}
+
+test "the dimension table, a shift and a row that's off each change the number of stalls" {
+  var lot = drive_through()
+  lot.dimensions.by_angle[0].width = 10 * foot
+  expect pack(lot).size == 18
+  lot.aisles[0].rows[0].shift = 1
+  expect pack(lot).size == 17
+  lot.aisles[0].rows[1].is_on = false
+  expect pack(lot).size == 8
+  lot.aisles[0].to = at(0, 30)
+  expect pack(lot).is_empty()
+}
+
+test "accessible stalls share a side space only if it's between them" {
+  var lot = drive_through()
+  lot.aisles[0].rows[1].marks[0] = Mark { kind: :accessible, space_on: :driver }
+  lot.aisles[0].rows[1].marks[1] = Mark { kind: :van }
+  lot.aisles[0].rows[1].marks[2] = Mark { kind: :accessible }
+  stalls = pack_row(lot, 0, :right)
+  expect stalls[..4].map(stall => mouth(stall.bay)) == [(0, 8), (13, 24), (29, 37), (37, 46)]
+  expect stalls.filter_map(stall => mouth(try stall.side_space)) == [(8, 13), (8, 13), (24, 29)]
+}
+
+test "at any heading, stalls are as wide as the table says, and miss each other and their aisle" (
+  angle: Angle,
+  flow: Flow,
+  degrees: u8,
+  marks: [Mark; 3],
+) {
+  var lot = turned(drive_through(angle: angle, flow: flow), degrees)
+  for slot, mark in marks { lot.aisles[0].rows[0].marks[slot] = mark }
+  stalls = pack(lot)
+  for i, stall in stalls {
+    [mouth_start, head_start, head_end, _] = stall.bay.shape.corners
+    width = Ruler(mouth_start.vec(), head_start.vec()).across(head_end.vec()).abs()
+    feet = match stall.mark.kind {
+      :accessible => 8
+      :van => 11
+      else => 9
+    }
+
+    expect width.is_near(F64(feet * foot), 2.0)
+    expect stall.bay.core.misses(lot.aisles[0].pavement(lot.dimensions))
+    expect stalls[..i].all(other => other.bay.core.misses(stall.bay.core))
+    if stall.side_space is some(space) {
+      expect stalls.all(other => other.bay.core.misses(space.core))
+    }
+  }
+}

@@ -1,0 +1,125 @@
+// All that the manager has drawn and typed. Stalls aren't here, since they're worked out from it.
+import json { Json }
+import ./dimensions { Angle, Dimensions, Measure, Paint }
+import ./lengths { foot, inch }
+import ./shapes { Quad, Segment }
+import ./vectors { Point, Ruler, Vec }
+
+// The drawing board reaches this far each way from its middle.
+pub const board_reach = 2000 * foot
+
+pub type Spot = Point where it.x.abs() <= board_reach and it.y.abs() <= board_reach
+
+// What's dragged off the board stops at its edge.
+pub fn spot_near(place: Vec) -> Spot {
+  Point {
+    x: place.x.round().to_int_clamped(-board_reach, board_reach),
+    y: place.y.round().to_int_clamped(-board_reach, board_reach),
+  }
+}
+
+pub table GateKind | label: Str   | lets_in: Bool | lets_out: Bool {
+  both             | "In and out" | true          | true
+  entrance         | "Entrance"   | true          | false
+  exit             | "Exit"       | false         | true
+}
+
+// A gate is on whichever edge is nearest to `near`, so it follows the edge when a corner is moved.
+pub data Gate { near: Spot, kind: GateKind = :both, width: Measure = 24 * foot }
+
+// No stall may cover an obstacle, but a car can drive over one that isn't solid.
+pub table ObstacleKind | label: Str   | is_solid: Bool {
+  pole                 | "Light pole" | true
+  drain                | "Drain"      | false
+  island               | "Island"     | true
+  building             | "Building"   | true
+}
+
+pub const least_extent = 6 * inch
+pub const most_extent = 2 * board_reach
+
+pub type Extent = Int where least_extent <= it <= most_extent
+pub type Turn = Int where -180 <= it <= 180, "Enter from -180 to 180 degrees."
+
+pub data Obstacle { kind: ObstacleKind, center: Spot, width: Extent, depth: Extent, turn: Turn = 0 }
+
+pub fn Obstacle.shape(self) -> Quad {
+  half = vectors.heading(F64(@turn)) * (F64(@width) / 2.0)
+  shapes.strip(Ruler(@center.vec() - half, @center.vec() + half), @depth)
+}
+
+pub table StallKind | label: Str   | is_accessible: Bool {
+  standard          | "Standard"   | false
+  accessible        | "Accessible" | true
+  van               | "Van"        | true
+  left_out          | "Leave out"  | false
+}
+
+// A side of a car that's parked nose in.
+pub table Door | label: Str {
+  passenger    | "Passenger side"
+  driver       | "Driver side"
+}
+
+pub data Mark { kind: StallKind = :standard, space_on: Door = :passenger }
+
+// `shift` is how far along the aisle the first stall begins, and `marks` has the stalls that aren't
+// standard, by their slots in the row.
+pub data Row { is_on: Bool = true, shift: u16 = 0, marks: Map<Int, Mark> = Map() }
+
+pub fn Row.mark(self, slot: Int) -> Mark { @marks.get(slot) else Mark {} }
+
+// These are as seen from an aisle's `from`, whichever way its traffic goes.
+pub table Side | sign: F64 | letter: Str {
+  left         | -1.0      | "A"
+  right        | 1.0       | "B"
+}
+
+pub type Flow = forward | backward | two_way
+
+pub data Aisle {
+  from: Spot,
+  to: Spot,
+  flow: Flow = :forward,
+  angle: Angle = :straight,
+  rows: [Row; 2] = [Row {}, Row {}],
+}
+
+pub fn Aisle.row(self, side: Side) -> read Row { @rows[Int(side)] }
+
+pub fn Aisle.ruler(self) -> Ruler { Ruler(@from.vec(), @to.vec()) }
+
+pub fn Aisle.length(self) -> Int { @from.distance_to(@to) }
+
+pub fn Aisle.width(self, sizes: Dimensions) -> Measure {
+  is_two_way = @flow == :two_way
+  if @rows.any(row => row.is_on) {
+    if is_two_way { sizes.at(@angle).two_way } else { sizes.at(@angle).one_way }
+  } else {
+    if is_two_way { sizes.two_way_lane } else { sizes.one_way_lane }
+  }
+}
+
+pub fn Aisle.pavement(self, sizes: Dimensions) -> Quad { shapes.strip(@ruler(), @width(sizes)) }
+
+pub data Plan {
+  name: Text = "Untitled lot",
+  corners: List<Spot> = [],
+  gates: List<Gate> = [],
+  obstacles: List<Obstacle> = [],
+  aisles: List<Aisle> = [],
+  dimensions: Dimensions = Dimensions {},
+  paint: Paint = Paint {},
+}
+
+pub Plan is Json
+
+pub fn Plan.outline(self) -> List<Segment> { shapes.edges(@corners) }
+
+// The stretch of the outline that a gate opens, or none if there's no outline yet.
+pub fn Gate.opening(self, outline: [Segment]) -> Ruler? {
+  edge = (try outline.min_by(edge => edge.ruler().distance_to(@near.vec()))).ruler()
+  width = min(F64(@width), edge.length)
+  start = (edge.along(@near.vec()) - width / 2.0).clamp(0.0, edge.length - width)
+  Ruler(edge.at(start), edge.at(start + width))
+}

@@ -1,0 +1,52 @@
+// Helpers for drawing a plan in a test. They all take feet.
+import ./dimensions { Angle }
+import ./lengths { foot, in_feet }
+import ./plan { Aisle, Flow, Gate, GateKind, Obstacle, ObstacleKind, Plan, Row, Spot }
+import ./shapes { Quad }
+import ./vectors { Point }
+
+pub fn at(x: Int, y: Int) -> Spot { Point { x: x * foot, y: y * foot } }
+
+pub fn lot(width: Int, depth: Int) -> Plan {
+  Plan { corners: [at(0, 0), at(width, 0), at(width, depth), at(0, depth)] }
+}
+
+pub fn gate(x: Int, y: Int, kind: GateKind) -> Gate { Gate { near: at(x, y), kind } }
+
+pub fn obstacle(kind: ObstacleKind, x: Int, y: Int, size: Int = 2) -> Obstacle {
+  Obstacle { kind, center: at(x, y), width: size * foot, depth: size * foot }
+}
+
+pub fn lane(from: Spot, to: Spot, flow: Flow = :forward) -> Aisle {
+  Aisle { from, to, flow, rows: [Row { is_on: false }, Row { is_on: false }] }
+}
+
+// A lot of 90 by 60 feet, with one aisle from an entrance on the left to an exit on the right.
+// Twenty straight stalls fill it exactly.
+pub fn drive_through(angle: Angle = :straight, flow: Flow = :forward) -> Plan {
+  Plan {
+    ..lot(90, 60),
+    gates: [gate(0, 30, :entrance), gate(90, 30, :exit)],
+    aisles: [Aisle { from: at(0, 30), to: at(90, 30), angle, flow }],
+  }
+}
+
+// The same plan, turned about the origin.
+pub fn turned(take plan: Plan, degrees: Int) -> Plan {
+  for edit corner in plan.corners { corner = turned_spot(corner, degrees) }
+  for edit it in plan.gates { it.near = turned_spot(it.near, degrees) }
+  for edit it in plan.aisles {
+    (it.from, it.to) = (turned_spot(it.from, degrees), turned_spot(it.to, degrees))
+  }
+
+  plan
+}
+
+fn turned_spot(spot: Spot, degrees: Int) -> Spot {
+  forward = vectors.heading(F64(degrees))
+  plan.spot_near(forward * F64(spot.x) + forward.turned_right() * F64(spot.y))
+}
+
+pub fn corners_of(shape: Quad) -> List<(F64, F64)> {
+  shape.corners.map(corner => (in_feet(corner.x).round_to(1), in_feet(corner.y).round_to(1)))
+}
