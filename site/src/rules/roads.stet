@@ -1,0 +1,169 @@
+// Turns the drawn aisles and gates into a network that a car can be routed through.
+import ./lengths { foot, inch }
+import ./plan { Aisle, Flow, Plan }
+import ./routes { Link, Stop }
+import ./shapes { Quad, Segment }
+import ./vectors { Ruler, Vec, rounded }
+
+// A car needs a strip this wide, down the middle of an aisle, to be clear of solid obstacles.
+const car_width = 7 * foot
+
+// An aisle's pavement may stop this far short of a gate, and still serve it.
+const gate_slack = F64(2 * foot)
+
+pub type Surface = open | blocked | outside
+
+// The stretch of an aisle between two stops that are next to each other.
+pub data Leg { from: Stop, to: Stop, flow: Flow, surface: Surface }
+
+// The ends by which a car comes into a leg, and goes out of it. Either would do for a two-way leg.
+pub fn Leg.entry(self) -> Stop {
+  if @flow == :backward { @to } else { @from }
+}
+
+pub fn Leg.outlet(self) -> Stop {
+  if @flow == :backward { @from } else { @to }
+}
+
+// `gate_stops` has the stops that each gate joins. `aprons` is the ground that a car crosses
+// between a gate and an aisle, or between two aisles.
+pub data Roads {
+  legs: List<Leg>,
+  links: List<Link>,
+  entrances: List<Stop>,
+  exits: List<Stop>,
+  gate_stops: List<List<Stop>>,
+  aprons: List<Quad>,
+}
+
+pub data Ground { outline: List<Segment>, solids: List<Quad> }
+
+pub fn Ground.new(plan: Plan) -> Ground {
+  solids = plan.obstacles.filter(it => it.kind.is_solid).map(it => it.shape())
+  Ground { outline: plan.outline(), solids }
+}
+
+// A path often ends right on the lot's edge, so its last inch is let off.
+fn Ground.surface(self, path: Ruler) -> Surface {
+  if path.length <= F64(2 * inch) { return :open }
+  inner = Ruler(path.at(F64(inch)), path.at(path.length - F64(inch)))
+  if @outline.any(edge => inner.crossing(edge.ruler()) is not none) { return :outside }
+  if not shapes.encloses(@outline, inner.middle().point()) { return :outside }
+  track = shapes.strip(inner, car_width)
+  if @solids.all(solid => solid.misses(track)) { :open } else { :blocked }
+}
+
+pub fn Roads.new(plan: Plan) -> Roads {
+  ground = Ground(plan)
+  var roads = Roads { legs: [], links: [], entrances: [], exits: [], gate_stops: [], aprons: [] }
+  roads.join_gates(plan, ground)
+  for first in 0..plan.aisles.size {
+    for second in 0..plan.aisles.size {
+      if first != second { roads.join_aisles(plan, ground, first, second) }
+    }
+  }
+
+  junctions = roads.links.map(link => link.from) + roads.gate_stops.flat_map(stops => stops)
+  for index, aisle in plan.aisles { roads.legs.append(legs_of(aisle, index, ground, junctions)) }
+  roads.links.append(links_along(roads.legs))
+  roads
+}
+
+pub fn place_of(plan: Plan, stop: Stop) -> Vec {
+  plan.aisles[stop.aisle].ruler().at(F64(stop.along))
+}
+
+fn stop_near(aisle: Aisle, index: Size, place: Vec) -> Stop {
+  ruler = aisle.ruler()
+  Stop { aisle: index, along: rounded(ruler.along(place).clamp(0.0, ruler.length)) }
+}
+
+fn ends_and_edge_crossings(aisle: Aisle, ground: Ground) -> List<Vec> {
+  crossings = ground.outline.filter_map(edge => aisle.ruler().crossing(edge.ruler()))
+  crossings + [aisle.from.vec(), aisle.to.vec()]
+}
+
+// Returns whether a car can cross from `place` to the aisle, and if so keeps that ground for it.
+fn Roads.lay_apron(edit self, ground: Ground, place: Vec, aisle: Aisle, reach: F64) -> Bool {
+  path = Ruler(place, aisle.ruler().nearest(place))
+  if path.length > reach or ground.surface(path) != :open { return false }
+  if path.length > F64(foot) { @aprons.push(shapes.strip(path, car_width)) }
+  true
+}
+
+// A gate joins each aisle that runs through it, ends at it or passes right beside it.
+fn Roads.join_gates(edit self, plan: Plan, ground: Ground) {
+  for gate in plan.gates {
+    opening = gate.opening(ground.outline) else return
+    var stops = List<Stop>()
+    for index, aisle in plan.aisles {
+      var places =
+        ends_and_edge_crossings(aisle, ground).filter(it => opening.distance_to(it) <= F64(inch))
+      reach = F64(aisle.width(plan.dimensions)) / 2.0 + gate_slack
+      if @lay_apron(ground, opening.middle(), aisle, reach) { places.push(opening.middle()) }
+      stops.append(places.map(place => stop_near(aisle, index, place)))
+    }
+
+    if gate.kind.lets_in { @entrances.extend(stops) }
+    if gate.kind.lets_out { @exits.extend(stops) }
+    @gate_stops.push(stops)
+  }
+}
+
+// Two aisles join where their center lines cross, and where one ends on the other's pavement.
+fn Roads.join_aisles(edit self, plan: Plan, ground: Ground, first: Size, second: Size) {
+  (aisle, other) = (plan.aisles[first], plan.aisles[second])
+  var places = List<Vec>()
+  if aisle.ruler().crossing(other.ruler()) is some(place) { places.push(place) }
+  for end in [aisle.from.vec(), aisle.to.vec()] {
+    if @lay_apron(ground, end, other, F64(other.width(plan.dimensions)) / 2.0) { places.push(end) }
+  }
+
+  for place in places {
+    (here, there) = (stop_near(aisle, first, place), stop_near(other, second, place))
+    @links.extend([Link { from: here, to: there }, Link { from: there, to: here }])
+  }
+}
+
+// An aisle is also cut at the lot's edge and round what blocks it, so only that stretch is closed.
+fn legs_of(aisle: Aisle, index: Size, ground: Ground, junctions: [Stop]) -> List<Leg> {
+  ruler = aisle.ruler()
+  track = shapes.strip(ruler, car_width)
+  var places = ends_and_edge_crossings(aisle, ground)
+  for solid in ground.solids {
+    if not solid.misses(track) { places.append(solid.corners.map(corner => corner.vec())) }
+  }
+
+  stops = places.map(it => stop_near(aisle, index, it)) + junctions.filter(it => it.aisle == index)
+  cuts = Set.of(stops).keys().sorted_by(stop => stop.along)
+  List.filled_by(cuts.size - 1, i => {
+    path = Ruler(ruler.at(F64(cuts[i].along)), ruler.at(F64(cuts[i + 1].along)))
+    Leg { from: cuts[i], to: cuts[i + 1], flow: aisle.flow, surface: ground.surface(path) }
+  })
+}
+
+spec fn allows(leg: Leg, link: Link) -> Bool {
+  is_forward = link.from == leg.from and link.to == leg.to
+  is_backward = link.from == leg.to and link.to == leg.from
+  leg.surface == :open and match leg.flow {
+    :forward => is_forward
+    :backward => is_backward
+    :two_way => is_forward or is_backward
+  }
+}
+
+fn links_along(legs: [Leg]) -> List<Link> {
+  // Nobody is sent against an arrow, or down a stretch that's closed.
+  claim every link in result {
+    any leg in legs { allows(leg, link) }
+  }
+
+  var links = List<Link>()
+  for leg in legs {
+    if leg.surface != :open { continue }
+    if leg.flow != :backward { links.push(Link { from: leg.from, to: leg.to }) }
+    if leg.flow != :forward { links.push(Link { from: leg.to, to: leg.from }) }
+  }
+
+  links
+}
