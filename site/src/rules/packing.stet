@@ -9,6 +9,9 @@ import ./vectors { Ruler, Vec, rounded }
 // against aisles and other bays by its core, which is smaller by this much all round.
 const core_margin = F64(inch) / 2.0
 
+// Rounding can also leave a slanted aisle a hair short, which mustn't cost it a stall.
+const overrun = F64(inch) / 2.0
+
 // A patch of ground between two lines, whose mouth runs from `start` to `end` along the aisle. Its
 // corners go up the first line from the mouth, and back down the second.
 pub data Bay { start: Int, end: Int, shape: Quad, core: Quad }
@@ -89,7 +92,7 @@ pub fn pack_row(plan: Plan, index: Size, side: Side) -> List<Stall> {
   space = F64(sizes.side_space) / aisle.angle.sine()
 
   var stalls = List<Stall>(), cursor = F64(row.shift).floor_mod(pitch), follows_space = false
-  while rounded(cursor + pitch) <= aisle.length() {
+  while cursor + pitch <= band.ruler.length + overrun {
     mark = row.mark(stalls.size)
     is_before = has_space_before(mark, side)
     is_after = mark.kind.is_accessible and not is_before

@@ -30,7 +30,7 @@ test "the dimension table, a shift and a row that's off each change the number o
   var lot = drive_through()
   lot.dimensions.by_angle[0].width = 10 * foot
   expect pack(lot).size == 18
-  lot.aisles[0].rows[0].shift = 1
+  lot.aisles[0].rows[0].shift = 3  // This is just over the half inch that a row may overrun.
   expect pack(lot).size == 17
   lot.aisles[0].rows[1].is_on = false
   expect pack(lot).size == 8
@@ -73,4 +73,8 @@ test "at any heading, stalls are as wide as the table says, and miss each other 
       expect stalls.all(other => other.bay.core.misses(space.core))
     }
   }
+}
+
+test "an aisle that rounding has left a hair short still gets its last stall" {
+  expect pack(turned(drive_through(), 12)).size == 20
 }

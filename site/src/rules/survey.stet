@@ -1,0 +1,143 @@
+// Decides which of the packed stalls count.
+import ./packing { Bay, Stall, StallId }
+import ./plan { Plan }
+import ./roads { Ground, Leg, Roads }
+import ./shapes { Quad, can_be_fenced_apart }
+import ./traffic { Traffic, can_be_entered, can_be_left }
+
+pub table Verdict | label: Str {
+  counted         | "Counts"
+  left_out        | "Left out by you"
+  in_aisle        | "In another aisle's way"
+  outside         | "Not wholly inside the lot"
+  obstructed      | "On an obstacle"
+  no_side_space   | "No clear side space"
+  blocked         | "Blocked in front"
+  no_way_in       | "No way in"
+  no_way_out      | "No way out"
+  overlapping     | "Overlaps another row"
+}
+
+pub data Judged { stall: Stall, verdict: Verdict }
+
+// `stalls` has all that were packed, and `counted` has those that count. Every total, and all that
+// the crew is told to paint, comes from `counted`.
+pub type Survey {
+  pub readonly traffic: Traffic,
+  pub readonly stalls: List<Judged>,
+  pub readonly counted: List<Stall>,
+}
+  claim @counted == @stalls.filter(it => it.verdict == :counted).map(it => it.stall)
+  // No ground is counted twice, and nobody parks on a side space.
+  claim every later in 0..@counted.size {
+    every earlier in 0..later { keep_apart(@counted[earlier], @counted[later]) }
+  }
+
+pub fn Survey.new(plan: Plan) -> Survey {
+  claim every stall in result.counted { is_on_free_ground(stall.bay.shape, plan) }
+  claim every stall in result.counted { connects(stall, result.traffic.roads) }
+  claim every stall in result.counted {
+    if stall.mark.kind.is_accessible {
+      stall.side_space is some(space) and is_on_free_ground(space.shape, plan)
+    }
+  }
+
+  site = Site(plan)
+  site.survey(packing.pack(plan))
+}
+
+pub fn Survey.find(self, id: StallId) -> Judged? { @stalls.first_where(it => it.stall.id == id) }
+
+spec fn is_on_free_ground(shape: Quad, plan: Plan) -> Bool {
+  shape.lies_inside(plan.outline()) and every obstacle in plan.obstacles {
+    can_be_fenced_apart(shape.corners, obstacle.shape().corners)
+  }
+}
+
+spec fn connects(stall: Stall, network: Roads) -> Bool {
+  leg_in_front(stall, network) is some(leg)
+    and can_be_entered(network, leg)
+    and can_be_left(network, leg)
+}
+
+// The leg that passes the middle of the stall's mouth.
+pub fn leg_in_front(stall: Stall, network: Roads) -> Leg? {
+  middle = (stall.bay.start + stall.bay.end) / 2
+  network.legs.first_where(
+    leg => leg.from.aisle == stall.id.aisle and leg.from.along <= middle < leg.to.along
+  )
+}
+
+fn keep_apart(a: Stall, b: Stall) -> Bool {
+  a.bay.core.misses(b.bay.core) and spares_side_space(a, b) and spares_side_space(b, a)
+}
+
+fn spares_side_space(stall: Stall, neighbor: Stall) -> Bool {
+  if neighbor.side_space is some(space) { stall.bay.core.misses(space.core) } else { true }
+}
+
+// All that a stall is judged against, worked out once.
+data Site { ground: Ground, obstacles: List<Quad>, pavements: List<Quad>, traffic: Traffic }
+
+fn Site.new(plan: Plan) -> Site {
+  flows = Traffic(plan)
+  Site {
+    ground: Ground(plan),
+    obstacles: plan.obstacles.map(obstacle => obstacle.shape()),
+    pavements: plan.aisles.map(aisle => aisle.pavement(plan.dimensions)) + flows.roads.aprons,
+    traffic: flows,
+  }
+}
+
+// Where two rows overlap, the one that was drawn first keeps its stall.
+fn Site.survey(self, packed: [Stall]) -> Survey {
+  claim result.stalls.map(it => it.stall) == packed
+  claim identical(result.traffic, @traffic)
+  claim every stall in result.counted { @verdict_alone(stall) == :counted }
+
+  // A sound stall is only ever lost to one that counts.
+  claim every it in result.stalls {
+    if @verdict_alone(it.stall) == :counted and it.verdict != :counted {
+      any rival in result.counted { not keep_apart(rival, it.stall) }
+    }
+  }
+
+  var stalls = List<Judged>(), counted = List<Stall>()
+  for stall in packed {
+    var verdict = @verdict_alone(stall)
+    if verdict == :counted and not counted.all(rival => keep_apart(rival, stall)) {
+      verdict = :overlapping
+    }
+
+    if verdict == :counted { counted.push(stall) }
+    stalls.push(Judged { stall, verdict })
+  }
+
+  Survey { traffic: @traffic, stalls, counted }
+}
+
+// The verdict that a stall would get if there were no others.
+fn Site.verdict_alone(self, stall: Stall) -> Verdict {
+  if stall.mark.kind == :left_out { return :left_out }
+  if @fault_of(stall.bay) is some(fault) { return fault }
+  if stall.mark.kind.is_accessible {
+    space = stall.side_space else return :no_side_space
+    if @fault_of(space) is not none { return :no_side_space }
+  }
+
+  if not stall.approach.lies_inside(@ground.outline) { return :blocked }
+  if not @ground.solids.all(solid => stall.approach.misses(solid)) { return :blocked }
+  match @traffic.passage(leg_in_front(stall, @traffic.roads) else return :no_way_in) {
+    :flowing => :counted
+    :trap => :no_way_out
+    :unreached => :no_way_in
+    :blocked | :outside => :blocked
+  }
+}
+
+fn Site.fault_of(self, bay: Bay) -> Verdict? {
+  if not @pavements.all(pavement => bay.core.misses(pavement)) { return :in_aisle }
+  if not bay.shape.lies_inside(@ground.outline) { return :outside }
+  if not @obstacles.all(obstacle => bay.shape.misses(obstacle)) { return :obstructed }
+  none
+}
