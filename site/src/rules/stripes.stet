@@ -1,0 +1,106 @@
+// Measures painted lines, so that where lines lie on one another the paint is counted once.
+import ./lengths { inch }
+import ./shapes { Bounds, Segment }
+import ./vectors { Coordinate, rounded }
+
+// Two lines are the same line where they run this close together.
+const same_line_gap = inch
+
+// The part of a line from `start` up to `end`, measured along it.
+data Span { start: Coordinate, end: Coordinate }
+
+data Stripe { line: Segment, length: Coordinate, bounds: Bounds }
+
+fn Stripe.new(line: Segment) -> Stripe {
+  Stripe { line, length: rounded(line.ruler().length), bounds: Bounds.around([line.from, line.to]) }
+}
+
+pub fn total_length(lines: [Segment]) -> Int {
+  stripes = lines.map(line => Stripe(line))
+  var total = 0
+  for i, stripe in stripes { total += stripe.added_length(stripes[..i]) }
+  total
+}
+
+fn Stripe.added_length(self, earlier: [Stripe]) -> Int {
+  // A line that's already there adds nothing, whichever end it's drawn from.
+  claim if earlier.any(it => it.line == @line or it.line == @line.reversed()) { result == 0 }
+
+  bare_length(@length, earlier.filter_map(other => @covered_by(other)))
+}
+
+// The part of this stripe that the other one lies along. One that only crosses it covers none.
+fn Stripe.covered_by(self, other: Stripe) -> Span? {
+  if other.line == @line or other.line == @line.reversed() {
+    return Span { start: 0, end: @length }
+  }
+
+  if @bounds.is_clear_of(other.bounds, gap: same_line_gap + 1) { return none }
+  (ruler, beside) = (@line.ruler(), other.line.ruler())
+  if ruler.forward.dot(beside.forward).abs() < 0.99 { return none }
+  (first, last) = (ruler.along(other.line.from.vec()), ruler.along(other.line.to.vec()))
+  (start, end) = (max(min(first, last), 0.0), min(max(first, last), ruler.length))
+  is_close = [start, end].all(along => beside.across(ruler.at(along)).abs() <= F64(same_line_gap))
+  if is_close { Span { start: rounded(start), end: rounded(end) } } else { none }
+}
+
+spec fn is_bare(mark: Int, painted: [Span]) -> Bool {
+  every span in painted { not (span.start <= mark < span.end) }
+}
+
+// Counts the bare quarter inches among the first `length`, one at a time.
+spec fn bare_marks(length: Int, painted: [Span]) -> Int {
+  if length <= 0 { return 0 }
+  bare_marks(length - 1, painted) + if is_bare(length - 1, painted) { 1 } else { 0 }
+}
+
+// How much of a line is still to paint. The spans may overlap, repeat and come in any order.
+fn bare_length(length: Coordinate, painted: [Span]) -> Int {
+  claim result == bare_marks(length, painted)
+  claim if painted.has(Span { start: 0, end: length }) { result == 0 }
+
+  var bare = 0, reached = 0
+  while reached < length {
+    invariant 0 <= reached <= max(length, 0) and bare == bare_marks(reached, painted)
+    invariant if painted.has(Span { start: 0, end: length }) { bare == 0 }
+
+    if painted.first_where(span => span.start <= reached < span.end) is some(span) {
+      proof skip_painted(reached, min(span.end, length), painted)
+      reached = min(span.end, length)
+    } else {
+      next = next_start(reached, length, painted)
+      proof add_bare(reached, next, painted)
+      bare += next - reached
+      reached = next
+    }
+  }
+
+  bare
+}
+
+fn next_start(after: Int, limit: Int, painted: [Span]) -> Int {
+  require after < limit
+  claim after < result <= limit
+  claim every span in painted { span.start <= after or span.start >= result }
+
+  var next = limit
+  for span in painted {
+    if after < span.start < next { next = span.start }
+  }
+
+  next
+}
+
+proof fn skip_painted(from: Int, to: Int, painted: [Span]) {
+  require 0 <= from <= to and every mark in from..to { not is_bare(mark, painted) }
+  claim bare_marks(to, painted) == bare_marks(from, painted)
+
+  if from < to { skip_painted(from, to - 1, painted) }
+}
+
+proof fn add_bare(from: Int, to: Int, painted: [Span]) {
+  require 0 <= from <= to and every mark in from..to { is_bare(mark, painted) }
+  claim bare_marks(to, painted) == bare_marks(from, painted) + to - from
+
+  if from < to { add_bare(from, to - 1, painted) }
+}

@@ -1,0 +1,41 @@
+import ./lengths { foot }
+import ./sketch { at }
+import ./vectors { Point }
+
+type Small = Int where 0 <= it <= 5
+
+// A line on a small grid of feet, so that many of them lie on one another or cross.
+data GridLine { is_level: Bool, lane: Small, from: Small, to: Small }
+
+fn GridLine.segment(self) -> Segment {
+  if @is_level {
+    Segment { from: at(@from, @lane), to: at(@to, @lane) }
+  } else {
+    Segment { from: at(@lane, @from), to: at(@lane, @to) }
+  }
+}
+
+test "the total is the number of different feet of grid that are painted" (lines: List<GridLine>) {
+  var painted = Set<(Bool, Int, Int)>()
+  for line in lines {
+    for step in min(line.from, line.to)..max(line.from, line.to) {
+      painted.add((line.is_level, line.lane, step))
+    }
+  }
+
+  expect total_length(lines.map(line => line.segment())) == painted.size * foot
+}
+
+test "slanted lines that partly overlap are counted once" {
+  lines = [Segment { from: at(0, 0), to: at(6, 8) }, Segment { from: at(9, 12), to: at(3, 4) }]
+  expect total_length(lines) == 15 * foot
+}
+
+fn pair_apart(gap: u8) -> List<Segment> {
+  [0, Int(gap)].map(y => Segment { from: Point { x: 0, y }, to: Point { x: 9 * foot, y } })
+}
+
+test "lines an inch apart are one line, and any further apart are two" {
+  expect total_length(pair_apart(4)) == 9 * foot
+  expect total_length(pair_apart(5)) == 18 * foot
+}
