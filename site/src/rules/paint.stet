@@ -1,0 +1,118 @@
+// What gets painted, and how much paint that takes.
+import ./dimensions { Paint }
+import ./lengths { foot }
+import ./plan { Plan }
+import ./shapes { Quad, Segment }
+import ./stripes
+import ./survey { Survey }
+import ./vectors { Ruler, Vec }
+
+const hatch_spacing = 3 * foot
+const arrow_spacing = 60 * foot
+
+// These are the areas of the usual stencils, in square feet. A symbol is a white figure on blue.
+pub const arrow_area = 10
+pub const figure_area = 4
+pub const symbol_area = 16
+
+pub data Stencil { at: Vec, facing: Vec }
+
+// A line that two stalls share is in `lines` twice.
+pub data Markings {
+  lines: List<Segment>,
+  hatching: List<Segment>,
+  arrows: List<Stencil>,
+  symbols: List<Stencil>,
+}
+
+pub fn Markings.new(plan: Plan, survey: Survey) -> Markings {
+  var markings = Markings { lines: [], hatching: [], arrows: arrows(plan, survey), symbols: [] }
+  for stall in survey.counted {
+    // A stall has a line up each side and across its head, but its mouth is open.
+    markings.lines.extend(shapes.edges(stall.bay.shape.corners)[..3])
+    if stall.side_space is some(space) {
+      markings.lines.append(shapes.edges(space.shape.corners))
+      markings.hatching.append(hatch(space.shape))
+      markings.symbols.push(nose_in(stall.bay.shape))
+    }
+  }
+
+  markings
+}
+
+// The middle of a stall, facing its head.
+pub fn nose_in(bay: Quad) -> Stencil {
+  Stencil { at: bay.center(), facing: Ruler(bay.corners[0].vec(), bay.corners[1].vec()).forward }
+}
+
+// Each bar runs from a mark on one side line to the next mark up the other.
+fn hatch(space: Quad) -> List<Segment> {
+  [a, b, c, d] = space.corners
+  (first, second) = (Ruler(a.vec(), b.vec()), Ruler(d.vec(), c.vec()))
+  count = max(vectors.rounded(first.length / F64(hatch_spacing)), 1)
+  step = first.length / F64(count)
+  (low, high) = if first.along(d.vec()) < -F64(foot) { (second, first) } else { (first, second) }
+  List.filled_by(count, i => Segment {
+    from: low.at(step * F64(i)).point(),
+    to: high.at(step * F64(i + 1)).point(),
+  })
+}
+
+// Arrows are spread evenly along each aisle, wherever it's open. A two-way aisle has them in pairs.
+fn arrows(plan: Plan, survey: Survey) -> List<Stencil> {
+  var found = List<Stencil>()
+  for leg in survey.traffic.roads.legs {
+    if leg.surface != :open { continue }
+    aisle = plan.aisles[leg.from.aisle]
+    ruler = aisle.ruler()
+    offset = if aisle.flow == :two_way { F64(aisle.width(plan.dimensions)) / 4.0 } else { 0.0 }
+    count = aisle.length().ceil_div(arrow_spacing)
+    for i in 0..count {
+      along = aisle.length() * (2 * i + 1) / (2 * count)
+      if not (leg.from.along <= along < leg.to.along) { continue }
+      if aisle.flow != :backward {
+        found.push(Stencil { at: ruler.at(F64(along), across: offset), facing: ruler.forward })
+      }
+
+      if aisle.flow != :forward {
+        found.push(Stencil { at: ruler.at(F64(along), across: -offset), facing: -ruler.forward })
+      }
+    }
+  }
+
+  found
+}
+
+pub type Gallons = Decimal(1)
+
+pub data Estimate {
+  line_length: Int,
+  hatch_length: Int,
+  arrows: Int,
+  symbols: Int,
+  white: Gallons,
+  blue: Gallons,
+}
+
+pub fn Estimate.new(markings: Markings, paint: Paint) -> Estimate {
+  line_length = stripes.total_length(markings.lines)
+  hatch_length = stripes.total_length(markings.hatching)
+  (arrow_count, symbols) = (markings.arrows.size, markings.symbols.size)
+  stenciled = (arrow_count * arrow_area + symbols * figure_area) * foot * foot
+  Estimate {
+    line_length,
+    hatch_length,
+    arrows: arrow_count,
+    symbols,
+    white: gallons((line_length + hatch_length) * paint.line_width + stenciled, paint),
+    blue: gallons(symbols * symbol_area * foot * foot, paint),
+  }
+}
+
+fn gallons(area: Int, paint: Paint) -> Gallons {
+  // The crew never runs short, and has less than a tenth of a gallon over.
+  claim result.units * paint.coverage * foot * foot >= 10 * area * paint.coats
+  claim (result.units - 1) * paint.coverage * foot * foot < 10 * area * paint.coats
+
+  Gallons.units((10 * area * paint.coats).ceil_div(paint.coverage * foot * foot))
+}
