@@ -1,0 +1,146 @@
+// The measurements by which a crew lays out each row with a tape and a chalk line.
+import ./packing { Band, Bay, Stall }
+import ./plan { Plan, Side }
+import ./shapes { Segment }
+import ./survey { Survey }
+import ./vectors { Vec, rounded }
+import ./lengths
+
+// How to find a point: go `along` the lot's edge from one corner toward another, and then `offset`
+// square to the right, or to the left if that's negative.
+pub data Tie { from: Size, toward: Size, along: Int, offset: Int }
+
+// One painted line, by the tape's readings at its two ends, and what lies between it and the next.
+pub data Reading { front: Int, back: Int, next: Next }
+
+pub table Next | label: Str {
+  stall        | "Stall"
+  accessible   | "Accessible"
+  van          | "Van"
+  hatching     | "Hatching"
+  gap          | "Gap"
+  end          | "End"
+}
+
+// The front line runs along the stalls' mouths from `zero` to `end`. The back line is `depth` to
+// its right, or to its left if that's negative, and its tape begins square across from `zero`.
+pub data RowSheet {
+  key name: Text,
+  degrees: Int,
+  stalls: Int,
+  zero: Tie,
+  end: Tie,
+  depth: Int,
+  readings: List<Reading>,
+  zero_at: Vec,
+  label_at: Vec,
+}
+
+pub fn row_name(aisle: Size, side: Side) -> Text { "{aisle + 1}{side.letter}" }
+
+// Corners are lettered as a spreadsheet's columns are.
+pub fn corner_name(index: Size) -> Text {
+  letter = "{Char(u8(65 + index % 26))}"
+  if index < 26 { letter } else { corner_name(index / 26 - 1) + letter }
+}
+
+pub fn row_sheets(plan: Plan, survey: Survey) -> List<RowSheet> {
+  var sheets = List<RowSheet>()
+  for index in 0..plan.aisles.size {
+    for side in Side.all {
+      stalls = survey.counted.filter(stall => stall.id.aisle == index and stall.id.side == side)
+      if not stalls.is_empty() { sheets.push(row_sheet(plan, stalls)) }
+    }
+  }
+
+  sheets
+}
+
+fn row_sheet(plan: Plan, stalls: [Stall]) -> RowSheet {
+  id = stalls[0].id
+  aisle = plan.aisles[id.aisle]
+  band = Band(aisle, id.side, plan.dimensions)
+
+  // The tape runs the way that the stalls lean, so that no reading is below zero.
+  direction = if band.lead < 0.0 { -1 } else { 1 }
+  stretches = stretches_of(stalls, direction)
+  (first, last) = (stretches[0].start, stretches[stretches.size - 1].end)
+  zero_at = band.at(F64(first * direction), 0.0)
+  RowSheet {
+    name: row_name(id.aisle, id.side),
+    degrees: aisle.angle.degrees,
+    stalls: stalls.size,
+    zero: tie(plan.outline(), zero_at),
+    end: tie(plan.outline(), band.at(F64(last * direction), 0.0)),
+    depth: rounded(band.back - band.front) * direction,
+    readings: readings_of(stretches, rounded(band.lead.abs())),
+    zero_at,
+    label_at: stalls[stalls.size / 2].bay.shape.center(),
+  }
+}
+
+data Stretch { start: Int, end: Int, use: Next }
+
+fn stretch(bay: Bay, use: Next, direction: Int) -> Stretch {
+  (a, b) = (bay.start * direction, bay.end * direction)
+  Stretch { start: min(a, b), end: max(a, b), use }
+}
+
+fn stretches_of(stalls: [Stall], direction: Int) -> List<Stretch> {
+  var found = Set<Stretch>()
+  for stall in stalls {
+    use: Next = match stall.mark.kind {
+      :accessible => :accessible
+      :van => :van
+      else => :stall
+    }
+
+    found.add(stretch(stall.bay, use, direction))
+    if stall.side_space is some(space) { found.add(stretch(space, :hatching, direction)) }
+  }
+
+  found.keys().sorted_by(it => it.start)
+}
+
+fn readings_of(stretches: [Stretch], lead: Int) -> List<Reading> {
+  var lines = List<(Int, Next)>()
+  for i, it in stretches {
+    lines.push((it.start, it.use))
+    match stretches.get(i + 1) {
+      none => lines.push((it.end, :end))
+      some(following) => if following.start != it.end { lines.push((it.end, :gap)) }
+    }
+  }
+
+  zero = stretches[0].start
+  lines.map(((along, next)) => Reading { front: along - zero, back: along - zero + lead, next })
+}
+
+// Measures from the nearest edge that the place is beside, starting at that edge's nearer corner.
+// If it's beside none, the tape has to run on past a corner.
+fn tie(outline: [Segment], place: Vec) -> Tie {
+  indexes = List.filled_by(outline.size, i => i).filter(i => outline[i].from != outline[i].to)
+  nearest = indexes.min_by(i => {
+    edge = outline[i].ruler()
+    (not (-1.0 <= edge.along(place) <= edge.length + 1.0), edge.distance_to(place))
+  }) else panic("a stall counts in a lot with no outline")
+
+  (ruler, following) = (outline[nearest].ruler(), (nearest + 1) % outline.size)
+  (along, offset) = (rounded(ruler.along(place)), rounded(ruler.across(place)))
+  rest = rounded(ruler.length - ruler.along(place))
+  if rest < 0 or 0 <= along <= rest {
+    Tie { from: nearest, toward: following, along, offset }
+  } else {
+    Tie { from: following, toward: nearest, along: rest, offset: -offset }
+  }
+}
+
+pub fn Tie.directions(self) -> Text {
+  (from, toward) = (corner_name(@from), corner_name(@toward))
+  walk = "From corner {from}, go {lengths.show(@along)} toward {toward}"
+  if @offset == 0 { "{walk}." } else { "{walk}, then {sideways(@offset)}." }
+}
+
+pub fn sideways(offset: Int) -> Text {
+  "{lengths.show(offset.abs())} square to the {if offset < 0 { "left" } else { "right" }}"
+}
