@@ -25,6 +25,9 @@ pub fn Leg.outlet(self) -> Stop {
   if @flow == :backward { @from } else { @to }
 }
 
+// Rounding leaves legs of a hair's length beside a junction, which aren't worth a warning.
+pub fn Leg.is_sliver(self) -> Bool { @to.along - @from.along <= 2 * inch }
+
 // `gate_stops` has the stops that each gate joins. `aprons` is the ground that a car crosses
 // between a gate and an aisle, or between two aisles.
 pub data Roads {

@@ -48,6 +48,10 @@ pub fn Survey.new(plan: Plan) -> Survey {
 
 pub fn Survey.find(self, id: StallId) -> Judged? { @stalls.first_where(it => it.stall.id == id) }
 
+pub fn Survey.accessible_count(self) -> Int { @counted.count(it => it.mark.kind.is_accessible) }
+
+pub fn Survey.van_count(self) -> Int { @counted.count(it => it.mark.kind == :van) }
+
 spec fn is_on_free_ground(shape: Quad, plan: Plan) -> Bool {
   shape.lies_inside(plan.outline()) and every obstacle in plan.obstacles {
     can_be_fenced_apart(shape.corners, obstacle.shape().corners)

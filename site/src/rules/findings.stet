@@ -1,0 +1,116 @@
+// What's wrong with a plan, and what to do about it, in the manager's words.
+import ./accessibility
+import ./packing { StallId }
+import ./plan { Plan }
+import ./shapes
+import ./survey { Survey, Verdict }
+import ./tape
+import ./traffic { Passage }
+
+// Something on the plan that can be pointed at.
+pub type Piece = corner(Size) | gate(Size) | obstacle(Size) | aisle(Size) | stall(StallId)
+
+pub data Finding { key title: Text, advice: Text, piece: Piece? = none }
+
+pub fn stall_name(id: StallId) -> Text { "{tape.row_name(id.aisle, id.side)}-{id.slot + 1}" }
+
+pub fn check(plan: Plan, survey: Survey) -> List<Finding> {
+  if missing_part(plan) is some(finding) { return [finding] }
+  var found = List<Finding>()
+  if shapes.crosses_itself(plan.outline()) {
+    found.push(Finding { title: "The edge crosses itself", advice: "Drag its corners apart." })
+  }
+
+  for index in 0..plan.aisles.size { found.append(check_aisle(index, survey)) }
+  found + check_gates(survey) + check_side_spaces(plan, survey) + check_quota(plan, survey)
+}
+
+// Until the plan has all of these, anything else that's said would be noise.
+fn missing_part(plan: Plan) -> Finding? {
+  (title, advice) = if plan.corners.size < 3 {
+    ("The lot has no edge yet", "Choose Edge, and click each corner in turn.")
+  } else if not plan.gates.any(gate => gate.kind.lets_in) {
+    ("There's no entrance", "Choose Gate, and click the edge where cars come in.")
+  } else if not plan.gates.any(gate => gate.kind.lets_out) {
+    ("There's no exit", "Add a gate, or set one to In and out.")
+  } else if plan.aisles.is_empty() {
+    ("There are no aisles yet", "Choose Aisle, and drag from a gate into the lot.")
+  } else {
+    return none
+  }
+
+  Finding { title, advice }
+}
+
+table Trouble | passage: Passage | verdict: Verdict | title: Str         | advice: Str {
+  blocked     | :blocked         | :blocked         | "is blocked"       | "Something solid stands in the middle of it."
+  trap        | :trap            | :no_way_out      | "is a trap"        | "Cars can drive in, but no arrows lead out."
+  unreached   | :unreached       | :no_way_in       | "can't be reached" | "No arrows lead there from an entrance."
+}
+
+fn check_aisle(index: Size, survey: Survey) -> List<Finding> {
+  legs = survey.traffic.roads.legs.filter(leg => leg.from.aisle == index and not leg.is_sliver())
+  Trouble.all.filter_map(trouble => {
+    affected = legs.count(leg => survey.traffic.passage(leg) == trouble.passage)
+    if affected == 0 { return none }
+    subject = if affected < legs.size { "Part of aisle" } else { "Aisle" }
+    lost = survey.stalls.count(it => it.stall.id.aisle == index and it.verdict == trouble.verdict)
+    cost = if lost > 0 { " That costs {lost.with_noun("stall")}." } else { "" }
+    Finding {
+      title: "{subject} {index + 1} {trouble.title}",
+      advice: "{trouble.advice}{cost}",
+      piece: :aisle(index),
+    }
+  })
+}
+
+fn check_gates(survey: Survey) -> List<Finding> {
+  var found = List<Finding>()
+  for index, stops in survey.traffic.roads.gate_stops {
+    if not stops.is_empty() { continue }
+    advice = "Drag the end of an aisle to it."
+    found.push(Finding { title: "Gate {index + 1} leads nowhere", advice, piece: :gate(index) })
+  }
+
+  found
+}
+
+fn check_side_spaces(plan: Plan, survey: Survey) -> List<Finding> {
+  survey.stalls.filter_map(it => {
+    (id, mark) = (it.stall.id, it.stall.mark)
+    if not mark.kind.is_accessible { return none }
+    is_angled = plan.aisles[id.aisle].angle != :straight
+    (trouble, advice) = if it.verdict == :no_side_space {
+      ("has no side space", "It must be clear and inside the lot. Try the other side.")
+    } else if it.verdict != :counted {
+      ("is accessible, but doesn't count", "{it.verdict.label}.")
+    } else if mark.kind == :van and is_angled and mark.space_on == :driver {
+      ("unloads on the wrong side", "An angled van stall needs its space on the passenger side.")
+    } else {
+      return none
+    }
+
+    Finding { title: "Stall {stall_name(id)} {trouble}", advice, piece: :stall(id) }
+  })
+}
+
+fn check_quota(plan: Plan, survey: Survey) -> List<Finding> {
+  total = survey.counted.size
+  var found = List<Finding>()
+  for (noun, have, need) in [
+    ("accessible stall", survey.accessible_count(), accessibility.stalls_required(total)),
+    ("van stall", survey.van_count(), accessibility.vans_required(total)),
+  ] {
+    advice = "A lot of {total} needs {need}, and has {have}. Click a stall to change it."
+    if have < need { found.push(Finding { title: "Too few {noun}s", advice }) }
+  }
+
+  if not accessibility.is_wide_enough(plan.dimensions) {
+    found.push(Finding {
+      title: "The accessible sizes are too narrow",
+      advice: "The ADA asks for 8' stalls and 5' of side space, with 3' more of either for a van.",
+    })
+  }
+
+  found
+}

@@ -1,0 +1,61 @@
+import ./lengths { foot }
+import ./plan { Mark }
+import ./sketch { at, drive_through, gate, obstacle, turned }
+
+fn titles(plan: Plan) -> List<Text> { check(plan, Survey(plan)).map(it => it.title) }
+
+// It has a foot to spare, since turning an exact fit rounds some stalls a hair over the edge.
+fn sound_plan() -> Plan {
+  var plan = Plan { ..drive_through(), corners: [at(0, -1), at(90, -1), at(90, 61), at(0, 61)] }
+  plan.aisles[0].rows[1].marks[1] = Mark { kind: :van }
+  plan
+}
+
+test "a sound plan has no findings, at any heading" {
+  expect titles(turned(sound_plan(), each(0..90))).is_empty()
+}
+
+test "an unfinished plan is told just its next step" {
+  expect titles(Plan {}) == ["The lot has no edge yet"]
+  expect titles(Plan { ..sound_plan(), gates: [] }) == ["There's no entrance"]
+  expect titles(Plan { ..sound_plan(), gates: [gate(0, 30, :entrance)] }) == ["There's no exit"]
+  expect titles(Plan { ..sound_plan(), aisles: [] }) == ["There are no aisles yet"]
+}
+
+test "an aisle that stops short of the exit is a trap" {
+  var plan = drive_through()
+  plan.aisles[0].to = at(45, 30)
+  expect titles(plan) == ["Aisle 1 is a trap", "Gate 2 leads nowhere"]
+  expect check(plan, Survey(plan))[0].advice.ends_with("That costs 10 stalls.")
+}
+
+test "a blockage is named before what follows from it" {
+  plan = Plan { ..drive_through(), obstacles: [obstacle(:pole, 45, 30)] }
+  expect titles(plan) == [
+    "Part of aisle 1 is blocked",
+    "Part of aisle 1 is a trap",
+    "Part of aisle 1 can't be reached",
+  ]
+}
+
+test "an accessible stall with no side space doesn't meet the quota" {
+  plan = Plan { ..sound_plan(), obstacles: [obstacle(:pole, 11, 50)] }
+  expect titles(plan)
+    == ["Stall 1B-2 has no side space", "Too few accessible stalls", "Too few van stalls"]
+}
+
+test "only an angled van stall has to unload on the passenger side" {
+  var plan = sound_plan()
+  plan.aisles[0].rows[1].marks[1].space_on = :driver
+  expect titles(plan).is_empty()
+  plan.aisles[0].angle = :sixty
+  expect titles(plan) == ["Stall 1B-2 unloads on the wrong side"]
+}
+
+test "a narrow side space and a tangled edge are reported" {
+  var plan = sound_plan()
+  plan.dimensions.side_space = 4 * foot
+  expect titles(plan) == ["The accessible sizes are too narrow"]
+  plan.corners.swap(0, 1)
+  expect titles(plan)[0] == "The edge crosses itself"
+}
