@@ -2,7 +2,7 @@
 import json { Json }
 import ./dimensions { Angle, Dimensions, Measure, Paint }
 import ./lengths { foot, inch }
-import ./shapes { Quad, Segment }
+import ./shapes { Bounds, Quad, Segment }
 import ./vectors { Point, Ruler, Vec }
 
 // The drawing board reaches this far each way from its middle.
@@ -115,6 +115,22 @@ pub data Plan {
 pub Plan is Json
 
 pub fn Plan.outline(self) -> List<Segment> { shapes.edges(@corners) }
+
+// A box round all that's drawn, with a foot to spare. With no outline, it has room to trace one.
+pub fn Plan.bounds(self) -> Bounds {
+  var points: List<Point> = @corners.map(corner => corner)
+  if points.is_empty() {
+    points = [Point { x: 0, y: 0 }, Point { x: 300 * foot, y: 200 * foot }]
+  }
+
+  for obstacle in @obstacles { points.extend(obstacle.shape().corners) }
+  for aisle in @aisles { points.extend([aisle.from, aisle.to]) }
+  tight = Bounds.around(points)
+  Bounds {
+    low: (tight.low.vec() - F64(foot)).point(),
+    high: (tight.high.vec() + F64(foot)).point(),
+  }
+}
 
 // The stretch of the outline that a gate opens, or none if there's no outline yet.
 pub fn Gate.opening(self, outline: [Segment]) -> Ruler? {

@@ -1,0 +1,54 @@
+// Which part of the board is on the screen. The drawing's own units are feet.
+import extra/gestures { Motion, Placement }
+import ../rules/lengths { foot, in_feet }
+import ../rules/vectors { Vec }
+import ./document
+
+// These are in pixels to a foot.
+const least_scale = 0.1
+const most_scale = 40.0
+
+// The room that's left round a plan when it's fitted, in pixels.
+const margin = 44.0
+
+pub var width = 800.0
+pub var height = 600.0
+pub var placement = Placement { scale: 3.0 }
+
+// Until the view is moved by hand, it's fitted again whenever the window changes.
+var is_moved = false
+
+pub live view_box = {
+  (left, top) = @placement.point_under(0.0, 0.0)
+  "{left} {top} {@width / @placement.scale} {@height / @placement.scale}"
+}
+
+pub live feet_per_pixel = 1.0 / @placement.scale
+
+pub fn place_under(event: PointerEvent) -> Vec {
+  (x, y) = @placement.point_under(event.x, event.y)
+  Vec { x, y } * F64(foot)
+}
+
+pub fn follow(motion: Motion) {
+  @placement.follow(motion, min_scale: least_scale, max_scale: most_scale)
+  @is_moved = true
+}
+
+pub fn zoom(scale: F64) { follow(Motion { x: @width / 2.0, y: @height / 2.0, scale }) }
+
+pub fn resize(new_width: F64, new_height: F64) {
+  if (new_width, new_height) == (@width, @height) { return }
+  (@width, @height) = (new_width, new_height)
+  if not @is_moved { fit() }
+}
+
+pub fn fit() {
+  bounds = document.plan.bounds()
+  across = (@width - 2.0 * margin) / in_feet(bounds.high.x - bounds.low.x)
+  down = (@height - 3.0 * margin) / in_feet(bounds.high.y - bounds.low.y)
+  scale = min(across, down).clamp(least_scale, most_scale)
+  middle = (bounds.low.vec() + bounds.high.vec()) * (scale / F64(2 * foot))
+  @placement = Placement { x: @width / 2.0 - middle.x, y: @height / 2.0 - middle.y, scale }
+  @is_moved = false
+}

@@ -1,0 +1,16 @@
+#board {
+  --asphalt: #363b42;
+  --stall: #2c3036;
+  --line: #f6f5ef;
+  --curb: #a9ada6;
+
+  position: absolute;
+  inset: 0;
+  width: 100%;
+  height: 100%;
+  touch-action: none;
+  user-select: none;
+  outline: none;
+}
+
+.grid { fill: none; stroke: light-dark(#3c503028, #ffffff1a); stroke-width: 0.4; }

@@ -1,0 +1,37 @@
+/* Lengths here are in feet, except inside a tag or a corner, where they're in pixels. */
+.asphalt {
+  fill: var(--asphalt);
+  fill-rule: evenodd;
+  stroke: var(--curb);
+  stroke-width: 2;
+  stroke-linejoin: round;
+  paint-order: stroke;
+}
+
+.aisles { fill: var(--line); opacity: 0.06; }
+
+.stall { fill: var(--stall); }
+.stall[data-kind="accessible"] { fill: #2f74d8; }
+.stall[data-kind="van"] { fill: #1d55b3; }
+.lines, .hatching { fill: none; stroke: var(--line); stroke-width: 0.38; stroke-linecap: round; }
+.arrow { fill: var(--line); }
+.symbol { fill: none; stroke: white; stroke-width: 2.2; stroke-linecap: round; stroke-linejoin: round; }
+
+.obstacle rect { stroke-width: 0.5; stroke-linejoin: round; }
+.obstacle[data-kind="pole"] rect { fill: #ffe28a; stroke: #7a6114; stroke-width: 0.25; }
+.obstacle[data-kind="drain"] rect { fill: #9fb4c4; }
+.obstacle[data-kind="island"] rect { fill: #7fa86a; stroke: var(--curb); }
+.obstacle[data-kind="building"] rect { fill: #d8cdbb; stroke: #a2937b; stroke-width: 0.9; }
+.glow { fill: #ffe28a; opacity: 0.16; }
+.grate { stroke: #23282e; stroke-width: 0.12; }
+
+.gate { --tag: #2a6f8f; --tag-text: white; }
+.gate[data-kind="entrance"] { --tag: #1d7d4c; }
+.gate[data-kind="exit"] { --tag: #7a4fb3; }
+.gate path { stroke: var(--tag); stroke-width: 2.4; }
+
+text { font-size: 10.5px; font-weight: 600; text-anchor: middle; dominant-baseline: central; }
+.tag rect { fill: var(--tag, #15181cd9); }
+.tag text { fill: var(--tag-text, white); }
+.corner circle { fill: white; stroke: #23282e; stroke-width: 1.5; }
+.corner text { fill: #23282e; }

@@ -1,0 +1,108 @@
+// The lot as it will be painted. The board and the crew sheet both show this, in their own colors.
+import ../rules/lengths { foot, in_feet }
+import ../rules/paint { Markings, Stencil }
+import ../rules/plan { Gate, Obstacle, Plan }
+import ../rules/shapes { Segment }
+import ../rules/survey { Survey }
+import ../rules/tape { RowSheet }
+import ../rules/vectors { Vec }
+import ./paths
+
+const wheelchair =
+  "M10 2.5a1 1 0 1 0 .1 0M10 7V14H16L19 20M10 10H15M6.6 11.2A5.4 5.4 0 1 0 14.4 17.6"
+
+pub view Pavement(plan: Plan) {
+  <path class="asphalt" d={paths.ring(plan.corners)}/>
+  <g class="aisles">
+    for i, aisle in plan.aisles key i {
+      <path class="aisle" d={paths.quad(aisle.pavement(plan.dimensions))}/>
+    }
+  </g>
+}
+
+pub view Paintwork(survey: Survey, markings: Markings) {
+  for i, stall in survey.counted key i {
+    <path class="stall" data-kind={stall.mark.kind} d={paths.quad(stall.bay.shape)}/>
+  }
+  <path class="hatching" d={paths.segments(markings.hatching)}/>
+  <path class="lines" d={paths.segments(markings.lines)}/>
+  for i, arrow in markings.arrows key i {
+    <path class="arrow" d="M-4 -.5H.7V-1.6L4 0L.7 1.6V.5H-4Z" transform={paths.placed(arrow)}/>
+  }
+  for i, symbol in markings.symbols key i {
+    <path
+      class="symbol"
+      d={wheelchair}
+      transform="{paths.placed(symbol)} rotate(90) scale(.24) translate(-12 -12)"
+    />
+  }
+}
+
+pub view Fixtures(plan: Plan, rows: List<RowSheet>, feet_per_pixel: F64) {
+  live outline = plan.outline()
+
+  for i, obstacle in plan.obstacles key i { <ObstacleShape obstacle={obstacle}/> }
+  for i, gate in plan.gates key i {
+    <GateShape gate={gate} outline={@outline} feet_per_pixel={feet_per_pixel}/>
+  }
+  for row in rows {
+    <Tag
+      class="row-tag"
+      text="{row.name} · {row.stalls}"
+      at={row.label_at}
+      feet_per_pixel={feet_per_pixel}
+    />
+  }
+  for i, corner in plan.corners key i {
+    <g class="corner" transform={paths.pinned(corner.vec(), feet_per_pixel)}>
+      <circle r="9"/>
+      <text>{tape.corner_name(i)}</text>
+    </g>
+  }
+}
+
+view ObstacleShape(obstacle: Obstacle) {
+  live width = in_feet(obstacle.width)
+  live depth = in_feet(obstacle.depth)
+  live stencil = Stencil { at: obstacle.center.vec(), facing: vectors.heading(F64(obstacle.turn)) }
+
+  <g class="obstacle" data-kind={obstacle.kind} transform={paths.placed(@stencil)}>
+    if obstacle.kind == :pole {
+      <circle class="glow" r={@width + 3.5}/>
+      <circle class="glow" r={@width + 1.0}/>
+    }
+    <rect x={-@width / 2.0} y={-@depth / 2.0} width={@width} height={@depth}/>
+    if obstacle.kind == :drain {
+      <path
+        class="grate"
+        d="M-.25 -.35v.7M0 -.35v.7M.25 -.35v.7"
+        transform="scale({@width} {@depth})"
+      />
+    }
+  </g>
+}
+
+view GateShape(gate: Gate, outline: List<Segment>, feet_per_pixel: F64) {
+  opening = gate.opening(outline) else return
+  is_lot_on_right =
+    shapes.encloses(outline, opening.at(opening.length / 2.0, across: F64(foot)).point())
+  outward = opening.forward.turned_right() * if is_lot_on_right { -1.0 } else { 1.0 }
+
+  // A tag is wider than it's tall, so it has to stand further off an upright edge.
+  gap = Vec { x: outward.x * 42.0, y: outward.y * 20.0 } * (feet_per_pixel * F64(foot))
+
+  <g class="gate" data-kind={gate.kind}>
+    <path d={paths.line([opening.start, opening.at(opening.length)])}/>
+    <Tag text={gate.kind.label} at={opening.middle() + gap} feet_per_pixel={feet_per_pixel}/>
+  </g>
+}
+
+// A few words on a rounded label.
+pub view Tag(text: Str, at: Vec, feet_per_pixel: F64, ...g) {
+  live width = F64(text.char_count()) * 6.0 + 12.0
+
+  <g ... class="tag" transform={paths.pinned(at, feet_per_pixel)}>
+    <rect x={-@width / 2.0} y="-9" width={@width} height="18" rx="9"/>
+    <text>{text}</text>
+  </g>
+}
