@@ -1,5 +1,56 @@
+import extra/panes { Pane, Panes }
+import ./state/document
 import ./views/board { Board }
+import ./views/summary { Checks, Losses, Totals }
+
+const side_by_side = [
+  Pane { label: "Board", least: 320 },
+  Pane { label: "Details", size: 372, least: 350, most: 640 },
+]
+
+const stacked = [
+  Pane { label: "Board", least: 200 },
+  Pane { label: "Details", size: 250, least: 90 },
+]
 
 view Page() {
-  <main><Board/></main>
+  <div class="app">
+    <header class="top-bar">
+      <span class="logo" aria-hidden="true">"P"</span>
+      <h1>"Striping plan"</h1>
+      <span class="lot-name">{document.plan.name}</span>
+    </header>
+    <main><Workspace/></main>
+  </div>
+}
+
+view Workspace() {
+  var is_narrow = is_window_narrow()
+
+  task follow_window {
+    loop {
+      await Window.wait_for(["resize"])
+      @is_narrow = is_window_narrow()
+    }
+  }
+
+  <Panes
+    key={@is_narrow}
+    panes={if @is_narrow { stacked } else { side_by_side }}
+    is_stacked={@is_narrow}
+  >
+    view pane(index) {
+      if index == 0 { <div class="board-frame"><Board/></div> } else { <Details/> }
+    }
+  </Panes>
+}
+
+fn is_window_narrow() -> Bool { Window.size().0 <= 760 }
+
+view Details() {
+  <aside class="details">
+    <Totals/>
+    <Checks/>
+    <Losses/>
+  </aside>
 }

@@ -7,6 +7,8 @@ const fractions: List<Text> = ["", "¼", "½", "¾"]
 
 pub fn in_feet(length: Int) -> F64 { F64(length) / F64(foot) }
 
+pub fn whole_feet(length: Int) -> Text { "{((length + foot / 2) / foot).with_commas()} ft" }
+
 // Writes a length as it's read off a tape, such as 10' 4¾".
 pub fn show(length: Int) -> Text {
   require length >= 0

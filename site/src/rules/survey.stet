@@ -18,6 +18,9 @@ pub table Verdict | label: Str {
   overlapping     | "Overlaps another row"
 }
 
+// A row simply stops where another aisle crosses it, so nobody thinks of those stalls as lost.
+pub fn Verdict.is_loss(self) -> Bool { self is not (:counted | :in_aisle) }
+
 pub data Judged { stall: Stall, verdict: Verdict }
 
 // `stalls` has all that were packed, and `counted` has those that count. Every total, and all that

@@ -5,6 +5,7 @@ import ../state/document
 import ./drawing { Fixtures, Paintwork, Pavement }
 import ../rules/lengths
 import ../rules/plan
+import ./overlays
 
 pub view Board() {
   task follow_size {
@@ -16,6 +17,8 @@ pub view Board() {
   <svg id="board" viewBox={camera.view_box} role="img" aria-label="The lot">
     <Grid/>
     <Pavement plan={document.plan}/>
+    <overlays.Snags/>
+    <overlays.LostStalls/>
     <Paintwork survey={document.survey} markings={document.markings}/>
     <Fixtures plan={document.plan} rows={document.rows} feet_per_pixel={camera.feet_per_pixel}/>
   </svg>

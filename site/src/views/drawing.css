@@ -27,7 +27,7 @@
 
 .gate { --tag: #2a6f8f; --tag-text: white; }
 .gate[data-kind="entrance"] { --tag: #1d7d4c; }
-.gate[data-kind="exit"] { --tag: #7a4fb3; }
+.gate[data-kind="exit"] { --tag: #9a4a1c; }
 .gate path { stroke: var(--tag); stroke-width: 2.4; }
 
 text { font-size: 10.5px; font-weight: 600; text-anchor: middle; dominant-baseline: central; }

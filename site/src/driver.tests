@@ -1,0 +1,19 @@
+// Helpers for page tests. Places on the board are in feet.
+import json
+import test_tabs { BrowserTab, css, open_blank_tab }
+import ./rules/plan { Plan }
+
+pub fn open_plan(plan: Plan) -> BrowserTab {
+  tab = open_blank_tab()
+  tab.store(:local, "plan", json.encode(plan))
+  tab.visit("/")
+  tab
+}
+
+pub fn stall_count(tab: BrowserTab) -> Text { tab.texts(css("#stall-count dd"))[0] }
+
+pub fn checks(tab: BrowserTab) -> List<Text> { tab.texts(css("#checks strong")) }
+
+pub fn losses(tab: BrowserTab) -> List<Text> { tab.texts(css("#losses li")) }
+
+pub fn path_of(tab: BrowserTab, selector: Str) -> Text? { tab.attribute(css(selector), "d") }

@@ -1,0 +1,7 @@
+.lost { fill: var(--loss); fill-opacity: 0.22; stroke: var(--loss); stroke-width: 0.3; stroke-dasharray: 1.2 0.9; }
+.lost:is([data-verdict="outside"], [data-verdict="overlapping"]) { fill-opacity: 0.06; stroke-opacity: 0.6; }
+
+.snag { stroke-width: 9; opacity: 0.6; }
+.snag[data-passage="trap"] { stroke: var(--no-way-out); }
+.snag[data-passage="unreached"] { stroke: var(--no-way-in); }
+.snag[data-passage="blocked"] { stroke: var(--obstructed); opacity: 0.9; }
