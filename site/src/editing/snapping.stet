@@ -27,6 +27,11 @@ pub fn Aim.in_line_with(self, others: [Spot]) -> Spot {
   spot_near(Vec { x: F64(x), y: F64(y) })
 }
 
+pub fn Aim.on_edge(self, plan: Plan) -> Spot {
+  edge = plan.outline().min_by(it => it.ruler().distance_to(@place)) else return @on_grid()
+  spot_near(edge.ruler().nearest(@on_grid().vec()))
+}
+
 fn guides(plan: Plan) -> List<Ruler> {
   plan.aisles.map(aisle => aisle.ruler()) + plan.outline().map(edge => edge.ruler())
 }

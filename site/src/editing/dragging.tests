@@ -1,0 +1,55 @@
+import ../rules/packing { StallId }
+import ../rules/plan { Mark }
+import ../rules/sketch { at, drive_through, gate, lot, turned }
+import ../rules/survey { Survey }
+
+fn drag(grip: Grip, from: Spot, to: Spot) -> Drag {
+  Drag { grip, from: from.vec(), to: Aim { place: to.vec(), reach: F64(3 * foot) } }
+}
+
+fn dragged(plan: Plan, grip: Grip, from: Spot, to: Spot) -> Plan {
+  drag(grip, from, to).applied_to(plan) else panic("the drag was refused")
+}
+
+test "a van stall stays under the pointer as its row slides either way" {
+  var plan = drive_through()
+  plan.aisles[0].rows[0].marks[4] = Mark { kind: :van }
+  grip = Grip.whole(:stall(StallId { aisle: 0, side: :left, slot: 4 }))
+  feet = each(-30..30)
+  slid = dragged(plan, grip, at(40, 9), at(40 + feet, 12))
+  vans = packing.pack(slid).filter(stall => stall.mark.kind == :van)
+  expect vans.map(van => van.bay.start) == [(36 + feet) * foot]
+}
+
+test "a row that's dragged up to an edge keeps its stalls, at any heading" {
+  level = Plan {
+    ..lot(100, 100),
+    gates: [gate(0, 35, :both)],
+    aisles: [Aisle { from: at(2, 45), to: at(95, 45), flow: :two_way }],
+  }
+
+  plan = turned(level, each(0..360))
+  too_far = spot_near(plan.aisles[0].ruler().at(0.0, across: F64(-17 * foot)))
+  expect Survey(dragged(plan, :whole(:aisle(0)), plan.aisles[0].from, too_far)).counted.size == 20
+}
+
+test "an aisle that's dragged toward another stops with their rows head to head" {
+  var plan = Plan { ..lot(90, 200), aisles: drive_through().aisles }
+  plan.aisles.push(Aisle { from: at(90, 120), to: at(0, 120), angle: :sixty })
+  moved = dragged(plan, :whole(:aisle(1)), at(40, 120), at(42, 86))
+  expect moved.aisles[1].from == at(90, 60 + 20 + 8)
+}
+
+test "a slip of the hand makes no aisle or island, and can't shrink an aisle to nothing" {
+  plan = drive_through()
+  expect drag(:new_aisle, at(20, 10), at(23, 10)).applied_to(plan) is none
+  expect drag(:new_block(:island), at(20, 10), at(50, 10)).applied_to(plan) is none
+  expect drag(:aisle_end(0), at(90, 30), at(0, 30)).applied_to(plan) is none
+}
+
+test "an island can be drawn from any corner, and stretched from its last" {
+  drawn = dragged(lot(90, 60), :new_block(:island), at(30, 20), at(10, 14))
+  expect drawn.obstacles[0].shape().corners == [at(10, 14), at(30, 14), at(30, 20), at(10, 20)]
+  stretched = dragged(drawn, :obstacle_corner(0), at(30, 20), at(41, 25))
+  expect stretched.obstacles[0].shape().corners == [at(10, 14), at(41, 14), at(41, 25), at(10, 25)]
+}
