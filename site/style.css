@@ -15,3 +15,13 @@
 [data-verdict="no_way_in"] { --loss: var(--no-way-in); }
 [data-verdict="no_side_space"] { --loss: #ff6ec0; }
 [data-verdict="obstructed"], [data-verdict="blocked"] { --loss: var(--obstructed); }
+
+/* A group of controls that floats over the board. */
+.floating {
+  position: absolute;
+  display: flex;
+  padding: 0.15rem;
+  border-radius: calc(var(--radius) + 2px);
+  background: var(--background);
+  box-shadow: 0 1px 5px #0003;
+}

@@ -21,6 +21,8 @@
 
 h1 { margin: 0; font-size: 1.05rem; }
 
+.actions { display: flex; margin-inline-start: auto; }
+
 .board-frame { position: relative; height: 100%; overflow: hidden; background: light-dark(#dfe8d2, #1a231c); }
 
 .details { display: grid; grid-template-columns: minmax(0, 1fr); gap: 1.2rem; padding: 1rem; }

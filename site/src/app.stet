@@ -1,6 +1,12 @@
+import icons
 import extra/panes { Pane, Panes }
+import widgets/shortcuts
+import widgets/toasts
+import widgets/tooltips
+import ./state/commands
 import ./state/document
 import ./views/board { Board }
+import ./views/controls { IconButton }
 import ./views/summary { Checks, Losses, Totals }
 
 const side_by_side = [
@@ -14,13 +20,34 @@ const stacked = [
 ]
 
 view Page() {
-  <div class="app">
+  var listener = shortcuts.Listener()
+
+  <div
+    class="app"
+    on.keydown={if @listener.press(event, commands.all) is some(id) { commands.run(id) }}
+  >
     <header class="top-bar">
       <span class="logo" aria-hidden="true">"P"</span>
       <h1>"Striping plan"</h1>
       <span class="lot-name">{document.plan.name}</span>
+      <div class="actions">
+        <IconButton
+          label="Undo"
+          icon={icons.undo_2}
+          disabled={not document.can_undo}
+          on.click={commands.run(:undo)}
+        />
+        <IconButton
+          label="Redo"
+          icon={icons.redo_2}
+          disabled={not document.can_redo}
+          on.click={commands.run(:redo)}
+        />
+      </div>
     </header>
     <main><Workspace/></main>
+    <toasts.ToastList/>
+    <tooltips.Tooltips/>
   </div>
 }
 

@@ -17,3 +17,21 @@ pub fn checks(tab: BrowserTab) -> List<Text> { tab.texts(css("#checks strong")) 
 pub fn losses(tab: BrowserTab) -> List<Text> { tab.texts(css("#losses li")) }
 
 pub fn path_of(tab: BrowserTab, selector: Str) -> Text? { tab.attribute(css(selector), "d") }
+
+pub fn point(tab: BrowserTab, x: F64, y: F64) { tab.point_at(css("#board"), x, y) }
+
+pub fn hold(tab: BrowserTab, x: F64, y: F64) {
+  point(tab, x, y)
+  tab.pointer_down()
+}
+
+pub fn tap(tab: BrowserTab, x: F64, y: F64) {
+  hold(tab, x, y)
+  tab.pointer_up()
+}
+
+pub fn drag(tab: BrowserTab, from: (F64, F64), to: (F64, F64)) {
+  hold(tab, from.0, from.1)
+  point(tab, to.0, to.1)
+  tab.pointer_up()
+}

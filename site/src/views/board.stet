@@ -1,11 +1,16 @@
 // The drawing board.
+import icons
 import page
+import extra/gestures
 import ../state/camera
 import ../state/document
+import ../state/commands
+import ../state/pointer
+import ./controls { IconButton }
 import ./drawing { Fixtures, Paintwork, Pavement }
 import ../rules/lengths
 import ../rules/plan
-import ./overlays
+import ./overlays { LostStalls, Selection, Snags }
 
 pub view Board() {
   task follow_size {
@@ -14,14 +19,32 @@ pub view Board() {
     })
   }
 
-  <svg id="board" viewBox={camera.view_box} role="img" aria-label="The lot">
+  <svg
+    id="board"
+    viewBox={camera.view_box}
+    role="img"
+    aria-label="The lot"
+    tabindex="-1"
+    on.pointerdown={pointer.press(event)}
+    on.pointermove={pointer.move(event)}
+    on.pointerup={pointer.lift(event)}
+    on.pointercancel={pointer.cancel(event)}
+    on.contextmenu={event.prevent_default()}
+    on.wheel.prevent={camera.follow(gestures.wheel(event, always_zooms: true))}
+  >
     <Grid/>
     <Pavement plan={document.plan}/>
-    <overlays.Snags/>
-    <overlays.LostStalls/>
+    <Snags/>
+    <LostStalls/>
     <Paintwork survey={document.survey} markings={document.markings}/>
     <Fixtures plan={document.plan} rows={document.rows} feet_per_pixel={camera.feet_per_pixel}/>
+    <Selection/>
   </svg>
+  <div class="floating zoom">
+    <IconButton label="Zoom out" icon={icons.minus} on.click={commands.run(:zoom_out)}/>
+    <IconButton label="Zoom in" icon={icons.plus} on.click={commands.run(:zoom_in)}/>
+    <IconButton label="Show the whole lot" icon={icons.scan} on.click={commands.run(:fit)}/>
+  </div>
 }
 
 // Its squares are ten feet across.

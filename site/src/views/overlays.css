@@ -5,3 +5,8 @@
 .snag[data-passage="trap"] { stroke: var(--no-way-out); }
 .snag[data-passage="unreached"] { stroke: var(--no-way-in); }
 .snag[data-passage="blocked"] { stroke: var(--obstructed); opacity: 0.9; }
+
+.selected, .measured { fill: none; stroke: var(--marker); stroke-width: 2.5px; vector-effect: non-scaling-stroke; }
+.measured { stroke-width: 2px; stroke-dasharray: 6 5; }
+.length { --tag: var(--marker); --tag-text: #1c1a12; }
+.handle { fill: var(--marker); stroke: #1c1a12; stroke-width: 2; cursor: move; }

@@ -1,7 +1,14 @@
 // What the board shows on top of the paint, none of which goes to the crew.
+import ../rules/findings { Piece }
+import ../rules/lengths
 import ../rules/roads { place_of }
+import ../rules/vectors { Ruler, rounded }
+import ../state/camera
 import ../state/document
+import ../state/tools
+import ./drawing { Tag }
 import ./paths
+import ../rules/shapes
 
 pub view LostStalls() {
   for i, it in document.survey.stalls key i {
@@ -24,4 +31,49 @@ pub view Snags() {
     ends = [place_of(document.plan, leg.from), place_of(document.plan, leg.to)]
     <path class="snag" data-passage={passage} d={paths.line(ends)}/>
   }
+}
+
+pub view Selection() {
+  if document.selection is some(piece) { <Highlight piece={piece}/> }
+  for i, handle in tools.handles key i {
+    <circle class="handle" r="6" transform={paths.pinned(handle.at, camera.feet_per_pixel)}/>
+  }
+}
+
+view Highlight(piece: Piece) {
+  live plan = document.plan
+
+  match piece {
+    :corner(i) => {
+      <Measured ruler={@plan.outline()[(i - 1).floor_mod(@plan.corners.size)].ruler()}/>
+      <Measured ruler={@plan.outline()[i].ruler()}/>
+      <circle
+        class="selected"
+        r="11"
+        transform={paths.pinned(@plan.corners[i].vec(), camera.feet_per_pixel)}
+      />
+    }
+    :gate(i) => if @plan.gates[i].opening(@plan.outline()) is some(opening) {
+      <path class="selected" d={paths.quad(shapes.strip(opening, 4 * lengths.foot))}/>
+    }
+    :obstacle(i) => <path class="selected" d={paths.quad(@plan.obstacles[i].shape())}/>
+    :aisle(i) => {
+      <path class="selected" d={paths.quad(@plan.aisles[i].pavement(@plan.dimensions))}/>
+      <Measured ruler={@plan.aisles[i].ruler()}/>
+    }
+    :stall(id) => if document.survey.find(id) is some(found) {
+      <path class="selected" d={paths.quad(found.stall.bay.shape)}/>
+    }
+  }
+}
+
+// A line with its length on it. That's off center, to leave room for a handle in the middle.
+view Measured(ruler: Ruler) {
+  <path class="measured" d={paths.line([ruler.start, ruler.at(ruler.length)])}/>
+  <Tag
+    class="length"
+    text={lengths.show(rounded(ruler.length))}
+    at={ruler.at(ruler.length * 0.3)}
+    feet_per_pixel={camera.feet_per_pixel}
+  />
 }

@@ -1,0 +1,64 @@
+// What the keyboard can do.
+import widgets/shortcuts { Command }
+import widgets/toasts
+import ../editing/snapping { Aim }
+import ../rules/lengths { foot }
+import ../rules/plan { Mark }
+import ../rules/vectors { Vec }
+import ./camera
+import ./document
+import ./tools
+
+pub type Action = undo | redo | delete | escape | fit | zoom_in | zoom_out | nudge(x: Int, y: Int)
+
+pub const all: List<Command<Action>> = [
+  Command { id: :undo, label: "Undo", keys: "mod+z" },
+  Command { id: :redo, label: "Redo", keys: "mod+shift+z" },
+  Command { id: :delete, label: "Delete what's selected", keys: "delete" },
+  Command { id: :escape, label: "Cancel", keys: "escape" },
+  Command { id: :fit, label: "Show the whole lot", keys: "0" },
+  Command { id: :zoom_in, label: "Zoom in", keys: "plus" },
+  Command { id: :zoom_out, label: "Zoom out", keys: "-" },
+  Command { id: :nudge(-1, 0), label: "Move a foot left", keys: "left" },
+  Command { id: :nudge(1, 0), label: "Move a foot right", keys: "right" },
+  Command { id: :nudge(0, -1), label: "Move a foot up", keys: "up" },
+  Command { id: :nudge(0, 1), label: "Move a foot down", keys: "down" },
+]
+
+pub fn run(action: Action) {
+  match action {
+    :undo => document.go_back()
+    :redo => document.go_forward()
+    :delete => delete_selection()
+    :escape => tools.escape()
+    :fit => camera.fit()
+    :zoom_in => camera.zoom(1.5)
+    :zoom_out => camera.zoom(1.0 / 1.5)
+    :nudge(x, y) => nudge(Vec { x: F64(x * foot), y: F64(y * foot) })
+  }
+}
+
+// A nudge is a short drag that snaps to nothing.
+fn nudge(step: Vec) {
+  if document.is_holding { return }
+  document.grab(:whole(document.selection else return), Aim { place: step * 0.0, reach: 0.0 })
+  document.drag_to(Aim { place: step, reach: 0.0 })
+  document.drop()
+}
+
+fn delete_selection() {
+  if document.is_holding { return }
+  piece = document.selection else return
+  if piece is :corner(_) and document.plan.corners.size <= 3 {
+    return toasts.show("A lot needs at least three corners.")
+  }
+
+  document.select(none)
+  document.change(plan => match piece {
+    :corner(i) => _ = plan.corners.remove(i)
+    :gate(i) => _ = plan.gates.remove(i)
+    :obstacle(i) => _ = plan.obstacles.remove(i)
+    :aisle(i) => _ = plan.aisles.remove(i)
+    :stall(id) => plan.aisles[id.aisle].rows[Int(id.side)].marks[id.slot] = Mark { kind: :left_out }
+  })
+}

@@ -1,0 +1,45 @@
+// Turns the board's pointer events into presses, drags, taps and pans.
+import extra/gestures
+import ../editing/snapping { Aim }
+import ../rules/lengths { foot }
+import ../rules/plan { spot_near }
+import ./camera
+import ./document
+import ./tools
+
+// How near, in pixels, a pointer has to come to what it means.
+const mouse_reach = 9.0
+const finger_reach = 14.0
+
+var pointers = gestures.Pointers.new()
+var is_panning = false
+
+fn aim_of(event: PointerEvent) -> Aim {
+  pixels = if event.touch { finger_reach } else { mouse_reach }
+  Aim {
+    place: spot_near(camera.place_under(event)).vec(),
+    reach: pixels * camera.feet_per_pixel * F64(foot),
+  }
+}
+
+// A second finger turns a drag into a pinch, and the other mouse buttons always pan.
+pub fn press(event: PointerEvent) {
+  @pointers.press(event)
+  document.let_go()
+  @is_panning = @pointers.count() > 1 or event.button != 0 or not tools.press(aim_of(event))
+}
+
+pub fn move(event: PointerEvent) {
+  motion = @pointers.move(event) else return
+  if @is_panning { camera.follow(motion) } else { tools.drag(aim_of(event)) }
+}
+
+pub fn lift(event: PointerEvent) {
+  @pointers.lift(event)
+  document.drop()
+}
+
+pub fn cancel(event: PointerEvent) {
+  @pointers.cancel(event)
+  document.let_go()
+}
