@@ -5,6 +5,7 @@ import widgets/toasts
 import widgets/tooltips
 import ./state/commands
 import ./state/document
+import ./state/tools
 import ./views/board { Board }
 import ./views/controls { IconButton }
 import ./views/summary { Checks, Losses, Totals }
@@ -34,7 +35,7 @@ view Page() {
         <IconButton
           label="Undo"
           icon={icons.undo_2}
-          disabled={not document.can_undo}
+          disabled={not document.can_undo and tools.traced.is_empty()}
           on.click={commands.run(:undo)}
         />
         <IconButton

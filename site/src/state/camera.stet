@@ -8,8 +8,8 @@ import ./document
 const least_scale = 0.1
 const most_scale = 40.0
 
-// The room that's left round a plan when it's fitted, in pixels.
-const margin = 44.0
+// The room that's left round a plan when it's fitted, for the controls that float over the board.
+const margin = 70.0
 
 pub var width = 800.0
 pub var height = 600.0
@@ -45,8 +45,8 @@ pub fn resize(new_width: F64, new_height: F64) {
 
 pub fn fit() {
   bounds = document.plan.bounds()
-  across = (@width - 2.0 * margin) / in_feet(bounds.high.x - bounds.low.x)
-  down = (@height - 3.0 * margin) / in_feet(bounds.high.y - bounds.low.y)
+  across = (@width - min(2.5 * margin, @width / 5.0)) / in_feet(bounds.high.x - bounds.low.x)
+  down = (@height - 2.0 * margin) / in_feet(bounds.high.y - bounds.low.y)
   scale = min(across, down).clamp(least_scale, most_scale)
   middle = (bounds.low.vec() + bounds.high.vec()) * (scale / F64(2 * foot))
   @placement = Placement { x: @width / 2.0 - middle.x, y: @height / 2.0 - middle.y, scale }

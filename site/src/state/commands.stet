@@ -7,14 +7,30 @@ import ../rules/plan { Mark }
 import ../rules/vectors { Vec }
 import ./camera
 import ./document
-import ./tools
+import ./tools { Tool }
 
-pub type Action = undo | redo | delete | escape | fit | zoom_in | zoom_out | nudge(x: Int, y: Int)
+pub type Action =
+  | use(Tool)
+  | undo
+  | redo
+  | delete
+  | escape
+  | fit
+  | zoom_in
+  | zoom_out
+  | nudge(x: Int, y: Int)
 
-pub const all: List<Command<Action>> = [
+const tool_commands = Tool.all.map(tool => Command {
+  id: Action.use(tool),
+  label: "{tool.label} tool",
+  keys: tool.shortcut,
+})
+
+pub const all: List<Command<Action>> = tool_commands + [
   Command { id: :undo, label: "Undo", keys: "mod+z" },
   Command { id: :redo, label: "Redo", keys: "mod+shift+z" },
   Command { id: :delete, label: "Delete what's selected", keys: "delete" },
+  Command { id: :delete, label: "Delete, on a Mac", keys: "backspace" },
   Command { id: :escape, label: "Cancel", keys: "escape" },
   Command { id: :fit, label: "Show the whole lot", keys: "0" },
   Command { id: :zoom_in, label: "Zoom in", keys: "plus" },
@@ -27,6 +43,8 @@ pub const all: List<Command<Action>> = [
 
 pub fn run(action: Action) {
   match action {
+    :undo | :delete if not tools.traced.is_empty() => tools.untrace_corner()
+    :use(tool) => tools.choose(tool)
     :undo => document.go_back()
     :redo => document.go_forward()
     :delete => delete_selection()

@@ -30,13 +30,15 @@ pub fn press(event: PointerEvent) {
 }
 
 pub fn move(event: PointerEvent) {
+  tools.hover(aim_of(event))
   motion = @pointers.move(event) else return
   if @is_panning { camera.follow(motion) } else { tools.drag(aim_of(event)) }
 }
 
 pub fn lift(event: PointerEvent) {
-  @pointers.lift(event)
+  is_tap = @pointers.lift(event) and event.button == 0
   document.drop()
+  if is_tap { tools.tap(aim_of(event)) }
 }
 
 pub fn cancel(event: PointerEvent) {

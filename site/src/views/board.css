@@ -13,6 +13,8 @@
   outline: none;
 }
 
+#board.drawing { cursor: crosshair; }
+
 .grid { fill: none; stroke: light-dark(#3c503028, #ffffff1a); stroke-width: 0.4; }
 
 .zoom { inset: auto 0.6rem 0.6rem auto; }

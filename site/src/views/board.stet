@@ -10,7 +10,9 @@ import ./controls { IconButton }
 import ./drawing { Fixtures, Paintwork, Pavement }
 import ../rules/lengths
 import ../rules/plan
-import ./overlays { LostStalls, Selection, Snags }
+import ./overlays { LostStalls, Selection, Snags, Tracing }
+import ./toolbox { Toolbox }
+import ../state/tools
 
 pub view Board() {
   task follow_size {
@@ -25,10 +27,12 @@ pub view Board() {
     role="img"
     aria-label="The lot"
     tabindex="-1"
+    class.drawing={tools.tool != :select}
     on.pointerdown={pointer.press(event)}
     on.pointermove={pointer.move(event)}
     on.pointerup={pointer.lift(event)}
     on.pointercancel={pointer.cancel(event)}
+    on.pointerleave={tools.hover(none)}
     on.contextmenu={event.prevent_default()}
     on.wheel.prevent={camera.follow(gestures.wheel(event, always_zooms: true))}
   >
@@ -39,7 +43,9 @@ pub view Board() {
     <Paintwork survey={document.survey} markings={document.markings}/>
     <Fixtures plan={document.plan} rows={document.rows} feet_per_pixel={camera.feet_per_pixel}/>
     <Selection/>
+    <Tracing/>
   </svg>
+  <Toolbox/>
   <div class="floating zoom">
     <IconButton label="Zoom out" icon={icons.minus} on.click={commands.run(:zoom_out)}/>
     <IconButton label="Zoom in" icon={icons.plus} on.click={commands.run(:zoom_in)}/>

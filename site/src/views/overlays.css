@@ -7,6 +7,7 @@
 .snag[data-passage="blocked"] { stroke: var(--obstructed); opacity: 0.9; }
 
 .selected, .measured { fill: none; stroke: var(--marker); stroke-width: 2.5px; vector-effect: non-scaling-stroke; }
-.measured { stroke-width: 2px; stroke-dasharray: 6 5; }
+.measured { stroke: #e09b00; stroke-width: 2px; stroke-dasharray: 6 5; }
 .length { --tag: var(--marker); --tag-text: #1c1a12; }
-.handle { fill: var(--marker); stroke: #1c1a12; stroke-width: 2; cursor: move; }
+.handle, .traced { fill: var(--marker); stroke: #1c1a12; stroke-width: 2; }
+.handle { cursor: move; }

@@ -67,6 +67,17 @@ view Highlight(piece: Piece) {
   }
 }
 
+pub view Tracing() {
+  live corners = tools.traced + if tools.next_corner is some(next) { [next] } else { [] }
+
+  for i, corner in @corners key i {
+    if i > 0 and @corners[i - 1] != corner {
+      <Measured ruler={Ruler(@corners[i - 1].vec(), corner.vec())}/>
+    }
+    <circle class="traced" r="5" transform={paths.pinned(corner.vec(), camera.feet_per_pixel)}/>
+  }
+}
+
 // A line with its length on it. That's off center, to leave room for a handle in the middle.
 view Measured(ruler: Ruler) {
   <path class="measured" d={paths.line([ruler.start, ruler.at(ruler.length)])}/>

@@ -1,0 +1,47 @@
+// The tool buttons, and a line that says how to use the chosen one.
+import icons { Icon }
+import ../state/tools { Tool }
+
+table icon_of(tool: Tool) -> icons.Drawing {
+  :select   => icons.mouse_pointer_2
+  :edge     => icons.pentagon
+  :gate     => icons.log_in
+  :pole     => icons.lightbulb
+  :drain    => icons.droplets
+  :island   => icons.trees
+  :building => icons.store
+  :aisle    => icons.arrow_big_right_dash
+}
+
+table hint_for(tool: Tool) -> Str {
+  :select   => "Click anything to change it. Drag an aisle to move it, or a stall to slide its row."
+  :edge     => "Click each corner of the lot in turn, and then the first one again."
+  :gate     => "Click the edge where cars come in or go out."
+  :pole     => "Click where a light pole stands."
+  :drain    => "Click where a drain lies."
+  :island   => "Drag from corner to corner of an island."
+  :building => "Drag from corner to corner of a building."
+  :aisle    => "Drag the way that cars will drive, from a gate or another aisle."
+}
+
+pub view Toolbox() {
+  <div class="floating tools" role="group" aria-label="Tools">
+    for tool in Tool.all {
+      <button
+        class="plain"
+        aria-pressed={tools.tool == tool}
+        aria-keyshortcuts={tool.shortcut}
+        on.click={tools.choose(tool)}
+      >
+        <Icon name={icon_of(tool)}/>
+        {tool.label}
+      </button>
+    }
+  </div>
+  <p class="floating hint">
+    <span role="status">{hint_for(tools.tool)}</span>
+    if tools.traced.size >= 3 {
+      <button class="small primary" on.click={tools.finish_tracing()}>"Close the edge"</button>
+    }
+  </p>
+}

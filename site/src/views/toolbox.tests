@@ -1,0 +1,64 @@
+import test_tabs { css }
+import ../driver { checks, drag, losses, open_plan, path_of, point, stall_count, tap }
+import ../rules/plan { Plan }
+import ../rules/sketch { drive_through }
+
+with test_tabs
+
+test "a lot is traced from nothing, and filled by dragging out an aisle" {
+  tab = open_plan(Plan {})
+  tab.click("Edge")
+  for (x, y) in [(0.0, 0.0), (90.0, 1.0), (89.0, 60.0), (0.0, 60.0), (1.0, 0.0)] { tap(tab, x, y) }
+  expect path_of(tab, ".asphalt") == "M0 0L90 0L90 60L0 60Z"
+  tap(tab, 2.0, 30.0)
+  tap(tab, 93.0, 30.0)
+  tab.click("Aisle")
+  drag(tab, (1.0, 31.0), (89.0, 29.0))
+  expect stall_count(tab) == "20"
+  tab.click("Pole")
+  tap(tab, 9.0, 9.0)
+  tab.press("d")
+  tap(tab, 40.0, 50.0)
+  tab.click("Island")
+  drag(tab, (63.0, 0.0), (90.0, 18.0))
+  expect (stall_count(tab), losses(tab)) == ("14", ["On an obstacle 6"])
+}
+
+test "while tracing, each side shows its length, Undo takes back a corner, and Escape gives up" {
+  tab = open_plan(drive_through())
+  tab.click("Edge")
+  for (x, y) in [(10.0, 10.0), (10.0, 10.0), (40.0, 10.0), (70.0, 20.0)] { tap(tab, x, y) }
+  tab.click("Undo")
+  point(tab, 10.0, 50.0)
+  expect tab.texts(css(".length")) == ["30'", "50'"]
+  tab.press("escape")
+  expect path_of(tab, ".asphalt") == "M0 0L90 0L90 60L0 60Z"
+  expect tab.count(css(".traced")) == 0 and tab.is_disabled("Undo")
+}
+
+test "a new edge replaces the old one, even while one of its corners is selected" {
+  tab = open_plan(drive_through())
+  tap(tab, 0.0, 60.0)
+  tab.click("Edge")
+  for (x, y) in [(0.0, 0.0), (90.0, 0.0), (90.0, 60.0)] { tap(tab, x, y) }
+  tab.click("Close the edge")
+  expect path_of(tab, ".asphalt") == "M0 0L90 0L90 60Z"
+}
+
+test "a gate needs an edge to go on" {
+  tab = open_plan(Plan {})
+  tab.click("Gate")
+  tap(tab, 50.0, 50.0)
+  expect tab.is_visible("Trace the lot's edge first.") and tab.is_disabled("Undo")
+}
+
+test "a double click adds one pole or gate, and no aisle" {
+  tab = open_plan(drive_through())
+  for tool in ["Pole", "Gate", "Aisle"] {
+    tab.click(tool)
+    tap(tab, 40.0, 57.0)
+    tap(tab, 40.0, 57.0)
+  }
+
+  expect [".obstacle", ".gate", ".aisle"].map(it => tab.count(css(it))) == [1, 3, 1]
+}
