@@ -25,3 +25,8 @@
   background: var(--background);
   box-shadow: 0 1px 5px #0003;
 }
+
+/* A few short fields, side by side. */
+.fields { display: grid; grid-auto-flow: column; grid-auto-columns: minmax(0, 1fr); gap: 0.5rem; align-items: end; }
+.fields label { font-size: 0.8rem; }
+.fields input { width: 100%; min-width: 0; }

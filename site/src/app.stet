@@ -8,6 +8,7 @@ import ./state/document
 import ./state/tools
 import ./views/board { Board }
 import ./views/controls { IconButton }
+import ./views/inspector { Inspector }
 import ./views/summary { Checks, Losses, Totals }
 
 const side_by_side = [
@@ -78,6 +79,7 @@ fn is_window_narrow() -> Bool { Window.size().0 <= 760 }
 view Details() {
   <aside class="details">
     <Totals/>
+    <Inspector/>
     <Checks/>
     <Losses/>
   </aside>

@@ -35,3 +35,8 @@ pub fn drag(tab: BrowserTab, from: (F64, F64), to: (F64, F64)) {
   point(tab, to.0, to.1)
   tab.pointer_up()
 }
+
+pub fn enter(tab: BrowserTab, field: Str, text: Str) {
+  tab.type(field, text)
+  tab.press("enter")
+}

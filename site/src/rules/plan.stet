@@ -69,6 +69,10 @@ pub data Row { is_on: Bool = true, shift: u16 = 0, marks: Map<Int, Mark> = Map()
 
 pub fn Row.mark(self, slot: Int) -> Mark { @marks.get(slot) else Mark {} }
 
+pub fn Row.set_mark(edit self, slot: Int, mark: Mark) {
+  if mark.kind == :standard { _ = @marks.swap_remove(slot) } else { @marks[slot] = mark }
+}
+
 // These are as seen from an aisle's `from`, whichever way its traffic goes.
 pub table Side | sign: F64 | letter: Str {
   left         | -1.0      | "A"

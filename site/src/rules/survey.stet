@@ -112,7 +112,10 @@ fn Site.survey(self, packed: [Stall]) -> Survey {
   var stalls = List<Judged>(), counted = List<Stall>()
   for stall in packed {
     var verdict = @verdict_alone(stall)
-    if verdict == :counted and not counted.all(rival => keep_apart(rival, stall)) {
+
+    // The arrows aren't blamed for a stall that would be lost anyway.
+    has_free_ground = verdict is :counted | :no_way_in | :no_way_out
+    if has_free_ground and not counted.all(rival => keep_apart(rival, stall)) {
       verdict = :overlapping
     }
 

@@ -72,11 +72,11 @@ fn delete_selection() {
   }
 
   document.select(none)
-  document.change(plan => match piece {
-    :corner(i) => _ = plan.corners.remove(i)
-    :gate(i) => _ = plan.gates.remove(i)
-    :obstacle(i) => _ = plan.obstacles.remove(i)
-    :aisle(i) => _ = plan.aisles.remove(i)
-    :stall(id) => plan.aisles[id.aisle].rows[Int(id.side)].marks[id.slot] = Mark { kind: :left_out }
-  })
+  match piece {
+    :corner(i) => document.change(plan => _ = plan.corners.remove(i))
+    :gate(i) => document.change(plan => _ = plan.gates.remove(i))
+    :obstacle(i) => document.change(plan => _ = plan.obstacles.remove(i))
+    :aisle(i) => document.change(plan => _ = plan.aisles.remove(i))
+    :stall(id) => document.mark_stall(id, Mark { kind: :left_out })
+  }
 }

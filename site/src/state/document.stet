@@ -6,7 +6,8 @@ import ../editing/snapping { Aim }
 import ../rules/example
 import ../rules/findings { Piece, check }
 import ../rules/paint { Estimate, Markings }
-import ../rules/plan { Plan }
+import ../rules/packing { StallId }
+import ../rules/plan { Mark, Plan }
 import ../rules/survey { Survey }
 import ../rules/tape
 
@@ -57,6 +58,10 @@ pub fn change(make_change: fn(edit Plan)) {
   var changed = copy @saved
   make_change(edit changed)
   save(changed)
+}
+
+pub fn mark_stall(id: StallId, mark: Mark) {
+  change(plan => plan.aisles[id.aisle].rows[Int(id.side)].set_mark(id.slot, mark))
 }
 
 pub fn grab(grip: Grip, aim: Aim) { @held = Drag { grip, from: aim.place, to: aim } }

@@ -2,6 +2,7 @@
 import widgets/toasts
 import ../editing/picking { Handle }
 import ../editing/snapping { Aim }
+import ../rules/findings { Piece }
 import ../rules/lengths { foot }
 import ../rules/plan { Extent, Gate, Obstacle, ObstacleKind, Spot }
 import ./document
@@ -34,6 +35,11 @@ pub live handles: List<Handle> = match document.selection {
 pub fn choose(chosen: Tool) {
   document.let_go()
   if chosen != @tool { (@tool, @traced) = (chosen, []) }
+}
+
+pub fn inspect(piece: Piece) {
+  choose(:select)
+  document.select(piece)
 }
 
 pub fn hover(aim: Aim?) { @hovered = aim }

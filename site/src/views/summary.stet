@@ -5,6 +5,7 @@ import ../rules/findings { Finding }
 import ../rules/lengths { whole_feet }
 import ../rules/survey { Verdict }
 import ../state/document
+import ../state/tools
 
 pub view Totals() {
   live count = document.survey.counted.size
@@ -49,6 +50,11 @@ view FindingCard(finding: Finding) {
   <p class="finding">
     <Icon name={icons.triangle_alert}/>
     <strong>{finding.title}</strong>
+    if finding.piece is some(piece) {
+      <button class="small" aria-label="Select: {finding.title}" on.click={tools.inspect(piece)}>
+        "Select"
+      </button>
+    }
     <span>{finding.advice}</span>
   </p>
 }

@@ -1,0 +1,95 @@
+import test_tabs { css, open_tab, role }
+import ../driver { checks, enter, losses, open_plan, path_of, stall_count, tap }
+import ../rules/plan { Plan }
+import ../rules/sketch { drive_through, obstacle }
+
+with test_tabs
+
+test "making the example's trap two-way wins the stalls that its warning promised" {
+  tab = open_tab("/")
+  expect stall_count(tab) == "106" and tab.has_text(css("#checks"), "That costs 12 stalls.")
+  tab.click("Select: Aisle 6 is a trap")
+  tab.click("Two-way")
+  expect (stall_count(tab), checks(tab)) == ("118", ["Ready to paint"])
+}
+
+test "reversing an aisle turns its arrows, and leaves no way in" {
+  tab = open_plan(drive_through())
+  tap(tab, 45.0, 25.0)
+  tab.click("Reverse")
+  tab.click("One-way")
+  expect losses(tab) == ["No way in 20"]
+  expect tab.count(css(`.arrow[transform$="180)"]`)) == 2
+}
+
+test "an aisle's angle and rows decide its width and its stalls" {
+  tab = open_plan(drive_through())
+  tap(tab, 45.0, 25.0)
+
+  // Seven mouths of 12.7 feet fit, but the heads of the last two lean past the end of the lot.
+  tab.click("45°")
+  expect (stall_count(tab), losses(tab)) == ("10", ["Not wholly inside the lot 4"])
+  tab.click("Row 1A")
+  expect tab.texts(css(".row-tag")) == ["1B · 5"]
+  tab.click("Row 1B")
+  expect path_of(tab, ".aisle") == "M0 23L90 23L90 37L0 37Z"
+}
+
+test "a van stall counts only where its side space is clear, which may be on either side" {
+  tab = open_plan(Plan { ..drive_through(), obstacles: [obstacle(:drain, 32, 9)] })
+  tap(tab, 22.0, 5.0)
+  tab.click("Van")
+  expect checks(tab)[0] == "Stall 1A-3 has no side space"
+  expect tab.texts(css("#accessible-count dd")) == ["0 1 required"]
+  tab.click("Standard")
+  tap(tab, 4.0, 50.0)
+  tab.click("Van")
+  expect path_of(tab, ".stall[data-kind=van]") == "M5 42L5 60L16 60L16 42Z"
+  tab.click("Driver side")
+  expect path_of(tab, ".stall[data-kind=van]") == "M0 42L0 60L11 60L11 42Z"
+  expect tab.texts(css("#accessible-count dd")) == ["1 1 required"]
+  expect checks(tab) == ["Ready to paint"]
+}
+
+test "a stall that's left out can be put back" {
+  tab = open_plan(drive_through())
+  tap(tab, 22.0, 5.0)
+  tab.press("backspace")
+  expect losses(tab) == ["Left out by you 1"]
+  tap(tab, 22.0, 5.0)
+  tab.click("Standard")
+  expect stall_count(tab) == "20"
+}
+
+test "a lot whose exit is made an entrance, or deleted, has no way out" {
+  tab = open_plan(drive_through())
+  tap(tab, 90.0, 35.0)
+  tab.click(role(:button, each("Entrance", "Delete")))
+  expect (checks(tab), losses(tab)) == (["There's no exit"], ["No way out 20"])
+}
+
+test "an obstacle can be widened and turned, and a size that makes no sense is refused" {
+  tab = open_plan(Plan { ..drive_through(), obstacles: [obstacle(:island, 13, 9)] })
+  tap(tab, 13.0, 9.0)
+  enter(tab, "Width", "12 ft")
+  expect (stall_count(tab), tab.value("Width")) == ("17", "12'")
+  enter(tab, "Width", "0")
+  expect tab.is_visible(`Width has to be from 6" to 4000'.`) and tab.value("Width") == "12'"
+  enter(tab, "Turn (°)", "90")
+  enter(tab, "Turn (°)", "720")
+  expect stall_count(tab) == "19"
+}
+
+test "a size that's half typed goes to its own obstacle when another is clicked" {
+  tab = open_plan(Plan {
+    ..drive_through(),
+    obstacles: [obstacle(:pole, 13, 9), obstacle(:pole, 40, 50)],
+  })
+
+  tap(tab, 13.0, 9.0)
+  tab.type("Width", "4")
+  tap(tab, 40.0, 50.0)
+  expect tab.value("Width") == "2'"
+  tap(tab, 13.0, 9.0)
+  expect tab.value("Width") == "4'"
+}
