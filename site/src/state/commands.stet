@@ -8,6 +8,7 @@ import ../rules/vectors { Vec }
 import ./camera
 import ./document
 import ./tools { Tool }
+import ../editing/fitting
 
 pub type Action =
   | use(Tool)
@@ -54,6 +55,15 @@ pub fn run(action: Action) {
     :zoom_out => camera.zoom(1.0 / 1.5)
     :nudge(x, y) => nudge(Vec { x: F64(x * foot), y: F64(y * foot) })
   }
+}
+
+pub fn fit_rows(aisle: Size) {
+  before = document.survey.counted.size
+  document.save(fitting.best_fit(document.saved, aisle))
+  gain = document.survey.counted.size - before
+  toasts.show(
+    if gain > 0 { "That gained {gain.with_noun("stall")}." } else { "No better fit was found." }
+  )
 }
 
 // A nudge is a short drag that snaps to nothing.

@@ -122,6 +122,13 @@ view AisleSettings(index: Size) {
         "Row {tape.row_name(index, side)}"
       </label>
     }
+    <button
+      class="end"
+      data-tip="Slide the rows to where the most stalls fit"
+      on.click={commands.fit_rows(index)}
+    >
+      <Icon name={icons.wand_sparkles}/>"Best fit"
+    </button>
   </div>
 }
 

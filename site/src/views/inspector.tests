@@ -93,3 +93,14 @@ test "a size that's half typed goes to its own obstacle when another is clicked"
   tap(tab, 13.0, 9.0)
   expect tab.value("Width") == "4'"
 }
+
+test "Best fit says what it gained" {
+  var plan = drive_through()
+  plan.aisles[0].rows[1].shift = 48
+  tab = open_plan(plan)
+  tap(tab, 45.0, 25.0)
+  tab.click("Best fit")
+  expect stall_count(tab) == "20" and tab.is_visible("That gained 1 stall.")
+  tab.click("Best fit")
+  expect tab.is_visible("No better fit was found.")
+}
