@@ -11,6 +11,7 @@ import ./drawing { Fixtures, Paintwork, Pavement }
 import ../rules/lengths
 import ../rules/plan
 import ./overlays { LostStalls, Selection, Snags, Tracing }
+import ./test_drive { TestDrive }
 import ./toolbox { Toolbox }
 import ../state/tools
 
@@ -42,6 +43,7 @@ pub view Board() {
     <LostStalls/>
     <Paintwork survey={document.survey} markings={document.markings}/>
     <Fixtures plan={document.plan} rows={document.rows} feet_per_pixel={camera.feet_per_pixel}/>
+    <TestDrive/>
     <Selection/>
     <Tracing/>
   </svg>

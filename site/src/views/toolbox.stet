@@ -14,7 +14,7 @@ table icon_of(tool: Tool) -> icons.Drawing {
 }
 
 table hint_for(tool: Tool) -> Str {
-  :select   => "Click anything to change it. Drag an aisle to move it, or a stall to slide its row."
+  :select   => "Drag an aisle to move it, or a row to slide it. Click a stall for a test drive."
   :edge     => "Click each corner of the lot in turn, and then the first one again."
   :gate     => "Click the edge where cars come in or go out."
   :pole     => "Click where a light pole stands."
