@@ -21,14 +21,18 @@
 
 h1 { margin: 0; font-size: 1.05rem; }
 
+.tabs { margin: 0 auto; border: 0; box-shadow: none; }
+.page { padding: 0; }
 .actions { display: flex; margin-inline-start: auto; }
-
-.board-frame { position: relative; height: 100%; overflow: hidden; background: light-dark(#dfe8d2, #1a231c); }
-
-.details { display: grid; grid-template-columns: minmax(0, 1fr); gap: 1.2rem; padding: 1rem; }
-.details :global(section) { display: grid; grid-template-columns: minmax(0, 1fr); gap: 0.55rem; }
-.details :global(h2) { margin: 0; font-size: 0.95rem; }
 
 @media screen {
   .app { display: grid; grid-template: auto minmax(0, 1fr) / minmax(0, 1fr); height: 100dvh; }
+  .page { height: 100%; overflow: auto; }
+}
+
+@media (max-width: 760px) {
+  h1 { display: none; }
+  .top-bar { padding-bottom: 0; }
+  .lot-name { flex: 1 1 0; }
+  .tabs { order: 1; flex-basis: 100%; justify-content: space-around; }
 }

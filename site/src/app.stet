@@ -1,25 +1,23 @@
 import icons
-import extra/panes { Pane, Panes }
 import widgets/shortcuts
+import widgets/tabs
 import widgets/toasts
 import widgets/tooltips
 import ./state/commands
 import ./state/document
 import ./state/tools
-import ./views/board { Board }
 import ./views/controls { IconButton }
+import ./views/dimension_table { DimensionTable }
 import ./views/inspector { Inspector }
-import ./views/summary { Checks, Losses, Totals }
+import ./views/summary { Checks, Losses }
+import ./views/workspace { Workspace }
 
-const side_by_side = [
-  Pane { label: "Board", least: 320 },
-  Pane { label: "Details", size: 372, least: 350, most: 640 },
-]
+table Tab    | label: Str {
+  layout     | "Layout"
+  dimensions | "Dimensions"
+}
 
-const stacked = [
-  Pane { label: "Board", least: 200 },
-  Pane { label: "Details", size: 250, least: 90 },
-]
+var chosen_tab = Tab.layout
 
 view Page() {
   var listener = shortcuts.Listener()
@@ -28,59 +26,49 @@ view Page() {
     class="app"
     on.keydown={if @listener.press(event, commands.all) is some(id) { commands.run(id) }}
   >
-    <header class="top-bar">
-      <span class="logo" aria-hidden="true">"P"</span>
-      <h1>"Striping plan"</h1>
-      <span class="lot-name">{document.plan.name}</span>
-      <div class="actions">
-        <IconButton
-          label="Undo"
-          icon={icons.undo_2}
-          disabled={not document.can_undo and tools.traced.is_empty()}
-          on.click={commands.run(:undo)}
-        />
-        <IconButton
-          label="Redo"
-          icon={icons.redo_2}
-          disabled={not document.can_redo}
-          on.click={commands.run(:redo)}
-        />
-      </div>
-    </header>
-    <main><Workspace/></main>
+    <TopBar/>
+    <main>
+      <tabs.Panel id="pages" class="page">
+        <Workspace>
+          if @chosen_tab == :dimensions { <DimensionTable/> } else { <Inspector/> }
+          <Checks/>
+          <Losses/>
+        </Workspace>
+      </tabs.Panel>
+    </main>
     <toasts.ToastList/>
     <tooltips.Tooltips/>
   </div>
 }
 
-view Workspace() {
-  var is_narrow = is_window_narrow()
-
-  task follow_window {
-    loop {
-      await Window.wait_for(["resize"])
-      @is_narrow = is_window_narrow()
-    }
-  }
-
-  <Panes
-    key={@is_narrow}
-    panes={if @is_narrow { stacked } else { side_by_side }}
-    is_stacked={@is_narrow}
-  >
-    view pane(index) {
-      if index == 0 { <div class="board-frame"><Board/></div> } else { <Details/> }
-    }
-  </Panes>
-}
-
-fn is_window_narrow() -> Bool { Window.size().0 <= 760 }
-
-view Details() {
-  <aside class="details">
-    <Totals/>
-    <Inspector/>
-    <Checks/>
-    <Losses/>
-  </aside>
+view TopBar() {
+  <header class="top-bar">
+    <span class="logo" aria-hidden="true">"P"</span>
+    <h1>"Striping plan"</h1>
+    <span class="lot-name">{document.plan.name}</span>
+    <tabs.Tabs
+      id="pages"
+      class="tabs"
+      aria-label="Pages"
+      items={Tab.all}
+      selected={@chosen_tab}
+      on.select={@chosen_tab = value}
+    >
+      view label(item) { {item.label} }
+    </tabs.Tabs>
+    <div class="actions">
+      <IconButton
+        label="Undo"
+        icon={icons.undo_2}
+        disabled={not document.can_undo and tools.traced.is_empty()}
+        on.click={commands.run(:undo)}
+      />
+      <IconButton
+        label="Redo"
+        icon={icons.redo_2}
+        disabled={not document.can_redo}
+        on.click={commands.run(:redo)}
+      />
+    </div>
+  </header>
 }

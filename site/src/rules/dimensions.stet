@@ -41,7 +41,10 @@ pub Dimensions is Json
 
 pub fn Dimensions.at(self, angle: Angle) -> Sizes { @by_angle[Int(angle)] }
 
-pub type LineWidth = Int where 2 * inch <= it <= 12 * inch
+pub const thinnest_line = 2 * inch
+pub const thickest_line = 12 * inch
+
+pub type LineWidth = Int where thinnest_line <= it <= thickest_line
 pub type Coverage = Int where 10 <= it <= 1000, "Enter from 10 to 1,000 square feet."
 pub type Coats = Int where 1 <= it <= 4, "Enter from 1 to 4 coats."
 

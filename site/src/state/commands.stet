@@ -36,6 +36,10 @@ pub const all: List<Command<Action>> = tool_commands + [
   Command { id: :fit, label: "Show the whole lot", keys: "0" },
   Command { id: :zoom_in, label: "Zoom in", keys: "plus" },
   Command { id: :zoom_out, label: "Zoom out", keys: "-" },
+]
+
+// Only the board hears these, since tabs, menus and the divider need the arrows too.
+pub const nudges: List<Command<Action>> = [
   Command { id: :nudge(-1, 0), label: "Move a foot left", keys: "left" },
   Command { id: :nudge(1, 0), label: "Move a foot right", keys: "right" },
   Command { id: :nudge(0, -1), label: "Move a foot up", keys: "up" },

@@ -2,6 +2,7 @@
 import icons
 import page
 import extra/gestures
+import widgets/shortcuts
 import ../state/camera
 import ../state/document
 import ../state/commands
@@ -16,6 +17,8 @@ import ./toolbox { Toolbox }
 import ../state/tools
 
 pub view Board() {
+  var listener = shortcuts.Listener()
+
   task follow_size {
     await page.watch_rect("#board", found => {
       if found is some(box) { camera.resize(box.width, box.height) }
@@ -29,6 +32,7 @@ pub view Board() {
     aria-label="The lot"
     tabindex="-1"
     class.drawing={tools.tool != :select}
+    on.keydown={if @listener.press(event, commands.nudges) is some(id) { commands.run(id) }}
     on.pointerdown={pointer.press(event)}
     on.pointermove={pointer.move(event)}
     on.pointerup={pointer.lift(event)}
