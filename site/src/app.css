@@ -36,3 +36,7 @@ h1 { margin: 0; font-size: 1.05rem; }
   .lot-name { flex: 1 1 0; }
   .tabs { order: 1; flex-basis: 100%; justify-content: space-around; }
 }
+
+@media print {
+  .top-bar { display: none; }
+}

@@ -7,6 +7,7 @@ import ./state/commands
 import ./state/document
 import ./state/tools
 import ./views/controls { IconButton }
+import ./views/crew_sheet { CrewSheet }
 import ./views/dimension_table { DimensionTable }
 import ./views/inspector { Inspector }
 import ./views/summary { Checks, Losses }
@@ -15,30 +16,33 @@ import ./views/workspace { Workspace }
 table Tab    | label: Str {
   layout     | "Layout"
   dimensions | "Dimensions"
+  crew_sheet | "Crew sheet"
 }
 
 var chosen_tab = Tab.layout
 
 view Page() {
   var listener = shortcuts.Listener()
+  live keys = commands.all.filter(it => @chosen_tab != :crew_sheet or it.id is :undo | :redo)
 
-  <div
-    class="app"
-    on.keydown={if @listener.press(event, commands.all) is some(id) { commands.run(id) }}
-  >
+  <div class="app" on.keydown={if @listener.press(event, @keys) is some(id) { commands.run(id) }}>
     <TopBar/>
-    <main>
-      <tabs.Panel id="pages" class="page">
-        <Workspace>
-          if @chosen_tab == :dimensions { <DimensionTable/> } else { <Inspector/> }
-          <Checks/>
-          <Losses/>
-        </Workspace>
-      </tabs.Panel>
-    </main>
+    <main><tabs.Panel id="pages" class="page"><ChosenTab/></tabs.Panel></main>
     <toasts.ToastList/>
     <tooltips.Tooltips/>
   </div>
+}
+
+view ChosenTab() {
+  if @chosen_tab == :crew_sheet {
+    <CrewSheet/>
+  } else {
+    <Workspace>
+      if @chosen_tab == :dimensions { <DimensionTable/> } else { <Inspector/> }
+      <Checks/>
+      <Losses/>
+    </Workspace>
+  }
 }
 
 view TopBar() {

@@ -7,7 +7,7 @@ import ./stripes
 import ./survey { Survey }
 import ./vectors { Ruler, Vec }
 
-const hatch_spacing = 3 * foot
+pub const hatch_spacing = 3 * foot
 const arrow_spacing = 60 * foot
 
 // These are the areas of the usual stencils, in square feet. A symbol is a white figure on blue.

@@ -1,0 +1,128 @@
+// The sheet that's printed for the crew: a drawing, what to bring, and where each line goes.
+import fields
+import icons { Icon }
+import extra/data_table { column }
+import ../rules/lengths { in_feet, show, whole_feet }
+import ../rules/paint
+import ../rules/tape { RowSheet }
+import ../state/document
+import ./drawing { Fixtures, Paintwork, Pavement }
+import ./paths
+
+pub view CrewSheet() {
+  live survey = document.survey
+
+  <article class="crew-sheet light">
+    <header>
+      <hgroup>
+        <h2>{document.plan.name}</h2>
+        <p id="tally">
+          "{@survey.counted.size.with_noun("stall")}, including {@survey.accessible_count()} accessible "
+          "({@survey.van_count()} van)"
+        </p>
+      </hgroup>
+      <button class="primary" on.click={Window.print()}><Icon name={icons.printer}/>"Print"</button>
+    </header>
+    if not document.findings.is_empty() {
+      <p class="alert danger">
+        "Not ready to paint: {document.findings.map(it => it.title).join(". ")}."
+      </p>
+    }
+    if document.rows.is_empty() {
+      <p class="empty">"No stalls count yet, so there's nothing to measure."</p>
+    } else {
+      <Drawing/>
+      <Quantities/>
+      <h3>"Tape measurements"</h3>
+      <p>
+        "For each row, chalk the front line from Zero (the red dot) to End, and then the back line. "
+        "Begin the back tape square across from Zero. Mark both tapes, and join each pair of marks. "
+        "Paint the back line too, except at a gap, and close the front of any hatching."
+      </p>
+      for row in document.rows { <RowMeasurements row={row}/> }
+    }
+  </article>
+}
+
+// Its tags are sized for a lot that's drawn about 560 pixels across, or 450 high.
+view Drawing() {
+  live bounds = document.plan.bounds()
+  live width = in_feet(@bounds.high.x - @bounds.low.x)
+  live height = in_feet(@bounds.high.y - @bounds.low.y)
+  live feet_per_pixel = max(@width / 560.0, @height / 450.0)
+  live side = 75.0 * @feet_per_pixel
+  live top = 35.0 * @feet_per_pixel
+  live corner = "{in_feet(@bounds.low.x) - @side} {in_feet(@bounds.low.y) - @top}"
+
+  <svg
+    class="drawing"
+    viewBox="{@corner} {@width + 2.0 * @side} {@height + 2.0 * @top}"
+    role="img"
+    aria-label="The striping plan"
+  >
+    <Pavement plan={document.plan}/>
+    <Paintwork survey={document.survey} markings={document.markings}/>
+    <Fixtures plan={document.plan} rows={document.rows} feet_per_pixel={@feet_per_pixel}/>
+    for row in document.rows {
+      <circle class="zero" r="3.5" transform={paths.pinned(row.zero_at, @feet_per_pixel)}/>
+    }
+  </svg>
+}
+
+data Quantity { item: Text, amount: Text, basis: Text }
+pub Quantity is fields.Fields
+
+fn Quantity.new(item: Str, amount: Str, basis: Str) -> Quantity { Quantity { item, amount, basis } }
+
+view Quantities() {
+  live estimate = document.estimate
+  live settings = document.plan.paint
+  live rate = "{@settings.coats.with_noun("coat")} at {@settings.coverage} sq ft per gallon"
+  live rows = [
+    Quantity("White paint", "{@estimate.white} gal", @rate),
+    Quantity("Blue paint", "{@estimate.blue} gal", "{paint.symbol_area} sq ft behind each symbol"),
+    Quantity(
+      "Lines",
+      whole_feet(@estimate.line_length),
+      "{show(@settings.line_width)} wide, with shared lines counted once",
+    ),
+    Quantity(
+      "Hatching",
+      whole_feet(@estimate.hatch_length),
+      "Bars about {show(paint.hatch_spacing)} apart",
+    ),
+    Quantity("Arrows", "{@estimate.arrows}", "{paint.arrow_area} sq ft each"),
+    Quantity("Accessible symbols", "{@estimate.symbols}", "{paint.figure_area} sq ft each"),
+  ]
+  live columns = [
+    column("item", "Item", sortable: false),
+    column("amount", "Amount", sortable: false, numeric: true),
+    column("basis", "Basis", sortable: false, cell_class: "wrap"),
+  ]
+  live table = data_table.table(@rows, row => row.item, @columns)
+
+  <section>
+    <h3>"Quantities"</h3>
+    <data_table.Table table={@table} label="Quantities" cards={false}/>
+  </section>
+}
+
+view RowMeasurements(row: RowSheet) {
+  <section class="measurements" id="row-{row.name}">
+    <h4>"Row {row.name} " <small>"{row.stalls.with_noun("stall")} at {row.degrees}°"</small></h4>
+    <dl>
+      <dt>"Zero"</dt><dd>{row.zero.directions()}</dd>
+      <dt>"End"</dt><dd>{row.end.directions()}</dd>
+      <dt>"Back line"</dt><dd>"{tape.sideways(row.depth)}, as you face End from Zero."</dd>
+    </dl>
+    <ol class="tape">
+      for i, reading in row.readings key i {
+        <li data-next={reading.next}>
+          <b>{show(reading.front)}</b>
+          if reading.back != reading.front { <span>" back {show(reading.back)}"</span> }
+          <small>" {reading.next.label}"</small>
+        </li>
+      }
+    </ol>
+  </section>
+}

@@ -1,0 +1,64 @@
+import test_tabs { css }
+import ../driver { open_plan, stall_count, tap }
+import ../rules/plan { Mark, Plan }
+import ../rules/sketch { drive_through, obstacle }
+
+with test_tabs
+
+test "the sheet has the quantities and the tape for a row with a van stall and a gap" {
+  var plan = Plan { ..drive_through(), obstacles: [obstacle(:drain, 29, 50)] }
+  plan.aisles[0].rows[1].marks[0] = Mark { kind: :van }
+  tab = open_plan(plan)
+  expect tab.texts(css("#paint-total dd")) == ["2.5 gal 570 ft of lines"]
+  tab.click("Crew sheet")
+  expect tab.texts(css("#tally")) == ["18 stalls, including 1 accessible (1 van)"]
+  expect (tab.count(css(".alert")), tab.count(css(".stall")), tab.count(css(".lost"))) == (0, 18, 0)
+
+  // The lines are 22 × 18 + 90 + 79 + 5 feet, and the white is (570 + 35) / 3 + 24 square feet.
+  expect tab.texts(css("tbody td:nth-child(2)"))
+    == ["2.3 gal", "0.2 gal", "570 ft", "35 ft", "2", "1"]
+  expect tab.texts(css("h4")) == ["Row 1A 10 stalls at 90°", "Row 1B 8 stalls at 90°"]
+  expect tab.texts(css("#row-1B dd")) == [
+    "From corner D, go 18' toward A.",
+    "From corner C, go 18' toward B, then 2' square to the left.",
+    "18' square to the right, as you face End from Zero.",
+  ]
+  expect tab.texts(css("#row-1B li")) == [
+    "0' Hatching", "5' Van", "16' Stall", "25' Gap", "34' Stall", "43' Stall", "52' Stall",
+    "61' Stall", "70' Stall", "79' Stall", "88' End",
+  ]
+  expect tab.count(css(`.zero[transform^="translate(0 42)"]`)) == 1
+}
+
+test "an angled row has a reading for each end of a line, and a plan that isn't ready says so" {
+  tab = open_plan(drive_through(angle: :forty_five))
+  tab.click("Crew sheet")
+  expect tab.texts(css("#row-1A li"))[..2] == ["0' back 19' Stall", `12' 8¾" back 31' 8¾" Stall`]
+  expect tab.texts(css(".alert"))
+    == ["Not ready to paint: Too few accessible stalls. Too few van stalls."]
+}
+
+test "an empty plan has an empty sheet" {
+  tab = open_plan(Plan {})
+  tab.click("Crew sheet")
+  expect tab.is_visible("No stalls count yet, so there's nothing to measure.")
+}
+
+test "Delete does nothing while the selection is out of sight" {
+  tab = open_plan(drive_through())
+  tap(tab, 45.0, 25.0)
+  tab.click("Crew sheet")
+  tab.press("delete")
+  tab.click("Layout")
+  expect stall_count(tab) == "20"
+}
+
+test "a printout has the sheet and none of the controls" {
+  tab = open_plan(drive_through())
+  tab.click("Crew sheet")
+  expect tab.is_visible("Print") and tab.is_visible("Layout")
+  tab.set_printing(true)
+  expect tab.is_visible("Tape measurements")
+    and not tab.is_visible("Print")
+    and not tab.is_visible("Layout")
+}
