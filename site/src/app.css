@@ -21,6 +21,8 @@
 
 h1 { margin: 0; font-size: 1.05rem; }
 
+.lot-name { width: 13rem; min-width: 0; text-overflow: ellipsis; }
+.lot-name:not(:hover, :focus) { border-color: transparent; background: none; box-shadow: none; }
 .tabs { margin: 0 auto; border: 0; box-shadow: none; }
 .page { padding: 0; }
 .actions { display: flex; margin-inline-start: auto; }

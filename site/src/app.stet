@@ -1,4 +1,5 @@
 import icons
+import widgets/dialog
 import widgets/shortcuts
 import widgets/tabs
 import widgets/toasts
@@ -10,6 +11,7 @@ import ./views/controls { IconButton }
 import ./views/crew_sheet { CrewSheet }
 import ./views/dimension_table { DimensionTable }
 import ./views/inspector { Inspector }
+import ./views/plan_menu { NameField, PlanButtons }
 import ./views/summary { Checks, Losses }
 import ./views/workspace { Workspace }
 
@@ -28,6 +30,7 @@ view Page() {
   <div class="app" on.keydown={if @listener.press(event, @keys) is some(id) { commands.run(id) }}>
     <TopBar/>
     <main><tabs.Panel id="pages" class="page"><ChosenTab/></tabs.Panel></main>
+    <dialog.ConfirmDialog/>
     <toasts.ToastList/>
     <tooltips.Tooltips/>
   </div>
@@ -49,7 +52,7 @@ view TopBar() {
   <header class="top-bar">
     <span class="logo" aria-hidden="true">"P"</span>
     <h1>"Striping plan"</h1>
-    <span class="lot-name">{document.plan.name}</span>
+    <NameField class="lot-name"/>
     <tabs.Tabs
       id="pages"
       class="tabs"
@@ -73,6 +76,7 @@ view TopBar() {
         disabled={not document.can_redo}
         on.click={commands.run(:redo)}
       />
+      <PlanButtons/>
     </div>
   </header>
 }

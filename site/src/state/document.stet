@@ -1,6 +1,7 @@
 // The plan that's open, its history, and all that's worked out from it.
 import storage
 import extra/undo { History }
+import widgets/toasts
 import ../editing/dragging { Drag, Grip }
 import ../editing/snapping { Aim }
 import ../rules/example
@@ -43,6 +44,16 @@ pub live markings = Markings(@plan, @survey)
 pub live estimate = Estimate(@markings, @plan.paint)
 pub live rows = tape.row_sheets(@plan, @survey)
 pub live findings = check(@plan, @survey)
+
+task report_damage {
+  run while @store.is_unreadable
+
+  toasts.show(
+    "Your saved plan couldn't be read, so this is the example.",
+    kind: :error,
+    duration: 0s,
+  )
+}
 
 pub fn select(piece: Piece?) { @chosen = piece }
 
