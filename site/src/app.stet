@@ -13,6 +13,7 @@ import ./views/dimension_table { DimensionTable }
 import ./views/inspector { Inspector }
 import ./views/plan_menu { NameField, PlanButtons }
 import ./views/summary { Checks, Losses }
+import ./views/tracing_photo { PhotoSettings }
 import ./views/workspace { Workspace }
 
 table Tab    | label: Str {
@@ -44,6 +45,7 @@ view ChosenTab() {
       if @chosen_tab == :dimensions { <DimensionTable/> } else { <Inspector/> }
       <Checks/>
       <Losses/>
+      <PhotoSettings/>
     </Workspace>
   }
 }

@@ -37,6 +37,8 @@ pub fn follow(motion: Motion) {
 
 pub fn zoom(scale: F64) { follow(Motion { x: @width / 2.0, y: @height / 2.0, scale }) }
 
+pub fn zoom_about_origin(scale: F64) { follow(Motion { x: @placement.x, y: @placement.y, scale }) }
+
 pub fn resize(new_width: F64, new_height: F64) {
   if (new_width, new_height) == (@width, @height) { return }
   (@width, @height) = (new_width, new_height)

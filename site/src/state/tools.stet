@@ -5,7 +5,10 @@ import ../editing/snapping { Aim }
 import ../rules/findings { Piece }
 import ../rules/lengths { foot }
 import ../rules/plan { Extent, Gate, Obstacle, ObstacleKind, Spot }
+import ../rules/vectors { Ruler }
+import ./camera
 import ./document
+import ./photo
 
 pub table Tool | label: Str | shortcut: Str {
   select       | "Select"   | "v"
@@ -16,6 +19,7 @@ pub table Tool | label: Str | shortcut: Str {
   island       | "Island"   | "i"
   building     | "Building" | "b"
   aisle        | "Aisle"    | "a"
+  tape         | "Tape"     | "t"
 }
 
 pub var tool = Tool.select
@@ -24,6 +28,13 @@ pub var tool = Tool.select
 pub var traced: List<Spot> = []
 
 var hovered: Aim? = none
+var stretched: Ruler? = none
+
+pub live measured: Ruler? = if @stretched is some(tape) and tape.length >= 1.0 {
+  tape
+} else {
+  none
+}
 
 pub live next_corner: Spot? = if @tool == :edge { @hovered?.in_line_with(@traced) } else { none }
 
@@ -34,7 +45,7 @@ pub live handles: List<Handle> = match document.selection {
 
 pub fn choose(chosen: Tool) {
   document.let_go()
-  if chosen != @tool { (@tool, @traced) = (chosen, []) }
+  if chosen != @tool { (@tool, @traced, @stretched) = (chosen, [], none) }
 }
 
 pub fn inspect(piece: Piece) {
@@ -51,10 +62,11 @@ pub fn press(aim: Aim) -> Bool {
     :aisle => document.grab(:new_aisle, aim)
     :island => document.grab(:new_block(:island), aim)
     :building => document.grab(:new_block(:building), aim)
+    :tape => @stretched = Ruler(aim.place, aim.place)
     else => {}
   }
 
-  document.is_holding
+  document.is_holding or @tool == :tape
 }
 
 fn grab_piece(aim: Aim) {
@@ -66,7 +78,23 @@ fn grab_piece(aim: Aim) {
   }
 }
 
-pub fn drag(aim: Aim) { document.drag_to(aim) }
+pub fn drag(aim: Aim) {
+  if @stretched is some(tape) {
+    @stretched = Ruler(tape.start, aim.place)
+  } else {
+    document.drag_to(aim)
+  }
+}
+
+// The view shrinks by as much as the photo grows, so that the photo stays where it is on the
+// screen.
+pub fn set_true_length(length: Int) {
+  tape = @measured else return
+  factor = F64(length) / tape.length
+  photo.enlarge(factor)
+  camera.zoom_about_origin(1.0 / factor)
+  @stretched = Ruler { ..tape, start: tape.start * factor, length: F64(length) }
+}
 
 pub fn tap(aim: Aim) {
   match @tool {

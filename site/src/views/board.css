@@ -13,6 +13,7 @@
   outline: none;
 }
 
+#board.over-photo { --asphalt: #14181c55; --stall: #14181c44; }
 #board.drawing { cursor: crosshair; }
 
 .grid { fill: none; stroke: light-dark(#3c503028, #ffffff1a); stroke-width: 0.4; }

@@ -14,6 +14,8 @@ import ../rules/plan
 import ./overlays { LostStalls, Selection, Snags, Tracing }
 import ./test_drive { TestDrive }
 import ./toolbox { Toolbox }
+import ./tracing_photo { Photo }
+import ../state/photo
 import ../state/tools
 
 pub view Board() {
@@ -25,8 +27,10 @@ pub view Board() {
     })
   }
 
+  <Photo/>
   <svg
     id="board"
+    class.over-photo={photo.file is not none}
     viewBox={camera.view_box}
     role="img"
     aria-label="The lot"

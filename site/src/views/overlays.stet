@@ -70,6 +70,7 @@ view Highlight(piece: Piece) {
 pub view Tracing() {
   live corners = tools.traced + if tools.next_corner is some(next) { [next] } else { [] }
 
+  if tools.measured is some(tape) { <Measured ruler={tape}/> }
   for i, corner in @corners key i {
     if i > 0 and @corners[i - 1] != corner {
       <Measured ruler={Ruler(@corners[i - 1].vec(), corner.vec())}/>

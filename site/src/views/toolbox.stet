@@ -11,6 +11,7 @@ table icon_of(tool: Tool) -> icons.Drawing {
   :island   => icons.trees
   :building => icons.store
   :aisle    => icons.arrow_big_right_dash
+  :tape     => icons.ruler
 }
 
 table hint_for(tool: Tool) -> Str {
@@ -22,6 +23,7 @@ table hint_for(tool: Tool) -> Str {
   :island   => "Drag from corner to corner of an island."
   :building => "Drag from corner to corner of a building."
   :aisle    => "Drag the way that cars will drive, from a gate or another aisle."
+  :tape     => "Drag between two places to measure the distance."
 }
 
 pub view Toolbox() {

@@ -1,0 +1,42 @@
+import codec
+import test_tabs { BrowserTab, becomes_true, css }
+import ../driver { drag, enter, open_plan }
+import ../rules/sketch { drive_through }
+
+with test_tabs
+
+const one_pixel = "R0lGODlhAQABAIAAAP///wAAACwAAAAAAQABAAACAkQBADs="
+
+fn choose(tab: BrowserTab, contents: [u8]) {
+  tab.add_file("lot.gif", "image/gif", contents)
+  tab.type(css("#photo input[type=file]"), "lot.gif")
+}
+
+// The aisle is 90 feet long.
+fn photo_feet(tab: BrowserTab) -> F64 {
+  (tab.bounding_box(css("img")).width / tab.bounding_box(css(".aisle")).width * 90.0).round()
+}
+
+test "a photo is scaled by a true length, and lasts until it's removed" {
+  tab = open_plan(drive_through())
+  choose(tab, codec.from_base64(one_pixel) else panic("it's base64"))
+  expect photo_feet(tab) == 300.0
+  drag(tab, (10.0, 10.0), (40.0, 50.0))
+  expect tab.texts(css(".length")) == ["50'"]
+  enter(tab, "True length", "20")
+  expect (photo_feet(tab), tab.texts(css(".length"))) == (120.0, ["20'"])
+  tab.reload()
+  expect becomes_true(2s, () => photo_feet(tab) == 120.0)
+  tab.click("Remove the photo")
+  expect tab.count(css("img")) == 0 and tab.stored_file("photo") is none
+}
+
+test "a file that isn't a picture is turned away" {
+  tab = open_plan(drive_through())
+  choose(tab, "not a picture")
+  expect becomes_true(
+    2s,
+    () => tab.is_visible("That file isn't a picture that this browser can show."),
+  )
+  expect tab.is_visible("Choose a photo")
+}
