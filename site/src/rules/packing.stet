@@ -18,8 +18,16 @@ pub data Bay { start: Int, end: Int, shape: Quad, core: Quad }
 
 pub data StallId { aisle: Size, side: Side, slot: Size }
 
-// `approach` is the aisle's pavement between the stall's mouth and the center line.
-pub data Stall { id: StallId, mark: Mark, bay: Bay, side_space: Bay?, approach: Quad }
+// `approach` is the aisle's pavement from the stall's mouth to the center line, and `backing_room`
+// goes on to the aisle's far side.
+pub data Stall {
+  id: StallId,
+  mark: Mark,
+  bay: Bay,
+  side_space: Bay?,
+  approach: Quad,
+  backing_room: Quad,
+}
 
 // The band that a row fills. `front` and `back` are across the aisle's ruler, and a line's back end
 // is `lead` further along than its front end.
@@ -63,8 +71,8 @@ fn Band.bay(self, start: F64, end: F64) -> Bay {
   }
 }
 
-fn Band.approach(self, start: F64, end: F64) -> Quad {
-  Band { ruler: @ruler, front: 0.0, back: @front, lead: 0.0 }.patch(start, end, core_margin)
+fn Band.in_front(self, start: F64, end: F64, as_far_as: F64) -> Quad {
+  Band { ruler: @ruler, front: as_far_as, back: @front, lead: 0.0 }.patch(start, end, core_margin)
 }
 
 // How much of the aisle's length a stall takes up.
@@ -111,7 +119,8 @@ pub fn pack_row(plan: Plan, index: Size, side: Side) -> List<Stall> {
       } else {
         none
       },
-      approach: band.approach(start, end),
+      approach: band.in_front(start, end, 0.0),
+      backing_room: band.in_front(start, end, -band.front),
     })
 
     cursor = if is_after { end + space } else { end }

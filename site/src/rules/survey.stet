@@ -135,7 +135,7 @@ fn Site.verdict_alone(self, stall: Stall) -> Verdict {
     if @fault_of(space) is not none { return :no_side_space }
   }
 
-  if not stall.approach.lies_inside(@ground.outline) { return :blocked }
+  if not stall.backing_room.lies_inside(@ground.outline) { return :blocked }
   if not @ground.solids.all(solid => stall.approach.misses(solid)) { return :blocked }
   match @traffic.passage(leg_in_front(stall, @traffic.roads) else return :no_way_in) {
     :flowing => :counted

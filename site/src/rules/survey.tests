@@ -72,3 +72,9 @@ test "turning a lot doesn't change which stalls count" (angle: Angle, flow: Flow
   plan.corners = [at(-1, -3), at(91, -3), at(91, 63), at(-1, 63)]
   expect losses(turned(plan, degrees)) == losses(plan)
 }
+
+test "a stall has no room to back out if its aisle hangs over the edge" {
+  plan = Plan { ..drive_through(), corners: lot(90, 41).corners }
+  expect losses(plan)[0] == "1A1 blocked" and Survey(plan).counted.is_empty()
+  expect Survey(Plan { ..plan, corners: lot(90, 42).corners }).counted.size == 10
+}
