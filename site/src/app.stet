@@ -6,6 +6,7 @@ import widgets/toasts
 import widgets/tooltips
 import ./state/commands
 import ./state/document
+import ./state/navigation { Tab }
 import ./state/tools
 import ./views/controls { IconButton }
 import ./views/crew_sheet { CrewSheet }
@@ -16,17 +17,9 @@ import ./views/summary { Checks, Losses }
 import ./views/tracing_photo { PhotoSettings }
 import ./views/workspace { Workspace }
 
-table Tab    | label: Str {
-  layout     | "Layout"
-  dimensions | "Dimensions"
-  crew_sheet | "Crew sheet"
-}
-
-var chosen_tab = Tab.layout
-
 view Page() {
   var listener = shortcuts.Listener()
-  live keys = commands.all.filter(it => @chosen_tab != :crew_sheet or it.id is :undo | :redo)
+  live keys = commands.all.filter(it => navigation.tab != :crew_sheet or it.id is :undo | :redo)
 
   <div class="app" on.keydown={if @listener.press(event, @keys) is some(id) { commands.run(id) }}>
     <TopBar/>
@@ -38,11 +31,11 @@ view Page() {
 }
 
 view ChosenTab() {
-  if @chosen_tab == :crew_sheet {
+  if navigation.tab == :crew_sheet {
     <CrewSheet/>
   } else {
     <Workspace>
-      if @chosen_tab == :dimensions { <DimensionTable/> } else { <Inspector/> }
+      if navigation.tab == :dimensions { <DimensionTable/> } else { <Inspector/> }
       <Checks/>
       <Losses/>
       <PhotoSettings/>
@@ -60,8 +53,8 @@ view TopBar() {
       class="tabs"
       aria-label="Pages"
       items={Tab.all}
-      selected={@chosen_tab}
-      on.select={@chosen_tab = value}
+      selected={navigation.tab}
+      on.select={navigation.show(value)}
     >
       view label(item) { {item.label} }
     </tabs.Tabs>

@@ -7,11 +7,17 @@ import ../rules/example
 import ../rules/plan { Plan }
 import ./camera
 import ./document
+import ./navigation
 import ./tools
 
 // The wrapper tells a plan from other JSON, which would otherwise read as an empty one.
 data PlanFile { striping_plan: Plan }
 PlanFile is json.Json { is_saved = true }
+
+// Her dimension table and her paint carry over to the next lot.
+pub fn start_new_lot() {
+  start(Plan { dimensions: document.saved.dimensions, paint: document.saved.paint })
+}
 
 pub action start(plan: Plan) {
   skip if running
@@ -53,5 +59,6 @@ fn replace_plan(plan: Plan) {
   document.save(plan)
   tools.choose(:select)
   if plan.corners.is_empty() { tools.choose(:edge) }
+  navigation.show(:layout)
   camera.fit()
 }

@@ -4,7 +4,6 @@ import uploads
 import widgets/dialog
 import widgets/shortcuts
 import ../rules/example
-import ../rules/plan { Plan }
 import ../state/commands
 import ../state/document
 import ../state/plan_files
@@ -34,7 +33,7 @@ pub view PlanButtons() {
   </uploads.FileButton>
   <IconButton label="Download this plan" icon={icons.download} on.click={plan_files.download()}/>
   <IconButton label="Help" icon={icons.circle_question_mark} on.click={@shows_help = true}/>
-  <button class="primary" on.click={plan_files.start(Plan {})}>"New lot"</button>
+  <button class="primary" on.click={plan_files.start_new_lot()}>"New lot"</button>
   if @shows_help { <Help on.close={@shows_help = false}/> }
 }
 

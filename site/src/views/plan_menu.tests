@@ -59,3 +59,15 @@ test "a saved plan that can't be read is reported" {
   tab.visit("/")
   expect tab.is_visible("Your saved plan couldn't be read, so this is the example.")
 }
+
+test "a new lot opens on the board, and keeps the dimension table" {
+  tab = open_plan(drive_through())
+  tab.click("Dimensions")
+  enter(tab, "90° stall width", "8.5")
+  tab.click("Crew sheet")
+  tab.click("New lot")
+  tab.click("Replace")
+  expect checks(tab) == ["The lot has no edge yet"]
+  tab.click("Dimensions")
+  expect tab.value("90° stall width") == `8' 6"`
+}
