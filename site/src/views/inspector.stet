@@ -3,8 +3,11 @@ import icons { Icon }
 import ../rules/dimensions { Angle }
 import ../rules/findings
 import ../rules/packing { StallId }
-import ../rules/plan { Door, Flow, GateKind, Mark, Side, StallKind, least_extent, most_extent }
+import ../rules/plan {
+  Door, Flow, GateKind, Mark, Side, StallKind, least_extent, most_extent, spot_near,
+}
 import ../rules/tape
+import ../rules/vectors { Ruler }
 import ../state/commands
 import ../state/document { change }
 import ./controls { Choices, IconButton, LengthField }
@@ -14,10 +17,7 @@ pub view Inspector() {
 
   <section id="inspector" key={piece}>
     match piece {
-      :corner(i) => {
-        <Title text="Corner {tape.corner_name(i)}"/>
-        <p class="muted">"Drag a yellow dot to add a corner beside it."</p>
-      }
+      :corner(i) => <CornerSettings index={i}/>
       :gate(i) => <GateSettings index={i}/>
       :obstacle(i) => <ObstacleSettings index={i}/>
       :aisle(i) => <AisleSettings index={i}/>
@@ -31,6 +31,30 @@ view Title(text: Str) {
     <h2>{text}</h2>
     <IconButton label="Delete" icon={icons.trash_2} on.click={commands.run(:delete)}/>
   </header>
+}
+
+view CornerSettings(index: Size) {
+  live corners = document.plan.corners
+
+  fn set_distance(neighbor: Size, length: Int) {
+    moved = spot_near(Ruler(@corners[neighbor].vec(), @corners[index].vec()).at(F64(length)))
+    change(plan => plan.corners[index] = moved)
+  }
+
+  <Title text="Corner {tape.corner_name(index)}"/>
+  <div class="fields">
+    for step in [-1, 1] {
+      neighbor = (index + step).floor_mod(@corners.size)
+      <LengthField
+        label="Distance from {tape.corner_name(neighbor)}"
+        length={@corners[index].distance_to(@corners[neighbor])}
+        least={least_extent}
+        most={most_extent}
+        on.enter={set_distance(neighbor, value)}
+      />
+    }
+  </div>
+  <p class="muted">"Drag a yellow dot to add a corner beside this one."</p>
 }
 
 view GateSettings(index: Size) {

@@ -104,3 +104,10 @@ test "Best fit says what it gained" {
   tab.click("Best fit")
   expect tab.is_visible("No better fit was found.")
 }
+
+test "a corner can be placed by a length that was taped on site" {
+  tab = open_plan(drive_through())
+  tap(tab, 90.0, 0.0)
+  enter(tab, "Distance from A", `100' 6"`)
+  expect path_of(tab, ".asphalt") == "M0 0L100.5 0L90 60L0 60Z"
+}
