@@ -25,6 +25,7 @@ h1 { margin: 0; font-size: 1.05rem; }
 .lot-name:not(:hover, :focus) { border-color: transparent; background: none; box-shadow: none; }
 .tabs { margin: 0 auto; border: 0; box-shadow: none; }
 .page { padding: 0; }
+.actions :global(.primary) { margin-inline-start: 0.4rem; }
 .actions { display: flex; margin-inline-start: auto; }
 
 @media screen {
@@ -33,8 +34,8 @@ h1 { margin: 0; font-size: 1.05rem; }
 }
 
 @media (max-width: 760px) {
-  h1 { display: none; }
-  .top-bar { padding-bottom: 0; }
+  h1, .logo { display: none; }
+  .top-bar { padding: 0.45rem 0.5rem 0; column-gap: 0; }
   .lot-name { flex: 1 1 0; }
   .tabs { order: 1; flex-basis: 100%; justify-content: space-around; }
 }

@@ -36,3 +36,27 @@ test "an empty plan has nothing to count, and says where to begin" {
   tab = open_plan(Plan {})
   expect (stall_count(tab), checks(tab)) == ("0", ["The lot has no edge yet"])
 }
+
+test "each tab fits a phone" {
+  tab = open_tab("/")
+  tab.resize(390, 800)
+  tab.click(each("Layout", "Dimensions", "Crew sheet"))
+  expect not tab.overflows_horizontally(css("html, .page, .details"))
+}
+
+test "work goes on when the browser has no room to save it" {
+  tab = open_tab("/")
+  tab.set_storage_full(true)
+  tab.click("Select: Aisle 6 is a trap")
+  tab.click("Two-way")
+  expect stall_count(tab) == "118"
+  tab.click("Undo")
+  expect stall_count(tab) == "106"
+}
+
+test "random use doesn't break the page" {
+  set_time_limit(120s)
+  tab = open_tab("/")
+  tab.click("Select: Aisle 6 is a trap")
+  tab.run_random_steps(120)
+}

@@ -33,7 +33,7 @@ pub fn market() -> Plan {
       obstacle(:island, at(200, 110), 8, 32),
       obstacle(:pole, at(78, 110), 2, 2),
       obstacle(:pole, at(141, 110), 2, 2),
-      obstacle(:drain, at(114, 216), 3, 3),
+      obstacle(:drain, at(166, 216), 3, 3),
     ],
     aisles: [
       Aisle { from: at(10, 222), to: at(10, 80), rows: [no_row, no_row] },

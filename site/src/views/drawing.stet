@@ -11,6 +11,9 @@ import ./paths
 const wheelchair =
   "M10 2.5a1 1 0 1 0 .1 0M10 7V14H16L19 20M10 10H15M6.6 11.2A5.4 5.4 0 1 0 14.4 17.6"
 
+// Past this many feet to a pixel, a tag shrinks with its row so as not to hide it.
+const largest_row_tag = 0.6
+
 pub view Pavement(plan: Plan) {
   <path class="asphalt" d={paths.ring(plan.corners)}/>
   <g class="aisles">
@@ -50,7 +53,7 @@ pub view Fixtures(plan: Plan, rows: List<RowSheet>, feet_per_pixel: F64) {
       class="row-tag"
       text="{row.name} · {row.stalls}"
       at={row.label_at}
-      feet_per_pixel={feet_per_pixel}
+      feet_per_pixel={min(feet_per_pixel, largest_row_tag)}
     />
   }
   for i, corner in plan.corners key i {

@@ -178,7 +178,7 @@ view StallSettings(id: StallId) {
     }
   </Choices>
   if @mark.kind.is_accessible {
-    <p class="muted">"Its side space, which a neighbor can share, is on the"</p>
+    <p class="muted">"Its side space can be shared with a neighbor."</p>
     <Choices label="Side space">
       for door in Door.all {
         <button
