@@ -9,7 +9,8 @@ const same_line_gap = inch
 // The part of a line from `start` up to `end`, measured along it.
 data Span { start: Coordinate, end: Coordinate }
 
-data Stripe { line: Segment, length: Coordinate, bounds: Bounds }
+type Stripe { line: Segment, length: Coordinate, bounds: Bounds }
+  claim @bounds.has(@line.from) and @bounds.has(@line.to)
 
 fn Stripe.new(line: Segment) -> Stripe {
   Stripe { line, length: rounded(line.ruler().length), bounds: Bounds.around([line.from, line.to]) }
@@ -31,11 +32,11 @@ fn Stripe.added_length(self, earlier: [Stripe]) -> Int {
 
 // The part of this stripe that the other one lies along. One that only crosses it covers none.
 fn Stripe.covered_by(self, other: Stripe) -> Span? {
+  if @bounds.is_clear_of(other.bounds, gap: same_line_gap + 1) { return none }
   if other.line == @line or other.line == @line.reversed() {
     return Span { start: 0, end: @length }
   }
 
-  if @bounds.is_clear_of(other.bounds, gap: same_line_gap + 1) { return none }
   (ruler, beside) = (@line.ruler(), other.line.ruler())
   if ruler.forward.dot(beside.forward).abs() < 0.99 { return none }
   (first, last) = (ruler.along(other.line.from.vec()), ruler.along(other.line.to.vec()))

@@ -1,7 +1,7 @@
 import test_tabs { css, open_tab }
 import ../driver { checks, drag, hold, open_plan, path_of, point, stall_count, tap }
-import ../rules/plan { Plan }
-import ../rules/sketch { drive_through, obstacle }
+import ../rules/plan { Aisle, Plan }
+import ../rules/sketch { at, drive_through, gate, lot, obstacle }
 
 with test_tabs
 
@@ -95,4 +95,19 @@ test "after a zoom and a pan, a click still finds its stall, and the view can be
   expect tab.attribute(css("#board"), "viewBox") != fitted
   tab.click("Show the whole lot")
   expect tab.attribute(css("#board"), "viewBox") == fitted
+}
+
+test "a lot of a thousand stalls can be dragged about" {
+  var plan = lot(450, 600)
+  for y in 30..600 by 60 {
+    plan.gates.push(gate(0, y, :both))
+    plan.aisles.push(Aisle { from: at(0, y), to: at(450, y), flow: :two_way })
+  }
+
+  tab = open_plan(plan)
+  expect tab.texts(css("#paint-total small")) == ["23,310 ft of lines"]  // 1,020 × 18 + 11 × 450
+  hold(tab, 200.0, 30.0)
+  for step in 1..=20 { point(tab, 200.0, 30.0 - F64(step)) }
+  tab.press("escape")
+  expect stall_count(tab) == "1,000"
 }
