@@ -1,7 +1,11 @@
+import ../rules/shapes
+import ../rules/tape
+import ../rules/trip
 import ../rules/packing { StallId }
 import ../rules/plan { Mark }
 import ../rules/sketch { at, drive_through, gate, lot, turned }
 import ../rules/survey { Survey }
+import ./picking
 
 fn drag(grip: Grip, from: Spot, to: Spot) -> Drag {
   Drag { grip, from: from.vec(), to: Aim { place: to.vec(), reach: F64(3 * foot) } }
@@ -52,4 +56,50 @@ test "an island can be drawn from any corner, and stretched from its last" {
   expect drawn.obstacles[0].shape().corners == [at(10, 14), at(30, 14), at(30, 20), at(10, 20)]
   stretched = dragged(drawn, :obstacle_corner(0), at(30, 20), at(41, 25))
   expect stretched.obstacles[0].shape().corners == [at(10, 14), at(41, 14), at(41, 25), at(10, 25)]
+}
+
+type Feet = Int where -20 <= it <= 110
+
+data Gesture { grip: Grip, from: (Feet, Feet), to: (Feet, Feet) }
+
+// A drag that makes something can start anywhere, and any other takes what's under the pointer.
+fn Gesture.applied_to(self, plan: Plan) -> Plan? {
+  (from, to) = (at(@from.0, @from.1), at(@to.0, @to.1))
+  if @grip is :new_aisle | :new_block(_) { return drag(@grip, from, to).applied_to(plan) }
+  piece = try picking.piece_at(plan, Survey(plan), Aim { place: from.vec(), reach: F64(3 * foot) })
+  handle = picking.handles(plan, piece).first()
+  grip: Grip = if @grip is not :whole(_) and handle is some(it) { it.grip } else { :whole(piece) }
+  drag(grip, from, to).applied_to(plan)
+}
+
+// Points all over a stall, a foot or two apart.
+fn samples(stall: packing.Stall) -> List<vectors.Point> {
+  [a, b, _, d] = stall.bay.shape.corners
+  shares = List.filled_by(10, i => (F64(i) + 0.5) / 10.0)
+  shares.flat_map(
+    up => shares.map(
+      over => (a.vec() + (b.vec() - a.vec()) * up + (d.vec() - a.vec()) * over).point()
+    )
+  )
+}
+
+test "after any drags, a stall that counts is on free ground, and has a trip and a place on a tape" (
+  gestures: [Gesture; 6],
+) {
+  var plan = drive_through()
+  for gesture in gestures {
+    plan = gesture.applied_to(plan) else continue
+    survey = Survey(plan)
+    taken =
+      plan.obstacles.map(it => it.shape()) + plan.aisles.map(it => it.pavement(plan.dimensions))
+    outline = plan.outline()
+    for stall in survey.counted {
+      expect samples(stall)
+        .all(it => shapes.encloses(outline, it) and not taken.any(shape => shape.has(it)))
+      expect trip.trip_to(stall, plan, survey.traffic) is some(found)
+        and not found.way_out.is_empty()
+    }
+
+    expect tape.row_sheets(plan, survey).sum(row => row.stalls) == survey.counted.size
+  }
 }
