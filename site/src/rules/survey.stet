@@ -38,10 +38,17 @@ pub type Survey {
 
 pub fn Survey.new(plan: Plan) -> Survey {
   claim every stall in result.counted { is_on_free_ground(stall.bay.shape, plan) }
-  claim every stall in result.counted { connects(stall, result.traffic.roads) }
+  claim every stall in result.counted { connects(stall, Roads(plan)) }
   claim every stall in result.counted {
     if stall.mark.kind.is_accessible {
       stall.side_space is some(space) and is_on_free_ground(space.shape, plan)
+    }
+  }
+
+  // A parked car never stands in an aisle.
+  claim every stall in result.counted {
+    every aisle in plan.aisles {
+      can_be_fenced_apart(stall.bay.core.corners, aisle.pavement(plan.dimensions).corners)
     }
   }
 
