@@ -9,6 +9,8 @@ import ../state/document
 import ../state/plan_files
 import ./controls { IconButton }
 
+const every_shortcut = commands.all + commands.nudges
+
 pub view NameField(...input) {
   <input
     ...
@@ -56,7 +58,7 @@ view Help(on.close) {
     </p>
     <details>
       <summary>"Keyboard shortcuts"</summary>
-      <shortcuts.Sheet commands={commands.all + commands.nudges}/>
+      <shortcuts.Sheet commands={every_shortcut}/>
     </details>
     <footer>
       <button on.click={open_example()}>"Open the example"</button>
