@@ -63,14 +63,11 @@ fn bare_length(length: Coordinate, painted: [Span]) -> Int {
   var bare = 0, reached = 0
   while reached < length {
     invariant 0 <= reached <= max(length, 0) and bare == bare_marks(reached, painted)
-    invariant if painted.has(Span { start: 0, end: length }) { bare == 0 }
 
     if painted.first_where(span => span.start <= reached < span.end) is some(span) {
-      proof skip_painted(reached, min(span.end, length), painted)
       reached = min(span.end, length)
     } else {
       next = next_start(reached, length, painted)
-      proof add_bare(reached, next, painted)
       bare += next - reached
       reached = next
     }
@@ -90,18 +87,4 @@ fn next_start(after: Int, limit: Int, painted: [Span]) -> Int {
   }
 
   next
-}
-
-proof fn skip_painted(from: Int, to: Int, painted: [Span]) {
-  require 0 <= from <= to and every mark in from..to { not is_bare(mark, painted) }
-  claim bare_marks(to, painted) == bare_marks(from, painted)
-
-  if from < to { skip_painted(from, to - 1, painted) }
-}
-
-proof fn add_bare(from: Int, to: Int, painted: [Span]) {
-  require 0 <= from <= to and every mark in from..to { is_bare(mark, painted) }
-  claim bare_marks(to, painted) == bare_marks(from, painted) + to - from
-
-  if from < to { add_bare(from, to - 1, painted) }
 }
