@@ -26,3 +26,12 @@ test "a van stall isn't given up for two standard ones" {
   expect Survey(plan).van_count() == 1
   expect best_fit(plan, 0) == plan
 }
+
+test "a van stall isn't traded for an accessible car stall" {
+  var plan = pole_on_a_line()
+  plan.obstacles = [obstacle(:drain, 0, 9), obstacle(:pole, 31, 9), obstacle(:drain, 93, 9)]
+  plan.aisles[0].rows[0].marks[0] = Mark { kind: :accessible }
+  plan.aisles[0].rows[0].marks[8] = Mark { kind: :van }
+  expect (Survey(plan).accessible_count(), Survey(plan).van_count()) == (1, 1)
+  expect best_fit(plan, 0) == plan
+}

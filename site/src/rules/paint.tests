@@ -63,3 +63,9 @@ test "arrows point with the traffic, and aren't painted in the street" {
   expect found.map(arrow => (arrow.at.point(), arrow.facing.x))
     == [(at(0, 30), -1.0), (at(60, 30), -1.0)]
 }
+
+test "two-way arrows keep to the right" {
+  plan = drive_through(flow: :two_way)
+  pair = Markings(plan, Survey(plan)).arrows[..2].map(it => (it.at.y / F64(foot), it.facing.x))
+  expect pair == [(36.0, 1.0), (24.0, -1.0)]
+}

@@ -78,3 +78,15 @@ test "a stall has no room to back out if its aisle hangs over the edge" {
   expect losses(plan)[0] == "1A1 blocked" and Survey(plan).counted.is_empty()
   expect Survey(Plan { ..plan, corners: lot(90, 42).corners }).counted.size == 10
 }
+
+test "no stall stands between a gate and the aisle that it serves" {
+  var plan = Plan {
+    ..lot(90, 60),
+    gates: [gate(0, 9, :both), gate(0, 30, :both)],
+    aisles: [Aisle { from: at(0, 30), to: at(9, 30), flow: :two_way }],
+  }
+
+  expect losses(plan).is_empty()
+  plan.aisles.push(lane(at(10, 9), at(90, 9), flow: :two_way))
+  expect losses(plan) == ["1A1 in_aisle"]
+}

@@ -1,4 +1,4 @@
-import test_tabs { css }
+import test_tabs { css, open_tab }
 import ../driver { open_plan, stall_count, tap }
 import ../rules/plan { Mark, Plan }
 import ../rules/sketch { drive_through, obstacle }
@@ -61,4 +61,10 @@ test "a printout has the sheet and none of the controls" {
   expect tab.is_visible("Tape measurements")
     and not tab.is_visible("Print")
     and not tab.is_visible("Layout")
+}
+
+test "the tally tells van stalls from the other accessible ones" {
+  tab = open_tab("/")
+  tab.click("Crew sheet")
+  expect tab.texts(css("#tally")) == ["106 stalls, including 5 accessible (1 van)"]
 }

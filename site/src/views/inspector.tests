@@ -1,5 +1,5 @@
 import test_tabs { css, open_tab, role }
-import ../driver { checks, enter, losses, open_plan, path_of, stall_count, tap }
+import ../driver { checks, drag, enter, losses, open_plan, path_of, stall_count, tap }
 import ../rules/plan { Plan }
 import ../rules/sketch { drive_through, obstacle }
 
@@ -110,4 +110,14 @@ test "a corner can be placed by a length that was taped on site" {
   tap(tab, 90.0, 0.0)
   enter(tab, "Distance from A", `100' 6"`)
   expect path_of(tab, ".asphalt") == "M0 0L100.5 0L90 60L0 60Z"
+}
+
+test "a gate can be narrowed, and dragged away from its aisle" {
+  tab = open_plan(drive_through())
+  tap(tab, 90.0, 35.0)
+  enter(tab, "Width", "10")
+  expect path_of(tab, ".gate[data-kind=exit] path") == "M90 25L90 35"
+  drag(tab, (90.0, 30.0), (86.0, 50.0))
+  expect path_of(tab, ".gate[data-kind=exit] path") == "M90 45L90 55"
+  expect checks(tab) == ["Aisle 1 is a trap", "Gate 2 leads nowhere"]
 }
