@@ -53,9 +53,6 @@ pub fn Survey.new(plan: Plan) -> Survey {
   }
 
   site = Site(plan)
-
-  // This step isn't needed, but makes the proof much quicker.
-  prove every obstacle in plan.obstacles { site.obstacles.has(obstacle.shape()) }
   site.survey(packing.pack(plan))
 }
 
