@@ -17,6 +17,11 @@ pub fn obstacle(kind: ObstacleKind, x: Int, y: Int, size: Int = 2) -> Obstacle {
   Obstacle { kind, center: at(x, y), width: size * foot, depth: size * foot }
 }
 
+pub fn block(kind: ObstacleKind, low: Spot, high: Spot) -> Obstacle {
+  center = plan.spot_near((low.vec() + high.vec()) / 2.0)
+  Obstacle { kind, center, width: high.x - low.x, depth: high.y - low.y }
+}
+
 pub fn lane(from: Spot, to: Spot, flow: Flow = :forward) -> Aisle {
   Aisle { from, to, flow, rows: [Row { is_on: false }, Row { is_on: false }] }
 }
@@ -30,6 +35,9 @@ pub fn drive_through(angle: Angle = :straight, flow: Flow = :forward) -> Plan {
     aisles: [Aisle { from: at(0, 30), to: at(90, 30), angle, flow }],
   }
 }
+
+// The same lot, with a two-way aisle and just one gate, on the left.
+pub fn dead_end() -> Plan { Plan { ..drive_through(flow: :two_way), gates: [gate(0, 30, :both)] } }
 
 // The same plan, turned about the origin.
 pub fn turned(take plan: Plan, degrees: Int) -> Plan {

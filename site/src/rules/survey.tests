@@ -24,10 +24,10 @@ test "a drain costs the stall that it's in, and a pole on a line costs two" {
   expect losses(plan) == ["1A1 obstructed", "1A6 obstructed", "1B3 obstructed", "1B4 obstructed"]
 }
 
-test "a pole in the aisle blocks the stall behind it, but a drain doesn't" {
+test "a pole in the aisle blocks the stalls on both sides, but a drain doesn't" {
   var plan = drive_through()
   plan.obstacles = [obstacle(:pole, 4, 21), obstacle(:drain, 13, 21)]
-  expect losses(plan) == ["1A1 blocked"]
+  expect losses(plan) == ["1A1 blocked", "1B1 blocked"]
 }
 
 test "nothing counts without both an entrance and an exit" {

@@ -1,0 +1,57 @@
+import test_tabs { BrowserTab, css }
+import ../driver { checks, losses, open_plan, stall_count, tap }
+import ../rules/plan { Mark, Plan }
+import ../rules/sketch { at, block, dead_end, obstacle }
+
+with test_tabs
+
+fn lines(tab: BrowserTab) -> Text { tab.texts(css("#paint-total small"))[0] }
+
+fn verdict_at(tab: BrowserTab, x: F64, y: F64) -> Text {
+  tap(tab, x, y)
+  tab.texts(css("header h2, header .badge")).join(": ")
+}
+
+// The aisle's far side is at 42 feet.
+fn row_facing_a_wall(wall: Int) -> Plan {
+  var plan = Plan { ..dead_end(), obstacles: [block(:building, at(0, wall), at(90, 60))] }
+  plan.aisles[0].rows[0].marks[0] = Mark { kind: :van }
+  plan.aisles[0].rows[1].is_on = false
+  plan
+}
+
+test "a row with a building in the far side of its aisle isn't counted, painted or measured" {
+  tab = open_plan(row_facing_a_wall(34))
+  expect (stall_count(tab), lines(tab)) == ("0", "0 ft of lines")
+  expect losses(tab) == ["Blocked in front 9"]
+  expect checks(tab) == ["Stall 1A-1 is accessible, but doesn't count"]
+  tab.click("Crew sheet")
+  expect tab.is_visible("No stalls count yet, so there's nothing to measure.")
+}
+
+test "a building that only touches the aisle blocks nothing" {
+  tab = open_plan(row_facing_a_wall(42))
+  expect (stall_count(tab), lines(tab)) == ("9", "291 ft of lines")
+  expect checks(tab) == ["Ready to paint"]
+}
+
+test "an island that juts into an aisle blocks the stalls across from it, but not the traffic" {
+  tab = open_plan(Plan { ..dead_end(), obstacles: [block(:island, at(27, 38), at(45, 60))] })
+  expect (stall_count(tab), lines(tab)) == ("16", "504 ft of lines")
+  expect checks(tab) == ["Too few accessible stalls", "Too few van stalls"]
+  expect verdict_at(tab, 31.0, 9.0) == "Stall 1A-4: Blocked in front"
+  expect verdict_at(tab, 40.0, 9.0) == "Stall 1A-5: Blocked in front"
+  expect losses(tab) == ["On an obstacle 2", "Blocked in front 2"]
+}
+
+test "a pole in an aisle costs a stall on each side" {
+  tab = open_plan(Plan { ..dead_end(), obstacles: [obstacle(:pole, 4, 21)] })
+  expect (stall_count(tab), lines(tab)) == ("18", "522 ft of lines")
+  expect verdict_at(tab, 4.0, 9.0) == "Stall 1A-1: Blocked in front"
+  expect verdict_at(tab, 4.0, 51.0) == "Stall 1B-1: Blocked in front"
+}
+
+test "a drain in an aisle costs nothing" {
+  tab = open_plan(Plan { ..dead_end(), obstacles: [obstacle(:drain, 4, 21)] })
+  expect (stall_count(tab), lines(tab)) == ("20", "576 ft of lines")
+}
