@@ -43,6 +43,11 @@ pub fn dead_end() -> Plan { Plan { ..drive_through(flow: :two_way), gates: [gate
 pub fn turned(take plan: Plan, degrees: Int) -> Plan {
   for edit corner in plan.corners { corner = turned_spot(corner, degrees) }
   for edit it in plan.gates { it.near = turned_spot(it.near, degrees) }
+  for edit it in plan.obstacles {
+    it.center = turned_spot(it.center, degrees)
+    it.turn = (it.turn + degrees + 180).floor_mod(360) - 180
+  }
+
   for edit it in plan.aisles {
     (it.from, it.to) = (turned_spot(it.from, degrees), turned_spot(it.to, degrees))
   }

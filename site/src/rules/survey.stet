@@ -52,6 +52,9 @@ pub fn Survey.new(plan: Plan) -> Survey {
     }
   }
 
+  // And it has room to back out.
+  claim every stall in result.counted { can_be_driven_on(stall.backing_room, plan) }
+
   site = Site(plan)
   site.survey(packing.pack(plan))
 }
@@ -65,6 +68,12 @@ pub fn Survey.van_count(self) -> Int { @counted.count(it => it.mark.kind == :van
 spec fn is_on_free_ground(shape: Quad, plan: Plan) -> Bool {
   shape.lies_inside(plan.outline()) and every obstacle in plan.obstacles {
     can_be_fenced_apart(shape.corners, obstacle.shape().corners)
+  }
+}
+
+spec fn can_be_driven_on(shape: Quad, plan: Plan) -> Bool {
+  shape.lies_inside(plan.outline()) and every obstacle in plan.obstacles {
+    if obstacle.kind != :drain { can_be_fenced_apart(shape.corners, obstacle.shape().corners) }
   }
 }
 

@@ -1,6 +1,7 @@
-import ./dimensions { Angle }
-import ./plan { Aisle, Flow, Mark }
-import ./sketch { at, drive_through, gate, lane, lot, obstacle, turned }
+import ./dimensions { Angle, Dimensions }
+import ./lengths { foot, inch }
+import ./plan { Aisle, Flow, Mark, ObstacleKind }
+import ./sketch { at, block, drive_through, gate, lane, lot, obstacle, turned }
 
 // The stalls that don't count, as in "1B3 outside" for the third in the first aisle's row B.
 fn losses(plan: Plan) -> List<Text> {
@@ -77,6 +78,75 @@ test "a stall has no room to back out if its aisle hangs over the edge" {
   plan = Plan { ..drive_through(), corners: lot(90, 41).corners }
   expect losses(plan)[0] == "1A1 blocked" and Survey(plan).counted.is_empty()
   expect Survey(Plan { ..plan, corners: lot(90, 42).corners }).counted.size == 10
+}
+
+// Every stall counts here, at any angle and any heading.
+fn roomy(angle: Angle, flow: Flow) -> Plan {
+  Plan {
+    corners: [at(-40, -9), at(130, -9), at(130, 69), at(-40, 69)],
+    gates: [gate(-40, 30, :both), gate(130, 30, :both)],
+    aisles: [
+      Aisle { from: at(0, 30), to: at(90, 30), angle, flow },
+      lane(at(-40, 30), at(0, 30), flow: :two_way),
+      lane(at(90, 30), at(130, 30), flow: :two_way),
+    ],
+    dimensions: Dimensions { two_way_lane: 10 * foot },
+  }
+}
+
+fn half_width(angle: Angle, flow: Flow) -> Int {
+  sizes = Dimensions {}.at(angle)
+  (if flow == :two_way { sizes.two_way } else { sizes.one_way }) / 2
+}
+
+type Along = Int where 0 <= it <= 90
+type Across = Int where 14 <= it <= 46
+type Heading = Int where 0 <= it < 360
+
+test "an obstacle blocks a stall just when it's solid, and on the aisle across from its mouth" (
+  angle: Angle,
+  flow: Flow,
+  kind: ObstacleKind,
+  x: Along,
+  y: Across,
+  degrees: Heading,
+) {
+  plan = turned(Plan { ..roomy(angle, flow), obstacles: [obstacle(kind, x, y)] }, degrees)
+  into_aisle = half_width(angle, flow) - ((y - 30).abs() - 1) * foot
+  for it in Survey(plan).stalls {
+    into_mouth = min((x + 1) * foot - it.stall.bay.start, it.stall.bay.end - (x - 1) * foot)
+    if kind == :drain or into_aisle <= 0 or into_mouth <= 0 {
+      expect it.verdict != :blocked
+    } else if into_mouth > inch {
+      is_on_it = not it.stall.bay.shape.misses(plan.obstacles[0].shape())
+      expect it.verdict == if is_on_it { :obstructed } else { :blocked }
+    }
+  }
+}
+
+test "at any heading, a wall may touch an aisle's far side, but not stand an inch inside it" {
+  (angle, flow) = (Angle.all[each(0..4)], Flow.all[each(0..3)])
+  var touching = roomy(angle, flow)
+  touching.aisles[0].rows[1].is_on = false
+  touching.obstacles = [block(:building, at(0, 30), at(90, 48))]
+  touching.obstacles[0].center.y += half_width(angle, flow)
+  var inside = copy touching
+  inside.obstacles[0].center.y -= inch
+  for degrees in 0..360 {
+    expect losses(turned(touching, degrees)) == []
+    expect Survey(turned(inside, degrees)).stalls.all(it => it.verdict == :blocked)
+  }
+}
+
+test "at any heading, an island blocks the stalls that it faces, and not their neighbors" {
+  var plan = Plan {
+    ..roomy(:straight, :two_way),
+    obstacles: [block(:island, at(27, 38), at(45, 60))],
+  }
+
+  expect losses(plan) == ["1A4 blocked", "1A5 blocked", "1B4 obstructed", "1B5 obstructed"]
+  plan.aisles[0].rows[1].is_on = false
+  expect losses(turned(plan, each(0..360))) == ["1A4 blocked", "1A5 blocked"]
 }
 
 test "no stall stands between a gate and the aisle that it serves" {
