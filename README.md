@@ -27,6 +27,7 @@ The rules are in site/src/rules, which has no vars or views. A proof covers ever
 |-|-|
 | A stall that counts is wholly inside the lot: its middle is inside, and no part of the edge cuts into it. | Telling whether one point is inside. |
 | It misses every obstacle, in that a straight line can be drawn between the two. | Making the shapes of stalls and obstacles from their sizes. |
+| Its room to back out is inside the lot, and misses every pole, island and building. | That this room is as wide as the stall's mouth, and reaches the aisle's far side, less half an inch all round. |
 | The stretch of aisle in front of it has a route from an entrance and a route to an exit. A stretch is found to be a trap just when it has the first and not the second. | Turning the drawing into a network: where aisles and gates join, what's blocked, and which stretch a stall faces. |
 | No link that's made along an aisle goes against its arrow, or through a closed stretch. | That every open stretch gets its links. |
 | An accessible stall that counts has a side space, which is inside the lot and misses every obstacle. | That the space is beside its stall, as wide as the table says, and off the aisles. |
@@ -41,7 +42,8 @@ Packing, snapping, the tape measurements, the wording of the checks, the number 
 - Lengths are in feet and inches, to the quarter inch, on a board that's 4,000 feet square. A stall may touch the edge or an obstacle.
 - A car is assumed to be able to turn round in a two-way aisle, so a two-way dead end isn't a trap, even with angled stalls. Turning circles aren't checked.
 - Aisles join where their center lines cross, or where one ends within half the other's width of its center line. A gate serves an aisle that runs through it, or that comes within 2 feet more than that of its middle.
-- A pole, an island or a building in the middle 7 feet of an aisle closes it there. One between a stall and the center line blocks that stall, and so does an aisle that hangs over the edge. Cars can drive over a drain.
+- A pole, an island or a building in the middle 7 feet of an aisle closes it there. Cars can drive over a drain.
+- A stall is "Blocked in front" if a pole, an island or a building stands anywhere on the aisle straight across from its mouth, or if the aisle hangs over the edge there. That's square to the aisle, even for an angled stall. What only touches that ground blocks nothing, and up to half an inch is taken as touching, to allow for rounding.
 - Where two rows overlap, the aisle that was drawn first keeps its stalls.
 - An accessible stall with no clear side space doesn't count at all. The quota and the least widths follow the 2010 ADA Standards. Slopes, signs, the path to the door and local codes aren't checked.
 - Only stalls that count are painted, each up both sides and across its head. Lines within an inch of each other are one line. Arrows and symbols are in the paint total and the drawing, but have no tape measurements.

@@ -18,16 +18,9 @@ pub data Bay { start: Int, end: Int, shape: Quad, core: Quad }
 
 pub data StallId { aisle: Size, side: Side, slot: Size }
 
-// `approach` is the aisle's pavement from the stall's mouth to the center line, and `backing_room`
-// goes on to the aisle's far side.
-pub data Stall {
-  id: StallId,
-  mark: Mark,
-  bay: Bay,
-  side_space: Bay?,
-  approach: Quad,
-  backing_room: Quad,
-}
+// `backing_room` is the aisle's pavement from the stall's mouth straight across to the far side.
+// Like a core, it's a little smaller all round, so that what only touches it stays clear of it.
+pub data Stall { id: StallId, mark: Mark, bay: Bay, side_space: Bay?, backing_room: Quad }
 
 // The band that a row fills. `front` and `back` are across the aisle's ruler, and a line's back end
 // is `lead` further along than its front end.
@@ -71,8 +64,8 @@ fn Band.bay(self, start: F64, end: F64) -> Bay {
   }
 }
 
-fn Band.in_front(self, start: F64, end: F64, as_far_as: F64) -> Quad {
-  Band { ruler: @ruler, front: as_far_as, back: @front, lead: 0.0 }.patch(start, end, core_margin)
+fn Band.in_front(self, start: F64, end: F64) -> Quad {
+  Band { ruler: @ruler, front: -@front, back: @front, lead: 0.0 }.patch(start, end, core_margin)
 }
 
 // How much of the aisle's length a stall takes up.
@@ -119,8 +112,7 @@ pub fn pack_row(plan: Plan, index: Size, side: Side) -> List<Stall> {
       } else {
         none
       },
-      approach: band.in_front(start, end, 0.0),
-      backing_room: band.in_front(start, end, -band.front),
+      backing_room: band.in_front(start, end),
     })
 
     cursor = if is_after { end + space } else { end }

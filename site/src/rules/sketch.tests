@@ -37,7 +37,9 @@ pub fn drive_through(angle: Angle = :straight, flow: Flow = :forward) -> Plan {
 }
 
 // The same lot, with a two-way aisle and just one gate, on the left.
-pub fn dead_end() -> Plan { Plan { ..drive_through(flow: :two_way), gates: [gate(0, 30, :both)] } }
+pub fn dead_end() -> Plan {
+  Plan { ..drive_through(flow: :two_way), gates: [gate(0, 30, :both)] }
+}
 
 // The same plan, turned about the origin.
 pub fn turned(take plan: Plan, degrees: Int) -> Plan {

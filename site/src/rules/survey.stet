@@ -152,7 +152,7 @@ fn Site.verdict_alone(self, stall: Stall) -> Verdict {
   }
 
   if not stall.backing_room.lies_inside(@ground.outline) { return :blocked }
-  if not @ground.solids.all(solid => stall.approach.misses(solid)) { return :blocked }
+  if not @ground.solids.all(solid => stall.backing_room.misses(solid)) { return :blocked }
   match @traffic.passage(leg_in_front(stall, @traffic.roads) else return :no_way_in) {
     :flowing => :counted
     :trap => :no_way_out
