@@ -1,7 +1,7 @@
 import test_tabs { BrowserTab, css }
 import ../driver { checks, losses, open_plan, stall_count, tap }
 import ../rules/plan { Mark, Plan }
-import ../rules/sketch { at, block, dead_end, obstacle }
+import ../rules/sketch { at, block, dead_end, lot, obstacle }
 
 with test_tabs
 
@@ -54,4 +54,19 @@ test "a pole in an aisle costs a stall on each side" {
 test "a drain in an aisle costs nothing" {
   tab = open_plan(Plan { ..dead_end(), obstacles: [obstacle(:drain, 4, 21)] })
   expect (stall_count(tab), lines(tab)) == ("20", "576 ft of lines")
+}
+
+test "a plan whose only aisle hangs over the edge isn't ready, on the board or on the sheet" {
+  tab = open_plan(Plan { ..dead_end(), corners: lot(90, 41).corners })
+  expect (stall_count(tab), checks(tab)) == ("0", ["No stalls count yet"])
+  expect tab.has_text(css("#checks span"), "Try moving an aisle")
+  tab.click("Crew sheet")
+  expect tab.texts(css(".alert")) == ["Not ready to paint: No stalls count yet."]
+}
+
+test "a plan that only loses some of its stalls can still be ready" {
+  var plan = row_facing_a_wall(42)
+  plan.obstacles.push(obstacle(:pole, 48, 40))
+  tab = open_plan(plan)
+  expect (losses(tab), checks(tab)) == (["Blocked in front 1"], ["Ready to paint"])
 }
