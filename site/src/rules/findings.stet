@@ -14,7 +14,10 @@ pub data Finding { key title: Text, advice: Text, piece: Piece? = none }
 
 pub fn stall_name(id: StallId) -> Text { "{tape.row_name(id.aisle, id.side)}-{id.slot + 1}" }
 
+// A plan is ready to paint just when it has no findings.
 pub fn check(plan: Plan, survey: Survey) -> List<Finding> {
+  claim if result.is_empty() { not survey.counted.is_empty() }
+
   if missing_part(plan) is some(finding) { return [finding] }
   var found = List<Finding>()
   if shapes.crosses_itself(plan.outline()) {
