@@ -32,6 +32,7 @@ The rules are in site/src/rules, which has no vars or views. A proof covers ever
 | No link that's made along an aisle goes against its arrow, or through a closed stretch. | That every open stretch gets its links. |
 | An accessible stall that counts has a side space, which is inside the lot and misses every obstacle. | That the space is beside its stall, as wide as the table says, and off the aisles. |
 | A stall that counts overlaps no aisle, no other such stall, and no side space of one. This leaves out the outer half inch of each stall and side space, to allow for rounding. | That a sound stall does count. |
+| When no stall counts, there's always a check to clear. | That the page says "Ready to paint" only when there's none. |
 | A line that repeats an earlier one, as where two stalls share it, adds nothing to the length. A line that's partly covered adds just its bare part. | Finding which parts are covered, listing the lines, and adding them up. |
 | The gallons for an area are rounded up, by less than a tenth. | Working out that area. |
 
@@ -46,6 +47,7 @@ Packing, snapping, the tape measurements, the wording of the checks, the number 
 - A stall is "Blocked in front" if a pole, an island or a building stands anywhere on the aisle straight across from its mouth, or if the aisle hangs over the edge there. That's square to the aisle, even for an angled stall. What only touches that ground blocks nothing, and up to half an inch is taken as touching, to allow for rounding.
 - Where two rows overlap, the aisle that was drawn first keeps its stalls.
 - An accessible stall with no clear side space doesn't count at all. The quota and the least widths follow the 2010 ADA Standards. Slopes, signs, the path to the door and local codes aren't checked.
+- When no stall counts and there's no other check to show, the check is "No stalls count yet". A plan that only loses some of its stalls can still be ready.
 - Only stalls that count are painted, each up both sides and across its head. Lines within an inch of each other are one line. Arrows and symbols are in the paint total and the drawing, but have no tape measurements.
 
 Drawing and selecting need a mouse or a finger. Dragging slows to about 16 frames a second on a lot of 1,000 stalls.

@@ -25,7 +25,17 @@ pub fn check(plan: Plan, survey: Survey) -> List<Finding> {
   }
 
   for index in 0..plan.aisles.size { found.append(check_aisle(index, survey)) }
-  found + check_gates(survey) + check_side_spaces(plan, survey) + check_quota(plan, survey)
+  found += check_gates(survey) + check_side_spaces(plan, survey) + check_quota(plan, survey)
+
+  // Any other finding says more about what to mend.
+  if found.is_empty() and survey.counted.is_empty() {
+    found.push(Finding {
+      title: "No stalls count yet",
+      advice: "Try moving an aisle clear of the edge and any obstacles, or turning on its rows.",
+    })
+  }
+
+  found
 }
 
 // Until the plan has all of these, anything else that's said would be noise.

@@ -1,6 +1,6 @@
 import ./lengths { foot }
 import ./plan { Mark }
-import ./sketch { at, drive_through, gate, obstacle, turned }
+import ./sketch { at, drive_through, gate, lane, obstacle, turned }
 
 fn titles(plan: Plan) -> List<Text> { check(plan, Survey(plan)).map(it => it.title) }
 
@@ -20,6 +20,13 @@ test "an unfinished plan is told just its next step" {
   expect titles(Plan { ..sound_plan(), gates: [] }) == ["There's no entrance"]
   expect titles(Plan { ..sound_plan(), gates: [gate(0, 30, :entrance)] }) == ["There's no exit"]
   expect titles(Plan { ..sound_plan(), aisles: [] }) == ["There are no aisles yet"]
+}
+
+test "a plan with no stalls is told so, unless there's something else to mend" {
+  var plan = Plan { ..sound_plan(), aisles: [lane(at(0, 30), at(90, 30))] }
+  expect titles(plan) == ["No stalls count yet"]
+  plan.gates.push(gate(45, 0, :exit))
+  expect titles(plan) == ["Gate 3 leads nowhere"]
 }
 
 test "an aisle that stops short of the exit is a trap" {
