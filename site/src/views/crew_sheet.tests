@@ -68,3 +68,26 @@ test "the tally tells van stalls from the other accessible ones" {
   tab.click("Crew sheet")
   expect tab.texts(css("#tally")) == ["106 stalls, including 5 accessible (1 van)"]
 }
+
+test "the example's drawing has a 4-foot square in each accessible stall, as its quantities say" {
+  tab = open_tab("/")
+  expect stall_count(tab) == "106" and tab.texts(css("#paint-total dd"))[0].starts_with("14.8 gal")
+  tab.click("Crew sheet")
+  expect tab.texts(css("tbody td:nth-child(2)"))[..2] == ["14.0 gal", "0.8 gal"]
+  expect tab.count(css(".symbol-square")) == 5
+  for middle in [69.5, 84.0, 92.0, 105.0, 113.0] {
+    (left, right) = (middle - 2.0, middle + 2.0)
+    outline = "M{left} 61L{left} 57L{right} 57L{right} 61Z"
+    expect tab.count(css(".symbol-square[d='{outline}']")) == 1
+  }
+}
+
+test "each white figure fits on its square, since it wouldn't show on the paper" {
+  tab = open_tab("/")
+  tab.click("Crew sheet")
+  squares = tab.bounding_boxes(css(".symbol-square"))
+  for i, figure in tab.bounding_boxes(css(".symbol")) {
+    expect 0.0 < figure.x - squares[i].x < squares[i].width - figure.width
+    expect 0.0 < figure.y - squares[i].y < squares[i].height - figure.height
+  }
+}
