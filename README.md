@@ -36,7 +36,7 @@ The rules are in site/src/rules, which has no vars or views. A proof covers ever
 | A line that repeats an earlier one, as where two stalls share it, adds nothing to the length. A line that's partly covered adds just its bare part. | Finding which parts are covered, listing the lines, and adding them up. |
 | The gallons for an area are rounded up, by less than a tenth. | Working out that area. |
 
-Packing, snapping, the tape measurements, the wording of the checks, the number of accessible stalls required and all that the page draws are only tested. One test follows the crew sheet as a crew would, and has to chalk every side line to within an inch.
+Packing, snapping, the tape measurements, the wording of the checks, the number of accessible stalls required and all that the page draws are only tested. One test follows the crew sheet as a crew would, and has to chalk every side line to within an inch. Another, test/blue_paint.mjs, measures the blue in a picture of the sheet.
 
 ## What was decided where the brief is silent
 
@@ -49,6 +49,7 @@ Packing, snapping, the tape measurements, the wording of the checks, the number 
 - An accessible stall with no clear side space doesn't count at all. The quota and the least widths follow the 2010 ADA Standards. Slopes, signs, the path to the door and local codes aren't checked.
 - When no stall counts and there's no other check to show, the check is "No stalls count yet". A plan that only loses some of its stalls can still be ready.
 - Only stalls that count are painted, each up both sides and across its head. Lines within an inch of each other are one line. Arrows and symbols are in the paint total and the drawing, but have no tape measurements.
+- The only blue paint is a 4-foot square behind each accessible symbol, and nothing else on the crew sheet is blue. The board also colors the whole of an accessible stall, to make it easy to find.
 
 Drawing and selecting need a mouse or a finger. Dragging slows to about 16 frames a second on a lot of 1,000 stalls.
 

@@ -13,7 +13,7 @@ const lots = [
     name: "slanted",
     symbols: 2,
     open: `var lot = drive_through(angle: :sixty);
-      lot.aisles[0].rows[0].marks[0] = Mark { kind: :van };
+      lot.aisles[0].rows[0].marks[1] = Mark { kind: :van };
       lot.aisles[0].rows[1].marks[0] = Mark { kind: :accessible };
       tab = open_plan(sketch.turned(lot, 30))`,
   },

@@ -9,11 +9,12 @@ import ./vectors { Ruler, Vec }
 
 pub const hatch_spacing = 3 * foot
 const arrow_spacing = 60 * foot
+const symbol_side = 4 * foot
 
 // These are the areas of the usual stencils, in square feet. A symbol is a white figure on blue.
 pub const arrow_area = 10
 pub const figure_area = 4
-pub const symbol_area = 16
+pub const symbol_area = symbol_side * symbol_side / (foot * foot)
 
 pub data Stencil { at: Vec, facing: Vec }
 
@@ -43,6 +44,12 @@ pub fn Markings.new(plan: Plan, survey: Survey) -> Markings {
 // The middle of a stall, facing its head.
 pub fn nose_in(bay: Quad) -> Stencil {
   Stencil { at: bay.center(), facing: Ruler(bay.corners[0].vec(), bay.corners[1].vec()).forward }
+}
+
+// The square behind a symbol, which is the only thing that's painted blue.
+pub fn blue_square(symbol: Stencil) -> Quad {
+  half = symbol.facing * (F64(symbol_side) / 2.0)
+  shapes.strip(Ruler(symbol.at - half, symbol.at + half), symbol_side)
 }
 
 // Each bar runs from a mark on one side line to the next mark up the other.

@@ -1,8 +1,12 @@
 #board {
   --asphalt: #363b42;
   --stall: #2c3036;
+  --accessible-stall: #2f74d8;
+  --van-stall: #1d55b3;
   --line: #f6f5ef;
   --curb: #a9ada6;
+  --drain: #9fb4c4;
+  --gate: #2a6f8f;
 
   position: absolute;
   inset: 0;

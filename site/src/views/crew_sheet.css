@@ -1,3 +1,4 @@
+/* The crew would take any blue here for paint, so only the squares behind the symbols have it. */
 .crew-sheet {
   display: grid;
   grid-template-columns: minmax(0, 1fr);
@@ -17,8 +18,12 @@ section { display: grid; grid-template-columns: minmax(0, 1fr); gap: 0.5rem; bre
 .drawing {
   --asphalt: white;
   --stall: white;
+  --accessible-stall: white;
+  --van-stall: white;
   --line: #1b1e22;
   --curb: #7b8086;
+  --drain: #b0b2b5;
+  --gate: #62666b;
 
   width: 100%;
   max-height: 560px;
@@ -44,8 +49,8 @@ dt { font-weight: 600; }
 .tape li { display: grid; margin: 0; padding: 0.2rem 0 0.2rem 0.3rem; border-left: 2px solid; background: #ffe9a3; white-space: nowrap; }
 .tape span, .tape small { font-size: 0.72rem; }
 .tape small { color: #55503f; }
-.tape li:is([data-next="accessible"], [data-next="van"]) { background: #cfe2ff; }
-.tape li[data-next="hatching"] { background: repeating-linear-gradient(135deg, #cfe2ff 0 5px, white 5px 10px); }
+.tape li:is([data-next="accessible"], [data-next="van"]) { background: #dedfe1; }
+.tape li[data-next="hatching"] { background: repeating-linear-gradient(135deg, #dedfe1 0 5px, white 5px 10px); }
 .tape li:is([data-next="gap"], [data-next="end"]) { background: none; }
 
 @media screen {

@@ -11,21 +11,22 @@
 .aisles { fill: var(--line); opacity: 0.06; }
 
 .stall { fill: var(--stall); }
-.stall[data-kind="accessible"] { fill: #2f74d8; }
-.stall[data-kind="van"] { fill: #1d55b3; }
+.stall[data-kind="accessible"] { fill: var(--accessible-stall); }
+.stall[data-kind="van"] { fill: var(--van-stall); }
 .lines, .hatching { fill: none; stroke: var(--line); stroke-width: 0.38; stroke-linecap: round; }
 .arrow { fill: var(--line); }
+.symbol-square { fill: #2f74d8; }
 .symbol { fill: none; stroke: white; stroke-width: 2.2; stroke-linecap: round; stroke-linejoin: round; }
 
 .obstacle rect { stroke-width: 0.5; stroke-linejoin: round; }
 .obstacle[data-kind="pole"] rect { fill: #ffe28a; stroke: #7a6114; stroke-width: 0.25; }
-.obstacle[data-kind="drain"] rect { fill: #9fb4c4; }
+.obstacle[data-kind="drain"] rect { fill: var(--drain); }
 .obstacle[data-kind="island"] rect { fill: #7fa86a; stroke: var(--curb); }
 .obstacle[data-kind="building"] rect { fill: #d8cdbb; stroke: #a2937b; stroke-width: 0.9; }
 .glow { fill: #ffe28a; opacity: 0.16; }
 .grate { stroke: #23282e; stroke-width: 0.12; }
 
-.gate { --tag: #2a6f8f; --tag-text: white; }
+.gate { --tag: var(--gate); --tag-text: white; }
 .gate[data-kind="entrance"] { --tag: #1d7d4c; }
 .gate[data-kind="exit"] { --tag: #9a4a1c; }
 .gate path { stroke: var(--tag); stroke-width: 2.4; }

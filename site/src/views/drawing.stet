@@ -33,10 +33,11 @@ pub view Paintwork(survey: Survey, markings: Markings) {
     <path class="arrow" d="M-4 -.5H.7V-1.6L4 0L.7 1.6V.5H-4Z" transform={paths.placed(arrow)}/>
   }
   for i, symbol in markings.symbols key i {
+    <path class="symbol-square" d={paths.quad(paint.blue_square(symbol))}/>
     <path
       class="symbol"
       d={wheelchair}
-      transform="{paths.placed(symbol)} rotate(90) scale(.24) translate(-12 -12)"
+      transform="{paths.placed(symbol)} rotate(90) scale(.17) translate(-11.5 -11)"
     />
   }
 }
