@@ -1,6 +1,6 @@
 import ./dimensions { Angle }
 import ./lengths { foot }
-import ./plan { Flow }
+import ./plan { Door, Flow, Row, Spot }
 import ./sketch { at, corners_of, drive_through, turned }
 
 fn mouth(bay: Bay) -> (Int, Int) { (bay.start / foot, bay.end / foot) }
@@ -77,4 +77,86 @@ test "at any heading, stalls are as wide as the table says, and miss each other 
 
 test "an aisle that rounding has left a hair short still gets its last stall" {
   expect pack(turned(drive_through(), 12)).size == 20
+}
+
+test "a 5-foot side space at 45 degrees takes up root two of that along the aisle" {
+  var lot = drive_through(angle: :forty_five)
+  lot.aisles[0].rows[1].marks[0] = Mark { kind: :accessible }
+  space = pack_row(lot, 0, :right)[0].side_space else panic("the stall is accessible")
+  expect corners_of(space.shape) == [(0.0, 36.5), (19.0, 55.5), (26.1, 55.5), (7.1, 36.5)]
+}
+
+test "a passenger's side space is on the right of a car that's parked nose in" {
+  (side, door) = (Side.all[each(0..2)], Door.all[each(0..2)])
+  var lot = drive_through(angle: Angle.all[each(0..4)], flow: Flow.all[each(0..3)])
+  lot.aisles[0].rows[Int(side)].marks[2] = Mark { kind: :van, space_on: door }
+  van = pack_row(lot, 0, side)[2]
+  space = van.side_space else panic("the stall is accessible")
+  car = Ruler { ..sides(van.bay.shape)[0], start: van.bay.shape.center() }
+  expect car.across(space.shape.center())
+    .is_near(F64(if door == :passenger { 8 * foot } else { -8 * foot }), 2.0)
+}
+
+// One row, anywhere on the board and with any dimension table. It's long enough for all its marks.
+data AnyRow {
+  sizes: Dimensions,
+  angle: Angle,
+  flow: Flow,
+  side: Side,
+  from: Spot,
+  degrees: u16,
+  shift: u16,
+  marks: [Mark; 4],
+}
+
+fn AnyRow.aisle(self) -> Aisle {
+  to = plan.spot_near(@from.vec() + vectors.heading(F64(@degrees)) * F64(800 * foot))
+  var row = Row { shift: @shift }
+  for slot, mark in @marks { row.set_mark(slot, mark) }
+  Aisle { from: @from, to, angle: @angle, flow: @flow, rows: [row, row] }
+}
+
+fn AnyRow.stalls(self) -> List<Stall> {
+  pack_row(Plan { aisles: [@aisle()], dimensions: @sizes }, 0, @side)
+}
+
+// Each stall and side space, with the width that the table gives it.
+fn AnyRow.bays(self) -> List<(Bay, Int)> {
+  var bays = List<(Bay, Int)>()
+  for stall in @stalls() {
+    bays.push(
+      (
+        stall.bay,
+        match stall.mark.kind {
+          :accessible => @sizes.accessible_width
+          :van => @sizes.van_width
+          else => @sizes.by_angle[Int(@angle)].width
+        },
+      )
+    )
+    if stall.side_space is some(space) { bays.push((space, @sizes.side_space)) }
+  }
+
+  bays
+}
+
+// Up the first line, across the head, down the second line and back across the mouth.
+fn sides(shape: Quad) -> List<Ruler> { shapes.edges(shape.corners).map(edge => edge.ruler()) }
+
+test "with any table, each stall and side space has its width, depth and angle" (row: AnyRow) {
+  (ruler, sizes) = (row.aisle().ruler(), row.sizes.by_angle[Int(row.angle)])
+  front = F64(if row.flow == :two_way { sizes.two_way } else { sizes.one_way }) / 2.0
+  line = vectors.heading(F64(row.angle.degrees))
+  for (bay, width) in row.bays() {
+    along = bay.shape.corners.map(corner => ruler.along(corner.vec()))
+    away = bay.shape.corners.map(corner => ruler.across(corner.vec()) * row.side.sign - front)
+    for (at_mouth, at_head, reading) in [(0, 1, bay.start), (3, 2, bay.end)] {
+      expect along[at_mouth].is_near(F64(reading), 1.5)
+      expect away[at_mouth].is_near(0.0, 1.0) and away[at_head].is_near(F64(sizes.depth), 1.0)
+      lead = (along[at_head] - along[at_mouth]).abs()
+      expect lead.is_near(F64(sizes.depth) * line.x / line.y, 1.5)
+    }
+
+    expect ((along[3] - along[0]) * line.y).is_near(F64(width), 1.5)
+  }
 }
