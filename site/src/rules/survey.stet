@@ -78,14 +78,24 @@ spec fn can_be_driven_on(shape: Quad, plan: Plan) -> Bool {
 }
 
 spec fn connects(stall: Stall, network: Roads) -> Bool {
-  leg_in_front(stall, network) is some(leg)
-    and can_be_entered(network, leg)
-    and can_be_left(network, leg)
+  any leg in network.legs {
+    passes(leg, stall) and can_be_entered(network, leg) and can_be_left(network, leg)
+  }
 }
 
-// The leg that passes the middle of the stall's mouth.
+// The leg is part of the stall's own aisle, and the middle of the stall's mouth is beside it.
+spec fn passes(leg: Leg, stall: Stall) -> Bool {
+  leg.from.aisle == stall.id.aisle
+    and 2 * leg.from.along <= stall.bay.start + stall.bay.end < 2 * leg.to.along
+}
+
 pub fn leg_in_front(stall: Stall, network: Roads) -> Leg? {
-  middle = (stall.bay.start + stall.bay.end) / 2
+  claim if result is some(leg) { network.legs.has(leg) and passes(leg, stall) }
+  claim if result is none {
+    every leg in network.legs { not passes(leg, stall) }
+  }
+
+  middle = (stall.bay.start + stall.bay.end).floor_div(2)
   network.legs.first_where(
     leg => leg.from.aisle == stall.id.aisle and leg.from.along <= middle < leg.to.along
   )

@@ -1,7 +1,8 @@
 import ./dimensions { Angle, Dimensions }
 import ./lengths { foot, inch }
-import ./plan { Aisle, Flow, Mark, ObstacleKind }
+import ./plan { Aisle, Flow, Gate, GateKind, Mark, ObstacleKind }
 import ./sketch { at, block, drive_through, gate, lane, lot, obstacle, turned }
+import ./vectors { Point }
 
 // The stalls that don't count, as in "1B3 outside" for the third in the first aisle's row B.
 fn losses(plan: Plan) -> List<Text> {
@@ -39,6 +40,36 @@ test "nothing counts without both an entrance and an exit" {
   expect Survey(plan).stalls.all(it => it.verdict == :no_way_in)
   expect Survey(drive_through(flow: :backward)).counted.is_empty()
   expect Survey(Plan { ..drive_through(), corners: [] }).counted.is_empty()
+}
+
+// The stalls of row A run from 0 to 9 feet, 9 to 18 and so on. A lane meets their one-way aisle
+// from the other side, this far along it, and leads to the lot's only gate of its kind.
+fn with_side_gate(kind: GateKind, flow: Flow, along: Int) -> Plan {
+  (junction, street) = (Point { x: along, y: 30 * foot }, Point { x: along, y: 60 * foot })
+  (first, last) = if flow == :forward { (0, 90) } else { (90, 0) }
+  var plan = drive_through(flow: flow)
+  plan.aisles[0].rows[1].is_on = false
+  plan.aisles.push(lane(junction, street, flow: :two_way))
+  plan.gates = [
+    Gate { near: street, kind },
+    if kind == :exit { gate(first, 30, :entrance) } else { gate(last, 30, :exit) },
+  ]
+  plan
+}
+
+test "a stall connects just when the middle of its mouth is between the way in and the way out" {
+  (kind, flow) = (each(GateKind.entrance, GateKind.exit), each(Flow.forward, Flow.backward))
+  along = 36 * foot + each(0..108) * inch + 1
+  stalls = Survey(with_side_gate(kind, flow, along)).stalls
+  expect stalls.size == 10
+  for slot, it in stalls {
+    is_past_lane = (slot * 9 * foot + 54 * inch > along) == (flow == :forward)
+    expect it.verdict == match kind {
+      :entrance if not is_past_lane => :no_way_in
+      :exit if is_past_lane => :no_way_out
+      else => :counted
+    }
+  }
 }
 
 test "a lane through a row takes the stalls in its way" {
