@@ -1,4 +1,5 @@
-import ./lengths { foot }
+import ./lengths { foot, inch }
+import ./plan { Aisle, Gate, ObstacleKind }
 import ./sketch { at, drive_through, gate, lane, lot, obstacle, turned }
 
 // Each leg of over a foot, as its aisle's index, where it begins and its passage.
@@ -94,4 +95,76 @@ test "a gate serves an aisle that passes right beside it" {
   }
 
   expect legs(plan) == ["0@0 flowing", "0@40 flowing"]
+}
+
+// At how many of the 360 headings a car can get into every part of the lot's aisles, and out again.
+fn flowing_headings(plan: Plan) -> Int {
+  List.filled_by(360, degrees => Traffic(turned(plan, degrees))).count(traffic => {
+    inside = traffic.roads.legs.filter(leg => leg.surface != :outside and not leg.is_sliver())
+    not inside.is_empty() and inside.all(leg => traffic.passage(leg) == :flowing)
+  })
+}
+
+test "something solid closes the way just when it's within 3½ feet of the center line" {
+  var plan = drive_through()
+  (x, aisles) = [
+    (45, [lane(at(0, 30), at(30, 30)), lane(at(30, 30), at(90, 30))]),  // It's beside an aisle,
+    (45, [lane(at(0, 30), at(42, 30)), lane(at(48, 30), at(90, 30))]),  // or a gap between two,
+    (3, [lane(at(6, 30), at(30, 30)), lane(at(30, 30), at(90, 30))]),   // or a gap at a gate.
+  ][each(0..3)]
+  (kind, side) = (ObstacleKind.all[each(0..4)], each(-1, 1))
+  (plan.aisles, plan.obstacles) = (aisles, [obstacle(kind, x, 30)])
+
+  // The obstacle reaches a foot from its own middle.
+  plan.obstacles[0].center.y = 30 * foot + side * (12 + 43) * inch
+  expect flowing_headings(plan) == 360
+  plan.obstacles[0].center.y = 30 * foot + side * (12 + 41) * inch
+  expect flowing_headings(plan) == if kind == :drain { 360 } else { 0 }
+}
+
+// A two-way lane runs down the middle of the lot from `top`, and a gate is on the edge above it.
+fn lane_and_gate(top: Int, lane_width: Int, gate_width: Int) -> Plan {
+  var plan = lot(200, 100)
+  plan.gates = [Gate { near: at(100, 0), width: gate_width * foot }]
+  plan.aisles = [lane(at(100, top), at(100, 90), flow: :two_way)]
+  plan.dimensions.two_way_lane = lane_width * foot
+  plan
+}
+
+test "a gate reaches 2 feet past half an aisle's width, and no further" {
+  (half_width, is_alongside) = (each(5, 11, 20), each(false, true))
+  var plan = lane_and_gate(half_width + 2, 2 * half_width, 24)
+  if is_alongside {
+    plan.aisles = [lane(at(10, half_width + 2), at(190, half_width + 2), flow: :two_way)]
+  }
+
+  (plan.corners[0].y, plan.corners[1].y) = (inch, inch)
+  expect flowing_headings(plan) == 360
+  (plan.corners[0].y, plan.corners[1].y) = (-inch, -inch)
+  expect flowing_headings(plan) == 0
+}
+
+test "an aisle gets in anywhere through a wide gate, but not 2 inches beside it" {
+  (top, side) = (each(-30, 0), each(-1, 1))
+  var plan = lane_and_gate(top, 22, 40)
+  plan.gates[0].near.x = 100 * foot + side * (20 * foot - inch)
+  expect flowing_headings(plan) == 360
+  plan.gates[0].near.x = 100 * foot + side * (20 * foot + 2 * inch)
+  expect flowing_headings(plan) == 0
+}
+
+test "an aisle that ends near the side of a wide gate has to reach the edge" {
+  var plan = lane_and_gate(0, 22, 40)
+  plan.gates[0].near.x += 18 * foot
+  plan.aisles[0].from.y = 2 * inch
+  expect flowing_headings(plan) == 0
+}
+
+test "an aisle joins another if it ends an inch onto its pavement, but not an inch short" {
+  var plan = lane_and_gate(0, 22, 24)
+  plan.aisles.push(Aisle { from: at(111, 50), to: at(190, 50), flow: :two_way })
+  plan.aisles[1].from.x = 111 * foot - inch
+  expect flowing_headings(plan) == 360
+  plan.aisles[1].from.x = 111 * foot + inch
+  expect flowing_headings(plan) == 0
 }
