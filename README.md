@@ -42,7 +42,7 @@ Packing, snapping, the tape measurements, the wording of the checks, the number 
 
 - Lengths are in feet and inches, to the quarter inch, on a board that's 4,000 feet square. A stall may touch the edge or an obstacle.
 - A car is assumed to be able to turn round in a two-way aisle, so a two-way dead end isn't a trap, even with angled stalls. Turning circles aren't checked.
-- Aisles join where their center lines cross, or where one ends within half the other's width of its center line. A gate serves an aisle that runs through it, or that comes within 2 feet more than that of its middle.
+- Aisles join where their center lines cross, or where one ends within half the other's width of its center line. A gate serves an aisle that runs through it, or that comes within 2 feet more than that of its middle. The way across has to be open, as an aisle does, and may run along the edge.
 - A pole, an island or a building in the middle 7 feet of an aisle closes it there. Cars can drive over a drain.
 - A stall is "Blocked in front" if a pole, an island or a building stands anywhere on the aisle straight across from its mouth, or if the aisle hangs over the edge there. That's square to the aisle, even for an angled stall. What only touches that ground blocks nothing, and up to half an inch is taken as touching, to allow for rounding.
 - Where two rows overlap, the aisle that was drawn first keeps its stalls.

@@ -50,10 +50,19 @@ pub fn Ground.new(plan: Plan) -> Ground {
 fn Ground.surface(self, path: Ruler) -> Surface {
   if path.length <= F64(2 * inch) { return :open }
   inner = Ruler(path.at(F64(inch)), path.at(path.length - F64(inch)))
-  if @outline.any(edge => inner.crossing(edge.ruler()) is not none) { return :outside }
-  if not shapes.encloses(@outline, inner.middle().point()) { return :outside }
+  if not @holds(inner) and not @outline.any(edge => runs_along(path, edge)) { return :outside }
   track = shapes.strip(inner, car_width)
   if @solids.all(solid => solid.misses(track)) { :open } else { :blocked }
+}
+
+fn Ground.holds(self, path: Ruler) -> Bool {
+  @outline.all(edge => path.crossing(edge.ruler()) is none)
+    and shapes.encloses(@outline, path.middle().point())
+}
+
+// Rounding could put such a path on either side of the edge, so it's always taken to be inside.
+fn runs_along(path: Ruler, edge: Segment) -> Bool {
+  [path.start, path.at(path.length)].all(end => edge.ruler().distance_to(end) <= F64(inch))
 }
 
 pub fn Roads.new(plan: Plan) -> Roads {

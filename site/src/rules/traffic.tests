@@ -168,3 +168,20 @@ test "an aisle joins another if it ends an inch onto its pavement, but not an in
   plan.aisles[1].from.x = 111 * foot + inch
   expect flowing_headings(plan) == 0
 }
+
+test "a narrow gate serves an aisle whose center line crosses the edge just beside it" {
+  (top, side) = (each(-30, 0), each(-1, 1))
+  var plan = lane_and_gate(top, 24, 10)
+  plan.gates[0].near.x = 100 * foot + side * each(6 * foot, 14 * foot - inch)
+  expect flowing_headings(plan) == 360
+  plan.gates[0].near.x = 100 * foot + side * (14 * foot + inch)
+  expect flowing_headings(plan) == 0
+}
+
+test "a center line may run along the edge, but not 2 inches outside it" {
+  var plan = lane_and_gate(0, 22, 24)
+  plan.aisles = [lane(at(100, 0), at(190, 0), flow: :two_way)]
+  expect flowing_headings(plan) == 360
+  (plan.aisles[0].from.y, plan.aisles[0].to.y) = (-2 * inch, -2 * inch)
+  for degrees in 0..360 { expect legs(turned(plan, degrees)) == ["0@0 outside"] }
+}
