@@ -2,7 +2,7 @@
 import ./lengths { foot, inch }
 import ./plan { Aisle, Flow, Plan }
 import ./routes { Link, Stop }
-import ./shapes { Quad, Segment }
+import ./shapes { Quad, Segment, can_be_fenced_apart }
 import ./vectors { Ruler, Vec, rounded }
 
 // A car needs a strip this wide, down the middle of an aisle, to be clear of solid obstacles.
@@ -42,12 +42,18 @@ pub data Roads {
 pub data Ground { outline: List<Segment>, solids: List<Quad> }
 
 pub fn Ground.new(plan: Plan) -> Ground {
+  claim every obstacle in plan.obstacles {
+    obstacle.kind == :drain or result.solids.has(obstacle.shape())
+  }
+
   solids = plan.obstacles.filter(it => it.kind.is_solid).map(it => it.shape())
   Ground { outline: plan.outline(), solids }
 }
 
 // A path often ends right on the lot's edge, so its last inch is let off.
 fn Ground.surface(self, path: Ruler) -> Surface {
+  claim if result == :open { fits_a_car(path, @solids) }
+
   if path.length <= F64(2 * inch) { return :open }
   inner = Ruler(path.at(F64(inch)), path.at(path.length - F64(inch)))
   if not @holds(inner) and not @outline.any(edge => runs_along(path, edge)) { return :outside }
@@ -66,6 +72,29 @@ fn runs_along(path: Ruler, edge: Segment) -> Bool {
 }
 
 pub fn Roads.new(plan: Plan) -> Roads {
+  claim every leg in result.legs {
+    plan.aisles.get(leg.from.aisle) is some(aisle) and is_stretch_of(leg, leg.from.aisle, aisle)
+  }
+
+  claim every leg in result.legs {
+    if leg.surface == :open {
+      fits_a_car(path_of(leg, plan.aisles[leg.from.aisle]), Ground(plan).solids)
+    }
+  }
+
+  // Along an aisle, a car may go just where the arrows point and the way is open.
+  claim every link in result.links {
+    if link.from.aisle == link.to.aisle {
+      any leg in result.legs { allows(leg, link) }
+    }
+  }
+
+  claim every leg in result.legs {
+    every link: Link {
+      if allows(leg, link) { result.links.has(link) }
+    }
+  }
+
   ground = Ground(plan)
   var roads = Roads { legs: [], links: [], entrances: [], exits: [], gate_stops: [], aprons: [] }
   roads.join_gates(plan, ground)
@@ -79,6 +108,26 @@ pub fn Roads.new(plan: Plan) -> Roads {
   for index, aisle in plan.aisles { roads.legs.append(legs_of(aisle, index, ground, junctions)) }
   roads.links.append(links_along(roads.legs))
   roads
+}
+
+spec fn is_stretch_of(leg: Leg, index: Size, aisle: Aisle) -> Bool {
+  leg.from.aisle == index
+    and leg.to.aisle == index
+    and leg.from.along <= leg.to.along
+    and leg.flow == aisle.flow
+}
+
+spec fn path_of(leg: Leg, aisle: Aisle) -> Ruler {
+  Ruler(aisle.ruler().at(F64(leg.from.along)), aisle.ruler().at(F64(leg.to.along)))
+}
+
+// Nothing solid is in the middle 7 feet of the path, but for an inch at each end.
+spec fn fits_a_car(path: Ruler, solids: [Quad]) -> Bool {
+  opaque
+
+  if path.length <= F64(2 * inch) { return true }
+  track = shapes.strip(Ruler(path.at(F64(inch)), path.at(path.length - F64(inch))), 7 * foot)
+  every solid in solids { can_be_fenced_apart(solid.corners, track.corners) }
 }
 
 pub fn place_of(plan: Plan, stop: Stop) -> Vec {
@@ -124,6 +173,10 @@ fn Roads.join_gates(edit self, plan: Plan, ground: Ground) {
 
 // Two aisles join where their center lines cross, and where one ends on the other's pavement.
 fn Roads.join_aisles(edit self, plan: Plan, ground: Ground, first: Size, second: Size) {
+  require first != second
+  claim @legs == old @legs
+  claim every link in @links { (old @links).has(link) or link.from.aisle != link.to.aisle }
+
   (aisle, other) = (plan.aisles[first], plan.aisles[second])
   var places = List<Vec>()
   if aisle.ruler().crossing(other.ruler()) is some(place) { places.push(place) }
@@ -139,6 +192,11 @@ fn Roads.join_aisles(edit self, plan: Plan, ground: Ground, first: Size, second:
 
 // An aisle is also cut at the lot's edge and round what blocks it, so only that stretch is closed.
 fn legs_of(aisle: Aisle, index: Size, ground: Ground, junctions: [Stop]) -> List<Leg> {
+  claim every leg in result { is_stretch_of(leg, index, aisle) }
+  claim every leg in result {
+    if leg.surface == :open { fits_a_car(path_of(leg, aisle), ground.solids) }
+  }
+
   ruler = aisle.ruler()
   track = shapes.strip(ruler, car_width)
   var places = ends_and_edge_crossings(aisle, ground)
@@ -168,6 +226,12 @@ fn links_along(legs: [Leg]) -> List<Link> {
   // Nobody is sent against an arrow, or down a stretch that's closed.
   claim every link in result {
     any leg in legs { allows(leg, link) }
+  }
+
+  claim every leg in legs {
+    every link: Link {
+      if allows(leg, link) { result.has(link) }
+    }
   }
 
   var links = List<Link>()
