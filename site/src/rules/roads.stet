@@ -1,6 +1,6 @@
 // Turns the drawn aisles and gates into a network that a car can be routed through.
 import ./lengths { foot, inch }
-import ./plan { Aisle, Flow, Plan }
+import ./plan { Aisle, Flow, GateKind, Plan }
 import ./routes { Link, Stop }
 import ./shapes { Quad, Segment, can_be_fenced_apart }
 import ./vectors { Ruler, Vec, rounded }
@@ -95,6 +95,10 @@ pub fn Roads.new(plan: Plan) -> Roads {
     }
   }
 
+  // Nobody comes in by an exit, goes out by an entrance, or does either where there's no gate.
+  claim every stop in result.entrances { has_gate(stop, :entrance, plan) }
+  claim every stop in result.exits { has_gate(stop, :exit, plan) }
+
   ground = Ground(plan)
   var roads = Roads { legs: [], links: [], entrances: [], exits: [], gate_stops: [], aprons: [] }
   roads.join_gates(plan, ground)
@@ -130,6 +134,31 @@ spec fn fits_a_car(path: Ruler, solids: [Quad]) -> Bool {
   every solid in solids { can_be_fenced_apart(solid.corners, track.corners) }
 }
 
+spec fn has_gate(stop: Stop, kind: GateKind, plan: Plan) -> Bool {
+  opaque
+
+  any gate in plan.gates {
+    (gate.kind == kind or gate.kind == :both)
+      and gate.opening(plan.outline()) is some(opening)
+      and is_served(stop, opening, plan)
+  }
+}
+
+// Either the stop's aisle ends or crosses the edge there, within an inch of the gate's opening, or
+// it passes the gate's middle there, with no more than 2 feet between that and its pavement.
+spec fn is_served(stop: Stop, opening: Ruler, plan: Plan) -> Bool {
+  opaque
+
+  aisle = plan.aisles.get(stop.aisle) else return false
+  runs_through = any place in ends_and_edge_crossings(aisle, plan.outline()) {
+    opening.distance_to(place) <= F64(inch) and stop == stop_near(aisle, stop.aisle, place)
+  }
+
+  gap = Ruler(opening.middle(), aisle.ruler().nearest(opening.middle())).length
+  is_too_far = gap > F64(aisle.width(plan.dimensions)) / 2.0 + F64(2 * foot)
+  runs_through or (not is_too_far and stop == stop_near(aisle, stop.aisle, opening.middle()))
+}
+
 pub fn place_of(plan: Plan, stop: Stop) -> Vec {
   plan.aisles[stop.aisle].ruler().at(F64(stop.along))
 }
@@ -139,8 +168,8 @@ fn stop_near(aisle: Aisle, index: Size, place: Vec) -> Stop {
   Stop { aisle: index, along: rounded(ruler.along(place).clamp(0.0, ruler.length)) }
 }
 
-fn ends_and_edge_crossings(aisle: Aisle, ground: Ground) -> List<Vec> {
-  crossings = ground.outline.filter_map(edge => aisle.ruler().crossing(edge.ruler()))
+fn ends_and_edge_crossings(aisle: Aisle, outline: [Segment]) -> List<Vec> {
+  crossings = outline.filter_map(edge => aisle.ruler().crossing(edge.ruler()))
   crossings + [aisle.from.vec(), aisle.to.vec()]
 }
 
@@ -152,17 +181,25 @@ fn Roads.lay_apron(edit self, ground: Ground, place: Vec, aisle: Aisle, reach: F
   true
 }
 
-// A gate joins each aisle that runs through it, ends at it or passes right beside it.
 fn Roads.join_gates(edit self, plan: Plan, ground: Ground) {
+  proved require ground.outline == plan.outline()
+  claim every stop in @entrances {
+    (old @entrances).has(stop) or has_gate(stop, :entrance, plan)
+  }
+
+  claim every stop in @exits { (old @exits).has(stop) or has_gate(stop, :exit, plan) }
+  claim @legs == old @legs and @links == old @links
+
   for gate in plan.gates {
     opening = gate.opening(ground.outline) else return
-    var stops = List<Stop>()
-    for index, aisle in plan.aisles {
-      var places =
-        ends_and_edge_crossings(aisle, ground).filter(it => opening.distance_to(it) <= F64(inch))
-      reach = F64(aisle.width(plan.dimensions)) / 2.0 + gate_slack
-      if @lay_apron(ground, opening.middle(), aisle, reach) { places.push(opening.middle()) }
-      stops.append(places.map(place => stop_near(aisle, index, place)))
+    stops = @join_gate(opening, plan, ground)
+    prove identical(gate.opening(plan.outline()), some(opening))
+    prove every stop in stops {
+      if gate.kind.lets_in { has_gate(stop, :entrance, plan) }
+    }
+
+    prove every stop in stops {
+      if gate.kind.lets_out { has_gate(stop, :exit, plan) }
     }
 
     if gate.kind.lets_in { @entrances.extend(stops) }
@@ -171,10 +208,31 @@ fn Roads.join_gates(edit self, plan: Plan, ground: Ground) {
   }
 }
 
+// A gate joins each aisle that runs through it, ends at it or passes right beside it.
+fn Roads.join_gate(edit self, opening: Ruler, plan: Plan, ground: Ground) -> List<Stop> {
+  proved require ground.outline == plan.outline()
+  claim every stop in result { is_served(stop, opening, plan) }
+  claim identical(self, Roads { ..old self, aprons: @aprons })
+
+  var stops = List<Stop>()
+  for index, aisle in plan.aisles {
+    for place in ends_and_edge_crossings(aisle, ground.outline) {
+      if opening.distance_to(place) <= F64(inch) { stops.push(stop_near(aisle, index, place)) }
+    }
+
+    reach = F64(aisle.width(plan.dimensions)) / 2.0 + gate_slack
+    if @lay_apron(ground, opening.middle(), aisle, reach) {
+      stops.push(stop_near(aisle, index, opening.middle()))
+    }
+  }
+
+  stops
+}
+
 // Two aisles join where their center lines cross, and where one ends on the other's pavement.
 fn Roads.join_aisles(edit self, plan: Plan, ground: Ground, first: Size, second: Size) {
   require first != second
-  claim @legs == old @legs
+  claim identical(self, Roads { ..old self, links: @links, aprons: @aprons })
   claim every link in @links { (old @links).has(link) or link.from.aisle != link.to.aisle }
 
   (aisle, other) = (plan.aisles[first], plan.aisles[second])
@@ -199,7 +257,7 @@ fn legs_of(aisle: Aisle, index: Size, ground: Ground, junctions: [Stop]) -> List
 
   ruler = aisle.ruler()
   track = shapes.strip(ruler, car_width)
-  var places = ends_and_edge_crossings(aisle, ground)
+  var places = ends_and_edge_crossings(aisle, ground.outline)
   for solid in ground.solids {
     if not solid.misses(track) { places.append(solid.corners.map(corner => corner.vec())) }
   }
