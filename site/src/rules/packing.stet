@@ -3,7 +3,7 @@ import ./dimensions { Dimensions }
 import ./lengths { inch }
 import ./plan { Aisle, Mark, Plan, Side, StallKind }
 import ./shapes { Quad }
-import ./vectors { Ruler, Vec, rounded }
+import ./vectors { Point, Ruler, Vec, rounded }
 
 // Rounding can push two slanted shapes that should touch a hair into each other. So a bay is tested
 // against aisles and other bays by its core, which is smaller by this much all round.
@@ -50,22 +50,38 @@ pub fn Band.at(self, along: F64, share: F64) -> Vec {
   @ruler.at(along + @lead * share, across: @front + (@back - @front) * share)
 }
 
-fn Band.patch(self, start: F64, end: F64, margin: F64) -> Quad {
-  (first, second, inset) = (start + margin, end - margin, margin / (@back - @front).abs())
+fn Band.core(self, start: F64, end: F64) -> Quad {
+  (first, second) = (start + core_margin, end - core_margin)
+  inset = core_margin / (@back - @front).abs()
   Quad(@at(first, inset), @at(first, 1.0 - inset), @at(second, 1.0 - inset), @at(second, inset))
 }
 
 fn Band.bay(self, start: F64, end: F64) -> Bay {
+  claim result.first_line() == @line(start) and result.second_line() == @line(end)
+
   Bay {
     start: rounded(start),
     end: rounded(end),
-    shape: @patch(start, end, 0.0),
-    core: @patch(start, end, core_margin),
+    shape: Quad(@at(start, 0.0), @at(start, 1.0), @at(end, 1.0), @at(end, 0.0)),
+    core: @core(start, end),
   }
 }
 
+// One of a bay's side lines: how far along the aisle it is, and its ends at the mouth and the head.
+type SideLine = (Int, Point, Point)
+
+spec fn Bay.first_line(self) -> SideLine { (@start, @shape.corners[0], @shape.corners[1]) }
+
+spec fn Bay.second_line(self) -> SideLine { (@end, @shape.corners[3], @shape.corners[2]) }
+
+spec fn Band.line(self, along: F64) -> SideLine {
+  opaque
+
+  (rounded(along), @at(along, 0.0).point(), @at(along, 1.0).point())
+}
+
 fn Band.in_front(self, start: F64, end: F64) -> Quad {
-  Band { ruler: @ruler, front: -@front, back: @front, lead: 0.0 }.patch(start, end, core_margin)
+  Band { ruler: @ruler, front: -@front, back: @front, lead: 0.0 }.core(start, end)
 }
 
 // How much of the aisle's length a stall takes up.
@@ -83,8 +99,38 @@ fn has_space_before(mark: Mark, side: Side) -> Bool {
   mark.kind.is_accessible and (mark.space_on == :passenger) == (side == :right)
 }
 
+spec fn are_side_by_side(first: Bay, second: Bay) -> Bool {
+  first.second_line() == second.first_line()
+}
+
+// A car that's parked nose in on an aisle's left has its passenger side further along the aisle.
+pub spec fn has_its_side_space(stall: Stall) -> Bool {
+  opaque
+
+  space = stall.side_space else return stall.mark.kind is :standard | :left_out
+  stall.mark.kind is :accessible | :van and match (stall.id.side, stall.mark.space_on) {
+    (:left, :passenger) | (:right, :driver) => are_side_by_side(stall.bay, space)
+    (:left, :driver) | (:right, :passenger) => are_side_by_side(space, stall.bay)
+  }
+}
+
+// No ground is wasted between two stalls: they share a line, or have one side space between them.
+spec fn are_neighbors(first: Stall, second: Stall) -> Bool {
+  are_side_by_side(first.bay, second.bay)
+    or (first.side_space is some(after) and are_side_by_side(after, second.bay))
+    or (second.side_space is some(before) and are_side_by_side(first.bay, before))
+}
+
 // An accessible stall that's pushed past the aisle's end is still packed, so that it can be seen.
 pub fn pack_row(plan: Plan, index: Size, side: Side) -> List<Stall> {
+  claim every slot, stall in result {
+    stall.id == StallId { aisle: index, side, slot }
+      and stall.mark == plan.aisles[index].row(side).mark(slot)
+  }
+
+  claim every stall in result { has_its_side_space(stall) }
+  claim every slot in 1..result.size { are_neighbors(result[slot - 1], result[slot]) }
+
   (aisle, sizes) = (plan.aisles[index], plan.dimensions)
   row = aisle.row(side)
   if not row.is_on { return [] }
@@ -92,21 +138,28 @@ pub fn pack_row(plan: Plan, index: Size, side: Side) -> List<Stall> {
   pitch = frontage(aisle, :standard, sizes)
   space = F64(sizes.side_space) / aisle.angle.sine()
 
-  var stalls = List<Stall>(), cursor = F64(row.shift).floor_mod(pitch), follows_space = false
+  // `cursor` is past the last stall's side space too, if that's on this side of it.
+  var stalls = List<Stall>(), last_end = F64(row.shift).floor_mod(pitch), cursor = last_end
   while cursor + pitch <= band.ruler.length + overrun {
+    invariant if stalls.last() is some(last) {
+      last.bay.second_line() == band.line(last_end)
+        and (identical(cursor, last_end)
+          or last.side_space is some(after) and after.second_line() == band.line(cursor))
+    }
+
     mark = row.mark(stalls.size)
     is_before = has_space_before(mark, side)
     is_after = mark.kind.is_accessible and not is_before
 
     // Two neighbors share the side space between them.
-    start = if is_before and not follows_space { cursor + space } else { cursor }
+    start = if is_before { last_end + space } else { cursor }
     end = start + frontage(aisle, mark.kind, sizes)
     stalls.push(Stall {
       id: StallId { aisle: index, side, slot: stalls.size },
       mark,
       bay: band.bay(start, end),
       side_space: if is_before {
-        band.bay(start - space, start)
+        band.bay(last_end, start)
       } else if is_after {
         band.bay(end, end + space)
       } else {
@@ -115,14 +168,15 @@ pub fn pack_row(plan: Plan, index: Size, side: Side) -> List<Stall> {
       backing_room: band.in_front(start, end),
     })
 
-    cursor = if is_after { end + space } else { end }
-    follows_space = is_after
+    (last_end, cursor) = (end, if is_after { end + space } else { end })
   }
 
   stalls
 }
 
 pub fn pack(plan: Plan) -> List<Stall> {
+  claim every stall in result { has_its_side_space(stall) }
+
   var stalls = List<Stall>()
   for index in 0..plan.aisles.size {
     for side in Side.all { stalls.append(pack_row(plan, index, side)) }

@@ -1,5 +1,5 @@
 // Decides which of the packed stalls count.
-import ./packing { Bay, Stall, StallId }
+import ./packing { Bay, Stall, StallId, has_its_side_space }
 import ./plan { Plan }
 import ./roads { Ground, Leg, Roads }
 import ./shapes { Quad, can_be_fenced_apart }
@@ -39,20 +39,20 @@ pub type Survey {
 pub fn Survey.new(plan: Plan) -> Survey {
   claim every stall in result.counted { is_on_free_ground(stall.bay.shape, plan) }
   claim every stall in result.counted { connects(stall, Roads(plan)) }
+  claim every stall in result.counted { has_its_side_space(stall) }
   claim every stall in result.counted {
     if stall.mark.kind.is_accessible {
       stall.side_space is some(space) and is_on_free_ground(space.shape, plan)
     }
   }
 
-  // A parked car never stands in an aisle.
+  // A parked car never stands in an aisle, and nor does someone who's getting out of it.
+  claim every stall in result.counted { is_off_the_aisles(stall.bay, plan) }
   claim every stall in result.counted {
-    every aisle in plan.aisles {
-      can_be_fenced_apart(stall.bay.core.corners, aisle.pavement(plan.dimensions).corners)
-    }
+    if stall.side_space is some(space) { is_off_the_aisles(space, plan) }
   }
 
-  // And it has room to back out.
+  // And the car has room to back out.
   claim every stall in result.counted { can_be_driven_on(stall.backing_room, plan) }
 
   site = Site(plan)
@@ -68,6 +68,12 @@ pub fn Survey.van_count(self) -> Int { @counted.count(it => it.mark.kind == :van
 spec fn is_on_free_ground(shape: Quad, plan: Plan) -> Bool {
   shape.lies_inside(plan.outline()) and every obstacle in plan.obstacles {
     can_be_fenced_apart(shape.corners, obstacle.shape().corners)
+  }
+}
+
+spec fn is_off_the_aisles(bay: Bay, plan: Plan) -> Bool {
+  every aisle in plan.aisles {
+    can_be_fenced_apart(bay.core.corners, aisle.pavement(plan.dimensions).corners)
   }
 }
 
