@@ -14,10 +14,14 @@ pub table Angle | degrees: Int {
   forty_five    | 45
 }
 
-pub fn Angle.sine(self) -> F64 { F64(@degrees).to_radians().sin() }
+// These are worked out by the build, so that a proof knows their values.
+const sines = Angle.all.map(angle => F64(angle.degrees).to_radians().sin())
+const slants = Angle.all.map(angle => F64(90 - angle.degrees).to_radians().tan())
+
+pub fn Angle.sine(self) -> F64 { sines[Int(self)] }
 
 // How far a stall's lines run along the aisle, for each unit that they run away from it.
-pub fn Angle.slant(self) -> F64 { F64(90 - @degrees).to_radians().tan() }
+pub fn Angle.slant(self) -> F64 { slants[Int(self)] }
 
 // `width` is square to a stall's lines, and `depth` is square to the aisle. The others are the
 // widths of the aisle.

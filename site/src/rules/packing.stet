@@ -1,9 +1,9 @@
 // Packs a row of stalls along each side of an aisle. Whether they count is for survey.stet to say.
-import ./dimensions { Dimensions }
+import ./dimensions { Angle, Dimensions, Measure }
 import ./lengths { inch }
 import ./plan { Aisle, Mark, Plan, Side, StallKind }
 import ./shapes { Quad }
-import ./vectors { Point, Ruler, Vec, rounded }
+import ./vectors { Coordinate, Point, Ruler, Vec, rounded }
 
 // Rounding can push two slanted shapes that should touch a hair into each other. So a bay is tested
 // against aisles and other bays by its core, which is smaller by this much all round.
@@ -14,7 +14,7 @@ const overrun = F64(inch) / 2.0
 
 // A patch of ground between two lines, whose mouth runs from `start` to `end` along the aisle. Its
 // corners go up the first line from the mouth, and back down the second.
-pub data Bay { start: Int, end: Int, shape: Quad, core: Quad }
+pub data Bay { start: Coordinate, end: Coordinate, shape: Quad, core: Quad }
 
 pub data StallId { aisle: Size, side: Side, slot: Size }
 
@@ -56,15 +56,31 @@ fn Band.core(self, start: F64, end: F64) -> Quad {
   Quad(@at(first, inset), @at(first, 1.0 - inset), @at(second, 1.0 - inset), @at(second, inset))
 }
 
-fn Band.bay(self, start: F64, end: F64) -> Bay {
-  claim result.first_line() == @line(start) and result.second_line() == @line(end)
+fn Band.bay(self, start: F64, width: Measure, angle: Angle) -> Bay {
+  claim result.first_line() == @line(start)
+  claim result.second_line() == @line(start + along_aisle(width, angle))
+  claim is_as_wide_as(result, width, angle)
 
-  Bay {
+  end = start + along_aisle(width, angle)
+  bay = Bay {
     start: rounded(start),
     end: rounded(end),
     shape: Quad(@at(start, 0.0), @at(start, 1.0), @at(end, 1.0), @at(end, 0.0)),
     core: @core(start, end),
   }
+
+  proof rounding_keeps_the_width(bay, start, width, angle)
+  bay
+}
+
+proof fn rounding_keeps_the_width(bay: Bay, start: F64, width: Measure, angle: Angle) {
+  require start.abs() <= 5e6 and (F64(bay.start) - start).abs() <= 0.51
+  require (F64(bay.end) - (start + along_aisle(width, angle))).abs() <= 0.51
+  claim is_as_wide_as(bay, width, angle)
+
+  prove F64(bay.start).abs() <= 5e6 and F64(bay.end).abs() <= 5e6
+  prove 1.0 <= stretch(angle) <= 2.0
+  prove 0.0 <= F64(width) * stretch(angle) <= 6000.0
 }
 
 // One of a bay's side lines: how far along the aisle it is, and its ends at the mouth and the head.
@@ -86,13 +102,23 @@ fn Band.in_front(self, start: F64, end: F64) -> Quad {
 
 // How much of the aisle's length a stall takes up.
 pub fn frontage(aisle: Aisle, kind: StallKind, sizes: Dimensions) -> F64 {
-  width = match kind {
-    :standard | :left_out => sizes.at(aisle.angle).width
+  along_aisle(width_of(kind, aisle.angle, sizes), aisle.angle)
+}
+
+fn width_of(kind: StallKind, angle: Angle, sizes: Dimensions) -> Measure {
+  match kind {
+    :standard | :left_out => sizes.at(angle).width
     :accessible => sizes.accessible_width
     :van => sizes.van_width
   }
+}
 
-  F64(width) / aisle.angle.sine()
+// How far apart two side lines are along the aisle, if they're `width` apart squarely.
+fn along_aisle(width: Measure, angle: Angle) -> F64 {
+  claim (result - F64(width) * stretch(angle)).abs() <= 0.1 by { cases angle }
+  claim 100.0 <= result <= 5000.0 by { cases angle }
+
+  F64(width) / angle.sine()
 }
 
 fn has_space_before(mark: Mark, side: Side) -> Bool {
@@ -114,6 +140,32 @@ pub spec fn has_its_side_space(stall: Stall) -> Bool {
   }
 }
 
+// How much of the aisle's length a bay takes up, for each foot of its width.
+table stretch(angle: Angle) -> F64 {
+  :straight     => 1.0
+  :seventy_five => 1.03528
+  :sixty        => 1.15470
+  :forty_five   => 1.41421
+}
+
+// Its lines are rounded to quarter inches, so this allows 3/8 of an inch.
+spec fn is_as_wide_as(bay: Bay, width: Measure, angle: Angle) -> Bool {
+  opaque
+
+  (F64(bay.end) - F64(bay.start) - F64(width) * stretch(angle)).abs() <= 1.5
+}
+
+spec fn has_its_widths(stall: Stall, angle: Angle, sizes: Dimensions) -> Bool {
+  width = match stall.mark.kind {
+    :accessible => sizes.accessible_width
+    :van => sizes.van_width
+    else => sizes.by_angle[Int(angle)].width
+  }
+
+  is_as_wide_as(stall.bay, width, angle)
+    and if stall.side_space is some(space) { is_as_wide_as(space, sizes.side_space, angle) }
+}
+
 // No ground is wasted between two stalls: they share a line, or have one side space between them.
 spec fn are_neighbors(first: Stall, second: Stall) -> Bool {
   are_side_by_side(first.bay, second.bay)
@@ -129,6 +181,10 @@ pub fn pack_row(plan: Plan, index: Size, side: Side) -> List<Stall> {
   }
 
   claim every stall in result { has_its_side_space(stall) }
+  claim every stall in result {
+    has_its_widths(stall, plan.aisles[index].angle, plan.dimensions)
+  }
+
   claim every slot in 1..result.size { are_neighbors(result[slot - 1], result[slot]) }
 
   (aisle, sizes) = (plan.aisles[index], plan.dimensions)
@@ -136,7 +192,7 @@ pub fn pack_row(plan: Plan, index: Size, side: Side) -> List<Stall> {
   if not row.is_on { return [] }
   band = Band(aisle, side, sizes)
   pitch = frontage(aisle, :standard, sizes)
-  space = F64(sizes.side_space) / aisle.angle.sine()
+  space = along_aisle(sizes.side_space, aisle.angle)
 
   // `cursor` is past the last stall's side space too, if that's on this side of it.
   var stalls = List<Stall>(), last_end = F64(row.shift).floor_mod(pitch), cursor = last_end
@@ -153,15 +209,16 @@ pub fn pack_row(plan: Plan, index: Size, side: Side) -> List<Stall> {
 
     // Two neighbors share the side space between them.
     start = if is_before { last_end + space } else { cursor }
-    end = start + frontage(aisle, mark.kind, sizes)
+    width = width_of(mark.kind, aisle.angle, sizes)
+    end = start + along_aisle(width, aisle.angle)
     stalls.push(Stall {
       id: StallId { aisle: index, side, slot: stalls.size },
       mark,
-      bay: band.bay(start, end),
+      bay: band.bay(start, width, aisle.angle),
       side_space: if is_before {
-        band.bay(last_end, start)
+        band.bay(last_end, sizes.side_space, aisle.angle)
       } else if is_after {
-        band.bay(end, end + space)
+        band.bay(end, sizes.side_space, aisle.angle)
       } else {
         none
       },

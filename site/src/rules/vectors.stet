@@ -18,6 +18,8 @@ pub fn Point.vec(self) -> Vec { Vec { x: F64(@x), y: F64(@y) } }
 pub fn Point.distance_to(self, other: Point) -> Int { rounded((other.vec() - @vec()).length()) }
 
 pub fn rounded(length: F64) -> Coordinate {
+  claim length.abs() <= F64(farthest + 1) and (F64(result) - length).abs() <= 0.51
+
   length.round().to_int(-farthest, farthest) else panic("a length is off the map")
 }
 
