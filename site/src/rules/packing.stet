@@ -5,6 +5,8 @@ import ./plan { Aisle, Mark, Plan, Side, StallKind }
 import ./shapes { Quad }
 import ./vectors { Coordinate, Point, Ruler, Vec, rounded }
 
+part proofs/packing
+
 // Rounding can push two slanted shapes that should touch a hair into each other. So a bay is tested
 // against aisles and other bays by its core, which is smaller by this much all round.
 const core_margin = F64(inch) / 2.0
@@ -14,7 +16,17 @@ const overrun = F64(inch) / 2.0
 
 // A patch of ground between two lines, whose mouth runs from `start` to `end` along the aisle. Its
 // corners go up the first line from the mouth, and back down the second.
-pub data Bay { start: Coordinate, end: Coordinate, shape: Quad, core: Quad }
+pub type Bay {
+  pub readonly start: Coordinate,
+  pub readonly end: Coordinate,
+  pub readonly shape: Quad,
+  pub readonly core: Quad,
+}
+  // So what's proved of a core is true of all but the rim of its bay.
+  claim every i in 0..4 { are_close(@core.corners[i], @shape.corners[i]) }
+
+// They're within 1¼ inches each way, which is what the margin comes to at a sharp corner.
+spec fn are_close(a: Point, b: Point) -> Bool { (a.x - b.x).abs() <= 5 and (a.y - b.y).abs() <= 5 }
 
 pub data StallId { aisle: Size, side: Side, slot: Size }
 
@@ -24,7 +36,14 @@ pub data Stall { id: StallId, mark: Mark, bay: Bay, side_space: Bay?, backing_ro
 
 // The band that a row fills. `front` and `back` are across the aisle's ruler, and a line's back end
 // is `lead` further along than its front end.
-pub data Band { ruler: Ruler, front: F64, back: F64, lead: F64 }
+pub type Band {
+  pub readonly ruler: Ruler,
+  pub readonly front: F64,
+  pub readonly back: F64,
+  pub readonly lead: F64,
+}
+  claim @ruler.is_sound() and 50.0 <= @front.abs() <= 2000.0 and @back.abs() <= 5000.0
+  claim 100.0 <= (@back - @front).abs() and @lead.abs() <= (@back - @front).abs() + 0.01
 
 pub fn Band.new(aisle: Aisle, side: Side, sizes: Dimensions) -> Band {
   half = F64(aisle.width(sizes)) / 2.0
@@ -37,6 +56,12 @@ pub fn Band.new(aisle: Aisle, side: Side, sizes: Dimensions) -> Band {
     :two_way => side.sign
   }
 
+  prove side.sign == 1.0 or side.sign == -1.0
+  prove lean == 1.0 or lean == -1.0
+  prove 0.0 <= aisle.angle.slant() <= 1.0
+  prove 70.0 <= half <= 1500.0 and 140.0 <= depth <= 3000.0
+  prove (lean * depth * aisle.angle.slant()).abs() <= depth + 0.001
+  prove ((half + depth) * side.sign - half * side.sign).abs() >= depth - 0.001
   Band {
     ruler: aisle.ruler(),
     front: half * side.sign,
@@ -50,9 +75,10 @@ pub fn Band.at(self, along: F64, share: F64) -> Vec {
   @ruler.at(along + @lead * share, across: @front + (@back - @front) * share)
 }
 
+fn Band.margin_share(self) -> F64 { core_margin / (@back - @front).abs() }
+
 fn Band.core(self, start: F64, end: F64) -> Quad {
-  (first, second) = (start + core_margin, end - core_margin)
-  inset = core_margin / (@back - @front).abs()
+  (first, second, inset) = (start + core_margin, end - core_margin, @margin_share())
   Quad(@at(first, inset), @at(first, 1.0 - inset), @at(second, 1.0 - inset), @at(second, inset))
 }
 
@@ -62,25 +88,17 @@ fn Band.bay(self, start: F64, width: Measure, angle: Angle) -> Bay {
   claim is_as_wide_as(result, width, angle)
 
   end = start + along_aisle(width, angle)
+  (first, second) = (rounded(start), rounded(end))
+  proof core_is_close(self, start, end)
   bay = Bay {
-    start: rounded(start),
-    end: rounded(end),
+    start: first,
+    end: second,
     shape: Quad(@at(start, 0.0), @at(start, 1.0), @at(end, 1.0), @at(end, 0.0)),
     core: @core(start, end),
   }
 
   proof rounding_keeps_the_width(bay, start, width, angle)
   bay
-}
-
-proof fn rounding_keeps_the_width(bay: Bay, start: F64, width: Measure, angle: Angle) {
-  require start.abs() <= 5e6 and (F64(bay.start) - start).abs() <= 0.51
-  require (F64(bay.end) - (start + along_aisle(width, angle))).abs() <= 0.51
-  claim is_as_wide_as(bay, width, angle)
-
-  prove F64(bay.start).abs() <= 5e6 and F64(bay.end).abs() <= 5e6
-  prove 1.0 <= stretch(angle) <= 2.0
-  prove 0.0 <= F64(width) * stretch(angle) <= 6000.0
 }
 
 // One of a bay's side lines: how far along the aisle it is, and its ends at the mouth and the head.

@@ -160,3 +160,26 @@ test "with any table, each stall and side space has its width, depth and angle" 
     expect ((along[3] - along[0]) * line.y).is_near(F64(width), 1.5)
   }
 }
+
+test "a core is inside its stall or side space, half an inch from each side" (row: AnyRow) {
+  // The margin beside a slanted line is measured along the aisle.
+  sine = vectors.heading(F64(row.angle.degrees)).y
+  for (bay, _) in row.bays() {
+    for i, side in sides(bay.shape) {
+      margin = if i % 2 == 0 { 2.0 * sine } else { 2.0 }
+      inward = if side.across(bay.shape.center()) > 0.0 { 1.0 } else { -1.0 }
+      for corner in [bay.core.corners[i], bay.core.corners[(i + 1) % 4]] {
+        expect (side.across(corner.vec()) * inward).is_near(margin, 1.42)
+      }
+    }
+  }
+}
+
+test "with no rounding, a core and the room to back out are half an inch smaller all round" {
+  stall = pack_row(drive_through(), 0, :right)[1]
+  for (shape, top, bottom) in [(stall.bay.core, 42, 60), (stall.backing_room, 18, 42)] {
+    (left, right, high, low) = (9 * foot + 2, 18 * foot - 2, top * foot + 2, bottom * foot - 2)
+    expect shape.corners.map(it => (it.x, it.y))
+      == [(left, high), (left, low), (right, low), (right, high)]
+  }
+}

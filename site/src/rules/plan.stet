@@ -91,7 +91,7 @@ pub data Aisle {
 
 pub fn Aisle.row(self, side: Side) -> read Row { @rows[Int(side)] }
 
-pub fn Aisle.ruler(self) -> Ruler { Ruler(@from.vec(), @to.vec()) }
+pub fn Aisle.ruler(self) -> Ruler { Ruler.between(@from, @to) }
 
 pub fn Aisle.length(self) -> Int { @from.distance_to(@to) }
 

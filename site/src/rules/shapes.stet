@@ -43,6 +43,9 @@ pub type Quad { pub readonly corners: [Point; 4], pub readonly bounds: Bounds }
   claim every corner in @corners { @bounds.has(corner) }
 
 pub fn Quad.new(a: Vec, b: Vec, c: Vec, d: Vec) -> Quad {
+  claim result.corners[0].is_rounded_from(a) and result.corners[1].is_rounded_from(b)
+  claim result.corners[2].is_rounded_from(c) and result.corners[3].is_rounded_from(d)
+
   corners = [a.point(), b.point(), c.point(), d.point()]
   Quad { corners, bounds: Bounds.around(corners) }
 }

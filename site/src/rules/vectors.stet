@@ -18,12 +18,22 @@ pub fn Point.vec(self) -> Vec { Vec { x: F64(@x), y: F64(@y) } }
 pub fn Point.distance_to(self, other: Point) -> Int { rounded((other.vec() - @vec()).length()) }
 
 pub fn rounded(length: F64) -> Coordinate {
-  claim length.abs() <= F64(farthest + 1) and (F64(result) - length).abs() <= 0.51
+  claim rounds_to(length, result)
 
   length.round().to_int(-farthest, farthest) else panic("a length is off the map")
 }
 
 pub fn Vec.point(self) -> Point { Point { x: rounded(@x), y: rounded(@y) } }
+
+pub spec fn rounds_to(length: F64, whole: Coordinate) -> Bool {
+  length.abs() <= 5e6 and (F64(whole) - length).abs() <= 0.51
+}
+
+pub spec fn Point.is_rounded_from(self, place: Vec) -> Bool {
+  opaque
+
+  rounds_to(place.x, @x) and rounds_to(place.y, @y)
+}
 
 pub fn Vec.dot(self, other: Vec) -> F64 { @x * other.x + @y * other.y }
 
@@ -45,6 +55,46 @@ pub fn Ruler.new(from: Vec, to: Vec) -> Ruler {
   length = (to - from).length()
   forward = if length > 0.0 { (to - from) / length } else { Vec { x: 1.0, y: 0.0 } }
   Ruler { start: from, forward, length }
+}
+
+// It starts on the map, and a step along it is no longer than it should be.
+pub spec fn Ruler.is_sound(self) -> Bool {
+  (x, y) = (@forward.x.abs(), @forward.y.abs())
+  @start.x.abs() <= 5e6 and @start.y.abs() <= 5e6 and x <= 1.001 and y <= 1.001 and x + y <= 1.42
+}
+
+pub fn Ruler.between(from: Point, to: Point) -> Ruler {
+  claim result.is_sound()
+
+  spec step = to.vec() - from.vec()
+  prove step.x.abs() <= 1e7 and step.y.abs() <= 1e7
+  prove step.x == 0.0 or step.x.abs() >= 0.9
+  prove step.y == 0.0 or step.y.abs() >= 0.9
+  prove if step.length() > 0.0 { step.length() >= 0.5 }
+  proof has_unit_length(step)
+  Ruler(from.vec(), to.vec())
+}
+
+proof fn has_unit_length(step: Vec) {
+  require step.x.abs() <= 1e7 and step.y.abs() <= 1e7
+
+  spec unit = step / step.length()
+  claim if step.length() >= 0.5 {
+    unit.x.abs() <= 1.001 and unit.y.abs() <= 1.001 and unit.x.abs() + unit.y.abs() <= 1.42
+  }
+
+  if step.length() >= 0.5 { is_in_an_octagon(unit.x, unit.y) }
+}
+
+proof fn is_in_an_octagon(x: F64, y: F64) {
+  require x.abs() <= 1e8 and y.abs() <= 1e8 and x * x + y * y <= 1.001
+  claim x.abs() <= 1.001 and y.abs() <= 1.001 and x.abs() + y.abs() <= 1.42
+
+  prove x.abs() <= 1.001 and y.abs() <= 1.001
+  prove (x.abs() - 0.707) * (x.abs() - 0.707) >= 0.0
+  prove (y.abs() - 0.707) * (y.abs() - 0.707) >= 0.0
+  prove 1.414 * x.abs() <= x * x + 0.501
+  prove 1.414 * y.abs() <= y * y + 0.501
 }
 
 pub fn Ruler.at(self, along: F64, across: F64 = 0.0) -> Vec {
