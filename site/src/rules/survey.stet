@@ -33,7 +33,7 @@ pub type Survey {
   claim @counted == @stalls.filter(it => it.verdict == :counted).map(it => it.stall)
   // No ground is counted twice, and nobody parks on a side space.
   claim every later in 0..@counted.size {
-    every earlier in 0..later { keep_apart(@counted[earlier], @counted[later]) }
+    every earlier in 0..later { share_no_ground(@counted[earlier], @counted[later]) }
   }
 
 pub fn Survey.new(plan: Plan) -> Survey {
@@ -107,7 +107,19 @@ pub fn leg_in_front(stall: Stall, network: Roads) -> Leg? {
   )
 }
 
+spec fn share_no_ground(a: Stall, b: Stall) -> Bool {
+  opaque
+
+  are_apart(a.bay, b.bay)
+    and (if b.side_space is some(space) { are_apart(a.bay, space) })
+    and (if a.side_space is some(space) { are_apart(b.bay, space) })
+}
+
+spec fn are_apart(a: Bay, b: Bay) -> Bool { can_be_fenced_apart(a.core.corners, b.core.corners) }
+
 fn keep_apart(a: Stall, b: Stall) -> Bool {
+  claim if result { share_no_ground(a, b) }
+
   a.bay.core.misses(b.bay.core) and spares_side_space(a, b) and spares_side_space(b, a)
 }
 
