@@ -72,15 +72,7 @@ fn runs_along(path: Ruler, edge: Segment) -> Bool {
 }
 
 pub fn Roads.new(plan: Plan) -> Roads {
-  claim every leg in result.legs {
-    plan.aisles.get(leg.from.aisle) is some(aisle) and is_stretch_of(leg, leg.from.aisle, aisle)
-  }
-
-  claim every leg in result.legs {
-    if leg.surface == :open {
-      fits_a_car(path_of(leg, plan.aisles[leg.from.aisle]), Ground(plan).solids)
-    }
-  }
+  claim every leg in result.legs { is_true_to_the_plan(leg, plan, Ground(plan).solids) }
 
   // Along an aisle, a car may go just where the arrows point and the way is open.
   claim every link in result.links {
@@ -109,20 +101,21 @@ pub fn Roads.new(plan: Plan) -> Roads {
   }
 
   junctions = roads.links.map(link => link.from) + roads.gate_stops.flat_map(stops => stops)
-  for index, aisle in plan.aisles { roads.legs.append(legs_of(aisle, index, ground, junctions)) }
+  roads.legs = legs_of(plan, ground, junctions)
   roads.links.append(links_along(roads.legs))
   roads
 }
 
-spec fn is_stretch_of(leg: Leg, index: Size, aisle: Aisle) -> Bool {
-  leg.from.aisle == index
-    and leg.to.aisle == index
+// The leg is part of one aisle, has that aisle's arrows, and is only open if a car fits down it.
+spec fn is_true_to_the_plan(leg: Leg, plan: Plan, solids: [Quad]) -> Bool {
+  opaque
+
+  aisle = plan.aisles.get(leg.from.aisle) else return false
+  path = Ruler(aisle.ruler().at(F64(leg.from.along)), aisle.ruler().at(F64(leg.to.along)))
+  leg.to.aisle == leg.from.aisle
     and leg.from.along <= leg.to.along
     and leg.flow == aisle.flow
-}
-
-spec fn path_of(leg: Leg, aisle: Aisle) -> Ruler {
-  Ruler(aisle.ruler().at(F64(leg.from.along)), aisle.ruler().at(F64(leg.to.along)))
+    and if leg.surface == :open { fits_a_car(path, solids) }
 }
 
 // Nothing solid is in the middle 7 feet of the path, but for an inch at each end.
@@ -248,26 +241,39 @@ fn Roads.join_aisles(edit self, plan: Plan, ground: Ground, first: Size, second:
   }
 }
 
-// An aisle is also cut at the lot's edge and round what blocks it, so only that stretch is closed.
-fn legs_of(aisle: Aisle, index: Size, ground: Ground, junctions: [Stop]) -> List<Leg> {
-  claim every leg in result { is_stretch_of(leg, index, aisle) }
-  claim every leg in result {
-    if leg.surface == :open { fits_a_car(path_of(leg, aisle), ground.solids) }
+fn legs_of(plan: Plan, ground: Ground, junctions: [Stop]) -> List<Leg> {
+  claim every leg in result { is_true_to_the_plan(leg, plan, ground.solids) }
+
+  var legs = List<Leg>()
+  for index, aisle in plan.aisles {
+    invariant every leg in legs { is_true_to_the_plan(leg, plan, ground.solids) }
+
+    (ruler, stops) = (aisle.ruler(), stops_along(aisle, index, ground, junctions))
+    for i in 1..stops.size {
+      invariant every leg in legs { is_true_to_the_plan(leg, plan, ground.solids) }
+
+      (from, to) = (stops[i - 1], stops[i])
+      path = Ruler(ruler.at(F64(from.along)), ruler.at(F64(to.along)))
+      legs.push(Leg { from, to, flow: aisle.flow, surface: ground.surface(path) })
+    }
   }
 
-  ruler = aisle.ruler()
-  track = shapes.strip(ruler, car_width)
+  legs
+}
+
+// An aisle is also cut at the lot's edge and round what blocks it, so only that stretch is closed.
+fn stops_along(aisle: Aisle, index: Size, ground: Ground, junctions: [Stop]) -> List<Stop> {
+  claim every stop in result { stop.aisle == index }
+  claim every i in 1..result.size { result[i - 1].along <= result[i].along }
+
+  track = shapes.strip(aisle.ruler(), car_width)
   var places = ends_and_edge_crossings(aisle, ground.outline)
   for solid in ground.solids {
     if not solid.misses(track) { places.append(solid.corners.map(corner => corner.vec())) }
   }
 
   stops = places.map(it => stop_near(aisle, index, it)) + junctions.filter(it => it.aisle == index)
-  cuts = Set.of(stops).keys().sorted_by(stop => stop.along)
-  List.filled_by(cuts.size - 1, i => {
-    path = Ruler(ruler.at(F64(cuts[i].along)), ruler.at(F64(cuts[i + 1].along)))
-    Leg { from: cuts[i], to: cuts[i + 1], flow: aisle.flow, surface: ground.surface(path) }
-  })
+  Set.of(stops).keys().sorted_by(stop => stop.along)
 }
 
 spec fn allows(leg: Leg, link: Link) -> Bool {
