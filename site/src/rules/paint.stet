@@ -1,9 +1,10 @@
 // What gets painted, and how much paint that takes.
 import ./dimensions { Paint }
 import ./lengths { foot }
+import ./packing { Stall }
 import ./plan { Plan }
 import ./shapes { Quad, Segment }
-import ./stripes
+import ./stripes { length_of_lone_lines, length_without_repeats }
 import ./survey { Survey }
 import ./vectors { Ruler, Vec }
 
@@ -27,6 +28,9 @@ pub data Markings {
 }
 
 pub fn Markings.new(plan: Plan, survey: Survey) -> Markings {
+  claim result.lines == survey.counted.flat_map(stall => lines_of(stall))
+  claim result.symbols.size == survey.counted.count(stall => stall.side_space is not none)
+
   var markings = Markings { lines: [], hatching: [], arrows: arrows(plan, survey), symbols: [] }
   for stall in survey.counted {
     // A stall has a line up each side and across its head, but its mouth is open.
@@ -39,6 +43,22 @@ pub fn Markings.new(plan: Plan, survey: Survey) -> Markings {
   }
 
   markings
+}
+
+// A shape's last side is its mouth, which is only painted on a side space.
+spec fn lines_of(stall: Stall) -> [Segment] {
+  own = sides_of(stall.bay.shape)[..3]
+  if stall.side_space is some(space) { own + sides_of(space.shape) } else { own }
+}
+
+spec fn sides_of(shape: Quad) -> [Segment] {
+  [a, b, c, d] = shape.corners
+  [
+    Segment { from: a, to: b },
+    Segment { from: b, to: c },
+    Segment { from: c, to: d },
+    Segment { from: d, to: a },
+  ]
 }
 
 // The middle of a stall, facing its head.
@@ -102,6 +122,18 @@ pub data Estimate {
 }
 
 pub fn Estimate.new(markings: Markings, paint: Paint) -> Estimate {
+  // A line that two stalls share is counted once, and no other is left out.
+  claim result.line_length <= length_without_repeats(markings.lines)
+  claim result.line_length >= length_of_lone_lines(markings.lines)
+  claim result.hatch_length <= length_without_repeats(markings.hatching)
+  claim result.hatch_length >= length_of_lone_lines(markings.hatching)
+
+  // An arrow takes 10 square feet of white, and a symbol takes 4 of white and 16 of blue.
+  spec striped = (result.line_length + result.hatch_length) * paint.line_width
+  spec white_stencils = (10 * markings.arrows.size + 4 * markings.symbols.size) * foot * foot
+  claim is_just_enough(result.white, striped + white_stencils, paint)
+  claim is_just_enough(result.blue, 16 * markings.symbols.size * foot * foot, paint)
+
   line_length = stripes.total_length(markings.lines)
   hatch_length = stripes.total_length(markings.hatching)
   (arrow_count, symbols) = (markings.arrows.size, markings.symbols.size)
@@ -116,10 +148,16 @@ pub fn Estimate.new(markings: Markings, paint: Paint) -> Estimate {
   }
 }
 
+// The crew never runs short, and has less than a tenth of a gallon over.
+spec fn is_just_enough(amount: Gallons, area: Int, paint: Paint) -> Bool {
+  opaque
+
+  per_gallon = paint.coverage * foot * foot
+  (amount.units - 1) * per_gallon < 10 * area * paint.coats <= amount.units * per_gallon
+}
+
 fn gallons(area: Int, paint: Paint) -> Gallons {
-  // The crew never runs short, and has less than a tenth of a gallon over.
-  claim result.units * paint.coverage * foot * foot >= 10 * area * paint.coats
-  claim (result.units - 1) * paint.coverage * foot * foot < 10 * area * paint.coats
+  claim is_just_enough(result, area, paint)
 
   Gallons.units((10 * area * paint.coats).ceil_div(paint.coverage * foot * foot))
 }

@@ -1,6 +1,7 @@
-import ./lengths { in_feet }
-import ./plan { Aisle, Mark }
-import ./sketch { at, drive_through, gate, lot, obstacle, turned }
+import ./dimensions { Angle }
+import ./lengths { in_feet, inch }
+import ./plan { Aisle, Flow, Mark }
+import ./sketch { at, drive_through, gate, lot, obstacle, roomy, turned }
 
 fn estimate(plan: Plan) -> Estimate { Estimate(Markings(plan, Survey(plan)), plan.paint) }
 
@@ -68,4 +69,38 @@ test "two-way arrows keep to the right" {
   plan = drive_through(flow: :two_way)
   pair = Markings(plan, Survey(plan)).arrows[..2].map(it => (it.at.y / F64(foot), it.facing.x))
   expect pair == [(36.0, 1.0), (24.0, -1.0)]
+}
+
+test "a row of any stalls has one side line more than it has bays, at any angle and heading" (
+  angle: Angle,
+  flow: Flow,
+  degrees: u16,
+  marks: [Mark; 4],
+) {
+  var plan = roomy(angle, flow)
+  plan.aisles[0].rows[0].is_on = false
+  for slot, mark in marks {
+    if mark.kind.is_accessible { plan.aisles[0].rows[1].marks[slot] = mark }
+  }
+
+  // On this side of the aisle, a driver's side space comes after the stall.
+  stalls = Survey(plan).counted
+  var spaces = Set<Int>(), widths = 0
+  for slot, stall in stalls {
+    if stall.mark.kind.is_accessible {
+      spaces.add(slot + if stall.mark.space_on == :driver { 1 } else { 0 })
+    }
+
+    widths += match stall.mark.kind {
+      :accessible => 8
+      :van => 11
+      else => 9
+    }
+  }
+
+  sides = (stalls.size + spaces.size + 1) * plan.dimensions.at(angle).depth
+  heads_and_mouths = (widths + 2 * 5 * spaces.size) * foot
+  expected = F64(sides + heads_and_mouths) / vectors.heading(F64(angle.degrees)).y
+  expect stalls.size >= 4
+  expect F64(estimate(turned(plan, degrees)).line_length).is_near(expected, F64(6 * inch))
 }

@@ -1,5 +1,5 @@
 // Helpers for drawing a plan in a test. They all take feet.
-import ./dimensions { Angle }
+import ./dimensions { Angle, Dimensions }
 import ./lengths { foot, in_feet }
 import ./plan { Aisle, Flow, Gate, GateKind, Obstacle, ObstacleKind, Plan, Row, Spot }
 import ./shapes { Quad }
@@ -39,6 +39,20 @@ pub fn drive_through(angle: Angle = :straight, flow: Flow = :forward) -> Plan {
 // The same lot, with a two-way aisle and just one gate, on the left.
 pub fn dead_end() -> Plan {
   Plan { ..drive_through(flow: :two_way), gates: [gate(0, 30, :both)] }
+}
+
+// Every stall counts here, at any angle and any heading.
+pub fn roomy(angle: Angle, flow: Flow) -> Plan {
+  Plan {
+    corners: [at(-40, -9), at(130, -9), at(130, 69), at(-40, 69)],
+    gates: [gate(-40, 30, :both), gate(130, 30, :both)],
+    aisles: [
+      Aisle { from: at(0, 30), to: at(90, 30), angle, flow },
+      lane(at(-40, 30), at(0, 30), flow: :two_way),
+      lane(at(90, 30), at(130, 30), flow: :two_way),
+    ],
+    dimensions: Dimensions { two_way_lane: 10 * foot },
+  }
 }
 
 // The same plan, turned about the origin.

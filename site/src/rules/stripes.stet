@@ -1,7 +1,7 @@
 // Measures painted lines, so that where lines lie on one another the paint is counted once.
 import ./lengths { inch }
 import ./shapes { Bounds, Segment }
-import ./vectors { Coordinate, rounded }
+import ./vectors { Coordinate, farthest, rounded }
 
 // Two lines are the same line where they run this close together.
 const same_line_gap = inch
@@ -11,27 +11,79 @@ data Span { start: Coordinate, end: Coordinate }
 
 type Stripe { line: Segment, length: Coordinate, bounds: Bounds }
   claim @bounds.has(@line.from) and @bounds.has(@line.to)
+  claim @length == length_of(@line)
 
 fn Stripe.new(line: Segment) -> Stripe {
   Stripe { line, length: rounded(line.ruler().length), bounds: Bounds.around([line.from, line.to]) }
 }
 
 pub fn total_length(lines: [Segment]) -> Int {
+  // A line is never counted twice, and it's counted in full unless it lies along an earlier one.
+  claim length_of_lone_lines(lines) <= result <= length_without_repeats(lines)
+
   stripes = lines.map(line => Stripe(line))
   var total = 0
-  for i, stripe in stripes { total += stripe.added_length(stripes[..i]) }
+  for i, stripe in stripes {
+    invariant length_of_lone_lines(lines[..i]) <= total <= length_without_repeats(lines[..i])
+
+    total += stripe.added_length(stripes[..i])
+  }
+
   total
+}
+
+pub spec fn length_without_repeats(lines: [Segment]) -> Int {
+  line = lines.last() else return 0
+  earlier = lines[..lines.size - 1]
+  is_repeat = any other in earlier { is_same_line(line, other) }
+  length_without_repeats(earlier) + if is_repeat { 0 } else { length_of(line) }
+}
+
+pub spec fn length_of_lone_lines(lines: [Segment]) -> Int {
+  line = lines.last() else return 0
+  earlier = lines[..lines.size - 1]
+  is_lone = every other in earlier { not lies_along(line, other) }
+  length_of_lone_lines(earlier) + if is_lone { length_of(line) } else { 0 }
+}
+
+spec fn length_of(line: Segment) -> Int {
+  opaque
+
+  claim result >= 0
+
+  line.ruler().length.round().to_int_clamped(0, farthest)
+}
+
+spec fn is_same_line(a: Segment, b: Segment) -> Bool {
+  (a.from == b.from and a.to == b.to) or (a.from == b.to and a.to == b.from)
+}
+
+// They're nearly parallel, they run side by side for some way, and that way begins within an inch.
+spec fn lies_along(line: Segment, other: Segment) -> Bool {
+  opaque
+
+  (ruler, beside) = (line.ruler(), other.ruler())
+  (first, last) = (ruler.along(other.from.vec()), ruler.along(other.to.vec()))
+  start = max(min(first, last), 0.0)
+  is_same_line(line, other)
+    or (not (ruler.forward.dot(beside.forward).abs() < 0.99)
+      and start < min(max(first, last), ruler.length)
+      and beside.across(ruler.at(start)).abs() <= F64(inch))
 }
 
 fn Stripe.added_length(self, earlier: [Stripe]) -> Int {
   // A line that's already there adds nothing, whichever end it's drawn from.
   claim if earlier.any(it => it.line == @line or it.line == @line.reversed()) { result == 0 }
+  claim if every it in earlier { not lies_along(@line, it.line) } { result == @length }
+  claim 0 <= result <= @length
 
   bare_length(@length, earlier.filter_map(other => @covered_by(other)))
 }
 
 // The part of this stripe that the other one lies along. One that only crosses it covers none.
 fn Stripe.covered_by(self, other: Stripe) -> Span? {
+  claim if result is not none { lies_along(@line, other.line) }
+
   if @bounds.is_clear_of(other.bounds, gap: same_line_gap + 1) { return none }
   if other.line == @line or other.line == @line.reversed() {
     return Span { start: 0, end: @length }
@@ -42,7 +94,7 @@ fn Stripe.covered_by(self, other: Stripe) -> Span? {
   (first, last) = (ruler.along(other.line.from.vec()), ruler.along(other.line.to.vec()))
   (start, end) = (max(min(first, last), 0.0), min(max(first, last), ruler.length))
   is_close = [start, end].all(along => beside.across(ruler.at(along)).abs() <= F64(same_line_gap))
-  if is_close { Span { start: rounded(start), end: rounded(end) } } else { none }
+  if start < end and is_close { Span { start: rounded(start), end: rounded(end) } } else { none }
 }
 
 spec fn is_bare(mark: Int, painted: [Span]) -> Bool {
@@ -59,6 +111,8 @@ spec fn bare_marks(length: Int, painted: [Span]) -> Int {
 fn bare_length(length: Coordinate, painted: [Span]) -> Int {
   claim result == bare_marks(length, painted)
   claim if painted.has(Span { start: 0, end: length }) { result == 0 }
+  claim if painted.is_empty() { result == max(length, 0) }
+  claim 0 <= result <= max(length, 0)
 
   var bare = 0, reached = 0
   while reached < length {

@@ -1,7 +1,7 @@
 import ./dimensions { Angle, Dimensions }
 import ./lengths { foot, inch }
 import ./plan { Aisle, Flow, Gate, GateKind, Mark, ObstacleKind }
-import ./sketch { at, block, drive_through, gate, lane, lot, obstacle, turned }
+import ./sketch { at, block, drive_through, gate, lane, lot, obstacle, roomy, turned }
 import ./vectors { Point }
 
 // The stalls that don't count, as in "1B3 outside" for the third in the first aisle's row B.
@@ -109,20 +109,6 @@ test "a stall has no room to back out if its aisle hangs over the edge" {
   plan = Plan { ..drive_through(), corners: lot(90, 41).corners }
   expect losses(plan)[0] == "1A1 blocked" and Survey(plan).counted.is_empty()
   expect Survey(Plan { ..plan, corners: lot(90, 42).corners }).counted.size == 10
-}
-
-// Every stall counts here, at any angle and any heading.
-fn roomy(angle: Angle, flow: Flow) -> Plan {
-  Plan {
-    corners: [at(-40, -9), at(130, -9), at(130, 69), at(-40, 69)],
-    gates: [gate(-40, 30, :both), gate(130, 30, :both)],
-    aisles: [
-      Aisle { from: at(0, 30), to: at(90, 30), angle, flow },
-      lane(at(-40, 30), at(0, 30), flow: :two_way),
-      lane(at(90, 30), at(130, 30), flow: :two_way),
-    ],
-    dimensions: Dimensions { two_way_lane: 10 * foot },
-  }
 }
 
 fn half_width(angle: Angle, flow: Flow) -> Int {
