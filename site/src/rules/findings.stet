@@ -1,5 +1,6 @@
 // What's wrong with a plan, and what to do about it, in the manager's words.
 import ./accessibility
+import ./lengths { inch }
 import ./packing { StallId }
 import ./plan { Plan }
 import ./shapes
@@ -17,6 +18,13 @@ pub fn stall_name(id: StallId) -> Text { "{tape.row_name(id.aisle, id.side)}-{id
 // A plan is ready to paint just when it has no findings.
 pub fn check(plan: Plan, survey: Survey) -> List<Finding> {
   claim if result.is_empty() { not survey.counted.is_empty() }
+  claim if result.is_empty() {
+    every index in 0..plan.aisles.size { is_free_of_trouble(index, survey) }
+  }
+
+  claim if result.is_empty() {
+    all_accessible_stalls_count(survey) and meets_the_quota(survey)
+  }
 
   if missing_part(plan) is some(finding) { return [finding] }
   var found = List<Finding>()
@@ -36,6 +44,29 @@ pub fn check(plan: Plan, survey: Survey) -> List<Finding> {
   }
 
   found
+}
+
+// No stretch of over 2 inches of this aisle is a trap, blocked or out of reach.
+spec fn is_free_of_trouble(aisle: Int, survey: Survey) -> Bool {
+  opaque
+
+  every leg in survey.traffic.roads.legs {
+    if leg.from.aisle == aisle and leg.to.along - leg.from.along > 2 * inch {
+      survey.traffic.passage(leg) is :flowing | :outside
+    }
+  }
+}
+
+spec fn all_accessible_stalls_count(survey: Survey) -> Bool {
+  every it in survey.stalls {
+    if it.stall.mark.kind is :accessible | :van { it.verdict == :counted }
+  }
+}
+
+spec fn meets_the_quota(survey: Survey) -> Bool {
+  (stalls, total) = (survey.counted, survey.counted.size)
+  stalls.count(it => it.mark.kind is :accessible | :van) >= accessibility.stalls_required(total)
+    and stalls.count(it => it.mark.kind == :van) >= accessibility.vans_required(total)
 }
 
 // Until the plan has all of these, anything else that's said would be noise.
@@ -62,6 +93,8 @@ table Trouble | passage: Passage | verdict: Verdict | title: Str         | advic
 }
 
 fn check_aisle(index: Size, survey: Survey) -> List<Finding> {
+  claim if result.is_empty() { is_free_of_trouble(index, survey) }
+
   legs = survey.traffic.roads.legs.filter(leg => leg.from.aisle == index and not leg.is_sliver())
   Trouble.all.filter_map(trouble => {
     affected = legs.count(leg => survey.traffic.passage(leg) == trouble.passage)
@@ -89,6 +122,8 @@ fn check_gates(survey: Survey) -> List<Finding> {
 }
 
 fn check_side_spaces(plan: Plan, survey: Survey) -> List<Finding> {
+  claim if result.is_empty() { all_accessible_stalls_count(survey) }
+
   survey.stalls.filter_map(it => {
     (id, mark) = (it.stall.id, it.stall.mark)
     if not mark.kind.is_accessible { return none }
@@ -108,6 +143,8 @@ fn check_side_spaces(plan: Plan, survey: Survey) -> List<Finding> {
 }
 
 fn check_quota(plan: Plan, survey: Survey) -> List<Finding> {
+  claim if result.is_empty() { meets_the_quota(survey) }
+
   total = survey.counted.size
   var found = List<Finding>()
   for (noun, have, need) in [
