@@ -173,7 +173,11 @@ spec fn is_as_wide_as(bay: Bay, width: Measure, angle: Angle) -> Bool {
   (F64(bay.end) - F64(bay.start) - F64(width) * stretch(angle)).abs() <= 1.5
 }
 
-spec fn has_its_widths(stall: Stall, angle: Angle, sizes: Dimensions) -> Bool {
+pub spec fn has_its_widths(stall: Stall, plan: Plan) -> Bool {
+  opaque
+
+  aisle = plan.aisles.get(stall.id.aisle) else return false
+  (angle, sizes) = (aisle.angle, plan.dimensions)
   width = match stall.mark.kind {
     :accessible => sizes.accessible_width
     :van => sizes.van_width
@@ -199,10 +203,7 @@ pub fn pack_row(plan: Plan, index: Size, side: Side) -> List<Stall> {
   }
 
   claim every stall in result { has_its_side_space(stall) }
-  claim every stall in result {
-    has_its_widths(stall, plan.aisles[index].angle, plan.dimensions)
-  }
-
+  claim every stall in result { has_its_widths(stall, plan) }
   claim every slot in 1..result.size { are_neighbors(result[slot - 1], result[slot]) }
 
   (aisle, sizes) = (plan.aisles[index], plan.dimensions)
@@ -250,7 +251,7 @@ pub fn pack_row(plan: Plan, index: Size, side: Side) -> List<Stall> {
 }
 
 pub fn pack(plan: Plan) -> List<Stall> {
-  claim every stall in result { has_its_side_space(stall) }
+  claim every stall in result { has_its_side_space(stall) and has_its_widths(stall, plan) }
 
   var stalls = List<Stall>()
   for index in 0..plan.aisles.size {

@@ -1,5 +1,5 @@
 // Decides which of the packed stalls count.
-import ./packing { Bay, Stall, StallId, has_its_side_space }
+import ./packing { Bay, Stall, StallId, has_its_side_space, has_its_widths }
 import ./plan { Plan }
 import ./roads { Ground, Leg, Roads }
 import ./shapes { Quad, can_be_fenced_apart }
@@ -39,7 +39,7 @@ pub type Survey {
 pub fn Survey.new(plan: Plan) -> Survey {
   claim every stall in result.counted { is_on_free_ground(stall.bay.shape, plan) }
   claim every stall in result.counted { connects(stall, Roads(plan)) }
-  claim every stall in result.counted { has_its_side_space(stall) }
+  claim every stall in result.counted { has_its_side_space(stall) and has_its_widths(stall, plan) }
   claim every stall in result.counted {
     if stall.mark.kind.is_accessible {
       stall.side_space is some(space) and is_on_free_ground(space.shape, plan)
@@ -66,24 +66,32 @@ pub fn Survey.accessible_count(self) -> Int { @counted.count(it => it.mark.kind.
 pub fn Survey.van_count(self) -> Int { @counted.count(it => it.mark.kind == :van) }
 
 spec fn is_on_free_ground(shape: Quad, plan: Plan) -> Bool {
+  opaque
+
   shape.lies_inside(plan.outline()) and every obstacle in plan.obstacles {
     can_be_fenced_apart(shape.corners, obstacle.shape().corners)
   }
 }
 
 spec fn is_off_the_aisles(bay: Bay, plan: Plan) -> Bool {
+  opaque
+
   every aisle in plan.aisles {
     can_be_fenced_apart(bay.core.corners, aisle.pavement(plan.dimensions).corners)
   }
 }
 
 spec fn can_be_driven_on(shape: Quad, plan: Plan) -> Bool {
+  opaque
+
   shape.lies_inside(plan.outline()) and every obstacle in plan.obstacles {
     if obstacle.kind != :drain { can_be_fenced_apart(shape.corners, obstacle.shape().corners) }
   }
 }
 
 spec fn connects(stall: Stall, network: Roads) -> Bool {
+  opaque
+
   any leg in network.legs {
     passes(leg, stall) and can_be_entered(network, leg) and can_be_left(network, leg)
   }
@@ -131,6 +139,16 @@ fn spares_side_space(stall: Stall, neighbor: Stall) -> Bool {
 data Site { ground: Ground, obstacles: List<Quad>, pavements: List<Quad>, traffic: Traffic }
 
 fn Site.new(plan: Plan) -> Site {
+  claim every bay: Bay {
+    if result.has_room_for(bay) {
+      is_on_free_ground(bay.shape, plan) and is_off_the_aisles(bay, plan)
+    }
+  }
+
+  claim every shape: Quad {
+    if result.is_drivable(shape) { can_be_driven_on(shape, plan) }
+  }
+
   flows = Traffic(plan)
   Site {
     ground: Ground(plan),
@@ -140,11 +158,36 @@ fn Site.new(plan: Plan) -> Site {
   }
 }
 
+spec fn Site.suits(self, stall: Stall) -> Bool {
+  @has_room_for(stall.bay)
+    and @is_drivable(stall.backing_room)
+    and connects(stall, @traffic.roads)
+    and if stall.mark.kind.is_accessible {
+      stall.side_space is some(space) and @has_room_for(space)
+    }
+}
+
+spec fn Site.has_room_for(self, bay: Bay) -> Bool {
+  opaque
+
+  bay.shape.lies_inside(@ground.outline)
+    and (every it in @obstacles { can_be_fenced_apart(bay.shape.corners, it.corners) })
+    and (every it in @pavements { can_be_fenced_apart(bay.core.corners, it.corners) })
+}
+
+spec fn Site.is_drivable(self, shape: Quad) -> Bool {
+  opaque
+
+  shape.lies_inside(@ground.outline)
+    and every it in @ground.solids { can_be_fenced_apart(shape.corners, it.corners) }
+}
+
 // Where two rows overlap, the one that was drawn first keeps its stall.
 fn Site.survey(self, packed: [Stall]) -> Survey {
   claim result.stalls.map(it => it.stall) == packed
   claim identical(result.traffic, @traffic)
   claim every stall in result.counted { @verdict_alone(stall) == :counted }
+  claim every stall in result.counted { @suits(stall) }
 
   // A sound stall is only ever lost to one that counts.
   claim every it in result.stalls {
@@ -172,6 +215,8 @@ fn Site.survey(self, packed: [Stall]) -> Survey {
 
 // The verdict that a stall would get if there were no others.
 fn Site.verdict_alone(self, stall: Stall) -> Verdict {
+  claim if result == :counted { @suits(stall) }
+
   if stall.mark.kind == :left_out { return :left_out }
   if @fault_of(stall.bay) is some(fault) { return fault }
   if stall.mark.kind.is_accessible {
@@ -190,6 +235,8 @@ fn Site.verdict_alone(self, stall: Stall) -> Verdict {
 }
 
 fn Site.fault_of(self, bay: Bay) -> Verdict? {
+  claim if result is none { @has_room_for(bay) }
+
   if not @pavements.all(pavement => bay.core.misses(pavement)) { return :in_aisle }
   if not bay.shape.lies_inside(@ground.outline) { return :outside }
   if not @obstacles.all(obstacle => bay.shape.misses(obstacle)) { return :obstructed }
