@@ -94,12 +94,7 @@ pub fn Roads.new(plan: Plan) -> Roads {
   ground = Ground(plan)
   var roads = Roads { legs: [], links: [], entrances: [], exits: [], gate_stops: [], aprons: [] }
   roads.join_gates(plan, ground)
-  for first in 0..plan.aisles.size {
-    for second in 0..plan.aisles.size {
-      if first != second { roads.join_aisles(plan, ground, first, second) }
-    }
-  }
-
+  roads.join_aisles(plan, ground)
   junctions = roads.links.map(link => link.from) + roads.gate_stops.flat_map(stops => stops)
   roads.legs = legs_of(plan, ground, junctions)
   roads.links.append(links_along(roads.legs))
@@ -123,8 +118,11 @@ spec fn fits_a_car(path: Ruler, solids: [Quad]) -> Bool {
   opaque
 
   if path.length <= F64(2 * inch) { return true }
-  track = shapes.strip(Ruler(path.at(F64(inch)), path.at(path.length - F64(inch))), 7 * foot)
-  every solid in solids { can_be_fenced_apart(solid.corners, track.corners) }
+  inner = Ruler(path.at(F64(inch)), path.at(path.length - F64(inch)))
+  any track: Quad {
+    track.is_strip(inner, 7 * foot)
+      and every solid in solids { can_be_fenced_apart(solid.corners, track.corners) }
+  }
 }
 
 spec fn has_gate(stop: Stop, kind: GateKind, plan: Plan) -> Bool {
@@ -168,6 +166,8 @@ fn ends_and_edge_crossings(aisle: Aisle, outline: [Segment]) -> List<Vec> {
 
 // Returns whether a car can cross from `place` to the aisle, and if so keeps that ground for it.
 fn Roads.lay_apron(edit self, ground: Ground, place: Vec, aisle: Aisle, reach: F64) -> Bool {
+  claim identical(self, Roads { ..old self, aprons: @aprons })
+
   path = Ruler(place, aisle.ruler().nearest(place))
   if path.length > reach or ground.surface(path) != :open { return false }
   if path.length > F64(foot) { @aprons.push(shapes.strip(path, car_width)) }
@@ -209,7 +209,11 @@ fn Roads.join_gate(edit self, opening: Ruler, plan: Plan, ground: Ground) -> Lis
 
   var stops = List<Stop>()
   for index, aisle in plan.aisles {
+    invariant every stop in stops { is_served(stop, opening, plan) }
+
     for place in ends_and_edge_crossings(aisle, ground.outline) {
+      invariant every stop in stops { is_served(stop, opening, plan) }
+
       if opening.distance_to(place) <= F64(inch) { stops.push(stop_near(aisle, index, place)) }
     }
 
@@ -222,8 +226,19 @@ fn Roads.join_gate(edit self, opening: Ruler, plan: Plan, ground: Ground) -> Lis
   stops
 }
 
+fn Roads.join_aisles(edit self, plan: Plan, ground: Ground) {
+  claim identical(self, Roads { ..old self, links: @links, aprons: @aprons })
+  claim every link in @links { (old @links).has(link) or link.from.aisle != link.to.aisle }
+
+  for first in 0..plan.aisles.size {
+    for second in 0..plan.aisles.size {
+      if first != second { @join_pair(plan, ground, first, second) }
+    }
+  }
+}
+
 // Two aisles join where their center lines cross, and where one ends on the other's pavement.
-fn Roads.join_aisles(edit self, plan: Plan, ground: Ground, first: Size, second: Size) {
+fn Roads.join_pair(edit self, plan: Plan, ground: Ground, first: Size, second: Size) {
   require first != second
   claim identical(self, Roads { ..old self, links: @links, aprons: @aprons })
   claim every link in @links { (old @links).has(link) or link.from.aisle != link.to.aisle }

@@ -51,7 +51,9 @@ pub fn Quad.new(a: Vec, b: Vec, c: Vec, d: Vec) -> Quad {
 }
 
 // The rectangle that has this ruler down its middle.
-pub fn strip(ruler: Ruler, width: Int) -> Quad {
+pub fn strip(ruler: Ruler, width: Size) -> Quad {
+  claim result.is_strip(ruler, width)
+
   (half, end) = (F64(width) / 2.0, ruler.length)
   Quad(
     ruler.at(0.0, across: -half),
@@ -61,17 +63,37 @@ pub fn strip(ruler: Ruler, width: Int) -> Quad {
   )
 }
 
+pub spec fn Quad.is_strip(self, ruler: Ruler, width: Size) -> Bool {
+  opaque
+
+  half = F64(width) / 2.0
+  @corners[0].is_rounded_from(ruler.at(0.0, across: -half))
+    and @corners[1].is_rounded_from(ruler.at(ruler.length, across: -half))
+    and @corners[2].is_rounded_from(ruler.at(ruler.length, across: half))
+    and @corners[3].is_rounded_from(ruler.at(0.0, across: half))
+}
+
 pub fn Quad.center(self) -> Vec { (@corners[0].vec() + @corners[2].vec()) / 2.0 }
 
+pub spec fn can_be_fenced_apart(a: [Point], b: [Point]) -> Bool {
+  any line: Segment { separates(line, a, b) or separates(line, b, a) }
+}
+
+// Every claim that two shapes miss rests on this, so it shares nothing with the code.
+spec fn separates(line: Segment, right: [Point], left: [Point]) -> Bool {
+  (run, rise) = (line.to.x - line.from.x, line.to.y - line.from.y)
+  (run != 0 or rise != 0)
+    and (every it in right { run * (it.y - line.from.y) >= rise * (it.x - line.from.x) })
+    and (every it in left { run * (it.y - line.from.y) <= rise * (it.x - line.from.x) })
+}
+
 // A fence is a straight line with all of one shape on its right, and all of the other on its left.
-pub fn is_fence(line: Segment, right: [Point], left: [Point]) -> Bool {
+fn is_fence(line: Segment, right: [Point], left: [Point]) -> Bool {
+  claim result == separates(line, right, left)
+
   line.from != line.to
     and left.all(point => line.side_of(point) <= 0)
     and right.all(point => line.side_of(point) >= 0)
-}
-
-pub spec fn can_be_fenced_apart(a: [Point], b: [Point]) -> Bool {
-  any line: Segment { is_fence(line, a, b) or is_fence(line, b, a) }
 }
 
 // If two convex shapes are apart, there's always a fence along one of their own sides.
@@ -102,10 +124,10 @@ proof fn clear_bounds_make_a_fence(a: Quad, b: Quad) {
   claim if a.bounds.is_clear_of(b.bounds) { can_be_fenced_apart(a.corners, b.corners) }
 
   (low, high) = (a.bounds.low, a.bounds.high)
-  prove if high.x <= b.bounds.low.x { is_fence(upright(high.x), a.corners, b.corners) }
-  prove if b.bounds.high.x <= low.x { is_fence(upright(low.x), b.corners, a.corners) }
-  prove if high.y <= b.bounds.low.y { is_fence(level(high.y), b.corners, a.corners) }
-  prove if b.bounds.high.y <= low.y { is_fence(level(low.y), a.corners, b.corners) }
+  prove if high.x <= b.bounds.low.x { separates(upright(high.x), a.corners, b.corners) }
+  prove if b.bounds.high.x <= low.x { separates(upright(low.x), b.corners, a.corners) }
+  prove if high.y <= b.bounds.low.y { separates(level(high.y), b.corners, a.corners) }
+  prove if b.bounds.high.y <= low.y { separates(level(low.y), a.corners, b.corners) }
 }
 
 spec fn upright(x: Coordinate) -> Segment {
@@ -132,6 +154,11 @@ pub fn Quad.has(self, point: Point) -> Bool {
 }
 
 pub fn edges(corners: [Point]) -> List<Segment> {
+  // Each corner begins one edge, and the edges join up all the way round.
+  claim result.size == corners.size and every i, edge in result { edge.from == corners[i] }
+  claim every i in 1..result.size { result[i - 1].to == corners[i] }
+  claim if result.last() is some(edge) { edge.to == corners[0] }
+
   List.filled_by(corners.size, i => Segment {
     from: corners[i],
     to: corners[(i + 1) % corners.size],

@@ -66,7 +66,35 @@ test "a spike of the outline between a shape's corners puts it outside" {
   expect box(20, 30, 80, 80).lies_inside(spiked)
 }
 
-test "a bow tie crosses itself, and a square doesn't" {
+test "an edge of no length isn't a fence" {
+  expect not is_fence(outline_of([(5, 5)])[0], box(0, 0, 9, 9).corners, box(0, 0, 9, 9).corners)
+}
+
+// It's a row of bars, each 2 wide. Many rays from odd columns pass through its corners.
+test "a point is inside a skyline just when it's under the roof, however that's traced" (
+  heights: [Small; 5],
+  is_reversed: Bool,
+  is_on_its_side: Bool,
+) {
+  var corners: List<(Int, Int)> = [(10, -1), (0, -1)]
+  for i, height in heights {
+    corners.extend([(2 * i, Int(height)), (2 * i + 2, Int(height))])
+  }
+
+  if is_reversed { corners.reverse() }
+  outline = outline_of(corners.map(((x, y)) => if is_on_its_side { (y, x) } else { (x, y) }))
+  for bar in -1..=5 {
+    roof: Int = heights.get(bar) else -1
+    for y in -2..=7 {
+      if y == -1 or y == roof { continue }  // A point on the outline may go either way.
+      place = if is_on_its_side { at(y, 2 * bar + 1) } else { at(2 * bar + 1, y) }
+      expect encloses(outline, place.point()) == (-1 < y < roof)
+    }
+  }
+}
+
+test "a bow tie crosses itself, and a square or an L doesn't" {
+  expect not crosses_itself(outline_of([(0, 0), (4, 0), (4, 4), (9, 4), (9, 9), (0, 9)]))
   expect crosses_itself(outline_of([(0, 0), (9, 9), (9, 0), (0, 9)]))
   expect not crosses_itself(outline_of([(0, 0), (9, 0), (9, 9), (0, 9)]))
 }
@@ -74,6 +102,7 @@ test "a bow tie crosses itself, and a square doesn't" {
 test "rulers cross only between their ends" {
   level = Ruler(at(0, 0), at(10, 0))
   expect level.crossing(Ruler(at(4, -1), at(4, 3))) == at(4, 0)
+  expect level.crossing(Ruler(at(4, 0), at(4, 3))) == at(4, 0)
   expect level.crossing(Ruler(at(4, 1), at(4, 3))) is none
   expect level.crossing(Ruler(at(11, -1), at(11, 3))) is none
   expect level.crossing(level) is none
