@@ -183,3 +183,9 @@ test "with no rounding, a core and the room to back out are half an inch smaller
       == [(left, high), (left, low), (right, low), (right, high)]
   }
 }
+
+test "a row that's shifted by more than a stall fills in behind" {
+  var lot = drive_through()
+  lot.aisles[0].rows[0].shift = u16(20 * foot)
+  expect mouth(pack(lot)[0].bay) == (2, 11)
+}

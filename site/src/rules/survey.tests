@@ -1,7 +1,7 @@
 import ./dimensions { Angle, Dimensions }
 import ./lengths { foot, inch }
 import ./plan { Aisle, Flow, Gate, GateKind, Mark, ObstacleKind }
-import ./sketch { at, block, drive_through, gate, lane, lot, obstacle, roomy, turned }
+import ./sketch { at, block, dead_end, drive_through, gate, lane, lot, obstacle, roomy, turned }
 import ./vectors { Point }
 
 // The stalls that don't count, as in "1B3 outside" for the third in the first aisle's row B.
@@ -176,4 +176,62 @@ test "no stall stands between a gate and the aisle that it serves" {
   expect losses(plan).is_empty()
   plan.aisles.push(lane(at(10, 9), at(90, 9), flow: :two_way))
   expect losses(plan) == ["1A1 in_aisle"]
+}
+
+test "the way from a gate to its aisle is kept clear for a car's whole width" {
+  // The first row's heads are at 60 feet, and a lane begins 9 feet in from the second gate.
+  var plan = Plan { ..lot(90, 90), gates: [gate(90, 30, :both), gate(0, 63, :both)] }
+  plan.aisles = [
+    Aisle { from: at(0, 30), to: at(90, 30), flow: :two_way },
+    lane(at(9, 63), at(27, 63), flow: :two_way),
+  ]
+  for (inches, is_in_the_way) in [(5, true), (7, false)] {
+    y = 63 * foot + inches * inch
+    (plan.gates[1].near.y, plan.aisles[1].from.y, plan.aisles[1].to.y) = (y, y, y)
+    expect losses(plan).has("1B1 in_aisle") == is_in_the_way
+  }
+}
+
+test "a side space can't be on a lane" {
+  var plan = drive_through()
+  plan.aisles[0].rows[0].marks[0] = Mark { kind: :accessible }
+  plan.aisles.push(lane(at(20, 30), at(20, 0)))
+  expect losses(plan) == ["1A2 in_aisle", "1A3 in_aisle"]
+  plan.aisles[1] = lane(at(19, 30), at(19, 0))
+  expect losses(plan) == ["1A1 no_side_space", "1A2 in_aisle", "1A3 in_aisle"]
+}
+
+// Each aisle has one stall between the two, and those overlap by a foot, head to head.
+fn tight_pair() -> Plan {
+  var plan = Plan {
+    ..lot(18, 119),
+    gates: [gate(0, 30, :both), gate(0, 89, :both)],
+    aisles: [30, 89].map(y => Aisle { from: at(0, y), to: at(17, y), flow: :two_way }),
+  }
+
+  (plan.aisles[0].rows[0].is_on, plan.aisles[1].rows[1].is_on) = (false, false)
+  plan
+}
+
+test "a stall and another row's side space never both count, whichever was drawn first" {
+  var plan = tight_pair()
+  plan.dimensions.side_space = 9 * foot
+  if each(true, false) {
+    plan.aisles[0].rows[1].marks[0] = Mark { kind: :accessible }
+  } else {
+    plan.aisles[1].rows[0].marks[0] = Mark { kind: :accessible, space_on: :driver }
+  }
+
+  expect losses(plan) == ["2A1 overlapping"]
+}
+
+test "a stall that can't be reached takes no ground, and isn't blamed on the arrows if it has none" {
+  expect losses(Plan { ..tight_pair(), gates: [gate(0, 89, :both)] }) == ["1B1 no_way_in"]
+  expect losses(Plan { ..tight_pair(), gates: [gate(0, 30, :both)] }) == ["2A1 overlapping"]
+}
+
+test "a van stall that's pushed past its aisle's end has no way in" {
+  var plan = Plan { ..dead_end(), corners: lot(120, 60).corners }
+  plan.aisles[0].rows[1].marks[9] = Mark { kind: :van }
+  expect losses(plan) == ["1B10 no_way_in"]
 }

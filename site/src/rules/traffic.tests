@@ -1,6 +1,6 @@
 import ./lengths { foot, inch }
 import ./plan { Aisle, Gate, ObstacleKind }
-import ./sketch { at, drive_through, gate, lane, lot, obstacle, turned }
+import ./sketch { at, corners_of, drive_through, gate, lane, lot, obstacle, turned }
 
 // Each leg of over a foot, as its aisle's index, where it begins and its passage.
 fn legs(plan: Plan) -> List<Text> {
@@ -184,4 +184,17 @@ test "a center line may run along the edge, but not 2 inches outside it" {
   expect flowing_headings(plan) == 360
   (plan.aisles[0].from.y, plan.aisles[0].to.y) = (-2 * inch, -2 * inch)
   for degrees in 0..360 { expect legs(turned(plan, degrees)) == ["0@0 outside"] }
+}
+
+test "two aisles don't join across a thin notch in the edge" {
+  var plan = drive_through()
+  plan.aisles = [lane(at(0, 30), at(42, 30)), lane(at(48, 30), at(90, 30))]
+  plan.corners = [at(0, 0), at(43, 0), at(43, 50), at(44, 50), at(44, 0)] + plan.corners[1..]
+  expect legs(plan) == ["0@0 trap", "1@0 unreached"]
+}
+
+test "a gap of over a foot between a gate and its aisle is kept for cars" {
+  plan = Plan { ..drive_through(), aisles: [lane(at(2, 30), at(90, 30))] }
+  expect Roads(plan).aprons.map(apron => corners_of(apron))
+    == [[(0.0, 26.5), (2.0, 26.5), (2.0, 33.5), (0.0, 33.5)]]
 }
