@@ -1,6 +1,6 @@
 import ./lengths { foot }
-import ./plan { Mark }
-import ./sketch { at, drive_through, gate, lane, obstacle, turned }
+import ./plan { Aisle, Mark }
+import ./sketch { at, drive_through, gate, lane, lot, obstacle, turned }
 
 fn titles(plan: Plan) -> List<Text> { check(plan, Survey(plan)).map(it => it.title) }
 
@@ -17,6 +17,8 @@ test "a sound plan has no findings, at any heading" {
 
 test "an unfinished plan is told just its next step" {
   expect titles(Plan {}) == ["The lot has no edge yet"]
+  expect titles(Plan { corners: sound_plan().corners[..2] }) == ["The lot has no edge yet"]
+  expect titles(Plan { corners: sound_plan().corners[..3] }) == ["There's no entrance"]
   expect titles(Plan { ..sound_plan(), gates: [] }) == ["There's no entrance"]
   expect titles(Plan { ..sound_plan(), gates: [gate(0, 30, :entrance)] }) == ["There's no exit"]
   expect titles(Plan { ..sound_plan(), aisles: [] }) == ["There are no aisles yet"]
@@ -34,6 +36,17 @@ test "an aisle that stops short of the exit is a trap" {
   plan.aisles[0].to = at(45, 30)
   expect titles(plan) == ["Aisle 1 is a trap", "Gate 2 leads nowhere"]
   expect check(plan, Survey(plan))[0].advice.ends_with("That costs 10 stalls.")
+}
+
+test "each of two traps is charged with its own stalls" {
+  plan = Plan {
+    ..lot(90, 120),
+    gates: [gate(0, 30, :both), gate(0, 90, :both)],
+    aisles: [Aisle { from: at(0, 30), to: at(45, 30) }, Aisle { from: at(0, 90), to: at(18, 90) }],
+  }
+
+  expect check(plan, Survey(plan)).map(it => "{it.advice.cut_text("That costs ").1 else ""}")
+    == ["10 stalls.", "4 stalls."]
 }
 
 test "a blockage is named before what follows from it" {
@@ -57,6 +70,8 @@ test "only an angled van stall has to unload on the passenger side" {
   expect titles(plan).is_empty()
   plan.aisles[0].angle = :sixty
   expect titles(plan) == ["Stall 1B-2 unloads on the wrong side"]
+  plan.aisles[0].rows[1].marks[1].kind = :accessible
+  expect titles(plan) == ["Too few van stalls"]
 }
 
 test "a narrow side space and a tangled edge are reported" {

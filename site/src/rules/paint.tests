@@ -1,7 +1,7 @@
 import ./dimensions { Angle }
 import ./lengths { in_feet, inch }
 import ./plan { Aisle, Flow, Mark }
-import ./sketch { at, drive_through, gate, lot, obstacle, roomy, turned }
+import ./sketch { at, drive_through, gate, lane, lot, obstacle, roomy, turned }
 
 fn estimate(plan: Plan) -> Estimate { Estimate(Markings(plan, Survey(plan)), plan.paint) }
 
@@ -103,4 +103,19 @@ test "a row of any stalls has one side line more than it has bays, at any angle 
   expected = F64(sides + heads_and_mouths) / vectors.heading(F64(angle.degrees)).y
   expect stalls.size >= 4
   expect F64(estimate(turned(plan, degrees)).line_length).is_near(expected, F64(6 * inch))
+}
+
+test "an arrow is painted once at a junction, and not at all under an island" {
+  var plan = Plan { ..lot(60, 60), aisles: [lane(at(0, 30), at(60, 30))] }
+  expect estimate(Plan { ..plan, obstacles: [obstacle(:island, 30, 30)] }).arrows == 0
+  plan.aisles.push(lane(at(30, 30), at(30, 60)))
+  expect estimate(plan).arrows == 2
+}
+
+test "a side space takes the same hatching whichever way it leans" {
+  var plan = roomy(:forty_five, each(Flow.forward, Flow.backward))
+  plan.aisles[0].rows[each(0, 1)].marks[2] = Mark { kind: :van }
+
+  // Each of nine bars rises 3 feet, and 5 more since the lines are staggered, in 5 feet across.
+  expect in_feet(estimate(plan).hatch_length).is_near(9.0 * 89.0.sqrt(), 0.3)
 }

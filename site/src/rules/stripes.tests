@@ -39,3 +39,10 @@ test "lines an inch apart are one line, and any further apart are two" {
   expect total_length(pair_apart(4)) == 9 * foot
   expect total_length(pair_apart(5)) == 18 * foot
 }
+
+test "lines that start together and drift apart are two lines, whichever way they're drawn" {
+  level = Segment { from: at(0, 0), to: at(40, 0) }
+  drifting = Segment { from: at(0, 0), to: Point { x: 40 * foot, y: 6 * inch } }
+  expect total_length([each(level, level.reversed()), each(drifting, drifting.reversed())])
+    == 80 * foot
+}

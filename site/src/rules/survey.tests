@@ -235,3 +235,9 @@ test "a van stall that's pushed past its aisle's end has no way in" {
   plan.aisles[0].rows[1].marks[9] = Mark { kind: :van }
   expect losses(plan) == ["1B10 no_way_in"]
 }
+
+test "a stall on a closed stretch is blocked, even if the pole is off its narrow aisle" {
+  var plan = Plan { ..dead_end(), obstacles: [obstacle(:pole, 85, 33)] }
+  plan.dimensions.by_angle[0].two_way = 4 * foot
+  expect losses(plan) == ["1A10 blocked", "1B10 obstructed"]
+}

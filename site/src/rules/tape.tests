@@ -28,6 +28,33 @@ test "the back readings of an angled row run ahead of the front ones" {
     == [`0' 11' 6½" stall`, `10' 4¾" 21' 11¼" stall`]
 }
 
+test "the tape tells an accessible stall from a standard one" {
+  var plan = drive_through()
+  plan.aisles[0].rows[1].marks[0] = Mark { kind: :accessible, space_on: :driver }
+  expect lines(sheets(plan)[1])[..3] == ["0' 0' accessible", "8' 8' hatching", "13' 13' stall"]
+}
+
+fn directions(corners: [(Int, Int)], x: Int, y: Int) -> Text {
+  plan = Plan { corners: corners.map(it => at(it.0, it.1)) }
+  tie(plan.outline(), at(x, y).vec()).directions()
+}
+
+test "a place is measured from an edge that it's beside, and never from one of no length" {
+  ell = [(0, 0), (40, 0), (40, 40), (90, 40), (90, 90), (0, 90)]
+  expect directions(ell, 38, 43) == "From corner A, go 43' toward F, then 38' square to the left."
+  clicked_twice = [(0, 0), (40, 0), (40, 40), (40, 40), (90, 0), (90, 90), (0, 90)]
+  expect directions(clicked_twice, 40, 43)
+    == "From corner A, go 43' toward G, then 40' square to the left."
+}
+
+test "in the middle of a thin star, the tape runs on past a corner, and never backward" {
+  star = [(50, 0), (55, 45), (100, 50), (55, 55), (50, 100), (45, 55), (0, 50), (45, 45)]
+  first = each(0..8)
+
+  // From a tip, that's 50 × 45 / √(45² + 5²) feet.
+  expect directions(star[first..] + star[..first], 50, 50).contains("go 49' 8¼\" toward")
+}
+
 test "corners go on past Z" {
   expect [0, 25, 26, 27, 702].map(i => corner_name(i)) == ["A", "Z", "AA", "AB", "AAA"]
 }
