@@ -61,9 +61,13 @@ fn Ground.surface(self, path: Ruler) -> Surface {
   if @solids.all(solid => solid.misses(track)) { :open } else { :blocked }
 }
 
+// A middle that's on the edge tells nothing, since it could be rounded to either side.
 fn Ground.holds(self, path: Ruler) -> Bool {
-  @outline.all(edge => path.crossing(edge.ruler()) is none)
-    and shapes.encloses(@outline, path.middle().point())
+  middle = path.middle()
+  shapes.encloses(@outline, middle.point()) and @outline.all(edge => {
+    ruler = edge.ruler()
+    path.crossing(ruler) is none and ruler.distance_to(middle) > 1.0
+  })
 }
 
 // Rounding could put such a path on either side of the edge, so it's always taken to be inside.
@@ -281,8 +285,11 @@ fn stops_along(aisle: Aisle, index: Size, ground: Ground, junctions: [Stop]) -> 
   claim every stop in result { stop.aisle == index }
   claim every i in 1..result.size { result[i - 1].along <= result[i].along }
 
-  track = shapes.strip(aisle.ruler(), car_width)
+  ruler = aisle.ruler()
+  track = shapes.strip(ruler, car_width)
   var places = ends_and_edge_crossings(aisle, ground.outline)
+  corners = ground.outline.map(edge => edge.from.vec())
+  places.append(corners.filter(corner => ruler.distance_to(corner) <= F64(inch)))
   for solid in ground.solids {
     if not solid.misses(track) { places.append(solid.corners.map(corner => corner.vec())) }
   }
