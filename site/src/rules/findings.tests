@@ -1,5 +1,7 @@
+import ./dimensions { Dimensions, Paint }
 import ./lengths { foot }
-import ./plan { Aisle, Mark }
+import ./paint { Estimate, Markings }
+import ./plan { Aisle, Gate, Mark, Obstacle, Spot }
 import ./sketch { at, drive_through, gate, lane, lot, obstacle, turned }
 
 fn titles(plan: Plan) -> List<Text> { check(plan, Survey(plan)).map(it => it.title) }
@@ -80,4 +82,20 @@ test "a narrow side space and a tangled edge are reported" {
   expect titles(plan) == ["The accessible sizes are too narrow"]
   plan.corners.swap(0, 1)
   expect titles(plan)[0] == "The edge crosses itself"
+}
+
+// The proofs cover only calls that return, and a file can hold any plan.
+test "any plan at all can be surveyed, checked, priced and measured" (
+  corners: [Spot; 4],
+  gates: [Gate; 2],
+  obstacles: [Obstacle; 2],
+  aisles: [Aisle; 2],
+  dimensions: Dimensions,
+  paint: Paint,
+) {
+  plan = Plan { corners, gates, obstacles, aisles, dimensions, paint }
+  found = Survey(plan)
+  expect not (check(plan, found).is_empty() and found.counted.is_empty())
+  expect (Estimate(Markings(plan, found), paint).line_length == 0) == found.counted.is_empty()
+  expect tape.row_sheets(plan, found).sum(row => row.stalls) == found.counted.size
 }
