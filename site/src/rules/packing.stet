@@ -133,8 +133,8 @@ fn width_of(kind: StallKind, angle: Angle, sizes: Dimensions) -> Measure {
 
 // How far apart two side lines are along the aisle, if they're `width` apart squarely.
 fn along_aisle(width: Measure, angle: Angle) -> F64 {
-  claim (result - F64(width) * stretch(angle)).abs() <= 0.1 by { cases angle }
-  claim 100.0 <= result <= 5000.0 by { cases angle }
+  claim (result - F64(width) * stretch(angle)).abs() <= 0.1
+  claim 100.0 <= result <= 5000.0
 
   F64(width) / angle.sine()
 }

@@ -216,8 +216,6 @@ fn Roads.join_gate(edit self, opening: Ruler, plan: Plan, ground: Ground) -> Lis
     invariant every stop in stops { is_served(stop, opening, plan) }
 
     for place in ends_and_edge_crossings(aisle, ground.outline) {
-      invariant every stop in stops { is_served(stop, opening, plan) }
-
       if opening.distance_to(place) <= F64(inch) { stops.push(stop_near(aisle, index, place)) }
     }
 
@@ -269,8 +267,6 @@ fn legs_of(plan: Plan, ground: Ground, junctions: [Stop]) -> List<Leg> {
 
     (ruler, stops) = (aisle.ruler(), stops_along(aisle, index, ground, junctions))
     for i in 1..stops.size {
-      invariant every leg in legs { is_true_to_the_plan(leg, plan, ground.solids) }
-
       (from, to) = (stops[i - 1], stops[i])
       path = Ruler(ruler.at(F64(from.along)), ruler.at(F64(to.along)))
       legs.push(Leg { from, to, flow: aisle.flow, surface: ground.surface(path) })

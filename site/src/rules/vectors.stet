@@ -82,19 +82,6 @@ proof fn has_unit_length(step: Vec) {
   claim if step.length() >= 0.5 {
     unit.x.abs() <= 1.001 and unit.y.abs() <= 1.001 and unit.x.abs() + unit.y.abs() <= 1.42
   }
-
-  if step.length() >= 0.5 { is_in_an_octagon(unit.x, unit.y) }
-}
-
-proof fn is_in_an_octagon(x: F64, y: F64) {
-  require x.abs() <= 1e8 and y.abs() <= 1e8 and x * x + y * y <= 1.001
-  claim x.abs() <= 1.001 and y.abs() <= 1.001 and x.abs() + y.abs() <= 1.42
-
-  prove x.abs() <= 1.001 and y.abs() <= 1.001
-  prove (x.abs() - 0.707) * (x.abs() - 0.707) >= 0.0
-  prove (y.abs() - 0.707) * (y.abs() - 0.707) >= 0.0
-  prove 1.414 * x.abs() <= x * x + 0.501
-  prove 1.414 * y.abs() <= y * y + 0.501
 }
 
 pub fn Ruler.at(self, along: F64, across: F64 = 0.0) -> Vec {

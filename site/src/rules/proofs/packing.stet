@@ -6,8 +6,6 @@ proof fn rounding_keeps_the_width(bay: Bay, start: F64, width: Measure, angle: A
   require (F64(bay.end) - (start + along_aisle(width, angle))).abs() <= 0.51
   claim is_as_wide_as(bay, width, angle)
 
-  prove F64(bay.start).abs() <= 5e6 and F64(bay.end).abs() <= 5e6
-  prove 1.0 <= stretch(angle) <= 2.0
   prove 0.0 <= F64(width) * stretch(angle) <= 6000.0
 }
 
