@@ -42,6 +42,7 @@ pub type Band {
   pub readonly back: F64,
   pub readonly lead: F64,
 }
+  // Any dimension table keeps within these loose limits, which let a proof bound the rounding.
   claim @ruler.is_sound() and 50.0 <= @front.abs() <= 2000.0 and @back.abs() <= 5000.0
   claim 100.0 <= (@back - @front).abs() and @lead.abs() <= (@back - @front).abs() + 0.01
 

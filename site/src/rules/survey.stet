@@ -55,6 +55,10 @@ pub fn Survey.new(plan: Plan) -> Survey {
   // And the car has room to back out.
   claim every stall in result.counted { can_be_driven_on(stall.backing_room, plan) }
 
+  // The checks are made from these, so no trap or lost stall is hidden from them.
+  claim identical(result.traffic.roads, Roads(plan))
+  claim result.stalls.map(it => it.stall) == packing.pack(plan)
+
   site = Site(plan)
   site.survey(packing.pack(plan))
 }

@@ -225,7 +225,7 @@ test "a stall and another row's side space never both count, whichever was drawn
   expect losses(plan) == ["2A1 overlapping"]
 }
 
-test "a stall that can't be reached takes no ground, and isn't blamed on the arrows if it has none" {
+test "a stall with no way in takes no ground, and isn't blamed on the arrows if it has none" {
   expect losses(Plan { ..tight_pair(), gates: [gate(0, 89, :both)] }) == ["1B1 no_way_in"]
   expect losses(Plan { ..tight_pair(), gates: [gate(0, 30, :both)] }) == ["2A1 overlapping"]
 }

@@ -37,6 +37,7 @@ pub spec fn can_be_left(network: Roads, leg: Leg) -> Bool {
 pub fn Traffic.passage(self, leg: Leg) -> Passage {
   claim (result == :flowing) == (can_be_entered(@roads, leg) and can_be_left(@roads, leg))
   claim (result == :trap) == (can_be_entered(@roads, leg) and not can_be_left(@roads, leg))
+  claim (result == :outside) == (leg.surface == :outside)
 
   match leg.surface {
     :blocked => :blocked
