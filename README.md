@@ -21,22 +21,26 @@ Drag the grass to pan, and use the wheel or two fingers to zoom. **Help** lists 
 
 ## The rules that it keeps
 
-The rules are in site/src/rules, which has no vars or views. A proof covers every call that returns.
+The rules are in site/src/rules, which has no vars or views. Each row has what's proved, and where that proof stops.
 
 | Proved | Only tested |
 |-|-|
 | A stall that counts is wholly inside the lot: its middle is inside, and no part of the edge cuts into it. | Telling whether one point is inside. |
-| It misses every obstacle, in that a straight line can be drawn between the two. | Making the shapes of stalls and obstacles from their sizes. |
+| It misses every obstacle, in that a straight line can be drawn between the two. | Making an obstacle's shape from its size. |
+| It takes up as much of its aisle as the table's width and its angle call for, to within ⅜ inch. So does its side space. | Its depth, its lean, and where its corners fall on the ground. |
 | Its room to back out is inside the lot, and misses every pole, island and building. | That this room is as wide as the stall's mouth, and reaches the aisle's far side, less half an inch all round. |
-| The stretch of aisle in front of it has a route from an entrance and a route to an exit. A stretch is found to be a trap just when it has the first and not the second. | Turning the drawing into a network: where aisles and gates join, what's blocked, and which stretch a stall faces. |
-| No link that's made along an aisle goes against its arrow, or through a closed stretch. | That every open stretch gets its links. |
-| An accessible stall that counts has a side space, which is inside the lot and misses every obstacle. | That the space is beside its stall, as wide as the table says, and off the aisles. |
-| A stall that counts overlaps no aisle, no other such stall, and no side space of one. This leaves out the outer half inch of each stall and side space, to allow for rounding. | That a sound stall does count. |
-| When no stall counts, there's always a check to clear. | That the page says "Ready to paint" only when there's none. |
-| A line that repeats an earlier one, as where two stalls share it, adds nothing to the length. A line that's partly covered adds just its bare part. | Finding which parts are covered, listing the lines, and adding them up. |
-| The gallons for an area are rounded up, by less than a tenth. | Working out that area. |
+| The stretch of its aisle at the middle of its mouth has a route from an entrance and a route to an exit. A stretch is found to be a trap just when it has the first and not the second. | Where an aisle is cut into stretches, and where two aisles join. |
+| Along an aisle, a route may take just the stretches that are open, and just the way that their arrows point. An open stretch has nothing solid in its middle 7 feet, leaving out an inch at each end. | That a clear stretch is open, and one outside the lot is closed. |
+| A route begins only at a gate that lets cars in, and ends only at one that lets them out. Its aisle ends or crosses the edge within an inch of that gate, or comes within half its own width and 2 feet of the gate's middle. | Placing a gate on the edge, measuring those distances, that the way across is clear, and that a gate in reach does serve. |
+| An accessible stall that counts has a side space right beside it, on the door that was chosen, and the two share a line. That space is inside the lot and misses every obstacle. | That the door which the proof calls the passenger's is on the car's right. |
+| The core of a stall that counts overlaps no aisle, and no core of another such stall or of its side space. Nor does its side space's core overlap an aisle. Each corner of a core is within 1¼ inches of the real corner, both across the board and down it. | That a core is its stall or side space less half an inch all round, which allows for rounding. That a sound stall does count. |
+| A plan with no checks has a stall that counts. No stretch of over 2 inches in the lot is a trap, blocked or out of reach, every accessible stall counts, and the quota is met. | The quota's numbers, that a sound plan has no checks, and that the page says "Ready to paint" only then. |
+| The lines to paint are just those of the stalls that count and their side spaces. Neighbors in a row have the very same line between them, or a side space. In the total length, a line that repeats an earlier one adds nothing, one that lies along no earlier one adds all its length, and any other adds something in between. | Measuring a line, and how much a partly covered one adds, as where staggered rows meet head to head. That the page shows this total. |
+| The gallons cover that length, the hatching, the arrows and the symbols, with less than a tenth of a gallon over in each color. | Laying out the hatching and the arrows. |
 
-Packing, snapping, the tape measurements, the wording of the checks, the number of accessible stalls required and all that the page draws are only tested. One test follows the crew sheet as a crew would, and has to chalk every side line to within an inch. Another, test/blue_paint.mjs, measures the blue in a picture of the sheet.
+A proof covers every call that returns. That a length fits the map is checked at run time, whenever one is rounded, and a test of generated plans looks for one that doesn't.
+
+How many stalls a row holds, snapping, the tape measurements, the wording of the checks and all that the page draws are only tested. One test drives a car to every stall of generated lots and out again, and has to stay on the lot and hit no obstacle. One follows the crew sheet as a crew would, and has to chalk every side line to within an inch. Another, test/blue_paint.mjs, measures the blue in a picture of the sheet.
 
 ## What was decided where the brief is silent
 
@@ -44,6 +48,7 @@ Packing, snapping, the tape measurements, the wording of the checks, the number 
 - A car is assumed to be able to turn round in a two-way aisle, so a two-way dead end isn't a trap, even with angled stalls. Turning circles aren't checked.
 - Aisles join where their center lines cross, or where one ends within half the other's width of its center line. A gate serves an aisle that runs through it, or that comes within 2 feet more than that of its middle. The way across has to be open, as an aisle does, and may run along the edge.
 - A pole, an island or a building in the middle 7 feet of an aisle closes it there. Cars can drive over a drain.
+- The lot's edge closes an aisle only where its center line is outside. A center line that runs within an inch of one side of the lot is inside.
 - A stall is "Blocked in front" if a pole, an island or a building stands anywhere on the aisle straight across from its mouth, or if the aisle hangs over the edge there. That's square to the aisle, even for an angled stall. What only touches that ground blocks nothing, and up to half an inch is taken as touching, to allow for rounding.
 - Where two rows overlap, the aisle that was drawn first keeps its stalls.
 - An accessible stall with no clear side space doesn't count at all. The quota and the least widths follow the 2010 ADA Standards. Slopes, signs, the path to the door and local codes aren't checked.
@@ -57,7 +62,7 @@ Drawing and selecting need a mouse or a finger. Dragging slows to about 16 frame
 
 | In site/src | |
 |-|-|
-| rules/ | From a `Plan` to stalls (packing), a network (roads, routes, traffic), verdicts (survey), checks (findings), paint and tape. Begin with survey.stet. |
+| rules/ | From a `Plan` to stalls (packing), a network (roads, routes, traffic), verdicts (survey), checks (findings), paint and tape. Begin with survey.stet. Packing's lemmas are in rules/proofs/. |
 | editing/ | Picking, snapping, dragging and the best fit, as plain functions. |
 | state/ | The open plan and its history, the tools, the camera and the photo. |
 | views/ | What's drawn, with its styles and its page tests. |
