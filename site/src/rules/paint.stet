@@ -157,7 +157,8 @@ spec fn is_just_enough(amount: Gallons, area: Int, paint: Paint) -> Bool {
 }
 
 fn gallons(area: Int, paint: Paint) -> Gallons {
-  claim is_just_enough(result, area, paint)
+  claim result.units * paint.coverage * foot * foot >= 10 * area * paint.coats
+  claim (result.units - 1) * paint.coverage * foot * foot < 10 * area * paint.coats
 
   Gallons.units((10 * area * paint.coats).ceil_div(paint.coverage * foot * foot))
 }
