@@ -11,9 +11,11 @@ data Span { start: Coordinate, end: Coordinate }
 
 type Stripe { line: Segment, length: Coordinate, bounds: Bounds }
   claim @bounds.has(@line.from) and @bounds.has(@line.to)
-  claim @length == length_of(@line)
+  claim @length >= 0
 
 fn Stripe.new(line: Segment) -> Stripe {
+  claim result.line == line and result.length == length_of(line)
+
   Stripe { line, length: rounded(line.ruler().length), bounds: Bounds.around([line.from, line.to]) }
 }
 
