@@ -215,3 +215,16 @@ test "nobody drives along the edge across the mouth of a notch, at any heading" 
     }
   }
 }
+
+test "a line of bollards closes a lane, however it slants" {
+  stagger = each(0..=16)
+  var plan = drive_through()
+  for i in 0..=20 {
+    var bollard = obstacle(:pole, 45, 3 * i)
+    (bollard.width, bollard.depth) = (6 * inch, 6 * inch)
+    bollard.center.x += i * stagger
+    plan.obstacles.push(bollard)
+  }
+
+  expect legs(plan).first() == "0@0 trap"
+}
