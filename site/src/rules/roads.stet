@@ -117,12 +117,13 @@ spec fn is_true_to_the_plan(leg: Leg, plan: Plan, solids: [Quad]) -> Bool {
     and if leg.surface == :open { fits_a_car(path, solids) }
 }
 
-// Nothing solid is in the middle 7 feet of the path, but for an inch at each end.
+// Nothing solid is in the middle 7 feet of the path, but for up to an inch at each end. No path is
+// too short to be judged, or a run of short ones could lead through anything.
 spec fn fits_a_car(path: Ruler, solids: [Quad]) -> Bool {
   opaque
 
-  if path.length <= F64(2 * inch) { return true }
-  inner = Ruler(path.at(F64(inch)), path.at(path.length - F64(inch)))
+  margin = min(F64(inch), (path.length - F64(inch)) / 2.0)
+  inner = Ruler(path.at(margin), path.at(path.length - margin))
   any track: Quad {
     track.is_strip(inner, 7 * foot)
       and every solid in solids { can_be_fenced_apart(solid.corners, track.corners) }
