@@ -11,6 +11,9 @@ const car_width = 7 * foot
 // An aisle's pavement may stop this far short of a gate, and still serve it.
 const gate_slack = F64(2 * foot)
 
+// A path this short may be there only because of rounding.
+const hair = 2 * inch
+
 pub type Surface = open | blocked | outside
 
 // The stretch of an aisle between two stops that are next to each other.
@@ -26,7 +29,7 @@ pub fn Leg.outlet(self) -> Stop {
 }
 
 // Rounding leaves legs of a hair's length beside a junction, which aren't worth a warning.
-pub fn Leg.is_sliver(self) -> Bool { @to.along - @from.along <= 2 * inch }
+pub fn Leg.is_sliver(self) -> Bool { @to.along - @from.along <= hair }
 
 // `gate_stops` has the stops that each gate joins. `aprons` is the ground that a car crosses
 // between a gate and an aisle, or between two aisles.
@@ -50,13 +53,16 @@ pub fn Ground.new(plan: Plan) -> Ground {
   Ground { outline: plan.outline(), solids }
 }
 
-// A path often ends right on the lot's edge, so its last inch is let off.
+// A path often ends right on the lot's edge, so up to an inch at each end is let off. What's judged
+// is always at least an inch long.
 fn Ground.surface(self, path: Ruler) -> Surface {
   claim if result == :open { fits_a_car(path, @solids) }
 
-  if path.length <= F64(2 * inch) { return :open }
-  inner = Ruler(path.at(F64(inch)), path.at(path.length - F64(inch)))
-  if not @holds(inner) and not @outline.any(edge => runs_along(path, edge)) { return :outside }
+  margin = min(F64(inch), (path.length - F64(inch)) / 2.0)
+  inner = Ruler(path.at(margin), path.at(path.length - margin))
+  is_inside =
+    path.length <= F64(hair) or @holds(inner) or @outline.any(edge => runs_along(path, edge))
+  if not is_inside { return :outside }
   track = shapes.strip(inner, car_width)
   if @solids.all(solid => solid.misses(track)) { :open } else { :blocked }
 }
@@ -174,7 +180,8 @@ fn Roads.lay_apron(edit self, ground: Ground, place: Vec, aisle: Aisle, reach: F
   claim identical(self, Roads { ..old self, aprons: @aprons })
 
   path = Ruler(place, aisle.ruler().nearest(place))
-  if path.length > reach or ground.surface(path) != :open { return false }
+  if path.length > reach { return false }
+  if path.length > F64(hair) and ground.surface(path) != :open { return false }
   if path.length > F64(foot) { @aprons.push(shapes.strip(path, car_width)) }
   true
 }
