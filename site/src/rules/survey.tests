@@ -241,3 +241,12 @@ test "a stall on a closed stretch is blocked, even if the pole is off its narrow
   plan.dimensions.by_angle[0].two_way = 4 * foot
   expect losses(plan) == ["1A10 blocked", "1B10 obstructed"]
 }
+
+test "a long island across the end of an aisle spares the stalls that it's nowhere near" {
+  // It reaches the aisle's near side at 74½ feet, which is in front of the ninth stalls.
+  var island = block(:island, at(28, 29), at(148, 31))
+  island.turn = 45
+  var plan = Plan { ..dead_end(), obstacles: [island] }
+  plan.aisles[0].rows[0].is_on = false
+  expect losses(plan) == ["1B9 blocked", "1B10 blocked"]
+}
