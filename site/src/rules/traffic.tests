@@ -1,5 +1,7 @@
 import ./lengths { foot, inch }
-import ./plan { Aisle, Gate, ObstacleKind }
+import ./plan { Aisle, Gate, ObstacleKind, Turn }
+import ./shapes
+import ./vectors
 import ./sketch { at, corners_of, drive_through, gate, lane, lot, obstacle, turned }
 
 // Each leg of over a foot, as its aisle's index, where it begins and its passage.
@@ -227,4 +229,28 @@ test "a line of bollards closes a lane, however it slants" {
   }
 
   expect legs(plan).first() == "0@0 trap"
+}
+
+type Feet = Int where 1 <= it <= 60
+
+test "an aisle is closed just where something of any size and slant is in its middle 7 feet" (
+  y: Feet,
+  width: Feet,
+  depth: Feet,
+  turn: Turn,
+  degrees: u16,
+) {
+  var island = obstacle(:island, 45, y)
+  (island.width, island.depth, island.turn) = (2 * width * foot, 6 * depth * inch, turn)
+  plan = turned(Plan { ..drive_through(), obstacles: [island] }, degrees)
+  (ruler, shape, found) = (plan.aisles[0].ruler(), plan.obstacles[0].shape(), Roads(plan).legs)
+  for along in foot..90 * foot by foot {
+    leg = found.first_where(it => along < it.to.along) else panic("the aisle has a gap")
+    slice = vectors.Ruler(ruler.at(F64(along - inch)), ruler.at(F64(along + inch)))
+    if shape.misses(shapes.strip(slice, 7 * foot + 3 * inch)) { expect leg.surface == :open }
+    if not shape.misses(shapes.strip(slice, 7 * foot - 3 * inch)) {
+      near = found.filter(it => it.from.along - 2 * inch <= along <= it.to.along + 2 * inch)
+      expect near.any(it => it.surface == :blocked)
+    }
+  }
 }
