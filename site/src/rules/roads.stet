@@ -295,11 +295,25 @@ fn stops_along(aisle: Aisle, index: Size, ground: Ground, junctions: [Stop]) -> 
   corners = ground.outline.map(edge => edge.from.vec())
   places.append(corners.filter(corner => ruler.distance_to(corner) <= F64(inch)))
   for solid in ground.solids {
-    if not solid.misses(track) { places.append(solid.corners.map(corner => corner.vec())) }
+    if not solid.misses(track) { places.append(ends_of_blockage(solid, ruler)) }
   }
 
   stops = places.map(it => stop_near(aisle, index, it)) + junctions.filter(it => it.aisle == index)
   Set.of(stops).keys().sorted_by(stop => stop.along)
+}
+
+// Where a solid comes into a car's track, and where it leaves. The track is taken a little wide, so
+// that rounding can't leave any of the solid in the stretches on either side.
+fn ends_of_blockage(solid: Quad, path: Ruler) -> List<Vec> {
+  half = F64(car_width + inch) / 2.0
+  var places = solid.corners.map(it => it.vec()).filter(it => path.across(it).abs() <= half)
+  for across in [-half, half] {
+    side = Ruler { ..path, start: path.at(0.0, across: across) }
+    places.append(shapes.edges(solid.corners).filter_map(edge => side.crossing(edge.ruler())))
+  }
+
+  places.sort_by(it => path.along(it))
+  if places.size <= 2 { places } else { [places[0], places[places.size - 1]] }
 }
 
 spec fn allows(leg: Leg, link: Link) -> Bool {
