@@ -1,6 +1,6 @@
 import ./dimensions { Angle, Dimensions }
 import ./lengths { foot, inch }
-import ./plan { Aisle, Flow, Gate, GateKind, Mark, ObstacleKind }
+import ./plan { Aisle, Flow, Gate, GateKind, Mark, ObstacleKind, Spot }
 import ./sketch { at, block, dead_end, drive_through, gate, lane, lot, obstacle, roomy, turned }
 import ./vectors { Point }
 
@@ -249,4 +249,24 @@ test "a long island across the end of an aisle spares the stalls that it's nowhe
   var plan = Plan { ..dead_end(), obstacles: [island] }
   plan.aisles[0].rows[0].is_on = false
   expect losses(plan) == ["1B9 blocked", "1B10 blocked"]
+}
+
+test "no stall counts behind a neck of 2 feet, or behind a fence that's traced as the edge" {
+  neck: List<Spot> = [
+    at(0, 0), at(50, 29), at(100, 0), at(200, 0), at(200, 60), at(100, 60), at(50, 31), at(0, 60),
+  ]
+  fence: List<Spot> = [
+    at(0, 0), at(50, 0), at(50, 45), at(50, 0), at(200, 0), at(200, 60), at(0, 60),
+  ]
+  plan = Plan {
+    ..lot(200, 60),
+    gates: [gate(0, 30, :both)],
+    aisles: [
+      lane(at(0, 30), at(110, 30), flow: :two_way),
+      Aisle { from: at(110, 30), to: at(200, 30), flow: :two_way },
+    ],
+  }
+
+  expect Survey(plan).counted.size == 20
+  expect [neck, fence].map(corners => Survey(Plan { ..plan, corners }).counted.size) == [0, 0]
 }
