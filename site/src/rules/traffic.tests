@@ -1,7 +1,7 @@
 import ./lengths { foot, inch }
-import ./plan { Aisle, Gate, ObstacleKind, Turn }
+import ./plan { Aisle, Gate, ObstacleKind, Spot, Turn }
 import ./shapes
-import ./vectors
+import ./vectors { Point, Ruler }
 import ./sketch { at, corners_of, drive_through, gate, lane, lot, obstacle, turned }
 
 // Each leg of over a foot, as its aisle's index, where it begins and its passage.
@@ -246,11 +246,74 @@ test "an aisle is closed just where something of any size and slant is in its mi
   (ruler, shape, found) = (plan.aisles[0].ruler(), plan.obstacles[0].shape(), Roads(plan).legs)
   for along in foot..90 * foot by foot {
     leg = found.first_where(it => along < it.to.along) else panic("the aisle has a gap")
-    slice = vectors.Ruler(ruler.at(F64(along - inch)), ruler.at(F64(along + inch)))
+    slice = Ruler(ruler.at(F64(along - inch)), ruler.at(F64(along + inch)))
     if shape.misses(shapes.strip(slice, 7 * foot + 3 * inch)) { expect leg.surface == :open }
     if not shape.misses(shapes.strip(slice, 7 * foot - 3 * inch)) {
       near = found.filter(it => it.from.along - 2 * inch <= along <= it.to.along + 2 * inch)
       expect near.any(it => it.surface == :blocked)
     }
   }
+}
+
+type Inches = Int where 0 <= it <= 80
+
+// Whether a car gets from one end to the other, along a lane at 30 feet down.
+fn gets_through(corners: [Spot], is_reversed: Bool, degrees: Int) -> Bool {
+  var plan = Plan { ..drive_through(), corners }
+  if is_reversed { plan.corners.reverse() }
+  legs(turned(plan, degrees)).first() == "0@0 flowing"
+}
+
+test "a car gets between two parts of the edge just when they're 7 feet apart" (
+  above: Inches,
+  below: Inches,
+  stagger: Inches,
+  is_reversed: Bool,
+  degrees: u16,
+) {
+  // One wall comes down from the top, and another comes up from the bottom, opposite or further on.
+  (top, bottom) = (30 * foot - above * inch, 30 * foot + below * inch)
+  left = 44 * foot + stagger * inch
+  corners: List<Spot> = [
+    at(0, 0),
+    at(35, 0),
+    Point { x: 35 * foot, y: top },
+    Point { x: 45 * foot, y: top },
+    at(45, 0),
+    at(90, 0),
+    at(90, 60),
+    at(70, 60),
+    Point { x: 70 * foot, y: bottom },
+    Point { x: left, y: bottom },
+    Point { x: left, y: 60 * foot },
+    at(0, 60),
+  ]
+
+  gap = F64(max(stagger - 12, 0).pow(2) + (above + below).pow(2)).sqrt()
+  if gap >= 84.0 { expect gets_through(corners, is_reversed, degrees) }
+  if gap <= 83.0 { expect not gets_through(corners, is_reversed, degrees) }
+}
+
+test "no notch in the edge is so thin that a car gets across it" {
+  right = 45 * foot + each(0..=16)
+  notch: List<Spot> = [
+    at(0, 0),
+    at(45, 0),
+    at(45, 45),
+    Point { x: right, y: 45 * foot },
+    Point { x: right, y: 0 },
+  ]
+  for degrees in 0..90 {
+    expect not gets_through(notch + lot(90, 60).corners[1..], false, degrees)
+  }
+}
+
+test "a curve in the edge isn't a neck, however finely it's traced" {
+  (bulge, step) = (each(-1, 1), each(2, 4, 12))
+  var corners: List<Spot> = [at(90, 60), at(90, 0)]
+  for y in 0..=60 by step {
+    corners.push(Point { x: bulge * (y - 30).pow(2) / 2, y: y * foot })
+  }
+
+  expect flowing_headings(Plan { ..drive_through(), corners }) == 360
 }
