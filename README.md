@@ -30,7 +30,7 @@ The rules are in site/src/rules, which has no vars or views. Each row has what's
 | It takes up as much of its aisle as the table's width and its angle call for, to within ⅜ inch. So does its side space. | Its depth, its lean, and where its corners fall on the ground. |
 | Its room to back out is inside the lot, and misses every pole, island and building. | That this room is as wide as the stall's mouth, and reaches the aisle's far side, less half an inch all round. |
 | The stretch of its aisle at the middle of its mouth has a route from an entrance and a route to an exit. A stretch is found to be a trap just when it has the first and not the second. | Where an aisle is cut into stretches, and where two aisles join. |
-| Along an aisle, a route may take just the stretches that are open, and just the way that their arrows point. An open stretch has nothing solid in its middle 7 feet, leaving out up to an inch at each end. | That a clear stretch is open, and one outside the lot is closed. |
+| Along an aisle, a route may take just the stretches that are open, and just the way that their arrows point. An open stretch has nothing solid in its middle 7 feet, leaving out up to an inch at each end. | That a clear stretch is open, and that one outside the lot, in a neck or across a fence is closed. |
 | A route begins only at a gate that lets cars in, and ends only at one that lets them out. Its aisle ends or crosses the edge within an inch of that gate, or comes within half its own width and 2 feet of the gate's middle. | Placing a gate on the edge, measuring those distances, that the way across is clear, and that a gate in reach does serve. |
 | An accessible stall that counts has a side space right beside it, on the door that was chosen, and the two share a line. That space is inside the lot and misses every obstacle. | That the door which the proof calls the passenger's is on the car's right. |
 | The core of a stall that counts overlaps no aisle, and no core of another such stall or of its side space. Nor does its side space's core overlap an aisle. Each corner of a core is within 1¼ inches of the real corner, both across the board and down it. | That a core is its stall or side space less half an inch all round, which allows for rounding. That a sound stall does count. |
@@ -48,7 +48,7 @@ How many stalls a row holds, snapping, the tape measurements, the wording of the
 - A car is assumed to be able to turn round in a two-way aisle, so a two-way dead end isn't a trap, even with angled stalls. Turning circles aren't checked.
 - Aisles join where their center lines cross, or where one ends within half the other's width of its center line. A gate serves an aisle that runs through it, or that comes within 2 feet more than that of its middle. The way across has to be open, as an aisle does, and may run along the edge.
 - A pole, an island or a building in the middle 7 feet of an aisle closes it there. Cars can drive over a drain.
-- The lot's edge closes an aisle only where its center line is outside. A center line that runs within an inch of one side of the lot is inside.
+- The lot's edge closes an aisle where its center line is outside, passes through a neck of under 7 feet, or crosses a fence that was traced as part of the edge. A center line that runs within an inch of one side of the lot is inside.
 - A stall is "Blocked in front" if a pole, an island or a building stands anywhere on the aisle straight across from its mouth, or if the aisle hangs over the edge there. That's square to the aisle, even for an angled stall. What only touches that ground blocks nothing, and up to half an inch is taken as touching, to allow for rounding.
 - Where two rows overlap, the aisle that was drawn first keeps its stalls.
 - An accessible stall with no clear side space doesn't count at all. The quota and the least widths follow the 2010 ADA Standards. Slopes, signs, the path to the door and local codes aren't checked.
@@ -62,7 +62,7 @@ Drawing and selecting need a mouse or a finger. Dragging slows to about 16 frame
 
 | In site/src | |
 |-|-|
-| rules/ | From a `Plan` to stalls (packing), a network (roads, routes, traffic), verdicts (survey), checks (findings), paint and tape. Begin with survey.stet. Packing's lemmas are in rules/proofs/. |
+| rules/ | From a `Plan` to stalls (packing), a network (roads, narrows, routes, traffic), verdicts (survey), checks (findings), paint and tape. Begin with survey.stet. Packing's lemmas are in rules/proofs/. |
 | editing/ | Picking, snapping, dragging and the best fit, as plain functions. |
 | state/ | The open plan and its history, the tools, the camera and the photo. |
 | views/ | What's drawn, with its styles and its page tests. |

@@ -87,7 +87,7 @@ fn missing_part(plan: Plan) -> Finding? {
 }
 
 table Trouble | passage: Passage | verdict: Verdict | title: Str         | advice: Str {
-  blocked     | :blocked         | :blocked         | "is blocked"       | "Something solid stands in the middle of it."
+  blocked     | :blocked         | :blocked         | "is blocked"       | "An obstacle or the edge leaves no room for a car."
   trap        | :trap            | :no_way_out      | "is a trap"        | "No arrows lead out. Try making it two-way."
   unreached   | :unreached       | :no_way_in       | "can't be reached" | "No arrows lead there from an entrance."
 }

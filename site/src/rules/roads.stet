@@ -1,5 +1,6 @@
 // Turns the drawn aisles and gates into a network that a car can be routed through.
 import ./lengths { foot, inch }
+import ./narrows { Narrows }
 import ./plan { Aisle, Flow, GateKind, Plan }
 import ./routes { Link, Stop }
 import ./shapes { Quad, Segment, can_be_fenced_apart }
@@ -42,7 +43,7 @@ pub data Roads {
   aprons: List<Quad>,
 }
 
-pub data Ground { outline: List<Segment>, solids: List<Quad> }
+pub data Ground { outline: List<Segment>, solids: List<Quad>, narrows: Narrows }
 
 pub fn Ground.new(plan: Plan) -> Ground {
   claim every obstacle in plan.obstacles {
@@ -50,7 +51,7 @@ pub fn Ground.new(plan: Plan) -> Ground {
   }
 
   solids = plan.obstacles.filter(it => it.kind.is_solid).map(it => it.shape())
-  Ground { outline: plan.outline(), solids }
+  Ground { outline: plan.outline(), solids, narrows: Narrows(plan.outline(), car_width) }
 }
 
 // A path often ends right on the lot's edge, so up to an inch at each end is let off. What's judged
@@ -58,22 +59,14 @@ pub fn Ground.new(plan: Plan) -> Ground {
 fn Ground.surface(self, path: Ruler) -> Surface {
   claim if result == :open { fits_a_car(path, @solids) }
 
-  margin = min(F64(inch), (path.length - F64(inch)) / 2.0)
-  inner = Ruler(path.at(margin), path.at(path.length - margin))
-  is_inside =
-    path.length <= F64(hair) or @holds(inner) or @outline.any(edge => runs_along(path, edge))
+  inner = path.trimmed(min(F64(inch), (path.length - F64(inch)) / 2.0))
+  is_inside = path.length <= F64(hair)
+    or shapes.holds(@outline, inner)
+    or @outline.any(edge => runs_along(path, edge))
   if not is_inside { return :outside }
+  if not @narrows.met_by(path).is_empty() { return :blocked }
   track = shapes.strip(inner, car_width)
   if @solids.all(solid => solid.misses(track)) { :open } else { :blocked }
-}
-
-// A middle that's on the edge tells nothing, since it could be rounded to either side.
-fn Ground.holds(self, path: Ruler) -> Bool {
-  middle = path.middle()
-  shapes.encloses(@outline, middle.point()) and @outline.all(edge => {
-    ruler = edge.ruler()
-    path.crossing(ruler) is none and ruler.distance_to(middle) > 1.0
-  })
 }
 
 // Rounding could put such a path on either side of the edge, so it's always taken to be inside.
@@ -296,6 +289,10 @@ fn stops_along(aisle: Aisle, index: Size, ground: Ground, junctions: [Stop]) -> 
   places.append(corners.filter(corner => ruler.distance_to(corner) <= F64(inch)))
   for solid in ground.solids {
     if not solid.misses(track) { places.append(ends_of_blockage(solid, ruler)) }
+  }
+
+  for place in ground.narrows.met_by(ruler) {
+    places.extend([-3, 3].map(inches => place + ruler.forward * F64(inches * inch)))
   }
 
   stops = places.map(it => stop_near(aisle, index, it)) + junctions.filter(it => it.aisle == index)

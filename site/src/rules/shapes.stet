@@ -176,6 +176,15 @@ pub fn encloses(outline: [Segment], point: Point) -> Bool {
   crossings % 2 == 1
 }
 
+// A middle that's on the edge tells nothing, since it could be rounded to either side.
+pub fn holds(outline: [Segment], path: Ruler) -> Bool {
+  middle = path.middle()
+  encloses(outline, middle.point()) and outline.all(edge => {
+    ruler = edge.ruler()
+    path.crossing(ruler) is none and ruler.distance_to(middle) > 1.0
+  })
+}
+
 pub fn crosses_itself(outline: [Segment]) -> Bool {
   outline.any(a => outline.any(b => straddles(a, b) and straddles(b, a)))
 }

@@ -90,6 +90,9 @@ pub fn Ruler.at(self, along: F64, across: F64 = 0.0) -> Vec {
 
 pub fn Ruler.middle(self) -> Vec { @at(@length / 2.0) }
 
+// The same line with this much off each end, or added if that's negative.
+pub fn Ruler.trimmed(self, margin: F64) -> Ruler { Ruler(@at(margin), @at(@length - margin)) }
+
 pub fn Ruler.along(self, place: Vec) -> F64 { (place - @start).dot(@forward) }
 
 pub fn Ruler.across(self, place: Vec) -> F64 { (place - @start).dot(@forward.turned_right()) }
