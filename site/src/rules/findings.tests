@@ -2,7 +2,7 @@ import ./dimensions { Dimensions, Paint }
 import ./lengths { foot }
 import ./paint { Estimate, Markings }
 import ./plan { Aisle, Gate, Mark, Obstacle, Spot }
-import ./sketch { at, drive_through, gate, lane, lot, obstacle, turned }
+import ./sketch { at, dead_end, drive_through, gate, lane, lot, obstacle, turned }
 
 fn titles(plan: Plan) -> List<Text> { check(plan, Survey(plan)).map(it => it.title) }
 
@@ -98,4 +98,13 @@ test "any plan at all can be surveyed, checked, priced and measured" (
   expect not (check(plan, found).is_empty() and found.counted.is_empty())
   expect (Estimate(Markings(plan, found), paint).line_length == 0) == found.counted.is_empty()
   expect tape.row_sheets(plan, found).sum(row => row.stalls) == found.counted.size
+}
+
+fn first_cost(plan: Plan) -> Text {
+  check(plan, Survey(plan))[0].advice.cut_text("That costs ").1 else ""
+}
+
+test "a blockage isn't charged with the stalls that another pole blocks" {
+  plan = Plan { ..dead_end(), obstacles: [obstacle(:pole, 85, 30), obstacle(:pole, 4, 21)] }
+  expect (titles(plan)[0], first_cost(plan)) == ("Part of aisle 1 is blocked", "2 stalls.")
 }
