@@ -108,3 +108,16 @@ test "a blockage isn't charged with the stalls that another pole blocks" {
   plan = Plan { ..dead_end(), obstacles: [obstacle(:pole, 85, 30), obstacle(:pole, 4, 21)] }
   expect (titles(plan)[0], first_cost(plan)) == ("Part of aisle 1 is blocked", "2 stalls.")
 }
+
+test "clearing a blockage wins the stalls that its check promised, whatever else is lost" {
+  var cleared = Plan { ..dead_end(), gates: [gate(0, 30, :both), gate(90, 30, :both)] }
+  cleared.obstacles = [obstacle(:pole, each(4, 9, 14), each(9, 21, 39))]
+  if each(false, true) {
+    cleared.corners = cleared.corners[..3] + [at(9, 60), at(0, 40)]
+  }
+
+  var plan = copy cleared
+  plan.obstacles.push(obstacle(:island, each(50..=59), 30, size: each(2, 12)))
+  gain = Survey(cleared).counted.size - Survey(plan).counted.size
+  expect first_cost(plan) == "{gain} stalls."
+}
