@@ -1,8 +1,9 @@
 // What's wrong with a plan, and what to do about it, in the manager's words.
 import ./accessibility
 import ./lengths { inch }
-import ./packing { StallId }
+import ./packing { Stall, StallId }
 import ./plan { Plan }
+import ./roads { Leg }
 import ./shapes
 import ./survey { Survey, Verdict }
 import ./tape
@@ -97,10 +98,12 @@ fn check_aisle(index: Size, survey: Survey) -> List<Finding> {
 
   legs = survey.traffic.roads.legs.filter(leg => leg.from.aisle == index and not leg.is_sliver())
   Trouble.all.filter_map(trouble => {
-    affected = legs.count(leg => survey.traffic.passage(leg) == trouble.passage)
-    if affected == 0 { return none }
-    subject = if affected < legs.size { "Part of aisle" } else { "Aisle" }
-    lost = survey.stalls.count(it => it.stall.id.aisle == index and it.verdict == trouble.verdict)
+    affected = legs.filter(leg => survey.traffic.passage(leg) == trouble.passage)
+    if affected.is_empty() { return none }
+    subject = if affected.size < legs.size { "Part of aisle" } else { "Aisle" }
+    lost = survey.stalls.count(
+      it => it.verdict == trouble.verdict and affected.any(leg => opens_onto(it.stall, leg))
+    )
     cost = if lost > 0 { " That costs {lost.with_noun("stall")}." } else { "" }
     Finding {
       title: "{subject} {index + 1} {trouble.title}",
@@ -108,6 +111,12 @@ fn check_aisle(index: Size, survey: Survey) -> List<Finding> {
       piece: :aisle(index),
     }
   })
+}
+
+fn opens_onto(stall: Stall, leg: Leg) -> Bool {
+  leg.from.aisle == stall.id.aisle
+    and leg.from.along < stall.bay.end
+    and stall.bay.start < leg.to.along
 }
 
 fn check_gates(survey: Survey) -> List<Finding> {
