@@ -121,3 +121,10 @@ test "clearing a blockage wins the stalls that its check promised, whatever else
   gain = Survey(cleared).counted.size - Survey(plan).counted.size
   expect first_cost(plan) == "{gain} stalls."
 }
+
+test "an entrance whose only lane is out in the street leads nowhere" {
+  var plan = sound_plan()
+  plan.gates.push(gate(45, -1, :entrance))
+  plan.aisles.push(lane(at(45, -30), at(45, -1)))
+  expect titles(plan) == ["Gate 3 leads nowhere"]
+}
