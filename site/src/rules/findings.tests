@@ -1,7 +1,7 @@
 import ./dimensions { Dimensions, Paint }
 import ./lengths { foot }
 import ./paint { Estimate, Markings }
-import ./plan { Aisle, Gate, Mark, Obstacle, Spot }
+import ./plan { Aisle, Gate, GateKind, Mark, Obstacle, Spot }
 import ./sketch { at, dead_end, drive_through, gate, lane, lot, obstacle, turned }
 
 fn titles(plan: Plan) -> List<Text> { check(plan, Survey(plan)).map(it => it.title) }
@@ -127,4 +127,15 @@ test "an entrance whose only lane is out in the street leads nowhere" {
   plan.gates.push(gate(45, -1, :entrance))
   plan.aisles.push(lane(at(45, -30), at(45, -1)))
   expect titles(plan) == ["Gate 3 leads nowhere"]
+}
+
+test "a gate leads somewhere just when a lane goes from it into the lot, at any heading" {
+  (kind, end) = (GateKind.all[each(0..3)], each(-5, -1, 10, 30))
+  var plan = sound_plan()
+  plan.gates.push(gate(45, -1, kind))
+  plan.aisles.push(lane(at(45, -30), at(45, end), flow: :two_way))
+  if each(false, true) { plan.aisles.push(lane(at(45, -1), at(60, -30))) }
+  for degrees in 0..360 by 7 {
+    expect titles(turned(plan, degrees)).has("Gate 3 leads nowhere") == (end < 0)
+  }
 }
