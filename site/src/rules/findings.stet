@@ -3,7 +3,8 @@ import ./accessibility
 import ./lengths { inch }
 import ./packing { Stall, StallId }
 import ./plan { Plan }
-import ./roads { Leg }
+import ./roads { Leg, Roads }
+import ./routes { Stop }
 import ./shapes
 import ./survey { Survey, Verdict }
 import ./tape
@@ -122,12 +123,22 @@ fn opens_onto(stall: Stall, leg: Leg) -> Bool {
 fn check_gates(survey: Survey) -> List<Finding> {
   var found = List<Finding>()
   for index, stops in survey.traffic.roads.gate_stops {
-    if not stops.is_empty() { continue }
-    advice = "Drag the end of an aisle to it."
+    if leads_into_the_lot(stops, survey.traffic.roads) { continue }
+    advice = "Drag an aisle from it into the lot."
     found.push(Finding { title: "Gate {index + 1} leads nowhere", advice, piece: :gate(index) })
   }
 
   found
+}
+
+// An aisle that only meets a gate from the street doesn't do. The arrows have checks of their own.
+fn leads_into_the_lot(gate_stops: [Stop], network: Roads) -> Bool {
+  onward = routes.ways_in(network.links, gate_stops)
+  back = routes.ways_out(network.links, gate_stops)
+  network.legs.any(leg => {
+    is_joined = [leg.from, leg.to].any(end => onward.has(end) or back.has(end))
+    is_joined and leg.surface != :outside and not leg.is_sliver()
+  })
 }
 
 fn check_side_spaces(plan: Plan, survey: Survey) -> List<Finding> {
