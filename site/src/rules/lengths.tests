@@ -18,3 +18,7 @@ test "what isn't a length is refused" {
 }
 
 test "what's shown reads back the same" (length: u32) { expect parse(show(length)) == Int(length) }
+
+test "a fraction after a space is part of the number before it" {
+  expect parse("8 ½") == 8 * foot + 6 * inch
+}
