@@ -28,6 +28,10 @@ pub fn parse(typed: Str) -> Int? {
     ("0", only_inches)
   } else {
     (before, after) = text.trim().cut(if text.has('-') { '-' } else { ' ' })
+    if after is some(rest) and rest.trim().bytes.first() is some(first) and not first.is_digit() {
+      return none  // Nothing says whether this fraction is of a foot or of an inch.
+    }
+
     (before, after else "")
   }
 
@@ -39,16 +43,20 @@ pub fn parse(typed: Str) -> Int? {
 const spellings: List<(Text, Text)> = [
   ("feet", "'"), ("ft", "'"), ("′", "'"), ("’", "'"),
   ("inches", "\""), ("in", "\""), ("\u{2033}", "\""), ("”", "\""),
-  ("¼", ".25"), ("½", ".5"), ("¾", ".75"), (" 1/4", ".25"), (" 1/2", ".5"), (" 3/4", ".75"),
+  (" ¼", "¼"), (" ½", "½"), (" ¾", "¾"), (" 1/4", "¼"), (" 1/2", "½"), (" 3/4", "¾"),
 ]
 
 fn with_plain_marks(typed: Str) -> Text {
-  var text = typed.lower_ascii()
+  var text = typed.lower_ascii().words().list().join(" ")
   for (spelling, mark) in spellings { text = text.replace(spelling, mark) }
   text
 }
 
 fn parse_number(text: Str) -> F64? {
   digits = text.trim()
+  for (sign, decimals) in [("¼", ".25"), ("½", ".5"), ("¾", ".75")] {
+    if digits.strip_suffix(sign) is some(whole) { return parse_number("{whole}{decimals}") }
+  }
+
   if digits.bytes.all(byte => byte is '0'..='9' | '.') { digits.to_float() } else { none }
 }
