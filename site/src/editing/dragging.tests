@@ -1,3 +1,4 @@
+import ../rules/lengths { inch }
 import ../rules/shapes
 import ../rules/tape
 import ../rules/trip
@@ -102,4 +103,22 @@ test "after any drags, a stall that counts is on free ground, and has a trip and
 
     expect tape.row_sheets(plan, survey).sum(row => row.stalls) == survey.counted.size
   }
+}
+
+// A level row is dragged up to an edge whose far end is `drop` lower than its near one.
+fn stalls_after_snapping(drop: Int, degrees: Int) -> Int {
+  var level = Plan {
+    ..lot(100, 100),
+    gates: [gate(0, 35, :both)],
+    aisles: [Aisle { from: at(3, 45), to: at(93, 45), flow: :two_way }],
+  }
+
+  level.corners[1].y += drop
+  plan = turned(level, degrees)
+  too_far = spot_near(plan.aisles[0].ruler().at(0.0, across: F64(-16 * foot)))
+  Survey(dragged(plan, :whole(:aisle(0)), plan.aisles[0].from, too_far)).counted.size
+}
+
+test "a row that's dragged up to an edge 2 inches off level keeps its last stall" {
+  expect stalls_after_snapping(2 * inch, 0) == 20
 }
