@@ -122,3 +122,7 @@ fn stalls_after_snapping(drop: Int, degrees: Int) -> Int {
 test "a row that's dragged up to an edge 2 inches off level keeps its last stall" {
   expect stalls_after_snapping(2 * inch, 0) == 20
 }
+
+test "a row keeps its stalls against any edge that it snaps to" {
+  expect stalls_after_snapping(each(-10..=10), 15 * each(0..24)) == 20
+}
