@@ -2,7 +2,7 @@
 import ../rules/lengths { foot, inch }
 import ../rules/packing { Band }
 import ../rules/plan { Aisle, Plan, Side, Spot, spot_near }
-import ../rules/vectors { Ruler, Vec }
+import ../rules/vectors { Point, Ruler, Vec }
 
 // A place that's pointed at. Whatever is within `reach` of it looks, at this zoom, to be under it.
 pub data Aim { place: Vec, reach: F64 }
@@ -72,14 +72,16 @@ pub fn flush_moves(aisle: Aisle, others: Plan) -> List<F64> {
     }
 
     // On a slant, a row stands off by enough that rounding can't put a stall over the edge.
-    clearance = if aisle.from.x == aisle.to.x or aisle.from.y == aisle.to.y { 0.0 } else { 1.5 }
     for edge in others.outline() {
+      clearance = if slants(aisle.from, aisle.to) or slants(edge.from, edge.to) { 1.5 } else { 0.0 }
       if gap_to(edge.ruler(), flank, side) is some(gap) { moves.push(gap - clearance * side.sign) }
     }
   }
 
   moves
 }
+
+fn slants(from: Point, to: Point) -> Bool { from.x != to.x and from.y != to.y }
 
 fn flank_of(aisle: Aisle, side: Side, plan: Plan) -> Ruler {
   band = Band(aisle, side, plan.dimensions)
