@@ -111,3 +111,11 @@ test "a lot of a thousand stalls can be dragged about" {
   tab.press("escape")
   expect stall_count(tab) == "1,000"
 }
+
+test "a second arrow key slides a row further, and leaves its aisle where it is" {
+  tab = open_plan(drive_through())
+  tap(tab, 22.0, 9.0)
+  tab.press("right")
+  tab.press("right")
+  expect path_of(tab, ".aisle") == "M0 18L90 18L90 42L0 42Z"
+}
