@@ -119,3 +119,14 @@ test "a second arrow key slides a row further, and leaves its aisle where it is"
   tab.press("right")
   expect path_of(tab, ".aisle") == "M0 18L90 18L90 42L0 42Z"
 }
+
+test "whatever is nudged away and back is as it was, and still selected" {
+  tab = open_plan(Plan { ..drive_through(), obstacles: [obstacle(:pole, 76, 50)] })
+  drawn = [".asphalt", ".gate[data-kind=exit] path", ".aisle", ".lines", ".selected"]
+  for (x, y) in [(40.0, 9.0), (45.0, 25.0), (76.0, 50.0), (90.0, 35.0), (0.0, 0.0)] {
+    tap(tab, x, y)
+    before = (drawn.map(it => path_of(tab, it)), tab.texts(css("#inspector h2")))
+    for key in ["left", "left", "up", "right", "down", "right"] { tab.press(key) }
+    expect (drawn.map(it => path_of(tab, it)), tab.texts(css("#inspector h2"))) == before
+  }
+}
