@@ -3,6 +3,7 @@ import widgets/shortcuts { Command }
 import widgets/toasts
 import ../editing/snapping { Aim }
 import ../rules/lengths { foot }
+import ../rules/packing { Stall, StallId }
 import ../rules/plan { Mark }
 import ../rules/vectors { Vec }
 import ./camera
@@ -73,9 +74,20 @@ pub fn fit_rows(aisle: Size) {
 // A nudge is a short drag that snaps to nothing.
 fn nudge(step: Vec) {
   if document.is_holding { return }
-  document.grab(:whole(document.selection else return), Aim { place: step * 0.0, reach: 0.0 })
+  piece = document.selection else return
+  before = if piece is :stall(id) { document.survey.find(id)?.stall } else { none }
+  document.grab(:whole(piece), Aim { place: step * 0.0, reach: 0.0 })
   document.drag_to(Aim { place: step, reach: 0.0 })
   document.drop()
+
+  // A drag of a row ends with its aisle selected, which the next key would move.
+  document.select(if before is some(stall) { :stall(renumbered(stall)) } else { piece })
+}
+
+// A row's stalls are renumbered as it slides, so this finds the one that's nearest to the old one.
+fn renumbered(stall: Stall) -> StallId {
+  row = packing.pack_row(document.plan, stall.id.aisle, stall.id.side)
+  row.min_by(it => (it.bay.start - stall.bay.start).abs())?.id else stall.id
 }
 
 fn delete_selection() {
