@@ -1,7 +1,7 @@
 import test_tabs { css }
 import ../driver { checks, drag, losses, open_plan, path_of, point, stall_count, tap }
 import ../rules/plan { Plan }
-import ../rules/sketch { drive_through }
+import ../rules/sketch { at, drive_through }
 
 with test_tabs
 
@@ -61,4 +61,18 @@ test "a double click adds one pole or gate, and no aisle" {
   }
 
   expect [".obstacle", ".gate", ".aisle"].map(it => tab.count(css(it))) == [1, 3, 1]
+}
+
+// The exit was placed when the edge was this far from where it is now.
+fn with_moved_edge(feet: Int) -> Plan {
+  var plan = drive_through()
+  plan.gates[1].near = at(90 + feet, 30)
+  plan
+}
+
+test "a click on a gate whose edge has moved doesn't hide it under another" {
+  tab = open_plan(with_moved_edge(-15))
+  tab.click("Gate")
+  tap(tab, 90.0, 30.0)
+  expect tab.texts(css(".gate")) == ["Entrance", "Exit"]
 }
