@@ -76,3 +76,15 @@ test "a click on a gate whose edge has moved doesn't hide it under another" {
   tap(tab, 90.0, 30.0)
   expect tab.texts(css(".gate")) == ["Entrance", "Exit"]
 }
+
+test "a gate is clicked and dragged where it's drawn, wherever it was first placed" {
+  tab = open_plan(with_moved_edge(each(-25, -10, 0, 25)))
+  drag(tab, (90.0, 35.0), (90.0, 50.0))
+  expect path_of(tab, ".gate[data-kind=exit] path") == "M90 33L90 57"
+  tab.click("Undo")
+  tab.click("Gate")
+  for (y, gates) in [(19.0, 2), (41.0, 2), (44.0, 3)] {
+    tap(tab, 90.0, y)
+    expect tab.count(css(".gate")) == gates
+  }
+}
