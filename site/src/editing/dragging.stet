@@ -38,7 +38,7 @@ pub fn Drag.applied_to(self, take plan: Plan) -> Plan? {
 fn Drag.move(self, edit plan: Plan, piece: Piece) {
   match piece {
     :corner(i) => plan.corners[i] = @carrying(plan.corners[i]).in_line_with(neighbors(plan, i))
-    :gate(i) => plan.gates[i].near = @carrying(plan.gates[i].near).on_edge(plan)
+    :gate(i) => plan.gates[i].near = @carrying(plan.gates[i].middle(plan.outline())).on_edge(plan)
     :obstacle(i) => plan.obstacles[i].center = @shifted(plan.obstacles[i].center)
     :aisle(i) => plan.aisles[i] = @moved_aisle(plan.aisles[i], without(plan, i))
     :stall(id) => @slide_row(edit plan, id.aisle, id.side)

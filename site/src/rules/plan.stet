@@ -143,3 +143,8 @@ pub fn Gate.opening(self, outline: [Segment]) -> Ruler? {
   start = (edge.along(@near.vec()) - width / 2.0).clamp(0.0, edge.length - width)
   Ruler(edge.at(start), edge.at(start + width))
 }
+
+// Where the gate is drawn, which can be far from `near` once the edge has moved.
+pub fn Gate.middle(self, outline: [Segment]) -> Spot {
+  spot_near((@opening(outline) else return @near).middle())
+}

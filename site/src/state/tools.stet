@@ -129,7 +129,9 @@ pub fn finish_tracing() {
 fn add_gate(aim: Aim) {
   if document.plan.corners.is_empty() { return toasts.show("Trace the lot's edge first.") }
   gate = Gate { near: aim.on_edge(document.plan) }
-  existing = document.plan.gates.find_where(it => it.near.distance_to(gate.near) <= it.width / 2)
+  outline = document.plan.outline()
+  existing =
+    document.plan.gates.find_where(it => it.middle(outline).distance_to(gate.near) <= it.width / 2)
   if existing is none { document.change(plan => plan.gates.push(gate)) }
   document.select(:gate(existing else (document.plan.gates.size - 1)))
 }
