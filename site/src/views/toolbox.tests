@@ -1,4 +1,4 @@
-import test_tabs { css }
+import test_tabs { BrowserTab, css }
 import ../driver { checks, drag, losses, open_plan, path_of, point, stall_count, tap }
 import ../rules/plan { Plan }
 import ../rules/sketch { at, drive_through }
@@ -87,4 +87,18 @@ test "a gate is clicked and dragged where it's drawn, wherever it was first plac
     tap(tab, 90.0, y)
     expect tab.count(css(".gate")) == gates
   }
+}
+
+fn half_traced() -> BrowserTab {
+  tab = open_plan(Plan {})
+  tab.click("Edge")
+  for (x, y) in [(0.0, 0.0), (90.0, 0.0), (90.0, 60.0)] { tap(tab, x, y) }
+  tab
+}
+
+test "an edge that isn't closed yet outlasts a change of tool" {
+  tab = half_traced()
+  tab.click("Tape")
+  tab.click("Edge")
+  expect tab.count(css(".traced")) == 3
 }
