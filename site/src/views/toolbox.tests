@@ -102,3 +102,16 @@ test "an edge that isn't closed yet outlasts a change of tool" {
   tab.click("Edge")
   expect tab.count(css(".traced")) == 3
 }
+
+test "only Escape or another plan gives up an edge that isn't closed yet" {
+  tab = half_traced()
+  for tool in Tool.all { tab.press(tool.shortcut) }
+  for key in ["delete", "ctrl+z", "escape"] { tab.press(key) }  // These aren't the Edge tool's now.
+  for page in ["Crew sheet", "Layout"] { tab.click(page) }
+  tab.reload()
+  tab.click("Edge")
+  expect tab.texts(css(".length")) == ["90'", "60'"]
+  if each(true, false) { tab.press("escape") } else { tab.click("New lot") }
+  tab.click("Edge")
+  expect tab.count(css(".traced")) == 0
+}
