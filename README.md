@@ -17,7 +17,7 @@ The first visit opens an example that has one trap to mend. **New lot** starts y
 3. Click a stall to watch a car drive to it and out again, to make it accessible, or to leave it out.
 4. Put your own sizes and paint under **Dimensions**, clear the checks, and print the **Crew sheet**.
 
-Drag the grass to pan, and use the wheel or two fingers to zoom. **Help** lists the keys. The browser keeps one plan, and you can download others as files. The photo isn't part of a plan, so it isn't in those files, and Undo doesn't change it.
+Drag the grass to pan, and use the wheel or two fingers to zoom. **Help** lists the keys. The browser keeps one plan, and you can download others as files. An edge that you haven't closed waits under **Edge** until you finish it, press Escape there or open another plan. The photo isn't part of a plan, so it isn't in those files, and Undo doesn't change it.
 
 ## The rules that it keeps
 

@@ -57,8 +57,8 @@ fn replace_plan(plan: Plan) {
 
   document.select(none)
   document.save(plan)
-  tools.choose(:select)
-  if plan.corners.is_empty() { tools.choose(:edge) }
+  tools.forget_tracing()
+  tools.choose(if plan.corners.is_empty() { :edge } else { :select })
   navigation.show(:layout)
   camera.fit()
 }

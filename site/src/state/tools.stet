@@ -1,4 +1,5 @@
 // The drawing tools, and what a press, a drag or a tap on the board does with each.
+import storage
 import widgets/toasts
 import ../editing/picking { Handle }
 import ../editing/snapping { Aim }
@@ -24,8 +25,11 @@ pub table Tool | label: Str | shortcut: Str {
 
 pub var tool = Tool.select
 
-// The corners of an edge that's being traced.
-pub var traced: List<Spot> = []
+// The corners of an edge that isn't closed yet. They wait out of sight while another tool is in
+// use.
+live unclosed = storage.slot("unclosed-edge", List<Spot>())
+
+pub live traced: List<Spot> = if @tool == :edge { @unclosed.value } else { [] }
 
 var hovered: Aim? = none
 var stretched: Ruler? = none
@@ -45,7 +49,7 @@ pub live handles: List<Handle> = match document.selection {
 
 pub fn choose(chosen: Tool) {
   document.let_go()
-  if chosen != @tool { (@tool, @traced, @stretched) = (chosen, [], none) }
+  if chosen != @tool { (@tool, @stretched) = (chosen, none) }
 }
 
 pub fn inspect(piece: Piece) {
@@ -111,15 +115,18 @@ fn trace_corner(aim: Aim) {
   if [@traced.first(), @traced.last()].any(end => end is some(it) and aim.is_on(it.vec())) {
     finish_tracing()
   } else {
-    @traced.push(aim.in_line_with(@traced))
+    @unclosed.set(@traced + [aim.in_line_with(@traced)])
   }
 }
 
-pub fn untrace_corner() { _ = @traced.pop() }
+pub fn untrace_corner() { @unclosed.change(corners => _ = corners.pop()) }
+
+pub fn forget_tracing() { @unclosed.set([]) }
 
 pub fn finish_tracing() {
   if @traced.size < 3 { return }
-  corners = replace(edit @traced, [])
+  corners = copy @traced
+  forget_tracing()
   document.select(none)
   document.change(plan => plan.corners = corners)
   choose(if document.plan.gates.is_empty() { :gate } else { :select })
@@ -150,6 +157,7 @@ pub fn escape() {
   if document.is_holding {
     document.let_go()
   } else if @tool != :select {
+    if @tool == :edge { forget_tracing() }
     choose(:select)
   } else {
     document.select(none)
