@@ -40,3 +40,26 @@ test "a file that isn't a picture is turned away" {
   )
   expect tab.is_visible("Choose a photo")
 }
+
+fn with_photo() -> BrowserTab {
+  tab = open_plan(drive_through())
+  choose(tab, codec.from_base64(one_pixel) else panic("it's base64"))
+  tab
+}
+
+test "a photo isn't removed without a yes" {
+  tab = with_photo()
+  tab.click("Remove the photo")
+  expect tab.stored_file("photo") is not none
+  tab.click("Cancel")
+  expect tab.count(css("img")) == 1
+}
+
+test "a second tab follows the photo, so it can't replace one unseen" {
+  other = open_plan(drive_through())
+  tab = with_photo()
+  expect becomes_true(2s, () => other.is_visible("Remove the photo"))
+  tab.click("Remove the photo")
+  tab.click("Remove")
+  expect becomes_true(2s, () => other.is_visible("Choose a photo"))
+}
