@@ -51,7 +51,7 @@ pub view PhotoSettings() {
           on.enter={tools.set_true_length(value)}
         />
       }
-      <button on.click={photo.set(none)}>"Remove the photo"</button>
+      <button on.click={photo.remove()}>"Remove the photo"</button>
     }
   </section>
 }

@@ -18,8 +18,7 @@ fn photo_feet(tab: BrowserTab) -> F64 {
 }
 
 test "a photo is scaled by a true length, and lasts until it's removed" {
-  tab = open_plan(drive_through())
-  choose(tab, codec.from_base64(one_pixel) else panic("it's base64"))
+  tab = with_photo()
   expect photo_feet(tab) == 300.0
   drag(tab, (10.0, 10.0), (40.0, 50.0))
   expect tab.texts(css(".length")) == ["50'"]
@@ -28,6 +27,7 @@ test "a photo is scaled by a true length, and lasts until it's removed" {
   tab.reload()
   expect becomes_true(2s, () => photo_feet(tab) == 120.0)
   tab.click("Remove the photo")
+  tab.click("Remove")
   expect tab.count(css("img")) == 0 and tab.stored_file("photo") is none
 }
 
