@@ -1,6 +1,6 @@
 import codec
 import test_tabs { BrowserTab, becomes_true, css }
-import ../driver { drag, enter, open_plan }
+import ../driver { drag, enter, open_plan, tap }
 import ../rules/sketch { drive_through }
 
 with test_tabs
@@ -62,4 +62,13 @@ test "a second tab follows the photo, so it can't replace one unseen" {
   tab.click("Remove the photo")
   tab.click("Remove")
   expect becomes_true(2s, () => other.is_visible("Choose a photo"))
+}
+
+test "the plan, a half-traced edge and the photo's scale are all saved where a crash spares them" {
+  tab = with_photo()
+  enter(tab, "Name of the lot", "North lot")
+  tab.click("Edge")
+  tap(tab, 10.0, 10.0)
+  expect ["plan", "unclosed-edge", "photo-width"].filter(key => tab.stored(:unsent, key) is none)
+    == []
 }
