@@ -59,4 +59,5 @@ test "random use doesn't break the page" {
   tab = open_tab("/")
   tab.click("Select: Aisle 6 is a trap")
   tab.run_random_steps(120)
+  expect tab.stored_keys(:local) == []  // A crash could undo whatever is saved there.
 }
