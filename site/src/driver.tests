@@ -3,6 +3,7 @@ import json
 import test_tabs { BrowserTab, css, open_blank_tab }
 import ./rules/plan { Plan }
 
+// It's stored as an older version would have, since a test can't reach `:unsent` before a visit.
 pub fn open_plan(plan: Plan) -> BrowserTab {
   tab = open_blank_tab()
   tab.store(:local, "plan", json.encode(plan))

@@ -12,7 +12,13 @@ import ../rules/plan { Mark, Plan }
 import ../rules/survey { Survey }
 import ../rules/tape
 
-live store = storage.slot("plan", example.market(), on.outside_change: take_outside_change())
+// `:unsent` outlasts a crash. Until a plan is saved there, the one from an older version stands in.
+live older = storage.slot("plan", example.market(), on.outside_change: take_outside_change())
+
+live store =
+  storage.slot("plan", example.market(), area: :unsent, on.outside_change: take_outside_change())
+
+live uses_older = @store.found is none and not @store.is_unreadable
 
 var history = History<Plan>.new(max_steps: 200)
 
@@ -26,7 +32,7 @@ live preview: Plan? = match @held {
   else => none
 }
 
-pub live saved = @store.value
+pub live saved = if @uses_older { @older.value } else { @store.value }
 pub live plan = @preview else @saved
 
 pub live selection: Piece? = if @held is some(drag) and @preview is some(changed) {
@@ -46,7 +52,7 @@ pub live rows = tape.row_sheets(@plan, @survey)
 pub live findings = check(@plan, @survey)
 
 task report_damage {
-  run while @store.is_unreadable
+  run while if @uses_older { @older.is_unreadable } else { @store.is_unreadable }
 
   toasts.show(
     "Your saved plan couldn't be read, so this is the example.",

@@ -8,7 +8,9 @@ const first_width = 300.0
 
 pub var file: File? = none
 
-live saved_width = storage.slot("photo-width", first_width)
+// As with the plan, an older version's width stands in until one is saved.
+live older_width = storage.slot("photo-width", first_width)
+live saved_width = storage.slot("photo-width", @older_width.value, area: :unsent)
 
 pub live width_in_feet = @saved_width.value
 

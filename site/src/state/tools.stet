@@ -27,7 +27,7 @@ pub var tool = Tool.select
 
 // The corners of an edge that isn't closed yet. They wait out of sight while another tool is in
 // use.
-live unclosed = storage.slot("unclosed-edge", List<Spot>())
+live unclosed = storage.slot("unclosed-edge", List<Spot>(), area: :unsent)
 
 pub live traced: List<Spot> = if @tool == :edge { @unclosed.value } else { [] }
 

@@ -1,4 +1,5 @@
-import test_tabs { BrowserTab, css, open_blank_tab, open_tab }
+import json
+import test_tabs { BrowserTab, TabStorageArea, css, open_blank_tab, open_tab }
 import ../driver { checks, enter, open_plan, stall_count }
 import ../rules/sketch { drive_through }
 
@@ -54,9 +55,9 @@ test "a blank name is refused, and typing one sets off no shortcuts" {
 }
 
 test "a saved plan that can't be read is reported" {
-  tab = open_blank_tab()
-  tab.store(:local, "plan", "damaged")
-  tab.visit("/")
+  tab = open_tab("/")
+  tab.store(each(TabStorageArea.unsent, TabStorageArea.local), "plan", "damaged")
+  tab.reload()
   expect tab.is_visible("Your saved plan couldn't be read, so this is the example.")
 }
 
@@ -70,4 +71,13 @@ test "a new lot opens on the board, and keeps the dimension table" {
   expect checks(tab) == ["The lot has no edge yet"]
   tab.click("Dimensions")
   expect tab.value("90° stall width") == `8' 6"`
+}
+
+test "a plan that an older version saved is opened, and gives way to later changes" {
+  tab = open_blank_tab()
+  tab.store(:local, "plan", json.encode(drive_through()))
+  tab.visit("/")
+  enter(tab, "Name of the lot", "North lot")
+  tab.reload()
+  expect (stall_count(tab), tab.value("Name of the lot")) == ("20", "North lot")
 }

@@ -72,3 +72,11 @@ test "the plan, a half-traced edge and the photo's scale are all saved where a c
   expect ["plan", "unclosed-edge", "photo-width"].filter(key => tab.stored(:unsent, key) is none)
     == []
 }
+
+test "a photo keeps the scale that an older version saved" {
+  tab = with_photo()
+  tab.store(:unsent, "photo-width", none)
+  tab.store(:local, "photo-width", "120.0")
+  tab.reload()
+  expect becomes_true(2s, () => photo_feet(tab) == 120.0)
+}
