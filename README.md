@@ -17,7 +17,9 @@ The first visit opens an example that has one trap to mend. **New lot** starts y
 3. Click a stall to watch a car drive to it and out again, to make it accessible, or to leave it out.
 4. Put your own sizes and paint under **Dimensions**, clear the checks, and print the **Crew sheet**.
 
-Drag the grass to pan, and use the wheel or two fingers to zoom. **Help** lists the keys. The browser keeps one plan, and you can download others as files. An edge that you haven't closed waits under **Edge** until you finish it, press Escape there or open another plan. The photo isn't part of a plan, so it isn't in those files, and Undo doesn't change it.
+Drag the grass to pan, and use the wheel or two fingers to zoom. With no mouse, Tab to the board: the arrows move a crosshair, Enter clicks, and Space begins or ends a drag. **Help** lists the keys.
+
+The browser keeps one plan, and you can download others as files. An edge that you haven't closed waits under **Edge** until you finish it, press Escape there or open another plan. The photo isn't part of a plan, so it isn't in those files, and Undo doesn't change it.
 
 ## The rules that it keeps
 
@@ -56,7 +58,7 @@ How many stalls a row holds, snapping, the tape measurements, the wording of the
 - Only stalls that count are painted, each up both sides and across its head. Lines within an inch of each other are one line. Arrows and symbols are in the paint total and the drawing, but have no tape measurements.
 - The only blue paint is a 4-foot square behind each accessible symbol, and nothing else on the crew sheet is blue. The board also colors the whole of an accessible stall, to make it easy to find.
 
-Drawing and selecting need a mouse or a finger. Dragging slows to about 16 frames a second on a lot of 1,000 stalls.
+Dragging slows to about 16 frames a second on a lot of 1,000 stalls.
 
 ## The code
 

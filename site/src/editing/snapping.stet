@@ -10,10 +10,11 @@ pub data Aim { place: Vec, reach: F64 }
 pub fn Aim.is_on(self, target: Vec) -> Bool { (target - @place).length() <= @reach }
 
 // Lengths go by the foot, or by the inch once the view is close enough.
-pub fn Aim.stepped(self, length: F64) -> F64 {
-  step = F64(if @reach >= F64(foot) { foot } else { inch })
-  (length / step).round() * step
+pub fn Aim.step(self) -> F64 {
+  F64(if @reach >= F64(foot) { foot } else { inch })
 }
+
+pub fn Aim.stepped(self, length: F64) -> F64 { (length / @step()).round() * @step() }
 
 pub fn Aim.on_grid(self) -> Spot {
   spot_near(Vec { x: @stepped(@place.x), y: @stepped(@place.y) })

@@ -25,9 +25,25 @@ pub live view_box = {
 
 pub live feet_per_pixel = 1.0 / @placement.scale
 
-pub fn place_under(event: PointerEvent) -> Vec {
-  (x, y) = @placement.point_under(event.x, event.y)
+pub live center = place_at(@width / 2.0, @height / 2.0)
+
+pub fn place_under(event: PointerEvent) -> Vec { place_at(event.x, event.y) }
+
+fn place_at(left: F64, top: F64) -> Vec {
+  (x, y) = @placement.point_under(left, top)
   Vec { x, y } * F64(foot)
+}
+
+// The nearest place that's in view, and clear of the floating controls.
+pub fn nearest_shown(place: Vec) -> Vec {
+  (low, high) = (place_at(margin + 20.0, margin), place_at(@width - margin, @height - margin))
+  Vec { x: min(max(place.x, low.x), high.x), y: min(max(place.y, low.y), high.y) }
+}
+
+pub fn pan_to_show(place: Vec) {
+  if nearest_shown(place) == place { return }
+  shift = (nearest_shown(place) - place) * (@placement.scale / F64(foot))
+  follow(Motion { x: 0.0, y: 0.0, dx: shift.x, dy: shift.y })
 }
 
 pub fn follow(motion: Motion) {

@@ -7,6 +7,7 @@ import ../rules/packing { Stall, StallId }
 import ../rules/plan { Mark }
 import ../rules/vectors { Vec }
 import ./camera
+import ./crosshair
 import ./document
 import ./tools { Tool }
 import ../editing/fitting
@@ -21,6 +22,9 @@ pub type Action =
   | zoom_in
   | zoom_out
   | nudge(x: Int, y: Int)
+  | point(x: Int, y: Int)
+  | click
+  | grab_or_drop
 
 const tool_commands = Tool.all.map(tool => Command {
   id: Action.use(tool),
@@ -47,6 +51,20 @@ pub const nudges: List<Command<Action>> = [
   Command { id: :nudge(0, 1), label: "Move a foot down", keys: "down" },
 ]
 
+// These take the place of the nudges while the crosshair is showing.
+pub const pointing: List<Command<Action>> = [
+  Command { id: :click, label: "Click at the crosshair", keys: "enter" },
+  Command { id: :grab_or_drop, label: "Begin or end a drag", keys: "space" },
+]
+  + [("left", -1, 0), ("right", 1, 0), ("up", 0, -1), ("down", 0, 1)].flat_map(((way, x, y)) => [
+    Command { id: Action.point(x, y), label: "Crosshair {way}", keys: "{way}" },
+    Command {
+      id: Action.point(10 * x, 10 * y),
+      label: "Crosshair ten steps {way}",
+      keys: "shift+{way}",
+    },
+  ])
+
 pub fn run(action: Action) {
   match action {
     :undo | :delete if not tools.traced.is_empty() => tools.untrace_corner()
@@ -59,7 +77,12 @@ pub fn run(action: Action) {
     :zoom_in => camera.zoom(1.5)
     :zoom_out => camera.zoom(1.0 / 1.5)
     :nudge(x, y) => nudge(Vec { x: F64(x * foot), y: F64(y * foot) })
+    :point(x, y) => crosshair.move(Vec { x: F64(x), y: F64(y) })
+    :click => crosshair.click()
+    :grab_or_drop => crosshair.grab_or_drop()
   }
+
+  if action == :zoom_in { crosshair.keep_in_view() }
 }
 
 pub fn fit_rows(aisle: Size) {

@@ -3,6 +3,7 @@ import extra/gestures
 import ../editing/snapping { Aim }
 import ../rules/lengths { foot }
 import ../rules/plan { spot_near }
+import ../rules/vectors { Vec }
 import ./camera
 import ./document
 import ./tools
@@ -15,11 +16,11 @@ var pointers = gestures.Pointers.new()
 var is_panning = false
 
 fn aim_of(event: PointerEvent) -> Aim {
-  pixels = if event.touch { finger_reach } else { mouse_reach }
-  Aim {
-    place: spot_near(camera.place_under(event)).vec(),
-    reach: pixels * camera.feet_per_pixel * F64(foot),
-  }
+  aim_at(camera.place_under(event), pixels: if event.touch { finger_reach } else { mouse_reach })
+}
+
+pub fn aim_at(place: Vec, pixels: F64 = mouse_reach) -> Aim {
+  Aim { place: spot_near(place).vec(), reach: pixels * camera.feet_per_pixel * F64(foot) }
 }
 
 // A second finger turns a drag into a pinch, and the other mouse buttons always pan.

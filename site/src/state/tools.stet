@@ -32,7 +32,7 @@ live unclosed = storage.slot("unclosed-edge", List<Spot>(), area: :unsent)
 pub live traced: List<Spot> = if @tool == :edge { @unclosed.value } else { [] }
 
 var hovered: Aim? = none
-var stretched: Ruler? = none
+pub var stretched: Ruler? = none
 
 pub live measured: Ruler? = if @stretched is some(tape) and tape.length >= 1.0 {
   tape

@@ -4,6 +4,7 @@ import page
 import extra/gestures
 import widgets/shortcuts
 import ../state/camera
+import ../state/crosshair
 import ../state/document
 import ../state/commands
 import ../state/pointer
@@ -11,7 +12,7 @@ import ./controls { IconButton }
 import ./drawing { Fixtures, Paintwork, Pavement }
 import ../rules/lengths
 import ../rules/plan
-import ./overlays { LostStalls, Selection, Snags, Tracing }
+import ./overlays { Crosshair, LostStalls, Selection, Snags, Tracing }
 import ./test_drive { TestDrive }
 import ./toolbox { Toolbox }
 import ./tracing_photo { Photo }
@@ -20,6 +21,7 @@ import ../state/tools
 
 pub view Board() {
   var listener = shortcuts.Listener()
+  live keys = if crosshair.is_shown { commands.pointing } else { commands.nudges }
 
   task follow_size {
     await page.watch_rect("#board", found => {
@@ -32,12 +34,17 @@ pub view Board() {
     id="board"
     class.over-photo={photo.file is not none}
     viewBox={camera.view_box}
-    role="img"
+    role="application"
     aria-label="The lot"
-    tabindex="-1"
+    tabindex="0"
     class.drawing={tools.tool != :select}
-    on.keydown={if @listener.press(event, commands.nudges) is some(id) { commands.run(id) }}
-    on.pointerdown={pointer.press(event)}
+    on.keydown={if @listener.press(event, @keys) is some(id) { commands.run(id) }}
+    on.keyup={if event.key == "Tab" { crosshair.show() }}
+    on.blur={crosshair.hide()}
+    on.pointerdown={
+      crosshair.hide()
+      pointer.press(event)
+    }
     on.pointermove={pointer.move(event)}
     on.pointerup={pointer.lift(event)}
     on.pointercancel={pointer.cancel(event)}
@@ -54,6 +61,7 @@ pub view Board() {
     <TestDrive/>
     <Selection/>
     <Tracing/>
+    <Crosshair/>
   </svg>
   <Toolbox/>
   <div class="floating zoom">

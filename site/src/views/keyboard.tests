@@ -41,3 +41,22 @@ test "a lot can be traced, filled and measured with no mouse" {
   keys(tab, "t space shift+left*3 shift+down*4 space left")
   expect tab.texts(css(".length")) == ["50'"]
 }
+
+test "Escape, or leaving the board, puts back what the crosshair holds" {
+  tab = tab_to_the_board(drive_through())
+  keys(tab, "space shift+down")
+  expect stall_count(tab) != "20"
+  keys(tab, each("escape", "tab shift+tab"))
+  keys(tab, "shift+down enter")
+  expect stall_count(tab) == "20" and tab.is_disabled("Undo")
+}
+
+test "the view follows the crosshair, and a click gives the arrows back to the selection" {
+  tab = tab_to_the_board(drive_through())
+  keys(tab, "shift+right*12 + +")
+  expect tab.bounding_box(css(".crosshair")).overlaps(tab.bounding_box(css("#board")))
+  keys(tab, "0")
+  tap(tab, 45.0, 25.0)
+  keys(tab, "down")
+  expect (tab.count(css(".crosshair")), path_of(tab, ".aisle")) == (0, "M0 19L90 19L90 43L0 43Z")
+}

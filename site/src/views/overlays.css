@@ -11,3 +11,4 @@
 .length { --tag: var(--marker); --tag-text: #1c1a12; }
 .handle, .traced { fill: var(--marker); stroke: #1c1a12; stroke-width: 2; }
 .handle { cursor: move; }
+.crosshair { fill: var(--marker); stroke: #1c1a12; }

@@ -4,6 +4,7 @@ import ../rules/lengths
 import ../rules/roads { place_of }
 import ../rules/vectors { Ruler, rounded }
 import ../state/camera
+import ../state/crosshair
 import ../state/document
 import ../state/tools
 import ./drawing { Tag }
@@ -77,6 +78,15 @@ pub view Tracing() {
     }
     <circle class="traced" r="5" transform={paths.pinned(corner.vec(), camera.feet_per_pixel)}/>
   }
+}
+
+pub view Crosshair() {
+  if not crosshair.is_shown { return }
+  <path
+    class="crosshair"
+    d="M-14 -2H-4V2H-14ZM4 -2H14V2H4ZM-2 -14H2V-4H-2ZM-2 4H2V14H-2Z"
+    transform={paths.pinned(crosshair.aim.place, camera.feet_per_pixel)}
+  />
 }
 
 // A line with its length on it. That's off center, to leave room for a handle in the middle.

@@ -9,7 +9,7 @@ import ../state/document
 import ../state/plan_files
 import ./controls { IconButton }
 
-const every_shortcut = commands.all + commands.nudges
+const every_shortcut = commands.all + commands.nudges + commands.pointing
 
 pub view NameField(...input) {
   <input

@@ -1,5 +1,6 @@
 // The tool buttons, and a line that says how to use the chosen one.
 import icons { Icon }
+import ../state/crosshair
 import ../state/tools { Tool }
 
 table icon_of(tool: Tool) -> icons.Drawing {
@@ -41,7 +42,12 @@ pub view Toolbox() {
     }
   </div>
   <p class="floating hint">
-    <span role="status">{hint_for(tools.tool)}</span>
+    <span role="status">
+      {hint_for(tools.tool)}
+      if crosshair.is_shown {
+        " The arrows move the crosshair, faster with Shift. Enter clicks, and Space begins or ends a drag."
+      }
+    </span>
     if tools.traced.size >= 3 {
       <button class="small primary" on.click={tools.finish_tracing()}>"Close the edge"</button>
     }
