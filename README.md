@@ -27,7 +27,7 @@ The rules are in site/src/rules, which has no vars or views. Each row has what's
 
 | Proved | Only tested |
 |-|-|
-| A stall that counts is wholly inside the lot: its middle is inside, and no part of the edge cuts into it. | Telling whether one point is inside. |
+| A stall that counts is wholly inside the lot: its middle is inside, and no part of the edge that was traced cuts into it. It isn't one that you left out. | Telling whether one point is inside. |
 | It misses every obstacle, in that a straight line can be drawn between the two. | Making an obstacle's shape from its size. |
 | It takes up as much of its aisle as the table's width and its angle call for, to within ⅜ inch. So does its side space. | Its depth, its lean, and where its corners fall on the ground. |
 | Its room to back out is inside the lot, and misses every pole, island and building. | That this room is as wide as the stall's mouth, and reaches the aisle's far side, less half an inch all round. |
@@ -35,8 +35,8 @@ The rules are in site/src/rules, which has no vars or views. Each row has what's
 | Along an aisle, a route may take just the stretches that are open, and just the way that their arrows point. An open stretch has nothing solid in its middle 7 feet, leaving out up to an inch at each end. | That a clear stretch is open, and that one outside the lot, in a neck or across a fence is closed. |
 | A route begins only at a gate that lets cars in, and ends only at one that lets them out. Its aisle ends or crosses the edge within an inch of that gate, or comes within half its own width and 2 feet of the gate's middle. | Placing a gate on the edge, measuring those distances, that the way across is clear, and that a gate in reach does serve. |
 | An accessible stall that counts has a side space right beside it, on the door that was chosen, and the two share a line. That space is inside the lot and misses every obstacle. | That the door which the proof calls the passenger's is on the car's right. |
-| The core of a stall that counts overlaps no aisle, and no core of another such stall or of its side space. Nor does its side space's core overlap an aisle. Each corner of a core is within 1¼ inches of the real corner, both across the board and down it. | That a core is its stall or side space less half an inch all round, which allows for rounding. That a sound stall does count. |
-| A plan with no checks has a stall that counts. No stretch of over 2 inches in the lot is a trap, blocked or out of reach, every accessible stall counts, and the quota is met. | The quota's numbers, that a sound plan has no checks, and that the page says "Ready to paint" only then. |
+| The core of a stall that counts overlaps no aisle, and no core of another such stall or of its side space. Nor does its side space's core overlap an aisle. Each corner of a core is within 1¼ inches of the real corner, both across the board and down it. | That a core is its stall or side space less half an inch all round, which allows for rounding. Which of the table's widths an aisle takes. That a sound stall does count. |
+| A plan with no checks has a stall that counts. No stretch of over 2 inches in the lot is a trap, blocked or out of reach, every accessible stall counts, and the quota is met. The table gives an accessible stall at least 8 feet, a side space 5, and a van stall with its side space 16. | The quota's numbers, that every gate leads into the lot, that the edge doesn't cross itself, that a sound plan has no checks, and that the page says "Ready to paint" only then. |
 | The lines to paint are just those of the stalls that count and their side spaces. Neighbors in a row have the very same line between them, or a side space. In the total length, a line that repeats an earlier one adds nothing, one that lies along no earlier one adds all its length, and any other adds something in between. | Measuring a line, and how much a partly covered one adds, as where staggered rows meet head to head. That the page shows this total. |
 | The gallons cover that length, the hatching, the arrows and the symbols, with less than a tenth of a gallon over in each color. | Laying out the hatching and the arrows. |
 

@@ -1,6 +1,7 @@
 // What's wrong with a plan, and what to do about it, in the manager's words.
 import ./accessibility
-import ./lengths { inch }
+import ./dimensions { Dimensions }
+import ./lengths { foot, inch }
 import ./packing { Stall, StallId }
 import ./plan { Plan }
 import ./roads { Leg, Roads }
@@ -27,6 +28,8 @@ pub fn check(plan: Plan, survey: Survey) -> List<Finding> {
   claim if result.is_empty() {
     all_accessible_stalls_count(survey) and meets_the_quota(survey)
   }
+
+  claim if result.is_empty() { has_room_for_a_wheelchair(plan.dimensions) }
 
   if missing_part(plan) is some(finding) { return [finding] }
   var found = List<Finding>()
@@ -69,6 +72,12 @@ spec fn meets_the_quota(survey: Survey) -> Bool {
   (stalls, total) = (survey.counted, survey.counted.size)
   stalls.count(it => it.mark.kind is :accessible | :van) >= accessibility.stalls_required(total)
     and stalls.count(it => it.mark.kind == :van) >= accessibility.vans_required(total)
+}
+
+spec fn has_room_for_a_wheelchair(sizes: Dimensions) -> Bool {
+  min(sizes.accessible_width, sizes.van_width) >= 8 * foot
+    and sizes.side_space >= 5 * foot
+    and sizes.van_width + sizes.side_space >= 16 * foot
 }
 
 // Until the plan has all of these, anything else that's said would be noise.
@@ -164,6 +173,7 @@ fn check_side_spaces(plan: Plan, survey: Survey) -> List<Finding> {
 
 fn check_quota(plan: Plan, survey: Survey) -> List<Finding> {
   claim if result.is_empty() { meets_the_quota(survey) }
+  claim if result.is_empty() { has_room_for_a_wheelchair(plan.dimensions) }
 
   total = survey.counted.size
   var found = List<Finding>()

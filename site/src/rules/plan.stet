@@ -104,7 +104,11 @@ pub fn Aisle.width(self, sizes: Dimensions) -> Measure {
   }
 }
 
-pub fn Aisle.pavement(self, sizes: Dimensions) -> Quad { shapes.strip(@ruler(), @width(sizes)) }
+pub fn Aisle.pavement(self, sizes: Dimensions) -> Quad {
+  claim result.is_strip(Ruler(@from.vec(), @to.vec()), @width(sizes))
+
+  shapes.strip(@ruler(), @width(sizes))
+}
 
 pub data Plan {
   name: Text = "Untitled lot",
@@ -118,7 +122,14 @@ pub data Plan {
 
 pub Plan is Json
 
-pub fn Plan.outline(self) -> List<Segment> { shapes.edges(@corners) }
+pub fn Plan.outline(self) -> List<Segment> {
+  // Every claim about the lot's edge rests on this being the one that was traced.
+  claim result.size == @corners.size and every i, edge in result { edge.from == @corners[i] }
+  claim every i in 1..result.size { result[i - 1].to == @corners[i] }
+  claim if result.last() is some(edge) { edge.to == @corners[0] }
+
+  shapes.edges(@corners)
+}
 
 // A box round all that's drawn, with a foot to spare. With no outline, it has room to trace one.
 pub fn Plan.bounds(self) -> Bounds {

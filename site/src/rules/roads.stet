@@ -22,6 +22,9 @@ pub data Leg { from: Stop, to: Stop, flow: Flow, surface: Surface }
 
 // The ends by which a car comes into a leg, and goes out of it. Either would do for a two-way leg.
 pub fn Leg.entry(self) -> Stop {
+  // A way in and a way out only make a trip if the arrows lead from the one to the other.
+  claim if @surface == :open { allows(self, Link { from: result, to: @outlet() }) }
+
   if @flow == :backward { @to } else { @from }
 }
 

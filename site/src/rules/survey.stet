@@ -55,6 +55,9 @@ pub fn Survey.new(plan: Plan) -> Survey {
   // And the car has room to back out.
   claim every stall in result.counted { can_be_driven_on(stall.backing_room, plan) }
 
+  // A stall that she left out is never painted.
+  claim every stall in result.counted { stall.mark.kind != :left_out }
+
   // The checks are made from these, so no trap or lost stall is hidden from them.
   claim identical(result.traffic.roads, Roads(plan))
   claim result.stalls.map(it => it.stall) == packing.pack(plan)
@@ -163,7 +166,8 @@ fn Site.new(plan: Plan) -> Site {
 }
 
 spec fn Site.suits(self, stall: Stall) -> Bool {
-  @has_room_for(stall.bay)
+  stall.mark.kind != :left_out
+    and @has_room_for(stall.bay)
     and @is_drivable(stall.backing_room)
     and connects(stall, @traffic.roads)
     and if stall.mark.kind.is_accessible {
