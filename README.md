@@ -8,6 +8,13 @@ It's written in Stet and has no server. Stet's pages are experimental, and this 
     stet prove --thorough              # proves the claims
     stet test --thorough --scripts     # runs the tests, which need Node 22.15 and Chromium
 
+## Questions for the owner
+
+1. **Should a gate have to fit a car?** A gate is taken at its word, so stalls count, and the plan can be ready, when the only gate is 3 feet wide or has a building against its outside. Refusing those would also refuse a gate on a finely traced curve, since a gate can't be wider than the one side that it's on.
+2. **May a stall be a quarter inch over a slanted edge or obstacle?** Today it may not, so where a slanted row is exactly flush, rounding loses most of its stalls. Dragging a row up to the edge stands it off by ⅜ inch for that reason. Allowing it would loosen "wholly inside".
+3. **Should the tape go round buildings?** Each row is measured from the nearest edge, even if a building stands between them. A clear line from another edge could be much longer.
+4. **Should a check name an accessible stall that drops off the end of its row?** When a row is slid or fills up, such a stall goes with no warning unless the quota is then short. It comes back when there's room.
+
 ## Using it
 
 The first visit opens an example that has one trap to mend. **New lot** starts your own.
@@ -46,12 +53,13 @@ How many stalls a row holds, snapping, the tape measurements, the wording of the
 
 ## What was decided where the brief is silent
 
-- Lengths are in feet and inches, to the quarter inch, on a board that's 4,000 feet square. A stall may touch the edge or an obstacle.
+- Lengths are in feet and inches, to the quarter inch, on a board that's 4,000 feet square. A stall may touch the edge or an obstacle, though on a slant see question 2.
 - A car is assumed to be able to turn round in a two-way aisle, so a two-way dead end isn't a trap, even with angled stalls. Turning circles aren't checked.
 - Aisles join where their center lines cross, or where one ends within half the other's width of its center line. A gate serves an aisle that runs through it, or that comes within 2 feet more than that of its middle. The way across has to be open, as an aisle does, and may run along the edge.
 - A pole, an island or a building in the middle 7 feet of an aisle closes it there. Cars can drive over a drain.
 - The lot's edge closes an aisle where its center line is outside, passes through a neck of under 7 feet, or crosses a fence that was traced as part of the edge. A center line that runs within an inch of one side of the lot is inside.
 - A stall is "Blocked in front" if a pole, an island or a building stands anywhere on the aisle straight across from its mouth, or if the aisle hangs over the edge there. That's square to the aisle, even for an angled stall. What only touches that ground blocks nothing, and up to half an inch is taken as touching, to allow for rounding.
+- The cost that a check gives is the stalls that open onto its own stretches. Those that are cut off further on have their own check.
 - Where two rows overlap, the aisle that was drawn first keeps its stalls.
 - An accessible stall with no clear side space doesn't count at all. The quota and the least widths follow the 2010 ADA Standards. Slopes, signs, the path to the door and local codes aren't checked.
 - When no stall counts and there's no other check to show, the check is "No stalls count yet". A plan that only loses some of its stalls can still be ready.

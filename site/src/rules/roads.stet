@@ -6,7 +6,8 @@ import ./routes { Link, Stop }
 import ./shapes { Quad, Segment, can_be_fenced_apart }
 import ./vectors { Ruler, Vec, rounded }
 
-// A car needs a strip this wide, down the middle of an aisle, to be clear of solid obstacles.
+// A car needs a strip this wide, down the middle of an aisle, to be clear of solid obstacles. Nor
+// can it pass a neck of the lot that's any narrower.
 const car_width = 7 * foot
 
 // An aisle's pavement may stop this far short of a gate, and still serve it.

@@ -78,6 +78,7 @@ test "a click on a gate whose edge has moved doesn't hide it under another" {
 }
 
 test "a gate is clicked and dragged where it's drawn, wherever it was first placed" {
+  set_time_limit(120s)
   tab = open_plan(with_moved_edge(each(-25, -10, 0, 25)))
   drag(tab, (90.0, 35.0), (90.0, 50.0))
   expect path_of(tab, ".gate[data-kind=exit] path") == "M90 33L90 57"

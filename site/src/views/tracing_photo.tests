@@ -12,6 +12,12 @@ fn choose(tab: BrowserTab, contents: [u8]) {
   tab.type(css("#photo input[type=file]"), "lot.gif")
 }
 
+fn with_photo() -> BrowserTab {
+  tab = open_plan(drive_through())
+  choose(tab, codec.from_base64(one_pixel) else panic("it's base64"))
+  tab
+}
+
 // The aisle is 90 feet long.
 fn photo_feet(tab: BrowserTab) -> F64 {
   (tab.bounding_box(css("img")).width / tab.bounding_box(css(".aisle")).width * 90.0).round()
@@ -39,12 +45,6 @@ test "a file that isn't a picture is turned away" {
     () => tab.is_visible("That file isn't a picture that this browser can show."),
   )
   expect tab.is_visible("Choose a photo")
-}
-
-fn with_photo() -> BrowserTab {
-  tab = open_plan(drive_through())
-  choose(tab, codec.from_base64(one_pixel) else panic("it's base64"))
-  tab
 }
 
 test "a photo isn't removed without a yes" {
