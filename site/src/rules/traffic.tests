@@ -317,3 +317,10 @@ test "a curve in the edge isn't a neck, however finely it's traced" {
 
   expect flowing_headings(Plan { ..drive_through(), corners }) == 360
 }
+
+test "an island that just grazes a car's track doesn't close the aisle before it" {
+  var island = obstacle(:island, 45, 21)
+  (island.width, island.depth) = (42 * foot, 11 * foot)
+  plan = turned(Plan { ..drive_through(), obstacles: [island] }, each(0..360))
+  expect legs(plan).first() != "0@0 blocked"
+}
