@@ -287,14 +287,10 @@ fn stops_along(aisle: Aisle, index: Size, ground: Ground, junctions: [Stop]) -> 
   claim every i in 1..result.size { result[i - 1].along <= result[i].along }
 
   ruler = aisle.ruler()
-  track = shapes.strip(ruler, car_width)
   var places = ends_and_edge_crossings(aisle, ground.outline)
   corners = ground.outline.map(edge => edge.from.vec())
   places.append(corners.filter(corner => ruler.distance_to(corner) <= F64(inch)))
-  for solid in ground.solids {
-    if not solid.misses(track) { places.append(ends_of_blockage(solid, ruler)) }
-  }
-
+  for solid in ground.solids { places.append(ends_of_blockage(solid, ruler)) }
   for place in ground.narrows.met_by(ruler) {
     places.extend([-3, 3].map(inches => place + ruler.forward * F64(inches * inch)))
   }
@@ -306,7 +302,9 @@ fn stops_along(aisle: Aisle, index: Size, ground: Ground, junctions: [Stop]) -> 
 // Where a solid comes into a car's track, and where it leaves. The track is taken a little wide, so
 // that rounding can't leave any of the solid in the stretches on either side.
 fn ends_of_blockage(solid: Quad, path: Ruler) -> List<Vec> {
-  half = F64(car_width + inch) / 2.0
+  width = car_width + inch
+  if solid.misses(shapes.strip(path, width)) { return [] }
+  half = F64(width) / 2.0
   var places = solid.corners.map(it => it.vec()).filter(it => path.across(it).abs() <= half)
   for across in [-half, half] {
     side = Ruler { ..path, start: path.at(0.0, across: across) }
