@@ -91,3 +91,24 @@ test "each white figure fits on its square, since it wouldn't show on the paper"
     expect 0.0 < figure.y - squares[i].y < squares[i].height - figure.height
   }
 }
+
+test "each of the example's rows is measured from the side that's nearest to it" {
+  tab = open_tab("/")
+  tab.click("Crew sheet")
+  expect tab.texts(css(".measurements dd")).filter(it => it.starts_with("From")) == [
+    "From corner A, go 18' toward G, then 10' square to the left.",
+    "From corner D, go 64' toward E, then 44' square to the right.",
+    "From corner A, go 42' toward G, then 28' square to the left.",
+    "From corner E, go 80' toward D, then 57' square to the left.",
+    `From corner E, go 26' toward D, then 50' 9½" square to the left.`,
+    `From corner G, go 76' toward A, then 29' 11¼" square to the right.`,
+    `From corner E, go 42' toward D, then 50' 9½" square to the left.`,
+    `From corner A, go 80' toward G, then 40' 4" square to the left.`,
+    `From corner G, go 36' toward A, then 20' 4¾" square to the right.`,
+    `From corner F, go 42' 4" toward G, then 36' square to the right.`,
+    `From corner G, go 20' 4¾" toward F, then 20' square to the left.`,
+    `From corner F, go 42' 4" toward G, then 20' square to the right.`,
+    "From corner D, go 76' toward E, then 18' square to the right.",
+    `From corner E, go 4' 2½" toward F, then 17' 7¼" square to the right.`,
+  ]
+}
