@@ -1,6 +1,7 @@
 import test_tabs { BrowserTab, css }
-import ../driver { checks, losses, open_plan, stall_count, tap }
-import ../rules/plan { Mark, Plan }
+import ../driver { checks, enter, losses, open_plan, stall_count, tap }
+import ../rules/lengths { foot, inch }
+import ../rules/plan { Gate, Mark, Plan }
 import ../rules/sketch { at, block, dead_end, lot, obstacle }
 
 with test_tabs
@@ -69,4 +70,54 @@ test "a plan that only loses some of its stalls can still be ready" {
   plan.obstacles.push(obstacle(:pole, 48, 40))
   tab = open_plan(plan)
   expect (losses(tab), checks(tab)) == (["Blocked in front 1"], ["Ready to paint"])
+}
+
+// Its only gate is at (0, 30), and it's ready to paint.
+fn dead_end_with_a_van() -> Plan {
+  var plan = dead_end()
+  plan.aisles[0].rows[1].marks[0] = Mark { kind: :van }
+  plan
+}
+
+fn expect_shut_out(tab: BrowserTab, check: Str) {
+  expect (stall_count(tab), losses(tab)) == ("0", ["No way in 19"])
+  expect checks(tab)
+    == [check, "Aisle 1 can't be reached", "Stall 1B-1 is accessible, but doesn't count"]
+  expect tab.texts(css("#checks span"))[0].contains("Try ")
+  tab.click("Select: {check}")
+  expect tab.texts(css("header h2")) == ["Gate 1"]
+}
+
+fn expect_ready(tab: BrowserTab) {
+  expect (stall_count(tab), lines(tab)) == ("19", "579 ft of lines")
+  expect checks(tab) == ["Ready to paint"]
+}
+
+test "no stall counts behind a gate that's under 7 feet wide" {
+  var plan = dead_end_with_a_van()
+  plan.gates[0].width = each(3 * foot, 7 * foot - inch)
+  tab = open_plan(plan)
+  expect_shut_out(tab, "Gate 1 is too narrow")
+  enter(tab, "Width", "7")
+  expect_ready(tab)
+}
+
+test "no stall counts behind a gate with a building less than 7 feet outside it" {
+  gap = each(0, 6, 7)
+  shop = block(:building, at(-20 - gap, 10), at(-gap, 50))
+  tab = open_plan(Plan { ..dead_end_with_a_van(), obstacles: [shop] })
+  if gap < 7 { expect_shut_out(tab, "Gate 1 is blocked") } else { expect_ready(tab) }
+}
+
+test "a gate works on a side that's only 4 feet long" {
+  var plan = dead_end_with_a_van()
+  plan.corners.extend([at(0, 32), at(0, 28)])
+  expect_ready(open_plan(plan))
+}
+
+test "a wide gate works with an island outside its middle, if its aisle passes clear of that" {
+  var plan = dead_end_with_a_van()
+  plan.gates = [Gate { near: at(0, 40), width: 40 * foot }]
+  plan.obstacles = [block(:island, at(-10, 38), at(0, 42))]
+  expect_ready(open_plan(plan))
 }
