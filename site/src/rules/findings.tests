@@ -1,7 +1,7 @@
 import ./dimensions { Dimensions, Paint }
-import ./lengths { foot }
+import ./lengths { foot, inch }
 import ./paint { Estimate, Markings }
-import ./plan { Aisle, Gate, GateKind, Mark, Obstacle, Spot }
+import ./plan { Aisle, Gate, GateKind, Mark, Obstacle, ObstacleKind, Spot }
 import ./sketch { at, dead_end, drive_through, gate, lane, lot, obstacle, turned }
 
 fn titles(plan: Plan) -> List<Text> { check(plan, Survey(plan)).map(it => it.title) }
@@ -138,4 +138,70 @@ test "a gate leads somewhere just when a lane goes from it into the lot, at any 
   for degrees in 0..360 by 7 {
     expect titles(turned(plan, degrees)).has("Gate 3 leads nowhere") == (end < 0)
   }
+}
+
+fn gate_checks(plan: Plan) -> List<Text> { titles(plan).filter(it => it.starts_with("Gate")) }
+
+type GateWidth = Int where 6 <= it <= 30
+type Nearby = Int where -8 <= it <= 8
+type StandOff = Int where 0 <= it <= 8
+
+// The aisle meets the left side at 30 feet down. The gate's middle is `gate_shift` feet from there,
+// and a 3-foot obstacle stands `stand_off` feet outside.
+test "cars use a gate just when it's 7 feet wide, and clear outside where they cross" (
+  width: GateWidth,
+  gate_shift: Nearby,
+  kind: ObstacleKind,
+  stand_off: StandOff,
+  obstacle_shift: Nearby,
+  is_exit: Bool,
+  is_reversed: Bool,
+  degrees: u16,
+) {
+  var level = Plan { ..sound_plan(), corners: [at(0, -1), at(91, -1), at(91, 61), at(0, 61)] }
+  if is_reversed { level.corners.reverse() }
+  if is_exit {
+    level.aisles[0].flow = :backward
+    (level.gates[0].kind, level.gates[1].kind) = (:exit, :entrance)
+  }
+
+  (level.gates[0].near, level.gates[0].width) = (at(0, 30 + gate_shift), width * foot)
+  level.obstacles = [obstacle(kind, -stand_off, 30 + obstacle_shift, size: 3)]
+  level.obstacles[0].center.x -= 18 * inch
+  plan = turned(level, degrees)
+
+  is_out_of_the_way = kind == :drain or stand_off >= 7
+  is_middle_clear = is_out_of_the_way or (obstacle_shift - gate_shift).abs() >= 5
+  is_aisle_clear =
+    2 * gate_shift.abs() <= width and (is_out_of_the_way or obstacle_shift.abs() >= 5)
+  if width < 7 {
+    expect (gate_checks(plan), Survey(plan).counted.size) == (["Gate 1 is too narrow"], 0)
+  } else if not is_middle_clear and not is_aisle_clear {
+    expect (gate_checks(plan), Survey(plan).counted.size) == (["Gate 1 is blocked"], 0)
+  } else if is_aisle_clear or stand_off >= 4 {
+    expect titles(plan) == []
+  } else {
+    // A car has to get from the middle to the aisle along the edge, where it may not fit.
+    expect gate_checks(plan).all(it => it == "Gate 1 leads nowhere")
+  }
+}
+
+test "at any heading, a wall may touch the ground outside a gate, but not stand an inch onto it" {
+  // It's beyond that ground, or on either side of it.
+  (x, y, push_x, push_y) = [(-12, 30, 1, 0), (-5, 22, 0, 1), (-5, 38, 0, -1)][each(0..3)]
+  var touching = Plan { ..sound_plan(), obstacles: [obstacle(:building, x, y, size: 10)] }
+  touching.obstacles[0].depth = 9 * foot
+  var inside = copy touching
+  inside.obstacles[0].center.x += push_x * inch
+  inside.obstacles[0].center.y += push_y * inch
+  for degrees in 0..360 {
+    expect gate_checks(turned(touching, degrees)) == []
+    expect gate_checks(turned(inside, degrees)) == ["Gate 1 is blocked"]
+  }
+}
+
+test "a gate at a corner that was clicked twice is judged square to the edge" {
+  var plan = Plan { ..sound_plan(), obstacles: [obstacle(:building, -11, 30, size: 10)] }
+  plan.corners = [at(0, 30), at(0, 30)] + plan.corners
+  expect gate_checks(plan) == ["Gate 1 is blocked"]
 }

@@ -159,3 +159,13 @@ pub fn Gate.opening(self, outline: [Segment]) -> Ruler? {
 pub fn Gate.middle(self, outline: [Segment]) -> Spot {
   spot_near((@opening(outline) else return @near).middle())
 }
+
+// The way out of the lot through a gate's opening, square to its side.
+pub fn outward(opening: Ruler, outline: [Segment]) -> Vec {
+  right = opening.forward.turned_right()
+  if shapes.encloses(outline, (opening.middle() + right * F64(inch)).point()) {
+    -right
+  } else {
+    right
+  }
+}

@@ -1,7 +1,7 @@
 // Turns the drawn aisles and gates into a network that a car can be routed through.
 import ./lengths { foot, inch }
 import ./narrows { Narrows }
-import ./plan { Aisle, Flow, GateKind, Plan }
+import ./plan { Aisle, Flow, GateKind, Plan, outward }
 import ./routes { Link, Stop }
 import ./shapes { Quad, Segment, can_be_fenced_apart }
 import ./vectors { Ruler, Vec, rounded }
@@ -94,7 +94,8 @@ pub fn Roads.new(plan: Plan) -> Roads {
     }
   }
 
-  // Nobody comes in by an exit, goes out by an entrance, or does either where there's no gate.
+  // Nobody comes in by an exit, goes out by an entrance, or does either where there's no gate that
+  // a car can pass.
   claim every stop in result.entrances { has_gate(stop, :entrance, plan) }
   claim every stop in result.exits { has_gate(stop, :exit, plan) }
 
@@ -138,24 +139,42 @@ spec fn has_gate(stop: Stop, kind: GateKind, plan: Plan) -> Bool {
 
   any gate in plan.gates {
     (gate.kind == kind or gate.kind == :both)
+      and gate.width >= 7 * foot
       and gate.opening(plan.outline()) is some(opening)
       and is_served(stop, opening, plan)
   }
 }
 
 // Either the stop's aisle ends or crosses the edge there, within an inch of the gate's opening, or
-// it passes the gate's middle there, with no more than 2 feet between that and its pavement.
+// it passes the gate's middle there, with no more than 2 feet between that and its pavement. Either
+// way, the ground is clear outside the place where a car crosses the edge.
 spec fn is_served(stop: Stop, opening: Ruler, plan: Plan) -> Bool {
   opaque
 
   aisle = plan.aisles.get(stop.aisle) else return false
   runs_through = any place in ends_and_edge_crossings(aisle, plan.outline()) {
-    opening.distance_to(place) <= F64(inch) and stop == stop_near(aisle, stop.aisle, place)
+    opening.distance_to(place) <= F64(inch)
+      and stop == stop_near(aisle, stop.aisle, place)
+      and has_room_outside(opening, place, plan)
   }
 
   gap = Ruler(opening.middle(), aisle.ruler().nearest(opening.middle())).length
   is_too_far = gap > F64(aisle.width(plan.dimensions)) / 2.0 + F64(2 * foot)
-  runs_through or (not is_too_far and stop == stop_near(aisle, stop.aisle, opening.middle()))
+  passes_by = not is_too_far and stop == stop_near(aisle, stop.aisle, opening.middle())
+  runs_through or (passes_by and has_room_outside(opening, opening.middle(), plan))
+}
+
+// Only drains are on the 7-foot square outside this place, but for its outer half inch.
+spec fn has_room_outside(opening: Ruler, place: Vec, plan: Plan) -> Bool {
+  opaque
+
+  (sill, out) = (opening.at(opening.along(place)), outward(opening, plan.outline()))
+  way = Ruler(sill + out * F64(inch / 2), sill + out * F64(7 * foot - inch / 2))
+  any square: Quad {
+    square.is_strip(way, 7 * foot - inch) and every obstacle in plan.obstacles {
+      obstacle.kind == :drain or can_be_fenced_apart(obstacle.shape().corners, square.corners)
+    }
+  }
 }
 
 pub fn place_of(plan: Plan, stop: Stop) -> Vec {

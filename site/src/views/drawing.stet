@@ -1,7 +1,7 @@
 // The lot as it will be painted. The board and the crew sheet both show this, in their own colors.
 import ../rules/lengths { foot, in_feet }
 import ../rules/paint { Markings, Stencil }
-import ../rules/plan { Gate, Obstacle, Plan }
+import ../rules/plan { Gate, Obstacle, Plan, outward }
 import ../rules/shapes { Segment }
 import ../rules/survey { Survey }
 import ../rules/tape { RowSheet }
@@ -88,12 +88,10 @@ view ObstacleShape(obstacle: Obstacle) {
 
 view GateShape(gate: Gate, outline: List<Segment>, feet_per_pixel: F64) {
   opening = gate.opening(outline) else return
-  is_lot_on_right =
-    shapes.encloses(outline, opening.at(opening.length / 2.0, across: F64(foot)).point())
-  outward = opening.forward.turned_right() * if is_lot_on_right { -1.0 } else { 1.0 }
+  out = outward(opening, outline)
 
   // A tag is wider than it's tall, so it has to stand further off an upright edge.
-  gap = Vec { x: outward.x * 42.0, y: outward.y * 20.0 } * (feet_per_pixel * F64(foot))
+  gap = Vec { x: out.x * 42.0, y: out.y * 20.0 } * (feet_per_pixel * F64(foot))
 
   <g class="gate" data-kind={gate.kind}>
     <path d={paths.line([opening.start, opening.at(opening.length)])}/>
