@@ -10,10 +10,9 @@ It's written in Stet and has no server. Stet's pages are experimental, and this 
 
 ## Questions for the owner
 
-1. **Should a gate have to fit a car?** A gate is taken at its word, so stalls count, and the plan can be ready, when the only gate is 3 feet wide or has a building against its outside. Refusing those would also refuse a gate on a finely traced curve, since a gate can't be wider than the one side that it's on.
-2. **May a stall be a quarter inch over a slanted edge or obstacle?** Today it may not, so where a slanted row is exactly flush, rounding loses most of its stalls. Dragging a row up to the edge stands it off by ⅜ inch for that reason. Allowing it would loosen "wholly inside".
-3. **Should the tape go round buildings?** Each row is measured from the nearest edge, even if a building stands between them. A clear line from another edge could be much longer.
-4. **Should a check name an accessible stall that drops off the end of its row?** When a row is slid or fills up, such a stall goes with no warning unless the quota is then short. It comes back when there's room.
+1. **May a stall be a quarter inch over a slanted edge or obstacle?** Today it may not, so where a slanted row is exactly flush, rounding loses most of its stalls. Dragging a row up to the edge stands it off by ⅜ inch for that reason. Allowing it would loosen "wholly inside".
+2. **Should the tape go round buildings?** Each row is measured from the nearest edge, even if a building stands between them. A clear line from another edge could be much longer.
+3. **Should a check name an accessible stall that drops off the end of its row?** When a row is slid or fills up, such a stall goes with no warning unless the quota is then short. It comes back when there's room.
 
 ## Using it
 
@@ -40,10 +39,10 @@ The rules are in site/src/rules, which has no vars or views. Each row has what's
 | Its room to back out is inside the lot, and misses every pole, island and building. | That this room is as wide as the stall's mouth, and reaches the aisle's far side, less half an inch all round. |
 | The stretch of its aisle at the middle of its mouth has a route from an entrance and a route to an exit. A stretch is found to be a trap just when it has the first and not the second. | Where an aisle is cut into stretches, and where two aisles join. |
 | Along an aisle, a route may take just the stretches that are open, and just the way that their arrows point. An open stretch has nothing solid in its middle 7 feet, leaving out up to an inch at each end. | That a clear stretch is open, and that one outside the lot, in a neck or across a fence is closed. |
-| A route begins only at a gate that lets cars in, and ends only at one that lets them out. Its aisle ends or crosses the edge within an inch of that gate, or comes within half its own width and 2 feet of the gate's middle. | Placing a gate on the edge, measuring those distances, that the way across is clear, and that a gate in reach does serve. |
+| A route begins only at a gate that lets cars in, and ends only at one that lets them out. That gate is at least 7 feet wide. The route's aisle ends or crosses the edge within an inch of it, or comes within half its own width and 2 feet of its middle. No pole, island or building is on the 7-foot square outside that place, but for the square's outer half inch. | Placing a gate on the edge, telling which way is out, measuring those distances, that the way across is clear, and that a gate in reach does serve. |
 | An accessible stall that counts has a side space right beside it, on the door that was chosen, and the two share a line. That space is inside the lot and misses every obstacle. | That the door which the proof calls the passenger's is on the car's right. |
 | The core of a stall that counts overlaps no aisle, and no core of another such stall or of its side space. Nor does its side space's core overlap an aisle. Each corner of a core is within 1¼ inches of the real corner, both across the board and down it. | That a core is its stall or side space less half an inch all round, which allows for rounding. Which of the table's widths an aisle takes. That a sound stall does count. |
-| A plan with no checks has a stall that counts. No stretch of over 2 inches in the lot is a trap, blocked or out of reach, every accessible stall counts, and the quota is met. The table gives an accessible stall at least 8 feet, a side space 5, and a van stall with its side space 16. | The quota's numbers, that every gate leads into the lot, that the edge doesn't cross itself, that a sound plan has no checks, and that the page says "Ready to paint" only then. |
+| A plan with no checks has a stall that counts. No stretch of over 2 inches in the lot is a trap, blocked or out of reach, every accessible stall counts, and the quota is met. The table gives an accessible stall at least 8 feet, a side space 5, and a van stall with its side space 16. | The quota's numbers, that every gate fits a car and leads into the lot, that the edge doesn't cross itself, that a sound plan has no checks, and that the page says "Ready to paint" only then. |
 | The lines to paint are just those of the stalls that count and their side spaces. Neighbors in a row have the very same line between them, or a side space. In the total length, a line that repeats an earlier one adds nothing, one that lies along no earlier one adds all its length, and any other adds something in between. | Measuring a line, and how much a partly covered one adds, as where staggered rows meet head to head. That the page shows this total. |
 | The gallons cover that length, the hatching, the arrows and the symbols, with less than a tenth of a gallon over in each color. | Laying out the hatching and the arrows. |
 
@@ -53,9 +52,12 @@ How many stalls a row holds, snapping, the tape measurements, the wording of the
 
 ## What was decided where the brief is silent
 
-- Lengths are in feet and inches, to the quarter inch, on a board that's 4,000 feet square. A stall may touch the edge or an obstacle, though on a slant see question 2.
+- Lengths are in feet and inches, to the quarter inch, on a board that's 4,000 feet square. A stall may touch the edge or an obstacle, though on a slant see question 1.
 - A car is assumed to be able to turn round in a two-way aisle, so a two-way dead end isn't a trap, even with angled stalls. Turning circles aren't checked.
 - Aisles join where their center lines cross, or where one ends within half the other's width of its center line. A gate serves an aisle that runs through it, or that comes within 2 feet more than that of its middle. The way across has to be open, as an aisle does, and may run along the edge.
+- A gate under 7 feet wide lets nobody in or out. That goes by the width that you typed, even where a short side draws it narrower.
+- Cars cross the edge at a gate's middle, or where an aisle's center line runs through it. They need ground just outside that place, 7 feet wide and 7 feet out, with no pole, island or building on it. Up to half an inch is taken as touching. A gate with no such place is blocked, and no ground is kept between it and an aisle.
+- A gate gets one check at most: too narrow, else blocked, else leads nowhere. Other gates still serve.
 - A pole, an island or a building in the middle 7 feet of an aisle closes it there. Cars can drive over a drain.
 - The lot's edge closes an aisle where its center line is outside, passes through a neck of under 7 feet, or crosses a fence that was traced as part of the edge. A center line that runs within an inch of one side of the lot is inside.
 - A stall is "Blocked in front" if a pole, an island or a building stands anywhere on the aisle straight across from its mouth, or if the aisle hangs over the edge there. That's square to the aisle, even for an angled stall. What only touches that ground blocks nothing, and up to half an inch is taken as touching, to allow for rounding.

@@ -37,8 +37,11 @@ pub fn check(plan: Plan, survey: Survey) -> List<Finding> {
     found.push(Finding { title: "The edge crosses itself", advice: "Drag its corners apart." })
   }
 
+  found.append(check_ways_through_gates(survey))
   for index in 0..plan.aisles.size { found.append(check_aisle(index, survey)) }
-  found += check_gates(survey) + check_side_spaces(plan, survey) + check_quota(plan, survey)
+  found += check_ways_from_gates(survey)
+    + check_side_spaces(plan, survey)
+    + check_quota(plan, survey)
 
   // Any other finding says more about what to mend.
   if found.is_empty() and survey.counted.is_empty() {
@@ -129,9 +132,28 @@ fn opens_onto(stall: Stall, leg: Leg) -> Bool {
     and stall.bay.start < leg.to.along
 }
 
-fn check_gates(survey: Survey) -> List<Finding> {
+fn check_ways_through_gates(survey: Survey) -> List<Finding> {
   var found = List<Finding>()
-  for index, stops in survey.traffic.roads.gate_stops {
+  for index, gateway in survey.traffic.roads.gateways {
+    (trouble, advice) = match gateway {
+      :too_narrow => ("is too narrow", "No car fits through. Try making it at least 7' wide.")
+      :blocked => (
+        "is blocked",
+        "Cars need 7' of clear ground outside it. Try moving it, or what's in the way.",
+      )
+      :open(_) => continue
+    }
+
+    found.push(Finding { title: "Gate {index + 1} {trouble}", advice, piece: :gate(index) })
+  }
+
+  found
+}
+
+fn check_ways_from_gates(survey: Survey) -> List<Finding> {
+  var found = List<Finding>()
+  for index, gateway in survey.traffic.roads.gateways {
+    :open(stops) = gateway else continue
     if leads_into_the_lot(stops, survey.traffic.roads) { continue }
     advice = "Drag an aisle from it into the lot."
     found.push(Finding { title: "Gate {index + 1} leads nowhere", advice, piece: :gate(index) })

@@ -201,7 +201,7 @@ test "at any heading, a wall may touch the ground outside a gate, but not stand 
 }
 
 test "a gate at a corner that was clicked twice is judged square to the edge" {
-  var plan = Plan { ..sound_plan(), obstacles: [obstacle(:building, -11, 30, size: 10)] }
+  var plan = Plan { ..sound_plan(), obstacles: [obstacle(:building, -26, 30, size: 40)] }
   plan.corners = [at(0, 30), at(0, 30)] + plan.corners
   expect gate_checks(plan) == ["Gate 1 is blocked"]
 }

@@ -149,7 +149,8 @@ pub fn Plan.bounds(self) -> Bounds {
 
 // The stretch of the outline that a gate opens, or none if there's no outline yet.
 pub fn Gate.opening(self, outline: [Segment]) -> Ruler? {
-  edge = (try outline.min_by(edge => edge.ruler().distance_to(@near.vec()))).ruler()
+  sides = outline.filter(side => side.from != side.to)  // One with no length has no outside.
+  edge = (try sides.min_by(side => side.ruler().distance_to(@near.vec()))).ruler()
   width = min(F64(@width), edge.length)
   start = (edge.along(@near.vec()) - width / 2.0).clamp(0.0, edge.length - width)
   Ruler(edge.at(start), edge.at(start + width))

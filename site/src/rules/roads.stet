@@ -1,13 +1,13 @@
 // Turns the drawn aisles and gates into a network that a car can be routed through.
 import ./lengths { foot, inch }
 import ./narrows { Narrows }
-import ./plan { Aisle, Flow, GateKind, Plan, outward }
+import ./plan { Aisle, Flow, Gate, GateKind, Plan, outward }
 import ./routes { Link, Stop }
 import ./shapes { Quad, Segment, can_be_fenced_apart }
 import ./vectors { Ruler, Vec, rounded }
 
 // A car needs a strip this wide, down the middle of an aisle, to be clear of solid obstacles. Nor
-// can it pass a neck of the lot that's any narrower.
+// can it pass a gate, or a neck of the lot, that's any narrower.
 const car_width = 7 * foot
 
 // An aisle's pavement may stop this far short of a gate, and still serve it.
@@ -36,14 +36,21 @@ pub fn Leg.outlet(self) -> Stop {
 // Rounding leaves legs of a hair's length beside a junction, which aren't worth a warning.
 pub fn Leg.is_sliver(self) -> Bool { @to.along - @from.along <= hair }
 
-// `gate_stops` has the stops that each gate joins. `aprons` is the ground that a car crosses
-// between a gate and an aisle, or between two aisles.
+// Why no car can pass a gate, or else the stops that it joins.
+pub type Gateway = too_narrow | blocked | open(List<Stop>)
+
+fn Gateway.stops(self) -> List<Stop> {
+  if self is :open(stops) { stops } else { [] }
+}
+
+// `gateways` has one for each gate. `aprons` is the ground that a car crosses between a gate and an
+// aisle, or between two aisles.
 pub data Roads {
   legs: List<Leg>,
   links: List<Link>,
   entrances: List<Stop>,
   exits: List<Stop>,
-  gate_stops: List<List<Stop>>,
+  gateways: List<Gateway>,
   aprons: List<Quad>,
 }
 
@@ -73,6 +80,17 @@ fn Ground.surface(self, path: Ruler) -> Surface {
   if @solids.all(solid => solid.misses(track)) { :open } else { :blocked }
 }
 
+// Whether a car has room just outside this place in a gate. As in an aisle, what's no more than
+// half an inch onto that ground only touches it.
+fn Ground.is_clear_outside(self, opening: Ruler, place: Vec) -> Bool {
+  claim if result { has_room_outside(opening, place, @outline, @solids) }
+
+  (sill, out) = (opening.at(opening.along(place)), outward(opening, @outline))
+  way = Ruler(sill + out * F64(inch / 2), sill + out * F64(car_width - inch / 2))
+  square = shapes.strip(way, car_width - inch)
+  @solids.all(solid => solid.misses(square))
+}
+
 // Rounding could put such a path on either side of the edge, so it's always taken to be inside.
 fn runs_along(path: Ruler, edge: Segment) -> Bool {
   [path.start, path.at(path.length)].all(end => edge.ruler().distance_to(end) <= F64(inch))
@@ -96,17 +114,27 @@ pub fn Roads.new(plan: Plan) -> Roads {
 
   // Nobody comes in by an exit, goes out by an entrance, or does either where there's no gate that
   // a car can pass.
-  claim every stop in result.entrances { has_gate(stop, :entrance, plan) }
-  claim every stop in result.exits { has_gate(stop, :exit, plan) }
+  claim every stop in result.entrances { has_gate(stop, :entrance, plan, Ground(plan).solids) }
+  claim every stop in result.exits { has_gate(stop, :exit, plan, Ground(plan).solids) }
 
   ground = Ground(plan)
-  var roads = Roads { legs: [], links: [], entrances: [], exits: [], gate_stops: [], aprons: [] }
+  var roads = Roads { legs: [], links: [], entrances: [], exits: [], gateways: [], aprons: [] }
   roads.join_gates(plan, ground)
   roads.join_aisles(plan, ground)
-  junctions = roads.links.map(link => link.from) + roads.gate_stops.flat_map(stops => stops)
+  junctions = roads.links.map(link => link.from) + roads.gateways.flat_map(it => it.stops())
   roads.legs = legs_of(plan, ground, junctions)
   roads.links.append(links_along(roads.legs))
+  proof gates_hold_on_equal_ground(roads, plan, ground.solids, Ground(plan).solids)
   roads
+}
+
+// The prover doesn't see for itself that two equal lists give the same answer here.
+proof fn gates_hold_on_equal_ground(roads: Roads, plan: Plan, solids: [Quad], same: [Quad]) {
+  require identical(solids, same)
+  require every stop in roads.entrances { has_gate(stop, :entrance, plan, solids) }
+  require every stop in roads.exits { has_gate(stop, :exit, plan, solids) }
+  claim every stop in roads.entrances { has_gate(stop, :entrance, plan, same) }
+  claim every stop in roads.exits { has_gate(stop, :exit, plan, same) }
 }
 
 // The leg is part of one aisle, has that aisle's arrows, and is only open if a car fits down it.
@@ -134,46 +162,51 @@ spec fn fits_a_car(path: Ruler, solids: [Quad]) -> Bool {
   }
 }
 
-spec fn has_gate(stop: Stop, kind: GateKind, plan: Plan) -> Bool {
+spec fn has_gate(stop: Stop, kind: GateKind, plan: Plan, solids: [Quad]) -> Bool {
   opaque
 
   any gate in plan.gates {
-    (gate.kind == kind or gate.kind == :both)
-      and gate.width >= 7 * foot
-      and gate.opening(plan.outline()) is some(opening)
-      and is_served(stop, opening, plan)
+    (gate.kind == kind or gate.kind == :both) and passes_through(stop, gate, plan, solids)
   }
+}
+
+spec fn passes_through(stop: Stop, gate: Gate, plan: Plan, solids: [Quad]) -> Bool {
+  opaque
+
+  gate.width >= 7 * foot
+    and gate.opening(plan.outline()) is some(opening)
+    and is_served(stop, opening, plan, solids)
 }
 
 // Either the stop's aisle ends or crosses the edge there, within an inch of the gate's opening, or
 // it passes the gate's middle there, with no more than 2 feet between that and its pavement. Either
 // way, the ground is clear outside the place where a car crosses the edge.
-spec fn is_served(stop: Stop, opening: Ruler, plan: Plan) -> Bool {
+spec fn is_served(stop: Stop, opening: Ruler, plan: Plan, solids: [Quad]) -> Bool {
   opaque
 
   aisle = plan.aisles.get(stop.aisle) else return false
   runs_through = any place in ends_and_edge_crossings(aisle, plan.outline()) {
     opening.distance_to(place) <= F64(inch)
       and stop == stop_near(aisle, stop.aisle, place)
-      and has_room_outside(opening, place, plan)
+      and has_room_outside(opening, place, plan.outline(), solids)
   }
 
   gap = Ruler(opening.middle(), aisle.ruler().nearest(opening.middle())).length
   is_too_far = gap > F64(aisle.width(plan.dimensions)) / 2.0 + F64(2 * foot)
   passes_by = not is_too_far and stop == stop_near(aisle, stop.aisle, opening.middle())
-  runs_through or (passes_by and has_room_outside(opening, opening.middle(), plan))
+  runs_through
+    or (passes_by and has_room_outside(opening, opening.middle(), plan.outline(), solids))
 }
 
-// Only drains are on the 7-foot square outside this place, but for its outer half inch.
-spec fn has_room_outside(opening: Ruler, place: Vec, plan: Plan) -> Bool {
+// Nothing solid is on the 7-foot square outside this place, but for its outer half inch.
+spec fn has_room_outside(opening: Ruler, place: Vec, outline: [Segment], solids: [Quad]) -> Bool {
   opaque
 
-  (sill, out) = (opening.at(opening.along(place)), outward(opening, plan.outline()))
+  (sill, out) = (opening.at(opening.along(place)), outward(opening, outline))
   way = Ruler(sill + out * F64(inch / 2), sill + out * F64(7 * foot - inch / 2))
   any square: Quad {
-    square.is_strip(way, 7 * foot - inch) and every obstacle in plan.obstacles {
-      obstacle.kind == :drain or can_be_fenced_apart(obstacle.shape().corners, square.corners)
-    }
+    square.is_strip(way, 7 * foot - inch)
+      and every solid in solids { can_be_fenced_apart(solid.corners, square.corners) }
   }
 }
 
@@ -205,46 +238,64 @@ fn Roads.lay_apron(edit self, ground: Ground, place: Vec, aisle: Aisle, reach: F
 fn Roads.join_gates(edit self, plan: Plan, ground: Ground) {
   proved require ground.outline == plan.outline()
   claim every stop in @entrances {
-    (old @entrances).has(stop) or has_gate(stop, :entrance, plan)
+    (old @entrances).has(stop) or has_gate(stop, :entrance, plan, ground.solids)
   }
 
-  claim every stop in @exits { (old @exits).has(stop) or has_gate(stop, :exit, plan) }
+  claim every stop in @exits {
+    (old @exits).has(stop) or has_gate(stop, :exit, plan, ground.solids)
+  }
+
   claim @legs == old @legs and @links == old @links
 
   for gate in plan.gates {
     opening = gate.opening(ground.outline) else return
+
+    // The opening is cut short on a short side, so it's the typed width that has to fit a car.
+    if gate.width < car_width {
+      @gateways.push(:too_narrow)
+      continue
+    }
+
     stops = @join_gate(opening, plan, ground)
     prove identical(gate.opening(plan.outline()), some(opening))
+    prove every stop in stops { passes_through(stop, gate, plan, ground.solids) }
     prove every stop in stops {
-      if gate.kind.lets_in { has_gate(stop, :entrance, plan) }
+      if gate.kind.lets_in { has_gate(stop, :entrance, plan, ground.solids) }
     }
 
     prove every stop in stops {
-      if gate.kind.lets_out { has_gate(stop, :exit, plan) }
+      if gate.kind.lets_out { has_gate(stop, :exit, plan, ground.solids) }
     }
 
     if gate.kind.lets_in { @entrances.extend(stops) }
     if gate.kind.lets_out { @exits.extend(stops) }
-    @gate_stops.push(stops)
+    is_clear = not stops.is_empty() or ground.is_clear_outside(opening, opening.middle())
+    @gateways.push(if is_clear { :open(stops) } else { :blocked })
   }
 }
 
-// A gate joins each aisle that runs through it, ends at it or passes right beside it.
+// A gate joins each aisle that runs through it, ends at it or passes right beside its middle, if
+// the ground is clear outside that place.
 fn Roads.join_gate(edit self, opening: Ruler, plan: Plan, ground: Ground) -> List<Stop> {
   proved require ground.outline == plan.outline()
-  claim every stop in result { is_served(stop, opening, plan) }
+  claim every stop in result { is_served(stop, opening, plan, ground.solids) }
   claim identical(self, Roads { ..old self, aprons: @aprons })
 
+  is_middle_clear = ground.is_clear_outside(opening, opening.middle())
   var stops = List<Stop>()
   for index, aisle in plan.aisles {
-    invariant every stop in stops { is_served(stop, opening, plan) }
+    invariant every stop in stops { is_served(stop, opening, plan, ground.solids) }
 
     for place in ends_and_edge_crossings(aisle, ground.outline) {
-      if opening.distance_to(place) <= F64(inch) { stops.push(stop_near(aisle, index, place)) }
+      invariant every stop in stops { is_served(stop, opening, plan, ground.solids) }
+
+      if opening.distance_to(place) <= F64(inch) and ground.is_clear_outside(opening, place) {
+        stops.push(stop_near(aisle, index, place))
+      }
     }
 
     reach = F64(aisle.width(plan.dimensions)) / 2.0 + gate_slack
-    if @lay_apron(ground, opening.middle(), aisle, reach) {
+    if is_middle_clear and @lay_apron(ground, opening.middle(), aisle, reach) {
       stops.push(stop_near(aisle, index, opening.middle()))
     }
   }

@@ -202,8 +202,8 @@ test "a gap of over a foot between a gate and its aisle is kept for cars" {
 }
 
 test "nobody drives along the edge across the mouth of a notch, at any heading" {
-  var plan = lane_and_gate(0, 24, 4)
-  plan.corners = [at(0, 0), at(103, 0), at(104, 40), at(106, 0)] + plan.corners[1..]
+  var plan = lane_and_gate(0, 24, 7)
+  plan.corners = [at(0, 0), at(104, 0), at(105, 40), at(107, 0)] + plan.corners[1..]
   plan.aisles = [lane(at(114, 0), at(114, 90), flow: :two_way)]
   plan.gates[0].near.x += inch
   expect flowing_headings(plan) == 0
@@ -211,7 +211,7 @@ test "nobody drives along the edge across the mouth of a notch, at any heading" 
   plan.aisles = [lane(at(100, 0), at(190, 0), flow: :two_way)]
   for degrees in 0..360 {
     traffic = Traffic(turned(plan, degrees))
-    for (feet, passage) in [(1, Passage.flowing), (4, :outside), (50, :unreached)] {
+    for (feet, passage) in [(1, Passage.flowing), (5, :outside), (50, :unreached)] {
       leg = traffic.roads.legs.first_where(it => it.to.along > feet * foot)
       expect leg.map(it => traffic.passage(it)) == passage
     }
