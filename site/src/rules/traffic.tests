@@ -2,7 +2,7 @@ import ./lengths { foot, inch }
 import ./plan { Aisle, Gate, ObstacleKind, Spot, Turn }
 import ./shapes
 import ./vectors { Point, Ruler }
-import ./sketch { at, corners_of, drive_through, gate, lane, lot, obstacle, turned }
+import ./sketch { at, block, corners_of, drive_through, gate, lane, lot, obstacle, turned }
 
 // Each leg of over a foot, as its aisle's index, where it begins and its passage.
 fn legs(plan: Plan) -> List<Text> {
@@ -323,4 +323,14 @@ test "an island that just grazes a car's track doesn't close the aisle before it
   (island.width, island.depth) = (42 * foot, 11 * foot)
   plan = turned(Plan { ..drive_through(), obstacles: [island] }, each(0..360))
   expect legs(plan).first() != "0@0 blocked"
+}
+
+test "at any heading, cars get in from an alley that's just 7 feet wide" {
+  var plan = drive_through()
+  plan.aisles[0].from = at(each(0, -30), 30)
+  plan.obstacles = [
+    block(:building, at(-10, 0), at(0, 26)), block(:building, at(-10, 33), at(0, 59)),
+  ]
+  for edit it in plan.obstacles { it.center.y += 6 * inch }
+  expect flowing_headings(plan) == 360
 }
