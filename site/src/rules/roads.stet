@@ -358,9 +358,13 @@ fn stops_along(aisle: Aisle, index: Size, ground: Ground, junctions: [Stop]) -> 
 
   ruler = aisle.ruler()
   var places = ends_and_edge_crossings(aisle, ground.outline)
+  var blockages = ground.solids.flat_map(solid => ends_of_blockage(solid, ruler))
+
+  // A solid that stops at the edge mustn't shut a gate by the hair that rounding puts in the lot.
+  blockages.retain(it => places.all(end => (it - end).dot(ruler.forward).abs() > F64(inch / 2)))
+  places.append(blockages)
   corners = ground.outline.map(edge => edge.from.vec())
   places.append(corners.filter(corner => ruler.distance_to(corner) <= F64(inch)))
-  for solid in ground.solids { places.append(ends_of_blockage(solid, ruler)) }
   for place in ground.narrows.met_by(ruler) {
     places.extend([-3, 3].map(inches => place + ruler.forward * F64(inches * inch)))
   }
