@@ -2,7 +2,7 @@ import test_tabs { BrowserTab, css }
 import ../driver { checks, enter, losses, open_plan, stall_count, tap }
 import ../rules/lengths { foot, inch }
 import ../rules/plan { Gate, Mark, Plan }
-import ../rules/sketch { at, block, dead_end, lot, obstacle }
+import ../rules/sketch { at, block, dead_end, lot, obstacle, turned }
 
 with test_tabs
 
@@ -120,4 +120,30 @@ test "a wide gate works with an island outside its middle, if its aisle passes c
   plan.gates = [Gate { near: at(0, 40), width: 40 * foot }]
   plan.obstacles = [block(:island, at(-10, 38), at(0, 42))]
   expect_ready(open_plan(plan))
+}
+
+test "a lot that holds exactly 20 stalls holds them all when it's drawn at 25°" {
+  tab = open_plan(turned(dead_end(), 25))
+  expect (stall_count(tab), lines(tab), losses(tab)) == ("20", "576 ft of lines", [])
+}
+
+test "a stall may be a quarter inch over the edge, but not an inch" {
+  (over, count, verdict) =
+    each((inch / 4, "20", "Counts"), (inch, "18", "Not wholly inside the lot"))
+  var plan = dead_end()
+  plan.corners[1].x -= over
+  plan.corners[2].x -= over
+  tab = open_plan(plan)
+  expect stall_count(tab) == count
+  expect verdict_at(tab, 85.0, 9.0) == "Stall 1A-10: {verdict}"
+  expect verdict_at(tab, 85.0, 51.0) == "Stall 1B-10: {verdict}"
+}
+
+test "an island may be a quarter inch into a stall, but not an inch" {
+  (reach, count, verdict) = each((inch / 4, "20", "Counts"), (inch, "19", "On an obstacle"))
+  var island = obstacle(:island, 13, -2, size: 4)
+  island.center.x += 6 * inch
+  island.center.y += reach
+  tab = open_plan(Plan { ..dead_end(), obstacles: [island] })
+  expect (stall_count(tab), verdict_at(tab, 13.5, 9.0)) == (count, "Stall 1A-2: {verdict}")
 }
