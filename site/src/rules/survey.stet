@@ -245,6 +245,12 @@ fn Site.verdict_alone(self, stall: Stall) -> Verdict {
 fn Site.fault_of(self, bay: Bay) -> Verdict? {
   claim if result is none { @has_room_for(bay) }
 
+  // No bay is lost for its outer half inch, which rounding alone can put over a line.
+  claim if result == :outside { not bay.core.lies_inside(@ground.outline) }
+  claim if result == :obstructed {
+    any it in @obstacles { not bay.core.misses(it) }
+  }
+
   if not @pavements.all(pavement => bay.core.misses(pavement)) { return :in_aisle }
   if not bay.shape.lies_inside(@ground.outline) { return :outside }
   if not @obstacles.all(obstacle => bay.shape.misses(obstacle)) { return :obstructed }

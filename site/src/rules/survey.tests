@@ -1,5 +1,6 @@
 import ./dimensions { Angle, Dimensions }
 import ./lengths { foot, inch }
+import ./paint { Estimate, Markings }
 import ./plan { Aisle, Flow, Gate, GateKind, Mark, ObstacleKind, Spot }
 import ./sketch { at, block, dead_end, drive_through, gate, lane, lot, obstacle, roomy, turned }
 import ./vectors { Point }
@@ -269,4 +270,48 @@ test "no stall counts behind a neck of 2 feet, or behind a fence that's traced a
 
   expect Survey(plan).counted.size == 20
   expect [neck, fence].map(corners => Survey(Plan { ..plan, corners }).counted.size) == [0, 0]
+}
+
+test "a lot that holds exactly 20 stalls has them all, and their lines, at every heading" {
+  plan = turned(dead_end(), each(0..360))
+  expect Survey(plan).counted.size == 20
+  expect (Estimate(Markings(plan, Survey(plan)), plan.paint).line_length - 576 * foot).abs() <= foot
+}
+
+// One row, whose first stall has its side space at the aisle's start. The lot fits them exactly.
+fn flush_row(angle: Angle, flow: Flow) -> Plan {
+  var plan = drive_through(angle: angle, flow: flow)
+  plan.gates = [gate(0, 30, :both), gate(90, 30, :both)]
+  plan.aisles[0].rows[0].is_on = false
+  plan.aisles[0].rows[1].marks[0] = Mark { kind: :van }
+  head = packing.pack(plan)[0].bay.shape.bounds.high.y
+  plan.corners = [at(0, 0), at(90, 0), Point { x: 90 * foot, y: head }, Point { x: 0, y: head }]
+  plan
+}
+
+test "at any heading, the edge or a wall may touch a row's head, but not be an inch inside it" {
+  touching = flush_row(Angle.all[each(0..4)], each(Flow.forward, Flow.two_way))
+  var tight = copy touching, walled = copy touching
+  for edit corner in tight.corners[2..] { corner.y -= inch }
+  walled.obstacles = [block(:building, touching.corners[3], at(90, 70))]
+  var crowded = copy walled
+  crowded.obstacles[0].center.y -= inch
+  expect losses(touching).all(it => not it.starts_with("1B1 "))
+  for degrees in 0..360 {
+    for plan in [touching, walled] { expect losses(turned(plan, degrees)) == losses(touching) }
+    for plan in [tight, crowded] { expect Survey(turned(plan, degrees)).counted.is_empty() }
+  }
+}
+
+test "at any heading, the edge or an island may touch a side space, but not be an inch inside it" {
+  touching = Plan { ..flush_row(:straight, :two_way), obstacles: [obstacle(:island, -1, 50)] }
+  var tight = Plan { ..touching, obstacles: [] }, crowded = copy touching
+  (tight.corners[0].x, tight.corners[3].x) = (inch, inch)
+  crowded.obstacles[0].center.x += inch
+  for degrees in 0..360 {
+    expect losses(turned(touching, degrees)) == []
+    for plan in [tight, crowded] {
+      expect losses(turned(plan, degrees)) == ["1B1 no_side_space"]
+    }
+  }
 }
