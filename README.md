@@ -10,9 +10,8 @@ It's written in Stet and has no server. Stet's pages are experimental, and this 
 
 ## Questions for the owner
 
-1. **May a stall be a quarter inch over a slanted edge or obstacle?** Today it may not, so where a slanted row is exactly flush, rounding loses most of its stalls. Dragging a row up to the edge stands it off by ⅜ inch for that reason. Allowing it would loosen "wholly inside".
-2. **Should the tape go round buildings?** Each row is measured from the nearest edge, even if a building stands between them. A clear line from another edge could be much longer.
-3. **Should a check name an accessible stall that drops off the end of its row?** When a row is slid or fills up, such a stall goes with no warning unless the quota is then short. It comes back when there's room.
+1. **Should the tape go round buildings?** Each row is measured from the nearest edge, even if a building stands between them. A clear line from another edge could be much longer.
+2. **Should a check name an accessible stall that drops off the end of its row?** When a row is slid or fills up, such a stall goes with no warning unless the quota is then short. It comes back when there's room.
 
 ## Using it
 
@@ -33,15 +32,16 @@ The rules are in site/src/rules, which has no vars or views. Each row has what's
 
 | Proved | Only tested |
 |-|-|
-| A stall that counts is wholly inside the lot: its middle is inside, and no part of the edge that was traced cuts into it. It isn't one that you left out. | Telling whether one point is inside. |
-| It misses every obstacle, in that a straight line can be drawn between the two. | Making an obstacle's shape from its size. |
+| A stall or a side space is judged by its *core*, which leaves out no more than its outer half inch. The core's corners are then rounded to the quarter inch, like all others, and each is within 1¼ inches of the real corner, both across the board and down it. | That a core lies inside its stall or side space. |
+| A stall that counts is wholly inside the lot, but for that half inch: its core's middle is inside, and no part of the edge that was traced cuts into its core. It isn't one that you left out. | Telling whether one point is inside. |
+| Its core misses every obstacle, in that a straight line can be drawn between the two. | Making an obstacle's shape from its size. That the half inch is enough to keep a flush row at any heading. |
 | It takes up as much of its aisle as the table's width and its angle call for, to within ⅜ inch. So does its side space. | Its depth, its lean, and where its corners fall on the ground. |
 | Its room to back out is inside the lot, and misses every pole, island and building. | That this room is as wide as the stall's mouth, and reaches the aisle's far side, less half an inch all round. |
 | The stretch of its aisle at the middle of its mouth has a route from an entrance and a route to an exit. A stretch is found to be a trap just when it has the first and not the second. | Where an aisle is cut into stretches, and where two aisles join. |
 | Along an aisle, a route may take just the stretches that are open, and just the way that their arrows point. An open stretch has nothing solid in its middle 7 feet, leaving out up to an inch at each end. | That a clear stretch is open, and that one outside the lot, in a neck or across a fence is closed. |
 | A route begins only at a gate that lets cars in, and ends only at one that lets them out. That gate is at least 7 feet wide. The route's aisle ends or crosses the edge within an inch of it, or comes within half its own width and 2 feet of its middle. No pole, island or building is on the 7-foot square outside that place, but for the square's outer half inch. | Placing a gate on the edge, telling which way is out, measuring those distances, that the way across is clear, and that a gate in reach does serve. |
-| An accessible stall that counts has a side space right beside it, on the door that was chosen, and the two share a line. That space is inside the lot and misses every obstacle. | That the door which the proof calls the passenger's is on the car's right. |
-| The core of a stall that counts overlaps no aisle, and no core of another such stall or of its side space. Nor does its side space's core overlap an aisle. Each corner of a core is within 1¼ inches of the real corner, both across the board and down it. | That a core is its stall or side space less half an inch all round, which allows for rounding. Which of the table's widths an aisle takes. That a sound stall does count. |
+| An accessible stall that counts has a side space right beside it, on the door that was chosen, and the two share a line. That space's core is inside the lot and misses every obstacle. | That the door which the proof calls the passenger's is on the car's right. |
+| The core of a stall that counts overlaps no aisle, and no core of another such stall or of its side space. Nor does its side space's core overlap an aisle. | Which of the table's widths an aisle takes. That a sound stall does count. |
 | A plan with no checks has a stall that counts. No stretch of over 2 inches in the lot is a trap, blocked or out of reach, every accessible stall counts, and the quota is met. The table gives an accessible stall at least 8 feet, a side space 5, and a van stall with its side space 16. | The quota's numbers, that every gate fits a car and leads into the lot, that the edge doesn't cross itself, that a sound plan has no checks, and that the page says "Ready to paint" only then. |
 | The lines to paint are just those of the stalls that count and their side spaces. Neighbors in a row have the very same line between them, or a side space. In the total length, a line that repeats an earlier one adds nothing, one that lies along no earlier one adds all its length, and any other adds something in between. | Measuring a line, and how much a partly covered one adds, as where staggered rows meet head to head. That the page shows this total. |
 | The gallons cover that length, the hatching, the arrows and the symbols, with less than a tenth of a gallon over in each color. | Laying out the hatching and the arrows. |
@@ -52,7 +52,8 @@ How many stalls a row holds, snapping, the tape measurements, the wording of the
 
 ## What was decided where the brief is silent
 
-- Lengths are in feet and inches, to the quarter inch, on a board that's 4,000 feet square. A stall may touch the edge or an obstacle, though on a slant see question 1.
+- Lengths are in feet and inches, to the quarter inch, on a board that's 4,000 feet square.
+- The outer half inch of a stall or its side space may be over the edge or on an obstacle, in level lots too, so that rounding can't cost a slanted row its stalls. They're still drawn, painted and measured at full size.
 - A car is assumed to be able to turn round in a two-way aisle, so a two-way dead end isn't a trap, even with angled stalls. Turning circles aren't checked.
 - Aisles join where their center lines cross, or where one ends within half the other's width of its center line. A gate serves an aisle that runs through it, or that comes within 2 feet more than that of its middle. The way across has to be open, as an aisle does, and may run along the edge.
 - A gate under 7 feet wide lets nobody in or out. That goes by the width that you typed, even where a short side draws it narrower.

@@ -6,7 +6,6 @@ import ./sketch { at, dead_end, drive_through, gate, lane, lot, obstacle, turned
 
 fn titles(plan: Plan) -> List<Text> { check(plan, Survey(plan)).map(it => it.title) }
 
-// It has a foot to spare, since turning an exact fit rounds some stalls a hair over the edge.
 fn sound_plan() -> Plan {
   var plan = Plan { ..drive_through(), corners: [at(0, -1), at(90, -1), at(90, 61), at(0, 61)] }
   plan.aisles[0].rows[1].marks[1] = Mark { kind: :van }

@@ -8,7 +8,8 @@ import ./vectors { Coordinate, Point, Ruler, Vec, rounded }
 part proofs/packing
 
 // Rounding can push two slanted shapes that should touch a hair into each other. So a bay is tested
-// against aisles and other bays by its core, which is smaller by this much all round.
+// against the edge, obstacles, aisles and other bays by its core, which is smaller by this much all
+// round.
 const core_margin = F64(inch) / 2.0
 
 // Rounding can also leave a slanted aisle a hair short, which mustn't cost it a stall.
@@ -87,6 +88,7 @@ fn Band.bay(self, start: F64, width: Measure, angle: Angle) -> Bay {
   claim result.first_line() == @line(start)
   claim result.second_line() == @line(start + along_aisle(width, angle))
   claim is_as_wide_as(result, width, angle)
+  claim @lacks_just_its_rim(result.core, start, start + along_aisle(width, angle))
 
   end = start + along_aisle(width, angle)
   (first, second) = (rounded(start), rounded(end))
@@ -100,6 +102,18 @@ fn Band.bay(self, start: F64, width: Measure, angle: Angle) -> Bay {
 
   proof rounding_keeps_the_width(bay, start, width, angle)
   bay
+}
+
+// Before it's rounded, the core leaves out no more than half an inch on any side of its bay.
+spec fn Band.lacks_just_its_rim(self, core: Quad, start: F64, end: F64) -> Bool {
+  opaque
+
+  rim = F64(inch) / 2.0
+  share = rim / (@back - @front).abs()
+  core.corners[0].is_rounded_from(@at(start + rim, share))
+    and core.corners[1].is_rounded_from(@at(start + rim, 1.0 - share))
+    and core.corners[2].is_rounded_from(@at(end - rim, 1.0 - share))
+    and core.corners[3].is_rounded_from(@at(end - rim, share))
 }
 
 // One of a bay's side lines: how far along the aisle it is, and its ends at the mouth and the head.

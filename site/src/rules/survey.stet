@@ -37,12 +37,12 @@ pub type Survey {
   }
 
 pub fn Survey.new(plan: Plan) -> Survey {
-  claim every stall in result.counted { is_on_free_ground(stall.bay.shape, plan) }
+  claim every stall in result.counted { is_on_free_ground(stall.bay, plan) }
   claim every stall in result.counted { connects(stall, Roads(plan)) }
   claim every stall in result.counted { has_its_side_space(stall) and has_its_widths(stall, plan) }
   claim every stall in result.counted {
     if stall.mark.kind.is_accessible {
-      stall.side_space is some(space) and is_on_free_ground(space.shape, plan)
+      stall.side_space is some(space) and is_on_free_ground(space, plan)
     }
   }
 
@@ -72,11 +72,12 @@ pub fn Survey.accessible_count(self) -> Int { @counted.count(it => it.mark.kind.
 
 pub fn Survey.van_count(self) -> Int { @counted.count(it => it.mark.kind == :van) }
 
-spec fn is_on_free_ground(shape: Quad, plan: Plan) -> Bool {
+// All but its outer half inch is inside the lot, and misses every obstacle.
+spec fn is_on_free_ground(bay: Bay, plan: Plan) -> Bool {
   opaque
 
-  shape.lies_inside(plan.outline()) and every obstacle in plan.obstacles {
-    can_be_fenced_apart(shape.corners, obstacle.shape().corners)
+  bay.core.lies_inside(plan.outline()) and every obstacle in plan.obstacles {
+    can_be_fenced_apart(bay.core.corners, obstacle.shape().corners)
   }
 }
 
@@ -148,7 +149,7 @@ data Site { ground: Ground, obstacles: List<Quad>, pavements: List<Quad>, traffi
 fn Site.new(plan: Plan) -> Site {
   claim every bay: Bay {
     if result.has_room_for(bay) {
-      is_on_free_ground(bay.shape, plan) and is_off_the_aisles(bay, plan)
+      is_on_free_ground(bay, plan) and is_off_the_aisles(bay, plan)
     }
   }
 
@@ -178,8 +179,8 @@ spec fn Site.suits(self, stall: Stall) -> Bool {
 spec fn Site.has_room_for(self, bay: Bay) -> Bool {
   opaque
 
-  bay.shape.lies_inside(@ground.outline)
-    and (every it in @obstacles { can_be_fenced_apart(bay.shape.corners, it.corners) })
+  bay.core.lies_inside(@ground.outline)
+    and (every it in @obstacles { can_be_fenced_apart(bay.core.corners, it.corners) })
     and (every it in @pavements { can_be_fenced_apart(bay.core.corners, it.corners) })
 }
 
@@ -252,7 +253,7 @@ fn Site.fault_of(self, bay: Bay) -> Verdict? {
   }
 
   if not @pavements.all(pavement => bay.core.misses(pavement)) { return :in_aisle }
-  if not bay.shape.lies_inside(@ground.outline) { return :outside }
-  if not @obstacles.all(obstacle => bay.shape.misses(obstacle)) { return :obstructed }
+  if not bay.core.lies_inside(@ground.outline) { return :outside }
+  if not @obstacles.all(obstacle => bay.core.misses(obstacle)) { return :obstructed }
   none
 }

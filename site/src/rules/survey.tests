@@ -13,12 +13,13 @@ fn losses(plan: Plan) -> List<Text> {
   })
 }
 
-test "stalls that fill a lot exactly all count, and a quarter inch less loses some" {
+test "stalls that fill a lot exactly all count, until it's over half an inch too short" {
   var plan = drive_through()
-  expect Survey(plan).counted.size == 20
-  plan.corners[1].x -= 1
-  plan.corners[2].x -= 1
-  expect losses(plan) == ["1A10 outside", "1B10 outside"]
+  short = each(0..=inch)
+  plan.corners[1].x -= short
+  plan.corners[2].x -= short
+  expect Survey(plan).stalls.size == 20
+  expect losses(plan) == if short <= inch / 2 { [] } else { ["1A10 outside", "1B10 outside"] }
 }
 
 test "a drain costs the stall that it's in, and a pole on a line costs two" {
@@ -136,7 +137,7 @@ test "an obstacle blocks a stall just when it's solid, and on the aisle across f
     if kind == :drain or into_aisle <= 0 or into_mouth <= 0 {
       expect it.verdict != :blocked
     } else if into_mouth > inch {
-      is_on_it = not it.stall.bay.shape.misses(plan.obstacles[0].shape())
+      is_on_it = not it.stall.bay.core.misses(plan.obstacles[0].shape())
       expect it.verdict == if is_on_it { :obstructed } else { :blocked }
     }
   }
