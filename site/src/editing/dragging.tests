@@ -4,7 +4,7 @@ import ../rules/tape
 import ../rules/trip
 import ../rules/packing { StallId }
 import ../rules/plan { Mark }
-import ../rules/sketch { at, drive_through, gate, lot, turned }
+import ../rules/sketch { at, dead_end, drive_through, gate, lot, turned }
 import ../rules/survey { Survey }
 import ./picking
 
@@ -125,4 +125,18 @@ test "a row that's dragged up to an edge 2 inches off level keeps its last stall
 
 test "a row keeps its stalls against any edge that it snaps to" {
   expect stalls_after_snapping(each(-10..=10), 15 * each(0..24)) == 20
+}
+
+test "an aisle that's dragged between two edges that it fits exactly keeps both rows" {
+  var level = dead_end()
+  y = each(28, 32)
+  (level.aisles[0].from, level.aisles[0].to) = (at(0, y), at(90, y))
+  counts = List.filled_by(360, degrees => {
+    (plan, middle) = (turned(level, degrees), turned(dead_end(), degrees).aisles[0].from)
+    Survey(dragged(plan, :whole(:aisle(0)), plan.aisles[0].from, middle)).counted.size
+  })
+
+  // The lot, the aisle and the move are each rounded, which can add up to over half an inch at a
+  // corner. That stall is rightly lost, at about one heading in a hundred.
+  expect counts.count(it => it < 20) <= 8 and counts.all(it => it >= 19)
 }
