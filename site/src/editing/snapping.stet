@@ -2,7 +2,7 @@
 import ../rules/lengths { foot, inch }
 import ../rules/packing { Band }
 import ../rules/plan { Aisle, Plan, Side, Spot, spot_near }
-import ../rules/vectors { Point, Ruler, Vec }
+import ../rules/vectors { Ruler, Vec }
 
 // A place that's pointed at. Whatever is within `reach` of it looks, at this zoom, to be under it.
 pub data Aim { place: Vec, reach: F64 }
@@ -72,17 +72,11 @@ pub fn flush_moves(aisle: Aisle, others: Plan) -> List<F64> {
       moves.append(Side.all.filter_map(it => gap_to(flank_of(other, it, others), flank, side)))
     }
 
-    // On a slant, a row stands off by enough that rounding can't put a stall over the edge.
-    for edge in others.outline() {
-      clearance = if slants(aisle.from, aisle.to) or slants(edge.from, edge.to) { 1.5 } else { 0.0 }
-      if gap_to(edge.ruler(), flank, side) is some(gap) { moves.push(gap - clearance * side.sign) }
-    }
+    moves.append(others.outline().filter_map(edge => gap_to(edge.ruler(), flank, side)))
   }
 
   moves
 }
-
-fn slants(from: Point, to: Point) -> Bool { from.x != to.x and from.y != to.y }
 
 fn flank_of(aisle: Aisle, side: Side, plan: Plan) -> Ruler {
   band = Band(aisle, side, plan.dimensions)
