@@ -1,7 +1,7 @@
 import test_tabs { css, open_tab }
-import ../driver { open_plan, stall_count, tap }
-import ../rules/plan { Mark, Plan }
-import ../rules/sketch { drive_through, obstacle }
+import ../driver { checks, open_plan, stall_count, tap }
+import ../rules/plan { Aisle, Mark, Plan, Row }
+import ../rules/sketch { at, block, drive_through, gate, lane, lot, obstacle }
 
 with test_tabs
 
@@ -110,5 +110,49 @@ test "each of the example's rows is measured from the side that's nearest to it"
     `From corner F, go 42' 4" toward G, then 20' square to the right.`,
     "From corner D, go 76' toward E, then 18' square to the right.",
     `From corner E, go 4' 2½" toward F, then 17' 7¼" square to the right.`,
+  ]
+}
+
+// Row 2A runs from (55, 48) to (145, 48), and the shop stands between it and the nearest side.
+fn row_behind_a_shop() -> Plan {
+  Plan {
+    ..lot(200, 160),
+    gates: [gate(0, 60, :both)],
+    obstacles: [block(:building, at(40, 0), at(160, 30))],
+    aisles: [
+      lane(at(0, 60), at(55, 60), flow: :two_way),
+      Aisle {
+        from: at(55, 60),
+        to: at(145, 60),
+        flow: :two_way,
+        rows: [Row {}, Row { is_on: false }],
+      },
+    ],
+  }
+}
+
+test "a row behind a shop is measured from the sides that give a clear walk" {
+  tab = open_plan(row_behind_a_shop())
+  tab.click("Crew sheet")
+  expect tab.texts(css("h4")) == ["Row 2A 10 stalls at 90°"]
+  expect tab.texts(css("#row-2A dd"))[..2] == [
+    "From corner A, go 48' toward D, then 55' square to the left.",
+    "From corner B, go 48' toward C, then 55' square to the right.",
+  ]
+}
+
+test "if every walk to a row passes through a building, the sheet says so, and no check does" {
+  var plan = row_behind_a_shop()
+  plan.obstacles.extend([
+    block(:building, at(20, 35), at(40, 50)),
+    block(:building, at(160, 35), at(180, 50)),
+    block(:building, at(40, 130), at(160, 160)),
+  ])
+  tab = open_plan(plan)
+  expect checks(tab) == ["Too few accessible stalls", "Too few van stalls"]
+  tab.click("Crew sheet")
+  expect tab.texts(css("#row-2A dd"))[..2] == [
+    "From corner A, go 55' toward B, then 48' square to the right. This passes through a building.",
+    "From corner B, go 55' toward A, then 48' square to the left. This passes through a building.",
   ]
 }
