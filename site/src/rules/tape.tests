@@ -1,8 +1,8 @@
 import ./dimensions { Angle }
-import ./plan { Flow, Mark }
-import ./sketch { at, drive_through, gate, obstacle, turned }
+import ./plan { Flow, Mark, ObstacleKind, Spot }
+import ./sketch { at, block, drive_through, gate, lot, obstacle, turned }
 import ./vectors { Ruler }
-import ./lengths
+import ./lengths { inch }
 
 fn sheets(plan: Plan) -> List<RowSheet> { row_sheets(plan, Survey(plan)) }
 
@@ -100,4 +100,133 @@ test "a crew that follows the sheets chalks each side line once, to within an in
   expect wanted.size >= 10
   expect wanted.all(line => found.count(it => is_within_an_inch(it, line)) == 1)
   expect found.all(it => wanted.any(line => is_within_an_inch(it, line)))
+}
+
+// The tie to a place in this plan, once both have been turned.
+fn turned_tie(level: Plan, place: Spot, degrees: Int) -> Tie {
+  spot = turned(Plan { corners: [place] }, degrees).corners[0]
+  tie(turned(level, degrees).outline(), spot.vec())
+}
+
+fn warns(tie: Tie) -> Bool {
+  tie.directions().ends_with(" This passes through a building.")
+}
+
+// A yard is 6 by 5 squares of 20 feet, and its obstacles cover whole squares, in it or beside it.
+type Square = (Int, Int)
+type Column = Int where -1 <= it <= 6
+type Span = Int where 1 <= it <= 3
+type InnerX = Int where 1 <= it <= 5
+type InnerY = Int where 1 <= it <= 4
+
+data Patch { left: Column, top: Column, width: Span, depth: Span }
+
+data Yard { buildings: [Patch; 4], other: (Patch, ObstacleKind), is_reversed: Bool }
+
+fn Yard.corners(self) -> List<Square> {
+  if @is_reversed { [(0, 5), (6, 5), (6, 0), (0, 0)] } else { [(0, 0), (6, 0), (6, 5), (0, 5)] }
+}
+
+fn Yard.patches(self) -> List<(Patch, ObstacleKind)> {
+  @buildings.map(it => (it, ObstacleKind.building)) + [@other]
+}
+
+fn Yard.plan(self) -> Plan {
+  Plan {
+    corners: @corners().map(((x, y)) => at(20 * x, 20 * y)),
+    obstacles: @patches().map(((it, kind)) => {
+      far = at(20 * (it.left + it.width), 20 * (it.top + it.depth))
+      block(kind, at(20 * it.left, 20 * it.top), far)
+    }),
+  }
+}
+
+fn Yard.is_built_on(self, x: Int, y: Int) -> Bool {
+  @patches().any(((it, kind)) => {
+    kind == :building and it.left <= x < it.left + it.width and it.top <= y < it.top + it.depth
+  })
+}
+
+// A line of the grid is indoors wherever the squares on both sides of it are built on.
+fn Yard.is_clear(self, from: Square, to: Square) -> Bool {
+  for x in min(from.0, to.0)..max(from.0, to.0) {
+    if @is_built_on(x, to.1 - 1) and @is_built_on(x, to.1) { return false }
+  }
+
+  for y in min(from.1, to.1)..max(from.1, to.1) {
+    if @is_built_on(to.0 - 1, y) and @is_built_on(to.0, y) { return false }
+  }
+
+  true
+}
+
+// Its lengths are in squares.
+data Walk { from: Int, toward: Int, along: Int, offset: Int, is_clear: Bool }
+
+fn Yard.walks_to(self, place: Square) -> List<Walk> {
+  var walks = List<Walk>()
+  for from, start in @corners() {
+    for toward in [(from + 1) % 4, (from + 3) % 4] {
+      turn = if @corners()[toward].1 == start.1 { (place.0, start.1) } else { (start.0, place.1) }
+      walks.push(Walk {
+        from,
+        toward,
+        along: (turn.0 - start.0 + turn.1 - start.1).abs(),
+        offset: (place.0 - turn.0 + place.1 - turn.1).abs(),
+        is_clear: @is_clear(start, turn) and @is_clear(turn, place),
+      })
+    }
+  }
+
+  walks
+}
+
+test "a place is measured by the shortest clear walk, or with a warning if there's none" (
+  yard: Yard,
+  x: InnerX,
+  y: InnerY,
+  degrees: u16,
+) {
+  (place, walks) = (at(20 * x, 20 * y), yard.walks_to((x, y)))
+  found = turned_tie(yard.plan(), place, degrees)
+  taken = walks.first_where(it => (it.from, it.toward) == (found.from, found.toward))
+    else panic("the corners aren't neighbors")
+  expect warns(found) == not walks.any(it => it.is_clear)
+  expect taken.is_clear or warns(found)
+
+  // No side that would do is nearer, and nor is the side's other corner.
+  for rival in walks.filter(it => it.is_clear or warns(found)) {
+    expect taken.offset <= rival.offset
+    if rival.from == taken.toward and rival.toward == taken.from {
+      expect taken.along <= rival.along
+    }
+  }
+
+  expect (follow(found, yard.plan()) - place.vec()).length() <= F64(inch)
+  bare = turned_tie(Plan { ..yard.plan(), obstacles: [] }, place, degrees)
+  if walks.any(it => it.is_clear and (it.from, it.toward) == (bare.from, bare.toward)) {
+    expect found == bare
+  } else if warns(found) {
+    expect found.directions().starts_with(bare.directions())
+  }
+}
+
+test "at any heading, a walk may run along a wall, but not an inch inside it" {
+  // The walk goes 55 feet from A toward B, and then 48 feet down.
+  (low, high, push_x, push_y, instead) = each(
+    (at(20, 0), at(40, 30), 0, -1, "B toward A"),
+    (at(20, -30), at(40, 0), 0, 1, "B toward A"),
+    (at(55, 0), at(90, 30), -1, 0, "A toward D"),
+    (at(30, 10), at(55, 40), 1, 0, "A toward D"),
+  )
+  touching = Plan { ..lot(200, 160), obstacles: [block(:building, low, high)] }
+  var inside = copy touching
+  inside.obstacles[0].center.x += push_x * inch
+  inside.obstacles[0].center.y += push_y * inch
+  for degrees in 0..360 {
+    ties = [touching, inside].map(plan => turned_tie(plan, at(55, 48), degrees))
+    expect ties.map(it => "{corner_name(it.from)} toward {corner_name(it.toward)}")
+      == ["A toward B", instead]
+    expect not ties.any(it => warns(it))
+  }
 }
