@@ -8,11 +8,6 @@ It's written in Stet and has no server. Stet's pages are experimental, and this 
     stet prove --thorough              # proves the claims
     stet test --thorough --scripts     # runs the tests, which need Node 22.15 and Chromium
 
-## Questions for the owner
-
-1. **Should the tape go round buildings?** Each row is measured from the nearest edge, even if a building stands between them. A clear line from another edge could be much longer.
-2. **Should a check name an accessible stall that drops off the end of its row?** When a row is slid or fills up, such a stall goes with no warning unless the quota is then short. It comes back when there's room.
-
 ## Using it
 
 The first visit opens an example that has one trap to mend. **New lot** starts your own.
@@ -45,15 +40,16 @@ The rules are in site/src/rules, which has no vars or views. Each row has what's
 | A plan with no checks has a stall that counts. No stretch of over 2 inches in the lot is a trap, blocked or out of reach, every accessible stall counts, and the quota is met. The table gives an accessible stall at least 8 feet, a side space 5, and a van stall with its side space 16. | The quota's numbers, that every gate fits a car and leads into the lot, that the edge doesn't cross itself, that a sound plan has no checks, and that the page says "Ready to paint" only then. |
 | The lines to paint are just those of the stalls that count and their side spaces. Neighbors in a row have the very same line between them, or a side space. In the total length, a line that repeats an earlier one adds nothing, one that lies along no earlier one adds all its length, and any other adds something in between. | Measuring a line, and how much a partly covered one adds, as where staggered rows meet head to head. That the page shows this total. |
 | The gallons cover that length, the hatching, the arrows and the symbols, with less than a tenth of a gallon over in each color. | Laying out the hatching and the arrows. |
+| The walk to a row's Zero or End is clear of buildings, or else is marked as passing through one. | Telling whether a walk is clear, that the nearest clear one is taken, and that the sheet prints the warning. |
 
 A proof covers every call that returns. That a length fits the map is checked at run time, whenever one is rounded, and a test of generated plans looks for one that doesn't.
 
-How many stalls a row holds, snapping, the tape measurements, the wording of the checks and all that the page draws are only tested. One test drives a car to every stall of generated lots and out again, and has to stay on the lot and hit no obstacle. One follows the crew sheet as a crew would, and has to chalk every side line to within an inch. Another, test/blue_paint.mjs, measures the blue in a picture of the sheet.
+How many stalls a row holds, snapping, the tape's readings, the wording of the checks and all that the page draws are only tested. One test drives a car to every stall of generated lots and out again, and has to stay on the lot and hit no obstacle. One follows the crew sheet as a crew would, and has to chalk every side line to within an inch. One compares its directions with every walk through generated yards of buildings. Another, test/blue_paint.mjs, measures the blue in a picture of the sheet.
 
 ## What was decided where the brief is silent
 
 - Lengths are in feet and inches, to the quarter inch, on a board that's 4,000 feet square.
-- The outer half inch of a stall or its side space may be over the edge or on an obstacle, in level lots too, so that rounding can't cost a slanted row its stalls. They're still drawn, painted and measured at full size.
+- The outer half inch of a stall or its side space may be over the edge or on an obstacle, in level lots too, so that rounding can't cost a slanted row its stalls. (Dragging an aisle into an exact fit rounds it once more, which loses a corner stall at about one heading in a hundred.) Stalls are still drawn, painted and measured at full size.
 - A car is assumed to be able to turn round in a two-way aisle, so a two-way dead end isn't a trap, even with angled stalls. Turning circles aren't checked.
 - Aisles join where their center lines cross, or where one ends within half the other's width of its center line. A gate serves an aisle that runs through it, or that comes within 2 feet more than that of its middle. The way across has to be open, as an aisle does, and may run along the edge.
 - A gate under 7 feet wide lets nobody in or out. That goes by the width that you typed, even where a short side draws it narrower.
@@ -65,8 +61,11 @@ How many stalls a row holds, snapping, the tape measurements, the wording of the
 - The cost that a check gives is the stalls that open onto its own stretches. Those that are cut off further on have their own check.
 - Where two rows overlap, the aisle that was drawn first keeps its stalls.
 - An accessible stall with no clear side space doesn't count at all. The quota and the least widths follow the 2010 ADA Standards. Slopes, signs, the path to the door and local codes aren't checked.
+- An accessible stall that drops off the end of its row has no check beyond the quota. It comes back when there's room.
 - When no stall counts and there's no other check to show, the check is "No stalls count yet". A plan that only loses some of its stalls can still be ready.
 - Only stalls that count are painted, each up both sides and across its head. Lines within an inch of each other are one line. Arrows and symbols are in the paint total and the drawing, but have no tape measurements.
+- Zero and End are each measured from the nearest side that they're beside and that gives a clear walk, starting at its nearer corner unless only the other's walk is clear. If no walk is clear, the nearest side is used and the directions add "This passes through a building." That isn't a check.
+- Only a building stops a walk, even where the walk leaves the lot. It may run along a wall, or up to half an inch inside one, but not between two buildings that share a wall, since that's how an L-shaped one is drawn.
 - The only blue paint is a 4-foot square behind each accessible symbol, and nothing else on the crew sheet is blue. The board also colors the whole of an accessible stall, to make it easy to find.
 
 Dragging slows to about 16 frames a second on a lot of 1,000 stalls.

@@ -3,12 +3,21 @@ import ./packing { Band, Bay, Stall }
 import ./plan { Plan, Side }
 import ./shapes { Segment }
 import ./survey { Survey }
-import ./vectors { Vec, rounded }
-import ./lengths
+import ./vectors { Ruler, Vec, rounded }
+import ./lengths { inch }
+
+// A walk that's no further than this into a building only touches it, which allows for rounding.
+const graze = F64(inch) / 2.0
 
 // How to find a point: go `along` the lot's edge from one corner toward another, and then `offset`
 // square to the right, or to the left if that's negative.
-pub data Tie { from: Size, toward: Size, along: Int, offset: Int }
+pub data Tie {
+  from: Size,
+  toward: Size,
+  along: Int,
+  offset: Int,
+  is_through_a_building: Bool = false,
+}
 
 // One painted line, by the tape's readings at its two ends, and what lies between it and the next.
 pub data Reading { front: Int, back: Int, next: Next }
@@ -70,8 +79,8 @@ fn row_sheet(plan: Plan, stalls: [Stall]) -> RowSheet {
     name: row_name(id.aisle, id.side),
     degrees: aisle.angle.degrees,
     stalls: stalls.size,
-    zero: tie(plan.outline(), zero_at),
-    end: tie(plan.outline(), band.at(F64(last * direction), 0.0)),
+    zero: tie(plan, zero_at),
+    end: tie(plan, band.at(F64(last * direction), 0.0)),
     depth: rounded(band.back - band.front) * direction,
     readings: readings_of(stretches, rounded(band.lead.abs())),
     zero_at,
@@ -125,29 +134,62 @@ fn readings_of(stretches: [Stretch], lead: Int) -> List<Reading> {
   lines.map(((along, next)) => Reading { front: along - zero, back: along - zero + lead, next })
 }
 
-// Measures from the nearest edge that the place is beside, starting at that edge's nearer corner.
-// If it's beside none, the tape has to run on past a corner.
-fn tie(outline: [Segment], place: Vec) -> Tie {
-  indexes = List.filled_by(outline.size, i => i).filter(i => outline[i].from != outline[i].to)
-  nearest = indexes.min_by(i => {
-    edge = outline[i].ruler()
-    (not (-1.0 <= edge.along(place) <= edge.length + 1.0), edge.distance_to(place))
-  }) else panic("a stall counts in a lot with no outline")
+// Measures from the nearest side that the place is beside, and that gives a clear walk. If it's
+// beside none, the tape has to run on past a corner.
+fn tie(plan: Plan, place: Vec) -> Tie {
+  // The crew is never sent through a building without being told.
+  claim result.is_clear(plan) or result.is_through_a_building
 
-  (ruler, following) = (outline[nearest].ruler(), (nearest + 1) % outline.size)
+  outline = plan.outline()
+  indexes = List.filled_by(outline.size, i => i).filter(i => outline[i].from != outline[i].to)
+  sides = indexes.sorted_by(
+    i => (not is_beside(outline[i], place), outline[i].ruler().distance_to(place))
+  )
+  nearest = sides.first() else panic("a stall counts in a lot with no outline")
+  usual = ties_along(outline, nearest, place)[0]
+  beside = sides.filter(i => is_beside(outline[i], place))
+  choices = [usual] + beside.flat_map(i => ties_along(outline, i, place))
+  choices.first_where(it => it.is_clear(plan)) else Tie { ..usual, is_through_a_building: true }
+}
+
+// Rounding may leave it a quarter inch past a corner.
+fn is_beside(side: Segment, place: Vec) -> Bool {
+  ruler = side.ruler()
+  -1.0 <= ruler.along(place) <= ruler.length + 1.0
+}
+
+// The ties from a side's two corners. The nearer comes first, unless the place is behind it.
+fn ties_along(outline: [Segment], index: Size, place: Vec) -> List<Tie> {
+  (ruler, following) = (outline[index].ruler(), (index + 1) % outline.size)
   (along, offset) = (rounded(ruler.along(place)), rounded(ruler.across(place)))
   rest = rounded(ruler.length - ruler.along(place))
-  if rest < 0 or 0 <= along <= rest {
-    Tie { from: nearest, toward: following, along, offset }
-  } else {
-    Tie { from: following, toward: nearest, along: rest, offset: -offset }
-  }
+  onward = Tie { from: index, toward: following, along: max(along, 0), offset }
+  back = Tie { from: following, toward: index, along: max(rest, 0), offset: -offset }
+  if rest < 0 or 0 <= along <= rest { [onward, back] } else { [back, onward] }
+}
+
+fn Tie.is_clear(self, plan: Plan) -> Bool {
+  side = Ruler.between(plan.corners[@from], plan.corners[@toward])
+  (turn, end) = (side.at(F64(@along)), side.at(F64(@along), across: F64(@offset)))
+  not goes_indoors(Ruler(side.start, turn), plan) and not goes_indoors(Ruler(turn, end), plan)
+}
+
+// A path is indoors where there's building on both sides of it. So it may run along a wall, but not
+// between two blocks that share one, which is how an L-shaped shop is drawn.
+fn goes_indoors(path: Ruler, plan: Plan) -> Bool {
+  buildings = plan.obstacles.filter(it => it.kind == :building)
+  left =
+    buildings.filter_map(it => it.span_of(Ruler { ..path, start: path.at(0.0, across: -graze) }))
+  right =
+    buildings.filter_map(it => it.span_of(Ruler { ..path, start: path.at(0.0, across: graze) }))
+  left.any(a => right.any(b => min(a.1, b.1) - max(a.0, b.0) > graze))
 }
 
 pub fn Tie.directions(self) -> Text {
   (from, toward) = (corner_name(@from), corner_name(@toward))
   walk = "From corner {from}, go {lengths.show(@along)} toward {toward}"
-  if @offset == 0 { "{walk}." } else { "{walk}, then {sideways(@offset)}." }
+  steps = if @offset == 0 { "{walk}." } else { "{walk}, then {sideways(@offset)}." }
+  if @is_through_a_building { "{steps} This passes through a building." } else { steps }
 }
 
 pub fn sideways(offset: Int) -> Text {

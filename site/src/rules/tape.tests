@@ -2,7 +2,7 @@ import ./dimensions { Angle }
 import ./plan { Flow, Mark, ObstacleKind, Spot }
 import ./sketch { at, block, drive_through, gate, lot, obstacle, turned }
 import ./vectors { Ruler }
-import ./lengths { inch }
+import ./lengths { foot, inch }
 
 fn sheets(plan: Plan) -> List<RowSheet> { row_sheets(plan, Survey(plan)) }
 
@@ -36,7 +36,7 @@ test "the tape tells an accessible stall from a standard one" {
 
 fn directions(corners: [(Int, Int)], x: Int, y: Int) -> Text {
   plan = Plan { corners: corners.map(it => at(it.0, it.1)) }
-  tie(plan.outline(), at(x, y).vec()).directions()
+  tie(plan, at(x, y).vec()).directions()
 }
 
 test "a place is measured from an edge that it's beside, and never from one of no length" {
@@ -105,7 +105,7 @@ test "a crew that follows the sheets chalks each side line once, to within an in
 // The tie to a place in this plan, once both have been turned.
 fn turned_tie(level: Plan, place: Spot, degrees: Int) -> Tie {
   spot = turned(Plan { corners: [place] }, degrees).corners[0]
-  tie(turned(level, degrees).outline(), spot.vec())
+  tie(turned(level, degrees), spot.vec())
 }
 
 fn warns(tie: Tie) -> Bool {
@@ -229,4 +229,14 @@ test "at any heading, a walk may run along a wall, but not an inch inside it" {
       == ["A toward B", instead]
     expect not ties.any(it => warns(it))
   }
+}
+
+test "a place that's a quarter inch past a corner can still be measured from that corner" {
+  plan = Plan {
+    corners: [at(0, 0), at(90, 0), at(90, 90), at(-60, 90), at(-60, -90)],
+    obstacles: [block(:building, at(40, -5), at(50, 5))],
+  }
+
+  expect tie(plan, Vec { x: -1.0, y: F64(9 * foot) }).directions()
+    == "From corner A, go 0' toward B, then 9' square to the right."
 }
