@@ -15,7 +15,8 @@ The first visit opens an example that has one trap to mend. **New lot** starts y
 1. Trace the **Edge**, over a photo if you have one. Add gates, poles, drains, islands and buildings.
 2. Drag out each **Aisle** the way that cars will drive, and set its direction and angle. Drag a row to slide it along its aisle, or press **Best fit**.
 3. Click a stall to watch a car drive to it and out again, to make it accessible, or to leave it out.
-4. Put your own sizes and paint under **Dimensions**, clear the checks, and print the **Crew sheet**.
+4. Drag out a **Fire lane**, or **Hatching** for a walkway or a loading zone, wherever nobody may park.
+5. Put your own sizes and paint under **Dimensions**, clear the checks, and print the **Crew sheet**.
 
 Drag the grass to pan, and use the wheel or two fingers to zoom. With no mouse, Tab to the board: the arrows move a crosshair, Enter clicks, and Space begins or ends a drag. **Help** lists the keys.
 
@@ -46,6 +47,15 @@ A proof covers every call that returns. That a length fits the map is checked at
 
 How many stalls a row holds, snapping, the tape's readings, the wording of the checks and all that the page draws are only tested. One test drives a car to every stall of generated lots and out again, and has to stay on the lot and hit no obstacle. One follows the crew sheet as a crew would, and has to chalk every side line to within an inch. One compares its directions with every walk through generated yards of buildings. Another, test/blue_paint.mjs, measures the blue in a picture of the sheet.
 
+## Where nobody may park
+
+- An *area* is a fire lane or a hatched area. A stall or a side space that's in one by more than its outer half inch doesn't count. Cars drive over areas, and tapes are pulled across them.
+- A pole, an island or a building that's more than half an inch into a fire lane gives a check.
+- A *gap* is the ground between two stalls that count in one row, beyond their side spaces. It's hatched, unless an aisle, the ground kept for reaching one, or a stall that counts or its side space is more than half an inch into it. Then all of it stays bare, as a row's ends do.
+- A fire lane is a red outline. A hatched area or gap is a white outline with bars 3 feet apart, one of them through its middle. They're at 45° to the area's sides or the gap's aisle, and lean against angled stalls.
+- That paint stops at the lot's edge, at poles, islands and buildings, and at any earlier area or hatched gap. The order is fire lanes, then hatched areas, each by number, then gaps, by row. What runs along the edge or a wall, to within half an inch, is painted.
+- A shared line is counted once, and it's red if either line is. Red is rounded up to its own tenth of a gallon, and nothing else on the crew sheet is red.
+
 ## What was decided where the brief is silent
 
 - Lengths are in feet and inches, to the quarter inch, on a board that's 4,000 feet square.
@@ -63,7 +73,7 @@ How many stalls a row holds, snapping, the tape's readings, the wording of the c
 - An accessible stall with no clear side space doesn't count at all. The quota and the least widths follow the 2010 ADA Standards. Slopes, signs, the path to the door and local codes aren't checked.
 - An accessible stall that drops off the end of its row has no check beyond the quota. It comes back when there's room.
 - When no stall counts and there's no other check to show, the check is "No stalls count yet". A plan that only loses some of its stalls can still be ready.
-- Only stalls that count are painted, each up both sides and across its head. Lines within an inch of each other are one line. Arrows and symbols are in the paint total and the drawing, but have no tape measurements.
+- Of the stalls, only those that count are painted, each up both sides and across its head. Lines within an inch of each other are one line. Arrows and symbols are in the paint total and the drawing, but have no tape measurements.
 - Zero and End are each measured from the nearest side that they're beside and that gives a clear walk, starting at its nearer corner unless only the other's walk is clear. If no walk is clear, the nearest side is used and the directions add "This passes through a building." That isn't a check.
 - Only a building stops a walk, even where the walk leaves the lot. It may run along a wall, or up to half an inch inside one, but not between two buildings that share a wall, since that's how an L-shaped one is drawn.
 - The only blue paint is a 4-foot square behind each accessible symbol, and nothing else on the crew sheet is blue. The board also colors the whole of an accessible stall, to make it easy to find.
