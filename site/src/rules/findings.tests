@@ -169,7 +169,7 @@ test "cars use a gate just when it's 7 feet wide, and clear outside where they c
   level.obstacles[0].center.x -= 18 * inch
   plan = turned(level, degrees)
 
-  is_out_of_the_way = kind == :drain or stand_off >= 7
+  is_out_of_the_way = kind is :drain | :fire_lane | :hatched_area or stand_off >= 7
   is_middle_clear = is_out_of_the_way or (obstacle_shift - gate_shift).abs() >= 5
   is_aisle_clear =
     2 * gate_shift.abs() <= width and (is_out_of_the_way or obstacle_shift.abs() >= 5)

@@ -27,12 +27,15 @@ pub table GateKind | label: Str   | lets_in: Bool | lets_out: Bool {
 // A gate is on whichever edge is nearest to `near`, so it follows the edge when a corner is moved.
 pub data Gate { near: Spot, kind: GateKind = :both, width: Measure = 24 * foot }
 
-// No stall may cover an obstacle, but a car can drive over one that isn't solid.
-pub table ObstacleKind | label: Str   | is_solid: Bool {
-  pole                 | "Light pole" | true
-  drain                | "Drain"      | false
-  island               | "Island"     | true
-  building             | "Building"   | true
+// No stall may cover an obstacle, but a car can drive over one that isn't solid. An area is one
+// that's only paint.
+pub table ObstacleKind | label: Str     | is_solid: Bool | is_area: Bool {
+  pole                 | "Light pole"   | true           | false
+  drain                | "Drain"        | false          | false
+  island               | "Island"       | true           | false
+  building             | "Building"     | true           | false
+  fire_lane            | "Fire lane"    | false          | true
+  hatched_area         | "Hatched area" | false          | true
 }
 
 pub const least_extent = 6 * inch

@@ -58,7 +58,7 @@ pub data Ground { outline: List<Segment>, solids: List<Quad>, narrows: Narrows }
 
 pub fn Ground.new(plan: Plan) -> Ground {
   claim every obstacle in plan.obstacles {
-    obstacle.kind == :drain or result.solids.has(obstacle.shape())
+    if obstacle.kind is :pole | :island | :building { result.solids.has(obstacle.shape()) }
   }
 
   solids = plan.obstacles.filter(it => it.kind.is_solid).map(it => it.shape())

@@ -11,6 +11,7 @@ pub table Verdict | label: Str {
   in_aisle        | "In another aisle's way"
   outside         | "Not wholly inside the lot"
   obstructed      | "On an obstacle"
+  no_parking      | "In a no-parking area"
   no_side_space   | "No clear side space"
   blocked         | "Blocked in front"
   no_way_in       | "No way in"
@@ -72,7 +73,7 @@ pub fn Survey.accessible_count(self) -> Int { @counted.count(it => it.mark.kind.
 
 pub fn Survey.van_count(self) -> Int { @counted.count(it => it.mark.kind == :van) }
 
-// All but its outer half inch is inside the lot, and misses every obstacle.
+// All but its outer half inch is inside the lot, and misses every obstacle, areas included.
 spec fn is_on_free_ground(bay: Bay, plan: Plan) -> Bool {
   opaque
 
@@ -93,7 +94,9 @@ spec fn can_be_driven_on(shape: Quad, plan: Plan) -> Bool {
   opaque
 
   shape.lies_inside(plan.outline()) and every obstacle in plan.obstacles {
-    if obstacle.kind != :drain { can_be_fenced_apart(shape.corners, obstacle.shape().corners) }
+    if obstacle.kind is :pole | :island | :building {
+      can_be_fenced_apart(shape.corners, obstacle.shape().corners)
+    }
   }
 }
 
@@ -144,7 +147,13 @@ fn spares_side_space(stall: Stall, neighbor: Stall) -> Bool {
 }
 
 // All that a stall is judged against, worked out once.
-data Site { ground: Ground, obstacles: List<Quad>, pavements: List<Quad>, traffic: Traffic }
+data Site {
+  ground: Ground,
+  obstacles: List<Quad>,
+  areas: List<Quad>,
+  pavements: List<Quad>,
+  traffic: Traffic,
+}
 
 fn Site.new(plan: Plan) -> Site {
   claim every bay: Bay {
@@ -160,7 +169,8 @@ fn Site.new(plan: Plan) -> Site {
   flows = Traffic(plan)
   Site {
     ground: Ground(plan),
-    obstacles: plan.obstacles.map(obstacle => obstacle.shape()),
+    obstacles: plan.obstacles.filter(it => not it.kind.is_area).map(it => it.shape()),
+    areas: plan.obstacles.filter(it => it.kind.is_area).map(it => it.shape()),
     pavements: plan.aisles.map(aisle => aisle.pavement(plan.dimensions)) + flows.roads.aprons,
     traffic: flows,
   }
@@ -181,6 +191,7 @@ spec fn Site.has_room_for(self, bay: Bay) -> Bool {
 
   bay.core.lies_inside(@ground.outline)
     and (every it in @obstacles { can_be_fenced_apart(bay.core.corners, it.corners) })
+    and (every it in @areas { can_be_fenced_apart(bay.core.corners, it.corners) })
     and (every it in @pavements { can_be_fenced_apart(bay.core.corners, it.corners) })
 }
 
@@ -252,8 +263,13 @@ fn Site.fault_of(self, bay: Bay) -> Verdict? {
     any it in @obstacles { not bay.core.misses(it) }
   }
 
+  claim if result == :no_parking {
+    any it in @areas { not bay.core.misses(it) }
+  }
+
   if not @pavements.all(pavement => bay.core.misses(pavement)) { return :in_aisle }
   if not bay.core.lies_inside(@ground.outline) { return :outside }
   if not @obstacles.all(obstacle => bay.core.misses(obstacle)) { return :obstructed }
+  if not @areas.all(area => bay.core.misses(area)) { return :no_parking }
   none
 }

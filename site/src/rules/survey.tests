@@ -134,7 +134,7 @@ test "an obstacle blocks a stall just when it's solid, and on the aisle across f
   into_aisle = half_width(angle, flow) - ((y - 30).abs() - 1) * foot
   for it in Survey(plan).stalls {
     into_mouth = min((x + 1) * foot - it.stall.bay.start, it.stall.bay.end - (x - 1) * foot)
-    if kind == :drain or into_aisle <= 0 or into_mouth <= 0 {
+    if kind is :drain | :fire_lane | :hatched_area or into_aisle <= 0 or into_mouth <= 0 {
       expect it.verdict != :blocked
     } else if into_mouth > inch {
       is_on_it = not it.stall.bay.core.misses(plan.obstacles[0].shape())
@@ -315,4 +315,42 @@ test "at any heading, the edge or an island may touch a side space, but not be a
       expect losses(turned(plan, degrees)) == ["1B1 no_side_space"]
     }
   }
+}
+
+test "an area costs the stalls that it's more than half an inch into" {
+  kind = each(ObstacleKind.fire_lane, ObstacleKind.hatched_area)
+  var plan = Plan { ..dead_end(), obstacles: [block(kind, at(0, 0), at(9, 18))] }
+  moved = each(0..=inch)
+  plan.obstacles[0].center.x += moved
+  expect losses(plan)
+    == if moved <= inch / 2 { ["1A1 no_parking"] } else { ["1A1 no_parking", "1A2 no_parking"] }
+}
+
+test "at any heading, a walkway across an aisle costs just the stalls that it covers" {
+  plan = Plan { ..dead_end(), obstacles: [block(:hatched_area, at(37, 0), at(43, 60))] }
+  expect losses(turned(plan, each(0..360))) == ["1A5 no_parking", "1B5 no_parking"]
+}
+
+test "at any heading, a fire lane over an aisle and its gate costs nothing" {
+  plan = Plan { ..dead_end(), obstacles: [block(:fire_lane, at(-20, 18), at(90, 42))] }
+  expect losses(turned(plan, each(0..360))) == []
+}
+
+test "an area is blamed after an obstacle, and before a side space or a blocked front" {
+  var plan = Plan {
+    ..dead_end(),
+    obstacles: [
+      block(:fire_lane, at(72, 0), at(90, 18)), obstacle(:pole, 76, 9), obstacle(:pole, 85, 21),
+    ],
+  }
+
+  plan.aisles[0].rows[0].marks[9] = Mark { kind: :accessible }
+  plan.aisles[0].rows[1].is_on = false
+  expect losses(plan) == ["1A9 obstructed", "1A10 no_parking"]
+}
+
+test "a stall has no side space if only that is in an area" {
+  var plan = Plan { ..dead_end(), obstacles: [block(:hatched_area, at(0, 42), at(4, 60))] }
+  plan.aisles[0].rows[1].marks[0] = Mark { kind: :van }
+  expect losses(plan) == ["1B1 no_side_space"]
 }

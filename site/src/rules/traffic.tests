@@ -114,14 +114,14 @@ test "something solid closes the way just when it's within 3½ feet of the cente
     (45, [lane(at(0, 30), at(42, 30)), lane(at(48, 30), at(90, 30))]),  // or a gap between two,
     (3, [lane(at(6, 30), at(30, 30)), lane(at(30, 30), at(90, 30))]),   // or a gap at a gate.
   ][each(0..3)]
-  (kind, side) = (ObstacleKind.all[each(0..4)], each(-1, 1))
+  (kind, side) = (ObstacleKind.all[each(0..6)], each(-1, 1))
   (plan.aisles, plan.obstacles) = (aisles, [obstacle(kind, x, 30)])
 
   // The obstacle reaches a foot from its own middle.
   plan.obstacles[0].center.y = 30 * foot + side * (12 + 43) * inch
   expect flowing_headings(plan) == 360
   plan.obstacles[0].center.y = 30 * foot + side * (12 + 41) * inch
-  expect flowing_headings(plan) == if kind == :drain { 360 } else { 0 }
+  expect flowing_headings(plan) == if kind is :drain | :fire_lane | :hatched_area { 360 } else { 0 }
 }
 
 // A two-way lane runs down the middle of the lot from `top`, and a gate is on the edge above it.

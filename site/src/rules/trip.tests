@@ -63,7 +63,9 @@ fn is_drivable(place: Vec, plan: Plan) -> Bool {
   outline = plan.outline()
   is_on_the_edge = outline.any(edge => edge.ruler().distance_to(place) <= F64(2 * inch))
   (is_on_the_edge or shapes.encloses(outline, place.point()))
-    and plan.obstacles.all(it => it.kind == :drain or not it.shape().has(place.point()))
+    and plan.obstacles.all(
+      it => it.kind is :drain | :fire_lane | :hatched_area or not it.shape().has(place.point())
+    )
 }
 
 test "in any lot, a car gets from a gate to each stall that counts and out again, hitting nothing" (
