@@ -7,12 +7,14 @@
   --no-way-out: #ff5647;
   --no-way-in: #b58cff;
   --obstructed: #ff9d2e;
+  --red-paint: #e5261a;
 }
 
 /* A lost stall has the same color on the board as in the list beside it. */
 [data-verdict] { --loss: #8d96a0; }
 [data-verdict="no_way_out"] { --loss: var(--no-way-out); }
 [data-verdict="no_way_in"] { --loss: var(--no-way-in); }
+[data-verdict="no_parking"] { --loss: #2ec4b6; }
 [data-verdict="no_side_space"] { --loss: #ff6ec0; }
 [data-verdict="obstructed"], [data-verdict="blocked"] { --loss: var(--obstructed); }
 

@@ -11,16 +11,18 @@ import ./camera
 import ./document
 import ./photo
 
-pub table Tool | label: Str | shortcut: Str {
-  select       | "Select"   | "v"
-  edge         | "Edge"     | "e"
-  gate         | "Gate"     | "g"
-  pole         | "Pole"     | "p"
-  drain        | "Drain"    | "d"
-  island       | "Island"   | "i"
-  building     | "Building" | "b"
-  aisle        | "Aisle"    | "a"
-  tape         | "Tape"     | "t"
+pub table Tool | label: Str  | shortcut: Str {
+  select       | "Select"    | "v"
+  edge         | "Edge"      | "e"
+  gate         | "Gate"      | "g"
+  pole         | "Pole"      | "p"
+  drain        | "Drain"     | "d"
+  island       | "Island"    | "i"
+  building     | "Building"  | "b"
+  aisle        | "Aisle"     | "a"
+  hatching     | "Hatching"  | "h"
+  fire_lane    | "Fire lane" | "f"
+  tape         | "Tape"      | "t"
 }
 
 pub var tool = Tool.select
@@ -66,6 +68,8 @@ pub fn press(aim: Aim) -> Bool {
     :aisle => document.grab(:new_aisle, aim)
     :island => document.grab(:new_block(:island), aim)
     :building => document.grab(:new_block(:building), aim)
+    :hatching => document.grab(:new_block(:hatched_area), aim)
+    :fire_lane => document.grab(:new_block(:fire_lane), aim)
     :tape => @stretched = Ruler(aim.place, aim.place)
     else => {}
   }

@@ -12,7 +12,7 @@ import ./controls { IconButton }
 import ./drawing { Fixtures, Paintwork, Pavement }
 import ../rules/lengths
 import ../rules/plan
-import ./overlays { Crosshair, LostStalls, Selection, Snags, Tracing }
+import ./overlays { Areas, Crosshair, LostStalls, Selection, Snags, Tracing }
 import ./test_drive { TestDrive }
 import ./toolbox { Toolbox }
 import ./tracing_photo { Photo }
@@ -54,6 +54,7 @@ pub view Board() {
   >
     <Grid/>
     <Pavement plan={document.plan}/>
+    <Areas/>
     <Snags/>
     <LostStalls/>
     <Paintwork survey={document.survey} markings={document.markings}/>

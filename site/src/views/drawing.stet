@@ -1,4 +1,5 @@
 // The lot as it will be painted. The board and the crew sheet both show this, in their own colors.
+import ../rules/areas { areas_of }
 import ../rules/lengths { foot, in_feet }
 import ../rules/paint { Markings, Stencil }
 import ../rules/plan { Gate, Obstacle, Plan, outward }
@@ -45,7 +46,9 @@ pub view Paintwork(survey: Survey, markings: Markings) {
 pub view Fixtures(plan: Plan, rows: List<RowSheet>, feet_per_pixel: F64) {
   live outline = plan.outline()
 
-  for i, obstacle in plan.obstacles key i { <ObstacleShape obstacle={obstacle}/> }
+  for i, obstacle in plan.obstacles key i {
+    if not obstacle.kind.is_area { <ObstacleShape obstacle={obstacle}/> }
+  }
   for i, gate in plan.gates key i {
     <GateShape gate={gate} outline={@outline} feet_per_pixel={feet_per_pixel}/>
   }
@@ -54,6 +57,14 @@ pub view Fixtures(plan: Plan, rows: List<RowSheet>, feet_per_pixel: F64) {
       class="row-tag"
       text="{row.name} · {row.stalls}"
       at={row.label_at}
+      feet_per_pixel={min(feet_per_pixel, largest_row_tag)}
+    />
+  }
+  for area in areas_of(plan) {
+    <Tag
+      class="area-tag"
+      text={area.name}
+      at={area.label_at(plan)}
       feet_per_pixel={min(feet_per_pixel, largest_row_tag)}
     />
   }

@@ -1,5 +1,6 @@
 // The settings of whatever is selected.
 import icons { Icon }
+import ../rules/areas { areas_of }
 import ../rules/dimensions { Angle }
 import ../rules/findings
 import ../rules/packing { StallId }
@@ -80,8 +81,9 @@ view GateSettings(index: Size) {
 
 view ObstacleSettings(index: Size) {
   live obstacle = document.plan.obstacles[index]
+  live area = areas_of(document.plan).first_where(it => it.index == index)
 
-  <Title text={@obstacle.kind.label}/>
+  <Title text={@area?.name else @obstacle.kind.label}/>
   <div class="fields">
     <LengthField
       label="Width"

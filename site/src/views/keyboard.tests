@@ -60,3 +60,13 @@ test "the view follows the crosshair, and a click gives the arrows back to the s
   keys(tab, "down")
   expect (tab.count(css(".crosshair")), path_of(tab, ".aisle")) == (0, "M0 19L90 19L90 43L0 43Z")
 }
+
+test "an area can be drawn, moved and deleted with no mouse" {
+  tab = tab_to_the_board(drive_through())
+  keys(tab, "{each("h", "f")} shift+up*2 space right*8 down*4 space")
+  expect (stall_count(tab), path_of(tab, ".area")) == ("19", "M45 10L53 10L53 14L45 14Z")
+  keys(tab, "v left*4 up*2 space right*5 space")
+  expect (stall_count(tab), path_of(tab, ".area")) == ("18", "M50 10L58 10L58 14L50 14Z")
+  keys(tab, "delete")
+  expect stall_count(tab) == "20"
+}

@@ -1,3 +1,6 @@
+.area { fill: #8d96a0; fill-opacity: 0.25; }
+.area[data-kind="fire_lane"] { fill: var(--red-paint); fill-opacity: 0.14; }
+
 .lost { fill: var(--loss); fill-opacity: 0.22; stroke: var(--loss); stroke-width: 0.3; stroke-dasharray: 1.2 0.9; }
 .lost:is([data-verdict="outside"], [data-verdict="overlapping"]) { fill-opacity: 0.06; stroke-opacity: 0.6; }
 

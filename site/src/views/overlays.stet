@@ -1,4 +1,5 @@
 // What the board shows on top of the paint, none of which goes to the crew.
+import ../rules/areas { areas_of }
 import ../rules/findings { Piece }
 import ../rules/lengths
 import ../rules/roads { place_of }
@@ -10,6 +11,13 @@ import ../state/tools
 import ./drawing { Tag }
 import ./paths
 import ../rules/shapes
+
+// This shows the whole of each area, even where it gets no paint.
+pub view Areas() {
+  for area in areas_of(document.plan) {
+    <path class="area" data-kind={area.block.kind} d={paths.quad(area.block.shape())}/>
+  }
+}
 
 pub view LostStalls() {
   for i, it in document.survey.stalls key i {

@@ -51,6 +51,7 @@ view Help(on.close) {
       <li>"Trace the edge, and add the gates, poles, drains and islands."</li>
       <li>"Drag out aisles. They join where they cross, or where one ends on another."</li>
       <li>"Select an aisle to set its direction and angle, or a stall to make it accessible."</li>
+      <li>"Drag out any fire lanes, and hatch any other ground where nobody may park."</li>
       <li>"Clear the checks, and print the crew sheet."</li>
     </ol>
     <p>

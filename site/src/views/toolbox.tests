@@ -1,7 +1,7 @@
 import test_tabs { BrowserTab, css }
-import ../driver { checks, drag, losses, open_plan, path_of, point, stall_count, tap }
+import ../driver { checks, drag, enter, losses, open_plan, path_of, point, stall_count, tap }
 import ../rules/plan { Plan }
-import ../rules/sketch { at, drive_through }
+import ../rules/sketch { at, dead_end, drive_through }
 
 with test_tabs
 
@@ -115,4 +115,38 @@ test "only Escape or another plan gives up an edge that isn't closed yet" {
   if each(true, false) { tab.press("escape") } else { tab.click("New lot") }
   tab.click("Edge")
   expect tab.count(css(".traced")) == 0
+}
+
+test "an area is drawn, moved, stretched, sized, turned, saved, deleted and brought back" {
+  (tool, name) = each(("Hatching", "Hatched area 1"), ("Fire lane", "Fire lane 1"))
+  tab = open_plan(dead_end())
+  tab.click(tool)
+  drag(tab, (18.0, 0.0), (9.0, 18.0))
+  expect (stall_count(tab), losses(tab)) == ("19", ["In a no-parking area 1"])
+  expect tab.texts(css("#inspector h2, .area-tag")) == [name, name]
+  tab.click("Select")
+  drag(tab, (13.0, 4.0), (22.0, 4.0))
+  drag(tab, (27.0, 18.0), (36.0, 10.0))
+  expect path_of(tab, ".area") == "M18 0L36 0L36 10L18 10Z"
+  enter(tab, "Width", "20")
+  enter(tab, "Turn (°)", "90")
+  tab.reload()
+  expect path_of(tab, ".area") == "M32 -5L32 15L22 15L22 -5Z"
+  tap(tab, 24.0, 12.0)
+  tab.press("delete")
+  expect (stall_count(tab), tab.count(css(".area"))) == ("20", 0)
+  tab.click("Undo")
+  expect stall_count(tab) == "18"
+}
+
+test "each kind of area is numbered in the order that it was drawn" {
+  tab = open_plan(dead_end())
+  var names = List<Text>()
+  for i, key in ["h", "f", "i", "h", "f"] {
+    tab.press(key)
+    drag(tab, (F64(10 * i), 2.0), (F64(10 * i + 8), 12.0))
+    names.append(tab.texts(css("#inspector h2")))
+  }
+
+  expect names == ["Hatched area 1", "Fire lane 1", "Island", "Hatched area 2", "Fire lane 2"]
 }
