@@ -1,12 +1,13 @@
 // What's wrong with a plan, and what to do about it, in the manager's words.
 import ./accessibility
+import ./areas { areas_of }
 import ./dimensions { Dimensions }
 import ./lengths { foot, inch }
 import ./packing { Stall, StallId }
 import ./plan { Plan }
 import ./roads { Leg, Roads }
 import ./routes { Stop }
-import ./shapes
+import ./shapes { can_be_fenced_apart }
 import ./survey { Survey, Verdict }
 import ./tape
 import ./traffic { Passage }
@@ -30,6 +31,7 @@ pub fn check(plan: Plan, survey: Survey) -> List<Finding> {
   }
 
   claim if result.is_empty() { has_room_for_a_wheelchair(plan.dimensions) }
+  claim if result.is_empty() { has_clear_fire_lanes(plan) }
 
   if missing_part(plan) is some(finding) { return [finding] }
   var found = List<Finding>()
@@ -39,7 +41,8 @@ pub fn check(plan: Plan, survey: Survey) -> List<Finding> {
 
   found.append(check_ways_through_gates(survey))
   for index in 0..plan.aisles.size { found.append(check_aisle(index, survey)) }
-  found += check_ways_from_gates(survey)
+  found += check_fire_lanes(plan)
+    + check_ways_from_gates(survey)
     + check_side_spaces(plan, survey)
     + check_quota(plan, survey)
 
@@ -81,6 +84,18 @@ spec fn has_room_for_a_wheelchair(sizes: Dimensions) -> Bool {
   min(sizes.accessible_width, sizes.van_width) >= 8 * foot
     and sizes.side_space >= 5 * foot
     and sizes.van_width + sizes.side_space >= 16 * foot
+}
+
+spec fn has_clear_fire_lanes(plan: Plan) -> Bool {
+  opaque
+
+  every lane in plan.obstacles {
+    every it in plan.obstacles {
+      if lane.kind == :fire_lane and it.kind is :pole | :island | :building {
+        can_be_fenced_apart(lane.core().corners, it.shape().corners)
+      }
+    }
+  }
 }
 
 // Until the plan has all of these, anything else that's said would be noise.
@@ -130,6 +145,21 @@ fn opens_onto(stall: Stall, leg: Leg) -> Bool {
   leg.from.aisle == stall.id.aisle
     and leg.from.along < stall.bay.end
     and stall.bay.start < leg.to.along
+}
+
+fn check_fire_lanes(plan: Plan) -> List<Finding> {
+  claim if result.is_empty() { has_clear_fire_lanes(plan) }
+
+  solids = plan.obstacles.filter(it => it.kind.is_solid).map(it => it.shape())
+  areas_of(plan).filter_map(area => {
+    core = area.block.core()
+    if area.block.kind != :fire_lane or solids.all(solid => core.misses(solid)) { return none }
+    Finding {
+      title: "{area.name} is blocked",
+      advice: "A pole, an island or a building is in it. Try moving the lane, or what's in the way.",
+      piece: :obstacle(area.index),
+    }
+  })
 }
 
 fn check_ways_through_gates(survey: Survey) -> List<Finding> {

@@ -2,7 +2,7 @@ import ./dimensions { Dimensions, Paint }
 import ./lengths { foot, inch }
 import ./paint { Estimate, Markings }
 import ./plan { Aisle, Gate, GateKind, Mark, Obstacle, ObstacleKind, Spot }
-import ./sketch { at, dead_end, drive_through, gate, lane, lot, obstacle, turned }
+import ./sketch { at, block, dead_end, drive_through, gate, lane, lot, obstacle, turned }
 
 fn titles(plan: Plan) -> List<Text> { check(plan, Survey(plan)).map(it => it.title) }
 
@@ -203,4 +203,46 @@ test "a gate at a corner that was clicked twice is judged square to the edge" {
   var plan = Plan { ..sound_plan(), obstacles: [obstacle(:building, -26, 30, size: 40)] }
   plan.corners = [at(0, 30), at(0, 30)] + plan.corners
   expect gate_checks(plan) == ["Gate 1 is blocked"]
+}
+
+test "only something solid blocks a fire lane, and nothing blocks a hatched area" {
+  kind = ObstacleKind.all[each(0..6)]
+  var plan = sound_plan()
+  plan.obstacles = [obstacle(kind, 81, 9), block(:fire_lane, at(72, 0), at(90, 18))]
+  expect titles(plan)
+    == if kind is :pole | :island | :building { ["Fire lane 1 is blocked"] } else { [] }
+  plan.obstacles[1].kind = :hatched_area
+  expect titles(plan) == []
+}
+
+test "at any heading, a wall may touch a fire lane, but not stand an inch inside it" {
+  (low, high, push_x, push_y) = each((at(72, -9), at(90, 0), 0, 1), (at(63, 0), at(72, 9), 1, 0))
+  var touching = sound_plan()
+  touching.obstacles = [block(:building, low, high), block(:fire_lane, at(72, 0), at(90, 18))]
+  var half = copy touching, inside = copy touching
+  half.obstacles[0].center.x += push_x * inch / 2
+  half.obstacles[0].center.y += push_y * inch / 2
+  inside.obstacles[0].center.x += push_x * inch
+  inside.obstacles[0].center.y += push_y * inch
+  expect titles(half) == []
+  for degrees in 0..360 {
+    expect titles(turned(touching, degrees)) == []
+    expect titles(turned(inside, degrees)) == ["Fire lane 1 is blocked"]
+  }
+}
+
+test "a blocked fire lane comes right after the aisles' checks, and points to the lane" {
+  var plan = drive_through()
+  plan.gates.push(gate(45, 0, :both))
+  plan.obstacles = [
+    block(:fire_lane, at(0, 0), at(9, 9)),
+    obstacle(:pole, 85, 30),
+    block(:fire_lane, at(72, 18), at(90, 42)),
+  ]
+  found = check(plan, Survey(plan))
+  expect found.map(it => it.title) == [
+    "Part of aisle 1 is blocked", "Part of aisle 1 is a trap", "Part of aisle 1 can't be reached",
+    "Fire lane 2 is blocked", "Gate 3 leads nowhere",
+  ]
+  expect found[3].piece == Piece.obstacle(2) and found[3].advice.contains("Try moving")
 }

@@ -51,6 +51,12 @@ pub fn Obstacle.shape(self) -> Quad {
   shapes.strip(Ruler(@center.vec() - half, @center.vec() + half), @depth)
 }
 
+// All but its outer half inch.
+pub fn Obstacle.core(self) -> Quad {
+  half = vectors.heading(F64(@turn)) * (F64(@width - inch) / 2.0)
+  shapes.strip(Ruler(@center.vec() - half, @center.vec() + half), @depth - inch)
+}
+
 // How far along a path it goes into the obstacle, and comes out again. This doesn't use the shape,
 // whose corners are rounded.
 pub fn Obstacle.span_of(self, path: Ruler) -> (F64, F64)? {
