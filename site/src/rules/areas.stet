@@ -8,7 +8,9 @@ pub data Area { key name: Text, index: Size, block: Obstacle }
 // Fire lanes come first, and each kind is numbered in the order that it was drawn.
 pub fn areas_of(plan: Plan) -> List<Area> {
   claim every block in plan.obstacles {
-    if block.kind is :fire_lane | :hatched_area { any area in result { area.block == block } }
+    if block.kind is :fire_lane | :hatched_area {
+      any area in result { area.block == block }
+    }
   }
 
   [ObstacleKind.fire_lane, ObstacleKind.hatched_area].flat_map(kind => {

@@ -95,7 +95,14 @@ test "any plan at all can be surveyed, checked, priced and measured" (
   plan = Plan { corners, gates, obstacles, aisles, dimensions, paint }
   found = Survey(plan)
   expect not (check(plan, found).is_empty() and found.counted.is_empty())
-  expect (Estimate(Markings(plan, found), paint).line_length == 0) == found.counted.is_empty()
+  markings = Markings(plan, found)
+  (estimate, outlines) = (Estimate(markings, paint), markings.zones.red + markings.zones.white)
+  expect (estimate.line_length + estimate.red_length == 0)
+    == (found.counted.is_empty() and outlines.is_empty())
+  if found.counted.is_empty() and not obstacles.any(it => it.kind.is_area) {
+    expect outlines.is_empty()
+  }
+
   expect tape.row_sheets(plan, found).sum(row => row.stalls) == found.counted.size
 }
 

@@ -4,9 +4,10 @@ import ./lengths { foot }
 import ./packing { Stall }
 import ./plan { Plan }
 import ./shapes { Quad, Segment }
-import ./stripes { length_of_lone_lines, length_without_repeats }
+import ./stripes { counts_each_once }
 import ./survey { Survey }
 import ./vectors { Ruler, Vec }
+import ./zones { ZonePaint }
 
 pub const hatch_spacing = 3 * foot
 const arrow_spacing = 60 * foot
@@ -19,19 +20,27 @@ pub const symbol_area = symbol_side * symbol_side / (foot * foot)
 
 pub data Stencil { at: Vec, facing: Vec }
 
-// A line that two stalls share is in `lines` twice.
+// `lines` and `hatching` are those of the stalls. A line that two of them share is there twice.
 pub data Markings {
   lines: List<Segment>,
   hatching: List<Segment>,
   arrows: List<Stencil>,
   symbols: List<Stencil>,
+  zones: ZonePaint,
 }
 
 pub fn Markings.new(plan: Plan, survey: Survey) -> Markings {
   claim result.lines == survey.counted.flat_map(stall => lines_of(stall))
   claim result.symbols.size == survey.counted.count(stall => stall.side_space is not none)
 
-  var markings = Markings { lines: [], hatching: [], arrows: arrows(plan, survey), symbols: [] }
+  var markings = Markings {
+    lines: [],
+    hatching: [],
+    arrows: arrows(plan, survey),
+    symbols: [],
+    zones: ZonePaint(plan),
+  }
+
   for stall in survey.counted {
     // A stall has a line up each side and across its head, but its mouth is open.
     markings.lines.extend(shapes.edges(stall.bay.shape.corners)[..3])
@@ -115,37 +124,53 @@ pub type Gallons = Decimal(1)
 pub data Estimate {
   line_length: Int,
   hatch_length: Int,
+  red_length: Int,
   arrows: Int,
   symbols: Int,
   white: Gallons,
   blue: Gallons,
+  red: Gallons,
 }
 
 pub fn Estimate.new(markings: Markings, paint: Paint) -> Estimate {
-  // A line that two stalls share is counted once, and no other is left out.
-  claim result.line_length <= length_without_repeats(markings.lines)
-  claim result.line_length >= length_of_lone_lines(markings.lines)
-  claim result.hatch_length <= length_without_repeats(markings.hatching)
-  claim result.hatch_length >= length_of_lone_lines(markings.hatching)
+  // A shared line is counted once, in one color, and no other is left out. It's red if either line
+  // is, and a bar gives way to any other line.
+  spec reds = rounded_off(markings.zones.red)
+  spec outlines = reds + markings.lines + rounded_off(markings.zones.white)
+  spec everything = outlines + markings.hatching + rounded_off(markings.zones.bars)
+  claim counts_each_once(result.red_length, reds, 0)
+  claim counts_each_once(result.line_length, outlines, reds.size)
+  claim counts_each_once(result.hatch_length, everything, outlines.size)
 
   // An arrow takes 10 square feet of white, and a symbol takes 4 of white and 16 of blue.
   spec striped = (result.line_length + result.hatch_length) * paint.line_width
   spec white_stencils = (10 * markings.arrows.size + 4 * markings.symbols.size) * foot * foot
   claim is_just_enough(result.white, striped + white_stencils, paint)
   claim is_just_enough(result.blue, 16 * markings.symbols.size * foot * foot, paint)
+  claim is_just_enough(result.red, result.red_length * paint.line_width, paint)
 
-  line_length = stripes.total_length(markings.lines)
-  hatch_length = stripes.total_length(markings.hatching)
+  red = rounded_off(markings.zones.red)
+  lines = red + markings.lines + rounded_off(markings.zones.white)
+  with_bars = lines + markings.hatching + rounded_off(markings.zones.bars)
+  red_length = stripes.total_length(red)
+  line_length = stripes.total_length(lines, first: red.size)
+  hatch_length = stripes.total_length(with_bars, first: lines.size)
   (arrow_count, symbols) = (markings.arrows.size, markings.symbols.size)
   stenciled = (arrow_count * arrow_area + symbols * figure_area) * foot * foot
   Estimate {
     line_length,
     hatch_length,
+    red_length,
     arrows: arrow_count,
     symbols,
     white: gallons((line_length + hatch_length) * paint.line_width + stenciled, paint),
     blue: gallons(symbols * symbol_area * foot * foot, paint),
+    red: gallons(red_length * paint.line_width, paint),
   }
+}
+
+fn rounded_off(strokes: [Ruler]) -> List<Segment> {
+  strokes.map(it => Segment { from: it.start.point(), to: it.at(it.length).point() })
 }
 
 // The crew never runs short, and has less than a tenth of a gallon over.

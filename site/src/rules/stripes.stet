@@ -19,29 +19,36 @@ fn Stripe.new(line: Segment) -> Stripe {
   Stripe { line, length: rounded(line.ruler().length), bounds: Bounds.around([line.from, line.to]) }
 }
 
-pub fn total_length(lines: [Segment]) -> Int {
-  // A line is never counted twice, and it's counted in full unless it lies along an earlier one.
-  claim length_of_lone_lines(lines) <= result <= length_without_repeats(lines)
+// The lines before `first` are already painted, so what lies along them adds nothing.
+pub fn total_length(lines: [Segment], first: Size = 0) -> Int {
+  require first <= lines.size
+  claim counts_each_once(result, lines, first)
 
   stripes = lines.map(line => Stripe(line))
   var total = 0
-  for i, stripe in stripes {
-    invariant length_of_lone_lines(lines[..i]) <= total <= length_without_repeats(lines[..i])
+  for i in first..stripes.size {
+    invariant counts_each_once(total, lines[..i], first)
 
-    total += stripe.added_length(stripes[..i])
+    total += stripes[i].added_length(stripes[..i])
   }
 
   total
 }
 
-pub spec fn length_without_repeats(lines: [Segment]) -> Int {
+// A line is never counted twice, and it's counted in full unless it lies along an earlier one.
+pub spec fn counts_each_once(total: Int, lines: [Segment], first: Int) -> Bool {
+  length_of_lone_lines(lines) - length_of_lone_lines(lines[..first]) <= total
+    and total <= length_without_repeats(lines) - length_without_repeats(lines[..first])
+}
+
+spec fn length_without_repeats(lines: [Segment]) -> Int {
   line = lines.last() else return 0
   earlier = lines[..lines.size - 1]
   is_repeat = any other in earlier { is_same_line(line, other) }
   length_without_repeats(earlier) + if is_repeat { 0 } else { length_of(line) }
 }
 
-pub spec fn length_of_lone_lines(lines: [Segment]) -> Int {
+spec fn length_of_lone_lines(lines: [Segment]) -> Int {
   line = lines.last() else return 0
   earlier = lines[..lines.size - 1]
   is_lone = every other in earlier { not lies_along(line, other) }

@@ -46,3 +46,11 @@ test "lines that start together and drift apart are two lines, whichever way the
   expect total_length([each(level, level.reversed()), each(drifting, drifting.reversed())])
     == 80 * foot
 }
+
+test "what's already painted adds nothing, and covers the lines that follow" (
+  before: List<GridLine>,
+  after: List<GridLine>,
+) {
+  (earlier, all) = (before.map(it => it.segment()), (before + after).map(it => it.segment()))
+  expect total_length(all, first: earlier.size) == total_length(all) - total_length(earlier)
+}

@@ -81,10 +81,16 @@ view Quantities() {
   live rows = [
     Quantity("White paint", "{@estimate.white} gal", @rate),
     Quantity("Blue paint", "{@estimate.blue} gal", "{paint.symbol_area} sq ft behind each symbol"),
+    Quantity("Red paint", "{@estimate.red} gal", @rate),
     Quantity(
       "Lines",
       whole_feet(@estimate.line_length),
       "{show(@settings.line_width)} wide, with shared lines counted once",
+    ),
+    Quantity(
+      "Red lines",
+      whole_feet(@estimate.red_length),
+      "{show(@settings.line_width)} wide, round the fire lanes",
     ),
     Quantity(
       "Hatching",
@@ -93,7 +99,7 @@ view Quantities() {
     ),
     Quantity("Arrows", "{@estimate.arrows}", "{paint.arrow_area} sq ft each"),
     Quantity("Accessible symbols", "{@estimate.symbols}", "{paint.figure_area} sq ft each"),
-  ]
+  ].filter(it => @estimate.red_length > 0 or it.item is not ("Red paint" | "Red lines"))
   live columns = [
     column("item", "Item", sortable: false),
     column("amount", "Amount", sortable: false, numeric: true),

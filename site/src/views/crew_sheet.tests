@@ -1,7 +1,7 @@
-import test_tabs { css, open_tab }
-import ../driver { checks, open_plan, stall_count, tap }
+import test_tabs { BrowserTab, css, open_tab }
+import ../driver { checks, open_plan, path_of, stall_count, tap }
 import ../rules/plan { Aisle, Mark, Plan, Row }
-import ../rules/sketch { at, block, drive_through, gate, lane, lot, obstacle }
+import ../rules/sketch { at, block, dead_end, drive_through, gate, lane, lot, obstacle }
 
 with test_tabs
 
@@ -154,5 +154,25 @@ test "if every walk to a row passes through a building, the sheet says so, and n
   expect tab.texts(css("#row-2A dd"))[..2] == [
     "From corner A, go 55' toward B, then 48' square to the right. This passes through a building.",
     "From corner B, go 55' toward A, then 48' square to the left. This passes through a building.",
+  ]
+}
+
+fn quantities(tab: BrowserTab) -> List<Text> {
+  tab.texts(css("tbody td:nth-child(-n+2)")).chunks(2).map(it => it.join(": "))
+}
+
+test "red paint is in the board's totals, and on the sheet when there is any" {
+  tab = open_plan(Plan { ..dead_end(), obstacles: [block(:fire_lane, at(0, 18), at(90, 42))] })
+  expect tab.texts(css("#paint-total dd")) == ["3.2 gal 804 ft of lines"]
+  expect path_of(tab, ".red-lines") == "M0 18L90 18M90 18L90 42M90 42L0 42M0 42L0 18"
+  tap(tab, 20.0, 22.0)
+  tab.press("delete")
+  tab.click("Crew sheet")
+  expect quantities(tab)[..4]
+    == ["White paint: 2.4 gal", "Blue paint: 0.0 gal", "Lines: 576 ft", "Hatching: 0 ft"]
+  tab.click("Undo")
+  expect quantities(tab)[..6] == [
+    "White paint: 2.4 gal", "Blue paint: 0.0 gal", "Red paint: 0.8 gal", "Lines: 576 ft",
+    "Red lines: 228 ft", "Hatching: 0 ft",
   ]
 }

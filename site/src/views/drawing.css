@@ -13,7 +13,8 @@
 .stall { fill: var(--stall); }
 .stall[data-kind="accessible"] { fill: var(--accessible-stall); }
 .stall[data-kind="van"] { fill: var(--van-stall); }
-.lines, .hatching { fill: none; stroke: var(--line); stroke-width: 0.38; stroke-linecap: round; }
+.lines, .red-lines, .hatching { fill: none; stroke: var(--line); stroke-width: 0.38; stroke-linecap: round; }
+.red-lines { stroke: var(--red-paint); }
 .arrow { fill: var(--line); }
 .symbol-square { fill: #2f74d8; }
 .symbol { fill: none; stroke: white; stroke-width: 2.2; stroke-linecap: round; stroke-linejoin: round; }

@@ -28,8 +28,12 @@ pub view Paintwork(survey: Survey, markings: Markings) {
   for i, stall in survey.counted key i {
     <path class="stall" data-kind={stall.mark.kind} d={paths.quad(stall.bay.shape)}/>
   }
-  <path class="hatching" d={paths.segments(markings.hatching)}/>
-  <path class="lines" d={paths.segments(markings.lines)}/>
+  <path
+    class="hatching"
+    d={paths.segments(markings.hatching) + paths.strokes(markings.zones.bars)}
+  />
+  <path class="lines" d={paths.segments(markings.lines) + paths.strokes(markings.zones.white)}/>
+  <path class="red-lines" d={paths.strokes(markings.zones.red)}/>
   for i, arrow in markings.arrows key i {
     <path class="arrow" d="M-4 -.5H.7V-1.6L4 0L.7 1.6V.5H-4Z" transform={paths.placed(arrow)}/>
   }

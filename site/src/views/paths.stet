@@ -2,7 +2,7 @@
 import ../rules/lengths { foot }
 import ../rules/paint { Stencil }
 import ../rules/shapes { Quad, Segment }
-import ../rules/vectors { Point, Vec }
+import ../rules/vectors { Point, Ruler, Vec }
 
 fn xy(place: Vec) -> Text {
   feet = place / F64(foot)
@@ -21,6 +21,10 @@ pub fn quad(shape: Quad) -> Text { ring(shape.corners) }
 
 pub fn segments(lines: [Segment]) -> Text {
   lines.map(it => line([it.from.vec(), it.to.vec()])).join("")
+}
+
+pub fn strokes(lines: [Ruler]) -> Text {
+  lines.map(it => line([it.start, it.at(it.length)])).join("")
 }
 
 // Places a drawing that's at the origin and faces right.

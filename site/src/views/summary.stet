@@ -25,8 +25,8 @@ pub view Totals() {
     <div id="paint-total">
       <dt>"Paint"</dt>
       <dd>
-        "{@estimate.white + @estimate.blue} gal "
-        <small>"{whole_feet(@estimate.line_length)} of lines"</small>
+        "{@estimate.white + @estimate.blue + @estimate.red} gal "
+        <small>"{whole_feet(@estimate.line_length + @estimate.red_length)} of lines"</small>
       </dd>
     </div>
   </dl>

@@ -1,0 +1,62 @@
+// Lays out the paint on the ground where nobody may park.
+import ./areas { areas_of }
+import ./clipping
+import ./lengths { foot, inch }
+import ./plan { Plan }
+import ./shapes { Quad }
+import ./vectors { Ruler, Vec }
+
+pub const bar_spacing = 3 * foot
+
+type Style = red_outline | hatched(bars: Vec)
+
+data Zone { shape: Quad, style: Style }
+
+pub data ZonePaint { red: List<Ruler> = [], white: List<Ruler> = [], bars: List<Ruler> = [] }
+
+pub fn ZonePaint.new(plan: Plan) -> ZonePaint {
+  outline = plan.outline()
+  var blocks = plan.obstacles.filter(it => it.kind.is_solid).map(it => it.shape())
+  var found = ZonePaint {}
+  for zone in zones_of(plan) {
+    near = blocks.filter(it => not it.bounds.is_clear_of(zone.shape.bounds, gap: inch))
+    sides =
+      shapes.edges(zone.shape.corners).flat_map(it => clipping.strokes(it.ruler(), outline, near))
+    match zone.style {
+      :red_outline => found.red.append(sides)
+      :hatched(way) => {
+        found.white.append(sides)
+        found.bars.append(bars(zone.shape, way).flat_map(it => clipping.strokes(it, outline, near)))
+      }
+    }
+
+    blocks.push(zone.shape)
+  }
+
+  found
+}
+
+// Where two overlap, the earlier one has the ground.
+fn zones_of(plan: Plan) -> List<Zone> {
+  areas_of(plan).map(area => {
+    slant = vectors.heading(F64(area.block.turn + 45))
+    Zone {
+      shape: area.block.shape(),
+      style: if area.block.kind == :fire_lane { :red_outline } else { :hatched(slant) },
+    }
+  })
+}
+
+// One bar goes through the shape's middle.
+fn bars(shape: Quad, way: Vec) -> List<Ruler> {
+  middle = Ruler { start: shape.center(), forward: way, length: 0.0 }
+  reach = shape.corners.map(it => vectors.rounded(middle.across(it.vec()).abs())).max() else 0
+  (count, sides) = (reach / bar_spacing, shapes.edges(shape.corners))
+  var found = List<Ruler>()
+  for i in -count..=count {
+    start = middle.at(0.0, across: F64(i * bar_spacing))
+    found.append(clipping.chords(sides, Ruler { ..middle, start }))
+  }
+
+  found
+}
