@@ -79,7 +79,7 @@ pub fn Band.at(self, along: F64, share: F64) -> Vec {
 
 fn Band.margin_share(self) -> F64 { core_margin / (@back - @front).abs() }
 
-fn Band.core(self, start: F64, end: F64) -> Quad {
+pub fn Band.core(self, start: F64, end: F64) -> Quad {
   (first, second, inset) = (start + core_margin, end - core_margin, @margin_share())
   Quad(@at(first, inset), @at(first, 1.0 - inset), @at(second, 1.0 - inset), @at(second, inset))
 }

@@ -38,7 +38,7 @@ pub fn Markings.new(plan: Plan, survey: Survey) -> Markings {
     hatching: [],
     arrows: arrows(plan, survey),
     symbols: [],
-    zones: ZonePaint(plan),
+    zones: ZonePaint(plan, survey),
   }
 
   for stall in survey.counted {

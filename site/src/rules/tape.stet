@@ -1,5 +1,6 @@
 // The measurements by which a crew lays out each row with a tape and a chalk line.
-import ./packing { Band, Bay, Stall }
+import ./gaps { Gap, hatched_gaps }
+import ./packing { Band, Stall }
 import ./plan { Plan, Side }
 import ./shapes { Segment }
 import ./survey { Survey }
@@ -54,25 +55,27 @@ pub fn corner_name(index: Size) -> Text {
 }
 
 pub fn row_sheets(plan: Plan, survey: Survey) -> List<RowSheet> {
+  hatched = hatched_gaps(plan, survey)
   var sheets = List<RowSheet>()
   for index in 0..plan.aisles.size {
     for side in Side.all {
       stalls = survey.counted.filter(stall => stall.id.aisle == index and stall.id.side == side)
-      if not stalls.is_empty() { sheets.push(row_sheet(plan, stalls)) }
+      gaps = hatched.filter(gap => gap.aisle == index and gap.side == side)
+      if not stalls.is_empty() { sheets.push(row_sheet(plan, stalls, gaps)) }
     }
   }
 
   sheets
 }
 
-fn row_sheet(plan: Plan, stalls: [Stall]) -> RowSheet {
+fn row_sheet(plan: Plan, stalls: [Stall], gaps: [Gap]) -> RowSheet {
   id = stalls[0].id
   aisle = plan.aisles[id.aisle]
   band = Band(aisle, id.side, plan.dimensions)
 
   // The tape runs the way that the stalls lean, so that no reading is below zero.
   direction = if band.lead < 0.0 { -1 } else { 1 }
-  stretches = stretches_of(stalls, direction)
+  stretches = stretches_of(stalls, gaps, direction)
   (first, last) = (stretches[0].start, stretches[stretches.size - 1].end)
   zero_at = band.at(F64(first * direction), 0.0)
   RowSheet {
@@ -99,12 +102,12 @@ fn place_for_label(stalls: [Stall]) -> Vec {
 
 data Stretch { start: Int, end: Int, use: Next }
 
-fn stretch(bay: Bay, use: Next, direction: Int) -> Stretch {
-  (a, b) = (bay.start * direction, bay.end * direction)
+fn stretch(start: Int, end: Int, use: Next, direction: Int) -> Stretch {
+  (a, b) = (start * direction, end * direction)
   Stretch { start: min(a, b), end: max(a, b), use }
 }
 
-fn stretches_of(stalls: [Stall], direction: Int) -> List<Stretch> {
+fn stretches_of(stalls: [Stall], gaps: [Gap], direction: Int) -> List<Stretch> {
   var found = Set<Stretch>()
   for stall in stalls {
     use: Next = match stall.mark.kind {
@@ -113,10 +116,13 @@ fn stretches_of(stalls: [Stall], direction: Int) -> List<Stretch> {
       else => :stall
     }
 
-    found.add(stretch(stall.bay, use, direction))
-    if stall.side_space is some(space) { found.add(stretch(space, :hatching, direction)) }
+    found.add(stretch(stall.bay.start, stall.bay.end, use, direction))
+    if stall.side_space is some(space) {
+      found.add(stretch(space.start, space.end, :hatching, direction))
+    }
   }
 
+  for gap in gaps { found.add(stretch(gap.start, gap.end, :hatching, direction)) }
   found.keys().sorted_by(it => it.start)
 }
 

@@ -1,6 +1,6 @@
 import ./dimensions { Angle }
 import ./plan { Flow, Mark, ObstacleKind, Spot }
-import ./sketch { at, block, drive_through, gate, lot, obstacle, turned }
+import ./sketch { at, block, drive_through, gate, lane, lot, obstacle, turned }
 import ./vectors { Ruler }
 import ./lengths { foot, inch }
 
@@ -10,7 +10,7 @@ fn lines(sheet: RowSheet) -> List<Text> {
   sheet.readings.map(it => "{lengths.show(it.front)} {lengths.show(it.back)} {it.next.name}")
 }
 
-test "a row is tied to the nearest corners, and its tape skips a lost stall" {
+test "a row is tied to the nearest corners, and its tape has hatching for a lost stall" {
   var plan = drive_through()
   plan.aisles[0].rows[1].marks[0] = Mark { kind: :van }
   plan.obstacles = [obstacle(:drain, 29, 50)]
@@ -19,8 +19,14 @@ test "a row is tied to the nearest corners, and its tape skips a lost stall" {
   expect row.zero.directions() == "From corner D, go 18' toward A."
   expect row.end.directions() == "From corner C, go 18' toward B, then 2' square to the left."
   expect lines(row)[..5]
-    == ["0' 0' hatching", "5' 5' van", "16' 16' stall", "25' 25' gap", "34' 34' stall"]
+    == ["0' 0' hatching", "5' 5' van", "16' 16' stall", "25' 25' hatching", "34' 34' stall"]
   expect lines(row).last() == "88' 88' end"
+}
+
+test "a gap that stays bare still reads as a gap" {
+  var plan = drive_through(flow: :two_way)
+  plan.aisles.push(lane(at(45, 30), at(45, 0), flow: :two_way))
+  expect lines(sheets(plan)[0])[2..5] == ["18' 18' stall", "27' 27' gap", "63' 63' stall"]
 }
 
 test "the back readings of an angled row run ahead of the front ones" {

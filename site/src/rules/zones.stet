@@ -1,9 +1,12 @@
 // Lays out the paint on the ground where nobody may park.
 import ./areas { areas_of }
 import ./clipping
+import ./gaps { Gap, hatched_gaps }
 import ./lengths { foot, inch }
-import ./plan { Plan }
+import ./packing { Band }
+import ./plan { Obstacle, Plan }
 import ./shapes { Quad }
+import ./survey { Survey }
 import ./vectors { Ruler, Vec }
 
 pub const bar_spacing = 3 * foot
@@ -14,11 +17,14 @@ data Zone { shape: Quad, style: Style }
 
 pub data ZonePaint { red: List<Ruler> = [], white: List<Ruler> = [], bars: List<Ruler> = [] }
 
-pub fn ZonePaint.new(plan: Plan) -> ZonePaint {
+pub fn ZonePaint.new(plan: Plan, survey: Survey) -> ZonePaint {
+  // Where two overlap, the earlier one has the ground.
+  zones = areas_of(plan).map(it => area_zone(it.block))
+    + hatched_gaps(plan, survey).map(it => gap_zone(it, plan))
   outline = plan.outline()
   var blocks = plan.obstacles.filter(it => it.kind.is_solid).map(it => it.shape())
   var found = ZonePaint {}
-  for zone in zones_of(plan) {
+  for zone in zones {
     near = blocks.filter(it => not it.bounds.is_clear_of(zone.shape.bounds, gap: inch))
     sides =
       shapes.edges(zone.shape.corners).flat_map(it => clipping.strokes(it.ruler(), outline, near))
@@ -36,15 +42,19 @@ pub fn ZonePaint.new(plan: Plan) -> ZonePaint {
   found
 }
 
-// Where two overlap, the earlier one has the ground.
-fn zones_of(plan: Plan) -> List<Zone> {
-  areas_of(plan).map(area => {
-    slant = vectors.heading(F64(area.block.turn + 45))
-    Zone {
-      shape: area.block.shape(),
-      style: if area.block.kind == :fire_lane { :red_outline } else { :hatched(slant) },
-    }
-  })
+fn area_zone(area: Obstacle) -> Zone {
+  slant = vectors.heading(F64(area.turn + 45))
+  Zone {
+    shape: area.shape(),
+    style: if area.kind == :fire_lane { :red_outline } else { :hatched(slant) },
+  }
+}
+
+// Its bars lean against angled stalls, so that none can be taken for a stall's line.
+fn gap_zone(gap: Gap, plan: Plan) -> Zone {
+  band = Band(plan.aisles[gap.aisle], gap.side, plan.dimensions)
+  turn = if band.lead * gap.side.sign > 0.0 { -45.0 } else { 45.0 }
+  Zone { shape: gap.shape, style: :hatched(vectors.heading(band.ruler.forward.degrees() + turn)) }
 }
 
 // One bar goes through the shape's middle.

@@ -1,10 +1,13 @@
+import ./dimensions { Angle }
+import ./example
 import ./lengths { in_feet }
 import ./paint { Estimate, Markings }
-import ./plan { Mark, Obstacle, ObstacleKind }
-import ./sketch { at, block, dead_end, obstacle, turned }
-import ./survey { Survey }
+import ./plan { Flow, Mark, ObstacleKind }
+import ./sketch { at, block, dead_end, lane, obstacle, roomy, turned }
 
 fn estimate(plan: Plan) -> Estimate { Estimate(Markings(plan, Survey(plan)), plan.paint) }
+
+fn paint_of(plan: Plan) -> ZonePaint { ZonePaint(plan, Survey(plan)) }
 
 fn lot_with(obstacles: [Obstacle]) -> Plan { Plan { ..dead_end(), obstacles } }
 
@@ -25,7 +28,7 @@ test "a hatched area shares a line with the next stall, and a second in its plac
 
 test "an area's bars are 3 feet apart at 45° to its sides, with one through its middle" {
   area = Obstacle { ..block(:hatched_area, at(30, 20), at(60, 32)), turn: each(0, 25, 90, -140) }
-  found = ZonePaint(lot_with([area])).bars
+  found = paint_of(Plan { ..lot_with([area]), aisles: [] }).bars
   along = vectors.heading(F64(area.turn))
   expect found.all(it => it.forward.dot(along).abs().is_near(0.5.sqrt(), 0.001))
   expect found.map(it => vectors.rounded(it.across(area.center.vec()))).sorted()
@@ -79,7 +82,63 @@ test "a bar that lies along a red line is red" {
   var lane = Obstacle { ..block(:fire_lane, at(35, 29), at(55, 31)), turn: 45 }
   (lane.center.x, lane.center.y) = (lane.center.x + 34, lane.center.y - 34)
   plan = lot_with([area, lane])
-  expect ZonePaint(plan).bars.size == 5
+  expect paint_of(plan).bars.size == 5
   expect in_feet(estimate(lot_with([area])).hatch_length - estimate(plan).hatch_length)
     .is_near(12.0 * 2.0.sqrt(), 0.2)
+}
+
+// It's 3 feet across, in the middle of this slot of row 1A.
+fn drain_in(slot: Int) -> Obstacle { block(:drain, at(9 * slot + 3, 7), at(9 * slot + 6, 10)) }
+
+test "a gap is outlined and hatched, up to an island, but a row's end isn't" {
+  expect "{estimate(lot_with([drain_in(2)])).white}" == "2.6"
+  island = block(:island, at(20, 0), at(34, 18))
+  for degrees in 0..360 {
+    expect_totals(turned(lot_with([drain_in(2)]), degrees), 19, 585, hatching: 55)
+    expect_totals(turned(lot_with([drain_in(0)]), degrees), 19, 549)
+    expect_totals(turned(lot_with([island]), degrees), 18, 576, hatching: 25)
+  }
+}
+
+test "a gap that a lane runs through gets no paint" {
+  var plan = dead_end()
+  plan.aisles.push(lane(at(45, 30), at(45, 0), flow: :two_way))
+  expect_totals(plan, 16, 486)
+  expect estimate(plan).hatch_length == 0
+}
+
+test "a gap's paint stops at a walkway, whose paint stops at a fire lane, at any heading" {
+  walkway = block(:hatched_area, at(37, 0), at(43, 60))
+  fire_lane = block(:fire_lane, at(0, 18), at(90, 42))
+  for degrees in 0..360 {
+    plan = turned(lot_with([walkway]), degrees)
+    expect_totals(plan, 18, 702, hatching: 158)
+    expect "{estimate(plan).white}" == "3.3"
+    for both in [[walkway, fire_lane], [fire_lane, walkway]] {
+      expect_totals(turned(lot_with(both), degrees), 18, 648, hatching: 109, red: 228)
+    }
+  }
+}
+
+test "a gap's bars are at 45° to its aisle, and lean against its stalls" {
+  (angle, flow) = (Angle.all[each(1..4)], Flow.all[each(0..3)])
+  var level = roomy(angle, flow)
+  level.aisles[0].rows[each(0, 1)].marks[2] = Mark { kind: :left_out }
+  plan = turned(level, each(0, 25, 200))
+  (aisle, found) = (plan.aisles[0].ruler().forward, paint_of(plan).bars)
+  lost = Survey(plan).stalls.filter(it => it.verdict == :left_out)[0].stall.bay.shape
+  side = Ruler.between(lost.corners[0], lost.corners[1]).forward
+  expect found.count(it => it.distance_to(lost.center()) < 1.0) == 1
+  for bar in found {
+    (along, across) = (bar.forward.dot(aisle), bar.forward.dot(aisle.turned_right()))
+    expect along.abs().is_near(across.abs(), 0.001)
+    expect along * across * side.dot(aisle) * side.dot(aisle.turned_right()) < 0.0
+  }
+}
+
+test "the example's five gaps are hatched" {
+  plan = example.market()
+  expect hatched_gaps(plan, Survey(plan)).size == 5
+  expect_totals(plan, 106, 3371, hatching: 414)
+  expect ("{estimate(plan).white}", "{estimate(plan).blue}") == ("15.3", "0.8")
 }

@@ -9,14 +9,15 @@ test "the sheet has the quantities and the tape for a row with a van stall and a
   var plan = Plan { ..drive_through(), obstacles: [obstacle(:drain, 29, 50)] }
   plan.aisles[0].rows[1].marks[0] = Mark { kind: :van }
   tab = open_plan(plan)
-  expect tab.texts(css("#paint-total dd")) == ["2.5 gal 570 ft of lines"]
+  expect tab.texts(css("#paint-total dd")) == ["2.7 gal 588 ft of lines"]
   tab.click("Crew sheet")
   expect tab.texts(css("#tally")) == ["18 stalls, including 1 accessible (1 van)"]
   expect (tab.count(css(".alert")), tab.count(css(".stall")), tab.count(css(".lost"))) == (0, 18, 0)
 
-  // The lines are 22 × 18 + 90 + 79 + 5 feet, and the white is (570 + 35) / 3 + 24 square feet.
+  // The lines are 22 × 18 + 90 + 88 + 5 + 9 feet, and the white is (588 + 35 + 55) / 3 + 24 square
+  // feet.
   expect tab.texts(css("tbody td:nth-child(2)"))
-    == ["2.3 gal", "0.2 gal", "570 ft", "35 ft", "2", "1"]
+    == ["2.5 gal", "0.2 gal", "588 ft", "90 ft", "2", "1"]
   expect tab.texts(css("h4")) == ["Row 1A 10 stalls at 90°", "Row 1B 8 stalls at 90°"]
   expect tab.texts(css("#row-1B dd")) == [
     "From corner D, go 18' toward A.",
@@ -24,7 +25,7 @@ test "the sheet has the quantities and the tape for a row with a van stall and a
     "18' square to the right, as you face End from Zero.",
   ]
   expect tab.texts(css("#row-1B li")) == [
-    "0' Hatching", "5' Van", "16' Stall", "25' Gap", "34' Stall", "43' Stall", "52' Stall",
+    "0' Hatching", "5' Van", "16' Stall", "25' Hatching", "34' Stall", "43' Stall", "52' Stall",
     "61' Stall", "70' Stall", "79' Stall", "88' End",
   ]
   expect tab.count(css(`.zero[transform^="translate(0 42)"]`)) == 1
@@ -71,9 +72,9 @@ test "the tally tells van stalls from the other accessible ones" {
 
 test "the example's drawing has a 4-foot square in each accessible stall, as its quantities say" {
   tab = open_tab("/")
-  expect stall_count(tab) == "106" and tab.texts(css("#paint-total dd"))[0].starts_with("14.8 gal")
+  expect stall_count(tab) == "106" and tab.texts(css("#paint-total dd"))[0].starts_with("16.1 gal")
   tab.click("Crew sheet")
-  expect tab.texts(css("tbody td:nth-child(2)"))[..2] == ["14.0 gal", "0.8 gal"]
+  expect tab.texts(css("tbody td:nth-child(2)"))[..2] == ["15.3 gal", "0.8 gal"]
   expect tab.count(css(".symbol-square")) == 5
   for middle in [69.5, 84.0, 92.0, 105.0, 113.0] {
     (left, right) = (middle - 2.0, middle + 2.0)

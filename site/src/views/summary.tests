@@ -38,7 +38,7 @@ test "a building that only touches the aisle blocks nothing" {
 
 test "an island that juts into an aisle blocks the stalls across from it, but not the traffic" {
   tab = open_plan(Plan { ..dead_end(), obstacles: [block(:island, at(27, 38), at(45, 60))] })
-  expect (stall_count(tab), lines(tab)) == ("16", "504 ft of lines")
+  expect (stall_count(tab), lines(tab)) == ("16", "558 ft of lines")
   expect checks(tab) == ["Too few accessible stalls", "Too few van stalls"]
   expect verdict_at(tab, 31.0, 9.0) == "Stall 1A-4: Blocked in front"
   expect verdict_at(tab, 40.0, 9.0) == "Stall 1A-5: Blocked in front"
