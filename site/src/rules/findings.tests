@@ -104,6 +104,8 @@ test "any plan at all can be surveyed, checked, priced and measured" (
   }
 
   expect tape.row_sheets(plan, found).sum(row => row.stalls) == found.counted.size
+  expect tape.area_sheets(plan).size
+    == if corners.all(it => it == corners[0]) { 0 } else { obstacles.count(it => it.kind.is_area) }
 }
 
 fn first_cost(plan: Plan) -> Text {

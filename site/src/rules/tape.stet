@@ -1,4 +1,5 @@
-// The measurements by which a crew lays out each row with a tape and a chalk line.
+// The measurements by which a crew lays out each row and each area with a tape and a chalk line.
+import ./areas { Area, areas_of }
 import ./gaps { Gap, hatched_gaps }
 import ./packing { Band, Stall }
 import ./plan { Plan, Side }
@@ -45,6 +46,9 @@ pub data RowSheet {
   zero_at: Vec,
   label_at: Vec,
 }
+
+// `zero` and `end` are the ends of one longer side, and `depth` is as a row's is.
+pub data AreaSheet { key name: Text, zero: Tie, end: Tie, depth: Int, zero_at: Vec }
 
 pub fn row_name(aisle: Size, side: Side) -> Text { "{aisle + 1}{side.letter}" }
 
@@ -140,6 +144,27 @@ fn readings_of(stretches: [Stretch], lead: Int) -> List<Reading> {
   lines.map(((along, next)) => Reading { front: along - zero, back: along - zero + lead, next })
 }
 
+// Until the lot has an edge, there's nothing to measure from, and nothing gets painted.
+pub fn area_sheets(plan: Plan) -> List<AreaSheet> {
+  if plan.outline().all(side => side.from == side.to) { return [] }
+  areas_of(plan).map(area => area_sheet(area, plan))
+}
+
+// The front line is the longer side that has the clearer walks, or else the one that's in the lot.
+fn area_sheet(area: Area, plan: Plan) -> AreaSheet {
+  (side, depth) = area.long_side()
+  far_side = Ruler { ..side, start: side.at(0.0, across: F64(depth)) }
+  choices = [(side, depth), (far_side, -depth)].map(((front, offset)) => {
+    (zero, end) = (tie(plan, front.start), tie(plan, front.at(front.length)))
+    just_inside = front.at(front.length / 2.0, across: F64(offset.sign() * inch))
+    is_off_the_lot = not shapes.encloses(plan.outline(), just_inside.point())
+    trouble = ([zero, end].count(it => it.is_through_a_building), is_off_the_lot)
+    (trouble, AreaSheet { name: area.name, zero, end, depth: offset, zero_at: front.start })
+  })
+
+  (choices.min_by(it => it.0) else panic("an area has two longer sides")).1
+}
+
 // Measures from the nearest side that the place is beside, and that gives a clear walk. If it's
 // beside none, the tape has to run on past a corner.
 fn tie(plan: Plan, place: Vec) -> Tie {
@@ -151,7 +176,7 @@ fn tie(plan: Plan, place: Vec) -> Tie {
   sides = indexes.sorted_by(
     i => (not is_beside(outline[i], place), outline[i].ruler().distance_to(place))
   )
-  nearest = sides.first() else panic("a stall counts in a lot with no outline")
+  nearest = sides.first() else panic("a place is measured in a lot with no outline")
   usual = ties_along(outline, nearest, place)[0]
   beside = sides.filter(i => is_beside(outline[i], place))
   choices = [usual] + beside.flat_map(i => ties_along(outline, i, place))

@@ -1,5 +1,5 @@
 import ./dimensions { Angle }
-import ./plan { Flow, Mark, ObstacleKind, Spot }
+import ./plan { Flow, Mark, Obstacle, ObstacleKind, Spot, Turn }
 import ./sketch { at, block, drive_through, gate, lane, lot, obstacle, turned }
 import ./vectors { Ruler }
 import ./lengths { foot, inch }
@@ -245,4 +245,47 @@ test "a place that's a quarter inch past a corner can still be measured from tha
 
   expect tie(plan, Vec { x: -1.0, y: F64(9 * foot) }).directions()
     == "From corner A, go 0' toward B, then 9' square to the right."
+}
+
+// A crew that has only the sheet chalks each corner to within an inch, from a longer side.
+fn expect_chalked(plan: Plan) {
+  (area, sheet) = (plan.obstacles[0], area_sheets(plan)[0])
+  front = Ruler(follow(sheet.zero, plan), follow(sheet.end, plan))
+  found = [0.0, front.length].flat_map(it => [front.at(it), front.at(it, across: F64(sheet.depth))])
+  expect area.shape().corners
+    .all(corner => found.any(it => (it - corner.vec()).length() <= F64(inch)))
+  expect sheet.depth.abs() == min(area.width, area.depth)
+  expect (sheet.zero_at - front.start).length() <= F64(inch)
+}
+
+test "a crew chalks a walkway's four corners at any heading" {
+  plan = Plan { ..drive_through(), obstacles: [block(:hatched_area, at(37, 0), at(43, 60))] }
+  expect_chalked(turned(plan, each(0..360)))
+}
+
+type Feet = Int where -30 <= it <= 120
+type Breadth = Int where 1 <= it <= 90
+
+test "a crew chalks any area's four corners, even one that's past the lot's edge" (
+  place: (Feet, Feet),
+  size: (Breadth, Breadth),
+  turn: Turn,
+  degrees: u16,
+) {
+  area = block(:fire_lane, at(place.0, place.1), at(place.0 + size.0, place.1 + size.1))
+  expect_chalked(turned(Plan { ..lot(90, 60), obstacles: [Obstacle { ..area, turn }] }, degrees))
+}
+
+test "an area is measured along the side that's out of a building, or else in the lot" {
+  var plan = Plan { ..lot(90, 60), obstacles: [block(:fire_lane, at(20, -2), at(70, 12))] }
+  expect area_sheets(plan)[0].zero_at.point() == at(20, 12)
+  plan.obstacles = [block(:fire_lane, at(20, 8), at(70, 20))]
+  expect area_sheets(plan)[0].zero_at.point() == at(20, 8)
+  plan.obstacles.push(block(:building, at(10, 0), at(80, 10)))
+  expect area_sheets(plan)[0].zero_at.point() == at(20, 20)
+}
+
+test "an area stops no tape" {
+  plan = Plan { ..drive_through(), obstacles: [block(:fire_lane, at(-9, 18), at(99, 42))] }
+  expect sheets(plan) == sheets(drive_through())
 }

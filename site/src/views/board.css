@@ -7,6 +7,7 @@
   --curb: #a9ada6;
   --drain: #9fb4c4;
   --gate: #2a6f8f;
+  --exit: #9a4a1c;
 
   position: absolute;
   inset: 0;

@@ -1,4 +1,4 @@
-/* The crew would take any blue here for paint, so only the squares behind the symbols have it. */
+/* The crew would take any blue or red here for paint, so nothing else has those colors. */
 .crew-sheet {
   display: grid;
   grid-template-columns: minmax(0, 1fr);
@@ -24,12 +24,14 @@ section { display: grid; grid-template-columns: minmax(0, 1fr); gap: 0.5rem; bre
   --curb: #7b8086;
   --drain: #b0b2b5;
   --gate: #62666b;
+  --exit: #2b2d30;
 
   width: 100%;
   max-height: 560px;
 }
 
-.zero { fill: #d92b1c; }
+.zero { fill: #0b9e45; stroke: white; stroke-width: 1.2; }
+.alert { border: 2px solid; background: #ffe9a3; color: inherit; font-weight: 600; }
 
 .measurements { padding-top: 0.8rem; border-top: 1px solid #d9dbde; }
 dl { display: grid; grid-template-columns: auto 1fr; gap: 0.1rem 1rem; }

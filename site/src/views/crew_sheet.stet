@@ -4,13 +4,15 @@ import icons { Icon }
 import extra/data_table { column }
 import ../rules/lengths { in_feet, show, whole_feet }
 import ../rules/paint
-import ../rules/tape { RowSheet }
+import ../rules/tape { AreaSheet, RowSheet, Tie }
+import ../rules/zones
 import ../state/document
 import ./drawing { Fixtures, Paintwork, Pavement }
 import ./paths
 
 pub view CrewSheet() {
   live survey = document.survey
+  live areas = tape.area_sheets(document.plan)
 
   <article class="crew-sheet light">
     <header>
@@ -24,28 +26,54 @@ pub view CrewSheet() {
       <button class="primary" on.click={Window.print()}><Icon name={icons.printer}/>"Print"</button>
     </header>
     if not document.findings.is_empty() {
-      <p class="alert danger">
-        "Not ready to paint: {document.findings.map(it => it.title).join(". ")}."
-      </p>
+      <p class="alert">"Not ready to paint: {document.findings.map(it => it.title).join(". ")}."</p>
     }
-    if document.rows.is_empty() {
+    if document.rows.is_empty() and @areas.is_empty() {
       <p class="empty">"No stalls count yet, so there's nothing to measure."</p>
     } else {
-      <Drawing/>
+      <Drawing areas={@areas}/>
       <Quantities/>
       <h3>"Tape measurements"</h3>
-      <p>
-        "For each row, chalk the front line from Zero (the red dot) to End, and then the back line. "
-        "Begin the back tape square across from Zero. Mark both tapes, and join each pair of marks. "
-        "Paint the back line too, except at a gap, and close the front of any hatching."
-      </p>
+      <Instructions has_areas={not @areas.is_empty()}/>
       for row in document.rows { <RowMeasurements row={row}/> }
+      for area in @areas { <AreaMeasurements area={area}/> }
     }
   </article>
 }
 
+view Instructions(has_areas: Bool) {
+  if not document.rows.is_empty() {
+    <p>
+      "For each row, chalk the front line from Zero (the green dot) to End, and then the back line. "
+      "Begin the back tape square across from Zero. Mark both tapes, and join each pair of marks. "
+      "Paint the back line too, except where the tape reads Gap, and close the front of any hatching."
+    </p>
+  }
+  if has_areas {
+    <p>
+      "For each area, chalk the front line from Zero (the green dot) to End, and then the back line. "
+      "Join their ends square across. Outline a fire lane in red, with no bars or lettering. "
+      "Outline a hatched area in white, and fill it with white bars."
+    </p>
+  }
+  if has_areas or not document.markings.zones.white.is_empty() {
+    <p>
+      "In a hatched area, or in hatching that isn't an accessible stall's side space, run one bar "
+      "through the middle and the rest {show(zones.bar_spacing)} apart, measured square. They're at "
+      "45° to the front line, and lean against angled stalls, as drawn. Stop these bars and outlines "
+      "at the lot's edge and at poles, islands and buildings, but not at drains. Do paint a line "
+      "that only runs along the edge or a wall."
+    </p>
+    <p>
+      "Where two overlap, the later one stops at the earlier: fire lanes come first, then hatched "
+      "areas, each by number, and then the rows' hatching, by row. Paint lines that are within an "
+      "inch of each other as one line, in red if either is red."
+    </p>
+  }
+}
+
 // Its tags are sized for a lot that's drawn about 560 pixels across, or 450 high.
-view Drawing() {
+view Drawing(areas: List<AreaSheet>) {
   live bounds = document.plan.bounds()
   live width = in_feet(@bounds.high.x - @bounds.low.x)
   live height = in_feet(@bounds.high.y - @bounds.low.y)
@@ -63,8 +91,8 @@ view Drawing() {
     <Pavement plan={document.plan}/>
     <Paintwork survey={document.survey} markings={document.markings}/>
     <Fixtures plan={document.plan} rows={document.rows} feet_per_pixel={@feet_per_pixel}/>
-    for row in document.rows {
-      <circle class="zero" r="3.5" transform={paths.pinned(row.zero_at, @feet_per_pixel)}/>
+    for i, place in document.rows.map(it => it.zero_at) + areas.map(it => it.zero_at) key i {
+      <circle class="zero" r="4" transform={paths.pinned(place, @feet_per_pixel)}/>
     }
   </svg>
 }
@@ -116,11 +144,7 @@ view Quantities() {
 view RowMeasurements(row: RowSheet) {
   <section class="measurements" id="row-{row.name}">
     <h4>"Row {row.name} " <small>"{row.stalls.with_noun("stall")} at {row.degrees}°"</small></h4>
-    <dl>
-      <dt>"Zero"</dt><dd>{row.zero.directions()}</dd>
-      <dt>"End"</dt><dd>{row.end.directions()}</dd>
-      <dt>"Back line"</dt><dd>"{tape.sideways(row.depth)}, as you face End from Zero."</dd>
-    </dl>
+    <Baselines zero={row.zero} end={row.end} depth={row.depth}/>
     <ol class="tape">
       for i, reading in row.readings key i {
         <li data-next={reading.next}>
@@ -131,4 +155,19 @@ view RowMeasurements(row: RowSheet) {
       }
     </ol>
   </section>
+}
+
+view AreaMeasurements(area: AreaSheet) {
+  <section class="measurements">
+    <h4>{area.name}</h4>
+    <Baselines zero={area.zero} end={area.end} depth={area.depth}/>
+  </section>
+}
+
+view Baselines(zero: Tie, end: Tie, depth: Int) {
+  <dl>
+    <dt>"Zero"</dt><dd>{zero.directions()}</dd>
+    <dt>"End"</dt><dd>{end.directions()}</dd>
+    <dt>"Back line"</dt><dd>"{tape.sideways(depth)}, as you face End from Zero."</dd>
+  </dl>
 }

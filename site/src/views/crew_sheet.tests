@@ -177,3 +177,45 @@ test "red paint is in the board's totals, and on the sheet when there is any" {
     "Red lines: 228 ft", "Hatching: 0 ft",
   ]
 }
+
+test "after the rows, the sheet measures each area, which the drawing names and marks" {
+  obstacles = [
+    block(:hatched_area, at(37, 0), at(43, 60)),
+    block(:fire_lane, at(0, 18), at(90, 42)),
+  ]
+  tab = open_plan(Plan { ..dead_end(), obstacles })
+  tab.click("Crew sheet")
+  expect tab.texts(css("h4"))[2..] == ["Fire lane 1", "Hatched area 1"]
+  expect tab.texts(css(".measurements dd"))[6..] == [
+    "From corner A, go 18' toward D.",
+    "From corner B, go 18' toward C.",
+    "24' square to the right, as you face End from Zero.",
+    "From corner A, go 43' toward B.",
+    "From corner D, go 43' toward C.",
+    "6' square to the right, as you face End from Zero.",
+  ]
+  expect tab.texts(css("#row-1A li"))[3..6] == ["27' Stall", "36' Hatching", "45' Stall"]
+  expect tab.texts(css(".area-tag")) == ["Fire lane 1", "Hatched area 1"]
+  expect tab.count(css(".zero")) == 4 and tab.count(css(`.zero[transform^="translate(43 0)"]`)) == 1
+  names = tab.bounding_boxes(css(".area-tag"))
+  expect not names[0].overlaps(names[1])
+  expect tab.screen().contains("Outline a fire lane in red")
+    and tab.screen().contains("3' apart, measured square")
+}
+
+test "an area is on the sheet even if no stall counts, once the lot has an edge" {
+  plan = Plan { ..lot(90, 60), obstacles: [block(:fire_lane, at(10, 10), at(50, 30))] }
+  has_edge = each(true, false)
+  tab = open_plan(if has_edge { plan } else { Plan { ..plan, corners: [] } })
+  tab.click("Crew sheet")
+  expect tab.texts(css("h4")) == if has_edge { ["Fire lane 1"] } else { [] }
+  expect quantities(tab).has("Red lines: 120 ft") == has_edge
+}
+
+test "the example's five gaps read as hatching, and the instructions say how to paint them" {
+  tab = open_tab("/")
+  tab.click("Crew sheet")
+  expect tab.count(css("li[data-next=gap]")) == 0
+  expect tab.count(css("li[data-next=hatching]")) == 5 + 3  // The others are side spaces.
+  expect tab.screen().contains("lean against angled stalls")
+}

@@ -29,7 +29,7 @@
 
 .gate { --tag: var(--gate); --tag-text: white; }
 .gate[data-kind="entrance"] { --tag: #1d7d4c; }
-.gate[data-kind="exit"] { --tag: #9a4a1c; }
+.gate[data-kind="exit"] { --tag: var(--exit); }
 .gate path { stroke: var(--tag); stroke-width: 2.4; }
 
 text { font-size: 10.5px; font-weight: 600; text-anchor: middle; dominant-baseline: central; }
