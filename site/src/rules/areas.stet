@@ -1,6 +1,7 @@
 // The fire lanes and hatched areas among a plan's obstacles.
+import ./paint { Stencil }
 import ./plan { Obstacle, ObstacleKind, Plan }
-import ./vectors { Ruler, Vec }
+import ./vectors { Ruler }
 
 // `index` is its position among the obstacles.
 pub data Area { key name: Text, index: Size, block: Obstacle }
@@ -25,12 +26,15 @@ pub fn areas_of(plan: Plan) -> List<Area> {
   })
 }
 
-// A name goes in the middle of its area, or else further along, where it hides nothing.
-pub fn Area.label_at(self, plan: Plan) -> Vec {
+// A name runs along its area, the right way up. It's in the middle, unless something else is there.
+pub fn Area.label(self, plan: Plan) -> Stencil {
   (side, depth) = @long_side()
   places = [0.5, 0.25, 0.75].map(share => side.at(side.length * share, across: F64(depth) / 2.0))
   others = plan.obstacles.filter(it => it != @block).map(it => it.shape())
-  places.first_where(place => not others.any(it => it.has(place.point()))) else places[0]
+  Stencil {
+    at: places.first_where(place => not others.any(it => it.has(place.point()))) else places[0],
+    facing: if side.forward.x < -0.01 { -side.forward } else { side.forward },
+  }
 }
 
 // One of its longer sides, and how far it reaches to the right of that.

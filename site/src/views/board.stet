@@ -58,7 +58,12 @@ pub view Board() {
     <Snags/>
     <LostStalls/>
     <Paintwork survey={document.survey} markings={document.markings}/>
-    <Fixtures plan={document.plan} rows={document.rows} feet_per_pixel={camera.feet_per_pixel}/>
+    <Fixtures
+      plan={document.plan}
+      zones={document.markings.zones}
+      rows={document.rows}
+      feet_per_pixel={camera.feet_per_pixel}
+    />
     <TestDrive/>
     <Selection/>
     <Tracing/>

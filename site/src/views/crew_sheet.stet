@@ -60,11 +60,11 @@ view Instructions(has_areas: Bool) {
     <p>
       "In a hatched area, or in hatching that isn't an accessible stall's side space, run one bar "
       "through the middle and the rest {show(zones.bar_spacing)} apart, measured square. They're at "
-      "45° to the front line, and lean against angled stalls, as drawn. Stop these bars and outlines "
-      "at the lot's edge and at poles, islands and buildings, but not at drains. Do paint a line "
-      "that only runs along the edge or a wall."
+      "45° to the front line, and lean against angled stalls, as drawn."
     </p>
     <p>
+      "Stop the paint of that hatching, and of any area, at the lot's edge and at poles, islands and "
+      "buildings, but not at drains. Do paint a line that only runs along the edge or a wall. "
       "Where two overlap, the later one stops at the earlier: fire lanes come first, then hatched "
       "areas, each by number, and then the rows' hatching, by row. Paint lines that are within an "
       "inch of each other as one line, in red if either is red."
@@ -90,7 +90,12 @@ view Drawing(areas: List<AreaSheet>) {
   >
     <Pavement plan={document.plan}/>
     <Paintwork survey={document.survey} markings={document.markings}/>
-    <Fixtures plan={document.plan} rows={document.rows} feet_per_pixel={@feet_per_pixel}/>
+    <Fixtures
+      plan={document.plan}
+      zones={document.markings.zones}
+      rows={document.rows}
+      feet_per_pixel={@feet_per_pixel}
+    />
     for i, place in document.rows.map(it => it.zero_at) + areas.map(it => it.zero_at) key i {
       <circle class="zero" r="4" transform={paths.pinned(place, @feet_per_pixel)}/>
     }

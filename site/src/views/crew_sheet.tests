@@ -219,3 +219,10 @@ test "the example's five gaps read as hatching, and the instructions say how to 
   expect tab.count(css("li[data-next=hatching]")) == 5 + 3  // The others are side spaces.
   expect tab.screen().contains("lean against angled stalls")
 }
+
+test "the board and the sheet both draw an area's outline and bars" {
+  tab = open_plan(Plan { ..dead_end(), obstacles: [block(:hatched_area, at(10, 20), at(14, 24))] })
+  tab.click(each("Layout", "Crew sheet"))
+  expect path_of(tab, ".outlines") == "M10 20L14 20M14 20L14 24M14 24L10 24M10 24L10 20"
+  expect (path_of(tab, ".bars"), path_of(tab, ".red-lines")) == ("M10 20L14 24", "")
+}

@@ -13,7 +13,7 @@
 .stall { fill: var(--stall); }
 .stall[data-kind="accessible"] { fill: var(--accessible-stall); }
 .stall[data-kind="van"] { fill: var(--van-stall); }
-.lines, .red-lines, .hatching { fill: none; stroke: var(--line); stroke-width: 0.38; stroke-linecap: round; }
+.lines, .hatching, .bars, .outlines, .red-lines { fill: none; stroke: var(--line); stroke-width: 0.38; stroke-linecap: round; }
 .red-lines { stroke: var(--red-paint); }
 .arrow { fill: var(--line); }
 .symbol-square { fill: #2f74d8; }

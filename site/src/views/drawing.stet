@@ -7,6 +7,7 @@ import ../rules/shapes { Segment }
 import ../rules/survey { Survey }
 import ../rules/tape { RowSheet }
 import ../rules/vectors { Vec }
+import ../rules/zones { ZonePaint }
 import ./paths
 
 const wheelchair =
@@ -28,12 +29,8 @@ pub view Paintwork(survey: Survey, markings: Markings) {
   for i, stall in survey.counted key i {
     <path class="stall" data-kind={stall.mark.kind} d={paths.quad(stall.bay.shape)}/>
   }
-  <path
-    class="hatching"
-    d={paths.segments(markings.hatching) + paths.strokes(markings.zones.bars)}
-  />
-  <path class="lines" d={paths.segments(markings.lines) + paths.strokes(markings.zones.white)}/>
-  <path class="red-lines" d={paths.strokes(markings.zones.red)}/>
+  <path class="hatching" d={paths.segments(markings.hatching)}/>
+  <path class="lines" d={paths.segments(markings.lines)}/>
   for i, arrow in markings.arrows key i {
     <path class="arrow" d="M-4 -.5H.7V-1.6L4 0L.7 1.6V.5H-4Z" transform={paths.placed(arrow)}/>
   }
@@ -47,7 +44,7 @@ pub view Paintwork(survey: Survey, markings: Markings) {
   }
 }
 
-pub view Fixtures(plan: Plan, rows: List<RowSheet>, feet_per_pixel: F64) {
+pub view Fixtures(plan: Plan, zones: ZonePaint, rows: List<RowSheet>, feet_per_pixel: F64) {
   live outline = plan.outline()
 
   for i, obstacle in plan.obstacles key i {
@@ -56,6 +53,11 @@ pub view Fixtures(plan: Plan, rows: List<RowSheet>, feet_per_pixel: F64) {
   for i, gate in plan.gates key i {
     <GateShape gate={gate} outline={@outline} feet_per_pixel={feet_per_pixel}/>
   }
+
+  // These go on top, since a wall's own outline would hide a line that runs along it.
+  <path class="bars" d={paths.strokes(zones.bars)}/>
+  <path class="outlines" d={paths.strokes(zones.white)}/>
+  <path class="red-lines" d={paths.strokes(zones.red)}/>
   for row in rows {
     <Tag
       class="row-tag"
@@ -65,12 +67,14 @@ pub view Fixtures(plan: Plan, rows: List<RowSheet>, feet_per_pixel: F64) {
     />
   }
   for area in areas_of(plan) {
-    <Tag
-      class="area-tag"
-      text={area.name}
-      at={area.label_at(plan)}
-      feet_per_pixel={min(feet_per_pixel, largest_row_tag)}
-    />
+    <g transform={paths.placed(area.label(plan))}>
+      <Tag
+        class="area-tag"
+        text={area.name}
+        at={Vec { x: 0.0, y: 0.0 }}
+        feet_per_pixel={min(feet_per_pixel, largest_row_tag)}
+      />
+    </g>
   }
   for i, corner in plan.corners key i {
     <g class="corner" transform={paths.pinned(corner.vec(), feet_per_pixel)}>

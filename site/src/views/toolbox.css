@@ -32,6 +32,6 @@
 
 @media (max-width: 760px) {
   .tools { inset: 0 0 auto; flex-direction: row; border-radius: 0; }
-  .tools button { flex: 1; width: auto; padding: 0.3rem 0; font-size: 0.6rem; }
+  .tools button { flex: 1 0 auto; width: auto; padding: 0.3rem 0.1rem; font-size: 0.6rem; white-space: nowrap; }
   .hint { inset: auto 8.4rem 0.6rem 0.6rem; margin: 0; padding: 0.2rem 0.5rem; font-size: 0.68rem; }
 }
