@@ -1,7 +1,7 @@
 import test_tabs { BrowserTab, css }
 import ../driver { checks, drag, enter, losses, open_plan, path_of, point, stall_count, tap }
-import ../rules/plan { Plan }
-import ../rules/sketch { at, dead_end, drive_through }
+import ../rules/plan { Mark, Plan }
+import ../rules/sketch { at, block, dead_end, drive_through, obstacle }
 
 with test_tabs
 
@@ -149,4 +149,25 @@ test "each kind of area is numbered in the order that it was drawn" {
   }
 
   expect names == ["Hatched area 1", "Fire lane 1", "Island", "Hatched area 2", "Fire lane 2"]
+}
+
+test "hatching over a side space costs its stall, until it's undone" {
+  var plan = dead_end()
+  plan.aisles[0].rows[1].marks[0] = Mark { kind: :van }
+  tab = open_plan(plan)
+  expect (stall_count(tab), checks(tab)) == ("19", ["Ready to paint"])
+  tab.click("Hatching")
+  drag(tab, (0.0, 42.0), (4.0, 60.0))
+  expect (stall_count(tab), losses(tab)) == ("18", ["No clear side space 1"])
+  expect tab.texts(css("#paint-total small")) == ["566 ft of lines"]
+  tab.click("Undo")
+  expect (stall_count(tab), checks(tab)) == ("19", ["Ready to paint"])
+}
+
+test "the check for a blocked fire lane selects the lane" {
+  obstacles = [obstacle(:pole, 81, 9), block(:fire_lane, at(72, 0), at(90, 18))]
+  tab = open_plan(Plan { ..dead_end(), obstacles })
+  expect losses(tab) == ["On an obstacle 2"]
+  tab.click("Select: Fire lane 1 is blocked")
+  expect tab.texts(css("#inspector h2")) == ["Fire lane 1"]
 }

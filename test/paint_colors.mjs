@@ -1,12 +1,12 @@
 #!/usr/bin/env node
-// Checks that a crew sheet shows as much blue as it tells the crew to paint, whatever draws it.
+// Checks that a crew sheet shows as much blue and red as it tells the crew to paint, and no more.
 // A page test can't read colors, so this measures them in a picture of the whole printed sheet.
 import assert from "node:assert/strict";
 import { execFileSync } from "node:child_process";
 import { readFileSync } from "node:fs";
 import { inflateSync } from "node:zlib";
 
-// Each has its number of accessible stalls, and the Stet that opens it.
+// Each has its number of accessible stalls, any feet of red line, and the Stet that opens it.
 const lots = [
   { name: "example", symbols: 5, open: `tab = open_tab("/")` },
   {
@@ -26,7 +26,19 @@ const lots = [
         obstacle(:building, 13, 50)];
       tab = open_plan(lot)`,
   },
+  {
+    name: "areas",
+    symbols: 0,
+    redFeet: 228,
+    open: `var lot = drive_through();
+      lot.obstacles = [block(:fire_lane, at(0, 18), at(90, 42)),
+        block(:hatched_area, at(9, 42), at(15, 60)), block(:building, at(40, 42), at(90, 70))];
+      tab = open_plan(lot)`,
+  },
 ];
+
+// How wide a line is drawn, in feet. Dots hide a little of it, and its blurred edges add a little.
+const stroke = 0.38;
 
 // In square feet. The white figure hides up to a quarter of each square.
 const square = 16;
@@ -36,7 +48,7 @@ const figure = 4;
 function photograph({ name, open }) {
   const steps = `${open};
     tab.resize(1000, 900, pixel_ratio: 2.0); tab.click("Crew sheet"); tab.set_printing(true);
-    tab.screenshot("blue-${name}", whole_page: true);
+    tab.screenshot("colors-${name}", whole_page: true);
     box = tab.bounding_box(css(".drawing"));
     frame = tab.attribute(css(".drawing"), "viewBox") else "";
     "{box.width} {box.height} {frame}"`;
@@ -75,16 +87,25 @@ function* pixelsOf(png) {
   }
 }
 
+function compare(lot, color, area, least, most) {
+  const expected = `${least.toFixed(1)} to ${most.toFixed(1)}`;
+  console.log(`${lot.name}: ${area.toFixed(1)} sq ft of ${color}, and expected ${expected}`);
+  if (!(least <= area && area <= most)) process.exitCode = 1;
+}
+
 for (const lot of lots) {
-  const pixelsPerFoot = photograph(lot);
-  let count = 0;
-  for (const [red, green, blue] of pixelsOf(readFileSync(`tmp/screenshots/blue-${lot.name}.png`))) {
+  const pixelArea = photograph(lot) ** -2;
+  const picture = readFileSync(`tmp/screenshots/colors-${lot.name}.png`);
+  let [blues, reds] = [0, 0];
+  for (const [red, green, blue] of pixelsOf(picture)) {
     // Even a pale blue counts, but the sheet's cool grays don't.
-    if (blue > green && blue - red > 30) count++;
+    if (blue > green && blue - red > 30) blues++;
+
+    // So do pink and rust, but not the yellows.
+    if (red - green > 60) reds++;
   }
 
-  const area = count / pixelsPerFoot ** 2;
-  const [least, most] = [lot.symbols * (square - figure), lot.symbols * square];
-  console.log(`${lot.name}: ${area.toFixed(1)} sq ft of blue, and expected ${least} to ${most}`);
-  if (!(least <= area && area <= most)) process.exitCode = 1;
+  compare(lot, "blue", blues * pixelArea, lot.symbols * (square - figure), lot.symbols * square);
+  const drawn = (lot.redFeet ?? 0) * stroke;
+  compare(lot, "red", reds * pixelArea, 0.9 * drawn, 1.2 * drawn);
 }
