@@ -6,6 +6,8 @@ import ./vectors { Coordinate, farthest, rounded }
 // Two lines are the same line where they run this close together.
 const same_line_gap = inch
 
+const lines_per_search = 48
+
 // The part of a line from `start` up to `end`, measured along it.
 data Span { start: Coordinate, end: Coordinate }
 
@@ -25,14 +27,34 @@ pub fn total_length(lines: [Segment], first: Size = 0) -> Int {
   claim counts_each_once(result, lines, first)
 
   stripes = lines.map(line => Stripe(line))
-  var total = 0
+  var total = 0, reach: Bounds? = none, near = List<Stripe>()
   for i in first..stripes.size {
     invariant counts_each_once(total, lines[..i], first)
+    invariant if reach is some(box) { near == stripes[..i].filter(it => it.is_near(box)) }
 
-    total += stripes[i].added_length(stripes[..i])
+    // Lines come row by row, so one search for what's near serves the next few.
+    line = lines[i]
+    if not (reach is some(box) and box.has(line.from) and box.has(line.to)) {
+      box = bounds_of(lines[i..min(i + lines_per_search, lines.size)])
+      (reach, near) = (box, stripes[..i].filter(it => it.is_near(box)))
+    }
+
+    total += stripes[i].added_length(near)
+    near.push(stripes[i])
   }
 
   total
+}
+
+fn bounds_of(lines: [Segment]) -> Bounds {
+  require not lines.is_empty()
+  claim result.has(lines[0].from) and result.has(lines[0].to)
+
+  Bounds.around(lines.map(it => it.from) + lines.map(it => it.to))
+}
+
+fn Stripe.is_near(self, box: Bounds) -> Bool {
+  not @bounds.is_clear_of(box, gap: same_line_gap + 1)
 }
 
 // A line is never counted twice, and it's counted in full unless it lies along an earlier one.
@@ -93,7 +115,7 @@ fn Stripe.added_length(self, earlier: [Stripe]) -> Int {
 fn Stripe.covered_by(self, other: Stripe) -> Span? {
   claim if result is not none { lies_along(@line, other.line) }
 
-  if @bounds.is_clear_of(other.bounds, gap: same_line_gap + 1) { return none }
+  if not @is_near(other.bounds) { return none }
   if other.line == @line or other.line == @line.reversed() {
     return Span { start: 0, end: @length }
   }

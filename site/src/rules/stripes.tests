@@ -54,3 +54,9 @@ test "what's already painted adds nothing, and covers the lines that follow" (
   (earlier, all) = (before.map(it => it.segment()), (before + after).map(it => it.segment()))
   expect total_length(all, first: earlier.size) == total_length(all) - total_length(earlier)
 }
+
+test "a line that's an inch from one that came long before adds nothing" {
+  others = List.filled_by(each(0..100), i => Segment { from: at(i, 20), to: at(i, 30) })
+  [first, last] = pair_apart(4) else panic("there are two")
+  expect total_length([first] + others + [last]) == (9 + 10 * others.size) * foot
+}
