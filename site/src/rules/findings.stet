@@ -4,7 +4,7 @@ import ./areas { areas_of }
 import ./dimensions { Dimensions }
 import ./lengths { foot, inch }
 import ./packing { Stall, StallId }
-import ./plan { Plan }
+import ./plan { Obstacle, Plan }
 import ./roads { Leg, Roads }
 import ./routes { Stop }
 import ./shapes { can_be_fenced_apart }
@@ -90,10 +90,16 @@ spec fn has_clear_fire_lanes(plan: Plan) -> Bool {
   opaque
 
   every lane in plan.obstacles {
-    every it in plan.obstacles {
-      if lane.kind == :fire_lane and it.kind is :pole | :island | :building {
-        can_be_fenced_apart(lane.core().corners, it.shape().corners)
-      }
+    if lane.kind == :fire_lane { has_nothing_solid_in(lane, plan) }
+  }
+}
+
+spec fn has_nothing_solid_in(lane: Obstacle, plan: Plan) -> Bool {
+  opaque
+
+  every it in plan.obstacles {
+    if it.kind is :pole | :island | :building {
+      can_be_fenced_apart(lane.core().corners, it.shape().corners)
     }
   }
 }
@@ -150,16 +156,21 @@ fn opens_onto(stall: Stall, leg: Leg) -> Bool {
 fn check_fire_lanes(plan: Plan) -> List<Finding> {
   claim if result.is_empty() { has_clear_fire_lanes(plan) }
 
-  solids = plan.obstacles.filter(it => it.kind.is_solid).map(it => it.shape())
   areas_of(plan).filter_map(area => {
-    core = area.block.core()
-    if area.block.kind != :fire_lane or solids.all(solid => core.misses(solid)) { return none }
+    if area.block.kind != :fire_lane or is_clear(area.block, plan) { return none }
     Finding {
       title: "{area.name} is blocked",
       advice: "A pole, an island or a building is in it. Try moving the lane, or what's in the way.",
       piece: :obstacle(area.index),
     }
   })
+}
+
+fn is_clear(lane: Obstacle, plan: Plan) -> Bool {
+  claim if result { has_nothing_solid_in(lane, plan) }
+
+  core = lane.core()
+  plan.obstacles.all(it => not it.kind.is_solid or core.misses(it.shape()))
 }
 
 fn check_ways_through_gates(survey: Survey) -> List<Finding> {

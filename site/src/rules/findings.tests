@@ -1,7 +1,7 @@
 import ./dimensions { Dimensions, Paint }
 import ./lengths { foot, inch }
 import ./paint { Estimate, Markings }
-import ./plan { Aisle, Gate, GateKind, Mark, Obstacle, ObstacleKind, Spot }
+import ./plan { Aisle, Gate, GateKind, Mark, ObstacleKind, Spot }
 import ./sketch { at, block, dead_end, drive_through, gate, lane, lot, obstacle, turned }
 
 fn titles(plan: Plan) -> List<Text> { check(plan, Survey(plan)).map(it => it.title) }
