@@ -30,22 +30,24 @@ The rules are in site/src/rules, which has no vars or views. Each row has what's
 |-|-|
 | A stall or a side space is judged by its *core*, which leaves out no more than its outer half inch. The core's corners are then rounded to the quarter inch, like all others, and each is within 1¼ inches of the real corner, both across the board and down it. | That a core lies inside its stall or side space. |
 | A stall that counts is wholly inside the lot, but for that half inch: its core's middle is inside, and no part of the edge that was traced cuts into its core. It isn't one that you left out. | Telling whether one point is inside. |
-| Its core misses every obstacle, in that a straight line can be drawn between the two. | Making an obstacle's shape from its size. That the half inch is enough to keep a flush row at any heading. |
+| Its core misses every obstacle and every no-parking area, in that a straight line can be drawn between the two. | Making an obstacle's or an area's shape from its size. Which reason a lost stall is given. That the half inch is enough to keep a flush row at any heading. |
 | It takes up as much of its aisle as the table's width and its angle call for, to within ⅜ inch. So does its side space. | Its depth, its lean, and where its corners fall on the ground. |
 | Its room to back out is inside the lot, and misses every pole, island and building. | That this room is as wide as the stall's mouth, and reaches the aisle's far side, less half an inch all round. |
 | The stretch of its aisle at the middle of its mouth has a route from an entrance and a route to an exit. A stretch is found to be a trap just when it has the first and not the second. | Where an aisle is cut into stretches, and where two aisles join. |
 | Along an aisle, a route may take just the stretches that are open, and just the way that their arrows point. An open stretch has nothing solid in its middle 7 feet, leaving out up to an inch at each end. | That a clear stretch is open, and that one outside the lot, in a neck or across a fence is closed. |
 | A route begins only at a gate that lets cars in, and ends only at one that lets them out. That gate is at least 7 feet wide. The route's aisle ends or crosses the edge within an inch of it, or comes within half its own width and 2 feet of its middle. No pole, island or building is on the 7-foot square outside that place, but for the square's outer half inch. | Placing a gate on the edge, telling which way is out, measuring those distances, that the way across is clear, and that a gate in reach does serve. |
-| An accessible stall that counts has a side space right beside it, on the door that was chosen, and the two share a line. That space's core is inside the lot and misses every obstacle. | That the door which the proof calls the passenger's is on the car's right. |
+| An accessible stall that counts has a side space right beside it, on the door that was chosen, and the two share a line. That space's core is inside the lot, and misses every obstacle and no-parking area. | That the door which the proof calls the passenger's is on the car's right. |
 | The core of a stall that counts overlaps no aisle, and no core of another such stall or of its side space. Nor does its side space's core overlap an aisle. | Which of the table's widths an aisle takes. That a sound stall does count. |
-| A plan with no checks has a stall that counts. No stretch of over 2 inches in the lot is a trap, blocked or out of reach, every accessible stall counts, and the quota is met. The table gives an accessible stall at least 8 feet, a side space 5, and a van stall with its side space 16. | The quota's numbers, that every gate fits a car and leads into the lot, that the edge doesn't cross itself, that a sound plan has no checks, and that the page says "Ready to paint" only then. |
-| The lines to paint are just those of the stalls that count and their side spaces. Neighbors in a row have the very same line between them, or a side space. In the total length, a line that repeats an earlier one adds nothing, one that lies along no earlier one adds all its length, and any other adds something in between. | Measuring a line, and how much a partly covered one adds, as where staggered rows meet head to head. That the page shows this total. |
-| The gallons cover that length, the hatching, the arrows and the symbols, with less than a tenth of a gallon over in each color. | Laying out the hatching and the arrows. |
-| The walk to a row's Zero or End is clear of buildings, or else is marked as passing through one. | Telling whether a walk is clear, that the nearest clear one is taken, and that the sheet prints the warning. |
+| A plan with no checks has a stall that counts. No stretch of over 2 inches in the lot is a trap, blocked or out of reach, every accessible stall counts, and the quota is met. No pole, island or building is in a fire lane's core. The table gives an accessible stall at least 8 feet, a side space 5, and a van stall with its side space 16. | The quota's numbers, that a lane's core leaves out just its outer half inch, that every gate fits a car and leads into the lot, that the edge doesn't cross itself, that a sound plan has no checks, and that the page says "Ready to paint" only then. |
+| A hatched gap overlaps no core of a stall that counts or of its side space. Its own core overlaps no aisle, nor the ground kept for reaching one. | Finding the gaps and their cores, and that one which is free does get hatched. |
+| Cutting stretches out of an area's or a gap's line leaves none of them, and all the rest. | Finding those stretches, and laying out the outlines and bars. So it's only tested that this paint is never more than half an inch outside the lot or on a pole, island or building, and that it stays within its area or gap, and so out of the stalls' cores. |
+| Apart from areas and gaps, the lines to paint are just those of the stalls that count and their side spaces. Neighbors in a row have the very same line between them, or a side space. The totals take red lines first, then white lines, then bars. Across all three, a line that repeats an earlier one adds nothing, one that lies along no earlier one adds all its length, and any other adds something in between. | Measuring a line, and how much a partly covered one adds, as where staggered rows meet head to head. That the page shows these totals. |
+| The gallons cover those lengths, the arrows and the symbols, with less than a tenth of a gallon over in each color. | Laying out the hatching and the arrows. |
+| The walk to a Zero or an End is clear of buildings, or else is marked as passing through one. | Telling whether a walk is clear, that the nearest clear one is taken, and that the sheet prints the warning. |
 
 A proof covers every call that returns. That a length fits the map is checked at run time, whenever one is rounded, and a test of generated plans looks for one that doesn't.
 
-How many stalls a row holds, snapping, the tape's readings, the wording of the checks and all that the page draws are only tested. One test drives a car to every stall of generated lots and out again, and has to stay on the lot and hit no obstacle. One follows the crew sheet as a crew would, and has to chalk every side line to within an inch. One compares its directions with every walk through generated yards of buildings. Another, test/blue_paint.mjs, measures the blue in a picture of the sheet.
+How many stalls a row holds, snapping, the tape's readings, the wording of the checks and all that the page draws are only tested. One test drives a car to every stall of generated lots and out again, and has to stay on the lot and hit no obstacle. One follows the crew sheet as a crew would, and has to chalk every side line to within an inch, and another does so for an area's corners. One compares the totals with a model that paints a foot at a time. One compares its directions with every walk through generated yards of buildings. Another, test/paint_colors.mjs, measures the blue and the red in a picture of the sheet.
 
 ## Where nobody may park
 
@@ -76,15 +78,20 @@ How many stalls a row holds, snapping, the tape's readings, the wording of the c
 - Of the stalls, only those that count are painted, each up both sides and across its head. Lines within an inch of each other are one line. Arrows and symbols are in the paint total and the drawing, but have no tape measurements.
 - Zero and End are each measured from the nearest side that they're beside and that gives a clear walk, starting at its nearer corner unless only the other's walk is clear. If no walk is clear, the nearest side is used and the directions add "This passes through a building." That isn't a check.
 - Only a building stops a walk, even where the walk leaves the lot. It may run along a wall, or up to half an inch inside one, but not between two buildings that share a wall, since that's how an L-shaped one is drawn.
+- An area's or a gap's paint is judged by the middle of its line. It may run between an island and the lot's edge, but as with a walk, not between two solid things that share a wall. A piece under 2 inches long is left out.
+- A bar that lies along a line is part of that line, and isn't counted as hatching.
+- Areas are renumbered when an earlier one is deleted, as aisles are. Where an area covers an aisle, a click on the aisle's center line selects the aisle, unless it's at the area's own middle.
+- An area is measured along the longer side with fewer walks through buildings, or else the one that's in the lot. Its corners are the ones that you drew, even past the edge. It's on the crew sheet even if no stall counts, once the lot has an edge.
+- A fire lane is blocked even by something that's in a part of it outside the lot.
 - The only blue paint is a 4-foot square behind each accessible symbol, and nothing else on the crew sheet is blue. The board also colors the whole of an accessible stall, to make it easy to find.
 
-Dragging slows to about 16 frames a second on a lot of 1,000 stalls.
+Dragging slows to about 16 frames a second on a lot of 1,000 stalls, and further if it has hundreds of gaps.
 
 ## The code
 
 | In site/src | |
 |-|-|
-| rules/ | From a `Plan` to stalls (packing), a network (roads, narrows, routes, traffic), verdicts (survey), checks (findings), paint and tape. Begin with survey.stet. Packing's lemmas are in rules/proofs/. |
+| rules/ | From a `Plan` to stalls (packing), a network (roads, narrows, routes, traffic), verdicts (survey), checks (findings), no-parking ground (areas, gaps, zones, clipping), paint and tape. An area is saved as a kind of obstacle. Begin with survey.stet. Packing's lemmas are in rules/proofs/. |
 | editing/ | Picking, snapping, dragging and the best fit, as plain functions. |
 | state/ | The open plan and its history, the tools, the camera and the photo. |
 | views/ | What's drawn, with its styles and its page tests. |

@@ -1,4 +1,4 @@
-// Holds the paint of areas and gaps to the ticket's rules, on generated plans.
+// Holds the paint of areas and gaps to README.md's rules, on generated plans.
 import ./dimensions { Angle }
 import ./lengths { foot, in_feet, inch }
 import ./paint { Estimate, Markings }
