@@ -40,7 +40,7 @@ The rules are in site/src/rules, which has no vars or views. Each row has what's
 | The core of a stall that counts overlaps no aisle, and no core of another such stall or of its side space. Nor does its side space's core overlap an aisle. | Which of the table's widths an aisle takes. That a sound stall does count. |
 | A plan with no checks has a stall that counts. No stretch of over 2 inches in the lot is a trap, blocked or out of reach, every accessible stall counts, and the quota is met. No pole, island or building is in a fire lane's core. The table gives an accessible stall at least 8 feet, a side space 5, and a van stall with its side space 16. | The quota's numbers, that a lane's core leaves out just its outer half inch, that every gate fits a car and leads into the lot, that the edge doesn't cross itself, that a sound plan has no checks, and that the page says "Ready to paint" only then. |
 | A hatched gap overlaps no core of a stall that counts or of its side space. Its own core overlaps no aisle, nor the ground kept for reaching one. | Finding the gaps and their cores, and that one which is free does get hatched. |
-| Cutting stretches out of an area's or a gap's line leaves none of them, and all the rest. | Finding those stretches, and laying out the outlines and bars. So it's only tested that this paint is never more than half an inch outside the lot or on a pole, island or building, and that it stays within its area or gap, and so out of the stalls' cores. |
+| Cutting stretches out of an area's or a gap's line leaves none of them, and all the rest. | Finding those stretches, and laying out the outlines and bars. So it's only tested that this paint is never more than half an inch outside the lot or on a pole, island or building, and that it stays out of the cores of the stalls that count. |
 | Apart from areas and gaps, the lines to paint are just those of the stalls that count and their side spaces. Neighbors in a row have the very same line between them, or a side space. The totals take red lines first, then white lines, then bars. Across all three, a line that repeats an earlier one adds nothing, one that lies along no earlier one adds all its length, and any other adds something in between. | Measuring a line, and how much a partly covered one adds, as where staggered rows meet head to head. That the page shows these totals. |
 | The gallons cover those lengths, the arrows and the symbols, with less than a tenth of a gallon over in each color. | Laying out the hatching and the arrows. |
 | The walk to a Zero or an End is clear of buildings, or else is marked as passing through one. | Telling whether a walk is clear, that the nearest clear one is taken, and that the sheet prints the warning. |

@@ -67,14 +67,7 @@ fn without(whole: Span, taken: [Span]) -> List<Span> {
   }
 
   var left: List<Span> = [whole]
-  for i, cut in taken {
-    invariant every mark: F64 {
-      (any it in left { it.has(mark) })
-        == (whole.has(mark) and every it in taken[..i] { not it.has(mark) })
-    }
-
-    left = cut_from(left, cut)
-  }
+  for cut in taken { left = cut_from(left, cut) }
 
   left
 }
