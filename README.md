@@ -58,6 +58,18 @@ How many stalls a row holds, snapping, the tape's readings, the wording of the c
 - That paint stops at the lot's edge, at poles, islands and buildings, and at any earlier area or hatched gap. The order is fire lanes, then hatched areas, each by number, then gaps, by row. What runs along the edge or a wall, to within half an inch, is painted.
 - A shared line is counted once, and it's red if either line is. Red is rounded up to its own tenth of a gallon, and nothing else on the crew sheet is red.
 
+## Each row's and area's feet of paint
+
+- Under its heading, the crew sheet gives each row and area its feet of lines, of red lines and of hatching. A row's take in its side spaces and hatched gaps.
+- Each is rounded to the nearest foot, and left out if that's 0. If all are, it reads "Paint: none". But for that rounding, they add up to the totals under Quantities.
+- **The ticket doesn't say who is paid for a shared line.** All of it goes to one row or area, in the order that the totals already take: a fire lane, else a row that has a stall or a side space on it, else a hatched area, else a row that has a gap on it. Between two of a kind, it goes to the first on the sheet. So of two rows that are head to head, the first has the back line, whichever is painted first.
+
+## The crew sheet's drawing
+
+- A Zero's dot is always at its true place. A corner's letter stands aside, out of the lot, if it would touch a Zero or a small area.
+- An area is *small* if its name is longer than it, or would hide over a quarter of it. Its name then goes beside it. So does a name that would touch a Zero, a letter, a tag, an accessible symbol or a small area.
+- A letter or a name that has moved has a dotted gray line to its corner or area. On the board, which can be zoomed, neither moves.
+
 ## What was decided where the brief is silent
 
 - Lengths are in feet and inches, to the quarter inch, on a board that's 4,000 feet square.
