@@ -1,6 +1,7 @@
 // What gets painted, and how much paint that takes.
 import ./dimensions { Paint }
 import ./lengths { foot }
+import ./owners { Owned, Owner, lines_in }
 import ./packing { Stall }
 import ./plan { Plan }
 import ./shapes { Quad, Segment }
@@ -22,8 +23,8 @@ pub data Stencil { at: Vec, facing: Vec }
 
 // `lines` and `hatching` are those of the stalls. A line that two of them share is there twice.
 pub data Markings {
-  lines: List<Segment>,
-  hatching: List<Segment>,
+  lines: List<Owned<Segment>>,
+  hatching: List<Owned<Segment>>,
   arrows: List<Stencil>,
   symbols: List<Stencil>,
   zones: ZonePaint,
@@ -42,11 +43,13 @@ pub fn Markings.new(plan: Plan, survey: Survey) -> Markings {
   }
 
   for stall in survey.counted {
+    row = Owner.row(stall.id.aisle, stall.id.side)
+
     // A stall has a line up each side and across its head, but its mouth is open.
-    markings.lines.extend(shapes.edges(stall.bay.shape.corners)[..3])
+    markings.lines.append(row.owning(shapes.edges(stall.bay.shape.corners)[..3]))
     if stall.side_space is some(space) {
-      markings.lines.append(shapes.edges(space.shape.corners))
-      markings.hatching.append(hatch(space.shape))
+      markings.lines.append(row.owning(shapes.edges(space.shape.corners)))
+      markings.hatching.append(row.owning(hatch(space.shape)))
       markings.symbols.push(nose_in(stall.bay.shape))
     }
   }
@@ -55,9 +58,10 @@ pub fn Markings.new(plan: Plan, survey: Survey) -> Markings {
 }
 
 // A shape's last side is its mouth, which is only painted on a side space.
-spec fn lines_of(stall: Stall) -> [Segment] {
+spec fn lines_of(stall: Stall) -> [Owned<Segment>] {
   own = sides_of(stall.bay.shape)[..3]
-  if stall.side_space is some(space) { own + sides_of(space.shape) } else { own }
+  all = if stall.side_space is some(space) { own + sides_of(space.shape) } else { own }
+  all.map(line => Owned { owner: Owner.row(stall.id.aisle, stall.id.side), line })
 }
 
 spec fn sides_of(shape: Quad) -> [Segment] {
@@ -135,9 +139,10 @@ pub data Estimate {
 pub fn Estimate.new(markings: Markings, paint: Paint) -> Estimate {
   // A shared line is counted once, in one color, and no other is left out. It's red if either line
   // is, and a bar gives way to any other line.
-  spec reds = rounded_off(markings.zones.red)
-  spec outlines = reds + markings.lines + rounded_off(markings.zones.white)
-  spec everything = outlines + markings.hatching + rounded_off(markings.zones.bars)
+  spec reds = lines_in(rounded_off(markings.zones.red))
+  spec outlines = reds + lines_in(markings.lines) + lines_in(rounded_off(markings.zones.white))
+  spec everything =
+    outlines + lines_in(markings.hatching) + lines_in(rounded_off(markings.zones.bars))
   claim counts_each_once(result.red_length, reds, 0)
   claim counts_each_once(result.line_length, outlines, reds.size)
   claim counts_each_once(result.hatch_length, everything, outlines.size)
@@ -152,9 +157,9 @@ pub fn Estimate.new(markings: Markings, paint: Paint) -> Estimate {
   red = rounded_off(markings.zones.red)
   lines = red + markings.lines + rounded_off(markings.zones.white)
   with_bars = lines + markings.hatching + rounded_off(markings.zones.bars)
-  red_length = stripes.total_length(red)
-  line_length = stripes.total_length(lines, first: red.size)
-  hatch_length = stripes.total_length(with_bars, first: lines.size)
+  red_length = stripes.total_length(lines_in(red))
+  line_length = stripes.total_length(lines_in(lines), first: red.size)
+  hatch_length = stripes.total_length(lines_in(with_bars), first: lines.size)
   (arrow_count, symbols) = (markings.arrows.size, markings.symbols.size)
   stenciled = (arrow_count * arrow_area + symbols * figure_area) * foot * foot
   Estimate {
@@ -169,8 +174,11 @@ pub fn Estimate.new(markings: Markings, paint: Paint) -> Estimate {
   }
 }
 
-fn rounded_off(strokes: [Ruler]) -> List<Segment> {
-  strokes.map(it => Segment { from: it.start.point(), to: it.at(it.length).point() })
+fn rounded_off(strokes: [Owned<Ruler>]) -> List<Owned<Segment>> {
+  strokes.map(it => Owned {
+    owner: it.owner,
+    line: Segment { from: it.line.start.point(), to: it.line.at(it.line.length).point() },
+  })
 }
 
 // The crew never runs short, and has less than a tenth of a gallon over.

@@ -119,3 +119,12 @@ test "a side space takes the same hatching whichever way it leans" {
   // Each of nine bars rises 3 feet, and 5 more since the lines are staggered, in 5 feet across.
   expect in_feet(estimate(plan).hatch_length).is_near(9.0 * 89.0.sqrt(), 0.3)
 }
+
+test "a stall's lines and its side space's hatching are its row's" {
+  var plan = two_aisles()
+  plan.aisles[1].rows[0].marks[0] = Mark { kind: :van }
+  found = Markings(plan, Survey(plan))
+  expect found.lines.count(it => it.owner == :row(0, :right)) == 10 * 3
+  expect found.lines.count(it => it.owner == :row(1, :left)) == 9 * 3 + 4
+  expect found.hatching.map(it => it.owner) == List.filled(6, Owner.row(1, :left))
+}

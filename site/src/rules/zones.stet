@@ -1,10 +1,11 @@
 // Lays out the paint on the ground where nobody may park.
-import ./areas { areas_of }
+import ./areas { Area, areas_of }
 import ./clipping
 import ./gaps { Gap, hatched_gaps }
 import ./lengths { foot, inch }
+import ./owners { Owned, Owner }
 import ./packing { Band }
-import ./plan { Obstacle, Plan }
+import ./plan { Plan }
 import ./shapes { Quad }
 import ./survey { Survey }
 import ./vectors { Ruler, Vec }
@@ -13,13 +14,17 @@ pub const bar_spacing = 3 * foot
 
 type Style = red_outline | hatched(bars: Vec)
 
-data Zone { shape: Quad, style: Style }
+data Zone { owner: Owner, shape: Quad, style: Style }
 
-pub data ZonePaint { red: List<Ruler> = [], white: List<Ruler> = [], bars: List<Ruler> = [] }
+pub data ZonePaint {
+  red: List<Owned<Ruler>> = [],
+  white: List<Owned<Ruler>> = [],
+  bars: List<Owned<Ruler>> = [],
+}
 
 pub fn ZonePaint.new(plan: Plan, survey: Survey) -> ZonePaint {
   // Where two overlap, the earlier one has the ground.
-  zones = areas_of(plan).map(it => area_zone(it.block))
+  zones = areas_of(plan).map(it => area_zone(it))
     + hatched_gaps(plan, survey).map(it => gap_zone(it, plan))
   outline = plan.outline()
   var blocks = plan.obstacles.filter(it => it.kind.is_solid).map(it => it.shape())
@@ -29,10 +34,11 @@ pub fn ZonePaint.new(plan: Plan, survey: Survey) -> ZonePaint {
     sides =
       shapes.edges(zone.shape.corners).flat_map(it => clipping.strokes(it.ruler(), outline, near))
     match zone.style {
-      :red_outline => found.red.append(sides)
+      :red_outline => found.red.append(zone.owner.owning(sides))
       :hatched(way) => {
-        found.white.append(sides)
-        found.bars.append(bars(zone.shape, way).flat_map(it => clipping.strokes(it, outline, near)))
+        strokes = bars(zone.shape, way).flat_map(it => clipping.strokes(it, outline, near))
+        found.white.append(zone.owner.owning(sides))
+        found.bars.append(zone.owner.owning(strokes))
       }
     }
 
@@ -42,11 +48,12 @@ pub fn ZonePaint.new(plan: Plan, survey: Survey) -> ZonePaint {
   found
 }
 
-fn area_zone(area: Obstacle) -> Zone {
-  slant = vectors.heading(F64(area.turn + 45))
+fn area_zone(area: Area) -> Zone {
+  slant = vectors.heading(F64(area.block.turn + 45))
   Zone {
-    shape: area.shape(),
-    style: if area.kind == :fire_lane { :red_outline } else { :hatched(slant) },
+    owner: :area(area.index),
+    shape: area.block.shape(),
+    style: if area.block.kind == :fire_lane { :red_outline } else { :hatched(slant) },
   }
 }
 
@@ -54,7 +61,11 @@ fn area_zone(area: Obstacle) -> Zone {
 fn gap_zone(gap: Gap, plan: Plan) -> Zone {
   band = Band(plan.aisles[gap.aisle], gap.side, plan.dimensions)
   turn = if band.lead * gap.side.sign > 0.0 { -45.0 } else { 45.0 }
-  Zone { shape: gap.shape, style: :hatched(vectors.heading(band.ruler.forward.degrees() + turn)) }
+  Zone {
+    owner: :row(gap.aisle, gap.side),
+    shape: gap.shape,
+    style: :hatched(vectors.heading(band.ruler.forward.degrees() + turn)),
+  }
 }
 
 // One bar goes through the shape's middle.

@@ -1,8 +1,9 @@
 import ./dimensions { Angle }
 import ./example
 import ./lengths { in_feet }
+import ./owners { lines_in }
 import ./paint { Estimate, Markings }
-import ./plan { Flow, Mark, ObstacleKind }
+import ./plan { Flow, Mark, Obstacle, ObstacleKind }
 import ./sketch { at, block, dead_end, lane, obstacle, roomy, turned }
 
 fn estimate(plan: Plan) -> Estimate { Estimate(Markings(plan, Survey(plan)), plan.paint) }
@@ -28,7 +29,7 @@ test "a hatched area shares a line with the next stall, and a second in its plac
 
 test "an area's bars are 3 feet apart at 45° to its sides, with one through its middle" {
   area = Obstacle { ..block(:hatched_area, at(30, 20), at(60, 32)), turn: each(0, 25, 90, -140) }
-  found = paint_of(Plan { ..lot_with([area]), aisles: [] }).bars
+  found = lines_in(paint_of(Plan { ..lot_with([area]), aisles: [] }).bars)
   along = vectors.heading(F64(area.turn))
   expect found.all(it => it.forward.dot(along).abs().is_near(0.5.sqrt(), 0.001))
   expect found.map(it => vectors.rounded(it.across(area.center.vec()))).sorted()
@@ -125,7 +126,7 @@ test "a gap's bars are at 45° to its aisle, and lean against its stalls" {
   var level = roomy(angle, flow)
   level.aisles[0].rows[each(0, 1)].marks[2] = Mark { kind: :left_out }
   plan = turned(level, each(0, 25, 200))
-  (aisle, found) = (plan.aisles[0].ruler().forward, paint_of(plan).bars)
+  (aisle, found) = (plan.aisles[0].ruler().forward, lines_in(paint_of(plan).bars))
   lost = Survey(plan).stalls.filter(it => it.verdict == :left_out)[0].stall.bay.shape
   side = Ruler.between(lost.corners[0], lost.corners[1]).forward
   expect found.count(it => it.distance_to(lost.center()) < 1.0) == 1
@@ -141,4 +142,12 @@ test "the example's five gaps are hatched" {
   expect hatched_gaps(plan, Survey(plan)).size == 5
   expect_totals(plan, 106, 3371, hatching: 414)
   expect ("{estimate(plan).white}", "{estimate(plan).blue}") == ("15.3", "0.8")
+}
+
+test "a gap's paint is its row's, and an area's is its own" {
+  walkway = block(:hatched_area, at(50, 22), at(56, 38))
+  found = paint_of(lot_with([drain_in(2), walkway, block(:fire_lane, at(0, 20), at(30, 40))]))
+  owners = [found.red, found.white, found.bars].map(all => Set.of(all.map(it => it.owner)).keys())
+  hatched: List<Owner> = [:area(1), :row(0, :left)]
+  expect owners == [[:area(2)], hatched, hatched]
 }

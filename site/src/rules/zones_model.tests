@@ -1,6 +1,7 @@
 // Holds the paint of areas and gaps to README.md's rules, on generated plans.
 import ./dimensions { Angle }
 import ./lengths { foot, in_feet, inch }
+import ./owners { lines_in }
 import ./paint { Estimate, Markings }
 import ./plan { Aisle, Flow, Mark, Obstacle, ObstacleKind, Plan, Turn }
 import ./shapes { Segment }
@@ -166,7 +167,7 @@ test "no paint is over half an inch outside the lot, on what's solid or in a sta
   solids = plan.obstacles.filter(it => it.kind is :pole | :island | :building).map(it => it.shape())
   bays = survey.counted.map(it => it.bay) + survey.counted.filter_map(it => it.side_space)
   zones = Markings(plan, survey).zones
-  for stroke in zones.red + zones.white + zones.bars {
+  for stroke in lines_in(zones.red + zones.white + zones.bars) {
     for i in 0..=12 {
       place = stroke.at(stroke.length * F64(i) / 12.0)
       expect depth_in(plan.outline(), place) >= -F64(inch) / 2.0 - 0.001

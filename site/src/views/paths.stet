@@ -1,5 +1,6 @@
 // Writes the plan's shapes as SVG attributes, in feet.
 import ../rules/lengths { foot }
+import ../rules/owners { Owned }
 import ../rules/paint { Stencil }
 import ../rules/shapes { Quad, Segment }
 import ../rules/vectors { Point, Ruler, Vec }
@@ -19,12 +20,12 @@ pub fn ring(corners: [Point]) -> Text {
 
 pub fn quad(shape: Quad) -> Text { ring(shape.corners) }
 
-pub fn segments(lines: [Segment]) -> Text {
-  lines.map(it => line([it.from.vec(), it.to.vec()])).join("")
+pub fn segments(lines: [Owned<Segment>]) -> Text {
+  lines.map(it => line([it.line.from.vec(), it.line.to.vec()])).join("")
 }
 
-pub fn strokes(lines: [Ruler]) -> Text {
-  lines.map(it => line([it.start, it.at(it.length)])).join("")
+pub fn strokes(lines: [Owned<Ruler>]) -> Text {
+  lines.map(it => line([it.line.start, it.line.at(it.line.length)])).join("")
 }
 
 // Places a drawing that's at the origin and faces right.

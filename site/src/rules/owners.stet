@@ -1,0 +1,13 @@
+// Every line is painted for one row or one area.
+import ./plan { Side }
+
+// An area's `index` is its position among the obstacles.
+pub type Owner = row(aisle: Size, side: Side) | area(index: Size)
+
+pub data Owned<T> { owner: Owner, line: T }
+
+pub fn Owner.owning<T: Copy>(self, lines: [T]) -> List<Owned<T>> {
+  lines.map(line => Owned { owner: self, line })
+}
+
+pub fn lines_in<T: Copy>(owned: [Owned<T>]) -> List<T> { owned.map(it => it.line) }
