@@ -7,7 +7,13 @@ const fractions: List<Text> = ["", "¼", "½", "¾"]
 
 pub fn in_feet(length: Int) -> F64 { F64(length) / F64(foot) }
 
-pub fn whole_feet(length: Int) -> Text { "{((length + foot / 2) / foot).with_commas()} ft" }
+pub fn nearest_feet(length: Int) -> Int {
+  claim if length >= 0 { (result * foot - length).abs() <= 6 * inch }
+
+  (length + foot / 2) / foot
+}
+
+pub fn whole_feet(length: Int) -> Text { "{nearest_feet(length).with_commas()} ft" }
 
 // Writes a length as it's read off a tape, such as 10' 4¾".
 pub fn show(length: Int) -> Text {

@@ -154,9 +154,7 @@ pub fn Estimate.new(markings: Markings, paint: Paint) -> Estimate {
   claim is_just_enough(result.blue, 16 * markings.symbols.size * foot * foot, paint)
   claim is_just_enough(result.red, result.red_length * paint.line_width, paint)
 
-  red = rounded_off(markings.zones.red)
-  lines = red + markings.lines + rounded_off(markings.zones.white)
-  with_bars = lines + markings.hatching + rounded_off(markings.zones.bars)
+  (red, lines, with_bars) = markings.in_order()
   red_length = stripes.total_length(lines_in(red))
   line_length = stripes.total_length(lines_in(lines), first: red.size)
   hatch_length = stripes.total_length(lines_in(with_bars), first: lines.size)
@@ -172,6 +170,15 @@ pub fn Estimate.new(markings: Markings, paint: Paint) -> Estimate {
     blue: gallons(symbols * symbol_area * foot * foot, paint),
     red: gallons(red_length * paint.line_width, paint),
   }
+}
+
+// The red lines, then those and the white ones, and then all of those and the bars.
+pub fn Markings.in_order(
+  self,
+) -> (List<Owned<Segment>>, List<Owned<Segment>>, List<Owned<Segment>>) {
+  red = rounded_off(@zones.red)
+  lines = red + @lines + rounded_off(@zones.white)
+  (red, lines, lines + @hatching + rounded_off(@zones.bars))
 }
 
 fn rounded_off(strokes: [Owned<Ruler>]) -> List<Owned<Segment>> {

@@ -26,10 +26,19 @@ pub fn total_length(lines: [Segment], first: Size = 0) -> Int {
   require first <= lines.size
   claim counts_each_once(result, lines, first)
 
+  added_lengths(lines, first).sum()
+}
+
+// How much each line from `first` on adds to all those before it.
+pub fn added_lengths(lines: [Segment], first: Size) -> List<Int> {
+  require first <= lines.size
+  claim result.size == lines.size - first
+  claim counts_each_once(result.sum(), lines, first)
+
   stripes = lines.map(line => Stripe(line))
-  var total = 0, reach: Bounds? = none, near = List<Stripe>()
+  var added = List<Int>(), reach: Bounds? = none, near = List<Stripe>()
   for i in first..stripes.size {
-    invariant counts_each_once(total, lines[..i], first)
+    invariant added.size == i - first and counts_each_once(added.sum(), lines[..i], first)
     invariant if reach is some(box) { near == stripes[..i].filter(it => it.is_near(box)) }
 
     // Lines come row by row, so one search for what's near serves the next few.
@@ -39,11 +48,11 @@ pub fn total_length(lines: [Segment], first: Size = 0) -> Int {
       (reach, near) = (box, stripes[..i].filter(it => it.is_near(box)))
     }
 
-    total += stripes[i].added_length(near)
+    added.push(stripes[i].added_length(near))
     near.push(stripes[i])
   }
 
-  total
+  added
 }
 
 fn bounds_of(lines: [Segment]) -> Bounds {

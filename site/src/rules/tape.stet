@@ -1,6 +1,7 @@
 // The measurements by which a crew lays out each row and each area with a tape and a chalk line.
 import ./areas { Area, areas_of }
 import ./gaps { Gap, hatched_gaps }
+import ./owners { Owner }
 import ./packing { Band, Stall }
 import ./plan { Plan, Side }
 import ./shapes { Segment }
@@ -37,6 +38,7 @@ pub table Next | label: Str {
 // its right, or to its left if that's negative, and its tape begins square across from `zero`.
 pub data RowSheet {
   key name: Text,
+  owner: Owner,
   degrees: Int,
   stalls: Int,
   zero: Tie,
@@ -48,7 +50,7 @@ pub data RowSheet {
 }
 
 // `zero` and `end` are the ends of one longer side, and `depth` is as a row's is.
-pub data AreaSheet { key name: Text, zero: Tie, end: Tie, depth: Int, zero_at: Vec }
+pub data AreaSheet { key name: Text, owner: Owner, zero: Tie, end: Tie, depth: Int, zero_at: Vec }
 
 pub fn row_name(aisle: Size, side: Side) -> Text { "{aisle + 1}{side.letter}" }
 
@@ -84,6 +86,7 @@ fn row_sheet(plan: Plan, stalls: [Stall], gaps: [Gap]) -> RowSheet {
   zero_at = band.at(F64(first * direction), 0.0)
   RowSheet {
     name: row_name(id.aisle, id.side),
+    owner: :row(id.aisle, id.side),
     degrees: aisle.angle.degrees,
     stalls: stalls.size,
     zero: tie(plan, zero_at),
@@ -159,7 +162,8 @@ fn area_sheet(area: Area, plan: Plan) -> AreaSheet {
     just_inside = front.at(front.length / 2.0, across: F64(offset.sign() * inch))
     is_off_the_lot = not shapes.encloses(plan.outline(), just_inside.point())
     trouble = ([zero, end].count(it => it.is_through_a_building), is_off_the_lot)
-    (trouble, AreaSheet { name: area.name, zero, end, depth: offset, zero_at: front.start })
+    owner = Owner.area(area.index)
+    (trouble, AreaSheet { name: area.name, owner, zero, end, depth: offset, zero_at: front.start })
   })
 
   (choices.min_by(it => it.0) else panic("an area has two longer sides")).1

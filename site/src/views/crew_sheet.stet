@@ -4,6 +4,7 @@ import icons { Icon }
 import extra/data_table { column }
 import ../rules/lengths { in_feet, show, whole_feet }
 import ../rules/paint
+import ../rules/shares { Shares }
 import ../rules/tape { AreaSheet, RowSheet, Tie }
 import ../rules/zones
 import ../state/document
@@ -13,6 +14,7 @@ import ./paths
 pub view CrewSheet() {
   live survey = document.survey
   live areas = tape.area_sheets(document.plan)
+  live shares = Shares(document.markings)
 
   <article class="crew-sheet light">
     <header>
@@ -35,8 +37,12 @@ pub view CrewSheet() {
       <Quantities/>
       <h3>"Tape measurements"</h3>
       <Instructions has_areas={not @areas.is_empty()}/>
-      for row in document.rows { <RowMeasurements row={row}/> }
-      for area in @areas { <AreaMeasurements area={area}/> }
+      for row in document.rows {
+        <RowMeasurements row={row} footage={@shares.describe(row.owner)}/>
+      }
+      for area in @areas {
+        <AreaMeasurements area={area} footage={@shares.describe(area.owner)}/>
+      }
     }
   </article>
 }
@@ -70,6 +76,10 @@ view Instructions(has_areas: Bool) {
       "inch of each other as one line, in red if either is red."
     </p>
   }
+  <p>
+    "A shared line is in the feet of just one row or area: a fire lane, else the first row with a "
+    "stall or a side space on it, else the first hatched area, else the first row with hatching on it."
+  </p>
 }
 
 // Its tags are sized for a lot that's drawn about 560 pixels across, or 450 high.
@@ -146,9 +156,10 @@ view Quantities() {
   </section>
 }
 
-view RowMeasurements(row: RowSheet) {
+view RowMeasurements(row: RowSheet, footage: Str) {
   <section class="measurements" id="row-{row.name}">
     <h4>"Row {row.name} " <small>"{row.stalls.with_noun("stall")} at {row.degrees}°"</small></h4>
+    <p class="footage">"Paint: {footage}"</p>
     <Baselines zero={row.zero} end={row.end} depth={row.depth}/>
     <ol class="tape">
       for i, reading in row.readings key i {
@@ -162,9 +173,10 @@ view RowMeasurements(row: RowSheet) {
   </section>
 }
 
-view AreaMeasurements(area: AreaSheet) {
+view AreaMeasurements(area: AreaSheet, footage: Str) {
   <section class="measurements">
     <h4>{area.name}</h4>
+    <p class="footage">"Paint: {footage}"</p>
     <Baselines zero={area.zero} end={area.end} depth={area.depth}/>
   </section>
 }

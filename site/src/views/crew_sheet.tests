@@ -1,7 +1,8 @@
 import test_tabs { BrowserTab, css, open_tab }
 import ../driver { checks, open_plan, path_of, stall_count, tap }
-import ../rules/plan { Aisle, Mark, Plan, Row }
-import ../rules/sketch { at, block, dead_end, drive_through, gate, lane, lot, obstacle }
+import ../rules/lengths { foot }
+import ../rules/plan { Aisle, Mark, Obstacle, Plan, Row }
+import ../rules/sketch { at, block, dead_end, drive_through, gate, lane, lot, obstacle, turned }
 
 with test_tabs
 
@@ -225,4 +226,95 @@ test "the board and the sheet both draw an area's outline and bars" {
   tab.click(each("Layout", "Crew sheet"))
   expect path_of(tab, ".outlines") == "M10 20L14 20M14 20L14 24M14 24L10 24M10 24L10 20"
   expect (path_of(tab, ".bars"), path_of(tab, ".red-lines")) == ("M10 20L14 24", "")
+}
+
+fn sheet_of(plan: Plan) -> BrowserTab {
+  tab = open_plan(plan)
+  tab.click("Crew sheet")
+  tab
+}
+
+// The line under each row's or area's heading.
+fn footages(tab: BrowserTab) -> List<Text> { tab.texts(css(".measurements h4 + p")) }
+
+const full_row = "Paint: 288 ft of lines"
+
+test "each row has its feet of paint under its heading" {
+  tab = sheet_of(dead_end())
+  expect footages(tab) == [full_row, full_row] and quantities(tab).has("Lines: 576 ft")
+}
+
+test "a row's feet take in a hatched gap, but not one that a lane runs through" {
+  drain = Obstacle { ..block(:drain, at(21, 0), at(24, 18)), depth: 3 * foot }
+  expect footages(sheet_of(Plan { ..dead_end(), obstacles: [drain] }))
+    == ["Paint: 297 ft of lines, 55 ft of hatching", full_row]
+  var plan = dead_end()
+  plan.aisles.push(lane(at(45, 30), at(45, 0), flow: :two_way))
+  expect footages(sheet_of(plan)) == ["Paint: 198 ft of lines", full_row]
+}
+
+test "a row's feet take in its side spaces" {
+  var plan = dead_end()
+  plan.aisles[0].rows[1].marks[0] = Mark { kind: :van, space_on: :passenger }
+  tab = sheet_of(plan)
+  expect footages(tab) == [full_row, "Paint: 291 ft of lines, 35 ft of hatching"]
+  expect quantities(tab).has("Lines: 579 ft")
+}
+
+test "each area has its own feet, in a level lot or a turned one" {
+  obstacles = [
+    block(:hatched_area, at(50, 22), at(56, 38)),
+    block(:fire_lane, at(0, 20), at(30, 40)),
+  ]
+  tab = sheet_of(turned(Plan { ..dead_end(), obstacles }, each(0, 25)))
+  expect tab.texts(css("h4"))[2..] == ["Fire lane 1", "Hatched area 1"]
+  expect footages(tab) == [
+    full_row,
+    full_row,
+    "Paint: 100 ft of red lines",
+    "Paint: 44 ft of lines, 33 ft of hatching",
+  ]
+  expect quantities(tab).has("Lines: 620 ft")
+}
+
+test "an area's feet stop at the lot's edge, and one that's outside has none" {
+  obstacles = [
+    block(:fire_lane, at(80, 20), at(100, 40)),
+    block(:hatched_area, at(100, 0), at(110, 10)),
+  ]
+  expect footages(sheet_of(Plan { ..dead_end(), obstacles }))[2..]
+    == ["Paint: 40 ft of red lines", "Paint: none"]
+}
+
+test "angled rows have their own feet" {
+  var plan = Plan { ..dead_end(), corners: lot(110, 60).corners }
+  plan.aisles[0].angle = :forty_five
+  tab = sheet_of(plan)
+  expect tab.texts(css("h4")) == ["Row 1A 5 stalls at 45°", "Row 1B 7 stalls at 45°"]
+  expect footages(tab) == ["Paint: 225 ft of lines", "Paint: 304 ft of lines"]
+  expect quantities(tab).has("Lines: 529 ft")
+}
+
+// Its one area is as small as a stall, and has its Zero at corner B.
+fn area_in_a_corner() -> Plan {
+  Plan {
+    ..lot(240, 200),
+    gates: [gate(0, 100, :both)],
+    obstacles: [block(:hatched_area, at(231, 0), at(240, 18))],
+    aisles: [Aisle { from: at(0, 100), to: at(90, 100), flow: :two_way }],
+  }
+}
+
+test "an area in a corner of the lot has all of its outline" {
+  expect footages(sheet_of(area_in_a_corner()))[2] == "Paint: 54 ft of lines, 55 ft of hatching"
+}
+
+test "the feet follow a change to the plan while the sheet is open" {
+  tab = open_plan(Plan { ..dead_end(), obstacles: [block(:fire_lane, at(72, 0), at(90, 18))] })
+  tap(tab, 76.0, 4.0)
+  tab.press("delete")
+  tab.click("Crew sheet")
+  expect footages(tab) == [full_row, full_row]
+  tab.click("Undo")
+  expect footages(tab) == ["Paint: 216 ft of lines", full_row, "Paint: 72 ft of red lines"]
 }
