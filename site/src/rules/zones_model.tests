@@ -1,13 +1,15 @@
 // Holds the paint of areas and gaps to README.md's rules, on generated plans.
 import ./dimensions { Angle }
 import ./lengths { foot, in_feet, inch }
-import ./owners { lines_in }
+import ./owners { Owner, lines_in }
 import ./paint { Estimate, Markings }
-import ./plan { Aisle, Flow, Mark, Obstacle, ObstacleKind, Plan, Turn }
+import ./plan { Aisle, Flow, Mark, Obstacle, ObstacleKind, Plan, Side, Turn }
 import ./shapes { Segment }
+import ./shares { Shares }
 import ./sketch { at, block, dead_end, gate, turned }
 import ./survey { Survey }
 import ./vectors { Point, Vec }
+import ./tape
 
 // It covers whole squares of a foot, from `left` and `top` up to `right` and `bottom`.
 data Patch { kind: ObstacleKind, left: Int, top: Int, right: Int, bottom: Int }
@@ -63,7 +65,7 @@ type Column = Int where -2 <= it <= 30
 type Line = Int where -2 <= it <= 20
 type Span = Int where 1 <= it <= 12
 
-test "the totals are those of a plain model that paints a foot at a time" (
+test "the totals and each one's share are those of a plain model that paints a foot at a time" (
   drawn: [(ObstacleKind, Column, Line, Span, Span); 5],
 ) {
   patches = drawn.map(((kind, x, y, width, depth)) => Patch {
@@ -77,10 +79,14 @@ test "the totals are those of a plain model that paints a foot at a time" (
   obstacles = patches.map(it => block(it.kind, at(it.left, it.top), at(it.right, it.bottom)))
   plan = Plan { ..dead_end(), obstacles }
   survey = Survey(plan)
-  var zones =
-    patches.filter(it => it.kind == :fire_lane) + patches.filter(it => it.kind == :hatched_area)
-  var white = Set<Step>(), red = Set<Step>(), bars = 0.0
-  for (top, mouth) in [(0, 18), (42, 42)] {
+  numbered = List.filled_by(patches.size, i => (Owner.area(i), patches[i]))
+  var zones = numbered.filter(it => it.1.kind == :fire_lane)
+    + numbered.filter(it => it.1.kind == :hatched_area)
+
+  // Each foot of line is for the first to paint it in that color.
+  var white = Map<Step, Owner>(), red = Map<Step, Owner>(), bars = Map<Owner, F64>()
+  for (side, top, mouth) in [(Side.left, 0, 18), (Side.right, 42, 42)] {
+    row = Owner.row(0, side)
     slots = slots_of_row(survey, top)
     for i, slot in slots {
       stall = Patch {
@@ -92,29 +98,38 @@ test "the totals are those of a plain model that paints a foot at a time" (
       }
 
       for step in stall.outline() {
-        if not (step.is_level and step.y == mouth) { white.add(step) }
+        if not (step.is_level and step.y == mouth) { white[step] = row }
       }
 
       if slots.get(i + 1) is some(next) and next > slot + 1 {
-        zones.push(Patch { ..stall, left: stall.right, right: 9 * next })
+        zones.push((row, Patch { ..stall, left: stall.right, right: 9 * next }))
       }
     }
   }
 
   var blocks = patches.filter(it => it.kind is :pole | :island | :building)
-  for zone in zones {
+  for (owner, zone) in zones {
     for step in zone.outline().filter(it => it.is_paintable(blocks)) {
-      if zone.kind == :fire_lane { red.add(step) } else { white.add(step) }
+      edit painted = if zone.kind == :fire_lane { red } else { white }
+      if not painted.has(step) { painted[step] = owner }
     }
 
-    if zone.kind == :hatched_area { bars += zone.bar_length(blocks) }
+    if zone.kind == :hatched_area { bars.get_or_insert(owner, 0.0) += zone.bar_length(blocks) }
     blocks.push(zone)
   }
 
   found = Estimate(Markings(plan, survey), plan.paint)
   expect found.red_length == red.size * foot
   expect found.line_length == white.keys().count(it => not red.has(it)) * foot
-  expect in_feet(found.hatch_length).is_near(bars, 3.0)
+  expect in_feet(found.hatch_length).is_near(bars.values().sum(), 3.0)
+
+  shares = Shares(Markings(plan, survey))
+  for owner in numbered.map(it => it.0) + Side.all.map(side => Owner.row(0, side)) {
+    expect (shares.red_lines.get(owner) else 0) == red.count((_, it) => it == owner) * foot
+    expect (shares.lines.get(owner) else 0)
+      == white.count((step, it) => it == owner and not red.has(step)) * foot
+    expect in_feet(shares.hatching.get(owner) else 0).is_near(bars.get(owner) else 0.0, 3.0)
+  }
 }
 
 // How far a place is inside an outline, or outside it if that's negative.
@@ -144,11 +159,8 @@ fn Loose.obstacle(self) -> Obstacle {
   Obstacle { ..found, turn: @turn else @tilt }
 }
 
-test "no paint is over half an inch outside the lot, on what's solid or in a stall that counts" (
-  drawn: [Loose; 6],
-  rows: [(Angle, Flow, Line, Mark); 2],
-  degrees: u16,
-) {
+// Its two aisles are near enough for their rows to meet or overlap.
+fn crowded(drawn: [Loose], rows: [(Angle, Flow, Line, Mark); 2]) -> Plan {
   var level = Plan {
     corners: [at(0, 0), at(50, 0), at(55, 12), at(60, 0), at(90, 0), at(90, 120), at(0, 120)],
     obstacles: drawn.map(it => it.obstacle()),
@@ -162,7 +174,45 @@ test "no paint is over half an inch outside the lot, on what's solid or in a sta
     level.gates.extend([gate(0, y, :both), gate(90, y, :both)])
   }
 
-  plan = turned(level, degrees)
+  level
+}
+
+// Reads one kind's figure back from a line such as "1,297 ft of lines, 55 ft of hatching".
+fn feet_in(line: Str, kind: Str) -> Int {
+  figures = line.split_text(", ").filter_map(it => it.strip_suffix(" ft of {kind}"))
+  figures.sum(it => it.replace(",", "").to_int() else panic("{it} isn't a number"))
+}
+
+test "the figures on the sheet add up to the totals, but for each one's rounding" (
+  drawn: [Loose; 6],
+  rows: [(Angle, Flow, Line, Mark); 2],
+  degrees: u16,
+) {
+  plan = turned(crowded(drawn, rows), degrees)
+  survey = Survey(plan)
+  markings = Markings(plan, survey)
+  (shares, totals) = (Shares(markings), Estimate(markings, plan.paint))
+  listed =
+    tape.row_sheets(plan, survey).map(it => it.owner) + tape.area_sheets(plan).map(it => it.owner)
+  for (kind, exact, total) in [
+    ("lines", shares.lines, totals.line_length),
+    ("red lines", shares.red_lines, totals.red_length),
+    ("hatching", shares.hatching, totals.hatch_length),
+  ] {
+    expect listed.sum(owner => exact.get(owner) else 0) == total
+    for owner in listed {
+      printed = feet_in(shares.describe(owner), kind)
+      expect (printed * foot - (exact.get(owner) else 0)).abs() <= 6 * inch
+    }
+  }
+}
+
+test "no paint is over half an inch outside the lot, on what's solid or in a stall that counts" (
+  drawn: [Loose; 6],
+  rows: [(Angle, Flow, Line, Mark); 2],
+  degrees: u16,
+) {
+  plan = turned(crowded(drawn, rows), degrees)
   survey = Survey(plan)
   solids = plan.obstacles.filter(it => it.kind is :pole | :island | :building).map(it => it.shape())
   bays = survey.counted.map(it => it.bay) + survey.counted.filter_map(it => it.side_space)
