@@ -10,6 +10,7 @@ import ../state/commands
 import ../state/pointer
 import ./controls { IconButton }
 import ./drawing { Fixtures, Paintwork, Pavement }
+import ./labels { Labels }
 import ../rules/lengths
 import ../rules/plan
 import ./overlays { Areas, Crosshair, LostStalls, Selection, Snags, Tracing }
@@ -62,6 +63,7 @@ pub view Board() {
       plan={document.plan}
       zones={document.markings.zones}
       rows={document.rows}
+      placed={Labels(document.plan, camera.feet_per_pixel)}
       feet_per_pixel={camera.feet_per_pixel}
     />
     <TestDrive/>

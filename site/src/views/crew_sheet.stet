@@ -2,13 +2,14 @@
 import fields
 import icons { Icon }
 import extra/data_table { column }
-import ../rules/lengths { in_feet, show, whole_feet }
+import ../rules/lengths { show, whole_feet }
 import ../rules/paint
 import ../rules/shares { Shares }
 import ../rules/tape { AreaSheet, RowSheet, Tie }
 import ../rules/zones
 import ../state/document
 import ./drawing { Fixtures, Paintwork, Pavement }
+import ./labels { Frame, Labels }
 import ./paths
 
 pub view CrewSheet() {
@@ -82,32 +83,22 @@ view Instructions(has_areas: Bool) {
   </p>
 }
 
-// Its tags are sized for a lot that's drawn about 560 pixels across, or 450 high.
 view Drawing(areas: List<AreaSheet>) {
-  live bounds = document.plan.bounds()
-  live width = in_feet(@bounds.high.x - @bounds.low.x)
-  live height = in_feet(@bounds.high.y - @bounds.low.y)
-  live feet_per_pixel = max(@width / 560.0, @height / 450.0)
-  live side = 75.0 * @feet_per_pixel
-  live top = 35.0 * @feet_per_pixel
-  live corner = "{in_feet(@bounds.low.x) - @side} {in_feet(@bounds.low.y) - @top}"
+  live frame = Frame(document.plan)
+  live zeros = document.rows.map(it => it.zero_at) + areas.map(it => it.zero_at)
 
-  <svg
-    class="drawing"
-    viewBox="{@corner} {@width + 2.0 * @side} {@height + 2.0 * @top}"
-    role="img"
-    aria-label="The striping plan"
-  >
+  <svg class="drawing" viewBox={@frame.view_box()} role="img" aria-label="The striping plan">
     <Pavement plan={document.plan}/>
     <Paintwork survey={document.survey} markings={document.markings}/>
     <Fixtures
       plan={document.plan}
       zones={document.markings.zones}
       rows={document.rows}
-      feet_per_pixel={@feet_per_pixel}
+      placed={Labels.for_sheet(document.plan, document.survey, document.rows, @zeros)}
+      feet_per_pixel={@frame.feet_per_pixel}
     />
-    for i, place in document.rows.map(it => it.zero_at) + areas.map(it => it.zero_at) key i {
-      <circle class="zero" r="4" transform={paths.pinned(place, @feet_per_pixel)}/>
+    for i, place in @zeros key i {
+      <circle class="zero" r="4" transform={paths.pinned(place, @frame.feet_per_pixel)}/>
     }
   </svg>
 }

@@ -318,3 +318,22 @@ test "the feet follow a change to the plan while the sheet is open" {
   tab.click("Undo")
   expect footages(tab) == ["Paint: 216 ft of lines", full_row, "Paint: 72 ft of red lines"]
 }
+
+fn are_apart(tab: BrowserTab, first: Str, second: Str) -> Bool {
+  others = tab.bounding_boxes(css(second))
+  tab.bounding_boxes(css(first)).all(box => not others.any(it => it.overlaps(box)))
+}
+
+test "a letter stands aside from a Zero at its corner, and the dot and the other letters stay" {
+  tab = sheet_of(area_in_a_corner())
+  expect tab.texts(css(".corner")) == ["A", "B", "C", "D"] and are_apart(tab, ".corner", ".zero")
+  expect tab.count(css(`.zero[transform^="translate(240 0)"]`)) == 1
+  expect tab.count(css(`.leader[d="M240 0L247.62 -7.62"]`)) == 1
+  for place in ["0 0", "247.62 -7.62", "240 200", "0 200"] {
+    expect tab.count(css(".corner[transform^='translate({place})']")) == 1
+  }
+
+  tab.click("Layout")
+  expect tab.count(css(`.corner[transform^="translate(240 0)"]`)) == 1
+  expect tab.count(css(".leader")) == 0
+}

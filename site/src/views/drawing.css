@@ -37,3 +37,6 @@ text { font-size: 10.5px; font-weight: 600; text-anchor: middle; dominant-baseli
 .tag text { fill: var(--tag-text, white); }
 .corner circle { fill: white; stroke: #23282e; stroke-width: 1.5; }
 .corner text { fill: #23282e; }
+
+/* It's dotted, so that nobody takes it for paint. */
+.leader { stroke: #62666b; stroke-width: 1.4px; stroke-dasharray: 0 3px; stroke-linecap: round; vector-effect: non-scaling-stroke; }

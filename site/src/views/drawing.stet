@@ -1,13 +1,14 @@
 // The lot as it will be painted. The board and the crew sheet both show this, in their own colors.
 import ../rules/areas { areas_of }
-import ../rules/lengths { foot, in_feet }
+import ../rules/lengths { in_feet }
 import ../rules/paint { Markings, Stencil }
-import ../rules/plan { Gate, Obstacle, Plan, outward }
+import ../rules/plan { Gate, Obstacle, Plan }
 import ../rules/shapes { Segment }
 import ../rules/survey { Survey }
 import ../rules/tape { RowSheet }
 import ../rules/vectors { Vec }
 import ../rules/zones { ZonePaint }
+import ./labels { Labels, tag_height }
 import ./paths
 
 const wheelchair =
@@ -44,7 +45,7 @@ pub view Paintwork(survey: Survey, markings: Markings) {
   }
 }
 
-pub view Fixtures(plan: Plan, zones: ZonePaint, rows: List<RowSheet>, feet_per_pixel: F64) {
+pub view Fixtures(plan: Plan, zones: ZonePaint, rows: List<RowSheet>, placed: Labels, feet_per_pixel: F64) {
   live outline = plan.outline()
 
   for i, obstacle in plan.obstacles key i {
@@ -58,13 +59,12 @@ pub view Fixtures(plan: Plan, zones: ZonePaint, rows: List<RowSheet>, feet_per_p
   <path class="bars" d={paths.strokes(zones.bars)}/>
   <path class="outlines" d={paths.strokes(zones.white)}/>
   <path class="red-lines" d={paths.strokes(zones.red)}/>
+  for i, label in placed.letters key i {
+    if label.points_to is some(target) { <path class="leader" d={paths.line([target, label.place.at])}/> }
+  }
   for row in rows {
-    <Tag
-      class="row-tag"
-      text="{row.name} · {row.stalls}"
-      at={row.label_at}
-      feet_per_pixel={min(feet_per_pixel, largest_row_tag)}
-    />
+    tag = labels.row_tag(row, feet_per_pixel)
+    <Tag class="row-tag" text={tag.text} at={tag.place.at} feet_per_pixel={tag.feet_per_pixel}/>
   }
   for area in areas_of(plan) {
     <g transform={paths.placed(area.label(plan))}>
@@ -76,10 +76,10 @@ pub view Fixtures(plan: Plan, zones: ZonePaint, rows: List<RowSheet>, feet_per_p
       />
     </g>
   }
-  for i, corner in plan.corners key i {
-    <g class="corner" transform={paths.pinned(corner.vec(), feet_per_pixel)}>
+  for i, letter in placed.letters key i {
+    <g class="corner" transform={paths.pinned(letter.place.at, letter.feet_per_pixel)}>
       <circle r="9"/>
-      <text>{tape.corner_name(i)}</text>
+      <text>{letter.text}</text>
     </g>
   }
 }
@@ -107,23 +107,20 @@ view ObstacleShape(obstacle: Obstacle) {
 
 view GateShape(gate: Gate, outline: List<Segment>, feet_per_pixel: F64) {
   opening = gate.opening(outline) else return
-  out = outward(opening, outline)
-
-  // A tag is wider than it's tall, so it has to stand further off an upright edge.
-  gap = Vec { x: out.x * 42.0, y: out.y * 20.0 } * (feet_per_pixel * F64(foot))
+  tag = labels.gate_tag(gate, outline, feet_per_pixel) else return
 
   <g class="gate" data-kind={gate.kind}>
     <path d={paths.line([opening.start, opening.at(opening.length)])}/>
-    <Tag text={gate.kind.label} at={opening.middle() + gap} feet_per_pixel={feet_per_pixel}/>
+    <Tag text={tag.text} at={tag.place.at} feet_per_pixel={feet_per_pixel}/>
   </g>
 }
 
 // A few words on a rounded label.
 pub view Tag(text: Str, at: Vec, feet_per_pixel: F64, ...g) {
-  live width = F64(text.char_count()) * 6.0 + 12.0
+  live width = labels.tag_width(text)
 
   <g ... class="tag" transform={paths.pinned(at, feet_per_pixel)}>
-    <rect x={-@width / 2.0} y="-9" width={@width} height="18" rx="9"/>
+    <rect x={-@width / 2.0} y={-tag_height / 2.0} width={@width} height={tag_height} rx="9"/>
     <text>{text}</text>
   </g>
 }
