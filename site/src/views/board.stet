@@ -62,8 +62,7 @@ pub view Board() {
     <Fixtures
       plan={document.plan}
       zones={document.markings.zones}
-      rows={document.rows}
-      placed={Labels(document.plan, camera.feet_per_pixel)}
+      placed={Labels(document.plan, document.rows, camera.feet_per_pixel)}
       feet_per_pixel={camera.feet_per_pixel}
     />
     <TestDrive/>

@@ -86,6 +86,8 @@ view Instructions(has_areas: Bool) {
 view Drawing(areas: List<AreaSheet>) {
   live frame = Frame(document.plan)
   live zeros = document.rows.map(it => it.zero_at) + areas.map(it => it.zero_at)
+  live placed =
+    Labels.for_sheet(document.plan, document.survey, document.markings, document.rows, @zeros)
 
   <svg class="drawing" viewBox={@frame.view_box()} role="img" aria-label="The striping plan">
     <Pavement plan={document.plan}/>
@@ -93,8 +95,7 @@ view Drawing(areas: List<AreaSheet>) {
     <Fixtures
       plan={document.plan}
       zones={document.markings.zones}
-      rows={document.rows}
-      placed={Labels.for_sheet(document.plan, document.survey, document.rows, @zeros)}
+      placed={@placed}
       feet_per_pixel={@frame.feet_per_pixel}
     />
     for i, place in @zeros key i {

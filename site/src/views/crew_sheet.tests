@@ -1,4 +1,4 @@
-import test_tabs { BrowserTab, css, open_tab }
+import test_tabs { BoundingBox, BrowserTab, css, open_tab }
 import ../driver { checks, open_plan, path_of, stall_count, tap }
 import ../rules/lengths { foot }
 import ../rules/plan { Aisle, Mark, Obstacle, Plan, Row }
@@ -328,12 +328,45 @@ test "a letter stands aside from a Zero at its corner, and the dot and the other
   tab = sheet_of(area_in_a_corner())
   expect tab.texts(css(".corner")) == ["A", "B", "C", "D"] and are_apart(tab, ".corner", ".zero")
   expect tab.count(css(`.zero[transform^="translate(240 0)"]`)) == 1
-  expect tab.count(css(`.leader[d="M240 0L247.62 -7.62"]`)) == 1
-  for place in ["0 0", "247.62 -7.62", "240 200", "0 200"] {
+  expect tab.count(css(`.leader[d="M240 0L248.25 -8.25"]`)) == 1
+  for place in ["0 0", "248.25 -8.25", "240 200", "0 200"] {
     expect tab.count(css(".corner[transform^='translate({place})']")) == 1
   }
 
   tab.click("Layout")
   expect tab.count(css(`.corner[transform^="translate(240 0)"]`)) == 1
   expect tab.count(css(".leader")) == 0
+}
+
+fn holds(outer: BoundingBox, inner: BoundingBox) -> Bool {
+  0.0 <= inner.x - outer.x <= outer.width - inner.width
+    and 0.0 <= inner.y - outer.y <= outer.height - inner.height
+}
+
+test "a small area's paint, its whole name, its dot and its corner's letter all show" {
+  tab = sheet_of(area_in_a_corner())
+  tab.resize(each(390, 1000), 900)
+  expect tab.texts(css(".area-tag")) == ["Hatched area 1"] and tab.count(css(".leader")) == 2
+  expect [".outlines", ".zero", ".corner"].all(it => are_apart(tab, ".area-tag", it))
+  expect are_apart(tab, ".corner", ".outlines") and are_apart(tab, ".corner", ".zero")
+  drawing = tab.bounding_box(css(".drawing"))
+  expect tab.bounding_boxes(css(".area-tag, .area-tag text, .corner")).all(it => holds(drawing, it))
+}
+
+test "a large area keeps its name on it, and on the board so does a small one" {
+  var plan = area_in_a_corner()
+  plan.obstacles.push(block(:fire_lane, at(100, 150), at(200, 170)))
+  tab = sheet_of(plan)
+  expect tab.count(css(`g[transform="translate(150 160) rotate(0)"] .area-tag`)) == 1
+  on_the_small_one = css(`g[transform="translate(235.5 9) rotate(90)"] .area-tag`)
+  expect tab.count(on_the_small_one) == 0
+  tab.click("Layout")
+  expect tab.count(on_the_small_one) == 1
+}
+
+test "a row's tag slides along the row, off a small area" {
+  obstacles = [block(:hatched_area, at(36, 70), at(45, 88))]
+  tab = sheet_of(Plan { ..area_in_a_corner(), obstacles })
+  expect are_apart(tab, ".tag", ".outlines") and are_apart(tab, ".area-tag", ".row-tag")
+  expect tab.count(css(`.row-tag[transform^="translate(58.5 79)"]`)) == 1
 }

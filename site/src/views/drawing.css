@@ -38,5 +38,7 @@ text { font-size: 10.5px; font-weight: 600; text-anchor: middle; dominant-baseli
 .corner circle { fill: white; stroke: #23282e; stroke-width: 1.5; }
 .corner text { fill: #23282e; }
 
-/* It's dotted, so that nobody takes it for paint. */
-.leader { stroke: #62666b; stroke-width: 1.4px; stroke-dasharray: 0 3px; stroke-linecap: round; vector-effect: non-scaling-stroke; }
+/* It's dotted, so that nobody takes it for paint, and backed, so that it shows along a line. */
+.leader, .leader-backing { stroke-linecap: round; vector-effect: non-scaling-stroke; }
+.leader { stroke: #44474b; stroke-width: 1.8px; stroke-dasharray: 0 3.5px; }
+.leader-backing { stroke: white; stroke-width: 2.6px; }

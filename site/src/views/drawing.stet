@@ -1,11 +1,9 @@
 // The lot as it will be painted. The board and the crew sheet both show this, in their own colors.
-import ../rules/areas { areas_of }
 import ../rules/lengths { in_feet }
 import ../rules/paint { Markings, Stencil }
 import ../rules/plan { Gate, Obstacle, Plan }
 import ../rules/shapes { Segment }
 import ../rules/survey { Survey }
-import ../rules/tape { RowSheet }
 import ../rules/vectors { Vec }
 import ../rules/zones { ZonePaint }
 import ./labels { Labels, tag_height }
@@ -13,9 +11,6 @@ import ./paths
 
 const wheelchair =
   "M10 2.5a1 1 0 1 0 .1 0M10 7V14H16L19 20M10 10H15M6.6 11.2A5.4 5.4 0 1 0 14.4 17.6"
-
-// Past this many feet to a pixel, a tag shrinks with its row so as not to hide it.
-const largest_row_tag = 0.6
 
 pub view Pavement(plan: Plan) {
   <path class="asphalt" d={paths.ring(plan.corners)}/>
@@ -45,7 +40,12 @@ pub view Paintwork(survey: Survey, markings: Markings) {
   }
 }
 
-pub view Fixtures(plan: Plan, zones: ZonePaint, rows: List<RowSheet>, placed: Labels, feet_per_pixel: F64) {
+pub view Fixtures(
+  plan: Plan,
+  zones: ZonePaint,
+  placed: Labels,
+  feet_per_pixel: F64,
+) {
   live outline = plan.outline()
 
   for i, obstacle in plan.obstacles key i {
@@ -59,20 +59,23 @@ pub view Fixtures(plan: Plan, zones: ZonePaint, rows: List<RowSheet>, placed: La
   <path class="bars" d={paths.strokes(zones.bars)}/>
   <path class="outlines" d={paths.strokes(zones.white)}/>
   <path class="red-lines" d={paths.strokes(zones.red)}/>
-  for i, label in placed.letters key i {
-    if label.points_to is some(target) { <path class="leader" d={paths.line([target, label.place.at])}/> }
+  for i, label in placed.letters + placed.names key i {
+    if label.points_to is some(target) {
+      line = paths.line([target, label.place.at])
+      <path class="leader-backing" d={line}/>
+      <path class="leader" d={line}/>
+    }
   }
-  for row in rows {
-    tag = labels.row_tag(row, feet_per_pixel)
+  for tag in placed.rows key tag.text {
     <Tag class="row-tag" text={tag.text} at={tag.place.at} feet_per_pixel={tag.feet_per_pixel}/>
   }
-  for area in areas_of(plan) {
-    <g transform={paths.placed(area.label(plan))}>
+  for name in placed.names key name.text {
+    <g transform={paths.placed(name.place)}>
       <Tag
         class="area-tag"
-        text={area.name}
+        text={name.text}
         at={Vec { x: 0.0, y: 0.0 }}
-        feet_per_pixel={min(feet_per_pixel, largest_row_tag)}
+        feet_per_pixel={name.feet_per_pixel}
       />
     </g>
   }

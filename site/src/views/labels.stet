@@ -1,6 +1,8 @@
 // Places the drawing's labels. On the crew sheet, which can't be zoomed, they make way for others.
-import ../rules/lengths { foot, in_feet }
-import ../rules/paint { Stencil }
+import ../rules/areas { Area, areas_of }
+import ../rules/gaps { hatched_gaps }
+import ../rules/lengths { foot, in_feet, inch }
+import ../rules/paint { Markings, Stencil }
 import ../rules/plan { Gate, Plan, outward }
 import ../rules/shapes { Quad, Segment }
 import ../rules/survey { Survey }
@@ -11,14 +13,22 @@ import ../rules/vectors { Ruler, Vec }
 pub const tag_height = 18.0
 const letter_size = 20.0
 const dot_size = 10.0
+const letter_offset = 26.0
 
 // Past this many feet to a pixel, a tag shrinks with its row so as not to hide it.
 const largest_row_tag = 0.6
 
+const arrow_size = Vec { x: F64(8 * foot), y: F64(3 * foot) }
 const level = Vec { x: 1.0, y: 0.0 }
 
 // `size` is in pixels. One that has moved `points_to` what it names.
-pub data Label { text: Text, place: Stencil, size: Vec, feet_per_pixel: F64, points_to: Vec? = none }
+pub data Label {
+  text: Text,
+  place: Stencil,
+  size: Vec,
+  feet_per_pixel: F64,
+  points_to: Vec? = none,
+}
 
 pub fn tag_width(text: Str) -> F64 { F64(text.char_count()) * 6.0 + 12.0 }
 
@@ -31,8 +41,12 @@ fn disc(text: Str, at: Vec, size: F64, feet_per_pixel: F64) -> Label {
   Label { ..tag(text, at, feet_per_pixel), size: Vec { x: size, y: size } }
 }
 
-pub fn row_tag(row: RowSheet, feet_per_pixel: F64) -> Label {
+fn row_tag(row: RowSheet, feet_per_pixel: F64) -> Label {
   tag("{row.name} · {row.stalls}", row.label_at, min(feet_per_pixel, largest_row_tag))
+}
+
+fn name_tag(area: Area, place: Stencil, feet_per_pixel: F64) -> Label {
+  Label { ..tag(area.name, place.at, min(feet_per_pixel, largest_row_tag)), place }
 }
 
 pub fn gate_tag(gate: Gate, outline: [Segment], feet_per_pixel: F64) -> Label? {
@@ -44,11 +58,15 @@ pub fn gate_tag(gate: Gate, outline: [Segment], feet_per_pixel: F64) -> Label? {
   tag(gate.kind.label, opening.middle() + gap, feet_per_pixel)
 }
 
+// Its size on the ground.
+fn Label.extent(self) -> Vec { @size * (@feet_per_pixel * F64(foot)) }
+
 // The ground that it hides.
-fn Label.shape(self) -> Quad {
-  half = @size * (@feet_per_pixel * F64(foot) / 2.0)
-  (along, across) = (@place.facing * half.x, @place.facing.turned_right() * half.y)
-  at = @place.at
+fn Label.shape(self) -> Quad { box_at(@place, @extent()) }
+
+fn box_at(place: Stencil, size: Vec) -> Quad {
+  (along, across) = (place.facing * (size.x / 2.0), place.facing.turned_right() * (size.y / 2.0))
+  at = place.at
   Quad(at - along - across, at + along - across, at + along + across, at - along + across)
 }
 
@@ -73,42 +91,93 @@ fn Frame.shows(self, shape: Quad) -> Bool {
   shape.corners.all(it => @low.x <= F64(it.x) <= @high.x and @low.y <= F64(it.y) <= @high.y)
 }
 
-pub data Labels { letters: List<Label> }
+pub data Labels { letters: List<Label>, names: List<Label>, rows: List<Label> }
 
 // Each is on what it names, as the board has them.
-pub fn Labels.new(plan: Plan, feet_per_pixel: F64) -> Labels {
+pub fn Labels.new(plan: Plan, rows: [RowSheet], feet_per_pixel: F64) -> Labels {
   Labels {
     letters: List.filled_by(
       plan.corners.size,
       i => disc(tape.corner_name(i), plan.corners[i].vec(), letter_size, feet_per_pixel),
     ),
+    names: areas_of(plan).map(area => name_tag(area, area.label(plan), feet_per_pixel)),
+    rows: rows.map(row => row_tag(row, feet_per_pixel)),
   }
 }
 
-pub fn Labels.for_sheet(plan: Plan, survey: Survey, rows: [RowSheet], zeros: [Vec]) -> Labels {
-  (frame, outline) = (Frame(plan), plan.outline())
+pub fn Labels.for_sheet(
+  plan: Plan,
+  survey: Survey,
+  markings: Markings,
+  rows: [RowSheet],
+  zeros: [Vec],
+) -> Labels {
+  (frame, outline, areas) = (Frame(plan), plan.outline(), areas_of(plan))
   scale = frame.feet_per_pixel
-  var labels = Labels(plan, scale)
-  dots = zeros.map(at => disc("", at, dot_size, scale).shape())
-  tags = rows.map(it => row_tag(it, scale)) + plan.gates.filter_map(it => gate_tag(it, outline, scale))
+  var labels = Labels(plan, rows, scale)
+  small = areas.filter(it => is_small(it, scale)).map(it => it.block.shape())
+  details = small + zeros.map(at => disc("", at, dot_size, scale).shape())
+  symbols = markings.symbols.map(it => paint.blue_square(it))
+  keep_off = details + symbols
+  for i, row in rows {
+    if not is_clear(labels.rows[i].shape(), small) {
+      labels.rows[i] = slid_along(row, survey, keep_off, scale)
+    }
+  }
+
+  tags = labels.rows + plan.gates.filter_map(it => gate_tag(it, outline, scale))
   var paper = Paper {
     frame,
-    marks: dots + tags.map(it => it.shape()),
-    paint: survey.counted.map(it => it.bay.shape),
+    marks: keep_off + tags.map(it => it.shape()),
+    paint: survey.counted.map(it => it.bay.shape)
+      + hatched_gaps(plan, survey).map(it => it.shape)
+      + areas.map(it => it.block.shape())
+      + markings.arrows.map(it => box_at(it, arrow_size)),
   }
 
-  var crowded = List<Size>()
+  // Those that can stay where they are have first claim on the ground.
+  var crowded_letters = List<Size>(), crowded_names = List<Size>()
   for i, letter in labels.letters {
-    if is_clear(letter.shape(), dots) { paper.marks.push(letter.shape()) } else { crowded.push(i) }
+    shape = letter.shape()
+    if is_clear(shape, details) { paper.marks.push(shape) } else { crowded_letters.push(i) }
   }
 
-  for i in crowded {
+  for i, name in labels.names {
+    shape = name.shape()
+    can_stay = frame.shows(shape) and is_clear(shape, paper.marks)
+    if can_stay { paper.marks.push(shape) } else { crowded_names.push(i) }
+  }
+
+  for i in crowded_letters {
     corner = plan.corners[i].vec()
-    aside = corner + way_out(outline, i) * (24.0 * scale * F64(foot))
+    aside = corner + way_out(outline, i) * (letter_offset * scale * F64(foot))
     labels.letters[i] = paper.put(labels.letters[i], aside, corner)
   }
 
+  for i in crowded_names {
+    middle = labels.names[i].place.at
+    labels.names[i] = paper.put(labels.names[i], middle, middle)
+  }
+
   labels
+}
+
+// Its name is longer than it is, or would hide over a quarter of it.
+fn is_small(area: Area, feet_per_pixel: F64) -> Bool {
+  (side, depth) = area.long_side()
+  name = name_tag(area, Stencil { at: side.start, facing: side.forward }, feet_per_pixel).extent()
+  name.x > side.length or name.x * min(name.y, F64(depth)) > side.length * F64(depth) / 4.0
+}
+
+// A row's tag, on the nearest of its stalls where it's clear, if there is one.
+fn slid_along(row: RowSheet, survey: Survey, keep_off: [Quad], feet_per_pixel: F64) -> Label {
+  usual = row_tag(row, feet_per_pixel)
+  survey.counted
+      .filter(it => row.owner == :row(it.id.aisle, it.id.side))
+      .map(it => tag(usual.text, it.bay.shape.center(), usual.feet_per_pixel))
+      .filter(it => is_clear(it.shape(), keep_off))
+      .min_by(it => (it.place.at - row.label_at).length())
+    else usual
 }
 
 fn is_clear(shape: Quad, others: [Quad]) -> Bool { others.all(it => shape.misses(it)) }
@@ -126,27 +195,36 @@ data Paper { frame: Frame, marks: List<Quad>, paint: List<Quad> }
 const step = 8
 const reach = 15 * step
 const detour = 40.0
+const clearance = 2.0
 
 // Puts a label in the best place that's within reach of `near`, and keeps that place for it.
 fn Paper.put(edit self, label: Label, near: Vec, points_to: Vec) -> Label {
   pixel = @frame.feet_per_pixel * F64(foot)
-  field = disc("", near, F64(2 * reach) + label.size.x, @frame.feet_per_pixel).shape().bounds
+  size = label.extent() + 2.0 * clearance * pixel
+  field = box_at(Stencil { at: near, facing: level }, size + F64(2 * reach) * pixel).bounds
   marks = @marks.filter(it => not it.bounds.is_clear_of(field))
   paint = @paint.filter(it => not it.bounds.is_clear_of(field))
+
+  // A leader that ran under another label would seem to be that one's.
+  in_the_way = marks.filter(it => not it.has(points_to.point()))
   var choices = List<((Bool, Int, F64), Stencil)>()
   for y in -reach..=reach by step {
     for x in -reach..=reach by step {
       offset = Vec { x: F64(x), y: F64(y) }
       place = Stencil { at: near + offset * pixel, facing: level }
-      shape = Label { ..label, place }.shape()
-      cost = offset.length() + if is_clear(shape, paint) { 0.0 } else { detour }
+      shape = box_at(place, size)
+      detours = (if is_clear(shape, paint) { 0.0 } else { 1.0 })
+        + if is_clear(leader(points_to, place.at), in_the_way) { 0.0 } else { 2.0 }
       hidden = marks.count(it => not shape.misses(it))
-      choices.push(((not @frame.shows(shape), hidden, cost), place))
+      choices.push(((not @frame.shows(shape), hidden, offset.length() + detours * detour), place))
     }
   }
 
   (_, best) = choices.min_by(it => it.0) else panic("there's always a place to try")
   moved = Label { ..label, place: best, points_to }
   @marks.push(moved.shape())
+  @paint.push(leader(points_to, best.at))
   moved
 }
+
+fn leader(from: Vec, to: Vec) -> Quad { shapes.strip(Ruler(from, to), inch) }
