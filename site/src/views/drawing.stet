@@ -40,12 +40,7 @@ pub view Paintwork(survey: Survey, markings: Markings) {
   }
 }
 
-pub view Fixtures(
-  plan: Plan,
-  zones: ZonePaint,
-  placed: Labels,
-  feet_per_pixel: F64,
-) {
+pub view Fixtures(plan: Plan, zones: ZonePaint, placed: Labels, feet_per_pixel: F64) {
   live outline = plan.outline()
 
   for i, obstacle in plan.obstacles key i {

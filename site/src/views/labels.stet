@@ -197,6 +197,14 @@ const reach = 15 * step
 const detour = 40.0
 const clearance = 2.0
 
+// The places to try, nearest first.
+const offsets: List<Vec> = grid().sorted_by(it => it.length())
+
+fn grid() -> List<Vec> {
+  stops = List.filled_by(2 * reach / step + 1, i => F64(i * step - reach))
+  stops.flat_map(y => stops.map(x => Vec { x, y }))
+}
+
 // Puts a label in the best place that's within reach of `near`, and keeps that place for it.
 fn Paper.put(edit self, label: Label, near: Vec, points_to: Vec) -> Label {
   pixel = @frame.feet_per_pixel * F64(foot)
@@ -207,20 +215,18 @@ fn Paper.put(edit self, label: Label, near: Vec, points_to: Vec) -> Label {
 
   // A leader that ran under another label would seem to be that one's.
   in_the_way = marks.filter(it => not it.has(points_to.point()))
-  var choices = List<((Bool, Int, F64), Stencil)>()
-  for y in -reach..=reach by step {
-    for x in -reach..=reach by step {
-      offset = Vec { x: F64(x), y: F64(y) }
-      place = Stencil { at: near + offset * pixel, facing: level }
-      shape = box_at(place, size)
-      detours = (if is_clear(shape, paint) { 0.0 } else { 1.0 })
-        + if is_clear(leader(points_to, place.at), in_the_way) { 0.0 } else { 2.0 }
-      hidden = marks.count(it => not shape.misses(it))
-      choices.push(((not @frame.shows(shape), hidden, offset.length() + detours * detour), place))
-    }
+  var best = Stencil { at: near, facing: level }, least_harm = (true, Int.max_value(), 0.0)
+  for offset in offsets {
+    if least_harm <= (false, 0, offset.length()) { break }
+    place = Stencil { at: near + offset * pixel, facing: level }
+    shape = box_at(place, size)
+    detours = (if is_clear(shape, paint) { 0.0 } else { 1.0 })
+      + if is_clear(leader(points_to, place.at), in_the_way) { 0.0 } else { 2.0 }
+    hidden = marks.count(it => not shape.misses(it))
+    harm = (not @frame.shows(shape), hidden, offset.length() + detours * detour)
+    if harm < least_harm { (best, least_harm) = (place, harm) }
   }
 
-  (_, best) = choices.min_by(it => it.0) else panic("there's always a place to try")
   moved = Label { ..label, place: best, points_to }
   @marks.push(moved.shape())
   @paint.push(leader(points_to, best.at))
