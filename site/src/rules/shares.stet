@@ -11,7 +11,9 @@ pub data Shares { lines: Map<Owner, Int>, red_lines: Map<Owner, Int>, hatching: 
 // A line that's shared goes to whichever owner the totals come to first.
 pub fn Shares.new(markings: Markings) -> Shares {
   // The crew is paid for all that's under Quantities, and for nothing twice.
-  claim every settings: Paint { result.add_up_to(Estimate(markings, settings)) }
+  claim every settings: Paint {
+    if Estimate.new(markings, settings) returns totals { result.add_up_to(totals) }
+  }
 
   (red, lines, with_bars) = markings.in_order()
   Shares {
@@ -30,14 +32,31 @@ spec fn Shares.add_up_to(self, totals: Estimate) -> Bool {
 // The lines before `first` are already painted.
 fn share_out(lines: [Owned<Segment>], first: Size = 0) -> Map<Owner, Int> {
   require first <= lines.size
-  claim result.values().sum() == stripes.added_lengths(lines_in(lines), first).sum()
+  spec added = stripes.added_lengths(lines_in(lines), first)
+  claim result.values().sum() == added.sum()
+
+  // Nobody is paid for another's line.
+  claim every owner: Owner {
+    (result.get(owner) else 0) == owed(owner, lines[first..], added)
+  }
 
   var shares = Map<Owner, Int>()
   for i, length in stripes.added_lengths(lines_in(lines), first) {
+    invariant shares.values().sum() == added[..i].sum()
+    invariant every owner: Owner {
+      (shares.get(owner) else 0) == owed(owner, lines[first..], added[..i])
+    }
+
     shares.get_or_insert(lines[first + i].owner, 0) += length
   }
 
   shares
+}
+
+spec fn owed(owner: Owner, lines: [Owned<Segment>], added: [Int]) -> Int {
+  if added.is_empty() or added.size > lines.size { return 0 }
+  last = added.size - 1
+  owed(owner, lines, added[..last]) + if lines[last].owner == owner { added[last] } else { 0 }
 }
 
 // Such as "297 ft of lines, 55 ft of hatching".

@@ -34,11 +34,13 @@ pub fn added_lengths(lines: [Segment], first: Size) -> List<Int> {
   require first <= lines.size
   claim result.size == lines.size - first
   claim counts_each_once(result.sum(), lines, first)
+  claim every i, length in result { 0 <= length <= length_of(lines[first + i]) }
 
   stripes = lines.map(line => Stripe(line))
   var added = List<Int>(), reach: Bounds? = none, near = List<Stripe>()
   for i in first..stripes.size {
     invariant added.size == i - first and counts_each_once(added.sum(), lines[..i], first)
+    invariant every j, length in added { 0 <= length <= length_of(lines[first + j]) }
     invariant if reach is some(box) { near == stripes[..i].filter(it => it.is_near(box)) }
 
     // Lines come row by row, so one search for what's near serves the next few.
