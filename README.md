@@ -42,12 +42,13 @@ The rules are in site/src/rules, which has no vars or views. Each row has what's
 | A hatched gap overlaps no core of a stall that counts or of its side space. Its own core overlaps no aisle, nor the ground kept for reaching one. | Finding the gaps and their cores, and that one which is free does get hatched. |
 | Cutting stretches out of an area's or a gap's line leaves none of them, and all the rest. | Finding those stretches, and laying out the outlines and bars. So it's only tested that this paint is never more than half an inch outside the lot or on a pole, island or building, and that it stays out of the cores of the stalls that count. |
 | Apart from areas and gaps, the lines to paint are just those of the stalls that count and their side spaces. Neighbors in a row have the very same line between them, or a side space. The totals take red lines first, then white lines, then bars. Across all three, a line that repeats an earlier one adds nothing, one that lies along no earlier one adds all its length, and any other adds something in between. | Measuring a line, and how much a partly covered one adds, as where staggered rows meet head to head. That the page shows these totals. |
+| Before rounding, the shares of lines, of red lines and of hatching each add up to exactly their total. Each line adds between nothing and its own length, and only to its own row's or area's share. A stall's lines and its side space's outline are its own row's. Rounding to feet moves a length by 6 inches at most. | Whose an area's paint, a gap's and a side space's bars are. Which of two gets a shared line. That the sheet lists every row and area that has a share, once, with the right figures and words. |
 | The gallons cover those lengths, the arrows and the symbols, with less than a tenth of a gallon over in each color. | Laying out the hatching and the arrows. |
 | The walk to a Zero or an End is clear of buildings, or else is marked as passing through one. | Telling whether a walk is clear, that the nearest clear one is taken, and that the sheet prints the warning. |
 
 A proof covers every call that returns. That a length fits the map is checked at run time, whenever one is rounded, and a test of generated plans looks for one that doesn't.
 
-How many stalls a row holds, snapping, the tape's readings, the wording of the checks and all that the page draws are only tested. One test drives a car to every stall of generated lots and out again, and has to stay on the lot and hit no obstacle. One follows the crew sheet as a crew would, and has to chalk every side line to within an inch, and another does so for an area's corners. One compares the totals with a model that paints a foot at a time. One compares its directions with every walk through generated yards of buildings. Another, test/paint_colors.mjs, measures the blue and the red in a picture of the sheet.
+How many stalls a row holds, snapping, the tape's readings, the wording of the checks and all that the page draws are only tested. One test drives a car to every stall of generated lots and out again, and has to stay on the lot and hit no obstacle. One follows the crew sheet as a crew would, and has to chalk every side line to within an inch, and another does so for an area's corners. One compares the totals, and each row's and area's share, with a model that paints a foot at a time. One compares the sheet's directions with every walk through generated yards of buildings. One looks for a hidden letter, name, Zero or stall-sized area in generated lots. Another, test/paint_colors.mjs, measures the blue and the red in a picture of the sheet.
 
 ## Where nobody may park
 
@@ -68,7 +69,9 @@ How many stalls a row holds, snapping, the tape's readings, the wording of the c
 
 - A Zero's dot is always at its true place. A corner's letter stands aside, out of the lot, if it would touch a Zero or a small area.
 - An area is *small* if its name is longer than it, or would hide over a quarter of it. Its name then goes beside it. So does a name that would touch a Zero, a letter, a tag, an accessible symbol or a small area.
-- A letter or a name that has moved has a dotted gray line to its corner or area. On the board, which can be zoomed, neither moves.
+- A letter or a name that has moved has a dotted gray line to its corner or area. It goes a little further to spare stalls, hatching and arrows, but may cover them. Where no place nearby is clear, it takes the one that hides the fewest things.
+- A row's tag that would touch a small area slides to the nearest of its stalls where it's clear, if there is one.
+- On the board, which can be zoomed, nothing moves.
 
 ## What was decided where the brief is silent
 
@@ -103,9 +106,9 @@ Dragging slows to about 16 frames a second on a lot of 1,000 stalls, and further
 
 | In site/src | |
 |-|-|
-| rules/ | From a `Plan` to stalls (packing), a network (roads, narrows, routes, traffic), verdicts (survey), checks (findings), no-parking ground (areas, gaps, zones, clipping), paint and tape. An area is saved as a kind of obstacle. Begin with survey.stet. Packing's lemmas are in rules/proofs/. |
+| rules/ | From a `Plan` to stalls (packing), a network (roads, narrows, routes, traffic), verdicts (survey), checks (findings), no-parking ground (areas, gaps, zones, clipping), paint, each row's and area's feet of it (owners, shares) and tape. An area is saved as a kind of obstacle. Begin with survey.stet. Packing's lemmas are in rules/proofs/. |
 | editing/ | Picking, snapping, dragging and the best fit, as plain functions. |
 | state/ | The open plan and its history, the tools, the camera and the photo. |
-| views/ | What's drawn, with its styles and its page tests. |
+| views/ | What's drawn, with its styles and its page tests. labels.stet places the letters and tags. |
 
 It uses Stet's look, data_table, panes, gestures, undo, uploads, icons, dialog, toasts, tabs, tooltips and shortcuts. It leaves two parts that might have fitted. extra/zoomable makes a drag pan, where here a drag mostly draws, so the board uses extra/gestures directly. widgets/menus isn't needed, since the few commands fit in the top bar.

@@ -370,3 +370,15 @@ test "a row's tag slides along the row, off a small area" {
   expect are_apart(tab, ".tag", ".outlines") and are_apart(tab, ".area-tag", ".row-tag")
   expect tab.count(css(`.row-tag[transform^="translate(58.5 79)"]`)) == 1
 }
+
+test "the example's rows, some head to head, add up to its quantities but for their rounding" {
+  tab = open_tab("/")
+  tab.click("Crew sheet")
+  expect quantities(tab)[2..4] == ["Lines: 3,370 ft", "Hatching: 414 ft"]
+  listed = footages(tab).join(", ").replace("Paint: ", "")
+  figures = listed.split_text(", ")
+  for (kind, total) in [("lines", 3370), ("hatching", 414)] {
+    feet = figures.filter_map(it => (try it.strip_suffix(" ft of {kind}")).to_int())
+    expect (feet.sum() - total).abs() <= (feet.size + 1) / 2
+  }
+}
