@@ -10,4 +10,9 @@ pub fn Owner.owning<T: Copy>(self, lines: [T]) -> List<Owned<T>> {
   lines.map(line => Owned { owner: self, line })
 }
 
-pub fn lines_in<T: Copy>(owned: [Owned<T>]) -> List<T> { owned.map(it => it.line) }
+pub fn lines_in<T: Copy>(owned: [Owned<T>]) -> List<T> {
+  // The totals' claims rest on this leaving no line out.
+  claim result.size == owned.size and every i, line in result { identical(line, owned[i].line) }
+
+  owned.map(it => it.line)
+}
