@@ -24,31 +24,48 @@ The browser keeps one plan, and you can download others as files. An edge that y
 
 ## The rules that it keeps
 
-The rules are in site/src/rules, which has no vars or views. Each row has what's proved, and where that proof stops.
+The rules are in site/src/rules, which has no vars or views. REVIEWS.md lists the known bugs.
 
-| Proved | Only tested |
+A stall, a side space, a gap or a fire lane is judged by its *core*, which is all but its outer half inch. Below, *solid* means a pole, an island or a building.
+
+These are only tested, and every proof depends on them:
+
+- The basic geometry: an obstacle's or an area's shape, whether a point is in the lot, and how long a line is.
+- That a good stall does count. The proofs only keep bad ones out.
+- That the page shows and prints the answers that were proved.
+
+| Proved | Only tested, or not checked |
 |-|-|
-| A stall or a side space is judged by its *core*, which leaves out no more than its outer half inch. The core's corners are then rounded to the quarter inch, like all others, and each is within 1¼ inches of the real corner, both across the board and down it. | That a core lies inside its stall or side space. |
-| A stall that counts is wholly inside the lot, but for that half inch: its core's middle is inside, and no part of the edge that was traced cuts into its core. It isn't one that you left out. | Telling whether one point is inside. |
-| Its core misses every obstacle and every no-parking area, in that a straight line can be drawn between the two. | Making an obstacle's or an area's shape from its size. Which reason a lost stall is given. That the half inch is enough to keep a flush row at any heading. |
-| It takes up as much of its aisle as the table's width and its angle call for, to within ⅜ inch. So does its side space. | Its depth, its lean, and where its corners fall on the ground. |
-| Its room to back out is inside the lot, and misses every pole, island and building. | That this room is as wide as the stall's mouth, and reaches the aisle's far side, less half an inch all round. |
-| The stretch of its aisle at the middle of its mouth has a route from an entrance and a route to an exit. A stretch is found to be a trap just when it has the first and not the second. | Where an aisle is cut into stretches, and where two aisles join. |
-| Along an aisle, a route may take just the stretches that are open, and just the way that their arrows point. An open stretch has nothing solid in its middle 7 feet, leaving out up to an inch at each end. | That a clear stretch is open, and that one outside the lot, in a neck or across a fence is closed. |
-| A route begins only at a gate that lets cars in, and ends only at one that lets them out. That gate is at least 7 feet wide. The route's aisle ends or crosses the edge within an inch of it, or comes within half its own width and 2 feet of its middle. No pole, island or building is on the 7-foot square outside that place, but for the square's outer half inch. | Placing a gate on the edge, telling which way is out, measuring those distances, that the way across is clear, and that a gate in reach does serve. |
-| An accessible stall that counts has a side space right beside it, on the door that was chosen, and the two share a line. That space's core is inside the lot, and misses every obstacle and no-parking area. | That the door which the proof calls the passenger's is on the car's right. |
-| The core of a stall that counts overlaps no aisle, and no core of another such stall or of its side space. Nor does its side space's core overlap an aisle. | Which of the table's widths an aisle takes. That a sound stall does count. |
-| A plan with no checks has a stall that counts. No stretch of over 2 inches in the lot is a trap, blocked or out of reach, every accessible stall counts, and the quota is met. No pole, island or building is in a fire lane's core. The table gives an accessible stall at least 8 feet, a side space 5, and a van stall with its side space 16. | The quota's numbers, that a lane's core leaves out just its outer half inch, that every gate fits a car and leads into the lot, that the edge doesn't cross itself, that a sound plan has no checks, and that the page says "Ready to paint" only then. |
-| A hatched gap overlaps no core of a stall that counts or of its side space. Its own core overlaps no aisle, nor the ground kept for reaching one. | Finding the gaps and their cores, and that one which is free does get hatched. |
-| Cutting stretches out of an area's or a gap's line leaves none of them, and all the rest. | Finding those stretches, and laying out the outlines and bars. So it's only tested that this paint is never more than half an inch outside the lot or on a pole, island or building, and that it stays out of the cores of the stalls that count. |
-| Apart from areas and gaps, the lines to paint are just those of the stalls that count and their side spaces. Neighbors in a row have the very same line between them, or a side space. The totals take red lines first, then white lines, then bars. Across all three, a line that repeats an earlier one adds nothing, one that lies along no earlier one adds all its length, and any other adds something in between. | Measuring a line, and how much a partly covered one adds, as where staggered rows meet head to head. That the page shows these totals. |
-| Before rounding, the shares of lines, of red lines and of hatching each add up to exactly their total. Each line adds between nothing and its own length, and only to its own row's or area's share. A stall's lines and its side space's outline are its own row's. Rounding to feet moves a length by 6 inches at most. | Whose an area's paint, a gap's and a side space's bars are. Which of two gets a shared line. That the sheet lists every row and area that has a share, once, with the right figures and words. |
-| The gallons cover those lengths, the arrows and the symbols, with less than a tenth of a gallon over in each color. | Laying out the hatching and the arrows. |
-| The walk to a Zero or an End is clear of buildings, or else is marked as passing through one. | Telling whether a walk is clear, that the nearest clear one is taken, and that the sheet prints the warning. |
+| A stall's or a side space's core leaves out no more than half an inch, before it's rounded. After that, each of its corners is within 1¼ inches of the real one, across the board and down it. | That the core lies inside its stall or side space. |
+| A stall that counts has its core wholly inside the edge that you traced, and off every obstacle and no-parking area. | Which reason a lost stall is given. That half an inch is enough to keep a flush row on a slant. |
+| A stall that's marked as left out doesn't count. | A mark goes by the stall's number in its row, so nothing proves that it stays on the same ground. Best fit can move it. |
+| A stall or a side space takes up as much of its aisle as the table's width and its angle call for, to within ⅜ inch. | Its depth, its lean, and where its corners fall on the ground. |
+| A stall that counts has room to back out that's inside the lot, with nothing solid in it. | That this room is as wide as the stall, and reaches the aisle's far side. Past an aisle's end, nothing keeps another row's stall out of it. |
+| A stall that counts has a route from an entrance, and a route to an exit. A stretch of aisle is a trap just when it has the first and not the second. | Where an aisle is cut into stretches, and where two aisles join. |
+| Along an aisle, a route follows the arrows, and takes only open stretches. Those have nothing solid in their middle 7 feet, but for an inch at each end. | That a clear stretch is open, and that one outside the lot, in a neck or across a fence is closed. Nothing checks that all 7 feet are in the lot, or that the table's aisle is that wide. |
+| A route begins at a gate that lets cars in, and ends at one that lets them out. That gate's typed width is at least 7 feet, and the route's aisle runs through it or comes within reach. Nothing solid is on the 7-foot square outside, but for its outer half inch. | Placing a gate on the edge, telling which way is out, that the way from the gate to the aisle is clear, and that a gate in reach does serve. |
+| An accessible stall that counts has a side space right beside it, at the door that you chose. That space's core is inside the lot, and off every obstacle and no-parking area. | That the passenger's door is on the car's right. |
+| Judged by their cores, no stall that counts overlaps another, or another's side space. Neither it nor its side space overlaps an aisle. | Which of the table's widths an aisle takes. |
+| A plan with no checks has a stall that counts, and no stretch of over 2 inches that's a trap, blocked or out of reach. Nothing solid is in a fire lane's core. | Which stretches are let off for being outside the lot, and the size of a lane's core. That every gate fits a car and leads into the lot, that the edge doesn't cross itself, and that a sound plan has no checks. |
+| In a plan with no checks, every accessible stall counts, and the quota is met. The table gives an accessible stall at least 8 feet, a side space 5, and a van stall with its side space 16. | The quota's numbers. An accessible stall that has dropped off the end of its row is left out of this. |
+| A hatched gap stays off the cores of the stalls that count and their side spaces. Its own core stays off the aisles, and the ground kept for reaching them. | Finding the gaps, and that a free one does get hatched. |
+| Where a stretch is cut out of an area's or a gap's line, just that stretch goes. | Finding those stretches, and laying out the outlines and bars. So it's only tested that this paint stays in the lot, and off solid things and stalls. |
+| Apart from areas and gaps, the lines to paint are just those of the stalls that count and their side spaces. Neighbors in a row share the very same line, or have a side space between them. | That all of the areas' and gaps' paint reaches the totals. |
+| The totals count a line once if it's repeated exactly, and in full if it lies along no other. They take red lines first, then white lines, then bars. | Lines that overlap without having the very same ends, as head-to-head rows' often do. It's only tested that the overlap is counted once. |
+| Before rounding, the rows' and areas' feet of lines, of red lines and of hatching each add up to exactly their total. Rounding to feet moves a figure by 6 inches at most. | That each row and area gets the right figure, and is on the sheet once. Which of two gets a shared line. |
+| The gallons cover those lengths, the arrows and the symbols, with less than a tenth of a gallon over in each color. | Laying out the hatching and the arrows. Nothing keeps an arrow in the lot or off a building. |
+| Each walk to a Zero or an End is checked for buildings, and marked if that check finds one. | That the check is right, and that the nearest clear walk is taken. |
 
-A proof covers every call that returns. That a length fits the map is checked at run time, whenever one is rounded, and a test of generated plans looks for one that doesn't.
+A proof covers every call that returns. That a length fits the map is checked at run time, whenever one is rounded.
 
-How many stalls a row holds, snapping, the tape's readings, the wording of the checks and all that the page draws are only tested. One test drives a car to every stall of generated lots and out again, and has to stay on the lot and hit no obstacle. One follows the crew sheet as a crew would, and has to chalk every side line to within an inch, and another does so for an area's corners. One compares the totals, and each row's and area's share, with a model that paints a foot at a time. One compares the sheet's directions with every walk through generated yards of buildings. One looks for a hidden letter, name, Zero or stall-sized area in generated lots. Another, test/paint_colors.mjs, measures the blue and the red in a picture of the sheet.
+How many stalls a row holds, snapping, Best fit, the tape's readings and the wording of the checks are only tested too. The broadest tests do these things:
+
+- Drive a car to every stall of generated lots and out again. The car's middle has to stay on the lot and off anything solid.
+- Follow the crew sheet as a crew would, and chalk every side line and every area's corner to within an inch.
+- Compare the totals, and each row's and area's feet, with a model that paints a foot at a time.
+- Compare the sheet's directions with every walk through generated yards of buildings.
+- Look for a hidden corner letter, Zero, stall-sized area or area's name, in generated rectangular lots.
+- Measure the blue and the red in a picture of the sheet (test/paint_colors.mjs).
 
 ## Where nobody may park
 
