@@ -2,7 +2,7 @@ import ./dimensions { Dimensions, Paint }
 import ./lengths { foot, inch }
 import ./paint { Estimate, Markings }
 import ./plan { Aisle, Gate, GateKind, Mark, ObstacleKind, Spot }
-import ./sketch { at, block, dead_end, drive_through, gate, lane, lot, obstacle, turned }
+import ./sketch { at, block, dead_end, drive_through, driveway, gate, lane, lot, obstacle, turned }
 
 fn titles(plan: Plan) -> List<Text> { check(plan, Survey(plan)).map(it => it.title) }
 
@@ -254,4 +254,15 @@ test "a blocked fire lane comes right after the aisles' checks, and points to th
     "Fire lane 2 is blocked", "Gate 3 leads nowhere",
   ]
   expect found[3].piece == Piece.obstacle(2) and found[3].advice.contains("Try moving")
+}
+
+test "no stall counts beyond a gap of under 7 feet between a building and the edge" {
+  degrees = each(0..360)
+  for gap in [4 * foot, 7 * foot - inch] {
+    plan = turned(driveway(0, gap), degrees)
+    expect Survey(plan).counted.is_empty() and titles(plan).has("Part of aisle 1 is blocked")
+  }
+
+  wide = turned(driveway(0, 7 * foot), degrees)
+  expect (Survey(wide).counted.size, titles(wide)) == (13, [])
 }

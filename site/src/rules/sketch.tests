@@ -1,7 +1,7 @@
 // Helpers for drawing a plan in a test. They all take feet.
 import ./dimensions { Angle, Dimensions }
 import ./lengths { foot, in_feet }
-import ./plan { Aisle, Flow, Gate, GateKind, Obstacle, ObstacleKind, Plan, Row, Spot }
+import ./plan { Aisle, Flow, Gate, GateKind, Mark, Obstacle, ObstacleKind, Plan, Row, Spot }
 import ./shapes { Quad }
 import ./vectors { Point }
 
@@ -53,6 +53,24 @@ pub fn roomy(angle: Angle, flow: Flow) -> Plan {
     ],
     dimensions: Dimensions { two_way_lane: 10 * foot },
   }
+}
+
+// The only way to the stalls is a lane, `lane_y` feet down, between the top edge and a building.
+// `gap` is how far apart those are, and isn't in feet.
+pub fn driveway(lane_y: Int, gap: Int) -> Plan {
+  var plan = Plan {
+    ..lot(150, 60),
+    gates: [gate(0, 12, :both)],
+    obstacles: [block(:building, Point { x: 20 * foot, y: gap }, at(60, 60))],
+    aisles: [
+      lane(at(0, lane_y), at(72, lane_y), flow: :two_way),
+      lane(at(72, lane_y), at(72, 30), flow: :two_way),
+      Aisle { from: at(72, 30), to: at(150, 30), flow: :two_way },
+    ],
+  }
+
+  plan.aisles[2].rows[1].marks[3] = Mark { kind: :van }
+  plan
 }
 
 // The same plan, turned about the origin.
