@@ -1,7 +1,7 @@
 import ./lengths { foot, inch }
-import ./plan { Aisle, Gate, ObstacleKind, Spot, Turn }
+import ./plan { Aisle, Gate, Obstacle, ObstacleKind, Spot, Turn }
 import ./shapes
-import ./vectors { Point, Ruler }
+import ./vectors { Point, Ruler, Vec }
 import ./sketch { at, block, corners_of, drive_through, gate, lane, lot, obstacle, turned }
 
 // Each leg of over a foot, as its aisle's index, where it begins and its passage.
@@ -333,4 +333,95 @@ test "at any heading, cars get in from an alley that's just 7 feet wide" {
   ]
   for edit it in plan.obstacles { it.center.y += 6 * inch }
   expect flowing_headings(plan) == 360
+}
+
+type Clearance = Int where 0 <= it <= 45
+type ShortFeet = Int where 0 <= it <= 12
+type Stagger = Int where -10 <= it <= 10
+
+// A lane crosses the lot at 30 feet down. A part of the edge comes down to `above` inches from it,
+// and an obstacle stands `below` inches short of the lane's middle 7 feet, on the other side.
+data Squeeze {
+  above: Clearance,
+  half_tip: ShortFeet,  // The edge comes to a point if this is 0.
+  flare: ShortFeet,
+  has_gate: Bool,  // It's 8 feet wide, in the middle of the tip.
+  below: Clearance,
+  stagger: Stagger,
+  size: (ShortFeet, ShortFeet),
+  turn: Turn,
+  kind: ObstacleKind,
+  lane_break: (Stagger, Clearance)?,  // The lane stops here, and goes on some inches further.
+}
+
+fn Squeeze.is_gated(self) -> Bool { @has_gate and @half_tip >= 4 }
+
+fn Squeeze.plan(self) -> Plan {
+  var plan = drive_through()
+  (tip, base) = (30 * foot - @above * inch, @half_tip + 3 * @flare + 5)
+  plan.corners = [
+    at(-10, 0),
+    at(45 - base, 0),
+    Point { x: (45 - @half_tip) * foot, y: tip },
+    Point { x: (45 + @half_tip) * foot, y: tip },
+    at(45 + base, 0),
+    at(100, 0),
+    at(100, 60),
+    at(-10, 60),
+  ]
+  if @is_gated() {
+    plan.gates.push(Gate { near: Point { x: 45 * foot, y: tip }, kind: :exit, width: 8 * foot })
+  }
+
+  plan.aisles = [lane(at(-10, 30), at(100, 30))]
+  if @lane_break is some((feet, inches)) {
+    plan.aisles[0].to = at(45 + feet, 30)
+    plan.aisles.push(lane(at(45 + feet, 30), at(100, 30)))
+    plan.aisles[1].from.x += inches * inch
+  }
+
+  var it = Obstacle { ..obstacle(@kind, 45 + @stagger, 30), turn: @turn }
+  (it.width, it.depth) = (@size.0 * foot + 6 * inch, @size.1 * foot + 6 * inch)
+  it.center.y += 30 * foot + (43 + @below) * inch - it.shape().bounds.low.y
+  Plan { ..plan, obstacles: [it] }
+}
+
+// In inches. It's measured from every inch or so of the edge, but for the gate's opening.
+fn Squeeze.gap(self) -> F64 {
+  plan = @plan()
+  (it, axis) = (plan.obstacles[0], vectors.heading(F64(@turn)))
+  var least = 1e6
+  for edge in plan.outline()[1..4] {
+    steps = max(edge.from.distance_to(edge.to) / inch, 1)
+    for i in 0..=steps {
+      place = edge.from.vec() + (edge.to.vec() - edge.from.vec()) * F64(i) / F64(steps)
+      if @is_gated() and (place.x - F64(45 * foot)).abs() < F64(4 * foot) { continue }
+      step = place - it.center.vec()
+      away = Vec {
+        x: max(step.dot(axis).abs() - F64(it.width) / 2.0, 0.0),
+        y: max(step.dot(axis.turned_right()).abs() - F64(it.depth) / 2.0, 0.0),
+      }
+
+      least = min(least, away.length() / F64(inch))
+    }
+  }
+
+  least
+}
+
+test "a car gets between the edge and something solid just when they're 7 feet apart" (
+  squeezes: [Squeeze; 8],
+  is_reversed: Bool,
+  degrees: u16,
+) {
+  for squeeze in squeezes {
+    var plan = squeeze.plan()
+    if is_reversed { plan.corners.reverse() }
+    is_through = (legs(turned(plan, degrees)).last() else "").ends_with("flowing")
+    if squeeze.gap() >= 84.0 or squeeze.kind is :drain | :fire_lane | :hatched_area {
+      expect is_through
+    } else if squeeze.gap() <= 83.0 {
+      expect not is_through
+    }
+  }
 }
