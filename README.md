@@ -42,7 +42,7 @@ These are only tested, and every proof depends on them:
 | A stall or a side space takes up as much of its aisle as the table's width and its angle call for, to within ⅜ inch. | Its depth, its lean, and where its corners fall on the ground. |
 | A stall that counts has room to back out that's inside the lot, with nothing solid in it. | That this room is as wide as the stall, and reaches the aisle's far side. Past an aisle's end, nothing keeps another row's stall out of it. |
 | A stall that counts has a route from an entrance, and a route to an exit. A stretch of aisle is a trap just when it has the first and not the second. | Where an aisle is cut into stretches, and where two aisles join. |
-| Along an aisle, a route follows the arrows, and takes only open stretches. Those have nothing solid in their middle 7 feet, but for an inch at each end. | That a clear stretch is open, and that one outside the lot, in a neck or across a fence is closed. Nothing checks that all 7 feet are in the lot, or that the table's aisle is that wide. |
+| Along an aisle, a route follows the arrows, and takes only open stretches. Those have nothing solid in their middle 7 feet, but for an inch at each end. | That a clear stretch is open, and that one outside the lot, in a neck, in a tight gap beside the edge or across a fence is closed. Nothing checks that all 7 feet are in the lot, or that the table's aisle is that wide. |
 | A route begins at a gate that lets cars in, and ends at one that lets them out. That gate's typed width is at least 7 feet, and the route's aisle runs through it or comes within reach. Nothing solid is on the 7-foot square outside, but for its outer half inch. | Placing a gate on the edge, telling which way is out, that the way from the gate to the aisle is clear, and that a gate in reach does serve. |
 | An accessible stall that counts has a side space right beside it, at the door that you chose. That space's core is inside the lot, and off every obstacle and no-parking area. | That the passenger's door is on the car's right. |
 | Judged by their cores, no stall that counts overlaps another, or another's side space. Neither it nor its side space overlaps an aisle. | Which of the table's widths an aisle takes. |
@@ -66,6 +66,13 @@ How many stalls a row holds, snapping, Best fit, the tape's readings and the wor
 - Compare the sheet's directions with every walk through generated yards of buildings.
 - Look for a hidden corner letter, Zero, stall-sized area or area's name, in generated rectangular lots.
 - Measure the blue and the red in a picture of the sheet (test/paint_colors.mjs).
+
+## Where no car fits
+
+- An aisle, or the way across to one, is closed where its center line passes between the edge and something solid that are under 7 feet apart, less half an inch for touching. Running along the edge counts as passing between. A gate's opening isn't edge here, but its two ends are.
+- That closes the ground square across from the edge, and the shortest line from a corner or a gate's end. An aisle that only ends in the nook where something solid meets the edge is open.
+- Only the part of something solid that's in the lot makes such a gap. What stands outside a gate is judged by the rule for gates, below.
+- A two-way aisle may still narrow to one car's width. Nothing checks that two cars can pass.
 
 ## Where nobody may park
 
@@ -123,7 +130,7 @@ Dragging slows to about 16 frames a second on a lot of 1,000 stalls, and further
 
 | In site/src | |
 |-|-|
-| rules/ | From a `Plan` to stalls (packing), a network (roads, narrows, routes, traffic), verdicts (survey), checks (findings), no-parking ground (areas, gaps, zones, clipping), paint, each row's and area's feet of it (owners, shares) and tape. An area is saved as a kind of obstacle. Begin with survey.stet. Packing's lemmas are in rules/proofs/. |
+| rules/ | From a `Plan` to stalls (packing), a network (roads, narrows, pinches, routes, traffic), verdicts (survey), checks (findings), no-parking ground (areas, gaps, zones, clipping), paint, each row's and area's feet of it (owners, shares) and tape. An area is saved as a kind of obstacle. Begin with survey.stet. Packing's lemmas are in rules/proofs/. |
 | editing/ | Picking, snapping, dragging and the best fit, as plain functions. |
 | state/ | The open plan and its history, the tools, the camera and the photo. |
 | views/ | What's drawn, with its styles and its page tests. labels.stet places the letters and tags. |

@@ -33,6 +33,12 @@ pub fn chords(outline: [Segment], line: Ruler) -> List<Ruler> {
   spans_inside(outline, line).map(it => it.of(line))
 }
 
+// What's left of a line without some parts of it, which run the same way.
+pub fn rest_of(line: Ruler, parts: [Ruler]) -> List<Ruler> {
+  taken = parts.map(it => Span { start: line.along(it.start), end: line.along(it.at(it.length)) })
+  without(Span { start: 0.0, end: line.length }, taken).map(it => it.of(line))
+}
+
 fn Span.of(self, line: Ruler) -> Ruler {
   Ruler { start: line.at(@start), forward: line.forward, length: @end - @start }
 }

@@ -60,20 +60,7 @@ pub fn Obstacle.core(self) -> Quad {
 // How far along a path it goes into the obstacle, and comes out again. This doesn't use the shape,
 // whose corners are rounded.
 pub fn Obstacle.span_of(self, path: Ruler) -> (F64, F64)? {
-  forward = vectors.heading(F64(@turn))
-  var enters = 0.0, leaves = path.length
-  for (axis, size) in [(forward, @width), (forward.turned_right(), @depth)] {
-    (start, rate) = ((path.start - @center.vec()).dot(axis), path.forward.dot(axis))
-    half = F64(size) / 2.0
-    if rate != 0.0 {
-      (a, b) = ((-half - start) / rate, (half - start) / rate)
-      (enters, leaves) = (max(enters, min(a, b)), min(leaves, max(a, b)))
-    } else if start.abs() >= half {
-      return none
-    }
-  }
-
-  if enters < leaves { (enters, leaves) } else { none }
+  path.span_in(@center.vec(), vectors.heading(F64(@turn)), F64(@width), F64(@depth))
 }
 
 pub table StallKind | label: Str   | is_accessible: Bool {

@@ -1,14 +1,18 @@
 // Turns the drawn aisles and gates into a network that a car can be routed through.
 import ./lengths { foot, inch }
 import ./narrows { Narrows }
+import ./pinches { pinches_of }
 import ./plan { Aisle, Flow, Gate, GateKind, Plan, outward }
 import ./routes { Link, Stop }
 import ./shapes { Quad, Segment, can_be_fenced_apart }
 import ./vectors { Ruler, Vec, rounded }
 
 // A car needs a strip this wide, down the middle of an aisle, to be clear of solid obstacles. Nor
-// can it pass a gate, or a neck of the lot, that's any narrower.
+// can it pass a gate, a neck of the lot or a gap beside the edge that's any narrower.
 const car_width = 7 * foot
+
+// A center line is taken to be this wide, so that it has a shape.
+const line_width = inch
 
 // An aisle's pavement may stop this far short of a gate, and still serve it.
 const gate_slack = F64(2 * foot)
@@ -54,7 +58,12 @@ pub data Roads {
   aprons: List<Quad>,
 }
 
-pub data Ground { outline: List<Segment>, solids: List<Quad>, narrows: Narrows }
+pub data Ground {
+  outline: List<Segment>,
+  solids: List<Quad>,
+  narrows: Narrows,
+  pinches: List<Quad>,
+}
 
 pub fn Ground.new(plan: Plan) -> Ground {
   claim every obstacle in plan.obstacles {
@@ -62,7 +71,12 @@ pub fn Ground.new(plan: Plan) -> Ground {
   }
 
   solids = plan.obstacles.filter(it => it.kind.is_solid).map(it => it.shape())
-  Ground { outline: plan.outline(), solids, narrows: Narrows(plan.outline(), car_width) }
+  Ground {
+    outline: plan.outline(),
+    solids,
+    narrows: Narrows(plan.outline(), car_width),
+    pinches: pinches_of(plan, solids, car_width),
+  }
 }
 
 // A path often ends right on the lot's edge, so up to an inch at each end is let off. What's judged
@@ -76,6 +90,8 @@ fn Ground.surface(self, path: Ruler) -> Surface {
     or @outline.any(edge => runs_along(path, edge))
   if not is_inside { return :outside }
   if not @narrows.met_by(path).is_empty() { return :blocked }
+  center_line = shapes.strip(inner, line_width)
+  if not @pinches.all(pinch => pinch.misses(center_line)) { return :blocked }
   track = shapes.strip(inner, car_width)
   if @solids.all(solid => solid.misses(track)) { :open } else { :blocked }
 }
@@ -358,7 +374,8 @@ fn stops_along(aisle: Aisle, index: Size, ground: Ground, junctions: [Stop]) -> 
 
   ruler = aisle.ruler()
   var places = ends_and_edge_crossings(aisle, ground.outline)
-  var blockages = ground.solids.flat_map(solid => ends_of_blockage(solid, ruler))
+  var blockages = ground.solids.flat_map(solid => ends_of_blockage(solid, ruler, car_width))
+    + ground.pinches.flat_map(pinch => ends_of_blockage(pinch, ruler, line_width))
 
   // A solid that stops at the edge mustn't shut a gate by the hair that rounding puts in the lot.
   blockages.retain(it => places.all(end => (it - end).dot(ruler.forward).abs() > F64(inch / 2)))
@@ -373,16 +390,16 @@ fn stops_along(aisle: Aisle, index: Size, ground: Ground, junctions: [Stop]) -> 
   Set.of(stops).keys().sorted_by(stop => stop.along)
 }
 
-// Where a solid comes into a car's track, and where it leaves. The track is taken a little wide, so
-// that rounding can't leave any of the solid in the stretches on either side.
-fn ends_of_blockage(solid: Quad, path: Ruler) -> List<Vec> {
-  width = car_width + inch
-  if solid.misses(shapes.strip(path, width)) { return [] }
+// Where a shape comes into a track down the path, and where it leaves. The track is taken a little
+// wide, so that rounding can't leave any of the shape in the stretches on either side.
+fn ends_of_blockage(shape: Quad, path: Ruler, track_width: Size) -> List<Vec> {
+  width = track_width + inch
+  if shape.misses(shapes.strip(path, width)) { return [] }
   half = F64(width) / 2.0
-  var places = solid.corners.map(it => it.vec()).filter(it => path.across(it).abs() <= half)
+  var places = shape.corners.map(it => it.vec()).filter(it => path.across(it).abs() <= half)
   for across in [-half, half] {
     side = Ruler { ..path, start: path.at(0.0, across: across) }
-    places.append(shapes.edges(solid.corners).filter_map(edge => side.crossing(edge.ruler())))
+    places.append(shapes.edges(shape.corners).filter_map(edge => side.crossing(edge.ruler())))
   }
 
   places.sort_by(it => path.along(it))

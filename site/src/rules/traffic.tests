@@ -2,7 +2,9 @@ import ./lengths { foot, inch }
 import ./plan { Aisle, Gate, Obstacle, ObstacleKind, Spot, Turn }
 import ./shapes
 import ./vectors { Point, Ruler, Vec }
-import ./sketch { at, block, corners_of, drive_through, gate, lane, lot, obstacle, turned }
+import ./sketch {
+  at, block, corners_of, drive_through, driveway, gate, lane, lot, obstacle, turned,
+}
 
 // Each leg of over a foot, as its aisle's index, where it begins and its passage.
 fn legs(plan: Plan) -> List<Text> {
@@ -409,6 +411,8 @@ fn Squeeze.gap(self) -> F64 {
   least
 }
 
+fn reaches_the_end(plan: Plan) -> Bool { (legs(plan).last() else "").ends_with("flowing") }
+
 test "a car gets between the edge and something solid just when they're 7 feet apart" (
   squeezes: [Squeeze; 8],
   is_reversed: Bool,
@@ -417,11 +421,90 @@ test "a car gets between the edge and something solid just when they're 7 feet a
   for squeeze in squeezes {
     var plan = squeeze.plan()
     if is_reversed { plan.corners.reverse() }
-    is_through = (legs(turned(plan, degrees)).last() else "").ends_with("flowing")
+    is_through = reaches_the_end(turned(plan, degrees))
     if squeeze.gap() >= 84.0 or squeeze.kind is :drain | :fire_lane | :hatched_area {
+      // A way across that's along the edge, and goes past its corner, is closed in any case.
+      grazes = squeeze.above == 0 and squeeze.lane_break is not none
       expect is_through
+        == (not grazes or reaches_the_end(turned(Plan { ..plan, obstacles: [] }, degrees)))
     } else if squeeze.gap() <= 83.0 {
       expect not is_through
     }
   }
+}
+
+test "a lane is closed for the whole of a tight gap, and a gap may be half an inch short" {
+  expect legs(driveway(each(0, 2), 6 * foot))[..3]
+    == ["0@0 flowing", "0@20 blocked", "0@60 unreached"]
+  var plan = driveway(0, 7 * foot - inch / 2)
+  expect legs(plan)[0..2] == ["0@0 flowing", "1@0 flowing"]
+  plan.corners[0].y += 1
+  plan.corners[1].y += 1
+  expect legs(plan)[1] == "0@20 blocked"
+}
+
+test "a gate's opening isn't edge, but its ends are" {
+  // A lane runs along the opening, with an island 4 feet in.
+  var plan = lane_and_gate(0, 22, 40)
+  plan.aisles = [lane(at(82, 0), at(118, 0), flow: :two_way)]
+  plan.obstacles = [block(:island, at(90, 4), at(110, 8))]
+  expect flowing_headings(plan) == 360
+
+  // A lane comes in between the opening's end, at 120 feet, and an island that's in the opening.
+  plan.aisles = [lane(at(118, each(-30, 0)), at(118, 50), flow: :two_way)]
+  plan.obstacles = [block(:island, at(90, each(-20, 0)), at(113, 8))]
+  expect flowing_headings(plan) == 360
+  plan.obstacles[0].center.x += inch
+  expect flowing_headings(plan) == 0
+}
+
+test "the way from a gate to its aisle is closed by a tight gap too" {
+  var plan = lane_and_gate(0, 24, 8)
+  plan.aisles = [lane(at(113, 0), at(113, 90), flow: :two_way)]
+  plan.obstacles = [block(:pole, at(106, 7), at(108, 9))]
+  expect flowing_headings(plan) == 360
+  plan.obstacles[0].center.y -= inch
+  expect flowing_headings(plan) == 0
+}
+
+test "something solid near the edge doesn't close a lane that isn't between the two" {
+  var plan = lane_and_gate(0, 22, 24)
+  plan.aisles.push(lane(at(100, 8), at(200, 8), flow: :two_way))
+  plan.aisles.push(lane(at(100, 0), at(130, 0), flow: :two_way))
+  plan.corners.insert(2, at(200, 7))
+  plan.obstacles = [
+    block(:pole, at(150, 2), at(152, 4)),         // One lane passes it on the far side,
+    block(:building, at(180, 12), at(200, 40)),   // and ends in the nook beside this.
+    block(:building, at(115, -20), at(125, -4)),  // The other has this outside the lot,
+    block(:island, at(134, 0), at(140, 4)),       // and stops short of this.
+  ]
+  expect flowing_headings(plan) == 360
+}
+
+test "a building that's outside the lot leaves a gate open if the aisle's own way out is clear" {
+  plan = Plan {
+    ..lot(90, 60),
+    gates: [gate(0, 18, :both)],
+    obstacles: [block(:building, at(-20, 0), at(0, 26))],
+    aisles: [lane(at(0, 30), at(90, 30), flow: :two_way)],
+  }
+
+  expect flowing_headings(plan) == 360
+}
+
+test "a gap beside a curve is as wide as its narrowest place, however finely that's traced" {
+  (bulge, step) = (each(-1, 1), each(3, 12, 48))
+  var plan = Plan { ..drive_through(), corners: [at(90, 60), at(0, 60), at(0, 27)] }
+  for inches in -48..=48 by step {
+    sag = bulge * inches.pow(2) / 200
+    plan.corners.push(Point { x: 45 * foot + inches * inch, y: 27 * foot + sag })
+  }
+
+  plan.corners.push(at(90, 27))
+  for edit it in plan.gates { it.near.y += 12 * foot }
+  plan.obstacles = [block(:pole, at(44, 34), at(46, 36))]
+  plan.obstacles[0].center.y += 2 * inch
+  expect flowing_headings(plan) == 360
+  plan.obstacles[0].center.y -= 3 * inch
+  expect flowing_headings(plan) == 0
 }

@@ -90,6 +90,10 @@ pub fn Ruler.at(self, along: F64, across: F64 = 0.0) -> Vec {
 
 pub fn Ruler.middle(self) -> Vec { @at(@length / 2.0) }
 
+pub fn Ruler.ends(self) -> List<Vec> { [@start, @at(@length)] }
+
+pub fn Ruler.reversed(self) -> Ruler { Ruler(@at(@length), @start) }
+
 // The same line with this much off each end, or added if that's negative.
 pub fn Ruler.trimmed(self, margin: F64) -> Ruler { Ruler(@at(margin), @at(@length - margin)) }
 
@@ -108,4 +112,22 @@ pub fn Ruler.crossing(self, other: Ruler) -> Vec? {
   if first == last or first * last > 0.0 { return none }
   place = other.at(other.length * first / (first - last))
   if 0.0 <= @along(place) <= @length { place } else { none }
+}
+
+// How far along it goes into a rectangle, and comes out again. The rectangle's width is along
+// `way`.
+pub fn Ruler.span_in(self, center: Vec, way: Vec, width: F64, depth: F64) -> (F64, F64)? {
+  var enters = 0.0, leaves = @length
+  for (axis, size) in [(way, width), (way.turned_right(), depth)] {
+    (start, rate) = ((@start - center).dot(axis), @forward.dot(axis))
+    half = size / 2.0
+    if rate != 0.0 {
+      (a, b) = ((-half - start) / rate, (half - start) / rate)
+      (enters, leaves) = (max(enters, min(a, b)), min(leaves, max(a, b)))
+    } else if start.abs() >= half {
+      return none
+    }
+  }
+
+  if enters < leaves { (enters, leaves) } else { none }
 }

@@ -1,0 +1,94 @@
+// Finds the ground between the lot's edge and something solid, where it's too narrow for a car.
+import ./clipping
+import ./lengths { inch }
+import ./plan { Plan }
+import ./shapes { Quad, Segment }
+import ./vectors { Ruler }
+
+// Like a pole, a pinch is too thick to slip in where one path ends and the next begins.
+const least_thickness = 6 * inch
+
+// It reaches this far past the edge, to take in a center line that runs along that.
+const overhang = F64(2 * inch)
+
+pub fn pinches_of(plan: Plan, solids: [Quad], car_width: Int) -> List<Quad> {
+  outline = plan.outline()
+  walls = walls_of(plan)
+
+  // The last term lets off a gap that's just half an inch short.
+  reach = F64(car_width - inch / 2) - 0.0001
+  solids.flat_map(solid => {
+    radius = (solid.corners[0].vec() - solid.center()).length() + F64(inch)
+    near = walls.filter(wall => wall.distance_to(solid.center()) < radius + reach)
+    if near.is_empty() { return [] }
+    faces = faces_of(solid, outline)
+    near.flat_map(wall => {
+      gap = gap_between(wall, faces) else return []
+      if gap.length >= reach { return [] }
+      alongside = [wall, wall.reversed()].filter_map(it => right_of(it, faces, reach, outline))
+      if alongside.is_empty() and is_narrowest(gap, near) and is_in_the_lot(gap, outline) {
+        [shapes.strip(gap.trimmed(-overhang), least_thickness)]
+      } else {
+        alongside
+      }
+    })
+  })
+}
+
+// The edge, but for the gates' openings.
+fn walls_of(plan: Plan) -> List<Ruler> {
+  outline = plan.outline()
+  openings = plan.gates.filter_map(gate => gate.opening(outline))
+  walls = outline.flat_map(edge => {
+    side = edge.ruler()
+    own = openings.filter(
+      it => side.distance_to(it.middle()) < 0.01 and side.forward.dot(it.forward) > 0.99
+    )
+    clipping.rest_of(side, own)
+  })
+
+  walls.filter(wall => wall.length > 0.5)
+}
+
+// The parts of a solid's sides that are in the lot. One that's built up to it from outside has
+// none.
+fn faces_of(solid: Quad, outline: [Segment]) -> List<Ruler> {
+  shapes.edges(solid.corners)
+    .flat_map(side => clipping.strokes(side.ruler(), outline, []))
+    .filter(face => outline.all(edge => edge.ruler().distance_to(face.middle()) > F64(inch)))
+}
+
+// The shortest line from the wall to any of the faces.
+fn gap_between(wall: Ruler, faces: [Ruler]) -> Ruler? {
+  lines = faces.flat_map(face => {
+    face.ends().map(end => Ruler(wall.nearest(end), end))
+      + wall.ends().map(end => Ruler(end, face.nearest(end)))
+  })
+
+  lines.min_by(line => line.length)
+}
+
+// A line from a corner that the edge comes nearer beside only cuts across a nook.
+fn is_narrowest(gap: Ruler, walls: [Ruler]) -> Bool {
+  meeting = walls.filter(wall => wall.distance_to(gap.start) <= 1.0)
+  meeting.all(wall => wall.distance_to(gap.at(gap.length)) > gap.length - 0.01)
+}
+
+// The ground square across from a wall, on its right, for as long as a face is within reach of it.
+fn right_of(wall: Ruler, faces: [Ruler], reach: F64, outline: [Segment]) -> Quad? {
+  center = wall.at(wall.length / 2.0, across: reach / 2.0)
+  places = faces.flat_map(face => {
+    (enters, leaves) = face.span_in(center, wall.forward, wall.length, reach) else return []
+    [face.at(enters), face.at(leaves)]
+  })
+
+  (first, last) = (try places.min_by(it => wall.along(it)), try places.max_by(it => wall.along(it)))
+  (start, end, middle) = (wall.along(first), wall.along(last), (first + last) / 2.0)
+  if end - start < F64(least_thickness) { return none }
+  if not is_in_the_lot(Ruler(wall.nearest(middle), middle), outline) { return none }
+  Quad(wall.at(start, across: -overhang), first, last, wall.at(end, across: -overhang))
+}
+
+fn is_in_the_lot(line: Ruler, outline: [Segment]) -> Bool {
+  clipping.strokes(line, outline, []).any(part => part.length > line.length - 1.0)
+}
