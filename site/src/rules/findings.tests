@@ -266,3 +266,11 @@ test "no stall counts beyond a gap of under 7 feet between a building and the ed
   wide = turned(driveway(0, 7 * foot), degrees)
   expect (Survey(wide).counted.size, titles(wide)) == (13, [])
 }
+
+test "a pole whose corner is a quarter inch into a car's track is said to block the aisle" {
+  var pole = Obstacle { ..obstacle(:pole, 45, 34), turn: 45 }
+  pole.center.y += 43
+  plan = Plan { ..drive_through(), obstacles: [pole] }
+  expect Survey(plan).counted.is_empty()
+  expect titles(plan).has("Part of aisle 1 is blocked")
+}
