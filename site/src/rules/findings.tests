@@ -1,8 +1,9 @@
 import ./dimensions { Dimensions, Paint }
 import ./lengths { foot, inch }
 import ./paint { Estimate, Markings }
-import ./plan { Aisle, Gate, GateKind, Mark, ObstacleKind, Spot }
+import ./plan { Aisle, Gate, GateKind, Mark, ObstacleKind, Spot, Turn }
 import ./sketch { at, block, dead_end, drive_through, driveway, gate, lane, lot, obstacle, turned }
+import ./vectors
 
 fn titles(plan: Plan) -> List<Text> { check(plan, Survey(plan)).map(it => it.title) }
 
@@ -273,4 +274,39 @@ test "a pole whose corner is a quarter inch into a car's track is said to block 
   plan = Plan { ..drive_through(), obstacles: [pole] }
   expect Survey(plan).counted.is_empty()
   expect titles(plan).has("Part of aisle 1 is blocked")
+}
+
+type Poke = Int where -inch <= it <= 2 * inch
+type Inches = Int where 0 <= it <= 90 * 12
+
+// The obstacle's nearest corner is `along` the lane, and `poke` into its middle 7 feet. Another
+// lane may join just there.
+test "a check says that an aisle is blocked just when something solid stops its traffic" (
+  pokes: [(Inches, Poke, Turn, Bool); 8],
+  degrees: u16,
+) {
+  for (along, poke, turn, has_junction) in pokes {
+    var level = Plan { ..drive_through(), aisles: [lane(at(0, 30), at(90, 30))] }
+    var pole = Obstacle { ..obstacle(:pole, 0, 0), turn }
+    corner = pole.shape().corners.min_by(it => it.y) else panic("a shape has corners")
+    pole.center = vectors.Point {
+      x: along * inch - corner.x,
+      y: 33 * foot + 6 * inch - poke - corner.y,
+    }
+
+    level.obstacles = [pole]
+    if has_junction {
+      junction = vectors.Point { x: along * inch, y: 30 * foot }
+      level.aisles.push(lane(junction, vectors.Point { ..junction, y: 10 * foot }, flow: :two_way))
+    }
+
+    found = titles(turned(level, degrees))
+    is_stopped = found.any(it => it.ends_with("1 is a trap") or it.ends_with("1 can't be reached"))
+    is_named = found.any(
+      it => it is "Part of aisle 1 is blocked" | "Gate 1 is blocked" | "Gate 2 is blocked"
+    )
+    if is_stopped { expect is_named }
+    if poke <= -inch { expect not is_named and not is_stopped }
+    if poke >= inch { expect is_named }
+  }
 }
