@@ -72,6 +72,7 @@ How many stalls a row holds, snapping, Best fit, the tape's readings and the wor
 - An aisle, or the way across to one, is closed where its center line passes between the edge and something solid that are under 7 feet apart, less half an inch for touching. Running along the edge counts as passing between. A gate's opening isn't edge here, but its two ends are.
 - That closes the ground square across from the edge, and the shortest line from a corner or a gate's end. An aisle that only ends in the nook where something solid meets the edge is open.
 - Only the part of something solid that's in the lot makes such a gap. What stands outside a gate is judged by the rule for gates, below.
+- However slightly something solid closes an aisle, a check says that it's blocked. An aisle may end against a wall, or up to half an inch inside one.
 - A two-way aisle may still narrow to one car's width. Nothing checks that two cars can pass.
 
 ## Where nobody may park

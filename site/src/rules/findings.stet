@@ -40,7 +40,7 @@ pub fn check(plan: Plan, survey: Survey) -> List<Finding> {
   }
 
   found.append(check_ways_through_gates(survey))
-  for index in 0..plan.aisles.size { found.append(check_aisle(index, survey)) }
+  for index in 0..plan.aisles.size { found.append(check_aisle(index, plan, survey)) }
   found += check_fire_lanes(plan)
     + check_ways_from_gates(survey)
     + check_side_spaces(plan, survey)
@@ -127,10 +127,12 @@ table Trouble | passage: Passage | verdict: Verdict | title: Str         | advic
   unreached   | :unreached       | :no_way_in       | "can't be reached" | "No arrows lead there from an entrance."
 }
 
-fn check_aisle(index: Size, survey: Survey) -> List<Finding> {
+fn check_aisle(index: Size, plan: Plan, survey: Survey) -> List<Finding> {
   claim if result.is_empty() { is_free_of_trouble(index, survey) }
 
-  legs = survey.traffic.roads.legs.filter(leg => leg.from.aisle == index and not leg.is_sliver())
+  network = survey.traffic.roads
+  legs =
+    network.legs.filter(leg => leg.from.aisle == index and network.is_worth_a_warning(leg, plan))
   Trouble.all.filter_map(trouble => {
     affected = legs.filter(leg => survey.traffic.passage(leg) == trouble.passage)
     if affected.is_empty() { return none }

@@ -307,6 +307,38 @@ test "a check says that an aisle is blocked just when something solid stops its 
     )
     if is_stopped { expect is_named }
     if poke <= -inch { expect not is_named and not is_stopped }
-    if poke >= inch { expect is_named }
+
+    // One whose corner is right at a gate may be wholly outside the lot.
+    if poke >= inch and 1 < along < 90 * 12 - 1 { expect is_named }
   }
+}
+
+test "at any heading, an aisle may end against a wall, but not an inch inside it" {
+  var touching = Plan { ..sound_plan(), gates: [gate(0, 30, :both)] }
+  touching.aisles[0].flow = :two_way
+  touching.obstacles = [block(:building, at(90, -1), at(100, 61))]
+  touching.corners = lot(each(90, 120), 61).corners
+  var inside = copy touching
+  inside.obstacles[0].center.x -= inch
+  for degrees in 0..360 {
+    expect titles(turned(touching, degrees)) == []
+    expect titles(turned(inside, degrees)) == ["Part of aisle 1 is blocked"]
+  }
+}
+
+test "a pole that just touches an aisle out in the street gives no check" {
+  var plan = Plan { ..sound_plan(), obstacles: [Obstacle { ..obstacle(:pole, -20, 34), turn: 45 }] }
+  plan.obstacles[0].center.y += 43
+  plan.aisles[0].from = at(-36, 30)
+  plan.aisles[0].rows[1].marks[6] = Mark { kind: :van }
+  plan.aisles[0].rows[1].set_mark(1, Mark {})
+  expect titles(turned(plan, each(0..360))) == []
+}
+
+test "a pole that only rounding puts in the way of a junction at an aisle's end is named too" {
+  var level = Plan { ..drive_through(), obstacles: [obstacle(:pole, 91, 34)] }
+  level.obstacles[0].center.y += 5 * inch + 2
+  level.aisles = [lane(at(0, 30), at(90, 30)), lane(at(90, 30), at(90, 10), flow: :two_way)]
+  expect titles(turned(level, 312))[..2]
+    == ["Part of aisle 1 is blocked", "Part of aisle 1 is a trap"]
 }

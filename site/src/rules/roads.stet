@@ -37,7 +37,7 @@ pub fn Leg.outlet(self) -> Stop {
   if @flow == :backward { @from } else { @to }
 }
 
-// Rounding leaves legs of a hair's length beside a junction, which aren't worth a warning.
+// Rounding leaves legs of a hair's length beside a junction.
 pub fn Leg.is_sliver(self) -> Bool { @to.along - @from.along <= hair }
 
 // Why no car can pass a gate, or else the stops that it joins.
@@ -228,6 +228,20 @@ spec fn has_room_outside(opening: Ruler, place: Vec, outline: [Segment], solids:
 
 pub fn place_of(plan: Plan, stop: Stop) -> Vec {
   plan.aisles[stop.aisle].ruler().at(F64(stop.along))
+}
+
+// A sliver isn't worth a warning unless it's blocked. Nor is it then, if it cuts nothing off and is
+// only where the aisle touches a wall at its end, or is leaving the lot.
+pub fn Roads.is_worth_a_warning(self, leg: Leg, plan: Plan) -> Bool {
+  if not leg.is_sliver() { return true }
+  if leg.surface != :blocked { return false }
+  stops = [leg.from, leg.to]
+  if stops.all(stop => @links.any(it => it.from == stop or it.to == stop)) { return true }
+  if stops.count(stop => @entrances.has(stop) or @exits.has(stop)) == 1 { return true }
+  (index, aisle) = (leg.from.aisle, plan.aisles[leg.from.aisle])
+  ends = ends_and_edge_crossings(aisle, plan.outline()).map(it => stop_near(aisle, index, it))
+    + @legs.filter(it => it.surface == :outside).flat_map(it => [it.from, it.to])
+  not stops.all(stop => ends.has(stop))
 }
 
 fn stop_near(aisle: Aisle, index: Size, place: Vec) -> Stop {

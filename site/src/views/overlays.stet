@@ -36,7 +36,8 @@ pub view Snags() {
 
   for i, leg in @traffic.roads.legs key i {
     passage = @traffic.passage(leg)
-    if passage is :flowing | :outside or leg.is_sliver() { continue }
+    if passage is :flowing | :outside { continue }
+    if not @traffic.roads.is_worth_a_warning(leg, document.plan) { continue }
     ends = [place_of(document.plan, leg.from), place_of(document.plan, leg.to)]
     <path class="snag" data-passage={passage} d={paths.line(ends)}/>
   }
