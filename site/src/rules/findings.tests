@@ -342,3 +342,25 @@ test "a pole that only rounding puts in the way of a junction at an aisle's end 
   expect titles(turned(level, 312))[..2]
     == ["Part of aisle 1 is blocked", "Part of aisle 1 is a trap"]
 }
+
+test "a one-way trap isn't mended by dragging a second aisle back over it" {
+  there = Aisle { from: at(0, 26), to: at(150, 26), angle: :forty_five }
+  var plan = Plan {
+    ..lot(150, 52),
+    gates: [gate(0, 26, :both)],
+    aisles: [there, Aisle { ..there, from: there.to, to: there.from }],
+  }
+
+  plan.aisles[0].rows[1].marks[1] = Mark { kind: :van }
+  expect Survey(plan).counted.size == 19
+  expect titles(plan) == ["Aisles 1 and 2 run against each other"]
+}
+
+test "a two-way aisle may go on as a one-way one" {
+  var plan = drive_through()
+  plan.aisles = [
+    Aisle { from: at(0, 30), to: at(45, 30), flow: :two_way },
+    Aisle { from: at(45, 30), to: at(90, 30) },
+  ]
+  expect titles(plan) == ["Too few accessible stalls", "Too few van stalls"]
+}
