@@ -1,7 +1,7 @@
 import ./dimensions { Dimensions, Paint }
 import ./lengths { foot, inch }
 import ./paint { Estimate, Markings }
-import ./plan { Aisle, Gate, GateKind, Mark, ObstacleKind, Spot, Turn }
+import ./plan { Aisle, Flow, Gate, GateKind, Mark, ObstacleKind, Spot, Turn, spot_near }
 import ./sketch { at, block, dead_end, drive_through, driveway, gate, lane, lot, obstacle, turned }
 import ./vectors
 
@@ -363,4 +363,55 @@ test "a two-way aisle may go on as a one-way one" {
     Aisle { from: at(45, 30), to: at(90, 30) },
   ]
   expect titles(plan) == ["Too few accessible stalls", "Too few van stalls"]
+}
+
+// For how many inches one aisle's center line is square across from another's, and nearer than
+// this.
+fn inches_beside(aisle: Aisle, other: Aisle, inches: Int) -> Int {
+  ruler = other.ruler()
+  places = List.filled_by(aisle.length() / inch, i => aisle.ruler().at(F64(i * inch + 2)))
+  places.count(
+    it => 0.0 <= ruler.along(it) <= ruler.length and ruler.across(it).abs() < F64(inches * inch)
+  )
+}
+
+type Offset = Int where -120 <= it <= 120
+type Skew = Int where -20 <= it <= 20
+type LaneFeet = Int where 6 <= it <= 60
+
+// The second lane begins some feet along the first and some inches across it, and may be drawn from
+// either end.
+test "a check is given just where cars would meet others head on, against their arrows" (
+  seconds: [(LaneFeet, Offset, Skew, LaneFeet, Bool); 4],
+  flows: (Flow, Flow),
+  is_swapped: Bool,
+  degrees: u16,
+) {
+  for (along, across, skew, length, is_reversed) in seconds {
+    start = vectors.Point { x: along * foot, y: 30 * foot + across * inch }
+    end = spot_near(start.vec() + vectors.heading(F64(skew)) * F64(length * foot))
+    first = lane(at(10, 30), at(60, 30), flow: flows.0)
+    second = if is_reversed {
+      lane(end, start, flow: flows.1)
+    } else {
+      lane(start, end, flow: flows.1)
+    }
+
+    plan = Plan { ..dead_end(), aisles: if is_swapped { [second, first] } else { [first, second] } }
+    has_check = titles(turned(plan, degrees)).has("Aisles 1 and 2 run against each other")
+
+    is_opposed = match flows {
+      (:two_way, :two_way) => false
+      (:two_way, _) | (_, :two_way) => true
+      else => (flows.0 == flows.1) == is_reversed
+    }
+
+    beside =
+      [83, 84].map(it => max(inches_beside(first, second, it), inches_beside(second, first, it)))
+    if not is_opposed or skew.abs() > 15 or beside[1] < 144 {
+      expect not has_check
+    } else if beside[0] > 145 {
+      expect has_check
+    }
+  }
 }
