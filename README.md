@@ -46,7 +46,7 @@ These are only tested, and every proof depends on them:
 | A route begins at a gate that lets cars in, and ends at one that lets them out. That gate's typed width is at least 7 feet, and the route's aisle runs through it or comes within reach. Nothing solid is on the 7-foot square outside, but for its outer half inch. | Placing a gate on the edge, telling which way is out, that the way from the gate to the aisle is clear, and that a gate in reach does serve. |
 | An accessible stall that counts has a side space right beside it, at the door that you chose. That space's core is inside the lot, and off every obstacle and no-parking area. | That the passenger's door is on the car's right. |
 | Judged by their cores, no stall that counts overlaps another, or another's side space. Neither it nor its side space overlaps an aisle. | Which of the table's widths an aisle takes. |
-| A plan with no checks has a stall that counts, and no stretch of over 2 inches that's a trap, blocked or out of reach. Nothing solid is in a fire lane's core. | Which stretches are let off for being outside the lot, and the size of a lane's core. That every gate fits a car and leads into the lot, that the edge doesn't cross itself, and that a sound plan has no checks. |
+| A plan with no checks has a stall that counts, and no stretch of over 2 inches that's a trap, blocked or out of reach. Nothing solid is in a fire lane's core. | Which stretches are let off for being outside the lot, and the size of a lane's core. That a shorter stretch gets a check if it's blocked, that no two aisles run against each other, that every gate fits a car and leads into the lot, that the edge doesn't cross itself, and that a sound plan has no checks. |
 | In a plan with no checks, every accessible stall counts, and the quota is met. The table gives an accessible stall at least 8 feet, a side space 5, and a van stall with its side space 16. | The quota's numbers. An accessible stall that has dropped off the end of its row is left out of this. |
 | A hatched gap stays off the cores of the stalls that count and their side spaces. Its own core stays off the aisles, and the ground kept for reaching them. | Finding the gaps, and that a free one does get hatched. |
 | Where a stretch is cut out of an area's or a gap's line, just that stretch goes. | Finding those stretches, and laying out the outlines and bars. So it's only tested that this paint stays in the lot, and off solid things and stalls. |
@@ -74,6 +74,14 @@ How many stalls a row holds, snapping, Best fit, the tape's readings and the wor
 - Only the part of something solid that's in the lot makes such a gap. What stands outside a gate is judged by the rule for gates, below.
 - However slightly something solid closes an aisle, a check says that it's blocked. An aisle may end against a wall, or up to half an inch inside one.
 - A two-way aisle may still narrow to one car's width. Nothing checks that two cars can pass.
+
+## Aisles that run against each other
+
+Two aisles get a check, which costs no stalls, when all of these hold. Each allows half an inch.
+
+- They're within 15° of parallel.
+- Their center lines run side by side, under 7 feet apart, for over 12 feet. That's measured along whichever gives more, and even outside the lot.
+- One lets cars go against the other's one-way arrows. So two two-way aisles never get it.
 
 ## Where nobody may park
 

@@ -4,13 +4,16 @@ import ./areas { areas_of }
 import ./dimensions { Dimensions }
 import ./lengths { foot, inch }
 import ./packing { Stall, StallId }
-import ./plan { Obstacle, Plan }
-import ./roads { Leg, Roads }
+import ./plan { Aisle, Obstacle, Plan }
+import ./roads { Leg, Roads, car_width }
 import ./routes { Stop }
 import ./shapes { can_be_fenced_apart }
 import ./survey { Survey, Verdict }
 import ./tape
 import ./traffic { Passage }
+
+// Aisles that run against each other for no longer than this are only meeting.
+const longest_meeting = 12 * foot
 
 // Something on the plan that can be pointed at.
 pub type Piece = corner(Size) | gate(Size) | obstacle(Size) | aisle(Size) | stall(StallId)
@@ -41,7 +44,8 @@ pub fn check(plan: Plan, survey: Survey) -> List<Finding> {
 
   found.append(check_ways_through_gates(survey))
   for index in 0..plan.aisles.size { found.append(check_aisle(index, plan, survey)) }
-  found += check_fire_lanes(plan)
+  found += check_opposed_aisles(plan)
+    + check_fire_lanes(plan)
     + check_ways_from_gates(survey)
     + check_side_spaces(plan, survey)
     + check_quota(plan, survey)
@@ -153,6 +157,42 @@ fn opens_onto(stall: Stall, leg: Leg) -> Bool {
   leg.from.aisle == stall.id.aisle
     and leg.from.along < stall.bay.end
     and stall.bay.start < leg.to.along
+}
+
+fn check_opposed_aisles(plan: Plan) -> List<Finding> {
+  var found = List<Finding>()
+  for first, aisle in plan.aisles {
+    for second in first + 1..plan.aisles.size {
+      if not run_against_each_other(aisle, plan.aisles[second]) { continue }
+      found.push(Finding {
+        title: "Aisles {first + 1} and {second + 1} run against each other",
+        advice: "Cars would meet head on. Try moving one, or using one two-way aisle for both.",
+        piece: :aisle(second),
+      })
+    }
+  }
+
+  found
+}
+
+fn run_against_each_other(a: Aisle, b: Aisle) -> Bool {
+  is_opposed = match (a.flow, b.flow) {
+    (:two_way, :two_way) => false
+    (:two_way, _) | (_, :two_way) => true
+    else => (a.flow == b.flow) == (a.ruler().forward.dot(b.ruler().forward) < 0.0)
+  }
+
+  is_opposed
+    and a.is_nearly_parallel_to(b)
+    and max(length_beside(a, b), length_beside(b, a)) > F64(longest_meeting + inch / 2)
+}
+
+// How much of an aisle's center line is beside the other's, with no room for a car between them.
+fn length_beside(aisle: Aisle, other: Aisle) -> F64 {
+  (line, reach) = (other.ruler(), F64(car_width - inch / 2))
+  (enters, leaves) =
+    aisle.ruler().span_in(line.middle(), line.forward, line.length, 2.0 * reach) else return 0.0
+  leaves - enters
 }
 
 fn check_fire_lanes(plan: Plan) -> List<Finding> {

@@ -3,7 +3,7 @@ import ./lengths { foot, inch }
 import ./paint { Estimate, Markings }
 import ./plan { Aisle, Flow, Gate, GateKind, Mark, ObstacleKind, Spot, Turn, spot_near }
 import ./sketch { at, block, dead_end, drive_through, driveway, gate, lane, lot, obstacle, turned }
-import ./vectors
+import ./vectors { Point }
 
 fn titles(plan: Plan) -> List<Text> { check(plan, Survey(plan)).map(it => it.title) }
 
@@ -289,15 +289,12 @@ test "a check says that an aisle is blocked just when something solid stops its 
     var level = Plan { ..drive_through(), aisles: [lane(at(0, 30), at(90, 30))] }
     var pole = Obstacle { ..obstacle(:pole, 0, 0), turn }
     corner = pole.shape().corners.min_by(it => it.y) else panic("a shape has corners")
-    pole.center = vectors.Point {
-      x: along * inch - corner.x,
-      y: 33 * foot + 6 * inch - poke - corner.y,
-    }
+    pole.center = Point { x: along * inch - corner.x, y: 33 * foot + 6 * inch - poke - corner.y }
 
     level.obstacles = [pole]
     if has_junction {
-      junction = vectors.Point { x: along * inch, y: 30 * foot }
-      level.aisles.push(lane(junction, vectors.Point { ..junction, y: 10 * foot }, flow: :two_way))
+      junction = Point { x: along * inch, y: 30 * foot }
+      level.aisles.push(lane(junction, Point { ..junction, y: 10 * foot }, flow: :two_way))
     }
 
     found = titles(turned(level, degrees))
@@ -388,7 +385,7 @@ test "a check is given just where cars would meet others head on, against their 
   degrees: u16,
 ) {
   for (along, across, skew, length, is_reversed) in seconds {
-    start = vectors.Point { x: along * foot, y: 30 * foot + across * inch }
+    start = Point { x: along * foot, y: 30 * foot + across * inch }
     end = spot_near(start.vec() + vectors.heading(F64(skew)) * F64(length * foot))
     first = lane(at(10, 30), at(60, 30), flow: flows.0)
     second = if is_reversed {
@@ -414,4 +411,18 @@ test "a check is given just where cars would meet others head on, against their 
       expect has_check
     }
   }
+}
+
+test "opposed lanes are let off at 7 feet apart, or for 12 feet, with half an inch to spare" {
+  // The second lane ends `overlap` along the first, and is `apart` from it.
+  (overlap, apart, has_check) = each(
+    (30 * foot, 7 * foot - 2, false),
+    (30 * foot, 7 * foot - 3, true),
+    (12 * foot + 2, 0, false),
+    (12 * foot + 3, 0, true),
+  )
+  var plan = Plan { ..dead_end(), aisles: [lane(at(0, 30), at(45, 30))] }
+  y = 30 * foot + apart
+  plan.aisles.push(lane(Point { x: 90 * foot, y }, Point { x: 45 * foot - overlap, y }))
+  expect titles(plan).has("Aisles 1 and 2 run against each other") == has_check
 }

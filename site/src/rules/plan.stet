@@ -110,6 +110,15 @@ pub fn Aisle.ruler(self) -> Ruler { Ruler.between(@from, @to) }
 
 pub fn Aisle.length(self) -> Int { @from.distance_to(@to) }
 
+// Whether they're within 15° of parallel, either way round. The shorter one's end may be half an inch
+// further out.
+pub fn Aisle.is_nearly_parallel_to(self, other: Aisle) -> Bool {
+  (own, others) = (@ruler(), other.ruler())
+  length = min(own.length, others.length)
+  sine = own.forward.turned_right().dot(others.forward).abs()
+  sine * length <= vectors.heading(15.0).y * length + F64(inch / 2)
+}
+
 pub fn Aisle.width(self, sizes: Dimensions) -> Measure {
   is_two_way = @flow == :two_way
   if @rows.any(row => row.is_on) {

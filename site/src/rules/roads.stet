@@ -9,7 +9,7 @@ import ./vectors { Ruler, Vec, rounded }
 
 // A car needs a strip this wide, down the middle of an aisle, to be clear of solid obstacles. Nor
 // can it pass a gate, a neck of the lot or a gap beside the edge that's any narrower.
-const car_width = 7 * foot
+pub const car_width = 7 * foot
 
 // A center line is taken to be this wide, so that it has a shape.
 const line_width = inch
