@@ -73,6 +73,21 @@ pub fn driveway(lane_y: Int, gap: Int) -> Plan {
   plan
 }
 
+// A van stall is pushed past the end of aisle 1, where the heads of row 2A are across its mouth.
+pub fn boxed_in_van() -> Plan {
+  var first = Row {}
+  first.marks[9] = Mark { kind: :van, space_on: :driver }
+  (second, no_row) = (Row { shift: u16(foot) }, Row { is_on: false })
+  Plan {
+    ..lot(160, 100),
+    gates: [gate(0, 30, :both), gate(122, 100, :both)],
+    aisles: [
+      Aisle { from: at(0, 30), to: at(92, 30), flow: :two_way, rows: [first, no_row] },
+      Aisle { from: at(122, 100), to: at(122, 18), flow: :two_way, rows: [second, no_row] },
+    ],
+  }
+}
+
 // The same plan, turned about the origin.
 pub fn turned(take plan: Plan, degrees: Int) -> Plan {
   for edit corner in plan.corners { corner = turned_spot(corner, degrees) }

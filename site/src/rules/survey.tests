@@ -1,8 +1,11 @@
 import ./dimensions { Angle, Dimensions }
+import ./findings
 import ./lengths { foot, inch }
 import ./paint { Estimate, Markings }
 import ./plan { Aisle, Flow, Gate, GateKind, Mark, ObstacleKind, Spot }
-import ./sketch { at, block, dead_end, drive_through, gate, lane, lot, obstacle, roomy, turned }
+import ./sketch {
+  at, block, boxed_in_van, dead_end, drive_through, gate, lane, lot, obstacle, roomy, turned,
+}
 import ./vectors { Point }
 
 // The stalls that don't count, as in "1B3 outside" for the third in the first aisle's row B.
@@ -353,4 +356,14 @@ test "a stall has no side space if only that is in an area" {
   var plan = Plan { ..dead_end(), obstacles: [block(:hatched_area, at(0, 42), at(4, 60))] }
   plan.aisles[0].rows[1].marks[0] = Mark { kind: :van }
   expect losses(plan) == ["1B1 no_side_space"]
+}
+
+test "of a van stall and a row across its mouth, the aisle that was drawn first keeps its stalls" {
+  var plan = turned(boxed_in_van(), each(0..360))
+  expect losses(plan) == ["2A7 overlapping", "2A8 overlapping", "2A9 overlapping"]
+  expect Survey(plan).counted.size == 16 and findings.check(plan, Survey(plan)).is_empty()
+  plan.aisles.reverse()
+  expect losses(plan) == ["2A10 overlapping"] and Survey(plan).counted.size == 18
+  expect findings.check(plan, Survey(plan))[0].title
+    == "Stall 2A-10 is accessible, but doesn't count"
 }
