@@ -110,8 +110,8 @@ pub fn Aisle.ruler(self) -> Ruler { Ruler.between(@from, @to) }
 
 pub fn Aisle.length(self) -> Int { @from.distance_to(@to) }
 
-// Whether they're within 15° of parallel, either way round. The shorter one's end may be half an inch
-// further out.
+// Whether they're within 15° of parallel, either way round. The shorter one's end may be half an
+// inch further out.
 pub fn Aisle.is_nearly_parallel_to(self, other: Aisle) -> Bool {
   (own, others) = (@ruler(), other.ruler())
   length = min(own.length, others.length)

@@ -36,6 +36,10 @@ pub type Survey {
   claim every later in 0..@counted.size {
     every earlier in 0..later { share_no_ground(@counted[earlier], @counted[later]) }
   }
+  // Nobody parks where another car has to back out, even past the end of its aisle.
+  claim every later in 0..@counted.size {
+    every earlier in 0..later { can_both_back_out(@counted[earlier], @counted[later]) }
+  }
 
 pub fn Survey.new(plan: Plan) -> Survey {
   claim every stall in result.counted { is_on_free_ground(stall.bay, plan) }
@@ -132,6 +136,13 @@ spec fn share_no_ground(a: Stall, b: Stall) -> Bool {
   are_apart(a.bay, b.bay)
     and (if b.side_space is some(space) { are_apart(a.bay, space) })
     and (if a.side_space is some(space) { are_apart(b.bay, space) })
+}
+
+spec fn can_both_back_out(a: Stall, b: Stall) -> Bool {
+  opaque
+
+  can_be_fenced_apart(a.bay.shape.corners, b.backing_room.corners)
+    and can_be_fenced_apart(b.bay.shape.corners, a.backing_room.corners)
 }
 
 spec fn are_apart(a: Bay, b: Bay) -> Bool { can_be_fenced_apart(a.core.corners, b.core.corners) }
