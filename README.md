@@ -40,7 +40,7 @@ These are only tested, and every proof depends on them:
 | A stall that counts has its core wholly inside the edge that you traced, and off every obstacle and no-parking area. | Which reason a lost stall is given. That half an inch is enough to keep a flush row on a slant. |
 | A stall that's marked as left out doesn't count. | A mark goes by the stall's number in its row, so nothing proves that it stays on the same ground. Best fit can move it. |
 | A stall or a side space takes up as much of its aisle as the table's width and its angle call for, to within ⅜ inch. | Its depth, its lean, and where its corners fall on the ground. |
-| A stall that counts has room to back out that's inside the lot, with nothing solid in it. | That this room is as wide as the stall, and reaches the aisle's far side. Past an aisle's end, nothing keeps another row's stall out of it. |
+| A stall that counts has room to back out that's inside the lot, with nothing solid in it, and no other stall that counts. | That this room is as wide as the stall and reaches the aisle's far side, but for half an inch. Past an aisle's end, another row's side space may be in it. |
 | A stall that counts has a route from an entrance, and a route to an exit. A stretch of aisle is a trap just when it has the first and not the second. | Where an aisle is cut into stretches, and where two aisles join. |
 | Along an aisle, a route follows the arrows, and takes only open stretches. Those have nothing solid in their middle 7 feet, but for an inch at each end. | That a clear stretch is open, and that one outside the lot, in a neck, in a tight gap beside the edge or across a fence is closed. Nothing checks that all 7 feet are in the lot, or that the table's aisle is that wide. |
 | A route begins at a gate that lets cars in, and ends at one that lets them out. That gate's typed width is at least 7 feet, and the route's aisle runs through it or comes within reach. Nothing solid is on the 7-foot square outside, but for its outer half inch. | Placing a gate on the edge, telling which way is out, that the way from the gate to the aisle is clear, and that a gate in reach does serve. |
@@ -119,7 +119,7 @@ Two aisles get a check, which costs no stalls, when all of these hold. Each allo
 - The lot's edge closes an aisle where its center line is outside, passes through a neck of under 7 feet, or crosses a fence that was traced as part of the edge. A center line that runs within an inch of one side of the lot is inside.
 - A stall is "Blocked in front" if a pole, an island or a building stands anywhere on the aisle straight across from its mouth, or if the aisle hangs over the edge there. That's square to the aisle, even for an angled stall. What only touches that ground blocks nothing, and up to half an inch is taken as touching, to allow for rounding.
 - The cost that a check gives is the stalls that open onto its own stretches. Those that are cut off further on have their own check.
-- Where two rows overlap, the aisle that was drawn first keeps its stalls.
+- Where two rows overlap, or a stall is more than half an inch into another's room to back out, the aisle that was drawn first keeps its stall. The other "Overlaps another row".
 - An accessible stall with no clear side space doesn't count at all. The quota and the least widths follow the 2010 ADA Standards. Slopes, signs, the path to the door and local codes aren't checked.
 - An accessible stall that drops off the end of its row has no check beyond the quota. It comes back when there's room.
 - When no stall counts and there's no other check to show, the check is "No stalls count yet". A plan that only loses some of its stalls can still be ready.

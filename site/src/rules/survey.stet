@@ -148,13 +148,15 @@ spec fn can_both_back_out(a: Stall, b: Stall) -> Bool {
 spec fn are_apart(a: Bay, b: Bay) -> Bool { can_be_fenced_apart(a.core.corners, b.core.corners) }
 
 fn keep_apart(a: Stall, b: Stall) -> Bool {
-  claim if result { share_no_ground(a, b) }
+  claim if result { share_no_ground(a, b) and can_both_back_out(a, b) }
 
-  a.bay.core.misses(b.bay.core) and spares_side_space(a, b) and spares_side_space(b, a)
+  a.bay.core.misses(b.bay.core) and leaves_room_for(a, b) and leaves_room_for(b, a)
 }
 
-fn spares_side_space(stall: Stall, neighbor: Stall) -> Bool {
-  if neighbor.side_space is some(space) { stall.bay.core.misses(space.core) } else { true }
+// The room to back out already lacks its outer half inch, so the whole stall has to miss it.
+fn leaves_room_for(stall: Stall, neighbor: Stall) -> Bool {
+  stall.bay.shape.misses(neighbor.backing_room)
+    and if neighbor.side_space is some(space) { stall.bay.core.misses(space.core) } else { true }
 }
 
 // All that a stall is judged against, worked out once.
@@ -213,7 +215,8 @@ spec fn Site.is_drivable(self, shape: Quad) -> Bool {
     and every it in @ground.solids { can_be_fenced_apart(shape.corners, it.corners) }
 }
 
-// Where two rows overlap, the one that was drawn first keeps its stall.
+// Where two rows overlap, or one is in the other's way out, the one that was drawn first keeps its
+// stall.
 fn Site.survey(self, packed: [Stall]) -> Survey {
   claim result.stalls.map(it => it.stall) == packed
   claim identical(result.traffic, @traffic)

@@ -367,3 +367,18 @@ test "of a van stall and a row across its mouth, the aisle that was drawn first 
   expect findings.check(plan, Survey(plan))[0].title
     == "Stall 2A-10 is accessible, but doesn't count"
 }
+
+test "at any heading, a stall may touch another's room to back out, but not be an inch inside it" {
+  // The van's mouth ends at 97 feet, and row 2A's heads are 30 feet from their aisle.
+  var touching = boxed_in_van()
+  touching.gates[1].near.x += 5 * foot
+  (touching.aisles[1].from.x, touching.aisles[1].to.x) = (127 * foot, 127 * foot)
+  var half = copy touching, inside = copy touching
+  (half.aisles[1].from.x, half.aisles[1].to.x) = (127 * foot - 2, 127 * foot - 2)
+  (inside.aisles[1].from.x, inside.aisles[1].to.x) = (127 * foot - inch, 127 * foot - inch)
+  expect losses(half) == []
+  for degrees in 0..360 {
+    expect losses(turned(touching, degrees)) == []
+    expect losses(turned(inside, degrees)).size == 3
+  }
+}
