@@ -38,6 +38,13 @@ pub fn Bounds.is_clear_of(self, other: Bounds, gap: u8 = 0) -> Bool {
     or other.high.y + gap <= @low.y
 }
 
+pub fn Bounds.joined(self, other: Bounds) -> Bounds {
+  Bounds {
+    low: Point { x: min(@low.x, other.low.x), y: min(@low.y, other.low.y) },
+    high: Point { x: max(@high.x, other.high.x), y: max(@high.y, other.high.y) },
+  }
+}
+
 // A convex shape whose four corners are in order, either way round.
 pub type Quad { pub readonly corners: [Point; 4], pub readonly bounds: Bounds }
   claim every corner in @corners { @bounds.has(corner) }

@@ -2,7 +2,7 @@
 import ./packing { Bay, Stall, StallId, has_its_side_space, has_its_widths }
 import ./plan { Plan }
 import ./roads { Ground, Leg, Roads }
-import ./shapes { Quad, can_be_fenced_apart }
+import ./shapes { Bounds, Quad, can_be_fenced_apart }
 import ./traffic { Traffic, can_be_entered, can_be_left }
 
 pub table Verdict | label: Str {
@@ -159,6 +159,24 @@ fn leaves_room_for(stall: Stall, neighbor: Stall) -> Bool {
     and if neighbor.side_space is some(space) { stall.bay.core.misses(space.core) } else { true }
 }
 
+// A box round all the ground that a stall uses, which settles most pairs of stalls at one look.
+fn reach_of(stall: Stall) -> Bounds {
+  own = stall.bay.shape.bounds.joined(stall.bay.core.bounds).joined(stall.backing_room.bounds)
+  if stall.side_space is some(space) { own.joined(space.core.bounds) } else { own }
+}
+
+fn fits_among(stall: Stall, rivals: [Stall], reaches: [Bounds]) -> Bool {
+  proved require reaches == rivals.map(it => reach_of(it))
+  claim result == every rival in rivals { keep_apart(rival, stall) }
+
+  reach = reach_of(stall)
+  for i, other in reaches {
+    if not other.is_clear_of(reach) and not keep_apart(rivals[i], stall) { return false }
+  }
+
+  true
+}
+
 // All that a stall is judged against, worked out once.
 data Site {
   ground: Ground,
@@ -230,17 +248,19 @@ fn Site.survey(self, packed: [Stall]) -> Survey {
     }
   }
 
-  var stalls = List<Judged>(), counted = List<Stall>()
+  var stalls = List<Judged>(), counted = List<Stall>(), reaches = List<Bounds>()
   for stall in packed {
     var verdict = @verdict_alone(stall)
 
     // The arrows aren't blamed for a stall that would be lost anyway.
     has_free_ground = verdict is :counted | :no_way_in | :no_way_out
-    if has_free_ground and not counted.all(rival => keep_apart(rival, stall)) {
-      verdict = :overlapping
+    if has_free_ground and not fits_among(stall, counted, reaches) { verdict = :overlapping }
+
+    if verdict == :counted {
+      counted.push(stall)
+      reaches.push(reach_of(stall))
     }
 
-    if verdict == :counted { counted.push(stall) }
     stalls.push(Judged { stall, verdict })
   }
 
