@@ -1,7 +1,7 @@
-import test_tabs { css, open_tab, role }
+import test_tabs { BrowserTab, css, open_tab, role }
 import ../driver { checks, drag, enter, losses, open_plan, path_of, stall_count, tap }
-import ../rules/plan { Plan }
-import ../rules/sketch { drive_through, obstacle }
+import ../rules/plan { Aisle, Mark, Plan }
+import ../rules/sketch { at, dead_end, drive_through, gate, lot, obstacle }
 
 with test_tabs
 
@@ -120,4 +120,43 @@ test "a gate can be narrowed, and dragged away from its aisle" {
   drag(tab, (90.0, 30.0), (86.0, 50.0))
   expect path_of(tab, ".gate[data-kind=exit] path") == "M90 45L90 55"
   expect checks(tab) == ["Aisle 1 is a trap", "Gate 2 leads nowhere"]
+}
+
+fn left_out(tab: BrowserTab) -> Text? { path_of(tab, ".lost[data-verdict=left_out]") }
+
+test "Best fit keeps a left-out stall on its ground" {
+  tab = open_plan(dead_end())
+  drag(tab, (40.0, 9.0), (39.0, 9.0))
+  tap(tab, 40.0, 9.0)
+  tab.click("Leave out")
+  expect left_out(tab) == "M35 18L35 0L44 0L44 18Z"
+  tap(tab, 45.0, 25.0)
+  tab.click("Best fit")
+  expect (stall_count(tab), left_out(tab)) == ("19", "M36 18L36 0L45 0L45 18Z")
+}
+
+// The stall from 76 to 85 feet is left out, and there's a van stall from 117 to 128.
+fn lot_with_a_dumpster() -> Plan {
+  var aisle = Aisle { from: at(40, 30), to: at(150, 30), flow: :two_way }
+  aisle.rows[0].marks[4] = Mark { kind: :left_out }
+  aisle.rows[1].marks[8] = Mark { kind: :van }
+  Plan { ..lot(150, 60), gates: [gate(150, 30, :both)], aisles: [aisle] }
+}
+
+test "marked stalls stay where they are as an aisle's start is dragged, even past them and back" {
+  tab = open_plan(lot_with_a_dumpster())
+  tap(tab, 100.0, 25.0)
+  for (from, to, count) in [(40.0, 4.0, "30"), (4.0, 94.0, "11"), (94.0, 40.0, "22")] {
+    drag(tab, (from, 30.0), (to, 30.0))
+    expect path_of(tab, ".stall[data-kind=van]") == "M117 42L117 60L128 60L128 42Z"
+    expect stall_count(tab) == count
+    if to < 76.0 { expect left_out(tab) == "M76 18L76 0L85 0L85 18Z" }
+  }
+}
+
+test "a left-out stall stays by its ground when an earlier one is made a van stall" {
+  tab = open_plan(lot_with_a_dumpster())
+  tap(tab, 44.0, 9.0)
+  tab.click("Van")
+  expect (stall_count(tab), left_out(tab)) == ("21", "M74 18L74 0L83 0L83 18Z")
 }
