@@ -3,6 +3,7 @@ import storage
 import extra/undo { History }
 import widgets/toasts
 import ../editing/dragging { Drag, Grip }
+import ../editing/marks
 import ../editing/snapping { Aim }
 import ../rules/example
 import ../rules/findings { Piece, check }
@@ -78,7 +79,7 @@ pub fn change(make_change: fn(edit Plan)) {
 }
 
 pub fn mark_stall(id: StallId, mark: Mark) {
-  change(plan => plan.aisles[id.aisle].rows[Int(id.side)].set_mark(id.slot, mark))
+  save(marks.with_mark(@saved, id, mark))
 }
 
 pub fn grab(grip: Grip, aim: Aim) { @held = Drag { grip, from: aim.place, to: aim } }
