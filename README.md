@@ -38,7 +38,7 @@ These are only tested, and every proof depends on them:
 |-|-|
 | A stall's or a side space's core leaves out no more than half an inch, before it's rounded. After that, each of its corners is within 1¼ inches of the real one, across the board and down it. | That the core lies inside its stall or side space. |
 | A stall that counts has its core wholly inside the edge that you traced, and off every obstacle and no-parking area. | Which reason a lost stall is given. That half an inch is enough to keep a flush row on a slant. |
-| A stall that's marked as left out doesn't count. | A mark goes by the stall's number in its row, so nothing proves that it stays on the same ground. Best fit can move it. |
+| A stall that's marked as left out doesn't count. | That a mark stays by its ground, through the edits that Marked stalls lists. |
 | A stall or a side space takes up as much of its aisle as the table's width and its angle call for, to within ⅜ inch. | Its depth, its lean, and where its corners fall on the ground. |
 | A stall that counts has room to back out that's inside the lot, with nothing solid in it, and no other stall that counts. | That this room is as wide as the stall and reaches the aisle's far side, but for half an inch. Past an aisle's end, another row's side space may be in it. |
 | A stall that counts has a route from an entrance, and a route to an exit. A stretch of aisle is a trap just when it has the first and not the second. | Where an aisle is cut into stretches, and where two aisles join. |
@@ -82,6 +82,14 @@ Two aisles get a check, which costs no stalls, when all of these hold. Each allo
 - They're within 15° of parallel.
 - Their center lines run side by side, under 7 feet apart, for over 12 feet. That's measured along whichever gives more, and even outside the lot.
 - One lets cars go against the other's one-way arrows. So two two-way aisles never get it.
+
+## Marked stalls
+
+A *mark* makes a stall left out, accessible or a van stall. It goes by the stall's number in its row.
+
+- After Best fit, or a drag of either end of an aisle, each marked stall is within half a standard stall of where it was, measured from an end that didn't move. One that falls off the row comes back when there's room, without pushing the others any further than that.
+- After you change a stall's kind or its side space, each other left-out mark in that row goes to the standard or left-out stall nearest its old place, one mark to a stall. Those nearer the row's start choose first. Accessible and van stalls keep their numbers.
+- **No other edit keeps a mark by its ground.** Marks go along with a row that's slid, or an aisle that's moved, and keep their numbers when an angle or a dimension changes. Even the half stalls can add up. So **ground that must stay bare needs a hatched area.**
 
 ## Where nobody may park
 
@@ -140,7 +148,7 @@ Dragging slows to about 16 frames a second on a lot of 1,000 stalls, and further
 | In site/src | |
 |-|-|
 | rules/ | From a `Plan` to stalls (packing), a network (roads, narrows, pinches, routes, traffic), verdicts (survey), checks (findings), no-parking ground (areas, gaps, zones, clipping), paint, each row's and area's feet of it (owners, shares) and tape. An area is saved as a kind of obstacle. Begin with survey.stet. Packing's lemmas are in rules/proofs/. |
-| editing/ | Picking, snapping, dragging and the best fit, as plain functions. |
+| editing/ | Picking, snapping, dragging, the best fit and renumbering marks, as plain functions. |
 | state/ | The open plan and its history, the tools, the camera and the photo. |
 | views/ | What's drawn, with its styles and its page tests. labels.stet places the letters and tags. |
 

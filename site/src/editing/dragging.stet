@@ -4,6 +4,7 @@ import ../rules/lengths { foot }
 import ../rules/plan { Aisle, Extent, Obstacle, ObstacleKind, Plan, Side, Spot, Turn, spot_near }
 import ../rules/packing
 import ../rules/vectors { Ruler, Vec, rounded }
+import ./marks
 import ./snapping { Aim }
 
 // Any less is a slip of the hand.
@@ -24,7 +25,10 @@ pub data Drag { grip: Grip, from: Vec, to: Aim }
 pub fn Drag.applied_to(self, take plan: Plan) -> Plan? {
   match @grip {
     :whole(piece) => @move(edit plan, piece)
-    :aisle_start(i) => plan.aisles[i].from = try @end_from(plan.aisles[i].to, without(plan, i))
+    :aisle_start(i) => {
+      moved = Aisle { ..plan.aisles[i], from: try @end_from(plan.aisles[i].to, without(plan, i)) }
+      plan.aisles[i] = marks.kept_in_place(moved, plan.aisles[i], plan.dimensions)
+    }
     :aisle_end(i) => plan.aisles[i].to = try @end_from(plan.aisles[i].from, without(plan, i))
     :obstacle_corner(i) => plan.obstacles[i] = try @stretched(plan.obstacles[i])
     :new_corner(i) => plan.corners.insert(i, @to.on_grid())

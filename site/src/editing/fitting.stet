@@ -4,6 +4,7 @@ import ../rules/packing
 import ../rules/plan { Plan, Side }
 import ../rules/survey { Survey }
 import ../rules/vectors { rounded }
+import ./marks
 
 const step = 6 * inch
 
@@ -13,9 +14,11 @@ pub fn best_fit(take plan: Plan, index: Size) -> Plan {
   var best = Survey(plan)
   for side in Side.all {
     if not plan.aisles[index].row(side).is_on { continue }
+    before = copy plan.aisles[index]
     for shift in 0..pitch by step {
-      var trial = copy plan
-      trial.aisles[index].rows[Int(side)].shift = u16(shift)
+      var trial = copy plan, slid = copy before
+      slid.rows[Int(side)].shift = u16(shift)
+      trial.aisles[index] = marks.kept_in_place(slid, before, plan.dimensions)
       found = Survey(trial)
       if is_better(found, best) { (plan, best) = (trial, found) }
     }

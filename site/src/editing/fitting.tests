@@ -22,6 +22,7 @@ test "a row slides until a pole costs one stall and not two" {
 test "a van stall isn't given up for two standard ones" {
   var plan = pole_on_a_line()
   plan.obstacles.extend([obstacle(:pole, 9, 9), obstacle(:pole, 45, 9), obstacle(:drain, 89, 9)])
+  plan.obstacles.push(obstacle(:drain, 71, 9))  // So the van can't go either way.
   plan.aisles[0].rows[0].marks[8] = Mark { kind: :van }
   expect Survey(plan).van_count() == 1
   expect best_fit(plan, 0) == plan

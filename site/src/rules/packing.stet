@@ -138,6 +138,17 @@ pub fn frontage(aisle: Aisle, kind: StallKind, sizes: Dimensions) -> F64 {
   along_aisle(width_of(kind, aisle.angle, sizes), aisle.angle)
 }
 
+// How far apart two stalls of a row begin, if the second is this many slots after the first and any
+// between them are standard.
+pub fn spacing(aisle: Aisle, side: Side, sizes: Dimensions, first: Mark, second: Mark, slots: Int) -> F64 {
+  is_after = first.kind.is_accessible and not has_space_before(first, side)
+  spaces = [is_after, has_space_before(second, side)].count(it => it)
+  unshared = if slots == 1 { min(spaces, 1) } else { spaces }
+  frontage(aisle, first.kind, sizes)
+    + F64(slots - 1) * frontage(aisle, :standard, sizes)
+    + F64(unshared) * along_aisle(sizes.side_space, aisle.angle)
+}
+
 fn width_of(kind: StallKind, angle: Angle, sizes: Dimensions) -> Measure {
   match kind {
     :standard | :left_out => sizes.at(angle).width
