@@ -426,3 +426,11 @@ test "opposed lanes are let off at 7 feet apart, or for 12 feet, with half an in
   plan.aisles.push(lane(Point { x: 90 * foot, y }, Point { x: 45 * foot - overlap, y }))
   expect titles(plan).has("Aisles 1 and 2 run against each other") == has_check
 }
+
+test "at any heading, an island outside may touch a car's track at the very end of a gate" {
+  var plan = Plan { ..sound_plan(), obstacles: [obstacle(:island, 0, 25, size: 3)] }
+  plan.corners = [at(0, -1), at(91, -1), at(91, 61), at(0, 61)]
+  plan.obstacles[0].center.x -= 18 * inch
+  plan.gates[0] = Gate { near: at(0, 34), kind: :entrance, width: 8 * foot }
+  expect titles(turned(plan, each(0..360))) == []
+}

@@ -231,18 +231,27 @@ pub fn place_of(plan: Plan, stop: Stop) -> Vec {
 }
 
 // A sliver isn't worth a warning unless it's blocked. Nor is it then, if it cuts nothing off and is
-// only where the aisle touches a wall at its end, or is leaving the lot.
+// only where the aisle touches a wall at its end or at a gate, or is leaving the lot.
 pub fn Roads.is_worth_a_warning(self, leg: Leg, plan: Plan) -> Bool {
   if not leg.is_sliver() { return true }
   if leg.surface != :blocked { return false }
-  stops = [leg.from, leg.to]
-  if stops.all(stop => @links.any(it => it.from == stop or it.to == stop)) { return true }
-  if stops.count(stop => @entrances.has(stop) or @exits.has(stop)) == 1 { return true }
+  if @would_be_cut_off(leg.from, leg.to) or @would_be_cut_off(leg.to, leg.from) { return true }
   (index, aisle) = (leg.from.aisle, plan.aisles[leg.from.aisle])
   ends = ends_and_edge_crossings(aisle, plan.outline()).map(it => stop_near(aisle, index, it))
     + @legs.filter(it => it.surface == :outside).flat_map(it => [it.from, it.to])
-  not stops.all(stop => ends.has(stop))
+    + @entrances
+    + @exits
+  not (ends.has(leg.from) and ends.has(leg.to))
 }
+
+// Whether a road at one stop needs the other, for a road or a gate that's there.
+fn Roads.would_be_cut_off(self, here: Stop, there: Stop) -> Bool {
+  @has_road_at(here) and (@has_road_at(there) or (@has_gate_at(there) and not @has_gate_at(here)))
+}
+
+fn Roads.has_road_at(self, stop: Stop) -> Bool { @links.any(it => it.from == stop or it.to == stop) }
+
+fn Roads.has_gate_at(self, stop: Stop) -> Bool { @entrances.has(stop) or @exits.has(stop) }
 
 fn stop_near(aisle: Aisle, index: Size, place: Vec) -> Stop {
   ruler = aisle.ruler()
