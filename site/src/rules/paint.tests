@@ -1,7 +1,7 @@
 import ./dimensions { Angle }
 import ./lengths { in_feet, inch }
 import ./plan { Aisle, Flow, Mark }
-import ./sketch { at, drive_through, gate, lane, lot, obstacle, roomy, turned }
+import ./sketch { at, drive_through, driveway, gate, lane, lot, obstacle, roomy, turned }
 
 fn estimate(plan: Plan) -> Estimate { Estimate(Markings(plan, Survey(plan)), plan.paint) }
 
@@ -127,4 +127,17 @@ test "a stall's lines and its side space's hatching are its row's" {
   expect found.lines.count(it => it.owner == :row(0, :right)) == 10 * 3
   expect found.lines.count(it => it.owner == :row(1, :left)) == 9 * 3 + 4
   expect found.hatching.map(it => it.owner) == List.filled(6, Owner.row(1, :left))
+}
+
+test "no arrows are painted on a driveway whose one side is a building" {
+  plan = turned(driveway(12, 16 * foot), each(0..360))
+  found = Markings(plan, Survey(plan)).arrows
+  expect (Survey(plan).counted.size, found.size) == (13, 6)
+  expect found.all(it => plan.aisles[0].ruler().along(it.at) > F64(60 * foot))
+}
+
+test "an aisle that's drawn twice has its arrows once" {
+  var plan = drive_through()
+  plan.aisles.push(plan.aisles[0])
+  expect (Survey(plan).counted.size, estimate(plan).arrows) == (20, 2)
 }
