@@ -1,10 +1,10 @@
 // What gets painted, and how much paint that takes.
 import ./dimensions { Paint }
-import ./lengths { foot }
+import ./lengths { foot, inch }
 import ./owners { Owned, Owner, lines_in }
 import ./packing { Stall }
 import ./plan { Plan }
-import ./shapes { Quad, Segment }
+import ./shapes { Quad, Segment, can_be_fenced_apart }
 import ./stripes { counts_each_once }
 import ./survey { Survey }
 import ./vectors { Ruler, Vec }
@@ -33,6 +33,7 @@ pub data Markings {
 pub fn Markings.new(plan: Plan, survey: Survey) -> Markings {
   claim result.lines == survey.counted.flat_map(stall => lines_of(stall))
   claim result.symbols.size == survey.counted.count(stall => stall.side_space is not none)
+  claim every arrow in result.arrows { is_on_pavement(arrow, plan) }
 
   var markings = Markings {
     lines: [],
@@ -55,6 +56,22 @@ pub fn Markings.new(plan: Plan, survey: Survey) -> Markings {
   }
 
   markings
+}
+
+// An arrow is 8 feet by 3. All but its outer half inch is in the lot, and off everything solid.
+spec fn is_on_pavement(arrow: Stencil, plan: Plan) -> Bool {
+  opaque
+
+  half = arrow.facing * (F64(8 * foot - inch) / 2.0)
+  any core: Quad {
+    core.is_strip(Ruler(arrow.at - half, arrow.at + half), 3 * foot - inch)
+      and core.lies_inside(plan.outline())
+      and every it in plan.obstacles {
+        if it.kind is :pole | :island | :building {
+          can_be_fenced_apart(core.corners, it.shape().corners)
+        }
+      }
+  }
 }
 
 // A shape's last side is its mouth, which is only painted on a side space.

@@ -1,6 +1,6 @@
 import ./dimensions { Angle }
 import ./lengths { in_feet, inch }
-import ./plan { Aisle, Flow, Mark }
+import ./plan { Aisle, Flow, Mark, spot_near }
 import ./sketch { at, drive_through, driveway, gate, lane, lot, obstacle, roomy, turned }
 
 fn estimate(plan: Plan) -> Estimate { Estimate(Markings(plan, Survey(plan)), plan.paint) }
@@ -140,4 +140,47 @@ test "an aisle that's drawn twice has its arrows once" {
   var plan = drive_through()
   plan.aisles.push(plan.aisles[0])
   expect (Survey(plan).counted.size, estimate(plan).arrows) == (20, 2)
+}
+
+type Nudge = Int where -10 <= it <= 10
+type Skew = Int where -20 <= it <= 20
+
+// Whether a point of one arrow is on the other, if both are this much larger all round.
+fn is_on(a: Stencil, b: Stencil, margin: Int) -> Bool {
+  (length, width) = (F64(4 * foot + margin), F64(18 * inch + margin))
+  [(a, b), (b, a)].any(((one, other)) => {
+    (own, others) = (Ruler(one.at, one.at + one.facing), Ruler(other.at, other.at + other.facing))
+    steps = List.filled_by(97, i => F64(i - 48) / 48.0)
+    rim = steps.flat_map(it => [-1.0, 1.0].flat_map(end => [(it, end), (end, it)]))
+    rim
+      .map(((x, y)) => own.at(x * length, across: y * width))
+      .any(it => others.along(it).abs() <= length and others.across(it).abs() <= width)
+  })
+}
+
+// The lanes all lie near the middle of a large lot, and each has one arrow or one pair.
+test "of lanes that overlap, each has all its arrows or none, and loses them only to a like one" (
+  lanes: [(Nudge, Nudge, Skew, Flow); 4],
+  degrees: u16,
+) {
+  var plan = turned(lot(200, 200), degrees)
+  var painted = List<Stencil>()
+  for (x, y, skew, flow) in lanes {
+    (middle, half) = (at(100 + x, 100 + y).vec(), vectors.heading(F64(skew)) * F64(25 * foot))
+    level = Plan { aisles: [lane(spot_near(middle - half), spot_near(middle + half), flow: flow)] }
+    alone = Plan { ..plan, aisles: turned(level, degrees).aisles }
+    own = Markings(alone, Survey(alone)).arrows
+    expect own.size == if flow == :two_way { 2 } else { 1 }
+
+    // Skews are whole degrees, so this is within 15 of them.
+    like = own.flat_map(
+      a => painted.filter(b => a.facing.dot(b.facing) > vectors.heading(15.5).x).map(b => (a, b))
+    )
+    plan.aisles.extend(alone.aisles)
+    found = Markings(plan, Survey(plan)).arrows
+    expect found == painted or found == painted + own
+    if like.any(((a, b)) => is_on(a, b, -inch)) { expect found == painted }
+    if not like.any(((a, b)) => is_on(a, b, inch)) { expect found == painted + own }
+    painted = copy found
+  }
 }
