@@ -53,7 +53,8 @@ These are only tested, and every proof depends on them:
 | Apart from areas and gaps, the lines to paint are just those of the stalls that count and their side spaces. Neighbors in a row share the very same line, or have a side space between them. | That all of the areas' and gaps' paint reaches the totals. |
 | The totals count a line once if it's repeated exactly, and in full if it lies along no other. They take red lines first, then white lines, then bars. | Lines that overlap without having the very same ends, as head-to-head rows' often do. It's only tested that the overlap is counted once. |
 | Before rounding, the rows' and areas' feet of lines, of red lines and of hatching each add up to exactly their total. Rounding to feet moves a figure by 6 inches at most. | That each row and area gets the right figure, and is on the sheet once. Which of two gets a shared line. |
-| The gallons cover those lengths, the arrows and the symbols, with less than a tenth of a gallon over in each color. | Laying out the hatching and the arrows. Nothing keeps an arrow in the lot or off a building. |
+| The gallons cover those lengths, the arrows and the symbols, with less than a tenth of a gallon over in each color. | Laying out the hatching. |
+| An arrow that's counted, taken as 8 feet by 3, is inside the lot and off everything solid, but for its outer half inch. | Where arrows go, that one with room is kept, that none repeats another, and that a pair stays or goes together. |
 | Each walk to a Zero or an End is checked for buildings, and marked if that check finds one. | That the check is right, and that the nearest clear walk is taken. |
 
 A proof covers every call that returns. That a length fits the map is checked at run time, whenever one is rounded.
@@ -90,6 +91,12 @@ A *mark* makes a stall left out, accessible or a van stall. It goes by the stall
 - After Best fit, or a drag of either end of an aisle, each marked stall is within half a standard stall of where it was, measured from an end that didn't move. One that falls off the row comes back when there's room, without pushing the others any further than that.
 - After you change a stall's kind or its side space, each other left-out mark in that row goes to the standard or left-out stall nearest its old place, one mark to a stall. Those nearer the row's start choose first. Accessible and van stalls keep their numbers.
 - **No other edit keeps a mark by its ground.** Marks go along with a row that's slid, or an aisle that's moved, and keep their numbers when an angle or a dimension changes. Even the half stalls can add up. So **ground that must stay bare needs a hatched area.**
+
+## Arrows
+
+- Arrows are spread evenly along each aisle, wherever it's open, and a two-way aisle has them in pairs. Each is 8 feet by 3.
+- One is neither drawn nor counted if it's more than half an inch over the edge, onto something solid, or onto an earlier painted arrow that points the same way, within 15°. A gate's opening is edge here. The others stay where they are.
+- A two-way aisle loses both of a pair, so that it never looks one-way. An aisle can lose all its arrows, and no check says so.
 
 ## Where nobody may park
 

@@ -140,7 +140,14 @@ pub fn frontage(aisle: Aisle, kind: StallKind, sizes: Dimensions) -> F64 {
 
 // How far apart two stalls of a row begin, if the second is this many slots after the first and any
 // between them are standard.
-pub fn spacing(aisle: Aisle, side: Side, sizes: Dimensions, first: Mark, second: Mark, slots: Int) -> F64 {
+pub fn spacing(
+  aisle: Aisle,
+  side: Side,
+  sizes: Dimensions,
+  first: Mark,
+  second: Mark,
+  slots: Int,
+) -> F64 {
   is_after = first.kind.is_accessible and not has_space_before(first, side)
   spaces = [is_after, has_space_before(second, side)].count(it => it)
   unshared = if slots == 1 { min(spaces, 1) } else { spaces }

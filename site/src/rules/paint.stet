@@ -4,14 +4,17 @@ import ./lengths { foot, inch }
 import ./owners { Owned, Owner, lines_in }
 import ./packing { Stall }
 import ./plan { Plan }
-import ./shapes { Quad, Segment, can_be_fenced_apart }
+import ./roads { Leg }
+import ./shapes { Quad, Segment }
 import ./stripes { counts_each_once }
-import ./survey { Survey }
+import ./survey { Survey, can_be_driven_on }
 import ./vectors { Ruler, Vec }
 import ./zones { ZonePaint }
 
 pub const hatch_spacing = 3 * foot
 const arrow_spacing = 60 * foot
+const arrow_length = 8 * foot
+const arrow_width = 3 * foot
 const symbol_side = 4 * foot
 
 // These are the areas of the usual stencils, in square feet. A symbol is a white figure on blue.
@@ -58,20 +61,18 @@ pub fn Markings.new(plan: Plan, survey: Survey) -> Markings {
   markings
 }
 
-// An arrow is 8 feet by 3. All but its outer half inch is in the lot, and off everything solid.
+// All but its outer half inch is in the lot, and off everything solid.
 spec fn is_on_pavement(arrow: Stencil, plan: Plan) -> Bool {
   opaque
 
+  any core: Quad { is_core_of(core, arrow) and can_be_driven_on(core, plan) }
+}
+
+spec fn is_core_of(core: Quad, arrow: Stencil) -> Bool {
+  opaque
+
   half = arrow.facing * (F64(8 * foot - inch) / 2.0)
-  any core: Quad {
-    core.is_strip(Ruler(arrow.at - half, arrow.at + half), 3 * foot - inch)
-      and core.lies_inside(plan.outline())
-      and every it in plan.obstacles {
-        if it.kind is :pole | :island | :building {
-          can_be_fenced_apart(core.corners, it.shape().corners)
-        }
-      }
-  }
+  core.is_strip(Ruler(arrow.at - half, arrow.at + half), 3 * foot - inch)
 }
 
 // A shape's last side is its mouth, which is only painted on a side space.
@@ -97,9 +98,11 @@ pub fn nose_in(bay: Quad) -> Stencil {
 }
 
 // The square behind a symbol, which is the only thing that's painted blue.
-pub fn blue_square(symbol: Stencil) -> Quad {
-  half = symbol.facing * (F64(symbol_side) / 2.0)
-  shapes.strip(Ruler(symbol.at - half, symbol.at + half), symbol_side)
+pub fn blue_square(symbol: Stencil) -> Quad { rectangle_at(symbol, symbol_side, symbol_side) }
+
+fn rectangle_at(stencil: Stencil, length: Size, width: Size) -> Quad {
+  half = stencil.facing * (F64(length) / 2.0)
+  shapes.strip(Ruler(stencil.at - half, stencil.at + half), width)
 }
 
 // Each bar runs from a mark on one side line to the next mark up the other.
@@ -115,29 +118,86 @@ fn hatch(space: Quad) -> List<Segment> {
   })
 }
 
-// Arrows are spread evenly along each aisle, wherever it's open. A two-way aisle has them in pairs.
-fn arrows(plan: Plan, survey: Survey) -> List<Stencil> {
-  var found = List<Stencil>()
-  for leg in survey.traffic.roads.legs {
-    if leg.surface != :open { continue }
-    aisle = plan.aisles[leg.from.aisle]
-    ruler = aisle.ruler()
-    offset = if aisle.flow == :two_way { F64(aisle.width(plan.dimensions)) / 4.0 } else { 0.0 }
-    count = aisle.length().ceil_div(arrow_spacing)
-    for i in 0..count {
-      along = aisle.length() * (2 * i + 1) / (2 * count)
-      if not (leg.from.along <= along < leg.to.along) { continue }
-      if aisle.flow != :backward {
-        found.push(Stencil { at: ruler.at(F64(along), across: offset), facing: ruler.forward })
-      }
+// An arrow that's to be painted, with its aisle's index and the ground that it takes.
+data Arrow { stencil: Stencil, aisle: Size, shape: Quad }
 
-      if aisle.flow != :forward {
-        found.push(Stencil { at: ruler.at(F64(along), across: -offset), facing: -ruler.forward })
-      }
+// A two-way aisle loses both of a pair or neither, so that it never looks one-way.
+fn arrows(plan: Plan, survey: Survey) -> List<Stencil> {
+  claim every arrow in result { is_on_pavement(arrow, plan) }
+
+  outline = plan.outline()
+  solids = plan.obstacles.filter(it => it.kind.is_solid).map(it => it.shape())
+  var found = List<Arrow>()
+  for leg in survey.traffic.roads.legs {
+    invariant every it in found { is_on_pavement(it.stencil, plan) }
+
+    aisle = leg.from.aisle
+    for group in arrow_places(leg, plan) {
+      invariant every it in found { is_on_pavement(it.stencil, plan) }
+
+      if not group.all(it => has_room(it, plan, outline, solids)) { continue }
+      if group.any(it => repeats(it, aisle, found, plan)) { continue }
+      found.append(group.map(it => Arrow { stencil: it, aisle, shape: arrow_shape(it) }))
     }
   }
 
-  found
+  found.map(it => it.stencil)
+}
+
+// Arrows are spread evenly along each aisle, wherever it's open. A two-way aisle has them in pairs.
+fn arrow_places(leg: Leg, plan: Plan) -> List<List<Stencil>> {
+  if leg.surface != :open { return [] }
+  aisle = plan.aisles[leg.from.aisle]
+  ruler = aisle.ruler()
+  offset = if aisle.flow == :two_way { F64(aisle.width(plan.dimensions)) / 4.0 } else { 0.0 }
+  count = aisle.length().ceil_div(arrow_spacing)
+  var groups = List<List<Stencil>>()
+  for i in 0..count {
+    along = aisle.length() * (2 * i + 1) / (2 * count)
+    if not (leg.from.along <= along < leg.to.along) { continue }
+    onward = Stencil { at: ruler.at(F64(along), across: offset), facing: ruler.forward }
+    back = Stencil { at: ruler.at(F64(along), across: -offset), facing: -ruler.forward }
+    groups.push(match aisle.flow {
+      :forward => [onward]
+      :backward => [back]
+      :two_way => [onward, back]
+    })
+  }
+
+  groups
+}
+
+pub fn arrow_shape(arrow: Stencil) -> Quad { rectangle_at(arrow, arrow_length, arrow_width) }
+
+// All but its outer half inch.
+fn arrow_core(arrow: Stencil) -> Quad {
+  claim is_core_of(result, arrow)
+
+  rectangle_at(arrow, arrow_length - inch, arrow_width - inch)
+}
+
+fn has_room(arrow: Stencil, plan: Plan, outline: [Segment], solids: [Quad]) -> Bool {
+  proved require outline == plan.outline()
+  proved require every it in plan.obstacles {
+    if it.kind.is_solid { solids.has(it.shape()) }
+  }
+
+  claim if result { is_on_pavement(arrow, plan) }
+
+  core = arrow_core(arrow)
+  if not core.lies_inside(outline) or not solids.all(solid => core.misses(solid)) { return false }
+  prove is_core_of(core, arrow) and can_be_driven_on(core, plan)
+  true
+}
+
+// Whether it's on an earlier arrow that points the same way.
+fn repeats(arrow: Stencil, aisle: Size, earlier: [Arrow], plan: Plan) -> Bool {
+  core = arrow_core(arrow)
+  earlier.any(it => {
+    not core.misses(it.shape)
+      and it.stencil.facing.dot(arrow.facing) > 0.0
+      and plan.aisles[it.aisle].is_nearly_parallel_to(plan.aisles[aisle])
+  })
 }
 
 pub type Gallons = Decimal(1)

@@ -1,7 +1,7 @@
 import ./dimensions { Angle }
 import ./lengths { in_feet, inch }
-import ./plan { Aisle, Flow, Mark, spot_near }
-import ./sketch { at, drive_through, driveway, gate, lane, lot, obstacle, roomy, turned }
+import ./plan { Aisle, Flow, Mark, ObstacleKind, spot_near }
+import ./sketch { at, block, drive_through, driveway, gate, lane, lot, obstacle, roomy, turned }
 
 fn estimate(plan: Plan) -> Estimate { Estimate(Markings(plan, Survey(plan)), plan.paint) }
 
@@ -61,8 +61,9 @@ test "arrows point with the traffic, and aren't painted in the street" {
   var plan = drive_through(flow: :backward)
   plan.aisles[0].from = at(-90, 30)
   found = Markings(plan, Survey(plan)).arrows
-  expect found.map(arrow => (arrow.at.point(), arrow.facing.x))
-    == [(at(0, 30), -1.0), (at(60, 30), -1.0)]
+
+  // Another would be at the gate, half in the street.
+  expect found.map(arrow => (arrow.at.point(), arrow.facing.x)) == [(at(60, 30), -1.0)]
 }
 
 test "two-way arrows keep to the right" {
@@ -183,4 +184,26 @@ test "of lanes that overlap, each has all its arrows or none, and loses them onl
     if not like.any(((a, b)) => is_on(a, b, inch)) { expect found == painted + own }
     painted = copy found
   }
+}
+
+test "at any heading, a pair of arrows may touch the edge or a wall, but not be an inch over" {
+  // The arrows on the lane's right reach to 37 feet down.
+  var touching = Plan { ..lot(90, 60), aisles: [lane(at(0, 30), at(90, 30), flow: :two_way)] }
+  touching.obstacles = [block(each(:building, :island, :pole), at(60, 37), at(70, 47))]
+  var inside = copy touching, half = copy touching
+  half.obstacles[0].center.y -= inch / 2
+  inside.obstacles[0].center.y -= inch
+  var flush = Plan { ..touching, corners: lot(90, 37).corners, obstacles: [] }
+  var over = copy flush
+  for edit corner in over.corners[2..] { corner.y -= inch }
+  expect estimate(half).arrows == 4
+  for degrees in 0..360 {
+    counts = [touching, inside, flush, over].map(plan => estimate(turned(plan, degrees)).arrows)
+    expect counts == [4, 2, 4, 0]
+  }
+}
+
+test "an arrow is still painted on a drain or in an area" {
+  kind = each(ObstacleKind.drain, ObstacleKind.fire_lane, ObstacleKind.hatched_area)
+  expect estimate(Plan { ..drive_through(), obstacles: [obstacle(kind, 22, 30)] }).arrows == 2
 }

@@ -249,7 +249,9 @@ fn Roads.would_be_cut_off(self, here: Stop, there: Stop) -> Bool {
   @has_road_at(here) and (@has_road_at(there) or (@has_gate_at(there) and not @has_gate_at(here)))
 }
 
-fn Roads.has_road_at(self, stop: Stop) -> Bool { @links.any(it => it.from == stop or it.to == stop) }
+fn Roads.has_road_at(self, stop: Stop) -> Bool {
+  @links.any(it => it.from == stop or it.to == stop)
+}
 
 fn Roads.has_gate_at(self, stop: Stop) -> Bool { @entrances.has(stop) or @exits.has(stop) }
 

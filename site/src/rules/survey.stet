@@ -94,7 +94,7 @@ spec fn is_off_the_aisles(bay: Bay, plan: Plan) -> Bool {
   }
 }
 
-spec fn can_be_driven_on(shape: Quad, plan: Plan) -> Bool {
+pub spec fn can_be_driven_on(shape: Quad, plan: Plan) -> Bool {
   opaque
 
   shape.lies_inside(plan.outline()) and every obstacle in plan.obstacles {

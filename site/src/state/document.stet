@@ -78,9 +78,7 @@ pub fn change(make_change: fn(edit Plan)) {
   save(changed)
 }
 
-pub fn mark_stall(id: StallId, mark: Mark) {
-  save(marks.with_mark(@saved, id, mark))
-}
+pub fn mark_stall(id: StallId, mark: Mark) { save(marks.with_mark(@saved, id, mark)) }
 
 pub fn grab(grip: Grip, aim: Aim) { @held = Drag { grip, from: aim.place, to: aim } }
 

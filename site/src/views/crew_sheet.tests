@@ -3,6 +3,7 @@ import ../driver { checks, open_plan, path_of, stall_count, tap }
 import ../rules/lengths { foot }
 import ../rules/plan { Aisle, Mark, Obstacle, Plan, Row }
 import ../rules/sketch { at, block, dead_end, drive_through, gate, lane, lot, obstacle, turned }
+import ../rules/example
 
 with test_tabs
 
@@ -381,4 +382,10 @@ test "the example's rows, some head to head, add up to its quantities but for th
     feet = figures.filter_map(it => (try it.strip_suffix(" ft of {kind}")).to_int())
     expect (feet.sum() - total).abs() <= (feet.size + 1) / 2
   }
+}
+
+test "the sheet draws as many arrows as it counts" {
+  (plan, count) = each((example.market(), 24), (sketch.driveway(12, 16 * foot), 6))
+  tab = sheet_of(plan)
+  expect tab.count(css(".arrow")) == count and quantities(tab).has("Arrows: {count}")
 }

@@ -28,7 +28,7 @@ pub view Paintwork(survey: Survey, markings: Markings) {
   <path class="hatching" d={paths.segments(markings.hatching)}/>
   <path class="lines" d={paths.segments(markings.lines)}/>
   for i, arrow in markings.arrows key i {
-    <path class="arrow" d="M-4 -.5H.7V-1.6L4 0L.7 1.6V.5H-4Z" transform={paths.placed(arrow)}/>
+    <path class="arrow" d="M-4 -.5H.7V-1.5L4 0L.7 1.5V.5H-4Z" transform={paths.placed(arrow)}/>
   }
   for i, symbol in markings.symbols key i {
     <path class="symbol-square" d={paths.quad(paint.blue_square(symbol))}/>

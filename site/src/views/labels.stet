@@ -18,7 +18,6 @@ const letter_offset = 26.0
 // Past this many feet to a pixel, a tag shrinks with its row so as not to hide it.
 const largest_row_tag = 0.6
 
-const arrow_size = Vec { x: F64(8 * foot), y: F64(3 * foot) }
 const level = Vec { x: 1.0, y: 0.0 }
 
 // `size` is in pixels. One that has moved `points_to` what it names.
@@ -132,7 +131,7 @@ pub fn Labels.for_sheet(
     paint: survey.counted.map(it => it.bay.shape)
       + hatched_gaps(plan, survey).map(it => it.shape)
       + areas.map(it => it.block.shape())
-      + markings.arrows.map(it => box_at(it, arrow_size)),
+      + markings.arrows.map(it => paint.arrow_shape(it)),
   }
 
   // Those that can stay where they are have first claim on the ground.
