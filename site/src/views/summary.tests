@@ -1,8 +1,10 @@
 import test_tabs { BrowserTab, css }
-import ../driver { checks, enter, losses, open_plan, stall_count, tap }
+import ../driver { checks, drag, enter, losses, open_plan, path_of, stall_count, tap }
 import ../rules/lengths { foot, inch }
-import ../rules/plan { Gate, Mark, Plan }
-import ../rules/sketch { at, block, dead_end, lot, obstacle, turned }
+import ../rules/plan { Aisle, Gate, Mark, Obstacle, Plan }
+import ../rules/sketch {
+  at, block, boxed_in_van, dead_end, drive_through, driveway, gate, lot, obstacle, turned,
+}
 
 with test_tabs
 
@@ -146,4 +148,38 @@ test "an island may be a quarter inch into a stall, but not an inch" {
   island.center.y += reach
   tab = open_plan(Plan { ..dead_end(), obstacles: [island] })
   expect (stall_count(tab), verdict_at(tab, 13.5, 9.0)) == (count, "Stall 1A-2: {verdict}")
+}
+
+test "a 4-foot driveway is marked as blocked, and serves once the building is narrowed" {
+  tab = open_plan(driveway(0, 4 * foot))
+  expect (stall_count(tab), checks(tab)[0]) == ("0", "Part of aisle 1 is blocked")
+  expect path_of(tab, ".snag[data-passage=blocked]") == "M20 0L60 0"
+  tap(tab, 40.0, 30.0)
+  enter(tab, "Depth", "50")
+  expect (stall_count(tab), checks(tab)) == ("13", ["Ready to paint"])
+}
+
+test "a pole that closes an inch and a half of an aisle is named and marked" {
+  var pole = Obstacle { ..obstacle(:pole, 45, 34), turn: 45 }
+  pole.center.y += 43
+  tab = open_plan(Plan { ..drive_through(), obstacles: [pole] })
+  expect (stall_count(tab), checks(tab)[0]) == ("0", "Part of aisle 1 is blocked")
+  expect tab.count(css(".snag[data-passage=blocked]")) == 1
+}
+
+test "an aisle that's dragged back over a trap gets a check, which selects it" {
+  var trap = Aisle { from: at(0, 26), to: at(150, 26), angle: :forty_five }
+  trap.rows[1].marks[1] = Mark { kind: :van }
+  tab = open_plan(Plan { ..lot(150, 52), gates: [gate(0, 26, :both)], aisles: [trap] })
+  tab.press("a")
+  drag(tab, (150.0, 26.0), (0.0, 26.0))
+  expect (stall_count(tab), checks(tab)) == ("19", ["Aisles 1 and 2 run against each other"])
+  tab.click("Select: Aisles 1 and 2 run against each other")
+  expect tab.texts(css("#inspector h2")) == ["Aisle 2"]
+}
+
+test "the stalls across a van stall's mouth are listed as lost" {
+  tab = open_plan(boxed_in_van())
+  expect (stall_count(tab), losses(tab)) == ("16", ["Overlaps another row 3"])
+  expect checks(tab) == ["Ready to paint"]
 }
