@@ -126,7 +126,7 @@ fn arrows(plan: Plan, survey: Survey) -> List<Stencil> {
   claim every arrow in result { is_on_pavement(arrow, plan) }
 
   outline = plan.outline()
-  solids = plan.obstacles.filter(it => it.kind.is_solid).map(it => it.shape())
+  solids = plan.solids()
   var found = List<Arrow>()
   for leg in survey.traffic.roads.legs {
     invariant every it in found { is_on_pavement(it.stencil, plan) }

@@ -155,6 +155,14 @@ pub fn Plan.outline(self) -> List<Segment> {
   shapes.edges(@corners)
 }
 
+pub fn Plan.solids(self) -> List<Quad> {
+  claim every obstacle in @obstacles {
+    if obstacle.kind is :pole | :island | :building { result.has(obstacle.shape()) }
+  }
+
+  @obstacles.filter(it => it.kind.is_solid).map(it => it.shape())
+}
+
 // A box round all that's drawn, with a foot to spare. With no outline, it has room to trace one.
 pub fn Plan.bounds(self) -> Bounds {
   var points: List<Point> = @corners.map(corner => corner)

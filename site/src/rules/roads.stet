@@ -70,7 +70,7 @@ pub fn Ground.new(plan: Plan) -> Ground {
     if obstacle.kind is :pole | :island | :building { result.solids.has(obstacle.shape()) }
   }
 
-  solids = plan.obstacles.filter(it => it.kind.is_solid).map(it => it.shape())
+  solids = plan.solids()
   Ground {
     outline: plan.outline(),
     solids,

@@ -1,8 +1,8 @@
 // Decides which of the packed stalls count.
 import ./packing { Bay, Stall, StallId, has_its_side_space, has_its_widths }
 import ./plan { Plan }
-import ./roads { Ground, Leg, Roads }
-import ./shapes { Bounds, Quad, can_be_fenced_apart }
+import ./roads { Leg, Roads }
+import ./shapes { Bounds, Quad, Segment, can_be_fenced_apart }
 import ./traffic { Traffic, can_be_entered, can_be_left }
 
 pub table Verdict | label: Str {
@@ -179,7 +179,8 @@ fn fits_among(stall: Stall, rivals: [Stall], reaches: [Bounds]) -> Bool {
 
 // All that a stall is judged against, worked out once.
 data Site {
-  ground: Ground,
+  outline: List<Segment>,
+  solids: List<Quad>,
   obstacles: List<Quad>,
   areas: List<Quad>,
   pavements: List<Quad>,
@@ -199,7 +200,8 @@ fn Site.new(plan: Plan) -> Site {
 
   flows = Traffic(plan)
   Site {
-    ground: Ground(plan),
+    outline: plan.outline(),
+    solids: plan.solids(),
     obstacles: plan.obstacles.filter(it => not it.kind.is_area).map(it => it.shape()),
     areas: plan.obstacles.filter(it => it.kind.is_area).map(it => it.shape()),
     pavements: plan.aisles.map(aisle => aisle.pavement(plan.dimensions)) + flows.roads.aprons,
@@ -220,7 +222,7 @@ spec fn Site.suits(self, stall: Stall) -> Bool {
 spec fn Site.has_room_for(self, bay: Bay) -> Bool {
   opaque
 
-  bay.core.lies_inside(@ground.outline)
+  bay.core.lies_inside(@outline)
     and (every it in @obstacles { can_be_fenced_apart(bay.core.corners, it.corners) })
     and (every it in @areas { can_be_fenced_apart(bay.core.corners, it.corners) })
     and (every it in @pavements { can_be_fenced_apart(bay.core.corners, it.corners) })
@@ -229,8 +231,8 @@ spec fn Site.has_room_for(self, bay: Bay) -> Bool {
 spec fn Site.is_drivable(self, shape: Quad) -> Bool {
   opaque
 
-  shape.lies_inside(@ground.outline)
-    and every it in @ground.solids { can_be_fenced_apart(shape.corners, it.corners) }
+  shape.lies_inside(@outline)
+    and every it in @solids { can_be_fenced_apart(shape.corners, it.corners) }
 }
 
 // Where two rows overlap, or one is in the other's way out, the one that was drawn first keeps its
@@ -278,8 +280,8 @@ fn Site.verdict_alone(self, stall: Stall) -> Verdict {
     if @fault_of(space) is not none { return :no_side_space }
   }
 
-  if not stall.backing_room.lies_inside(@ground.outline) { return :blocked }
-  if not @ground.solids.all(solid => stall.backing_room.misses(solid)) { return :blocked }
+  if not stall.backing_room.lies_inside(@outline) { return :blocked }
+  if not @solids.all(solid => stall.backing_room.misses(solid)) { return :blocked }
   match @traffic.passage(leg_in_front(stall, @traffic.roads) else return :no_way_in) {
     :flowing => :counted
     :trap => :no_way_out
@@ -292,7 +294,7 @@ fn Site.fault_of(self, bay: Bay) -> Verdict? {
   claim if result is none { @has_room_for(bay) }
 
   // No bay is lost for its outer half inch, which rounding alone can put over a line.
-  claim if result == :outside { not bay.core.lies_inside(@ground.outline) }
+  claim if result == :outside { not bay.core.lies_inside(@outline) }
   claim if result == :obstructed {
     any it in @obstacles { not bay.core.misses(it) }
   }
@@ -302,7 +304,7 @@ fn Site.fault_of(self, bay: Bay) -> Verdict? {
   }
 
   if not @pavements.all(pavement => bay.core.misses(pavement)) { return :in_aisle }
-  if not bay.core.lies_inside(@ground.outline) { return :outside }
+  if not bay.core.lies_inside(@outline) { return :outside }
   if not @obstacles.all(obstacle => bay.core.misses(obstacle)) { return :obstructed }
   if not @areas.all(area => bay.core.misses(area)) { return :no_parking }
   none

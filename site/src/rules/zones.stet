@@ -27,7 +27,7 @@ pub fn ZonePaint.new(plan: Plan, survey: Survey) -> ZonePaint {
   zones = areas_of(plan).map(it => area_zone(it))
     + hatched_gaps(plan, survey).map(it => gap_zone(it, plan))
   outline = plan.outline()
-  var blocks = plan.obstacles.filter(it => it.kind.is_solid).map(it => it.shape())
+  var blocks = plan.solids()
   var found = ZonePaint {}
   for zone in zones {
     near = blocks.filter(it => not it.bounds.is_clear_of(zone.shape.bounds, gap: inch))
