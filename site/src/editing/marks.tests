@@ -139,3 +139,21 @@ test "after a stall is changed, the one that's nearest to any ground that was le
     plan = copy changed
   }
 }
+
+// The slots that are left out of an aisle of `feet`, after its first stall is made a van stall.
+fn left_out_behind_a_van(slots: [Int], feet: Int) -> List<Int> {
+  var aisle = Aisle { from: at(0, 30), to: at(feet, 30) }
+  for slot in slots { aisle.rows[0].set_mark(slot, Mark { kind: :left_out }) }
+  first = StallId { aisle: 0, side: :left, slot: 0 }
+  row = with_mark(Plan { aisles: [aisle] }, first, Mark { kind: :van }).aisles[0].row(:left)
+  row.marks.keys().filter(slot => row.mark(slot).kind == :left_out).sorted()
+}
+
+test "left-out marks take a stall each, and one that's off the row keeps its place for later" {
+  // The van and its side space take 16 feet, so the stalls from slot 1 begin at 16, 25, 34 and so
+  // on.
+  expect left_out_behind_a_van([1, 2, 6], 90) == [1, 2, 5]
+  expect left_out_behind_a_van([8, 9], 90) == [7, 8]
+  expect left_out_behind_a_van([-2, 14], 90) == [-2, 13]
+  expect left_out_behind_a_van([1, 2], 27) == [1, 2]
+}
