@@ -24,7 +24,7 @@ The browser keeps one plan, and you can download others as files. An edge that y
 
 ## The rules that it keeps
 
-The rules are in site/src/rules, which has no vars or views. REVIEWS.md lists the known bugs.
+The rules are in site/src/rules, which has no vars or views. REVIEWS.md lists the known bugs, and says which are mended.
 
 A stall, a side space, a gap or a fire lane is judged by its *core*, which is all but its outer half inch. Below, *solid* means a pole, an island or a building.
 
@@ -62,6 +62,8 @@ A proof covers every call that returns. That a length fits the map is checked at
 How many stalls a row holds, snapping, Best fit, the tape's readings and the wording of the checks are only tested too. The broadest tests do these things:
 
 - Drive a car to every stall of generated lots and out again. The car's middle has to stay on the lot and off anything solid.
+- Send a car between generated edges and obstacles, and compare whether it gets through with the measured gap.
+- Drag, fit and mark generated rows, and measure how far each marked stall moves.
 - Follow the crew sheet as a crew would, and chalk every side line and every area's corner to within an inch.
 - Compare the totals, and each row's and area's feet, with a model that paints a foot at a time.
 - Compare the sheet's directions with every walk through generated yards of buildings.

@@ -1,5 +1,7 @@
 # Reviews
 
+Bugs 1, 2, 3, 6, 7 and 10 are mended. The other eight are open, and on each question for the owner, the behavior that's described stands.
+
 ## 2027-01-08, at 1abe458
 
 I drove the built page in Chromium, with real mouse and key events.
