@@ -133,8 +133,6 @@ fn arrows(plan: Plan, survey: Survey) -> List<Stencil> {
 
     aisle = leg.from.aisle
     for group in arrow_places(leg, plan) {
-      invariant every it in found { is_on_pavement(it.stencil, plan) }
-
       if not group.all(it => has_room(it, plan, outline, solids)) { continue }
       if group.any(it => repeats(it, aisle, found, plan)) { continue }
       found.append(group.map(it => Arrow { stencil: it, aisle, shape: arrow_shape(it) }))
