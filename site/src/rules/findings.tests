@@ -395,6 +395,8 @@ test "a check is given just where cars would meet others head on, against their 
     }
 
     plan = Plan { ..dead_end(), aisles: if is_swapped { [second, first] } else { [first, second] } }
+    aisles = turned(plan, degrees).aisles
+    cosine = aisles[0].ruler().forward.dot(aisles[1].ruler().forward).abs()
     has_check = titles(turned(plan, degrees)).has("Aisles 1 and 2 run against each other")
 
     is_opposed = match flows {
@@ -407,7 +409,8 @@ test "a check is given just where cars would meet others head on, against their 
       [83, 84].map(it => max(inches_beside(first, second, it), inches_beside(second, first, it)))
     if not is_opposed or skew.abs() > 15 or beside[1] < 144 {
       expect not has_check
-    } else if beside[0] > 145 {
+    } else if beside[0] > 145 and cosine >= vectors.heading(15.04).x {
+      // Rounding can add to a skew of 15°, and half an inch in 50 feet is a twentieth of a degree.
       expect has_check
     }
   }

@@ -159,6 +159,11 @@ fn is_on(a: Stencil, b: Stencil, margin: Int) -> Bool {
   })
 }
 
+fn pairs_within(degrees: F64, own: [Stencil], others: [Stencil]) -> List<(Stencil, Stencil)> {
+  least = vectors.heading(degrees).x
+  own.flat_map(a => others.filter(b => a.facing.dot(b.facing) >= least).map(b => (a, b)))
+}
+
 // The lanes all lie near the middle of a large lot, and each has one arrow or one pair.
 test "of lanes that overlap, each has all its arrows or none, and loses them only to a like one" (
   lanes: [(Nudge, Nudge, Skew, Flow); 4],
@@ -173,15 +178,14 @@ test "of lanes that overlap, each has all its arrows or none, and loses them onl
     own = Markings(alone, Survey(alone)).arrows
     expect own.size == if flow == :two_way { 2 } else { 1 }
 
-    // Skews are whole degrees, so this is within 15 of them.
-    like = own.flat_map(
-      a => painted.filter(b => a.facing.dot(b.facing) > vectors.heading(15.5).x).map(b => (a, b))
-    )
+    // Half an inch at the end of a 50-foot lane is a twentieth of a degree.
+    (surely_like, maybe_like) =
+      (pairs_within(15.04, own, painted), pairs_within(15.06, own, painted))
     plan.aisles.extend(alone.aisles)
     found = Markings(plan, Survey(plan)).arrows
     expect found == painted or found == painted + own
-    if like.any(((a, b)) => is_on(a, b, -inch)) { expect found == painted }
-    if not like.any(((a, b)) => is_on(a, b, inch)) { expect found == painted + own }
+    if surely_like.any(((a, b)) => is_on(a, b, -inch)) { expect found == painted }
+    if not maybe_like.any(((a, b)) => is_on(a, b, inch)) { expect found == painted + own }
     painted = copy found
   }
 }
