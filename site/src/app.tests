@@ -19,6 +19,16 @@ test "the example's dead end is shown as a trap" {
   expect path_of(tab, ".snag[data-passage=trap]") == "M217 80L217 6"
 }
 
+test "mending the example's trap gives the figures that README.md shows" {
+  tab = open_tab("/")
+  tab.click("Select: Aisle 6 is a trap")
+  tab.click("Two-way")
+  expect (stall_count(tab), checks(tab)) == ("118", ["Ready to paint"])
+  tab.click("Crew sheet")
+  expect tab.texts(css("tbody td:nth-child(2)"))
+    == ["16.6 gal", "0.8 gal", "3,712 ft", "414 ft", "26", "5"]
+}
+
 test "the totals and the drawing leave out a stall that's on a drain" {
   tab = open_plan(Plan { ..drive_through(), obstacles: [obstacle(:drain, 4, 9)] })
 

@@ -26,6 +26,24 @@ test "an unfinished plan is told just its next step" {
   expect titles(Plan { ..sound_plan(), aisles: [] }) == ["There are no aisles yet"]
 }
 
+test "the checks come in a fixed order" {
+  var plan = dead_end()
+  plan.gates.extend([Gate { near: at(45, 0), width: 6 * foot }, gate(45, 60, :both)])
+  plan.aisles.push(lane(at(60, 30), at(30, 30)))
+  plan.aisles[0].rows[1].marks[0] = Mark { kind: :van }
+  plan.obstacles = [
+    block(:fire_lane, at(72, 0), at(90, 18)),
+    obstacle(:pole, 81, 9),
+    obstacle(:drain, 2, 50, size: 3),
+  ]
+  expect Survey(plan).counted.size == 16
+  expect titles(plan) == [
+    "Gate 2 is too narrow", "Aisles 1 and 2 run against each other", "Fire lane 1 is blocked",
+    "Gate 3 leads nowhere", "Stall 1B-1 has no side space", "Too few accessible stalls",
+    "Too few van stalls",
+  ]
+}
+
 test "a plan with no stalls is told so, unless there's something else to mend" {
   var plan = Plan { ..sound_plan(), aisles: [lane(at(0, 30), at(90, 30))] }
   expect titles(plan) == ["No stalls count yet"]

@@ -1,6 +1,7 @@
 import test_tabs { BoundingBox, BrowserTab, css, open_tab }
 import ../driver { checks, open_plan, path_of, stall_count, tap }
-import ../rules/lengths { foot }
+import ../rules/dimensions { Paint }
+import ../rules/lengths { foot, inch }
 import ../rules/plan { Aisle, Mark, Obstacle, Plan, Row }
 import ../rules/sketch { at, block, dead_end, drive_through, gate, lane, lot, obstacle, turned }
 import ../rules/example
@@ -39,6 +40,20 @@ test "an angled row has a reading for each end of a line, and a plan that isn't 
   expect tab.texts(css("#row-1A li"))[..2] == ["0' back 19' Stall", `12' 8¾" back 31' 8¾" Stall`]
   expect tab.texts(css(".alert"))
     == ["Not ready to paint: Too few accessible stalls. Too few van stalls."]
+}
+
+test "the tape of a reversed aisle's row runs the way that its stalls lean" {
+  var plan = Plan { ..lot(100, 60), gates: [gate(0, 30, :both), gate(100, 30, :both)] }
+  plan.aisles = [Aisle { from: at(0, 30), to: at(100, 30), flow: :backward, angle: :seventy_five }]
+  plan.aisles[0].rows[1].is_on = false
+  tab = sheet_of(plan)
+  expect tab.texts(css("h4")) == ["Row 1A 9 stalls at 75°"]
+  expect footages(tab) == ["Paint: 291 ft of lines"]
+  expect tab.texts(css("#row-1A dd"))[0]
+    == `From corner B, go 20' toward C, then 6' 10" square to the right.`
+  readings = tab.texts(css("#row-1A li"))
+  expect readings[..2] == [`0' back 5' 4¼" Stall`, `9' 3¾" back 14' 8" Stall`]
+  expect readings.last() == `83' 10¼" back 89' 2½" End`
 }
 
 test "an empty plan has an empty sheet" {
@@ -177,6 +192,19 @@ test "red paint is in the board's totals, and on the sheet when there is any" {
   expect quantities(tab)[..6] == [
     "White paint: 2.4 gal", "Blue paint: 0.0 gal", "Red paint: 0.8 gal", "Lines: 576 ft",
     "Red lines: 228 ft", "Hatching: 0 ft",
+  ]
+}
+
+test "the white and the red both follow the paint's settings" {
+  tab = sheet_of(Plan {
+    ..dead_end(),
+    obstacles: [block(:fire_lane, at(0, 18), at(90, 42))],
+    paint: Paint { line_width: 6 * inch, coverage: 80, coats: 2 },
+  })
+
+  expect quantities(tab) == [
+    "White paint: 8.2 gal", "Blue paint: 0.0 gal", "Red paint: 2.9 gal", "Lines: 576 ft",
+    "Red lines: 228 ft", "Hatching: 0 ft", "Arrows: 4", "Accessible symbols: 0",
   ]
 }
 

@@ -1,7 +1,7 @@
 import test_tabs { css }
 import ../driver { checks, enter, open_plan, path_of, stall_count }
 import ../rules/plan { Mark, Plan }
-import ../rules/sketch { at, drive_through, lane }
+import ../rules/sketch { at, dead_end, drive_through, lane }
 
 with test_tabs
 
@@ -18,6 +18,16 @@ test "the lot is packed again from the row of the table that its aisle uses" {
   expect stall_count(tab) == "24"
   expect tab.texts(css("#paint-total small")) == ["700 ft of lines"]  // 26 × 20 + 180
   expect tab.value("90° two-way aisle") == "30'"
+}
+
+test "a left-out stall keeps its number when the stalls are widened" {
+  var plan = dead_end()
+  plan.aisles[0].rows[0].marks[4] = Mark { kind: :left_out }
+  tab = open_plan(plan)
+  tab.click("Dimensions")
+  enter(tab, "90° stall width", "10")
+  expect stall_count(tab) == "17"
+  expect path_of(tab, ".lost[data-verdict=left_out]") == "M40 18L40 0L50 0L50 18Z"
 }
 
 test "a size that isn't a length, or is out of range, is refused" {

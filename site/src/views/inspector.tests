@@ -154,6 +154,18 @@ test "marked stalls stay where they are as an aisle's start is dragged, even pas
   }
 }
 
+test "a mark that has fallen off its row isn't listed as lost, and outlasts a reload" {
+  tab = open_plan(lot_with_a_dumpster())
+  tap(tab, 100.0, 25.0)
+  drag(tab, (40.0, 30.0), (94.0, 30.0))
+  expect (stall_count(tab), losses(tab)) == ("11", [])
+  tab.reload()
+  tap(tab, 100.0, 25.0)
+  drag(tab, (94.0, 30.0), (40.0, 30.0))
+  expect (stall_count(tab), left_out(tab)) == ("22", "M76 18L76 0L85 0L85 18Z")
+  expect path_of(tab, ".stall[data-kind=van]") == "M117 42L117 60L128 60L128 42Z"
+}
+
 test "a left-out stall stays by its ground when an earlier one is made a van stall" {
   tab = open_plan(lot_with_a_dumpster())
   tap(tab, 44.0, 9.0)
