@@ -8,7 +8,7 @@ import ./roads { Leg }
 import ./shapes { Quad, Segment }
 import ./stripes { counts_each_once }
 import ./survey { Survey, can_be_driven_on }
-import ./vectors { Ruler, Vec }
+import ./vectors { Pose, Ruler }
 import ./zones { ZonePaint }
 
 pub const hatch_spacing = 3 * foot
@@ -22,14 +22,12 @@ pub const arrow_area = 10
 pub const figure_area = 4
 pub const symbol_area = symbol_side * symbol_side / (foot * foot)
 
-pub data Stencil { at: Vec, facing: Vec }
-
 // `lines` and `hatching` are those of the stalls. A line that two of them share is there twice.
 pub data Markings {
   lines: List<Owned<Segment>>,
   hatching: List<Owned<Segment>>,
-  arrows: List<Stencil>,
-  symbols: List<Stencil>,
+  arrows: List<Pose>,
+  symbols: List<Pose>,
   zones: ZonePaint,
 }
 
@@ -62,13 +60,13 @@ pub fn Markings.new(plan: Plan, survey: Survey) -> Markings {
 }
 
 // All but its outer half inch is in the lot, and off everything solid.
-spec fn is_on_pavement(arrow: Stencil, plan: Plan) -> Bool {
+spec fn is_on_pavement(arrow: Pose, plan: Plan) -> Bool {
   opaque
 
   any core: Quad { is_core_of(core, arrow) and can_be_driven_on(core, plan) }
 }
 
-spec fn is_core_of(core: Quad, arrow: Stencil) -> Bool {
+spec fn is_core_of(core: Quad, arrow: Pose) -> Bool {
   opaque
 
   half = arrow.facing * (F64(8 * foot - inch) / 2.0)
@@ -93,17 +91,12 @@ spec fn sides_of(shape: Quad) -> [Segment] {
 }
 
 // The middle of a stall, facing its head.
-pub fn nose_in(bay: Quad) -> Stencil {
-  Stencil { at: bay.center(), facing: Ruler(bay.corners[0].vec(), bay.corners[1].vec()).forward }
+fn nose_in(bay: Quad) -> Pose {
+  Pose { at: bay.center(), facing: Ruler(bay.corners[0].vec(), bay.corners[1].vec()).forward }
 }
 
 // The square behind a symbol, which is the only thing that's painted blue.
-pub fn blue_square(symbol: Stencil) -> Quad { rectangle_at(symbol, symbol_side, symbol_side) }
-
-fn rectangle_at(stencil: Stencil, length: Size, width: Size) -> Quad {
-  half = stencil.facing * (F64(length) / 2.0)
-  shapes.strip(Ruler(stencil.at - half, stencil.at + half), width)
-}
+pub fn blue_square(symbol: Pose) -> Quad { shapes.rectangle(symbol, symbol_side, symbol_side) }
 
 // Each bar runs from a mark on one side line to the next mark up the other.
 fn hatch(space: Quad) -> List<Segment> {
@@ -119,10 +112,10 @@ fn hatch(space: Quad) -> List<Segment> {
 }
 
 // An arrow that's to be painted, with its aisle's index and the ground that it takes.
-data Arrow { stencil: Stencil, aisle: Size, shape: Quad }
+data Arrow { stencil: Pose, aisle: Size, shape: Quad }
 
 // A two-way aisle loses both of a pair or neither, so that it never looks one-way.
-fn arrows(plan: Plan, survey: Survey) -> List<Stencil> {
+fn arrows(plan: Plan, survey: Survey) -> List<Pose> {
   claim every arrow in result { is_on_pavement(arrow, plan) }
 
   outline = plan.outline()
@@ -143,18 +136,18 @@ fn arrows(plan: Plan, survey: Survey) -> List<Stencil> {
 }
 
 // Arrows are spread evenly along each aisle, wherever it's open. A two-way aisle has them in pairs.
-fn arrow_places(leg: Leg, plan: Plan) -> List<List<Stencil>> {
+fn arrow_places(leg: Leg, plan: Plan) -> List<List<Pose>> {
   if leg.surface != :open { return [] }
   aisle = plan.aisles[leg.from.aisle]
   ruler = aisle.ruler()
   offset = if aisle.flow == :two_way { F64(aisle.width(plan.dimensions)) / 4.0 } else { 0.0 }
   count = aisle.length().ceil_div(arrow_spacing)
-  var groups = List<List<Stencil>>()
+  var groups = List<List<Pose>>()
   for i in 0..count {
     along = aisle.length() * (2 * i + 1) / (2 * count)
     if not (leg.from.along <= along < leg.to.along) { continue }
-    onward = Stencil { at: ruler.at(F64(along), across: offset), facing: ruler.forward }
-    back = Stencil { at: ruler.at(F64(along), across: -offset), facing: -ruler.forward }
+    onward = Pose { at: ruler.at(F64(along), across: offset), facing: ruler.forward }
+    back = Pose { at: ruler.at(F64(along), across: -offset), facing: -ruler.forward }
     groups.push(match aisle.flow {
       :forward => [onward]
       :backward => [back]
@@ -165,16 +158,16 @@ fn arrow_places(leg: Leg, plan: Plan) -> List<List<Stencil>> {
   groups
 }
 
-pub fn arrow_shape(arrow: Stencil) -> Quad { rectangle_at(arrow, arrow_length, arrow_width) }
+pub fn arrow_shape(arrow: Pose) -> Quad { shapes.rectangle(arrow, arrow_length, arrow_width) }
 
 // All but its outer half inch.
-fn arrow_core(arrow: Stencil) -> Quad {
+fn arrow_core(arrow: Pose) -> Quad {
   claim is_core_of(result, arrow)
 
-  rectangle_at(arrow, arrow_length - inch, arrow_width - inch)
+  shapes.rectangle(arrow, arrow_length - inch, arrow_width - inch)
 }
 
-fn has_room(arrow: Stencil, plan: Plan, outline: [Segment], solids: [Quad]) -> Bool {
+fn has_room(arrow: Pose, plan: Plan, outline: [Segment], solids: [Quad]) -> Bool {
   proved require outline == plan.outline()
   proved require every it in plan.obstacles {
     if it.kind.is_solid { solids.has(it.shape()) }
@@ -189,7 +182,7 @@ fn has_room(arrow: Stencil, plan: Plan, outline: [Segment], solids: [Quad]) -> B
 }
 
 // Whether it's on an earlier arrow that points the same way.
-fn repeats(arrow: Stencil, aisle: Size, earlier: [Arrow], plan: Plan) -> Bool {
+fn repeats(arrow: Pose, aisle: Size, earlier: [Arrow], plan: Plan) -> Bool {
   core = arrow_core(arrow)
   earlier.any(it => {
     not core.misses(it.shape)

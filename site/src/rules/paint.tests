@@ -147,7 +147,7 @@ type Nudge = Int where -10 <= it <= 10
 type Skew = Int where -20 <= it <= 20
 
 // Whether a point of one arrow is on the other, if both are this much larger all round.
-fn is_on(a: Stencil, b: Stencil, margin: Int) -> Bool {
+fn is_on(a: Pose, b: Pose, margin: Int) -> Bool {
   (length, width) = (F64(4 * foot + margin), F64(18 * inch + margin))
   [(a, b), (b, a)].any(((one, other)) => {
     (own, others) = (Ruler(one.at, one.at + one.facing), Ruler(other.at, other.at + other.facing))
@@ -159,7 +159,7 @@ fn is_on(a: Stencil, b: Stencil, margin: Int) -> Bool {
   })
 }
 
-fn pairs_within(degrees: F64, own: [Stencil], others: [Stencil]) -> List<(Stencil, Stencil)> {
+fn pairs_within(degrees: F64, own: [Pose], others: [Pose]) -> List<(Pose, Pose)> {
   least = vectors.heading(degrees).x
   own.flat_map(a => others.filter(b => a.facing.dot(b.facing) >= least).map(b => (a, b)))
 }
@@ -170,7 +170,7 @@ test "of lanes that overlap, each has all its arrows or none, and loses them onl
   degrees: u16,
 ) {
   var plan = turned(lot(200, 200), degrees)
-  var painted = List<Stencil>()
+  var painted = List<Pose>()
   for (x, y, skew, flow) in lanes {
     (middle, half) = (at(100 + x, 100 + y).vec(), vectors.heading(F64(skew)) * F64(25 * foot))
     level = Plan { aisles: [lane(spot_near(middle - half), spot_near(middle + half), flow: flow)] }

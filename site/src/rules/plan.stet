@@ -3,7 +3,7 @@ import json { Json }
 import ./dimensions { Angle, Dimensions, Measure, Paint }
 import ./lengths { foot, inch }
 import ./shapes { Bounds, Quad, Segment }
-import ./vectors { Point, Ruler, Vec }
+import ./vectors { Point, Pose, Ruler, Vec }
 
 // The drawing board reaches this far each way from its middle.
 pub const board_reach = 2000 * foot
@@ -46,16 +46,15 @@ pub type Turn = Int where -180 <= it <= 180, "Enter from -180 to 180 degrees."
 
 pub data Obstacle { kind: ObstacleKind, center: Spot, width: Extent, depth: Extent, turn: Turn = 0 }
 
-pub fn Obstacle.shape(self) -> Quad {
-  half = vectors.heading(F64(@turn)) * (F64(@width) / 2.0)
-  shapes.strip(Ruler(@center.vec() - half, @center.vec() + half), @depth)
+// It faces along its width.
+pub fn Obstacle.pose(self) -> Pose {
+  Pose { at: @center.vec(), facing: vectors.heading(F64(@turn)) }
 }
 
+pub fn Obstacle.shape(self) -> Quad { shapes.rectangle(@pose(), @width, @depth) }
+
 // All but its outer half inch.
-pub fn Obstacle.core(self) -> Quad {
-  half = vectors.heading(F64(@turn)) * (F64(@width - inch) / 2.0)
-  shapes.strip(Ruler(@center.vec() - half, @center.vec() + half), @depth - inch)
-}
+pub fn Obstacle.core(self) -> Quad { shapes.rectangle(@pose(), @width - inch, @depth - inch) }
 
 // How far along a path it goes into the obstacle, and comes out again. This doesn't use the shape,
 // whose corners are rounded.

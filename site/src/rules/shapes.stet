@@ -1,5 +1,5 @@
 // Exact tests of whether shapes overlap. Shapes that only touch don't count as overlapping.
-import ./vectors { Coordinate, Point, Ruler, Vec }
+import ./vectors { Coordinate, Point, Pose, Ruler, Vec }
 
 pub data Segment { from: Point, to: Point }
 
@@ -78,6 +78,12 @@ pub spec fn Quad.is_strip(self, ruler: Ruler, width: Size) -> Bool {
     and @corners[1].is_rounded_from(ruler.at(ruler.length, across: -half))
     and @corners[2].is_rounded_from(ruler.at(ruler.length, across: half))
     and @corners[3].is_rounded_from(ruler.at(0.0, across: half))
+}
+
+// The rectangle round a center. Its length is the way that it faces.
+pub fn rectangle(center: Pose, length: Size, width: Size) -> Quad {
+  half = center.facing * (F64(length) / 2.0)
+  strip(Ruler(center.at - half, center.at + half), width)
 }
 
 pub fn Quad.center(self) -> Vec { (@corners[0].vec() + @corners[2].vec()) / 2.0 }

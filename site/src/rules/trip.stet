@@ -1,12 +1,11 @@
 // A test drive from an entrance to a stall, and on to an exit.
 import ./lengths { foot }
 import ./packing { Stall }
-import ./paint { Stencil }
 import ./plan { Plan }
 import ./roads { place_of }
 import ./survey { leg_in_front }
 import ./traffic { Traffic }
-import ./vectors { Ruler, Vec }
+import ./vectors { Pose, Ruler, Vec }
 
 const wheelbase = F64(10 * foot)
 
@@ -41,7 +40,7 @@ pub fn Trip.length(self) -> F64 {
 }
 
 // Where the car is once it has gone this far. It stays in the stall if it can't get out.
-pub fn Trip.car_at(self, distance: F64) -> Stencil {
+pub fn Trip.car_at(self, distance: F64) -> Pose {
   since_parking = distance - length_of(@way_in)
   if since_parking <= 0.0 or @way_out.is_empty() { return car_on(@way_in, distance) }
   if since_parking > length_of(@backing) {
@@ -49,14 +48,14 @@ pub fn Trip.car_at(self, distance: F64) -> Stencil {
   }
 
   car = car_on(@backing, since_parking)
-  Stencil { ..car, facing: -car.facing }
+  Pose { ..car, facing: -car.facing }
 }
 
 // Each axle follows the path, which swings the car smoothly round a corner.
-fn car_on(path: [Vec], distance: F64) -> Stencil {
+fn car_on(path: [Vec], distance: F64) -> Pose {
   axles =
     Ruler(place_on(path, distance - wheelbase / 2.0), place_on(path, distance + wheelbase / 2.0))
-  Stencil { at: place_on(path, distance), facing: axles.forward }
+  Pose { at: place_on(path, distance), facing: axles.forward }
 }
 
 fn stretches(path: [Vec]) -> List<Ruler> {

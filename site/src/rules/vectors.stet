@@ -47,6 +47,9 @@ pub fn heading(degrees: F64) -> Vec {
   Vec { x: degrees.to_radians().cos(), y: degrees.to_radians().sin() }
 }
 
+// Where something's middle is, and which way it faces. `facing` is one unit long.
+pub data Pose { at: Vec, facing: Vec }
+
 // A tape that's stretched between two places. Anywhere else is some way `along` it, and then some
 // way `across` it to the right.
 pub data Ruler { start: Vec, forward: Vec, length: F64 }

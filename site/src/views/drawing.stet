@@ -1,6 +1,6 @@
 // The lot as it will be painted. The board and the crew sheet both show this, in their own colors.
 import ../rules/lengths { in_feet }
-import ../rules/paint { Markings, Stencil }
+import ../rules/paint { Markings }
 import ../rules/plan { Gate, Obstacle, Plan }
 import ../rules/shapes { Segment }
 import ../rules/survey { Survey }
@@ -85,9 +85,8 @@ pub view Fixtures(plan: Plan, zones: ZonePaint, placed: Labels, feet_per_pixel: 
 view ObstacleShape(obstacle: Obstacle) {
   live width = in_feet(obstacle.width)
   live depth = in_feet(obstacle.depth)
-  live stencil = Stencil { at: obstacle.center.vec(), facing: vectors.heading(F64(obstacle.turn)) }
 
-  <g class="obstacle" data-kind={obstacle.kind} transform={paths.placed(@stencil)}>
+  <g class="obstacle" data-kind={obstacle.kind} transform={paths.placed(obstacle.pose())}>
     if obstacle.kind == :pole {
       <circle class="glow" r={@width + 3.5}/>
       <circle class="glow" r={@width + 1.0}/>

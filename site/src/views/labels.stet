@@ -2,12 +2,12 @@
 import ../rules/areas { Area, areas_of }
 import ../rules/gaps { hatched_gaps }
 import ../rules/lengths { foot, in_feet, inch }
-import ../rules/paint { Markings, Stencil }
+import ../rules/paint { Markings }
 import ../rules/plan { Gate, Plan, outward }
 import ../rules/shapes { Quad, Segment }
 import ../rules/survey { Survey }
 import ../rules/tape { RowSheet }
-import ../rules/vectors { Ruler, Vec }
+import ../rules/vectors { Pose, Ruler, Vec }
 
 // These are in pixels. A letter's and a dot's take in their rims.
 pub const tag_height = 18.0
@@ -21,19 +21,13 @@ const largest_row_tag = 0.6
 const level = Vec { x: 1.0, y: 0.0 }
 
 // `size` is in pixels. One that has moved `points_to` what it names.
-pub data Label {
-  text: Text,
-  place: Stencil,
-  size: Vec,
-  feet_per_pixel: F64,
-  points_to: Vec? = none,
-}
+pub data Label { text: Text, place: Pose, size: Vec, feet_per_pixel: F64, points_to: Vec? = none }
 
 pub fn tag_width(text: Str) -> F64 { F64(text.char_count()) * 6.0 + 12.0 }
 
 fn tag(text: Str, at: Vec, feet_per_pixel: F64) -> Label {
   size = Vec { x: tag_width(text), y: tag_height }
-  Label { text, place: Stencil { at, facing: level }, size, feet_per_pixel }
+  Label { text, place: Pose { at, facing: level }, size, feet_per_pixel }
 }
 
 fn disc(text: Str, at: Vec, size: F64, feet_per_pixel: F64) -> Label {
@@ -44,7 +38,7 @@ fn row_tag(row: RowSheet, feet_per_pixel: F64) -> Label {
   tag("{row.name} · {row.stalls}", row.label_at, min(feet_per_pixel, largest_row_tag))
 }
 
-fn name_tag(area: Area, place: Stencil, feet_per_pixel: F64) -> Label {
+fn name_tag(area: Area, place: Pose, feet_per_pixel: F64) -> Label {
   Label { ..tag(area.name, place.at, min(feet_per_pixel, largest_row_tag)), place }
 }
 
@@ -63,7 +57,9 @@ fn Label.extent(self) -> Vec { @size * (@feet_per_pixel * F64(foot)) }
 // The ground that it hides.
 fn Label.shape(self) -> Quad { box_at(@place, @extent()) }
 
-fn box_at(place: Stencil, size: Vec) -> Quad {
+// This isn't `shapes.rectangle`, which takes whole quarter inches. Even given fractions, that would
+// round some corners the other way, and so could move a label.
+fn box_at(place: Pose, size: Vec) -> Quad {
   (along, across) = (place.facing * (size.x / 2.0), place.facing.turned_right() * (size.y / 2.0))
   at = place.at
   Quad(at - along - across, at + along - across, at + along + across, at - along + across)
@@ -164,7 +160,7 @@ pub fn Labels.for_sheet(
 // Its name is longer than it is, or would hide over a quarter of it.
 fn is_small(area: Area, feet_per_pixel: F64) -> Bool {
   (side, depth) = area.long_side()
-  name = name_tag(area, Stencil { at: side.start, facing: side.forward }, feet_per_pixel).extent()
+  name = name_tag(area, Pose { at: side.start, facing: side.forward }, feet_per_pixel).extent()
   name.x > side.length or name.x * min(name.y, F64(depth)) > side.length * F64(depth) / 4.0
 }
 
@@ -208,16 +204,16 @@ fn grid() -> List<Vec> {
 fn Paper.put(edit self, label: Label, near: Vec, points_to: Vec) -> Label {
   pixel = @frame.feet_per_pixel * F64(foot)
   size = label.extent() + 2.0 * clearance * pixel
-  field = box_at(Stencil { at: near, facing: level }, size + F64(2 * reach) * pixel).bounds
+  field = box_at(Pose { at: near, facing: level }, size + F64(2 * reach) * pixel).bounds
   marks = @marks.filter(it => not it.bounds.is_clear_of(field))
   paint = @paint.filter(it => not it.bounds.is_clear_of(field))
 
   // A leader that ran under another label would seem to be that one's.
   in_the_way = marks.filter(it => not it.has(points_to.point()))
-  var best = Stencil { at: near, facing: level }, least_harm = (true, Int.max_value(), 0.0)
+  var best = Pose { at: near, facing: level }, least_harm = (true, Int.max_value(), 0.0)
   for offset in offsets {
     if least_harm <= (false, 0, offset.length()) { break }
-    place = Stencil { at: near + offset * pixel, facing: level }
+    place = Pose { at: near + offset * pixel, facing: level }
     shape = box_at(place, size)
     detours = (if is_clear(shape, paint) { 0.0 } else { 1.0 })
       + if is_clear(leader(points_to, place.at), in_the_way) { 0.0 } else { 2.0 }

@@ -1,9 +1,8 @@
 // Writes the plan's shapes as SVG attributes, in feet.
 import ../rules/lengths { foot }
 import ../rules/owners { Owned }
-import ../rules/paint { Stencil }
 import ../rules/shapes { Quad, Segment }
-import ../rules/vectors { Point, Ruler, Vec }
+import ../rules/vectors { Point, Pose, Ruler, Vec }
 
 fn xy(place: Vec) -> Text {
   feet = place / F64(foot)
@@ -29,8 +28,8 @@ pub fn strokes(lines: [Owned<Ruler>]) -> Text {
 }
 
 // Places a drawing that's at the origin and faces right.
-pub fn placed(stencil: Stencil) -> Text {
-  "translate({xy(stencil.at)}) rotate({stencil.facing.degrees().round_to(1)})"
+pub fn placed(pose: Pose) -> Text {
+  "translate({xy(pose.at)}) rotate({pose.facing.degrees().round_to(1)})"
 }
 
 // Places a drawing that's measured in pixels, so that it's the same size at any zoom.
