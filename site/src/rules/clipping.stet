@@ -1,12 +1,13 @@
 // Cuts a line down to the parts of it that a crew can paint. Nothing here is rounded, so that
 // rounding can't add to the half inch that's allowed.
+import ./leeway { float_error, touch }
 import ./lengths { inch }
 import ./shapes { Quad, Segment }
 import ./vectors { Ruler }
 
-// A line that's this far over the edge or into a wall only runs along it. The last term keeps one
-// that's at exactly half an inch.
-const graze = F64(inch) / 2.0 + 0.0001
+// A line is judged by two flanks, this far to each side of it. So one that's up to half an inch
+// over the edge or into a wall only runs along it.
+const flank_offset = F64(touch) + float_error
 
 // What's left of a line where it slants into a wall, or between two walls, isn't worth painting.
 const shortest_stroke = F64(2 * inch)
@@ -17,7 +18,7 @@ data Span { start: F64, end: F64 }
 // The parts of a line that are in the lot, and off all of `blocks`.
 pub fn strokes(line: Ruler, outline: [Segment], blocks: [Quad]) -> List<Ruler> {
   whole = Span { start: 0.0, end: line.length }
-  flanks = [-graze, graze].map(across => Ruler { ..line, start: line.at(0.0, across: across) })
+  flanks = [-flank_offset, flank_offset].map(across => line.moved_right(across))
   outside = flanks.map(flank => without(whole, spans_inside(outline, flank)))
   covered =
     flanks.map(flank => blocks.flat_map(it => spans_inside(shapes.edges(it.corners), flank)))

@@ -1,11 +1,13 @@
 // What's wrong with a plan, and what to do about it, in the manager's words.
 import ./accessibility
 import ./areas { areas_of }
+import ./clearance { car_width }
 import ./dimensions { Dimensions }
+import ./leeway { slack }
 import ./lengths { foot, inch }
 import ./packing { Stall, StallId }
 import ./plan { Aisle, Obstacle, Plan }
-import ./roads { Leg, Roads, car_width }
+import ./roads { Leg, Roads }
 import ./routes { Stop }
 import ./shapes { can_be_fenced_apart }
 import ./survey { Survey, Verdict }
@@ -184,12 +186,12 @@ fn run_against_each_other(a: Aisle, b: Aisle) -> Bool {
 
   is_opposed
     and a.is_nearly_parallel_to(b)
-    and max(length_beside(a, b), length_beside(b, a)) > F64(longest_meeting + inch / 2)
+    and max(length_beside(a, b), length_beside(b, a)) > F64(longest_meeting + slack)
 }
 
 // How much of an aisle's center line is beside the other's, with no room for a car between them.
 fn length_beside(aisle: Aisle, other: Aisle) -> F64 {
-  (line, reach) = (other.ruler(), F64(car_width - inch / 2))
+  (line, reach) = (other.ruler(), F64(car_width - slack))
   (enters, leaves) =
     aisle.ruler().span_in(line.middle(), line.forward, line.length, 2.0 * reach) else return 0.0
   leaves - enters

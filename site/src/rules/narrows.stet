@@ -1,4 +1,5 @@
 // Finds where the lot's own shape stops a car, even on a path that's never outside the lot.
+import ./clearance { widest_neck }
 import ./lengths { inch }
 import ./shapes { Segment }
 import ./vectors { Point, Ruler, Vec }
@@ -10,7 +11,7 @@ const fence_width = F64(3 * inch)
 pub type Narrows { edges: List<Ruler>, necks: List<Ruler> }
 
 // Wherever two parts of the edge come closest, one of them has a corner that points inward.
-pub fn Narrows.new(outline: [Segment], car_width: Int) -> Narrows {
+pub fn Narrows.new(outline: [Segment]) -> Narrows {
   sides = outline.filter(edge => edge.from != edge.to)
   edges = sides.map(side => side.ruler())
   inward = sides.sum(side => side.side_of(Point { x: 0, y: 0 })).sign()
@@ -20,7 +21,7 @@ pub fn Narrows.new(outline: [Segment], car_width: Int) -> Narrows {
     if side.side_of(sides[after].to).sign() == inward { continue }
     for i, edge in edges {
       gap = Ruler(side.to.vec(), edge.nearest(side.to.vec()))
-      if i == before or i == after or gap.length > F64(car_width - inch / 2) { continue }
+      if i == before or i == after or gap.length > widest_neck { continue }
       if gap.length <= F64(3 * inch) or shapes.holds(outline, gap.trimmed(F64(inch))) {
         necks.push(gap)
       }

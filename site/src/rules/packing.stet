@@ -1,5 +1,6 @@
 // Packs a row of stalls along each side of an aisle. Whether they count is for survey.stet to say.
 import ./dimensions { Angle, Dimensions, Measure }
+import ./leeway { slack, touch }
 import ./lengths { inch }
 import ./plan { Aisle, Mark, Plan, Side, StallKind }
 import ./shapes { Quad }
@@ -7,16 +8,9 @@ import ./vectors { Coordinate, Point, Ruler, Vec, rounded }
 
 part proofs/packing
 
-// Rounding can push two slanted shapes that should touch a hair into each other. So a bay is tested
-// against the edge, obstacles, aisles and other bays by its core, which is smaller by this much all
-// round.
-const core_margin = F64(inch) / 2.0
-
-// Rounding can also leave a slanted aisle a hair short, which mustn't cost it a stall.
-const overrun = F64(inch) / 2.0
-
 // A patch of ground between two lines, whose mouth runs from `start` to `end` along the aisle. Its
-// corners go up the first line from the mouth, and back down the second.
+// corners go up the first line from the mouth, and back down the second. It's tested against the
+// edge, obstacles, aisles and other bays by its `core`, which lacks its outer half inch.
 pub type Bay {
   pub readonly start: Coordinate,
   pub readonly end: Coordinate,
@@ -77,10 +71,10 @@ pub fn Band.at(self, along: F64, share: F64) -> Vec {
   @ruler.at(along + @lead * share, across: @front + (@back - @front) * share)
 }
 
-fn Band.margin_share(self) -> F64 { core_margin / (@back - @front).abs() }
+fn Band.margin_share(self) -> F64 { F64(touch) / (@back - @front).abs() }
 
 pub fn Band.core(self, start: F64, end: F64) -> Quad {
-  (first, second, inset) = (start + core_margin, end - core_margin, @margin_share())
+  (first, second, inset) = (start + F64(touch), end - F64(touch), @margin_share())
   Quad(@at(first, inset), @at(first, 1.0 - inset), @at(second, 1.0 - inset), @at(second, inset))
 }
 
@@ -228,7 +222,9 @@ spec fn are_neighbors(first: Stall, second: Stall) -> Bool {
     or (second.side_space is some(before) and are_side_by_side(first.bay, before))
 }
 
-// An accessible stall that's pushed past the aisle's end is still packed, so that it can be seen.
+// Rounding can leave a slanted aisle a hair short, so the last stall may overrun it by half an
+// inch. An accessible stall that's pushed past the aisle's end is still packed, so that it can be
+// seen.
 pub fn pack_row(plan: Plan, index: Size, side: Side) -> List<Stall> {
   claim every slot, stall in result {
     stall.id == StallId { aisle: index, side, slot }
@@ -248,7 +244,7 @@ pub fn pack_row(plan: Plan, index: Size, side: Side) -> List<Stall> {
 
   // `cursor` is past the last stall's side space too, if that's on this side of it.
   var stalls = List<Stall>(), last_end = F64(row.shift).floor_mod(pitch), cursor = last_end
-  while cursor + pitch <= band.ruler.length + overrun {
+  while cursor + pitch <= band.ruler.length + F64(slack) {
     invariant if stalls.last() is some(last) {
       last.bay.second_line() == band.line(last_end)
         and (identical(cursor, last_end)

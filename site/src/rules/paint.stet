@@ -160,11 +160,10 @@ fn arrow_places(leg: Leg, plan: Plan) -> List<List<Pose>> {
 
 pub fn arrow_shape(arrow: Pose) -> Quad { shapes.rectangle(arrow, arrow_length, arrow_width) }
 
-// All but its outer half inch.
 fn arrow_core(arrow: Pose) -> Quad {
   claim is_core_of(result, arrow)
 
-  shapes.rectangle(arrow, arrow_length - inch, arrow_width - inch)
+  shapes.rectangle_core(arrow, arrow_length, arrow_width)
 }
 
 fn has_room(arrow: Pose, plan: Plan, outline: [Segment], solids: [Quad]) -> Bool {

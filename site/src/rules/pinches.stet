@@ -1,4 +1,5 @@
 // Finds the ground between the lot's edge and something solid, where it's too narrow for a car.
+import ./clearance { pinch_limit }
 import ./clipping
 import ./lengths { inch }
 import ./plan { Plan }
@@ -11,21 +12,18 @@ const least_thickness = 6 * inch
 // It reaches this far past the edge, to take in a center line that runs along that.
 const overhang = F64(2 * inch)
 
-pub fn pinches_of(plan: Plan, solids: [Quad], car_width: Int) -> List<Quad> {
+pub fn pinches_of(plan: Plan, solids: [Quad]) -> List<Quad> {
   outline = plan.outline()
   walls = walls_of(plan)
-
-  // The last term lets off a gap that's just half an inch short.
-  reach = F64(car_width - inch / 2) - 0.0001
   solids.flat_map(solid => {
     radius = (solid.corners[0].vec() - solid.center()).length() + F64(inch)
-    near = walls.filter(wall => wall.distance_to(solid.center()) < radius + reach)
+    near = walls.filter(wall => wall.distance_to(solid.center()) < radius + pinch_limit)
     if near.is_empty() { return [] }
     faces = faces_of(solid, outline)
     near.flat_map(wall => {
       gap = gap_between(wall, faces) else return []
-      if gap.length >= reach { return [] }
-      alongside = [wall, wall.reversed()].filter_map(it => right_of(it, faces, reach, outline))
+      if gap.length >= pinch_limit { return [] }
+      alongside = [wall, wall.reversed()].filter_map(it => right_of(it, faces, outline))
       if alongside.is_empty() and is_narrowest(gap, near) and is_in_the_lot(gap, outline) {
         [shapes.strip(gap.trimmed(-overhang), least_thickness)]
       } else {
@@ -74,11 +72,11 @@ fn is_narrowest(gap: Ruler, walls: [Ruler]) -> Bool {
   meeting.all(wall => wall.distance_to(gap.at(gap.length)) > gap.length - 0.01)
 }
 
-// The ground square across from a wall, on its right, for as long as a face is within reach of it.
-fn right_of(wall: Ruler, faces: [Ruler], reach: F64, outline: [Segment]) -> Quad? {
-  center = wall.at(wall.length / 2.0, across: reach / 2.0)
+// The ground square across from a wall, on its right, for as long as a face is too near it.
+fn right_of(wall: Ruler, faces: [Ruler], outline: [Segment]) -> Quad? {
+  center = wall.at(wall.length / 2.0, across: pinch_limit / 2.0)
   places = faces.flat_map(face => {
-    (enters, leaves) = face.span_in(center, wall.forward, wall.length, reach) else return []
+    (enters, leaves) = face.span_in(center, wall.forward, wall.length, pinch_limit) else return []
     [face.at(enters), face.at(leaves)]
   })
 

@@ -1,6 +1,7 @@
 // All that the manager has drawn and typed. Stalls aren't here, since they're worked out from it.
 import json { Json }
 import ./dimensions { Angle, Dimensions, Measure, Paint }
+import ./leeway { slack }
 import ./lengths { foot, inch }
 import ./shapes { Bounds, Quad, Segment }
 import ./vectors { Point, Pose, Ruler, Vec }
@@ -53,8 +54,7 @@ pub fn Obstacle.pose(self) -> Pose {
 
 pub fn Obstacle.shape(self) -> Quad { shapes.rectangle(@pose(), @width, @depth) }
 
-// All but its outer half inch.
-pub fn Obstacle.core(self) -> Quad { shapes.rectangle(@pose(), @width - inch, @depth - inch) }
+pub fn Obstacle.core(self) -> Quad { shapes.rectangle_core(@pose(), @width, @depth) }
 
 // How far along a path it goes into the obstacle, and comes out again. This doesn't use the shape,
 // whose corners are rounded.
@@ -115,7 +115,7 @@ pub fn Aisle.is_nearly_parallel_to(self, other: Aisle) -> Bool {
   (own, others) = (@ruler(), other.ruler())
   length = min(own.length, others.length)
   sine = own.forward.turned_right().dot(others.forward).abs()
-  sine * length <= vectors.heading(15.0).y * length + F64(inch / 2)
+  sine * length <= vectors.heading(15.0).y * length + F64(slack)
 }
 
 pub fn Aisle.width(self, sizes: Dimensions) -> Measure {

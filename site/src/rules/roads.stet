@@ -1,4 +1,6 @@
 // Turns the drawn aisles and gates into a network that a car can be routed through.
+import ./clearance { car_width }
+import ./leeway { touch }
 import ./lengths { foot, inch }
 import ./narrows { Narrows }
 import ./pinches { pinches_of }
@@ -6,10 +8,6 @@ import ./plan { Aisle, Flow, Gate, GateKind, Plan, outward }
 import ./routes { Link, Stop }
 import ./shapes { Quad, Segment, can_be_fenced_apart }
 import ./vectors { Ruler, Vec, rounded }
-
-// A car needs a strip this wide, down the middle of an aisle, to be clear of solid obstacles. Nor
-// can it pass a gate, a neck of the lot or a gap beside the edge that's any narrower.
-pub const car_width = 7 * foot
 
 // A center line is taken to be this wide, so that it has a shape.
 const line_width = inch
@@ -74,8 +72,8 @@ pub fn Ground.new(plan: Plan) -> Ground {
   Ground {
     outline: plan.outline(),
     solids,
-    narrows: Narrows(plan.outline(), car_width),
-    pinches: pinches_of(plan, solids, car_width),
+    narrows: Narrows(plan.outline()),
+    pinches: pinches_of(plan, solids),
   }
 }
 
@@ -102,8 +100,8 @@ fn Ground.is_clear_outside(self, opening: Ruler, place: Vec) -> Bool {
   claim if result { has_room_outside(opening, place, @outline, @solids) }
 
   (sill, out) = (opening.at(opening.along(place)), outward(opening, @outline))
-  way = Ruler(sill + out * F64(inch / 2), sill + out * F64(car_width - inch / 2))
-  square = shapes.strip(way, car_width - inch)
+  way = Ruler(sill + out * F64(touch), sill + out * F64(car_width - touch))
+  square = shapes.strip(way, car_width - 2 * touch)
   @solids.all(solid => solid.misses(square))
 }
 
@@ -403,7 +401,7 @@ fn stops_along(aisle: Aisle, index: Size, ground: Ground, junctions: [Stop]) -> 
     + ground.pinches.flat_map(pinch => ends_of_blockage(pinch, ruler, line_width))
 
   // A solid that stops at the edge mustn't shut a gate by the hair that rounding puts in the lot.
-  blockages.retain(it => places.all(end => (it - end).dot(ruler.forward).abs() > F64(inch / 2)))
+  blockages.retain(it => places.all(end => (it - end).dot(ruler.forward).abs() > F64(touch)))
   places.append(blockages)
   corners = ground.outline.map(edge => edge.from.vec())
   places.append(corners.filter(corner => ruler.distance_to(corner) <= F64(inch)))
@@ -423,7 +421,7 @@ fn ends_of_blockage(shape: Quad, path: Ruler, track_width: Size) -> List<Vec> {
   half = F64(width) / 2.0
   var places = shape.corners.map(it => it.vec()).filter(it => path.across(it).abs() <= half)
   for across in [-half, half] {
-    side = Ruler { ..path, start: path.at(0.0, across: across) }
+    side = path.moved_right(across)
     places.append(shapes.edges(shape.corners).filter_map(edge => side.crossing(edge.ruler())))
   }
 

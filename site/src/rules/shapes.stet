@@ -1,4 +1,5 @@
 // Exact tests of whether shapes overlap. Shapes that only touch don't count as overlapping.
+import ./leeway { touch }
 import ./vectors { Coordinate, Point, Pose, Ruler, Vec }
 
 pub data Segment { from: Point, to: Point }
@@ -84,6 +85,11 @@ pub spec fn Quad.is_strip(self, ruler: Ruler, width: Size) -> Bool {
 pub fn rectangle(center: Pose, length: Size, width: Size) -> Quad {
   half = center.facing * (F64(length) / 2.0)
   strip(Ruler(center.at - half, center.at + half), width)
+}
+
+// All of that rectangle but its outer half inch.
+pub fn rectangle_core(center: Pose, length: Size, width: Size) -> Quad {
+  rectangle(center, length - 2 * touch, width - 2 * touch)
 }
 
 pub fn Quad.center(self) -> Vec { (@corners[0].vec() + @corners[2].vec()) / 2.0 }

@@ -1,6 +1,7 @@
 // The measurements by which a crew lays out each row and each area with a tape and a chalk line.
 import ./areas { Area, areas_of }
 import ./gaps { Gap, hatched_gaps }
+import ./leeway { touch }
 import ./owners { Owner }
 import ./packing { Band, Stall }
 import ./plan { Plan, Side }
@@ -8,9 +9,6 @@ import ./shapes { Segment }
 import ./survey { Survey }
 import ./vectors { Ruler, Vec, rounded }
 import ./lengths { inch }
-
-// A walk that's no further than this into a building only touches it, which allows for rounding.
-const graze = F64(inch) / 2.0
 
 // How to find a point: go `along` the lot's edge from one corner toward another, and then `offset`
 // square to the right, or to the left if that's negative.
@@ -156,7 +154,7 @@ pub fn area_sheets(plan: Plan) -> List<AreaSheet> {
 // The front line is the longer side that has the clearer walks, or else the one that's in the lot.
 fn area_sheet(area: Area, plan: Plan) -> AreaSheet {
   (side, depth) = area.long_side()
-  far_side = Ruler { ..side, start: side.at(0.0, across: F64(depth)) }
+  far_side = side.moved_right(F64(depth))
   choices = [(side, depth), (far_side, -depth)].map(((front, offset)) => {
     (zero, end) = (tie(plan, front.start), tie(plan, front.at(front.length)))
     just_inside = front.at(front.length / 2.0, across: F64(offset.sign() * inch))
@@ -209,15 +207,13 @@ fn Tie.is_clear(self, plan: Plan) -> Bool {
   not goes_indoors(Ruler(side.start, turn), plan) and not goes_indoors(Ruler(turn, end), plan)
 }
 
-// A path is indoors where there's building on both sides of it. So it may run along a wall, but not
-// between two blocks that share one, which is how an L-shaped shop is drawn.
+// A path is indoors where there's building half an inch to both sides of it. So it may run along a
+// wall, but not between two blocks that share one, which is how an L-shaped shop is drawn.
 fn goes_indoors(path: Ruler, plan: Plan) -> Bool {
   buildings = plan.obstacles.filter(it => it.kind == :building)
-  left =
-    buildings.filter_map(it => it.span_of(Ruler { ..path, start: path.at(0.0, across: -graze) }))
-  right =
-    buildings.filter_map(it => it.span_of(Ruler { ..path, start: path.at(0.0, across: graze) }))
-  left.any(a => right.any(b => min(a.1, b.1) - max(a.0, b.0) > graze))
+  left = buildings.filter_map(it => it.span_of(path.moved_right(-F64(touch))))
+  right = buildings.filter_map(it => it.span_of(path.moved_right(F64(touch))))
+  left.any(a => right.any(b => min(a.1, b.1) - max(a.0, b.0) > F64(touch)))
 }
 
 pub fn Tie.directions(self) -> Text {

@@ -100,6 +100,11 @@ pub fn Ruler.reversed(self) -> Ruler { Ruler(@at(@length), @start) }
 // The same line with this much off each end, or added if that's negative.
 pub fn Ruler.trimmed(self, margin: F64) -> Ruler { Ruler(@at(margin), @at(@length - margin)) }
 
+// The same line this far to its right, or to its left if that's negative.
+pub fn Ruler.moved_right(self, across: F64) -> Ruler {
+  Ruler { ..self, start: @at(0.0, across: across) }
+}
+
 pub fn Ruler.along(self, place: Vec) -> F64 { (place - @start).dot(@forward) }
 
 pub fn Ruler.across(self, place: Vec) -> F64 { (place - @start).dot(@forward.turned_right()) }

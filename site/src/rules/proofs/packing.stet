@@ -25,16 +25,17 @@ spec fn round_close(a: Vec, b: Vec) -> Bool {
 proof fn core_is_close(band: Band, start: F64, end: F64) {
   require start.abs() <= 5e6 and end.abs() <= 5e6
 
+  spec rim = F64(touch)
   spec inset = band.margin_share()
-  claim round_close(band.at(start + core_margin, inset), band.at(start, 0.0))
-  claim round_close(band.at(start + core_margin, 1.0 - inset), band.at(start, 1.0))
-  claim round_close(band.at(end - core_margin, 1.0 - inset), band.at(end, 1.0))
-  claim round_close(band.at(end - core_margin, inset), band.at(end, 0.0))
+  claim round_close(band.at(start + rim, inset), band.at(start, 0.0))
+  claim round_close(band.at(start + rim, 1.0 - inset), band.at(start, 1.0))
+  claim round_close(band.at(end - rim, 1.0 - inset), band.at(end, 1.0))
+  claim round_close(band.at(end - rim, inset), band.at(end, 0.0))
 
-  corner_is_close(band, start + core_margin, inset, start, 0.0)
-  corner_is_close(band, start + core_margin, 1.0 - inset, start, 1.0)
-  corner_is_close(band, end - core_margin, 1.0 - inset, end, 1.0)
-  corner_is_close(band, end - core_margin, inset, end, 0.0)
+  corner_is_close(band, start + rim, inset, start, 0.0)
+  corner_is_close(band, start + rim, 1.0 - inset, start, 1.0)
+  corner_is_close(band, end - rim, 1.0 - inset, end, 1.0)
+  corner_is_close(band, end - rim, inset, end, 0.0)
 }
 
 proof fn corner_is_close(band: Band, along: F64, share: F64, other_along: F64, other_share: F64) {
