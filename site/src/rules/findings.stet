@@ -7,7 +7,7 @@ import ./leeway { slack }
 import ./lengths { foot, inch }
 import ./packing { Stall, StallId }
 import ./plan { Aisle, Obstacle, Plan }
-import ./roads { Leg, Roads }
+import ./roads/roads { Leg, Roads }
 import ./routes { Stop }
 import ./shapes { can_be_fenced_apart }
 import ./survey { Survey, Verdict }

@@ -2,7 +2,7 @@
 import ./lengths { foot }
 import ./packing { Stall }
 import ./plan { Plan }
-import ./roads { place_of }
+import ./roads/stops { place_of }
 import ./survey { leg_in_front }
 import ./traffic { Traffic }
 import ./vectors { Pose, Ruler, Vec }

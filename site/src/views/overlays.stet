@@ -2,7 +2,7 @@
 import ../rules/areas { areas_of }
 import ../rules/findings { Piece }
 import ../rules/lengths
-import ../rules/roads { place_of }
+import ../rules/roads/stops { place_of }
 import ../rules/vectors { Ruler, rounded }
 import ../state/camera
 import ../state/crosshair

@@ -1,10 +1,11 @@
-// Finds the ground between the lot's edge and something solid, where it's too narrow for a car.
-import ./clearance { pinch_limit }
-import ./clipping
-import ./lengths { inch }
-import ./plan { Plan }
-import ./shapes { Quad, Segment }
-import ./vectors { Ruler }
+// Finds the pinches, which are the ground between the lot's edge and something solid, where it's
+// too narrow for a car.
+import ../clearance { pinch_limit }
+import ../clipping
+import ../lengths { inch }
+import ../plan { Plan }
+import ../shapes { Quad, Segment }
+import ../vectors { Ruler }
 
 // Like a pole, a pinch is too thick to slip in where one path ends and the next begins.
 const least_thickness = 6 * inch
@@ -12,7 +13,7 @@ const least_thickness = 6 * inch
 // It reaches this far past the edge, to take in a center line that runs along that.
 const overhang = F64(2 * inch)
 
-pub fn pinches_of(plan: Plan, solids: [Quad]) -> List<Quad> {
+internal fn pinches_of(plan: Plan, solids: [Quad]) -> List<Quad> {
   outline = plan.outline()
   walls = walls_of(plan)
   solids.flat_map(solid => {
@@ -21,11 +22,11 @@ pub fn pinches_of(plan: Plan, solids: [Quad]) -> List<Quad> {
     if near.is_empty() { return [] }
     faces = faces_of(solid, outline)
     near.flat_map(wall => {
-      gap = gap_between(wall, faces) else return []
-      if gap.length >= pinch_limit { return [] }
+      line = shortest_between(wall, faces) else return []
+      if line.length >= pinch_limit { return [] }
       alongside = [wall, wall.reversed()].filter_map(it => right_of(it, faces, outline))
-      if alongside.is_empty() and is_narrowest(gap, near) and is_in_the_lot(gap, outline) {
-        [shapes.strip(gap.trimmed(-overhang), least_thickness)]
+      if alongside.is_empty() and is_narrowest(line, near) and is_in_the_lot(line, outline) {
+        [shapes.strip(line.trimmed(-overhang), least_thickness)]
       } else {
         alongside
       }
@@ -57,7 +58,7 @@ fn faces_of(solid: Quad, outline: [Segment]) -> List<Ruler> {
 }
 
 // The shortest line from the wall to any of the faces.
-fn gap_between(wall: Ruler, faces: [Ruler]) -> Ruler? {
+fn shortest_between(wall: Ruler, faces: [Ruler]) -> Ruler? {
   lines = faces.flat_map(face => {
     face.ends().map(end => Ruler(wall.nearest(end), end))
       + wall.ends().map(end => Ruler(end, face.nearest(end)))
@@ -67,9 +68,9 @@ fn gap_between(wall: Ruler, faces: [Ruler]) -> Ruler? {
 }
 
 // A line from a corner that the edge comes nearer beside only cuts across a nook.
-fn is_narrowest(gap: Ruler, walls: [Ruler]) -> Bool {
-  meeting = walls.filter(wall => wall.distance_to(gap.start) <= 1.0)
-  meeting.all(wall => wall.distance_to(gap.at(gap.length)) > gap.length - 0.01)
+fn is_narrowest(line: Ruler, walls: [Ruler]) -> Bool {
+  meeting = walls.filter(wall => wall.distance_to(line.start) <= 1.0)
+  meeting.all(wall => wall.distance_to(line.at(line.length)) > line.length - 0.01)
 }
 
 // The ground square across from a wall, on its right, for as long as a face is too near it.

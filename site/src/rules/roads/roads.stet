@@ -1,24 +1,15 @@
 // Turns the drawn aisles and gates into a network that a car can be routed through.
-import ./clearance { car_width }
-import ./leeway { touch }
-import ./lengths { foot, inch }
-import ./narrows { Narrows }
-import ./pinches { pinches_of }
-import ./plan { Aisle, Flow, Gate, GateKind, Plan, outward }
-import ./routes { Link, Stop }
-import ./shapes { Quad, Segment, can_be_fenced_apart }
-import ./vectors { Ruler, Vec, rounded }
-
-// A center line is taken to be this wide, so that it has a shape.
-const line_width = inch
+import ../clearance { car_width }
+import ../lengths { foot, inch }
+import ./ground { Ground, Surface, fits_a_car, hair, has_room_outside }
+import ../plan { Aisle, Flow, Gate, GateKind, Plan }
+import ../routes { Link, Stop }
+import ../shapes { Quad }
+import ../vectors { Ruler, Vec }
+import ./stops { ends_and_edge_crossings, stop_near }
 
 // An aisle's pavement may stop this far short of a gate, and still serve it.
 const gate_slack = F64(2 * foot)
-
-// A path this short may be there only because of rounding.
-const hair = 2 * inch
-
-pub type Surface = open | blocked | outside
 
 // The stretch of an aisle between two stops that are next to each other.
 pub data Leg { from: Stop, to: Stop, flow: Flow, surface: Surface }
@@ -54,60 +45,6 @@ pub data Roads {
   exits: List<Stop>,
   gateways: List<Gateway>,
   aprons: List<Quad>,
-}
-
-pub data Ground {
-  outline: List<Segment>,
-  solids: List<Quad>,
-  narrows: Narrows,
-  pinches: List<Quad>,
-}
-
-pub fn Ground.new(plan: Plan) -> Ground {
-  claim every obstacle in plan.obstacles {
-    if obstacle.kind is :pole | :island | :building { result.solids.has(obstacle.shape()) }
-  }
-
-  solids = plan.solids()
-  Ground {
-    outline: plan.outline(),
-    solids,
-    narrows: Narrows(plan.outline()),
-    pinches: pinches_of(plan, solids),
-  }
-}
-
-// A path often ends right on the lot's edge, so up to an inch at each end is let off. What's judged
-// is always at least an inch long.
-fn Ground.surface(self, path: Ruler) -> Surface {
-  claim if result == :open { fits_a_car(path, @solids) }
-
-  inner = path.trimmed(min(F64(inch), (path.length - F64(inch)) / 2.0))
-  is_inside = path.length <= F64(hair)
-    or shapes.holds(@outline, inner)
-    or @outline.any(edge => runs_along(path, edge))
-  if not is_inside { return :outside }
-  if not @narrows.met_by(path).is_empty() { return :blocked }
-  center_line = shapes.strip(inner, line_width)
-  if not @pinches.all(pinch => pinch.misses(center_line)) { return :blocked }
-  track = shapes.strip(inner, car_width)
-  if @solids.all(solid => solid.misses(track)) { :open } else { :blocked }
-}
-
-// Whether a car has room just outside this place in a gate. As in an aisle, what's no more than
-// half an inch onto that ground only touches it.
-fn Ground.is_clear_outside(self, opening: Ruler, place: Vec) -> Bool {
-  claim if result { has_room_outside(opening, place, @outline, @solids) }
-
-  (sill, out) = (opening.at(opening.along(place)), outward(opening, @outline))
-  way = Ruler(sill + out * F64(touch), sill + out * F64(car_width - touch))
-  square = shapes.strip(way, car_width - 2 * touch)
-  @solids.all(solid => solid.misses(square))
-}
-
-// Rounding could put such a path on either side of the edge, so it's always taken to be inside.
-fn runs_along(path: Ruler, edge: Segment) -> Bool {
-  [path.start, path.at(path.length)].all(end => edge.ruler().distance_to(end) <= F64(inch))
 }
 
 pub fn Roads.new(plan: Plan) -> Roads {
@@ -163,19 +100,6 @@ spec fn is_true_to_the_plan(leg: Leg, plan: Plan, solids: [Quad]) -> Bool {
     and if leg.surface == :open { fits_a_car(path, solids) }
 }
 
-// Nothing solid is in the middle 7 feet of the path, but for up to an inch at each end. No path is
-// too short to be judged, or a run of short ones could lead through anything.
-spec fn fits_a_car(path: Ruler, solids: [Quad]) -> Bool {
-  opaque
-
-  margin = min(F64(inch), (path.length - F64(inch)) / 2.0)
-  inner = Ruler(path.at(margin), path.at(path.length - margin))
-  any track: Quad {
-    track.is_strip(inner, 7 * foot)
-      and every solid in solids { can_be_fenced_apart(solid.corners, track.corners) }
-  }
-}
-
 spec fn has_gate(stop: Stop, kind: GateKind, plan: Plan, solids: [Quad]) -> Bool {
   opaque
 
@@ -212,22 +136,6 @@ spec fn is_served(stop: Stop, opening: Ruler, plan: Plan, solids: [Quad]) -> Boo
     or (passes_by and has_room_outside(opening, opening.middle(), plan.outline(), solids))
 }
 
-// Nothing solid is on the 7-foot square outside this place, but for its outer half inch.
-spec fn has_room_outside(opening: Ruler, place: Vec, outline: [Segment], solids: [Quad]) -> Bool {
-  opaque
-
-  (sill, out) = (opening.at(opening.along(place)), outward(opening, outline))
-  way = Ruler(sill + out * F64(inch / 2), sill + out * F64(7 * foot - inch / 2))
-  any square: Quad {
-    square.is_strip(way, 7 * foot - inch)
-      and every solid in solids { can_be_fenced_apart(solid.corners, square.corners) }
-  }
-}
-
-pub fn place_of(plan: Plan, stop: Stop) -> Vec {
-  plan.aisles[stop.aisle].ruler().at(F64(stop.along))
-}
-
 // A sliver isn't worth a warning unless it's blocked. Nor is it then, if it cuts nothing off and is
 // only where the aisle touches a wall at its end or at a gate, or is leaving the lot.
 pub fn Roads.is_worth_a_warning(self, leg: Leg, plan: Plan) -> Bool {
@@ -252,16 +160,6 @@ fn Roads.has_road_at(self, stop: Stop) -> Bool {
 }
 
 fn Roads.has_gate_at(self, stop: Stop) -> Bool { @entrances.has(stop) or @exits.has(stop) }
-
-fn stop_near(aisle: Aisle, index: Size, place: Vec) -> Stop {
-  ruler = aisle.ruler()
-  Stop { aisle: index, along: rounded(ruler.along(place).clamp(0.0, ruler.length)) }
-}
-
-fn ends_and_edge_crossings(aisle: Aisle, outline: [Segment]) -> List<Vec> {
-  crossings = outline.filter_map(edge => aisle.ruler().crossing(edge.ruler()))
-  crossings + [aisle.from.vec(), aisle.to.vec()]
-}
 
 // Returns whether a car can cross from `place` to the aisle, and if so keeps that ground for it.
 fn Roads.lay_apron(edit self, ground: Ground, place: Vec, aisle: Aisle, reach: F64) -> Bool {
@@ -395,38 +293,9 @@ fn stops_along(aisle: Aisle, index: Size, ground: Ground, junctions: [Stop]) -> 
   claim every stop in result { stop.aisle == index }
   claim every i in 1..result.size { result[i - 1].along <= result[i].along }
 
-  ruler = aisle.ruler()
-  var places = ends_and_edge_crossings(aisle, ground.outline)
-  var blockages = ground.solids.flat_map(solid => ends_of_blockage(solid, ruler, car_width))
-    + ground.pinches.flat_map(pinch => ends_of_blockage(pinch, ruler, line_width))
-
-  // A solid that stops at the edge mustn't shut a gate by the hair that rounding puts in the lot.
-  blockages.retain(it => places.all(end => (it - end).dot(ruler.forward).abs() > F64(touch)))
-  places.append(blockages)
-  corners = ground.outline.map(edge => edge.from.vec())
-  places.append(corners.filter(corner => ruler.distance_to(corner) <= F64(inch)))
-  for place in ground.narrows.met_by(ruler) {
-    places.extend([-3, 3].map(inches => place + ruler.forward * F64(inches * inch)))
-  }
-
+  places = ground.cuts(aisle)
   stops = places.map(it => stop_near(aisle, index, it)) + junctions.filter(it => it.aisle == index)
   Set.of(stops).keys().sorted_by(stop => stop.along)
-}
-
-// Where a shape comes into a track down the path, and where it leaves. The track is taken a little
-// wide, so that rounding can't leave any of the shape in the stretches on either side.
-fn ends_of_blockage(shape: Quad, path: Ruler, track_width: Size) -> List<Vec> {
-  width = track_width + inch
-  if shape.misses(shapes.strip(path, width)) { return [] }
-  half = F64(width) / 2.0
-  var places = shape.corners.map(it => it.vec()).filter(it => path.across(it).abs() <= half)
-  for across in [-half, half] {
-    side = path.moved_right(across)
-    places.append(shapes.edges(shape.corners).filter_map(edge => side.crossing(edge.ruler())))
-  }
-
-  places.sort_by(it => path.along(it))
-  if places.size <= 2 { places } else { [places[0], places[places.size - 1]] }
 }
 
 spec fn allows(leg: Leg, link: Link) -> Bool {
