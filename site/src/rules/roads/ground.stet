@@ -70,6 +70,14 @@ fn runs_along(path: Ruler, edge: Segment) -> Bool {
   [path.start, path.at(path.length)].all(end => edge.ruler().distance_to(end) <= F64(inch))
 }
 
+// The shortest way from a place to an aisle's center line, if that's within reach and open.
+internal fn Ground.way_across(self, place: Vec, center_line: Ruler, reach: F64) -> Ruler? {
+  path = Ruler(place, center_line.nearest(place))
+  if path.length > reach { return none }
+  if path.length > F64(hair) and @surface(path) != :open { return none }
+  path
+}
+
 // Whether a car has room just outside this place in a gate. As in an aisle, what's no more than
 // half an inch onto that ground only touches it.
 internal fn Ground.is_clear_outside(self, opening: Ruler, place: Vec) -> Bool {

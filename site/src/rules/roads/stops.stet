@@ -14,6 +14,7 @@ internal fn stop_near(aisle: Aisle, index: Size, place: Vec) -> Stop {
 }
 
 internal fn ends_and_edge_crossings(aisle: Aisle, outline: [Segment]) -> List<Vec> {
-  crossings = outline.filter_map(edge => aisle.ruler().crossing(edge.ruler()))
+  ruler = aisle.ruler()
+  crossings = outline.filter_map(edge => ruler.crossing(edge.ruler()))
   crossings + [aisle.from.vec(), aisle.to.vec()]
 }
