@@ -7,7 +7,9 @@ import ./leeway { slack }
 import ./lengths { foot, inch }
 import ./packing { Stall, StallId }
 import ./plan { Aisle, Obstacle, Plan }
-import ./roads/roads { Leg, Roads }
+import ./roads/legs { Leg }
+import ./roads/roads { Roads }
+import ./roads/slivers { is_worth_a_warning }
 import ./routes { Stop }
 import ./shapes { can_be_fenced_apart }
 import ./survey { Survey, Verdict }
@@ -138,7 +140,7 @@ fn check_aisle(index: Size, plan: Plan, survey: Survey) -> List<Finding> {
 
   network = survey.traffic.roads
   legs =
-    network.legs.filter(leg => leg.from.aisle == index and network.is_worth_a_warning(leg, plan))
+    network.legs.filter(leg => leg.from.aisle == index and is_worth_a_warning(leg, network, plan))
   Trouble.all.filter_map(trouble => {
     affected = legs.filter(leg => survey.traffic.passage(leg) == trouble.passage)
     if affected.is_empty() { return none }

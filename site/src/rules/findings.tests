@@ -358,6 +358,26 @@ test "a pole that only rounding puts in the way of a junction at an aisle's end 
     == ["Part of aisle 1 is blocked", "Part of aisle 1 is a trap"]
 }
 
+test "a pole that grazes the inch between an aisle and its gate is named" {
+  // The right side slants, so the gate's middle is square across from the inch that's past the
+  // edge.
+  var plan = Plan { ..drive_through(), aisles: [lane(at(0, 30), at(90, 30))] }
+  plan.aisles[0].to.x += inch
+  plan.corners[1].x += 5 * inch
+  plan.corners[2].x -= 5 * inch
+  plan.gates[1] = Gate { near: at(90, 24), kind: :exit, width: 8 * foot }
+  plan.obstacles = [obstacle(:pole, 91, 34)]
+  expect titles(plan)[..2] == ["Part of aisle 1 is blocked", "Part of aisle 1 is a trap"]
+}
+
+test "a one-way aisle that runs 2 inches past its exit isn't called a trap" {
+  var plan = sound_plan()
+  plan.aisles[0].to.x += 2 * inch
+  traffic = Survey(plan).traffic
+  expect traffic.roads.legs.map(it => traffic.passage(it)) == [:flowing, :trap]
+  expect titles(plan) == []
+}
+
 test "a one-way trap isn't mended by dragging a second aisle back over it" {
   there = Aisle { from: at(0, 26), to: at(150, 26), angle: :forty_five }
   var plan = Plan {

@@ -4,7 +4,7 @@ import ./lengths { foot, inch }
 import ./owners { Owned, Owner, lines_in }
 import ./packing { Stall }
 import ./plan { Plan }
-import ./roads/roads { Leg }
+import ./roads/legs { Leg }
 import ./shapes { Quad, Segment }
 import ./stripes { counts_each_once }
 import ./survey { Survey, can_be_driven_on }

@@ -1,7 +1,8 @@
 // Decides which of the packed stalls count.
 import ./packing { Bay, Stall, StallId, has_its_side_space, has_its_widths }
 import ./plan { Plan }
-import ./roads/roads { Leg, Roads }
+import ./roads/legs { Leg }
+import ./roads/roads { Roads }
 import ./shapes { Bounds, Quad, Segment, can_be_fenced_apart }
 import ./traffic { Traffic, can_be_entered, can_be_left }
 

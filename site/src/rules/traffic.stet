@@ -1,6 +1,7 @@
 // Says of each stretch of aisle whether a car can get to it, and get away again.
 import ./plan { Plan }
-import ./roads/roads { Leg, Roads }
+import ./roads/legs { Leg }
+import ./roads/roads { Roads }
 import ./routes { Routes, has_every_way_in, has_every_way_out, is_way_in, is_way_out }
 
 pub type Passage = flowing | trap | unreached | blocked | outside

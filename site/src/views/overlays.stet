@@ -2,6 +2,7 @@
 import ../rules/areas { areas_of }
 import ../rules/findings { Piece }
 import ../rules/lengths
+import ../rules/roads/slivers { is_worth_a_warning }
 import ../rules/roads/stops { place_of }
 import ../rules/vectors { Ruler, rounded }
 import ../state/camera
@@ -37,7 +38,7 @@ pub view Snags() {
   for i, leg in @traffic.roads.legs key i {
     passage = @traffic.passage(leg)
     if passage is :flowing | :outside { continue }
-    if not @traffic.roads.is_worth_a_warning(leg, document.plan) { continue }
+    if not is_worth_a_warning(leg, @traffic.roads, document.plan) { continue }
     ends = [place_of(document.plan, leg.from), place_of(document.plan, leg.to)]
     <path class="snag" data-passage={passage} d={paths.line(ends)}/>
   }

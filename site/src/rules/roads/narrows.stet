@@ -1,5 +1,4 @@
-// Finds the necks and fences, where the lot's own shape stops a car on a path that's never outside
-// it.
+// Finds the necks and fences, where the lot's own shape stops a car that never leaves it.
 import ../clearance { widest_neck }
 import ../lengths { inch }
 import ../shapes { Segment }
@@ -12,8 +11,7 @@ const fence_width = F64(3 * inch)
 const meeting_reach = F64(inch)
 
 // An aisle is cut this far to each side of a neck or a fence. That's well past `meeting_reach`,
-// even once it's rounded, so the legs on either side stay open. The one between is too long for a
-// sliver.
+// so the legs on either side stay open, and the closed one between is too long to be a sliver.
 const cut_margin = F64(3 * inch)
 
 // A neck is a line across the lot, from edge to edge, that's shorter than a car is wide.
