@@ -1,6 +1,7 @@
 import ./dimensions { Dimensions, Paint }
+import ./estimate { Estimate }
 import ./lengths { foot, inch }
-import ./paint { Estimate, Markings }
+import ./markings { Markings }
 import ./plan { Aisle, Flow, Gate, GateKind, Mark, ObstacleKind, Spot, Turn, spot_near }
 import ./sketch { at, block, dead_end, drive_through, driveway, gate, lane, lot, obstacle, turned }
 import ./vectors { Point }

@@ -54,8 +54,8 @@ test "a gap stays bare if a car has to cross it to get from a gate to its aisle"
   expect Survey(plan).counted.size == 19 and hatched(plan) == []
 }
 
-// The second aisle's row A has its heads on those of the first's row B, at 60 feet.
-fn head_to_head() -> Plan {
+// The second aisle's row A has its heads at 60 feet, on a gap in the first's row B.
+fn gap_at_a_rows_head() -> Plan {
   plan = Plan {
     ..lot(90, 120),
     gates: [gate(0, 30, :both), gate(0, 90, :both)],
@@ -66,7 +66,7 @@ fn head_to_head() -> Plan {
 }
 
 test "a gap stays bare once another row's stall is more than half an inch into it" {
-  var plan = head_to_head()
+  var plan = gap_at_a_rows_head()
   into = each(0..=inch)
   (plan.aisles[1].from, plan.aisles[1].to) = (at(36, 90), at(45, 90))
   (plan.aisles[1].from.y, plan.aisles[1].to.y) = (90 * foot - into, 90 * foot - into)
@@ -76,7 +76,7 @@ test "a gap stays bare once another row's stall is more than half an inch into i
 
 test "a gap stays bare if only another row's side space is in it" {
   // This aisle comes up from the bottom, and its last stall ends 2 feet short of the gap.
-  var plan = head_to_head()
+  var plan = gap_at_a_rows_head()
   plan.gates[1] = gate(19, 120, :both)
   plan.aisles[1] = Aisle { from: at(19, 120), to: at(19, 62), flow: :two_way }
   plan.aisles[1].rows[1].shift = u16(2 * foot)
@@ -91,5 +91,5 @@ test "a gap is hatched at any angle and heading" {
 }
 
 test "at any heading, a row may touch a gap's head" {
-  expect hatched(turned(head_to_head(), each(0..360))) == ["1B 27 54"]
+  expect hatched(turned(gap_at_a_rows_head(), each(0..360))) == ["1B 27 54"]
 }

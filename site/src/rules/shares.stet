@@ -1,8 +1,9 @@
 // Shares the lot's feet of paint out among its rows and areas, since the crew is paid by them.
 import ./dimensions { Paint }
+import ./estimate { Estimate }
 import ./lengths { whole_feet }
+import ./markings { Markings }
 import ./owners { Owned, Owner, lines_in }
-import ./paint { Estimate, Markings }
 import ./shapes { Segment }
 import ./stripes
 

@@ -1,6 +1,6 @@
 import ./lengths { foot, inch }
-import ./plan { Aisle, Plan }
-import ./sketch { at, block, dead_end, gate, lot, obstacle, turned }
+import ./plan { Plan }
+import ./sketch { at, block, dead_end, head_to_head, obstacle, turned }
 import ./survey { Survey }
 import ./tape
 
@@ -27,15 +27,6 @@ test "figures are in order and to the nearest foot, and one that rounds to 0 is 
     == "1,234 ft of lines, 3 ft of red lines, 1 ft of hatching"
   expect described(less, 0, 9 * foot) == "9 ft of hatching"
   expect described(less, less, less) == "none"
-}
-
-// Four rows of ten, of which the middle two are head to head.
-fn head_to_head() -> Plan {
-  Plan {
-    ..lot(100, 122),
-    gates: [gate(0, 31, :both), gate(0, 91, :both)],
-    aisles: [31, 91].map(y => Aisle { from: at(1, y), to: at(96, y), flow: :two_way }),
-  }
 }
 
 test "of two rows that are head to head, the first has the line that they share" {

@@ -55,6 +55,15 @@ pub fn roomy(angle: Angle, flow: Flow) -> Plan {
   }
 }
 
+// Four rows of ten, of which the middle two are head to head.
+pub fn head_to_head() -> Plan {
+  Plan {
+    ..lot(100, 122),
+    gates: [gate(0, 31, :both), gate(0, 91, :both)],
+    aisles: [31, 91].map(y => Aisle { from: at(1, y), to: at(96, y), flow: :two_way }),
+  }
+}
+
 // The only way to the stalls is a lane, `lane_y` feet down, between the top edge and a building.
 // `gap` is how far apart those are, and isn't in feet.
 pub fn driveway(lane_y: Int, gap: Int) -> Plan {

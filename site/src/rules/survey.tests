@@ -1,7 +1,8 @@
 import ./dimensions { Angle, Dimensions }
+import ./estimate { Estimate }
 import ./findings
 import ./lengths { foot, inch }
-import ./paint { Estimate, Markings }
+import ./markings { Markings }
 import ./plan { Aisle, Flow, Gate, GateKind, Mark, ObstacleKind, Spot }
 import ./sketch {
   at, block, boxed_in_van, dead_end, drive_through, gate, lane, lot, obstacle, roomy, turned,

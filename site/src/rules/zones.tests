@@ -1,12 +1,10 @@
+import ./answers { totals }
 import ./dimensions { Angle }
 import ./example
 import ./lengths { in_feet }
 import ./owners { lines_in }
-import ./paint { Estimate, Markings }
 import ./plan { Flow, Mark, Obstacle, ObstacleKind }
 import ./sketch { at, block, dead_end, lane, obstacle, roomy, turned }
-
-fn estimate(plan: Plan) -> Estimate { Estimate(Markings(plan, Survey(plan)), plan.paint) }
 
 fn paint_of(plan: Plan) -> ZonePaint { ZonePaint(plan, Survey(plan)) }
 
@@ -14,7 +12,7 @@ fn lot_with(obstacles: [Obstacle]) -> Plan { Plan { ..dead_end(), obstacles } }
 
 // The lengths are in feet. Those of lines are right to within 1, and hatching to within 3.
 fn expect_totals(plan: Plan, stalls: Int, white: Int, hatching: Int = 0, red: Int = 0) {
-  found = estimate(plan)
+  found = totals(plan)
   expect Survey(plan).counted.size == stalls
   expect in_feet(found.line_length).is_near(F64(white), 1.0)
   expect in_feet(found.red_length).is_near(F64(red), 1.0)
@@ -24,7 +22,7 @@ fn expect_totals(plan: Plan, stalls: Int, white: Int, hatching: Int = 0, red: In
 test "a hatched area shares a line with the next stall, and a second in its place adds nothing" {
   area = block(:hatched_area, at(0, 0), at(9, 18))
   expect_totals(lot_with([area]), 19, 585, hatching: 55)
-  expect estimate(lot_with([area, area])) == estimate(lot_with([area]))
+  expect totals(lot_with([area, area])) == totals(lot_with([area]))
 }
 
 test "an area's bars are 3 feet apart at 45° to its sides, with one through its middle" {
@@ -39,7 +37,7 @@ test "an area's bars are 3 feet apart at 45° to its sides, with one through its
 test "a fire lane is a red outline, at any heading" {
   plan = turned(lot_with([block(:fire_lane, at(0, 18), at(90, 42))]), each(0..360))
   expect_totals(plan, 20, 576, red: 228)
-  expect ("{estimate(plan).white}", "{estimate(plan).red}") == ("2.4", "0.8")
+  expect ("{totals(plan).white}", "{totals(plan).red}") == ("2.4", "0.8")
 }
 
 test "a line that a fire lane shares with a stall is red, and a lane stops at the lot's edge" {
@@ -67,14 +65,14 @@ test "an area over a side space costs its stall, and the side space's paint" {
 test "an area's paint stops at what's solid, but not at a drain" {
   (kind, red) = each((ObstacleKind.pole, 228), (ObstacleKind.drain, 232))
   plan = lot_with([block(:fire_lane, at(0, 22), at(90, 48)), obstacle(kind, 4, 48, size: 4)])
-  expect estimate(plan).red_length == red * foot
+  expect totals(plan).red_length == red * foot
 }
 
 test "a later fire lane stops at an earlier one" {
   across = block(:fire_lane, at(40, 20), at(50, 40))
   along = block(:fire_lane, at(10, 26), at(80, 34))
-  expect estimate(lot_with([across, along])).red_length == (60 + 156 - 20) * foot
-  expect estimate(lot_with([along, across])).red_length == (156 + 60 - 16) * foot
+  expect totals(lot_with([across, along])).red_length == (60 + 156 - 20) * foot
+  expect totals(lot_with([along, across])).red_length == (156 + 60 - 16) * foot
 }
 
 test "a bar that lies along a red line is red" {
@@ -84,7 +82,7 @@ test "a bar that lies along a red line is red" {
   (lane.center.x, lane.center.y) = (lane.center.x + 34, lane.center.y - 34)
   plan = lot_with([area, lane])
   expect paint_of(plan).bars.size == 5
-  expect in_feet(estimate(lot_with([area])).hatch_length - estimate(plan).hatch_length)
+  expect in_feet(totals(lot_with([area])).hatch_length - totals(plan).hatch_length)
     .is_near(12.0 * 2.0.sqrt(), 0.2)
 }
 
@@ -92,7 +90,7 @@ test "a bar that lies along a red line is red" {
 fn drain_in(slot: Int) -> Obstacle { block(:drain, at(9 * slot + 3, 7), at(9 * slot + 6, 10)) }
 
 test "a gap is outlined and hatched, up to an island, but a row's end isn't" {
-  expect "{estimate(lot_with([drain_in(2)])).white}" == "2.6"
+  expect "{totals(lot_with([drain_in(2)])).white}" == "2.6"
   island = block(:island, at(20, 0), at(34, 18))
   for degrees in 0..360 {
     expect_totals(turned(lot_with([drain_in(2)]), degrees), 19, 585, hatching: 55)
@@ -105,7 +103,7 @@ test "a gap that a lane runs through gets no paint" {
   var plan = dead_end()
   plan.aisles.push(lane(at(45, 30), at(45, 0), flow: :two_way))
   expect_totals(plan, 16, 486)
-  expect estimate(plan).hatch_length == 0
+  expect totals(plan).hatch_length == 0
 }
 
 test "a gap's paint stops at a walkway, whose paint stops at a fire lane, at any heading" {
@@ -114,7 +112,7 @@ test "a gap's paint stops at a walkway, whose paint stops at a fire lane, at any
   for degrees in 0..360 {
     plan = turned(lot_with([walkway]), degrees)
     expect_totals(plan, 18, 702, hatching: 158)
-    expect "{estimate(plan).white}" == "3.3"
+    expect "{totals(plan).white}" == "3.3"
     for both in [[walkway, fire_lane], [fire_lane, walkway]] {
       expect_totals(turned(lot_with(both), degrees), 18, 648, hatching: 109, red: 228)
     }
@@ -141,7 +139,7 @@ test "the example's five gaps are hatched" {
   plan = example.market()
   expect hatched_gaps(plan, Survey(plan)).size == 5
   expect_totals(plan, 106, 3371, hatching: 414)
-  expect ("{estimate(plan).white}", "{estimate(plan).blue}") == ("15.3", "0.8")
+  expect ("{totals(plan).white}", "{totals(plan).blue}") == ("15.3", "0.8")
 }
 
 test "a gap's paint is its row's, and an area's is its own" {

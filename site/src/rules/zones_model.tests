@@ -1,8 +1,9 @@
 // Holds the paint of areas and gaps to README.md's rules, on generated plans.
 import ./dimensions { Angle }
+import ./estimate { Estimate }
 import ./lengths { foot, in_feet, inch }
+import ./markings { Markings }
 import ./owners { Owner, lines_in }
-import ./paint { Estimate, Markings }
 import ./plan { Aisle, Flow, Mark, Obstacle, ObstacleKind, Plan, Side, Turn }
 import ./shapes { Segment }
 import ./shares { Shares }

@@ -5,9 +5,10 @@ import widgets/toasts
 import ../editing/dragging { Drag, Grip }
 import ../editing/marks
 import ../editing/snapping { Aim }
+import ../rules/estimate { Estimate }
 import ../rules/example
 import ../rules/findings { Piece, check }
-import ../rules/paint { Estimate, Markings }
+import ../rules/markings { Markings }
 import ../rules/packing { StallId }
 import ../rules/plan { Mark, Plan }
 import ../rules/survey { Survey }

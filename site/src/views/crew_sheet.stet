@@ -2,8 +2,9 @@
 import fields
 import icons { Icon }
 import extra/data_table { column }
+import ../rules/estimate { arrow_area, figure_area, symbol_area }
 import ../rules/lengths { show, whole_feet }
-import ../rules/paint
+import ../rules/markings { hatch_spacing }
 import ../rules/shares { Shares }
 import ../rules/tape { AreaSheet, RowSheet, Tie }
 import ../rules/zones
@@ -115,7 +116,7 @@ view Quantities() {
   live rate = "{@settings.coats.with_noun("coat")} at {@settings.coverage} sq ft per gallon"
   live rows = [
     Quantity("White paint", "{@estimate.white} gal", @rate),
-    Quantity("Blue paint", "{@estimate.blue} gal", "{paint.symbol_area} sq ft behind each symbol"),
+    Quantity("Blue paint", "{@estimate.blue} gal", "{symbol_area} sq ft behind each symbol"),
     Quantity("Red paint", "{@estimate.red} gal", @rate),
     Quantity(
       "Lines",
@@ -130,10 +131,10 @@ view Quantities() {
     Quantity(
       "Hatching",
       whole_feet(@estimate.hatch_length),
-      "Bars about {show(paint.hatch_spacing)} apart",
+      "Bars about {show(hatch_spacing)} apart",
     ),
-    Quantity("Arrows", "{@estimate.arrows}", "{paint.arrow_area} sq ft each"),
-    Quantity("Accessible symbols", "{@estimate.symbols}", "{paint.figure_area} sq ft each"),
+    Quantity("Arrows", "{@estimate.arrows}", "{arrow_area} sq ft each"),
+    Quantity("Accessible symbols", "{@estimate.symbols}", "{figure_area} sq ft each"),
   ].filter(it => @estimate.red_length > 0 or it.item is not ("Red paint" | "Red lines"))
   live columns = [
     column("item", "Item", sortable: false),

@@ -1,6 +1,6 @@
 // The lot as it will be painted. The board and the crew sheet both show this, in their own colors.
 import ../rules/lengths { in_feet }
-import ../rules/paint { Markings }
+import ../rules/markings { Markings, blue_square }
 import ../rules/plan { Gate, Obstacle, Plan }
 import ../rules/shapes { Segment }
 import ../rules/survey { Survey }
@@ -31,7 +31,7 @@ pub view Paintwork(survey: Survey, markings: Markings) {
     <path class="arrow" d="M-4 -.5H.7V-1.5L4 0L.7 1.5V.5H-4Z" transform={paths.placed(arrow)}/>
   }
   for i, symbol in markings.symbols key i {
-    <path class="symbol-square" d={paths.quad(paint.blue_square(symbol))}/>
+    <path class="symbol-square" d={paths.quad(blue_square(symbol))}/>
     <path
       class="symbol"
       d={wheelchair}

@@ -1,8 +1,9 @@
 // Places the drawing's labels. On the crew sheet, which can't be zoomed, they make way for others.
 import ../rules/areas { Area, areas_of }
+import ../rules/arrows { arrow_shape }
 import ../rules/gaps { hatched_gaps }
 import ../rules/lengths { foot, in_feet, inch }
-import ../rules/paint { Markings }
+import ../rules/markings { Markings, blue_square }
 import ../rules/plan { Gate, Plan, outward }
 import ../rules/shapes { Quad, Segment }
 import ../rules/survey { Survey }
@@ -112,7 +113,7 @@ pub fn Labels.for_sheet(
   var labels = Labels(plan, rows, scale)
   small = areas.filter(it => is_small(it, scale)).map(it => it.block.shape())
   details = small + zeros.map(at => disc("", at, dot_size, scale).shape())
-  symbols = markings.symbols.map(it => paint.blue_square(it))
+  symbols = markings.symbols.map(it => blue_square(it))
   keep_off = details + symbols
   for i, row in rows {
     if not is_clear(labels.rows[i].shape(), small) {
@@ -127,7 +128,7 @@ pub fn Labels.for_sheet(
     paint: survey.counted.map(it => it.bay.shape)
       + hatched_gaps(plan, survey).map(it => it.shape)
       + areas.map(it => it.block.shape())
-      + markings.arrows.map(it => paint.arrow_shape(it)),
+      + markings.arrows.map(it => arrow_shape(it)),
   }
 
   // Those that can stay where they are have first claim on the ground.
