@@ -1,7 +1,8 @@
 // How much paint the markings take.
 import ./dimensions { Paint }
+import ./layers { Layers, rounded_off }
 import ./lengths { foot }
-import ./markings { Markings, rounded_off, symbol_side }
+import ./markings { Markings, symbol_side }
 import ./owners { lines_in }
 import ./stripes { counts_each_once }
 
@@ -41,10 +42,10 @@ pub fn Estimate.new(markings: Markings, paint: Paint) -> Estimate {
   claim is_just_enough(result.blue, 16 * markings.symbols.size * foot * foot, paint)
   claim is_just_enough(result.red, result.red_length * paint.line_width, paint)
 
-  (red, lines, with_bars) = markings.in_order()
-  red_length = stripes.total_length(lines_in(red))
-  line_length = stripes.total_length(lines_in(lines), first: red.size)
-  hatch_length = stripes.total_length(lines_in(with_bars), first: lines.size)
+  layers = Layers(markings)
+  red_length = layers.red.length()
+  line_length = layers.white.length()
+  hatch_length = layers.bars.length()
   (arrow_count, symbols) = (markings.arrows.size, markings.symbols.size)
   stenciled = (arrow_count * arrow_area + symbols * figure_area) * foot * foot
   Estimate {

@@ -9,10 +9,14 @@ import ./survey { Survey }
 import ./vectors { Pose, Ruler }
 import ./zones { ZonePaint }
 
-pub const hatch_spacing = 3 * foot
+// A side space's bars are about this far apart, measured along its side lines, and are evened out
+// to fill it. An area's or a gap's go by `zones.bar_spacing`.
+pub const side_space_bar_step = 3 * foot
+
 pub const symbol_side = 4 * foot
 
 // `lines` and `hatching` are those of the stalls. A line that two of them share is there twice.
+// They're Segments, with rounded ends, so that neighbors have the very same line. A zone's aren't.
 pub data Markings {
   lines: List<Owned<Segment>>,
   hatching: List<Owned<Segment>>,
@@ -78,27 +82,11 @@ pub fn blue_square(symbol: Pose) -> Quad { shapes.rectangle(symbol, symbol_side,
 fn hatch(space: Quad) -> List<Segment> {
   [a, b, c, d] = space.corners
   (first, second) = (Ruler(a.vec(), b.vec()), Ruler(d.vec(), c.vec()))
-  count = max(vectors.rounded(first.length / F64(hatch_spacing)), 1)
+  count = max(vectors.rounded(first.length / F64(side_space_bar_step)), 1)
   step = first.length / F64(count)
   (low, high) = if first.along(d.vec()) < -F64(foot) { (second, first) } else { (first, second) }
   List.filled_by(count, i => Segment {
     from: low.at(step * F64(i)).point(),
     to: high.at(step * F64(i + 1)).point(),
-  })
-}
-
-// The red lines, then those and the white ones, and then all of those and the bars.
-pub fn Markings.in_order(
-  self,
-) -> (List<Owned<Segment>>, List<Owned<Segment>>, List<Owned<Segment>>) {
-  red = rounded_off(@zones.red)
-  lines = red + @lines + rounded_off(@zones.white)
-  (red, lines, lines + @hatching + rounded_off(@zones.bars))
-}
-
-pub fn rounded_off(strokes: [Owned<Ruler>]) -> List<Owned<Segment>> {
-  strokes.map(it => Owned {
-    owner: it.owner,
-    line: Segment { from: it.line.start.point(), to: it.line.at(it.line.length).point() },
   })
 }

@@ -1,6 +1,7 @@
 // Shares the lot's feet of paint out among its rows and areas, since the crew is paid by them.
 import ./dimensions { Paint }
 import ./estimate { Estimate }
+import ./layers { Layer, Layers }
 import ./lengths { whole_feet }
 import ./markings { Markings }
 import ./owners { Owned, Owner, lines_in }
@@ -16,11 +17,11 @@ pub fn Shares.new(markings: Markings) -> Shares {
     if Estimate.new(markings, settings) returns totals { result.add_up_to(totals) }
   }
 
-  (red, lines, with_bars) = markings.in_order()
+  layers = Layers(markings)
   Shares {
-    lines: share_out(lines, first: red.size),
-    red_lines: share_out(red),
-    hatching: share_out(with_bars, first: lines.size),
+    lines: share_out(layers.white),
+    red_lines: share_out(layers.red),
+    hatching: share_out(layers.bars),
   }
 }
 
@@ -30,25 +31,21 @@ spec fn Shares.add_up_to(self, totals: Estimate) -> Bool {
     and @hatching.values().sum() == totals.hatch_length
 }
 
-// The lines before `first` are already painted.
-fn share_out(lines: [Owned<Segment>], first: Size = 0) -> Map<Owner, Int> {
-  require first <= lines.size
-  spec added = stripes.added_lengths(lines_in(lines), first)
+fn share_out(layer: Layer) -> Map<Owner, Int> {
+  require layer.first <= layer.lines.size
+  spec own = layer.lines[layer.first..]
+  spec added = stripes.added_lengths(lines_in(layer.lines), layer.first)
   claim result.values().sum() == added.sum()
 
   // Nobody is paid for another's line.
-  claim every owner: Owner {
-    (result.get(owner) else 0) == owed(owner, lines[first..], added)
-  }
+  claim every owner: Owner { (result.get(owner) else 0) == owed(owner, own, added) }
 
   var shares = Map<Owner, Int>()
-  for i, length in stripes.added_lengths(lines_in(lines), first) {
+  for i, length in stripes.added_lengths(lines_in(layer.lines), layer.first) {
     invariant shares.values().sum() == added[..i].sum()
-    invariant every owner: Owner {
-      (shares.get(owner) else 0) == owed(owner, lines[first..], added[..i])
-    }
+    invariant every owner: Owner { (shares.get(owner) else 0) == owed(owner, own, added[..i]) }
 
-    shares.get_or_insert(lines[first + i].owner, 0) += length
+    shares.get_or_insert(layer.lines[layer.first + i].owner, 0) += length
   }
 
   shares

@@ -1,4 +1,4 @@
-// Lays out the paint on the ground where nobody may park.
+// Lays out the paint of the zones, which are the areas and the hatched gaps.
 import ./areas { Area, areas_of }
 import ./clipping
 import ./gaps { Gap, hatched_gaps }
@@ -10,12 +10,16 @@ import ./shapes { Quad }
 import ./survey { Survey }
 import ./vectors { Ruler, Vec }
 
+// A zone's bars are just this far apart, measured square to them. A side space's go by
+// `markings.side_space_bar_step`.
 pub const bar_spacing = 3 * foot
 
 type Style = red_outline | hatched(bars: Vec)
 
 data Zone { owner: Owner, shape: Quad, style: Style }
 
+// These strokes are Rulers, where a stall's lines are Segments. They're clipped to within half an
+// inch of the edge and of walls, and rounding their ends could put them further over than that.
 pub data ZonePaint {
   red: List<Owned<Ruler>> = [],
   white: List<Owned<Ruler>> = [],

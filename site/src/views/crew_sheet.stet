@@ -4,7 +4,7 @@ import icons { Icon }
 import extra/data_table { column }
 import ../rules/estimate { arrow_area, figure_area, symbol_area }
 import ../rules/lengths { show, whole_feet }
-import ../rules/markings { hatch_spacing }
+import ../rules/markings { side_space_bar_step }
 import ../rules/shares { Shares }
 import ../rules/tape { AreaSheet, RowSheet, Tie }
 import ../rules/zones
@@ -131,7 +131,7 @@ view Quantities() {
     Quantity(
       "Hatching",
       whole_feet(@estimate.hatch_length),
-      "Bars about {show(hatch_spacing)} apart",
+      "Bars about {show(side_space_bar_step)} apart",
     ),
     Quantity("Arrows", "{@estimate.arrows}", "{arrow_area} sq ft each"),
     Quantity("Accessible symbols", "{@estimate.symbols}", "{figure_area} sq ft each"),

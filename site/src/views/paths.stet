@@ -19,10 +19,12 @@ pub fn ring(corners: [Point]) -> Text {
 
 pub fn quad(shape: Quad) -> Text { ring(shape.corners) }
 
+// A stall's lines have rounded ends.
 pub fn segments(lines: [Owned<Segment>]) -> Text {
   lines.map(it => line([it.line.from.vec(), it.line.to.vec()])).join("")
 }
 
+// A zone's strokes are drawn as they were clipped, with no rounding.
 pub fn strokes(lines: [Owned<Ruler>]) -> Text {
   lines.map(it => line([it.line.start, it.line.at(it.line.length)])).join("")
 }
