@@ -1,8 +1,7 @@
 // What a drag does to a plan. It's always applied whole, to the plan as it was when the drag began.
 import ../rules/findings { Piece }
 import ../rules/lengths { foot }
-import ../rules/plan { Aisle, Extent, Obstacle, ObstacleKind, Plan, Side, Spot, Turn, spot_near }
-import ../rules/packing
+import ../rules/plan { Aisle, Extent, Obstacle, ObstacleKind, Plan, Spot, Turn, spot_near }
 import ../rules/vectors { Ruler, Vec, rounded }
 import ./marks
 import ./snapping { Aim }
@@ -45,7 +44,10 @@ fn Drag.move(self, edit plan: Plan, piece: Piece) {
     :gate(i) => plan.gates[i].near = @carrying(plan.gates[i].middle(plan.outline())).on_edge(plan)
     :obstacle(i) => plan.obstacles[i].center = @shifted(plan.obstacles[i].center)
     :aisle(i) => plan.aisles[i] = @moved_aisle(plan.aisles[i], without(plan, i))
-    :stall(id) => @slide_row(edit plan, id.aisle, id.side)
+    :stall(id) => {
+      distance = @distance_along(plan.aisles[id.aisle])
+      marks.slide_row(edit plan.aisles[id.aisle], id.side, distance, plan.dimensions)
+    }
   }
 }
 
@@ -107,15 +109,8 @@ fn Drag.moved_aisle(self, aisle: Aisle, others: Plan) -> Aisle {
   }
 }
 
-// Once a row has slid by a whole stall, another fits in at its start. So the marks are renumbered,
-// to stay with the stalls that they were on.
-fn Drag.slide_row(self, edit plan: Plan, index: Size, side: Side) {
-  pitch = rounded(packing.frontage(plan.aisles[index], :standard, plan.dimensions).floor())
-  distance = rounded(@to.stepped((@to.place - @from).dot(plan.aisles[index].ruler().forward)))
-  edit row = plan.aisles[index].rows[Int(side)]
-  shift = Int(row.shift) % pitch + distance
-  row.shift = u16(shift.floor_mod(pitch))
-  row.marks = Map.of(row.marks.keys(), slot => (slot + shift.floor_div(pitch), row.mark(slot)))
+fn Drag.distance_along(self, aisle: Aisle) -> Int {
+  rounded(@to.stepped((@to.place - @from).dot(aisle.ruler().forward)))
 }
 
 fn Drag.stretched(self, block: Obstacle) -> Obstacle? {

@@ -1,8 +1,19 @@
-// A mark goes by its stall's slot. So when an edit moves a row's stalls, this renumbers the marks
-// to keep them by their ground.
+// A mark goes by its stall's slot, so an edit that moves a row's stalls has to renumber the marks.
+// All of that is done here, by `slide_row`, `kept_in_place` and `with_mark`.
 import ../rules/dimensions { Dimensions }
 import ../rules/packing { StallId }
 import ../rules/plan { Aisle, Mark, Plan, Row, Side }
+import ../rules/vectors { rounded }
+
+// Slides a row along its aisle, and its marks with it. Once it has slid by a whole stall, another
+// fits in at its start, so each marked stall is a slot further on.
+pub fn slide_row(edit aisle: Aisle, side: Side, distance: Int, sizes: Dimensions) {
+  pitch = rounded(packing.frontage(aisle, :standard, sizes).floor())
+  edit row = aisle.rows[Int(side)]
+  shift = Int(row.shift) % pitch + distance
+  row.shift = u16(shift.floor_mod(pitch))
+  row.marks = Map.of(row.marks.keys(), slot => (slot + shift.floor_div(pitch), row.mark(slot)))
+}
 
 // Returns an aisle whose start or shifts have changed, with each mark within half a stall of where
 // it was, measured from the aisle's end.
@@ -38,25 +49,12 @@ pub fn with_mark(take plan: Plan, id: StallId, mark: Mark) -> Plan {
   (fixed, count) = (now.marks(), packing.pack_row(plan, index, side).size)
   for it in moving {
     // One that was on the row stays on it, if there's a stall to spare.
-    is_on_row = it.slot < old_count
-    var next = if is_on_row { count } else { it.slot }
-    while not is_on_row and now.start_of(next, fixed) <= it.start { next += 1 }
-    while next > 0 and now.start_of(next - 1, fixed) > it.start { next -= 1 }
-    nearest = unmarked_around(next, row)
-      .min_by(slot => (is_on_row and slot >= count, (now.start_of(slot, fixed) - it.start).abs()))
-    row.set_mark(nearest else panic("there's always a slot further on"), it.mark)
+    end = if it.slot < old_count { count } else { Int.max_value() }
+    row.set_mark(now.nearest_unmarked(it, fixed, row, end), it.mark)
   }
 
   plan.aisles[index].rows[Int(side)] = row
   plan
-}
-
-// The last slot with no mark that's before this one, if there's any, and the first from it on.
-fn unmarked_around(slot: Int, row: Row) -> List<Int> {
-  var before = slot - 1, after = slot
-  while before >= 0 and row.mark(before).kind != :standard { before -= 1 }
-  while row.mark(after).kind != :standard { after += 1 }
-  if before >= 0 { [before, after] } else { [after] }
 }
 
 // A marked stall, and how far along the aisle it begins. It may be off either end of the row.
@@ -102,18 +100,45 @@ fn Layout.start_of(self, slot: Int, marks: [Placed]) -> F64 {
   @place(slot, Mark {}, marks.last_where(it => 0 <= it.slot < slot)).start
 }
 
+// The slot with no mark in `row` that begins nearest to where this one did. It's before `end`,
+// unless all of those have marks.
+fn Layout.nearest_unmarked(self, was: Placed, marks: [Placed], row: Row, end: Int) -> Int {
+  choices = unmarked_around(min(@first_slot_past(was, marks), end), row)
+  choices.min_by(slot => (slot >= end, (@start_of(slot, marks) - was.start).abs()))
+    else panic("there's always a slot further on")
+}
+
+// The first slot that begins further on than this one did. That's seldom far from its old slot.
+fn Layout.first_slot_past(self, was: Placed, marks: [Placed]) -> Int {
+  var slot = was.slot
+  while @start_of(slot, marks) <= was.start { slot += 1 }
+  while slot > 0 and @start_of(slot - 1, marks) > was.start { slot -= 1 }
+  slot
+}
+
+// The last slot with no mark that's before this one, if there's any, and the first from it on.
+fn unmarked_around(slot: Int, row: Row) -> List<Int> {
+  var before = slot - 1, after = slot
+  while before >= 0 and row.mark(before).kind != :standard { before -= 1 }
+  while row.mark(after).kind != :standard { after += 1 }
+  if before >= 0 { [before, after] } else { [after] }
+}
+
 // Gives marks the slots that are nearest to the places that they want. Those that come back from
 // before the row's start give way, rather than push another over half a stall from its place.
 fn Layout.fitted(self, take wanted: List<Placed>) -> List<Placed> {
-  returning = wanted.count(it => it.slot < 0)
+  // They're in order, so those that had fallen off the start come first. Each turn of the loop
+  // moves those a stall further back. It ends at the latest when they're all off the row again.
+  had_fallen = wanted.count(it => it.slot < 0)
   loop {
-    split = wanted.count(it => @nearest(it, none, 1).slot < 0)
-    placed = @chain(wanted[..split].reversed(), -1).reversed() + @chain(wanted[split..], 1)
-    is_pushed = split < returning
-      and placed.get(returning) is some(it)
-      and (it.start - wanted[returning].start).abs() > @pitch() / 2.0
-    if not is_pushed { return placed }
-    for edit it in wanted[..returning] { it.start -= @pitch() }
+    fallen = wanted.count(it => @nearest(it, none, 1).slot < 0)
+    placed = @chain(wanted[..fallen].reversed(), -1).reversed() + @chain(wanted[fallen..], 1)
+    if fallen >= had_fallen { return placed }
+
+    // Some have come back, and may have pushed the first of those that never left.
+    first = placed.get(had_fallen) else return placed
+    if (first.start - wanted[had_fallen].start).abs() <= @pitch() / 2.0 { return placed }
+    for edit it in wanted[..had_fallen] { it.start -= @pitch() }
   }
 }
 
@@ -125,6 +150,7 @@ fn Layout.chain(self, wanted: [Placed], way: Int) -> List<Placed> {
   placed
 }
 
+// The slot that's nearest to the place that a mark wants, of those beyond the `last` one placed.
 fn Layout.nearest(self, wanted: Placed, last: Placed?, way: Int) -> Placed {
   // Neighbors may share a side space, so the slots are only evenly spaced from the second on.
   second = @place(if last is some(it) { it.slot + 2 * way } else { 0 }, wanted.mark, last)

@@ -133,7 +133,9 @@ pub fn frontage(aisle: Aisle, kind: StallKind, sizes: Dimensions) -> F64 {
 }
 
 // How far apart two stalls of a row begin, if the second is this many slots after the first and any
-// between them are standard.
+// between them are standard. This holds off the row's ends too, where nothing is packed. It has to
+// share side spaces just as `pack_row` does, or marks would drift, and a test holds the two
+// together.
 pub fn spacing(
   aisle: Aisle,
   side: Side,
@@ -255,7 +257,7 @@ pub fn pack_row(plan: Plan, index: Size, side: Side) -> List<Stall> {
     is_before = has_space_before(mark, side)
     is_after = mark.kind.is_accessible and not is_before
 
-    // Two neighbors share the side space between them.
+    // Two neighbors share the side space between them. `spacing` has to agree with this.
     start = if is_before { last_end + space } else { cursor }
     width = width_of(mark.kind, aisle.angle, sizes)
     end = start + along_aisle(width, aisle.angle)

@@ -161,6 +161,18 @@ test "with any table, each stall and side space has its width, depth and angle" 
   }
 }
 
+test "the spacing of any two stalls is how far apart they're packed" (row: AnyRow) {
+  (aisle, stalls) = (row.aisle(), row.stalls())
+  for i, first in stalls[..min(stalls.size, 4)] {
+    for second in stalls[i + 1..] {
+      slots = second.id.slot - first.id.slot
+      expect spacing(aisle, row.side, row.sizes, first.mark, second.mark, slots)
+        .is_near(F64(second.bay.start - first.bay.start), 1.01)
+      if second.mark.kind.is_accessible { break }
+    }
+  }
+}
+
 test "a core is inside its stall or side space, half an inch from each side" (row: AnyRow) {
   // The margin beside a slanted line is measured along the aisle.
   sine = vectors.heading(F64(row.angle.degrees)).y

@@ -78,7 +78,8 @@ pub table Door | label: Str {
 pub data Mark { kind: StallKind = :standard, space_on: Door = :passenger }
 
 // `shift` is how far along the aisle the first stall begins, and `marks` has the stalls that aren't
-// standard, by their slots in the row.
+// standard, by their slots in the row, from 0. A mark that has fallen off the row is kept until
+// there's room for it again, so a slot may be negative, or past the row's end.
 pub data Row { is_on: Bool = true, shift: u16 = 0, marks: Map<Int, Mark> = Map() }
 
 pub fn Row.mark(self, slot: Int) -> Mark { @marks.get(slot) else Mark {} }
