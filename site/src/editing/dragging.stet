@@ -1,6 +1,6 @@
 // What a drag does to a plan. It's always applied whole, to the plan as it was when the drag began.
-import ../rules/findings { Piece }
 import ../rules/lengths { foot }
+import ../rules/pieces { Piece }
 import ../rules/plan { Aisle, Extent, Obstacle, ObstacleKind, Plan, Spot, Turn, spot_near }
 import ../rules/vectors { Ruler, Vec, rounded }
 import ./marks

@@ -1,5 +1,5 @@
 // Finds what's under the pointer.
-import ../rules/findings { Piece }
+import ../rules/pieces { Piece }
 import ../rules/plan { Plan }
 import ../rules/survey { Survey }
 import ../rules/vectors { Vec }

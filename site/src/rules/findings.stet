@@ -5,7 +5,8 @@ import ./clearance { car_width }
 import ./dimensions { Dimensions }
 import ./leeway { slack }
 import ./lengths { foot, inch }
-import ./packing { Stall, StallId }
+import ./packing { Stall }
+import ./pieces { Piece, stall_name }
 import ./plan { Aisle, Obstacle, Plan }
 import ./roads/legs { Leg }
 import ./roads/roads { Roads }
@@ -13,18 +14,12 @@ import ./roads/slivers { is_worth_a_warning }
 import ./routes { Stop }
 import ./shapes { can_be_fenced_apart }
 import ./survey { Survey, Verdict }
-import ./tape
 import ./traffic { Passage }
 
 // Aisles that run against each other for no longer than this are only meeting.
 const longest_meeting = 12 * foot
 
-// Something on the plan that can be pointed at.
-pub type Piece = corner(Size) | gate(Size) | obstacle(Size) | aisle(Size) | stall(StallId)
-
 pub data Finding { key title: Text, advice: Text, piece: Piece? = none }
-
-pub fn stall_name(id: StallId) -> Text { "{tape.row_name(id.aisle, id.side)}-{id.slot + 1}" }
 
 // A plan is ready to paint just when it has no findings.
 pub fn check(plan: Plan, survey: Survey) -> List<Finding> {

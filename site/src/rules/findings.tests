@@ -5,6 +5,7 @@ import ./markings { Markings }
 import ./plan { Aisle, Flow, Gate, GateKind, Mark, ObstacleKind, Spot, Turn, spot_near }
 import ./sketch { at, block, dead_end, drive_through, driveway, gate, lane, lot, obstacle, turned }
 import ./vectors { Point }
+import ./tape
 
 fn titles(plan: Plan) -> List<Text> { check(plan, Survey(plan)).map(it => it.title) }
 

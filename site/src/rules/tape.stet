@@ -4,6 +4,7 @@ import ./gaps { Gap, hatched_gaps }
 import ./leeway { touch }
 import ./owners { Owner }
 import ./packing { Band, Stall }
+import ./pieces { corner_name, row_name }
 import ./plan { Plan, Side }
 import ./shapes { Segment }
 import ./survey { Survey }
@@ -49,14 +50,6 @@ pub data RowSheet {
 
 // `zero` and `end` are the ends of one longer side, and `depth` is as a row's is.
 pub data AreaSheet { key name: Text, owner: Owner, zero: Tie, end: Tie, depth: Int, zero_at: Vec }
-
-pub fn row_name(aisle: Size, side: Side) -> Text { "{aisle + 1}{side.letter}" }
-
-// Corners are lettered as a spreadsheet's columns are.
-pub fn corner_name(index: Size) -> Text {
-  letter = "{Char(u8(65 + index % 26))}"
-  if index < 26 { letter } else { corner_name(index / 26 - 1) + letter }
-}
 
 pub fn row_sheets(plan: Plan, survey: Survey) -> List<RowSheet> {
   hatched = hatched_gaps(plan, survey)

@@ -61,10 +61,6 @@ test "in the middle of a thin star, the tape runs on past a corner, and never ba
   expect directions(star[first..] + star[..first], 50, 50).contains("go 49' 8¼\" toward")
 }
 
-test "corners go on past Z" {
-  expect [0, 25, 26, 27, 702].map(i => corner_name(i)) == ["A", "Z", "AA", "AB", "AAA"]
-}
-
 fn follow(tie: Tie, plan: Plan) -> Vec {
   Ruler(plan.corners[tie.from].vec(), plan.corners[tie.toward].vec())
     .at(F64(tie.along), across: F64(tie.offset))

@@ -7,9 +7,10 @@ import ../editing/marks
 import ../editing/snapping { Aim }
 import ../rules/estimate { Estimate }
 import ../rules/example
-import ../rules/findings { Piece, check }
+import ../rules/findings { check }
 import ../rules/markings { Markings }
 import ../rules/packing { StallId }
+import ../rules/pieces { Piece }
 import ../rules/plan { Mark, Plan }
 import ../rules/survey { Survey }
 import ../rules/tape

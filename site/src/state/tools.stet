@@ -3,8 +3,8 @@ import storage
 import widgets/toasts
 import ../editing/picking { Handle }
 import ../editing/snapping { Aim }
-import ../rules/findings { Piece }
 import ../rules/lengths { foot }
+import ../rules/pieces { Piece }
 import ../rules/plan { Extent, Gate, Obstacle, ObstacleKind, Spot }
 import ../rules/vectors { Ruler }
 import ./camera

@@ -2,12 +2,11 @@
 import icons { Icon }
 import ../rules/areas { areas_of }
 import ../rules/dimensions { Angle }
-import ../rules/findings
 import ../rules/packing { StallId }
+import ../rules/pieces { corner_name, row_name, stall_name }
 import ../rules/plan {
   Door, Flow, GateKind, Mark, Side, StallKind, least_extent, most_extent, spot_near,
 }
-import ../rules/tape
 import ../rules/vectors { Ruler }
 import ../state/commands
 import ../state/document { change }
@@ -42,12 +41,12 @@ view CornerSettings(index: Size) {
     change(plan => plan.corners[index] = moved)
   }
 
-  <Title text="Corner {tape.corner_name(index)}"/>
+  <Title text="Corner {corner_name(index)}"/>
   <div class="fields">
     for step in [-1, 1] {
       neighbor = (index + step).floor_mod(@corners.size)
       <LengthField
-        label="Distance from {tape.corner_name(neighbor)}"
+        label="Distance from {corner_name(neighbor)}"
         length={@corners[index].distance_to(@corners[neighbor])}
         least={least_extent}
         most={most_extent}
@@ -145,7 +144,7 @@ view AisleSettings(index: Size) {
     for side in Side.all {
       <label>
         <input type="checkbox" checked={@aisle.row(side).is_on} on.change={set_row(side, checked)}/>
-        "Row {tape.row_name(index, side)}"
+        "Row {row_name(index, side)}"
       </label>
     }
     <button
@@ -162,7 +161,7 @@ view StallSettings(id: StallId) {
   live mark = document.plan.aisles[id.aisle].row(id.side).mark(id.slot)
 
   <header>
-    <h2>"Stall {findings.stall_name(id)}"</h2>
+    <h2>"Stall {stall_name(id)}"</h2>
     if document.survey.find(id) is some(found) {
       <span class={if found.verdict == :counted { "badge success" } else { "badge danger" }}>
         {found.verdict.label}

@@ -4,6 +4,7 @@ import ../rules/arrows { arrow_shape }
 import ../rules/gaps { hatched_gaps }
 import ../rules/lengths { foot, in_feet, inch }
 import ../rules/markings { Markings, blue_square }
+import ../rules/pieces { corner_name }
 import ../rules/plan { Gate, Plan, outward }
 import ../rules/shapes { Quad, Segment }
 import ../rules/survey { Survey }
@@ -94,7 +95,7 @@ pub fn Labels.new(plan: Plan, rows: [RowSheet], feet_per_pixel: F64) -> Labels {
   Labels {
     letters: List.filled_by(
       plan.corners.size,
-      i => disc(tape.corner_name(i), plan.corners[i].vec(), letter_size, feet_per_pixel),
+      i => disc(corner_name(i), plan.corners[i].vec(), letter_size, feet_per_pixel),
     ),
     names: areas_of(plan).map(area => name_tag(area, area.label(plan), feet_per_pixel)),
     rows: rows.map(row => row_tag(row, feet_per_pixel)),

@@ -1,7 +1,7 @@
 // What the board shows on top of the paint, none of which goes to the crew.
 import ../rules/areas { areas_of }
-import ../rules/findings { Piece }
 import ../rules/lengths
+import ../rules/pieces { Piece }
 import ../rules/roads/slivers { is_worth_a_warning }
 import ../rules/roads/stops { place_of }
 import ../rules/vectors { Ruler, rounded }
