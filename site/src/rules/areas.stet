@@ -1,6 +1,6 @@
 // The fire lanes and hatched areas among a plan's obstacles.
 import ./plan { Obstacle, ObstacleKind, Plan }
-import ./vectors { Pose, Ruler }
+import ./vectors { Ruler }
 
 // `index` is its position among the obstacles.
 pub data Area { key name: Text, index: Size, block: Obstacle }
@@ -23,17 +23,6 @@ pub fn areas_of(plan: Plan) -> List<Area> {
 
     found
   })
-}
-
-// A name runs along its area, the right way up. It's in the middle, unless something else is there.
-pub fn Area.label(self, plan: Plan) -> Pose {
-  (side, depth) = @long_side()
-  places = [0.5, 0.25, 0.75].map(share => side.at(side.length * share, across: F64(depth) / 2.0))
-  others = plan.obstacles.filter(it => it != @block).map(it => it.shape())
-  Pose {
-    at: places.first_where(place => not others.any(it => it.has(place.point()))) else places[0],
-    facing: if side.forward.x < -0.01 { -side.forward } else { side.forward },
-  }
 }
 
 // One of its longer sides, and how far it reaches to the right of that.

@@ -45,7 +45,6 @@ pub data RowSheet {
   depth: Int,
   readings: List<Reading>,
   zero_at: Vec,
-  label_at: Vec,
 }
 
 // `zero` and `end` are the ends of one longer side, and `depth` is as a row's is.
@@ -85,17 +84,7 @@ fn row_sheet(plan: Plan, stalls: [Stall], gaps: [Gap]) -> RowSheet {
     depth: rounded(band.back - band.front) * direction,
     readings: readings_of(stretches, rounded(band.lead.abs())),
     zero_at,
-    label_at: place_for_label(stalls),
   }
-}
-
-// A label goes in the middle of a row, or else where it's furthest from the accessible symbols.
-fn place_for_label(stalls: [Stall]) -> Vec {
-  symbols = stalls.filter(stall => stall.mark.kind.is_accessible)
-  if symbols.is_empty() { return stalls[stalls.size / 2].bay.shape.center() }
-  inner = stalls[stalls.size / 5..stalls.size - stalls.size / 5]
-  clearest = inner.max_by(stall => symbols.sum(it => (it.id.slot - stall.id.slot).abs()))
-  (clearest else stalls[0]).bay.shape.center()
 }
 
 data Stretch { start: Int, end: Int, use: Next }

@@ -23,6 +23,7 @@ import ../state/tools
 pub view Board() {
   var listener = shortcuts.Listener()
   live keys = if crosshair.is_shown { commands.pointing } else { commands.nudges }
+  live row_tags = labels.row_tags(document.survey)
 
   task follow_size {
     await page.watch_rect("#board", found => {
@@ -62,7 +63,7 @@ pub view Board() {
     <Fixtures
       plan={document.plan}
       zones={document.markings.zones}
-      placed={Labels(document.plan, document.rows, camera.feet_per_pixel)}
+      placed={Labels(document.plan, @row_tags, camera.feet_per_pixel)}
       feet_per_pixel={camera.feet_per_pixel}
     />
     <TestDrive/>

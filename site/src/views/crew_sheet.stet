@@ -87,8 +87,7 @@ view Instructions(has_areas: Bool) {
 view Drawing(areas: List<AreaSheet>) {
   live frame = Frame(document.plan)
   live zeros = document.rows.map(it => it.zero_at) + areas.map(it => it.zero_at)
-  live placed =
-    Labels.for_sheet(document.plan, document.survey, document.markings, document.rows, @zeros)
+  live placed = Labels.for_sheet(document.plan, document.survey, document.markings, @zeros)
 
   <svg class="drawing" viewBox={@frame.view_box()} role="img" aria-label="The striping plan">
     <Pavement plan={document.plan}/>

@@ -2,6 +2,7 @@ import ../rules/dimensions { Angle }
 import ../rules/example
 import ../rules/plan { Aisle, Obstacle, ObstacleKind, Spot, Turn }
 import ../rules/sketch { at, block, dead_end, gate, lot, turned }
+import ../rules/tape { RowSheet }
 
 fn zeros_of(plan: Plan, rows: [RowSheet]) -> List<Vec> {
   rows.map(it => it.zero_at) + tape.area_sheets(plan).map(it => it.zero_at)
@@ -10,7 +11,7 @@ fn zeros_of(plan: Plan, rows: [RowSheet]) -> List<Vec> {
 fn sheet_labels(plan: Plan) -> Labels {
   survey = Survey(plan)
   rows = tape.row_sheets(plan, survey)
-  Labels.for_sheet(plan, survey, Markings(plan, survey), rows, zeros_of(plan, rows))
+  Labels.for_sheet(plan, survey, Markings(plan, survey), zeros_of(plan, rows))
 }
 
 // Every letter and name is whole and uncovered, and none is on a Zero or a stall-sized area.
@@ -77,8 +78,7 @@ test "a letter that's in a row's Zero's way moves out of the lot" {
 
 test "nothing moves in the example, where nothing is hidden" {
   plan = example.market()
-  rows = tape.row_sheets(plan, Survey(plan))
-  expect sheet_labels(plan) == Labels(plan, rows, Frame(plan).feet_per_pixel)
+  expect sheet_labels(plan) == Labels(plan, row_tags(Survey(plan)), Frame(plan).feet_per_pixel)
 }
 
 test "any plan at all can be labeled" (
