@@ -1,19 +1,14 @@
+import ./answers { titles }
 import ./dimensions { Dimensions, Paint }
 import ./estimate { Estimate }
 import ./lengths { foot, inch }
 import ./markings { Markings }
-import ./plan { Aisle, Flow, Gate, GateKind, Mark, ObstacleKind, Spot, Turn, spot_near }
-import ./sketch { at, block, dead_end, drive_through, driveway, gate, lane, lot, obstacle, turned }
-import ./vectors { Point }
-import ./tape
-
-fn titles(plan: Plan) -> List<Text> { check(plan, Survey(plan)).map(it => it.title) }
-
-fn sound_plan() -> Plan {
-  var plan = Plan { ..drive_through(), corners: [at(0, -1), at(90, -1), at(90, 61), at(0, 61)] }
-  plan.aisles[0].rows[1].marks[1] = Mark { kind: :van }
-  plan
+import ./plan { Aisle, Flow, Gate, GateKind, Mark, ObstacleKind, Spot, spot_near }
+import ./sketch {
+  angled_trap, at, block, dead_end, drive_through, gate, lane, lot, obstacle, sound_plan, turned,
 }
+import ./tape
+import ./vectors { Point }
 
 test "a sound plan has no findings, at any heading" {
   expect titles(turned(sound_plan(), each(0..90))).is_empty()
@@ -169,72 +164,6 @@ test "a gate leads somewhere just when a lane goes from it into the lot, at any 
   }
 }
 
-fn gate_checks(plan: Plan) -> List<Text> { titles(plan).filter(it => it.starts_with("Gate")) }
-
-type GateWidth = Int where 6 <= it <= 30
-type Nearby = Int where -8 <= it <= 8
-type StandOff = Int where 0 <= it <= 8
-
-// The aisle meets the left side at 30 feet down. The gate's middle is `gate_shift` feet from there,
-// and a 3-foot obstacle stands `stand_off` feet outside.
-test "cars use a gate just when it's 7 feet wide, and clear outside where they cross" (
-  width: GateWidth,
-  gate_shift: Nearby,
-  kind: ObstacleKind,
-  stand_off: StandOff,
-  obstacle_shift: Nearby,
-  is_exit: Bool,
-  is_reversed: Bool,
-  degrees: u16,
-) {
-  var level = Plan { ..sound_plan(), corners: [at(0, -1), at(91, -1), at(91, 61), at(0, 61)] }
-  if is_reversed { level.corners.reverse() }
-  if is_exit {
-    level.aisles[0].flow = :backward
-    (level.gates[0].kind, level.gates[1].kind) = (:exit, :entrance)
-  }
-
-  (level.gates[0].near, level.gates[0].width) = (at(0, 30 + gate_shift), width * foot)
-  level.obstacles = [obstacle(kind, -stand_off, 30 + obstacle_shift, size: 3)]
-  level.obstacles[0].center.x -= 18 * inch
-  plan = turned(level, degrees)
-
-  is_out_of_the_way = kind is :drain | :fire_lane | :hatched_area or stand_off >= 7
-  is_middle_clear = is_out_of_the_way or (obstacle_shift - gate_shift).abs() >= 5
-  is_aisle_clear =
-    2 * gate_shift.abs() <= width and (is_out_of_the_way or obstacle_shift.abs() >= 5)
-  if width < 7 {
-    expect (gate_checks(plan), Survey(plan).counted.size) == (["Gate 1 is too narrow"], 0)
-  } else if not is_middle_clear and not is_aisle_clear {
-    expect (gate_checks(plan), Survey(plan).counted.size) == (["Gate 1 is blocked"], 0)
-  } else if is_aisle_clear or stand_off >= 4 {
-    expect titles(plan) == []
-  } else {
-    // A car has to get from the middle to the aisle along the edge, where it may not fit.
-    expect gate_checks(plan).all(it => it == "Gate 1 leads nowhere")
-  }
-}
-
-test "at any heading, a wall may touch the ground outside a gate, but not stand an inch onto it" {
-  // It's beyond that ground, or on either side of it.
-  (x, y, push_x, push_y) = [(-12, 30, 1, 0), (-5, 22, 0, 1), (-5, 38, 0, -1)][each(0..3)]
-  var touching = Plan { ..sound_plan(), obstacles: [obstacle(:building, x, y, size: 10)] }
-  touching.obstacles[0].depth = 9 * foot
-  var inside = copy touching
-  inside.obstacles[0].center.x += push_x * inch
-  inside.obstacles[0].center.y += push_y * inch
-  for degrees in 0..360 {
-    expect gate_checks(turned(touching, degrees)) == []
-    expect gate_checks(turned(inside, degrees)) == ["Gate 1 is blocked"]
-  }
-}
-
-test "a gate at a corner that was clicked twice is judged square to the edge" {
-  var plan = Plan { ..sound_plan(), obstacles: [obstacle(:building, -26, 30, size: 40)] }
-  plan.corners = [at(0, 30), at(0, 30)] + plan.corners
-  expect gate_checks(plan) == ["Gate 1 is blocked"]
-}
-
 test "only something solid blocks a fire lane, and nothing blocks a hatched area" {
   kind = ObstacleKind.all[each(0..6)]
   var plan = sound_plan()
@@ -277,118 +206,9 @@ test "a blocked fire lane comes right after the aisles' checks, and points to th
   expect found[3].piece == Piece.obstacle(2) and found[3].advice.contains("Try moving")
 }
 
-test "no stall counts beyond a gap of under 7 feet between a building and the edge" {
-  degrees = each(0..360)
-  for gap in [4 * foot, 7 * foot - inch] {
-    plan = turned(driveway(0, gap), degrees)
-    expect Survey(plan).counted.is_empty() and titles(plan).has("Part of aisle 1 is blocked")
-  }
-
-  wide = turned(driveway(0, 7 * foot), degrees)
-  expect (Survey(wide).counted.size, titles(wide)) == (13, [])
-}
-
-test "a pole whose corner is a quarter inch into a car's track is said to block the aisle" {
-  var pole = Obstacle { ..obstacle(:pole, 45, 34), turn: 45 }
-  pole.center.y += 43
-  plan = Plan { ..drive_through(), obstacles: [pole] }
-  expect Survey(plan).counted.is_empty()
-  expect titles(plan).has("Part of aisle 1 is blocked")
-}
-
-type Poke = Int where -inch <= it <= 2 * inch
-type Inches = Int where 0 <= it <= 90 * 12
-
-// The obstacle's nearest corner is `along` the lane, and `poke` into its middle 7 feet. Another
-// lane may join just there.
-test "a check says that an aisle is blocked just when something solid stops its traffic" (
-  pokes: [(Inches, Poke, Turn, Bool); 8],
-  degrees: u16,
-) {
-  for (along, poke, turn, has_junction) in pokes {
-    var level = Plan { ..drive_through(), aisles: [lane(at(0, 30), at(90, 30))] }
-    var pole = Obstacle { ..obstacle(:pole, 0, 0), turn }
-    corner = pole.shape().corners.min_by(it => it.y) else panic("a shape has corners")
-    pole.center = Point { x: along * inch - corner.x, y: 33 * foot + 6 * inch - poke - corner.y }
-
-    level.obstacles = [pole]
-    if has_junction {
-      junction = Point { x: along * inch, y: 30 * foot }
-      level.aisles.push(lane(junction, Point { ..junction, y: 10 * foot }, flow: :two_way))
-    }
-
-    found = titles(turned(level, degrees))
-    is_stopped = found.any(it => it.ends_with("1 is a trap") or it.ends_with("1 can't be reached"))
-    is_named = found.any(
-      it => it is "Part of aisle 1 is blocked" | "Gate 1 is blocked" | "Gate 2 is blocked"
-    )
-    if is_stopped { expect is_named }
-    if poke <= -inch { expect not is_named and not is_stopped }
-
-    // One whose corner is right at a gate may be wholly outside the lot.
-    if poke >= inch and 1 < along < 90 * 12 - 1 { expect is_named }
-  }
-}
-
-test "at any heading, an aisle may end against a wall, but not an inch inside it" {
-  var touching = Plan { ..sound_plan(), gates: [gate(0, 30, :both)] }
-  touching.aisles[0].flow = :two_way
-  touching.obstacles = [block(:building, at(90, -1), at(100, 61))]
-  touching.corners = lot(each(90, 120), 61).corners
-  var inside = copy touching
-  inside.obstacles[0].center.x -= inch
-  for degrees in 0..360 {
-    expect titles(turned(touching, degrees)) == []
-    expect titles(turned(inside, degrees)) == ["Part of aisle 1 is blocked"]
-  }
-}
-
-test "a pole that just touches an aisle out in the street gives no check" {
-  var plan = Plan { ..sound_plan(), obstacles: [Obstacle { ..obstacle(:pole, -20, 34), turn: 45 }] }
-  plan.obstacles[0].center.y += 43
-  plan.aisles[0].from = at(-36, 30)
-  plan.aisles[0].rows[1].marks[6] = Mark { kind: :van }
-  plan.aisles[0].rows[1].set_mark(1, Mark {})
-  expect titles(turned(plan, each(0..360))) == []
-}
-
-test "a pole that only rounding puts in the way of a junction at an aisle's end is named too" {
-  var level = Plan { ..drive_through(), obstacles: [obstacle(:pole, 91, 34)] }
-  level.obstacles[0].center.y += 5 * inch + 2
-  level.aisles = [lane(at(0, 30), at(90, 30)), lane(at(90, 30), at(90, 10), flow: :two_way)]
-  expect titles(turned(level, 312))[..2]
-    == ["Part of aisle 1 is blocked", "Part of aisle 1 is a trap"]
-}
-
-test "a pole that grazes the inch between an aisle and its gate is named" {
-  // The right side slants, so the gate's middle is square across from the inch that's past the
-  // edge.
-  var plan = Plan { ..drive_through(), aisles: [lane(at(0, 30), at(90, 30))] }
-  plan.aisles[0].to.x += inch
-  plan.corners[1].x += 5 * inch
-  plan.corners[2].x -= 5 * inch
-  plan.gates[1] = Gate { near: at(90, 24), kind: :exit, width: 8 * foot }
-  plan.obstacles = [obstacle(:pole, 91, 34)]
-  expect titles(plan)[..2] == ["Part of aisle 1 is blocked", "Part of aisle 1 is a trap"]
-}
-
-test "a one-way aisle that runs 2 inches past its exit isn't called a trap" {
-  var plan = sound_plan()
-  plan.aisles[0].to.x += 2 * inch
-  traffic = Survey(plan).traffic
-  expect traffic.roads.legs.map(it => traffic.passage(it)) == [:flowing, :trap]
-  expect titles(plan) == []
-}
-
 test "a one-way trap isn't mended by dragging a second aisle back over it" {
-  there = Aisle { from: at(0, 26), to: at(150, 26), angle: :forty_five }
-  var plan = Plan {
-    ..lot(150, 52),
-    gates: [gate(0, 26, :both)],
-    aisles: [there, Aisle { ..there, from: there.to, to: there.from }],
-  }
-
-  plan.aisles[0].rows[1].marks[1] = Mark { kind: :van }
+  var plan = angled_trap()
+  plan.aisles.push(Aisle { from: at(150, 26), to: at(0, 26), angle: :forty_five })
   expect Survey(plan).counted.size == 19
   expect titles(plan) == ["Aisles 1 and 2 run against each other"]
 }
@@ -468,12 +288,4 @@ test "opposed lanes are let off at 7 feet apart, or for 12 feet, with half an in
   y = 30 * foot + apart
   plan.aisles.push(lane(Point { x: 90 * foot, y }, Point { x: 45 * foot - overlap, y }))
   expect titles(plan).has("Aisles 1 and 2 run against each other") == has_check
-}
-
-test "at any heading, an island outside may touch a car's track at the very end of a gate" {
-  var plan = Plan { ..sound_plan(), obstacles: [obstacle(:island, 0, 25, size: 3)] }
-  plan.corners = [at(0, -1), at(91, -1), at(91, 61), at(0, 61)]
-  plan.obstacles[0].center.x -= 18 * inch
-  plan.gates[0] = Gate { near: at(0, 34), kind: :entrance, width: 8 * foot }
-  expect titles(turned(plan, each(0..360))) == []
 }

@@ -1,6 +1,6 @@
 // Helpers for drawing a plan in a test. They all take feet.
 import ./dimensions { Angle, Dimensions }
-import ./lengths { foot, in_feet }
+import ./lengths { foot, in_feet, inch }
 import ./plan { Aisle, Flow, Gate, GateKind, Mark, Obstacle, ObstacleKind, Plan, Row, Spot }
 import ./shapes { Quad }
 import ./vectors { Point }
@@ -22,6 +22,17 @@ pub fn block(kind: ObstacleKind, low: Spot, high: Spot) -> Obstacle {
   Obstacle { kind, center, width: high.x - low.x, depth: high.y - low.y }
 }
 
+// A 2-foot pole that's turned 45°, so that its top corner is 17 inches from its middle. That corner
+// is a quarter inch into the track of a car whose center line is 30 feet down.
+pub fn grazing_pole(x: Int) -> Obstacle {
+  corner_y = 33 * foot + 6 * inch - inch / 4
+  Obstacle {
+    ..obstacle(:pole, x, 0),
+    center: Point { x: x * foot, y: corner_y + 17 * inch },
+    turn: 45,
+  }
+}
+
 pub fn lane(from: Spot, to: Spot, flow: Flow = :forward) -> Aisle {
   Aisle { from, to, flow, rows: [Row { is_on: false }, Row { is_on: false }] }
 }
@@ -39,6 +50,14 @@ pub fn drive_through(angle: Angle = :straight, flow: Flow = :forward) -> Plan {
 // The same lot, with a two-way aisle and just one gate, on the left.
 pub fn dead_end() -> Plan {
   Plan { ..drive_through(flow: :two_way), gates: [gate(0, 30, :both)] }
+}
+
+// The drive-through lot with a foot to spare above and below, and a van stall, so that it has no
+// checks.
+pub fn sound_plan() -> Plan {
+  var plan = Plan { ..drive_through(), corners: [at(0, -1), at(90, -1), at(90, 61), at(0, 61)] }
+  plan.aisles[0].rows[1].marks[1] = Mark { kind: :van }
+  plan
 }
 
 // Every stall counts here, at any angle and any heading.
@@ -64,13 +83,33 @@ pub fn head_to_head() -> Plan {
   }
 }
 
+// Traffic goes up the left side, across the top and down the right side.
+pub fn horseshoe() -> Plan {
+  Plan {
+    ..lot(200, 100),
+    gates: [gate(20, 100, :entrance), gate(180, 100, :exit)],
+    aisles: [
+      lane(at(20, 100), at(20, 20)), lane(at(20, 20), at(180, 20)), lane(at(180, 20), at(180, 100)),
+    ],
+  }
+}
+
+// A two-way lane runs down the middle of the lot from `top`, and a gate is on the edge above it.
+pub fn lane_and_gate(top: Int, lane_width: Int, gate_width: Int) -> Plan {
+  var plan = lot(200, 100)
+  plan.gates = [Gate { near: at(100, 0), width: gate_width * foot }]
+  plan.aisles = [lane(at(100, top), at(100, 90), flow: :two_way)]
+  plan.dimensions.two_way_lane = lane_width * foot
+  plan
+}
+
 // The only way to the stalls is a lane, `lane_y` feet down, between the top edge and a building.
-// `gap` is how far apart those are, and isn't in feet.
-pub fn driveway(lane_y: Int, gap: Int) -> Plan {
+// `width` is how far apart those are, and isn't in feet.
+pub fn driveway(lane_y: Int, width: Int) -> Plan {
   var plan = Plan {
     ..lot(150, 60),
     gates: [gate(0, 12, :both)],
-    obstacles: [block(:building, Point { x: 20 * foot, y: gap }, at(60, 60))],
+    obstacles: [block(:building, Point { x: 20 * foot, y: width }, at(60, 60))],
     aisles: [
       lane(at(0, lane_y), at(72, lane_y), flow: :two_way),
       lane(at(72, lane_y), at(72, 30), flow: :two_way),
@@ -80,6 +119,13 @@ pub fn driveway(lane_y: Int, gap: Int) -> Plan {
 
   plan.aisles[2].rows[1].marks[3] = Mark { kind: :van }
   plan
+}
+
+// A one-way 45° aisle runs from the only gate to the far side. It has a van stall.
+pub fn angled_trap() -> Plan {
+  var trap = Aisle { from: at(0, 26), to: at(150, 26), angle: :forty_five }
+  trap.rows[1].marks[1] = Mark { kind: :van }
+  Plan { ..lot(150, 52), gates: [gate(0, 26, :both)], aisles: [trap] }
 }
 
 // A van stall is pushed past the end of aisle 1, where the heads of row 2A are across its mouth.

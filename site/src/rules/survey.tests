@@ -3,7 +3,7 @@ import ./estimate { Estimate }
 import ./findings
 import ./lengths { foot, inch }
 import ./markings { Markings }
-import ./plan { Aisle, Flow, Gate, GateKind, Mark, ObstacleKind, Spot }
+import ./plan { Aisle, Flow, Gate, GateKind, Mark, ObstacleKind }
 import ./sketch {
   at, block, boxed_in_van, dead_end, drive_through, gate, lane, lot, obstacle, roomy, turned,
 }
@@ -255,47 +255,6 @@ test "a long island across the end of an aisle spares the stalls that it's nowhe
   var plan = Plan { ..dead_end(), obstacles: [island] }
   plan.aisles[0].rows[0].is_on = false
   expect losses(plan) == ["1B9 blocked", "1B10 blocked"]
-}
-
-test "no stall counts behind a neck of 2 feet, or behind a fence that's traced as the edge" {
-  neck: List<Spot> = [
-    at(0, 0), at(50, 29), at(100, 0), at(200, 0), at(200, 60), at(100, 60), at(50, 31), at(0, 60),
-  ]
-  fence: List<Spot> = [
-    at(0, 0), at(50, 0), at(50, 45), at(50, 0), at(200, 0), at(200, 60), at(0, 60),
-  ]
-  plan = Plan {
-    ..lot(200, 60),
-    gates: [gate(0, 30, :both)],
-    aisles: [
-      lane(at(0, 30), at(110, 30), flow: :two_way),
-      Aisle { from: at(110, 30), to: at(200, 30), flow: :two_way },
-    ],
-  }
-
-  expect Survey(plan).counted.size == 20
-  expect [neck, fence].map(corners => Survey(Plan { ..plan, corners }).counted.size) == [0, 0]
-}
-
-test "a neck that's just half an inch short of 7 feet is closed, though such a pinch is open" {
-  (short, count) = each((inch / 4, 20), (inch / 2, 0))
-  top = Point { x: 50 * foot, y: 26 * foot + 6 * inch }
-  bottom = Point { ..top, y: top.y + 7 * foot - short }
-  plan = Plan {
-    corners: [at(0, 0), top, at(100, 0), at(200, 0), at(200, 60), at(100, 60), bottom, at(0, 60)],
-    gates: [gate(0, 30, :both)],
-    aisles: [
-      lane(at(0, 30), at(110, 30), flow: :two_way),
-      Aisle { from: at(110, 30), to: at(200, 30), flow: :two_way },
-    ],
-  }
-
-  expect Survey(plan).counted.size == count
-  if count == 0 {
-    expect findings.check(plan, Survey(plan))[0].title == "Part of aisle 1 is blocked"
-  }
-
-  expect Survey(sketch.driveway(0, 7 * foot - short)).counted.size == 13
 }
 
 test "a lot that holds exactly 20 stalls has them all, and their lines, at every heading" {

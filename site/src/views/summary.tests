@@ -1,9 +1,10 @@
 import test_tabs { BrowserTab, css }
 import ../driver { checks, drag, enter, losses, open_plan, path_of, stall_count, tap }
 import ../rules/lengths { foot, inch }
-import ../rules/plan { Aisle, Gate, Mark, Obstacle, Plan }
+import ../rules/plan { Aisle, Gate, Mark, Plan }
 import ../rules/sketch {
-  at, block, boxed_in_van, dead_end, drive_through, driveway, gate, lot, obstacle, turned,
+  angled_trap, at, block, boxed_in_van, dead_end, drive_through, driveway, gate, grazing_pole, lot,
+  obstacle, turned,
 }
 
 with test_tabs
@@ -160,17 +161,13 @@ test "a 4-foot driveway is marked as blocked, and serves once the building is na
 }
 
 test "a pole that closes an inch and a half of an aisle is named and marked" {
-  var pole = Obstacle { ..obstacle(:pole, 45, 34), turn: 45 }
-  pole.center.y += 43
-  tab = open_plan(Plan { ..drive_through(), obstacles: [pole] })
+  tab = open_plan(Plan { ..drive_through(), obstacles: [grazing_pole(45)] })
   expect (stall_count(tab), checks(tab)[0]) == ("0", "Part of aisle 1 is blocked")
   expect tab.count(css(".snag[data-passage=blocked]")) == 1
 }
 
 test "an aisle that's dragged back over a trap gets a check, which selects it" {
-  var trap = Aisle { from: at(0, 26), to: at(150, 26), angle: :forty_five }
-  trap.rows[1].marks[1] = Mark { kind: :van }
-  tab = open_plan(Plan { ..lot(150, 52), gates: [gate(0, 26, :both)], aisles: [trap] })
+  tab = open_plan(angled_trap())
   tab.press("a")
   drag(tab, (150.0, 26.0), (0.0, 26.0))
   expect (stall_count(tab), checks(tab)) == ("19", ["Aisles 1 and 2 run against each other"])
