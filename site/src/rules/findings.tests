@@ -10,6 +10,8 @@ import ./sketch {
 import ./tape
 import ./vectors { Point }
 
+// The plan as a whole.
+
 test "a sound plan has no findings, at any heading" {
   expect titles(turned(sound_plan(), each(0..90))).is_empty()
 }
@@ -21,6 +23,13 @@ test "an unfinished plan is told just its next step" {
   expect titles(Plan { ..sound_plan(), gates: [] }) == ["There's no entrance"]
   expect titles(Plan { ..sound_plan(), gates: [gate(0, 30, :entrance)] }) == ["There's no exit"]
   expect titles(Plan { ..sound_plan(), aisles: [] }) == ["There are no aisles yet"]
+}
+
+test "a plan with no stalls is told so, unless there's something else to mend" {
+  var plan = Plan { ..sound_plan(), aisles: [lane(at(0, 30), at(90, 30))] }
+  expect titles(plan) == ["No stalls count yet"]
+  plan.gates.push(gate(45, 0, :exit))
+  expect titles(plan) == ["Gate 3 leads nowhere"]
 }
 
 test "the checks come in a fixed order" {
@@ -39,56 +48,6 @@ test "the checks come in a fixed order" {
     "Gate 3 leads nowhere", "Stall 1B-1 has no side space", "Too few accessible stalls",
     "Too few van stalls",
   ]
-}
-
-test "a plan with no stalls is told so, unless there's something else to mend" {
-  var plan = Plan { ..sound_plan(), aisles: [lane(at(0, 30), at(90, 30))] }
-  expect titles(plan) == ["No stalls count yet"]
-  plan.gates.push(gate(45, 0, :exit))
-  expect titles(plan) == ["Gate 3 leads nowhere"]
-}
-
-test "an aisle that stops short of the exit is a trap" {
-  var plan = drive_through()
-  plan.aisles[0].to = at(45, 30)
-  expect titles(plan) == ["Aisle 1 is a trap", "Gate 2 leads nowhere"]
-  expect check(plan, Survey(plan))[0].advice.ends_with("That costs 10 stalls.")
-}
-
-test "each of two traps is charged with its own stalls" {
-  plan = Plan {
-    ..lot(90, 120),
-    gates: [gate(0, 30, :both), gate(0, 90, :both)],
-    aisles: [Aisle { from: at(0, 30), to: at(45, 30) }, Aisle { from: at(0, 90), to: at(18, 90) }],
-  }
-
-  expect check(plan, Survey(plan)).map(it => "{it.advice.cut_text("That costs ").1 else ""}")
-    == ["10 stalls.", "4 stalls."]
-}
-
-test "a blockage is named before what follows from it" {
-  plan = Plan { ..drive_through(), obstacles: [obstacle(:pole, 45, 30)] }
-  expect titles(plan) == [
-    "Part of aisle 1 is blocked",
-    "Part of aisle 1 is a trap",
-    "Part of aisle 1 can't be reached",
-  ]
-}
-
-test "an accessible stall with no side space doesn't meet the quota" {
-  plan = Plan { ..sound_plan(), obstacles: [obstacle(:pole, 11, 50)] }
-  expect titles(plan)
-    == ["Stall 1B-2 has no side space", "Too few accessible stalls", "Too few van stalls"]
-}
-
-test "only an angled van stall has to unload on the passenger side" {
-  var plan = sound_plan()
-  plan.aisles[0].rows[1].marks[1].space_on = :driver
-  expect titles(plan).is_empty()
-  plan.aisles[0].angle = :sixty
-  expect titles(plan) == ["Stall 1B-2 unloads on the wrong side"]
-  plan.aisles[0].rows[1].marks[1].kind = :accessible
-  expect titles(plan) == ["Too few van stalls"]
 }
 
 test "a narrow side space and a tangled edge are reported" {
@@ -124,8 +83,37 @@ test "any plan at all can be surveyed, checked, priced and measured" (
     == if corners.all(it => it == corners[0]) { 0 } else { obstacles.count(it => it.kind.is_area) }
 }
 
+// Traps and blockages, and what they cost.
+
 fn first_cost(plan: Plan) -> Text {
   check(plan, Survey(plan))[0].advice.cut_text("That costs ").1 else ""
+}
+
+test "an aisle that stops short of the exit is a trap" {
+  var plan = drive_through()
+  plan.aisles[0].to = at(45, 30)
+  expect titles(plan) == ["Aisle 1 is a trap", "Gate 2 leads nowhere"]
+  expect check(plan, Survey(plan))[0].advice.ends_with("That costs 10 stalls.")
+}
+
+test "each of two traps is charged with its own stalls" {
+  plan = Plan {
+    ..lot(90, 120),
+    gates: [gate(0, 30, :both), gate(0, 90, :both)],
+    aisles: [Aisle { from: at(0, 30), to: at(45, 30) }, Aisle { from: at(0, 90), to: at(18, 90) }],
+  }
+
+  expect check(plan, Survey(plan)).map(it => "{it.advice.cut_text("That costs ").1 else ""}")
+    == ["10 stalls.", "4 stalls."]
+}
+
+test "a blockage is named before what follows from it" {
+  plan = Plan { ..drive_through(), obstacles: [obstacle(:pole, 45, 30)] }
+  expect titles(plan) == [
+    "Part of aisle 1 is blocked",
+    "Part of aisle 1 is a trap",
+    "Part of aisle 1 can't be reached",
+  ]
 }
 
 test "a blockage isn't charged with the stalls that another pole blocks" {
@@ -146,65 +134,7 @@ test "clearing a blockage wins the stalls that its check promised, whatever else
   expect first_cost(plan) == "{gain} stalls."
 }
 
-test "an entrance whose only lane is out in the street leads nowhere" {
-  var plan = sound_plan()
-  plan.gates.push(gate(45, -1, :entrance))
-  plan.aisles.push(lane(at(45, -30), at(45, -1)))
-  expect titles(plan) == ["Gate 3 leads nowhere"]
-}
-
-test "a gate leads somewhere just when a lane goes from it into the lot, at any heading" {
-  (kind, end) = (GateKind.all[each(0..3)], each(-5, -1, 10, 30))
-  var plan = sound_plan()
-  plan.gates.push(gate(45, -1, kind))
-  plan.aisles.push(lane(at(45, -30), at(45, end), flow: :two_way))
-  if each(false, true) { plan.aisles.push(lane(at(45, -1), at(60, -30))) }
-  for degrees in 0..360 by 7 {
-    expect titles(turned(plan, degrees)).has("Gate 3 leads nowhere") == (end < 0)
-  }
-}
-
-test "only something solid blocks a fire lane, and nothing blocks a hatched area" {
-  kind = ObstacleKind.all[each(0..6)]
-  var plan = sound_plan()
-  plan.obstacles = [obstacle(kind, 81, 9), block(:fire_lane, at(72, 0), at(90, 18))]
-  expect titles(plan)
-    == if kind is :pole | :island | :building { ["Fire lane 1 is blocked"] } else { [] }
-  plan.obstacles[1].kind = :hatched_area
-  expect titles(plan) == []
-}
-
-test "at any heading, a wall may touch a fire lane, but not stand an inch inside it" {
-  (low, high, push_x, push_y) = each((at(72, -9), at(90, 0), 0, 1), (at(63, 0), at(72, 9), 1, 0))
-  var touching = sound_plan()
-  touching.obstacles = [block(:building, low, high), block(:fire_lane, at(72, 0), at(90, 18))]
-  var half = copy touching, inside = copy touching
-  half.obstacles[0].center.x += push_x * inch / 2
-  half.obstacles[0].center.y += push_y * inch / 2
-  inside.obstacles[0].center.x += push_x * inch
-  inside.obstacles[0].center.y += push_y * inch
-  expect titles(half) == []
-  for degrees in 0..360 {
-    expect titles(turned(touching, degrees)) == []
-    expect titles(turned(inside, degrees)) == ["Fire lane 1 is blocked"]
-  }
-}
-
-test "a blocked fire lane comes right after the aisles' checks, and points to the lane" {
-  var plan = drive_through()
-  plan.gates.push(gate(45, 0, :both))
-  plan.obstacles = [
-    block(:fire_lane, at(0, 0), at(9, 9)),
-    obstacle(:pole, 85, 30),
-    block(:fire_lane, at(72, 18), at(90, 42)),
-  ]
-  found = check(plan, Survey(plan))
-  expect found.map(it => it.title) == [
-    "Part of aisle 1 is blocked", "Part of aisle 1 is a trap", "Part of aisle 1 can't be reached",
-    "Fire lane 2 is blocked", "Gate 3 leads nowhere",
-  ]
-  expect found[3].piece == Piece.obstacle(2) and found[3].advice.contains("Try moving")
-}
+// Aisles that run against each other.
 
 test "a one-way trap isn't mended by dragging a second aisle back over it" {
   var plan = angled_trap()
@@ -220,6 +150,20 @@ test "a two-way aisle may go on as a one-way one" {
     Aisle { from: at(45, 30), to: at(90, 30) },
   ]
   expect titles(plan) == ["Too few accessible stalls", "Too few van stalls"]
+}
+
+test "opposed lanes are let off at 7 feet apart, or for 12 feet, with half an inch to spare" {
+  // The second lane ends `overlap` along the first, and is `apart` from it.
+  (overlap, apart, has_check) = each(
+    (30 * foot, 7 * foot - 2, false),
+    (30 * foot, 7 * foot - 3, true),
+    (12 * foot + 2, 0, false),
+    (12 * foot + 3, 0, true),
+  )
+  var plan = Plan { ..dead_end(), aisles: [lane(at(0, 30), at(45, 30))] }
+  y = 30 * foot + apart
+  plan.aisles.push(lane(Point { x: 90 * foot, y }, Point { x: 45 * foot - overlap, y }))
+  expect titles(plan).has("Aisles 1 and 2 run against each other") == has_check
 }
 
 // For how many inches one aisle's center line is square across from another's, and nearer than
@@ -276,16 +220,84 @@ test "a check is given just where cars would meet others head on, against their 
   }
 }
 
-test "opposed lanes are let off at 7 feet apart, or for 12 feet, with half an inch to spare" {
-  // The second lane ends `overlap` along the first, and is `apart` from it.
-  (overlap, apart, has_check) = each(
-    (30 * foot, 7 * foot - 2, false),
-    (30 * foot, 7 * foot - 3, true),
-    (12 * foot + 2, 0, false),
-    (12 * foot + 3, 0, true),
-  )
-  var plan = Plan { ..dead_end(), aisles: [lane(at(0, 30), at(45, 30))] }
-  y = 30 * foot + apart
-  plan.aisles.push(lane(Point { x: 90 * foot, y }, Point { x: 45 * foot - overlap, y }))
-  expect titles(plan).has("Aisles 1 and 2 run against each other") == has_check
+// Fire lanes.
+
+test "only something solid blocks a fire lane, and nothing blocks a hatched area" {
+  kind = ObstacleKind.all[each(0..6)]
+  var plan = sound_plan()
+  plan.obstacles = [obstacle(kind, 81, 9), block(:fire_lane, at(72, 0), at(90, 18))]
+  expect titles(plan)
+    == if kind is :pole | :island | :building { ["Fire lane 1 is blocked"] } else { [] }
+  plan.obstacles[1].kind = :hatched_area
+  expect titles(plan) == []
+}
+
+test "at any heading, a wall may touch a fire lane, but not stand an inch inside it" {
+  (low, high, push_x, push_y) = each((at(72, -9), at(90, 0), 0, 1), (at(63, 0), at(72, 9), 1, 0))
+  var touching = sound_plan()
+  touching.obstacles = [block(:building, low, high), block(:fire_lane, at(72, 0), at(90, 18))]
+  var half = copy touching, inside = copy touching
+  half.obstacles[0].center.x += push_x * inch / 2
+  half.obstacles[0].center.y += push_y * inch / 2
+  inside.obstacles[0].center.x += push_x * inch
+  inside.obstacles[0].center.y += push_y * inch
+  expect titles(half) == []
+  for degrees in 0..360 {
+    expect titles(turned(touching, degrees)) == []
+    expect titles(turned(inside, degrees)) == ["Fire lane 1 is blocked"]
+  }
+}
+
+test "a blocked fire lane comes right after the aisles' checks, and points to the lane" {
+  var plan = drive_through()
+  plan.gates.push(gate(45, 0, :both))
+  plan.obstacles = [
+    block(:fire_lane, at(0, 0), at(9, 9)),
+    obstacle(:pole, 85, 30),
+    block(:fire_lane, at(72, 18), at(90, 42)),
+  ]
+  found = check(plan, Survey(plan))
+  expect found.map(it => it.title) == [
+    "Part of aisle 1 is blocked", "Part of aisle 1 is a trap", "Part of aisle 1 can't be reached",
+    "Fire lane 2 is blocked", "Gate 3 leads nowhere",
+  ]
+  expect found[3].piece == Piece.obstacle(2) and found[3].advice.contains("Try moving")
+}
+
+// Gates that lead nowhere. Those that no car can pass are in roads/gates.tests.
+
+test "an entrance whose only lane is out in the street leads nowhere" {
+  var plan = sound_plan()
+  plan.gates.push(gate(45, -1, :entrance))
+  plan.aisles.push(lane(at(45, -30), at(45, -1)))
+  expect titles(plan) == ["Gate 3 leads nowhere"]
+}
+
+test "a gate leads somewhere just when a lane goes from it into the lot, at any heading" {
+  (kind, end) = (GateKind.all[each(0..3)], each(-5, -1, 10, 30))
+  var plan = sound_plan()
+  plan.gates.push(gate(45, -1, kind))
+  plan.aisles.push(lane(at(45, -30), at(45, end), flow: :two_way))
+  if each(false, true) { plan.aisles.push(lane(at(45, -1), at(60, -30))) }
+  for degrees in 0..360 by 7 {
+    expect titles(turned(plan, degrees)).has("Gate 3 leads nowhere") == (end < 0)
+  }
+}
+
+// Accessible stalls.
+
+test "an accessible stall with no side space doesn't meet the quota" {
+  plan = Plan { ..sound_plan(), obstacles: [obstacle(:pole, 11, 50)] }
+  expect titles(plan)
+    == ["Stall 1B-2 has no side space", "Too few accessible stalls", "Too few van stalls"]
+}
+
+test "only an angled van stall has to unload on the passenger side" {
+  var plan = sound_plan()
+  plan.aisles[0].rows[1].marks[1].space_on = :driver
+  expect titles(plan).is_empty()
+  plan.aisles[0].angle = :sixty
+  expect titles(plan) == ["Stall 1B-2 unloads on the wrong side"]
+  plan.aisles[0].rows[1].marks[1].kind = :accessible
+  expect titles(plan) == ["Too few van stalls"]
 }
