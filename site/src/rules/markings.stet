@@ -38,7 +38,9 @@ pub fn Markings.new(plan: Plan, survey: Survey) -> Markings {
     zones: ZonePaint(plan, survey),
   }
 
-  for stall in survey.counted {
+  for i, stall in survey.counted {
+    invariant markings.lines == survey.counted[..i].flat_map(it => lines_of(it))
+
     row = Owner.row(stall.id.aisle, stall.id.side)
 
     // A stall has a line up each side and across its head, but its mouth is open.

@@ -41,8 +41,7 @@ internal fn Gates.new(plan: Plan, ground: Ground) -> Gates {
     }
 
     stops = join_gate(opening, plan, ground, edit gates.ways_across)
-    prove identical(gate.opening(plan.outline()), some(opening))
-    prove every stop in stops { passes_through(stop, gate, plan, ground.solids) }
+    proof served_stops_pass_through(stops, gate, opening, plan, ground.solids)
     prove every stop in stops {
       if gate.kind.lets_in { has_gate(stop, :entrance, plan, ground.solids) }
     }
@@ -108,6 +107,19 @@ spec fn passes_through(stop: Stop, gate: Gate, plan: Plan, solids: [Quad]) -> Bo
   gate.width >= 7 * foot
     and gate.opening(plan.outline()) is some(opening)
     and is_served(stop, opening, plan, solids)
+}
+
+// In the loop over the gates, the prover is slow to find this for itself.
+proof fn served_stops_pass_through(
+  stops: [Stop],
+  gate: Gate,
+  opening: Ruler,
+  plan: Plan,
+  solids: [Quad],
+) {
+  require gate.width >= 7 * foot and identical(gate.opening(plan.outline()), some(opening))
+  require every stop in stops { is_served(stop, opening, plan, solids) }
+  claim every stop in stops { passes_through(stop, gate, plan, solids) }
 }
 
 // Either the stop's aisle ends or crosses the edge there, within an inch of the gate's opening, or
